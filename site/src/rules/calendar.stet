@@ -1,0 +1,34 @@
+// A school's calendar, which alone decides which dates are its school days.
+import json { Json }
+import ./days { Day, Span }
+
+// The weekdays are those on which the school teaches, where Monday is 1.
+pub data Term { span: Span, weekdays: List<Int> }
+pub data Holiday { span: Span, name: Text }
+pub data Calendar { terms: List<Term>, holidays: List<Holiday> } where terms.size > 0
+pub Calendar is Json
+
+pub fn Calendar.is_open(self, day: Day) -> Bool {
+  claim every holiday in @holidays { not (result and holiday.span.from <= day <= holiday.span.to) }
+  claim if result {
+    any term in @terms { term.span.from <= day <= term.span.to }
+  }
+
+  @terms.any(term => term.span.has(day) and term.weekdays.has(days.weekday(day)))
+    and not @holidays.any(holiday => holiday.span.has(day))
+}
+
+pub fn Calendar.holiday_on(self, day: Day) -> Text? {
+  (try @holidays.first_where(holiday => holiday.span.has(day))).name
+}
+
+// From the start of the first term to the end of the last.
+pub fn Calendar.span(self) -> Span {
+  var whole = @terms[0].span
+  for term in @terms { whole = whole.joined(term.span) }
+  whole
+}
+
+pub fn Calendar.school_days(self, span: Span) -> List<Day> {
+  span.days().filter(day => @is_open(day))
+}

@@ -1,0 +1,21 @@
+import ../helpers { fall_calendar, on, span }
+
+test "weekends, holidays and dates out of term aren't school days" {
+  calendar = fall_calendar(span("10-12", "10-16"))
+  expect calendar.school_days(span("10-09", "10-19")) == [on("10-09"), on("10-19")]
+  expect calendar.school_days(span("01-01", "12-31")).size == 55
+  expect calendar.holiday_on(on("10-16")) == "Fall break"
+}
+
+test "each term has its own weekdays" {
+  calendar = Calendar {
+    terms: [
+      Term { span: span("09-19", "09-19"), weekdays: [6] },
+      Term { span: span("09-07", "09-13"), weekdays: [1, 2, 3, 4] },
+    ],
+    holidays: [],
+  }
+
+  expect calendar.span() == span("09-07", "09-19")
+  expect calendar.school_days(span("09-10", "09-30")) == [on("09-10"), on("09-19")]
+}
