@@ -1,6 +1,8 @@
 // Short ways to write the dates of fall 2026, as in on("10-09").
 import ./rules/calendar { Calendar, Holiday, Term }
 import ./rules/days { Day, Span }
+import ./rules/sides { Both, Side }
+import ./rules/stays { Share, Stay }
 
 pub fn on(month_and_day: Str) -> Day {
   days.parse("2026-{month_and_day}") else panic("that isn't a date")
@@ -13,5 +15,30 @@ pub fn fall_calendar(holiday: Span) -> Calendar {
   Calendar {
     terms: [Term { span: span("09-07", "11-27"), weekdays: [1, 2, 3, 4, 5] }],
     holidays: [Holiday { span: holiday, name: "Fall break" }],
+  }
+}
+
+// The first school's break is October 12 to 16, and the second's is the week after.
+pub fn calendars() -> Both<Calendar> {
+  Both {
+    first: fall_calendar(span("10-12", "10-16")),
+    second: fall_calendar(span("10-19", "10-23")),
+  }
+}
+
+pub fn stay(side: Side, from: Str, to: Str, share: Share = 100) -> Stay {
+  Stay { side, span: span(from, to), share }
+}
+
+// A stay for generated tests, which is kept near the two breaks so that stays meet and overlap.
+pub data Sketch { side: Side, start: Offset, length: Offset, share: Share, is_full: Bool }
+pub type Offset = Int where 0 <= it <= 40
+
+pub fn Sketch.stay(self) -> Stay {
+  from = on("09-07") + @start
+  Stay {
+    side: @side,
+    span: Span { from, to: from + @length },
+    share: if @is_full { 100 } else { @share },
   }
 }
