@@ -1,0 +1,51 @@
+// A school's attendance marks.
+import json { Json }
+import ./days { Day, Span }
+
+pub table Mark | letter: u8 {
+  present      | 'P'
+  absent       | 'A'
+}
+
+pub data Entry { id: Text, day: Day, mark: Mark }
+
+const unmarked: u8 = '.'
+
+// Each id has a line of text with a letter for each date of the span. That way a whole year of a
+// large school fits in the browser's storage.
+pub type Register { pub readonly span: Span, lines: Map<Text, Text> }
+pub Register is Json
+
+// Where a day has several marks, such as for morning and afternoon, one "present" is enough.
+pub fn Register.of(entries: [Entry]) -> Register? {
+  dates = entries.map(entry => entry.day)
+  span = try Span.of(try dates.min(), try dates.max())
+  blank = List.filled(span.size(), unmarked)
+
+  var letters = Map<Text, List<u8>>()
+  for entry in entries {
+    if not letters.has(entry.id) { letters[entry.id] = blank }
+    edit line = letters.get(entry.id) else panic("it was just added")
+    at = entry.day - span.from
+    if line[at] != Mark.present.letter { line[at] = entry.mark.letter }
+  }
+
+  var lines = Map<Text, Text>()
+  for id, line in letters { lines[id] = line.utf8_lossy() }
+  Register { span, lines }
+}
+
+pub fn Register.ids(self) -> List<Text> { @lines.keys() }
+
+// Those of the dates on which any of these ids has the mark.
+pub fn Register.days_marked(self, mark: Mark, ids: [Text], dates: [Day]) -> List<Day> {
+  lines = ids.filter_map(id => @lines.get(id))
+  dates.filter(day => lines.any(line => line.bytes.get(day - @span.from) == mark.letter))
+}
+
+// The dates on which anyone was marked. On any other, a missing mark says nothing about a child.
+pub fn Register.days_taken(self) -> List<Day> {
+  @span.days().filter(day => {
+    @lines.any((_, line) => (line.bytes.get(day - @span.from) else unmarked) != unmarked)
+  })
+}

@@ -1,0 +1,61 @@
+// The children that a school says it has had.
+import json { Json }
+import text_search
+import ./days { Day, Span }
+import ./sides { Side }
+import ./stays { Share, Stay }
+
+// One row of a roll. It has no end while the child is still enrolled.
+pub data Enrollment { from: Day, to: Day?, share: Share, note: Text = "" }
+
+// A child who comes back may be given a new id, so the key is their name and birth date.
+pub data Child { key: Text, name: Text, born: Day, ids: List<Text>, enrollments: List<Enrollment> }
+pub Child is Json
+
+// The words of a name in a fixed order, so that "NÚÑEZ, José" has the same as "Jose Nunez".
+pub fn name_words(name: Str) -> List<Text> {
+  var plain = text_search.fold(name)
+  for mark in ["'", "’", "."] { plain = plain.replace(mark, "") }
+  for mark in [",", "-", "\u{a0}"] { plain = plain.replace(mark, " ") }
+
+  var words = List<Text>()
+  for word in plain.words() { words.push(word) }
+  words.sorted()
+}
+
+pub fn key_for(name: Str, born: Day) -> Text { "{name_words(name).join("-")}-{days.date(born)}" }
+
+// The child's enrollments, cut to the dates that the school's calendar covers.
+pub fn Child.stays(self, side: Side, year: Span) -> List<Stay> {
+  @enrollments.filter_map(enrollment => {
+    span = try Span.of(max(enrollment.from, year.from), min(enrollment.to else year.to, year.to))
+    Stay { side, span, share: enrollment.share }
+  })
+}
+
+// A newer roll may have corrected a child's name or their birth date.
+fn Child.is_same_as(self, other: Child) -> Bool {
+  claim if @key == other.key { result }
+  claim if result {
+    @key == other.key or any id in @ids { other.ids.has(id) }
+  }
+
+  @key == other.key
+    or @ids.any(id => other.ids.has(id)) and (@born == other.born or @name == other.name)
+}
+
+pub fn left_out(earlier: [Child], newer: [Child]) -> List<Child> {
+  earlier.filter(child => not newer.any(other => child.is_same_as(other)))
+}
+
+// Many offices export only the pupils that they have today. So a child whom the newer roll leaves
+// out is kept, with no enrollments, or loading it would take them off the list of unconfirmed
+// arrivals.
+pub fn updated(earlier: [Child], newer: [Child]) -> List<Child> {
+  claim every child in newer { result.has(child) }
+  claim every child in earlier {
+    any kept in result { child.is_same_as(kept) }
+  }
+
+  newer + left_out(earlier, newer).map(child => Child { ..child, enrollments: [] })
+}

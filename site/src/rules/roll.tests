@@ -1,0 +1,28 @@
+import ../helpers { on, span, stay }
+
+fn child(id: Str, name: Str, born: Day = 0) -> Child {
+  enrollment = Enrollment { from: on("01-05"), to: none, share: 100 }
+  Child { key: key_for(name, born), name, born, ids: [id], enrollments: [enrollment] }
+}
+
+expect key_for("NÚÑEZ, José", 0) == "jose-nunez-1970-01-01"
+expect key_for("Mae O’Neil-Park", 0) == key_for("Mae  ONeil Park", 0)
+expect key_for("Ann Lee", 0) != key_for("Ann Lee", 1)
+
+test "an enrollment is cut to the school's year" {
+  year = span("09-07", "11-27")
+  var ann = child("1", "Ann Lee")
+  ann.enrollments.push(Enrollment { from: on("01-05"), to: on("06-12"), share: 100 })
+  expect ann.stays(:second, year) == [stay(:second, "09-07", "11-27")]
+}
+
+test "a child whom a newer roll leaves out is kept, with no enrollment" {
+  (ann, bo) = (child("1", "Ann Lee"), child("2", "Bo Park"))
+  expect updated([ann, bo], [bo]) == [bo, Child { ..ann, enrollments: [] }]
+}
+
+test "a corrected name isn't a second child, but a reused id is" {
+  earlier = [child("1", "Ann Lee")]
+  expect left_out(earlier, [child("1", "Anne Lee")]).is_empty()
+  expect left_out(earlier, [child("1", "Cy Diaz", born: 40)]) == earlier
+}
