@@ -1,0 +1,55 @@
+fn child(name: Str, born_on: Str = "2016-03-04") -> Child {
+  born = days.parse(born_on) else panic("that isn't a date")
+  Child { key: roll.key_for(name, born), name, born, ids: [name + born_on], enrollments: [] }
+}
+
+fn answer(first: Child, second: Child, is_same: Bool) -> Answer {
+  Answer { keys: Both { first: first.key, second: second.key }, is_same }
+}
+
+fn paired(first: [Child], second: [Child], answers: [Answer] = []) -> List<Text> {
+  pair(Both { first, second }, answers)
+    .map(it => "{it.first?.name else "-"} / {it.second?.name else "-"}")
+}
+
+fn asked(first: Child, second: Child, answers: [Answer] = []) -> List<Likeness> {
+  questions(pair(Both { first: [first], second: [second] }, answers), answers)
+    .map(it => it.likeness)
+}
+
+test "the same name and birth date make a pair, however the name is written" {
+  first = [child("José Núñez"), child("Ann Lee")]
+  second = [child("Ann Lee", born_on: "2017-05-06"), child("NUNEZ, Jose")]
+  expect paired(first, second) == ["José Núñez / NUNEZ, Jose", "Ann Lee / -", "- / Ann Lee"]
+}
+
+test "a near match is only asked about, until it's answered" {
+  (kate, katherine) = (child("Kate Byrne"), child("Katherine Byrne"))
+  expect paired([katherine], [kate]).size == 2
+  expect asked(katherine, kate) == [:similar_name]
+  for is_same in [true, false] {
+    answers = [answer(katherine, kate, is_same)]
+    expect paired([katherine], [kate], answers: answers).size == if is_same { 1 } else { 2 }
+    expect asked(katherine, kate, answers: answers).is_empty()
+  }
+}
+
+test "namesakes can be told apart" {
+  ann = child("Ann Lee")
+  expect paired([ann], [ann], answers: [answer(ann, ann, false)]) == ["Ann Lee / -", "- / Ann Lee"]
+}
+
+test "a child can't be paired with both twins" {
+  (ann, amy, ava) = (child("Ann Lee"), child("Amy Lee"), child("Ava Lee"))
+  answers = [answer(ann, amy, true), answer(ann, ava, true)]
+  expect paired([ann], [amy, ava], answers: answers) == ["Ann Lee / Amy Lee", "- / Ava Lee"]
+}
+
+test "a slip in a birth date is asked about, and a different date isn't" {
+  ann = child("Ann Lee")
+  expect asked(ann, child("Ann Lee", born_on: "2016-04-03")) == [:similar_birth]
+  expect asked(ann, child("Ann Lee", born_on: "2015-03-04")) == [:similar_birth]
+  expect asked(ann, child("Ann Lee", born_on: "2016-08-09")).is_empty()
+  expect asked(ann, child("Bo Park")).is_empty()
+  expect asked(ann, Child { ..child("Bo Park"), ids: ann.ids }) == [:same_id]
+}
