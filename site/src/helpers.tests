@@ -2,7 +2,10 @@
 import ./rules/calendar { Calendar, Holiday, Term }
 import ./rules/days { Day, Span }
 import ./rules/sides { Both, Side }
+import ./rules/pupil { Pupil }
+import ./rules/roll { Child }
 import ./rules/stays { Share, Stay }
+import ./rules/year { Year }
 
 pub fn on(month_and_day: Str) -> Day {
   days.parse("2026-{month_and_day}") else panic("that isn't a date")
@@ -40,5 +43,36 @@ pub fn Sketch.stay(self) -> Stay {
     side: @side,
     span: Span { from, to: from + @length },
     share: if @is_full { 100 } else { @share },
+  }
+}
+
+// Both schools took attendance on every school day.
+pub fn fall() -> Year {
+  Year {
+    names: Both { first: "Ash", second: "Beech" },
+    calendars: calendars(),
+    taken: sides.both(side => calendars().at(side).school_days(span("09-07", "11-27"))),
+  }
+}
+
+// A pupil who was present on every school day of the `attended` stays. A part-time one goes to the
+// first school at the start of each week, and to the second at its end.
+pub fn pupil_with(recorded: [Stay], attended: [Stay]) -> Pupil {
+  child = Child { key: "ann", name: "Ann Lee", born: 0, ids: ["1"], enrollments: [] }
+  Pupil {
+    key: "ann",
+    name: child.name,
+    born: 0,
+    records: sides.both(side => if recorded.any(it => it.side == side) {
+      some(child)
+    } else {
+      none
+    }),
+    recorded,
+    present: sides.both(side => fall().taken.at(side).filter(day => {
+      place = if side == :first { days.weekday(day) } else { 6 - days.weekday(day) }
+      place * 20 <= stays.share_at(attended, side, day)
+    })),
+    absent: Both { first: [], second: [] },
   }
 }

@@ -1,0 +1,104 @@
+import ./plan { Plan }
+import ../helpers { Sketch, fall, on, pupil_with, stay }
+
+fn proposed(recorded: [Stay], attended: [Stay]) -> List<Stay> {
+  propose(pupil_with(recorded, attended), fall())
+}
+
+test "a departure that was recorded late, or never, goes back to the last day attended" {
+  attended = [stay(:first, "09-07", "09-29"), stay(:second, "10-02", "11-27")]
+  for recorded_end in ["09-30", "10-30", "11-27"] {
+    expect proposed(
+      [stay(:first, "09-07", recorded_end), stay(:second, "09-30", "11-27")],
+      attended,
+    ) == attended
+  }
+}
+
+test "days attended outside a roll's dates are added to it" {
+  attended = [stay(:second, "09-07", "09-29"), stay(:first, "09-30", "11-27")]
+  expect proposed([stay(:second, "09-07", "09-22"), stay(:first, "10-06", "11-27")], attended)
+    == attended
+}
+
+test "nine missed days at either end are absence, and ten aren't" {
+  recorded = [stay(:first, "09-07", "11-27")]
+  expect proposed(recorded, [stay(:first, "09-18", "11-16")]) == recorded
+  expect proposed(recorded, [stay(:first, "09-21", "11-13")]) == [stay(:first, "09-21", "11-13")]
+}
+
+test "a long illness with no other school changes nothing" {
+  recorded = [stay(:first, "09-07", "11-27")]
+  expect proposed(recorded, [stay(:first, "09-07", "09-18"), stay(:first, "11-02", "11-27")])
+    == recorded
+}
+
+test "a school that the child never attended gets nothing" {
+  left = stay(:first, "09-07", "10-02")
+  expect proposed([left, stay(:second, "10-05", "11-27")], [left]) == [left]
+}
+
+test "a move there and back is found, though neither roll closed" {
+  attended = [
+    stay(:first, "09-07", "09-23"), stay(:second, "09-28", "10-30"), stay(:first, "11-03", "11-27"),
+  ]
+  expect proposed([stay(:first, "09-07", "11-27"), stay(:second, "09-24", "11-27")], attended)
+    == attended
+}
+
+test "a week at the other school is taken out of the first one's days" {
+  attended = [
+    stay(:first, "09-07", "09-25"), stay(:second, "09-28", "10-02"), stay(:first, "10-05", "11-27"),
+  ]
+  expect proposed([stay(:first, "09-07", "11-27"), stay(:second, "09-24", "10-07")], attended)
+    == attended
+}
+
+test "a part-time pupil's days at the other school aren't absence" {
+  shared = [
+    stay(:first, "09-07", "09-25"),
+    stay(:first, "09-28", "11-27", share: 60),
+    stay(:second, "09-28", "11-27", share: 40),
+  ]
+  expect proposed(shared, shared) == shared
+  expect proposed([stay(:first, "09-07", "11-27"), shared[2]], shared) == shared
+}
+
+test "a shared pupil whom both claim in full is divided by attendance" {
+  shared = [stay(:first, "09-07", "11-27", share: 20), stay(:second, "09-07", "11-27", share: 80)]
+  expect proposed([stay(:first, "09-07", "11-27"), stay(:second, "09-07", "11-27")], shared)
+    == shared
+}
+
+test "a day on which both marked the child present is halved" {
+  both_marked = [stay(:first, "09-07", "09-29"), stay(:second, "09-29", "11-27")]
+  expect proposed(both_marked, both_marked) == [
+    stay(:first, "09-07", "09-28"),
+    stay(:first, "09-29", "09-29", share: 50),
+    stay(:second, "09-29", "09-29", share: 50),
+    stay(:second, "09-30", "11-27"),
+  ]
+}
+
+test "dates that the marks don't reach are left as the roll has them" {
+  var year = fall()
+  year.taken.first.retain(day => on("10-01") <= day <= on("10-30"))
+  recorded = [stay(:first, "09-07", "11-27")]
+  expect propose(pupil_with(recorded, [stay(:first, "10-01", "10-30")]), year) == recorded
+  expect propose(pupil_with(recorded, []), year) == [stay(:first, "09-07", "09-30")]
+
+  expected_later = [stay(:first, "11-09", "11-27")]
+  expect propose(pupil_with(expected_later, []), year) == expected_later
+}
+
+test "any proposal can be settled, and covers every day attended" (
+  claimed: List<Sketch>,
+  seen: List<Sketch>,
+) {
+  pupil = pupil_with(claimed.map(it => it.stay()), seen.map(it => it.stay()))
+  proposal = propose(pupil, fall())
+  expect Plan.of(proposal) is not none
+  for side in pupil.schools() {
+    expect pupil.present.at(side).all(day => stays.share_at(proposal, side, day) > 0)
+  }
+}

@@ -1,0 +1,58 @@
+// One real child, with all that the two schools have recorded about them.
+import ./days { Day }
+import ./register { Mark }
+import ./roll { Child }
+import ./sides { Both, Side }
+import ./stays { Stay }
+import ./year { School, Year }
+
+pub data Pupil {
+  key: Text,
+  name: Text,
+  born: Day,
+  records: Both<Child?>,
+  // What the rolls claim.
+  recorded: List<Stay>,
+  // Marks count only on a school's own school days. Each list is in order.
+  present: Both<List<Day>>,
+  absent: Both<List<Day>>,
+}
+
+pub fn Pupil.of(records: Both<Child?>, schools: Both<School>, year: Year) -> Pupil {
+  child = records.first else records.second else panic("a pair has at least one child")
+  Pupil {
+    key: key_for(records),
+    name: child.name,
+    born: child.born,
+    records,
+    recorded: Side.all.flat_map(side => {
+      records.at(side)?.stays(side, year.calendars.at(side).span()) else []
+    }),
+    present: days_marked(:present, records, schools, year),
+    absent: days_marked(:absent, records, schools, year),
+  }
+}
+
+// The key changes with the pairing, so what was decided of one pupil never passes to another.
+fn key_for(records: Both<Child?>) -> Text {
+  "{records.first?.key else ""}~{records.second?.key else ""}"
+}
+
+fn days_marked(
+  mark: Mark,
+  records: Both<Child?>,
+  schools: Both<School>,
+  year: Year,
+) -> Both<List<Day>> {
+  sides.both(side => {
+    child = records.at(side) else return []
+    schools.at(side).register.days_marked(mark, child.ids, year.taken.at(side))
+  })
+}
+
+// The schools that have a record of the pupil.
+pub fn Pupil.schools(self) -> List<Side> { Side.all.filter(side => @records.at(side) is not none) }
+
+pub fn Pupil.recorded_at(self, side: Side) -> List<Stay> {
+  @recorded.filter(stay => stay.side == side)
+}

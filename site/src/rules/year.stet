@@ -1,0 +1,38 @@
+// What's known about the two schools' year, apart from any one pupil.
+import ./calendar { Calendar }
+import ./days { Day, Span }
+import ./register { Register }
+import ./roll { Child }
+import ./sides { Both, Side }
+
+// Missing this many school days in a row is no longer ordinary absence.
+pub const long_absence = 10
+
+pub data School { name: Text, calendar: Calendar, roll: List<Child>, register: Register }
+
+pub data Year {
+  names: Both<Text>,
+  calendars: Both<Calendar>,
+  // The school days on which each school took attendance, in order.
+  taken: Both<List<Day>>,
+}
+
+pub fn Year.of(schools: Both<School>) -> Year {
+  Year {
+    names: sides.both(side => schools.at(side).name),
+    calendars: sides.both(side => schools.at(side).calendar),
+    taken: sides.both(side => {
+      school = schools.at(side)
+      school.register.days_taken().filter(day => school.calendar.is_open(day))
+    }),
+  }
+}
+
+pub fn Year.span(self) -> Span { @calendars.first.span().joined(@calendars.second.span()) }
+
+pub fn Year.is_open(self, side: Side, day: Day) -> Bool { @calendars.at(side).is_open(day) }
+
+// How many times a school took attendance between two dates, including both.
+pub fn Year.times_taken(self, side: Side, from: Day, to: Day) -> Int {
+  @taken.at(side).count(day => from <= day <= to)
+}
