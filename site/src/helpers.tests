@@ -3,7 +3,7 @@ import ./rules/calendar { Calendar, Holiday, Term }
 import ./rules/days { Day, Span }
 import ./rules/sides { Both, Side }
 import ./rules/pupil { Pupil }
-import ./rules/roll { Child }
+import ./rules/roll { Child, Enrollment }
 import ./rules/stays { Share, Stay }
 import ./rules/year { Year }
 
@@ -58,16 +58,11 @@ pub fn fall() -> Year {
 // A pupil who was present on every school day of the `attended` stays. A part-time one goes to the
 // first school at the start of each week, and to the second at its end.
 pub fn pupil_with(recorded: [Stay], attended: [Stay]) -> Pupil {
-  child = Child { key: "ann", name: "Ann Lee", born: 0, ids: ["1"], enrollments: [] }
   Pupil {
     key: "ann",
-    name: child.name,
+    name: "Ann Lee",
     born: 0,
-    records: sides.both(side => if recorded.any(it => it.side == side) {
-      some(child)
-    } else {
-      none
-    }),
+    records: sides.both(side => record_of(recorded.filter(it => it.side == side))),
     recorded,
     present: sides.both(side => fall().taken.at(side).filter(day => {
       place = if side == :first { days.weekday(day) } else { 6 - days.weekday(day) }
@@ -75,4 +70,11 @@ pub fn pupil_with(recorded: [Stay], attended: [Stay]) -> Pupil {
     })),
     absent: Both { first: [], second: [] },
   }
+}
+
+fn record_of(recorded: [Stay]) -> Child? {
+  if recorded.is_empty() { return none }
+  enrollments =
+    recorded.map(it => Enrollment { from: it.span.from, to: it.span.to, share: it.share })
+  Child { key: "ann", name: "Ann Lee", born: 0, ids: ["1"], enrollments }
 }

@@ -1,0 +1,198 @@
+// Finds the children who left without appearing elsewhere. This goes by the rolls and the marks
+// alone, so no settlement can take a child off the list.
+import json { Json }
+import ./days { Day }
+import ./pupil { Pupil }
+import ./sides { Side }
+import ./year { Year, long_absence }
+
+pub data Sighting { side: Side, day: Day }
+
+pub type Concern =
+  | never_arrived(side: Side, expected: Day)
+  | withdrawn(side: Side, on: Day)
+  | stopped_attending(side: Side)
+  | left_off_roll(side: Side)
+
+pub data Departure { pupil: Pupil, last_seen: Sighting?, concern: Concern }
+
+pub type Words = Text where not it.is_blank(), "This can't be blank."
+
+// `last_seen` is the child's last attendance as it was known when this was written.
+pub data Explanation { outcome: Outcome, details: Words, by: Words, written: Day, last_seen: Day? }
+pub Explanation is Json
+
+pub table Outcome | label: Str {
+  other_school    | "Enrolled at another school"
+  moved_away      | "Moved out of the district"
+  home_schooled   | "Being taught at home"
+  still_a_pupil   | "Away, and expected back"
+  other           | "Something else"
+}
+
+// The latest day on which either school marked the pupil present.
+pub fn last_seen(pupil: Pupil) -> Sighting? {
+  claim (result is none) == (pupil.present.first.is_empty() and pupil.present.second.is_empty())
+  claim if result is some(seen) {
+    pupil.present.at(seen.side).has(seen.day) and every side: Side {
+      every day in pupil.present.at(side) { day <= seen.day }
+    }
+  }
+
+  match (pupil.present.first.max(), pupil.present.second.max()) {
+    (some(day), some(other)) if day >= other => Sighting { side: :first, day }
+    (_, some(day)) => Sighting { side: :second, day }
+    (some(day), none) => Sighting { side: :first, day }
+    (none, none) => none
+  }
+}
+
+pub fn is_unaccounted_for(pupil: Pupil, year: Year) -> Bool {
+  // A child who once attended is found if both schools have lost them, by the roll or by the marks.
+  claim if last_seen(pupil) is not none and every side: Side { has_lost(side, pupil, year) } {
+    result
+  }
+
+  // So is one who has attended neither school, though one of them was expecting them.
+  claim if last_seen(pupil) is none and any stay in pupil.recorded {
+    any day in year.taken.at(stay.side) { stay.span.has(day) }
+  } {
+    result
+  }
+
+  // A child who was present on the latest day that anyone was marked isn't.
+  claim every side: Side {
+    every seen in pupil.present.at(side) {
+      if year.taken.at(side).has(seen)
+          and every other: Side {
+            every day in year.taken.at(other) { day <= seen }
+          }
+          and every other: Side {
+            every day in pupil.present.at(other) { day <= seen }
+          } {
+        not result
+      }
+    }
+  }
+
+  seen = last_seen(pupil) else return is_overdue(pupil, year) or not is_yet_to_start(pupil, year)
+  is_awaited(pupil, seen, year)
+    or not Side.all.any(side => is_still_at(side, pupil, seen.day, year))
+}
+
+spec fn has_lost(side: Side, pupil: Pupil, year: Year) -> Bool {
+  seen = pupil.present.at(side).max() else return true
+  latest = year.taken.at(side).max() else return true
+  is_off_roll = every stay in pupil.recorded { stay.side != side or not stay.span.has(latest) }
+  is_off_roll and seen != latest or year.taken.at(side).count(day => day > seen) >= 10
+}
+
+fn is_still_at(side: Side, pupil: Pupil, seen: Day, year: Year) -> Bool {
+  latest = year.taken.at(side).max() else return false
+  pupil.present.at(side).has(seen)
+    and (seen == latest or pupil.recorded.any(stay => stay.side == side and stay.span.has(latest)))
+    and days_missed(side, seen, year) < long_absence
+}
+
+pub fn days_missed(side: Side, seen: Day, year: Year) -> Int {
+  year.taken.at(side).count(day => day > seen)
+}
+
+// The other school has enrolled the child since they were last seen, and has opened without them.
+fn is_awaited(pupil: Pupil, seen: Sighting, year: Year) -> Bool {
+  pupil.recorded.any(stay => {
+    stay.side != seen.side
+      and stay.span.from > seen.day
+      and year.taken.at(stay.side).any(day => stay.span.has(day))
+  })
+}
+
+fn is_overdue(pupil: Pupil, year: Year) -> Bool {
+  pupil.recorded.any(stay => year.taken.at(stay.side).any(day => stay.span.has(day)))
+}
+
+// Every enrollment begins after the marks end, so nobody could have seen the child yet.
+fn is_yet_to_start(pupil: Pupil, year: Year) -> Bool {
+  Side.all.all(side => {
+    child = pupil.records.at(side) else return true
+    not child.enrollments.is_empty()
+      and child.enrollments.all(it => year.taken.at(side).all(day => day < it.from))
+  })
+}
+
+pub fn departure(pupil: Pupil, year: Year) -> Departure? {
+  claim (result is not none) == is_unaccounted_for(pupil, year)
+  claim if result is some(found) { found.pupil == pupil and found.last_seen == last_seen(pupil) }
+
+  if not is_unaccounted_for(pupil, year) { return none }
+  seen = last_seen(pupil)
+  Departure { pupil, last_seen: seen, concern: concern(pupil, seen, year) }
+}
+
+fn concern(pupil: Pupil, seen: Sighting?, year: Year) -> Concern {
+  unattended =
+    pupil.recorded.filter(stay => pupil.present.at(stay.side).all(day => day < stay.span.from))
+  if unattended.min_by(stay => stay.span.from) is some(stay)
+      and year.times_taken(stay.side, stay.span.from, stay.span.to) > 0
+      and seen?.side != stay.side {
+    return :never_arrived(stay.side, stay.span.from)
+  }
+
+  side = seen?.side else pupil.schools()[0]
+  enrollments = pupil.records.at(side)?.enrollments else []
+  end = enrollments.map(it => it.to else Day.max_value()).max() else return :left_off_roll(side)
+  if year.taken.at(side).any(day => day > end) {
+    :withdrawn(side, end)
+  } else {
+    :stopped_attending(side)
+  }
+}
+
+// An explanation covers one departure. If the child is seen again and then leaves, it's a new one.
+pub fn explanation_for(departure: Departure, explanations: Map<Text, Explanation>) -> Explanation? {
+  claim if result is some(found) { explanations.get(departure.pupil.key) == found }
+  claim if result is some(found) and departure.last_seen is some(seen) {
+    found.last_seen is some(known) and seen.day <= known
+  }
+
+  claim if explanations.get(departure.pupil.key) is some(found)
+      and found.last_seen == departure.last_seen?.day {
+    result is not none
+  }
+
+  found = try explanations.get(departure.pupil.key)
+  if departure.last_seen is some(seen) and seen.day > try found.last_seen { return none }
+  found
+}
+
+// The children to look for, beginning with the one who has been gone longest.
+pub fn unconfirmed(
+  pupils: [Pupil],
+  year: Year,
+  explanations: Map<Text, Explanation>,
+) -> List<Departure> {
+  claim every pupil in pupils {
+    if departure(pupil, year) is some(found) and explanation_for(found, explanations) is none {
+      result.has(found)
+    }
+  }
+
+  claim every found in result { explanation_for(found, explanations) is none }
+
+  pupils
+    .filter_map(pupil => departure(pupil, year))
+    .filter(found => explanation_for(found, explanations) is none)
+    .sorted_by(found => found.last_seen?.day else Day.min_value())
+}
+
+pub fn explained(
+  pupils: [Pupil],
+  year: Year,
+  explanations: Map<Text, Explanation>,
+) -> List<(Departure, Explanation)> {
+  pupils.filter_map(pupil => {
+    found = try departure(pupil, year)
+    explanation = try explanation_for(found, explanations)
+    (found, explanation)
+  })
+}

@@ -1,0 +1,63 @@
+import ./stays { Stay }
+import ../helpers { fall, on, pupil_with, stay }
+
+fn concern_of(recorded: [Stay], attended: [Stay]) -> Concern? {
+  departure(pupil_with(recorded, attended), fall())?.concern
+}
+
+test "only a mark confirms an arrival, and a row on a roll doesn't" {
+  (left, joined) = (stay(:first, "09-07", "10-02"), stay(:second, "10-05", "11-27"))
+  expect concern_of([left], [left]) == :withdrawn(:first, on("10-02"))
+  expect concern_of([left, joined], [left]) == :never_arrived(:second, on("10-05"))
+  expect concern_of([left, joined], [left, joined]) is none
+}
+
+test "a child who arrives and then leaves again is listed" {
+  (left, joined) = (stay(:first, "09-07", "11-19"), stay(:second, "11-20", "11-24"))
+  expect concern_of([stay(:first, "09-07", "11-27"), joined], [left, joined])
+    == :withdrawn(:second, on("11-24"))
+}
+
+test "a child who's still on the roll is listed after ten missed school days" {
+  recorded = [stay(:first, "09-07", "11-27")]
+  expect concern_of(recorded, [stay(:first, "09-07", "11-16")]) is none
+  expect concern_of(recorded, [stay(:first, "09-07", "11-13")]) == :stopped_attending(:first)
+  expect concern_of(recorded, []) == :never_arrived(:first, on("09-07"))
+}
+
+test "a missed arrival is listed at once, though the old roll is still open" {
+  recorded = [stay(:first, "09-07", "11-27"), stay(:second, "11-26", "11-27")]
+  expect concern_of(recorded, [stay(:first, "09-07", "11-25")])
+    == :never_arrived(:second, on("11-26"))
+}
+
+test "a shared pupil who gives up one school hasn't gone" {
+  shared = [stay(:first, "09-07", "11-27", share: 60), stay(:second, "09-07", "10-02", share: 40)]
+  expect concern_of(shared, shared) is none
+}
+
+test "a child who starts after the marks end isn't late yet" {
+  var year = fall()
+  year.taken.first.retain(day => day <= on("10-30"))
+  expect departure(pupil_with([stay(:first, "11-02", "11-27")], []), year) is none
+  expect departure(pupil_with([stay(:first, "10-30", "11-27")], []), year) is not none
+}
+
+test "an explanation lasts until the child is seen again" {
+  left = [stay(:first, "09-07", "10-02")]
+  left_again = left[..] + [stay(:first, "11-02", "11-06")]
+  var explanations = Map<Text, Explanation>()
+  expect unconfirmed([pupil_with(left, left)], fall(), explanations).size == 1
+
+  explanations["ann"] = Explanation {
+    outcome: :moved_away,
+    details: "Called",
+    by: "Jo",
+    written: 0,
+    last_seen: on("10-02"),
+  }
+
+  expect unconfirmed([pupil_with(left, left)], fall(), explanations).is_empty()
+  expect explained([pupil_with(left, left)], fall(), explanations).size == 1
+  expect unconfirmed([pupil_with(left_again, left_again)], fall(), explanations).size == 1
+}
