@@ -1,0 +1,53 @@
+// What the clerk has decided about each case.
+import json { Json }
+import ./cases { Case }
+import ./plan { Plan }
+import ./stays { Stay }
+
+// A settlement remembers the records that it was made from. If newer files change those, it no
+// longer counts, and the case is open again.
+pub data Settlement { plan: Plan, note: Text, recorded: List<Stay>, proposal: List<Stay> }
+pub Settlement is Json
+
+// They're kept by the pupil's key.
+pub type Settlements = Map<Text, Settlement>
+
+pub type Standing = open | outdated(Settlement) | settled(Settlement) | agreed(Plan)
+
+pub fn Settlement.of(case: Case, plan: Plan, note: Str) -> Settlement {
+  Settlement { plan, note, recorded: case.pupil.recorded, proposal: case.proposal }
+}
+
+pub fn standing(case: Case, settlements: Settlements) -> Standing {
+  // A case that needs settling has a plan only if the clerk made one, from these same records.
+  claim if case.finding.needs_settling and result.plan() is some(plan) {
+    settlements.get(case.pupil.key) is some(it)
+      and it.plan == plan
+      and it.recorded == case.pupil.recorded
+  }
+
+  if settlements.get(case.pupil.key) is some(settlement) {
+    if settlement.recorded == case.pupil.recorded and settlement.proposal == case.proposal {
+      return :settled(settlement)
+    }
+
+    if case.finding.needs_settling { return :outdated(settlement) }
+  }
+
+  if not case.finding.needs_settling and Plan.of(case.pupil.recorded) is some(plan) {
+    return :agreed(plan)
+  }
+
+  :open
+}
+
+// The plan that's funded, which an open case doesn't have.
+pub fn Standing.plan(self) -> Plan? {
+  match self {
+    :settled(settlement) => settlement.plan
+    :agreed(plan) => plan
+    :open | :outdated(_) => none
+  }
+}
+
+pub fn Standing.is_open(self) -> Bool { self is :open | :outdated(_) }
