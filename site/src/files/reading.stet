@@ -3,11 +3,10 @@
 import ./sheet { Row, Sheet, Unreadable }
 import ../rules/calendar { Calendar, Holiday, Term }
 import ../rules/days { Span }
+import ../rules/records { Contents }
 import ../rules/register { Entry, Mark, Register }
 import ../rules/roll { Child, Enrollment }
 import ../rules/stays { Share }
-
-pub type Contents = roll(List<Child>) | calendar(Calendar) | marks(Register)
 
 type Fraction = Decimal(2)
 

@@ -1,0 +1,23 @@
+import ../rules/cases
+
+test "the sample has a case of every kind" {
+  found = cases.compare(load().schools(), [])
+  listed = found.cases
+    .filter(it => it.finding != :ordinary)
+    .map(it => "{it.pupil.name}: {it.finding.name}")
+  expect listed == [
+    "Amara Okafor: double_claim",
+    "Dev Raman: double_claim",
+    "José Núñez: double_claim",
+    "Lena Fischer: double_claim",
+    "Theo Baptiste: overshared",
+    "Mei Tanaka: gap",
+    "Omar Haddad: gap",
+    "Ruby Castellano: no_show",
+    "Noor Siddiqui: wrong_dates",
+    "Wren Adeyemi: wrong_dates",
+    "Hugo Lindqvist: clean_transfer",
+    "Priya Nair: shared",
+  ]
+  expect found.questions.map(it => it.children.second.name) == ["Kate Byrne", "Ezra Sandoval"]
+}
