@@ -1,0 +1,38 @@
+// What the clerk has loaded and decided, which is saved in the browser. Other files can read it,
+// and can change it only by calling the functions here.
+import json { Json }
+import storage
+import ./rules/cases { Case, Comparison }
+import ./rules/departures { Explanation }
+import ./rules/pairing { Answer }
+import ./rules/records { Obstacle, Records }
+import ./rules/settlements { Settlements, Standing }
+import ./sample/sample
+
+pub data Decisions {
+  answers: List<Answer> = [],
+  settlements: Settlements = Map(),
+  explanations: Map<Text, Explanation> = Map(),
+}
+
+Decisions is Json
+
+pub type Progress = compared(Comparison) | blocked(Obstacle)
+
+// The records are large and seldom change, so they're saved apart from the decisions.
+live saved_records = storage.slot("records", sample.load())
+live saved_decisions = storage.slot("decisions", Decisions {})
+
+pub live loaded = @saved_records.value
+pub live answers = @saved_decisions.value.answers
+pub live settled = @saved_decisions.value.settlements
+pub live explanations = @saved_decisions.value.explanations
+
+pub live progress = compare(@loaded, @answers)
+
+fn compare(files: Records, given: [Answer]) -> Progress {
+  schools = files.schools() catch obstacle { return :blocked(obstacle) }
+  :compared(cases.compare(schools, given))
+}
+
+pub fn standing(case: Case) -> Standing { settlements.standing(case, @settled) }

@@ -1,0 +1,63 @@
+// The order in which the clerk is shown the work.
+import ./cases { Case, Comparison, Finding }
+import ./settlements { Settlements }
+import ./stays { Stay }
+import ./year { Year }
+
+pub table Group | title: Str {
+  open          | "To settle"
+  settled       | "Settled"
+  agreed        | "Nothing to settle"
+}
+
+// `stays` are the settled ones, or else those on the rolls.
+pub data Item {
+  key key: Text,
+  name: Text,
+  group: Group,
+  finding: Finding,
+  detail: Text,
+  stays: List<Stay>,
+}
+
+// Pupils who simply stayed at one school are left out.
+pub fn items(comparison: Comparison, decided: Settlements) -> List<Item> {
+  comparison.cases
+    .filter_map(case => item_for(case, comparison.year, decided))
+    .sorted_by(item => Int(item.group))
+}
+
+fn item_for(case: Case, year: Year, decided: Settlements) -> Item? {
+  standing = settlements.standing(case, decided)
+  if standing is :agreed(_) and case.finding == :ordinary { return none }
+  Item {
+    key: case.pupil.key,
+    name: case.pupil.name,
+    group: if standing.is_open() {
+      :open
+    } else if standing is :settled(_) {
+      :settled
+    } else {
+      :agreed
+    },
+    finding: case.finding,
+    detail: detail(case, year),
+    stays: standing.plan()?.stays else case.pupil.recorded,
+  }
+}
+
+fn detail(case: Case, year: Year) -> Text {
+  count = match case.finding {
+    :double_claim | :overshared => cases.double_days(case.pupil.recorded, year).size
+    :gap => stays.gap_days(case.pupil.recorded, year.calendars).size
+    else => return case.finding.label
+  }
+
+  "{case.finding.label} · {count.with_noun("day", "days")}"
+}
+
+// The open item after this one, going round to the top if there's none below.
+pub fn next_open(list: [Item], key: Str) -> Text? {
+  at = list.find_where(item => item.key == key) else 0
+  (try (list[at..] + list[..at]).first_where(item => item.group == :open and item.key != key)).key
+}

@@ -1,0 +1,29 @@
+// The bar along the top of every screen.
+import icons { Icon }
+import router
+import widgets/dialog
+import widgets/toasts
+
+pub view Frame(children: view()) {
+  <div class="shell">
+    <header>
+      <a class="brand" href="/">
+        <svg viewBox="0 0 24 24" width="24" height="24" aria-hidden="true">
+          <rect class="side-first" x="1" y="4" width="13" height="7" rx="2"/>
+          <rect class="side-second" x="10" y="13" width="13" height="7" rx="2"/>
+        </svg>
+        "Whose Pupil, Which Days"
+      </a>
+      <nav aria-label="Screens">
+        <a href="/" aria-current={if is_at("") { "page" }}>
+          <Icon name={icons.arrow_right_left}/>"Cases"
+        </a>
+      </nav>
+    </header>
+    children()
+    <toasts.ToastList/>
+    <dialog.ConfirmDialog/>
+  </div>
+}
+
+fn is_at(segment: Str) -> Bool { (router.segments().first() else "") == segment }
