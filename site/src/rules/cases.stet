@@ -54,7 +54,7 @@ fn find(pupil: Pupil, proposed: [Stay], year: Year) -> Finding {
 }
 
 // A single day at both schools is just the day of a move.
-fn is_shared(list: [Stay]) -> Bool {
+pub fn is_shared(list: [Stay]) -> Bool {
   list.any(one => list.any(other => {
     one.side != other.side and one.span.within(other.span) is some(common) and common.size() > 1
   }))

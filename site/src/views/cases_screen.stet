@@ -1,4 +1,5 @@
 // The queue of cases, and beside it the one that's being settled.
+import ./case_sheet { CaseSheet }
 import ./frame { Frame }
 import ./queue_list { QueueList }
 import ../office
@@ -16,5 +17,10 @@ view Desk(comparison: Comparison, chosen: Str) {
 
   <main class="desk" class.has-choice={not chosen.is_empty()}>
     <aside><QueueList items={@items} current={@current} year={comparison.year.span()}/></aside>
+    <div class="sheet" key={@current}>
+      if comparison.cases.first_where(it => it.pupil.key == @current) is some(case) {
+        <CaseSheet case={case} year={comparison.year}/>
+      }
+    </div>
   </main>
 }

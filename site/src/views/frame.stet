@@ -3,6 +3,7 @@ import icons { Icon }
 import router
 import widgets/dialog
 import widgets/toasts
+import widgets/tooltips
 
 pub view Frame(children: view()) {
   <div class="shell">
@@ -22,6 +23,7 @@ pub view Frame(children: view()) {
     </header>
     children()
     <toasts.ToastList/>
+    <tooltips.Tooltips/>
     <dialog.ConfirmDialog/>
   </div>
 }

@@ -1,0 +1,82 @@
+// Puts a case into the sentences that a clerk would write about it.
+import ./cases { Case }
+import ./days { Day }
+import ./pupil { Pupil }
+import ./sides { Side }
+import ./stays { Stay }
+import ./year { Year }
+
+// What's wrong with the rolls, or why nothing is.
+pub fn problem(case: Case, year: Year) -> Text {
+  recorded = case.pupil.recorded
+  match case.finding {
+    :double_claim | :overshared => excess(recorded, year)
+    :gap => "On neither roll for {school_days(stays.gap_days(recorded, year.calendars))}."
+    :no_show => "On a roll, but never marked present at that school."
+    :wrong_dates => "The dates on the roll aren't those that were attended."
+    :clean_transfer =>
+      "The rolls and the marks agree, and no school day falls between the two schools."
+    :shared => "The two schools' shares never come to more than one enrollment."
+    :ordinary => "Only one school has a record of this pupil."
+  }
+}
+
+fn excess(recorded: [Stay], year: Year) -> Text {
+  most = recorded.map(stay => stays.total_on(recorded, stay.span.from)).max() else 0
+  doubled = cases.double_days(recorded, year)
+  when = if doubled.is_empty() { "a day off" } else { school_days(doubled) }
+  "The rolls add up to {most}% on {when}."
+}
+
+// As in "3 school days, Sep 28 – Sep 30".
+fn school_days(dates: [Day]) -> Text {
+  span = days.Span { from: dates[0], to: dates[dates.size - 1] }
+  "{dates.size.with_noun("school day", "school days")}, {span.label()}"
+}
+
+// What the marks show.
+pub fn evidence(case: Case, year: Year) -> Text {
+  pupil = case.pupil
+  if cases.handovers(case.proposal) is [move] and not cases.is_shared(case.proposal) {
+    (old_school, new_school) = (move.leaving.side, move.joining.side)
+    last = pupil.present.at(old_school).last_where(day => day <= move.leaving.span.to)
+    first = pupil.present.at(new_school).first_where(day => day >= move.joining.span.from)
+    if last is some(left) and first is some(came) {
+      return "Last attended {year.names.at(old_school)} on {days.with_weekday(left)}, and first attended "
+        + "{year.names.at(new_school)} on {days.with_weekday(came)}."
+    }
+  }
+
+  pupil.schools().map(side => attendance(pupil, side, year)).join(" ")
+}
+
+fn attendance(pupil: Pupil, side: Side, year: Year) -> Text {
+  present = pupil.present.at(side)
+  if present.is_empty() { return "Never attended {year.names.at(side)}." }
+  "Attended {year.names.at(side)} on {school_days(present)}."
+}
+
+// What some stays amount to, in a line.
+pub fn outcome(list: [Stay], year: Year) -> Text {
+  whole = stays.extent(list) else return "Counted at neither school"
+  if cases.is_shared(list) { return sharing(list, year) }
+
+  moves = cases.handovers(list).map(move => {
+    "to {year.names.at(move.joining.side)} on {days.with_weekday(move.joining.span.from)}"
+  })
+
+  if not moves.is_empty() { return "Handover {moves.join(", then ")}" }
+
+  schools = Side.all.filter(side => list.any(stay => stay.side == side))
+  "Counted at {schools.map(side => year.names.at(side)).join(" and ")}, {whole.label()}"
+}
+
+fn sharing(list: [Stay], year: Year) -> Text {
+  from = list
+      .map(stay => stay.span.from)
+      .filter(day => Side.all.all(side => stays.share_at(list, side, day) > 0))
+      .min()
+    else panic("a shared pupil is at both schools on some date")
+  shares = Side.all.map(side => "{stays.share_at(list, side, from)}% {year.names.at(side)}")
+  "Shared {shares.join(", ")} from {days.with_weekday(from)}"
+}

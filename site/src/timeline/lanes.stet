@@ -1,0 +1,105 @@
+// The pieces that a timeline is drawn from.
+import ./scale { Scale }
+import ../rules/calendar { Calendar }
+import ../rules/days { Day, Span }
+import ../rules/stays { Stay, full }
+import ../rules/year { Year }
+
+pub view Lane(label: Str, children: view(), ...div) {
+  <div class="lane">
+    <span class="lane-label">{label}</span>
+    <div class="track" ...>children()</div>
+  </div>
+}
+
+// Covers the part of a span that's in the window.
+pub view Piece(span: Span, scale: Scale, children: view(), ...div) {
+  if span.within(scale.window) is some(shown) {
+    <div
+      class="piece"
+      class.cut-start={shown.from > span.from}
+      class.cut-end={shown.to < span.to}
+      style.left="{scale.left(shown.from)}%"
+      style.width="{scale.width(shown)}%"
+      ...
+    >
+      children()
+    </div>
+  }
+}
+
+pub view Axis(scale: Scale) {
+  <Lane label="" class="axis" aria-hidden="true">
+    for month in scale.months() key month.from {
+      <Piece span={month} scale={scale} class="month">
+        {days.format(
+          month.from,
+          if scale.width(month) > 12.0 {
+            "%B"
+          } else if scale.width(month) > 4.0 {
+            "%b"
+          } else {
+            ""
+          },
+        )}
+      </Piece>
+    }
+    for day in scale.ticks() {
+      <Piece span={one_day(day)} scale={scale} class="tick">"{days.date(day).day}"</Piece>
+    }
+  </Lane>
+}
+
+pub fn one_day(day: Day) -> Span { Span { from: day, to: day } }
+
+// Shades the dates on which a school is shut.
+pub view DaysOff(calendar: Calendar, scale: Scale) {
+  for run in days.runs(scale.window.days().filter(day => not calendar.is_open(day))) key run.from {
+    <Piece span={run} scale={scale} class="day-off"></Piece>
+  }
+}
+
+pub view Holidays(calendar: Calendar, scale: Scale) {
+  for at, holiday in calendar.holidays key at {
+    shown = holiday.span.within(scale.window) else continue
+    <Piece
+      span={shown}
+      scale={scale}
+      class="holiday"
+      data-tip="{holiday.name}, {holiday.span.label()}"
+    >
+      if scale.width(shown) > 1.1 * F64(holiday.name.size) - 3.0 { {holiday.name} }
+    </Piece>
+  }
+}
+
+pub view Bar(stay: Stay, scale: Scale) {
+  live label = if stay.share == full {
+    stay.span.label()
+  } else {
+    "{stay.share}% · {stay.span.label()}"
+  }
+
+  <Piece
+    span={stay.span}
+    scale={scale}
+    class="bar"
+    class.part-time={stay.share < full}
+    data-tip={@label}
+  >
+    <span>{@label}</span>
+  </Piece>
+}
+
+// Marks the dates that the stays count twice, and the school days that they leave to nobody.
+pub view Faults(list: [Stay], year: Year, scale: Scale) {
+  live excess = days.runs(stays.excess_days(list))
+  live gaps = days.runs(stays.gap_days(list, year.calendars))
+
+  for run in @excess key run.from {
+    <Piece span={run} scale={scale} class="excess" data-tip="Over 100%: {run.label()}"></Piece>
+  }
+  for run in @gaps key run.from {
+    <Piece span={run} scale={scale} class="gap" data-tip="At neither school: {run.label()}"></Piece>
+  }
+}

@@ -1,0 +1,74 @@
+import test_tabs { BrowserTab, css }
+import ../browsing { choose, open_case }
+import ../helpers { on }
+
+with test_tabs
+
+// Measures the pieces that are drawn, and turns them back into dates. With all dates shown, the
+// timeline has the 114 from August 31 to December 22.
+fn drawn(tab: BrowserTab, selector: Str) -> List<Text> {
+  track = tab.bounding_box(css(".track.axis"))
+  tab.bounding_boxes(css(selector)).map(box => {
+    edges = [box.x, box.x + box.width].map(x => {
+      on("08-31") + ((x - track.x) * 114.0 / track.width).round().to_int_clamped(0, 114)
+    })
+
+    days.Span { from: edges[0], to: edges[1] - 1 }.label()
+  })
+}
+
+test "rolls, marks, the double claim and the proposal are each drawn on their own dates" {
+  tab = open_case("Amara Okafor")
+  tab.click("All dates")
+  expect drawn(tab, ".roll .bar") == ["Aug 31 – Nov 6", "Oct 8 – Dec 22"]
+  expect drawn(tab, ".side-first .present").last() == "Oct 6"
+  expect drawn(tab, ".side-second .present").first() == "Oct 9"
+  expect drawn(tab, ".side-second .absent").first() == "Oct 8"
+  expect drawn(tab, ".recorded .excess") == ["Oct 8 – Nov 6"]
+  expect drawn(tab, ".stays .bar") == ["Aug 31 – Oct 6", "Oct 9 – Dec 22"]
+  expect drawn(tab, ".handover") == ["Oct 9"]
+  expect drawn(tab, ".counted .gap") == ["Oct 7 – Oct 8"]
+}
+
+test "a gap is drawn on neither school's break" {
+  tab = open_case("Mei Tanaka")
+  tab.click("All dates")
+  expect drawn(tab, ".recorded .gap") == ["Oct 8 – Oct 9", "Oct 26 – Oct 27"]
+  expect drawn(tab, ".side-first .marks .day-off").has("Oct 10 – Oct 18")
+  expect drawn(tab, ".side-second .marks .day-off").has("Oct 17 – Oct 25")
+}
+
+test "each kind of case is put into words" {
+  tab = open_case("Amara Okafor")
+  expect tab.texts(css(".story")) == [
+    "The rolls add up to 200% on 22 school days, Oct 8 – Nov 6. Last attended Marlow Street on "
+      + "Tue, Oct 6, and first attended Quarry Hill on Fri, Oct 9.",
+  ]
+
+  for (name, problem, outcome) in [
+    (
+      "Lena Fischer",
+      "The rolls add up to 200% on 37 school days, Sep 24 – Nov 13.",
+      "Handover to Quarry Hill on Thu, Sep 24, then to Marlow Street on Wed, Nov 4",
+    ),
+    (
+      "Theo Baptiste",
+      "The rolls add up to 140% on 58 school days, Sep 28 – Dec 18.",
+      "Shared 60% Marlow Street, 40% Quarry Hill from Mon, Sep 28",
+    ),
+    (
+      "Omar Haddad",
+      "On neither roll for 7 school days, Nov 16 – Nov 24.",
+      "Handover to Marlow Street on Mon, Nov 16",
+    ),
+    (
+      "Ruby Castellano",
+      "On a roll, but never marked present at that school.",
+      "Counted at Marlow Street, Aug 31 – Nov 13",
+    ),
+  ] {
+    choose(tab, name)
+    expect tab.texts(css(".story strong")) == [problem]
+    expect tab.texts(css(".outcome")) == [outcome]
+  }
+}
