@@ -12,13 +12,14 @@
   --first: light-dark(#0f766e, #4cc9ba);
   --second: light-dark(#5b4bb7, #a99cf7);
   --double: light-dark(#be2f2a, #ff8f85);
-  --gap: light-dark(#9a5b00, #f0b44c);
+  --neither: light-dark(#9a5b00, #f0b44c);
+  --done: light-dark(#24702f, #7fd68c);
 }
 
 .side-first { --school: var(--first); }
 .side-second { --school: var(--second); }
 .finding-double_claim, .finding-overshared { --finding: var(--double); }
-.finding-gap, .finding-no_show, .finding-wrong_dates { --finding: var(--gap); }
+.finding-gap, .finding-no_show, .finding-wrong_dates { --finding: var(--neither); }
 
 .brand { font: 600 1.15rem var(--font-heading); }
 .brand rect { fill: var(--school); }
@@ -34,3 +35,28 @@ h1, h2 { letter-spacing: -0.01em; }
   background: color-mix(in srgb, var(--finding, var(--muted-foreground)) 12%, transparent);
   color: var(--finding, var(--muted-foreground));
 }
+.case h2 { margin: 0; font: 600 1.1rem var(--font-heading); }
+
+/* The decision stays in view at the foot of the case, however far the rest is scrolled. */
+.case > .verdict {
+  position: sticky;
+  bottom: 0;
+  z-index: 5;
+  display: flex;
+  flex-wrap: wrap;
+  gap: 0.5rem;
+  align-items: center;
+  min-height: 4.25rem;
+  margin: auto calc(-1 * var(--sheet-margin)) 0;
+  padding: 0.6rem var(--sheet-margin);
+  border-top: 1px solid var(--border);
+  background: var(--card);
+  box-shadow: 0 -4px 14px #0000000d;
+}
+.verdict > :first-child { flex: 1 1 12rem; }
+.verdict p { margin: 0; font: 600 1.2rem / 1.25 var(--font-heading); }
+.verdict small { color: var(--muted-foreground); font-size: 0.72rem; font-weight: 600; letter-spacing: 0.06em; text-transform: uppercase; }
+.verdict .primary { min-width: 8.5rem; }
+.case > .verdict.refused { background: color-mix(in srgb, var(--double) 9%, var(--card)); color: var(--double); }
+.case > .verdict.settled { background: color-mix(in srgb, var(--done) 10%, var(--card)); }
+.verdict.settled small { color: var(--done); }

@@ -84,7 +84,7 @@
 .excess, .gap { border-radius: 3px; }
 .piece.excess, .piece.gap { inset-block: 0.2rem; }
 .excess { background: repeating-linear-gradient(135deg, var(--double) 0 3px, color-mix(in srgb, var(--double) 45%, var(--card)) 3px 6px); }
-.gap { background: light-dark(#f0b44c, #b97d18); box-shadow: inset 0 0 0 1px var(--gap); }
+.gap { background: light-dark(#f0b44c, #b97d18); box-shadow: inset 0 0 0 1px var(--neither); }
 
 /* The line runs up through both schools' marks, to show what the date was taken from. */
 .handover::before {

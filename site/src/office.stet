@@ -6,7 +6,7 @@ import ./rules/cases { Case, Comparison }
 import ./rules/departures { Explanation }
 import ./rules/pairing { Answer }
 import ./rules/records { Obstacle, Records }
-import ./rules/settlements { Settlements, Standing }
+import ./rules/settlements { Settlement, Settlements, Standing }
 import ./sample/sample
 
 pub data Decisions {
@@ -36,3 +36,11 @@ fn compare(files: Records, given: [Answer]) -> Progress {
 }
 
 pub fn standing(case: Case) -> Standing { settlements.standing(case, @settled) }
+
+pub fn settle(key: Str, settlement: Settlement) {
+  @saved_decisions.change(it => it.settlements[key] = copy settlement)
+}
+
+pub fn reopen(key: Str) {
+  @saved_decisions.change(it => it.settlements.retain((other, _) => other != key))
+}

@@ -1,4 +1,5 @@
 // The queue of cases, and beside it the one that's being settled.
+import icons { Icon }
 import ./case_sheet { CaseSheet }
 import ./frame { Frame }
 import ./queue_list { QueueList }
@@ -19,8 +20,23 @@ view Desk(comparison: Comparison, chosen: Str) {
     <aside><QueueList items={@items} current={@current} year={comparison.year.span()}/></aside>
     <div class="sheet" key={@current}>
       if comparison.cases.first_where(it => it.pupil.key == @current) is some(case) {
-        <CaseSheet case={case} year={comparison.year}/>
+        <CaseSheet case={case} year={comparison.year} next={queue.next_open(@items, @current)}/>
+      } else {
+        <NoCase is_lost={not chosen.is_empty()}/>
       }
     </div>
   </main>
+}
+
+view NoCase(is_lost: Bool) {
+  <div class="empty">
+    if is_lost {
+      <h1>"That pupil isn't in these records"</h1>
+      <a class="button" href="/">"Go to the cases"</a>
+    } else {
+      <Icon name={icons.circle_check_big}/>
+      <h1>"Nothing is left to settle"</h1>
+      <p>"No pupil is counted for more than one enrollment on any date."</p>
+    }
+  </div>
 }

@@ -1,0 +1,104 @@
+import test_tabs { css, open_tab }
+import ../browsing { choose, open_case }
+
+with test_tabs
+
+test "a proposal is settled, kept, and followed by the next case" {
+  tab = open_tab("/")
+  expect tab.texts(css(".counts dd")) == ["26 (−18 on 44 claimed)", "45 (−1 on 46 claimed)", "2"]
+  tab.type("Note for the file", "Phoned both offices")
+  tab.click("Settle")
+  tab.reload()
+  expect tab.texts(css(".tally p")) == ["1 of 10 settled"]
+  expect tab.texts(css(".counted-periods li"))
+    == ["Marlow Street Aug 31 – Oct 6, at 100%", "Quarry Hill Oct 9 – Dec 22, at 100%"]
+  expect tab.is_visible("Note: Phoned both offices")
+  tab.click("Next case")
+  expect tab.texts(css("h1")) == ["Dev Raman"]
+}
+
+test "more than one enrollment can't be settled" {
+  tab = open_tab("/")
+  tab.type("Last day of period 1", "2026-10-12")
+  expect tab.texts(css(".refusal"))
+    == ["That comes to 200% on Oct 9 – Oct 12. A pupil can't be counted for more than 100%."]
+  expect tab.is_disabled("Settle") and tab.count(css(".counted .excess")) == 1
+
+  tab.type("Share of period 1", "50")
+  tab.type("Share of period 2", "51")
+  expect tab.is_disabled("Settle")
+  tab.type("Share of period 2", "50")
+  expect tab.is_enabled("Settle")
+}
+
+test "a half-filled or mistyped period says what it needs" {
+  tab = open_tab("/")
+  tab.click("Add a period at Quarry Hill")
+  expect tab.has_text(css(".refusal"), "Each period needs") and tab.is_disabled("Settle")
+  tab.type("First day of period 3", "2026-10-08")
+  tab.type("Last day of period 3", "2026-10-07")
+  expect tab.is_visible("A period at Quarry Hill ends before it begins.")
+  tab.type("First day of period 3", "0026-10-07")  // The field takes this for half typed.
+  expect tab.has_text(css(".refusal"), "Each period needs")
+  tab.type("First day of period 3", "2025-10-07")
+  expect tab.is_visible("Quarry Hill's calendar only covers Sep 2 – Dec 22.")
+  tab.click("Remove period 3")
+  tab.type("Share of period 2", "120")
+  expect tab.is_disabled("Settle")
+}
+
+test "the old school can keep the days before the handover" {
+  tab = open_tab("/")
+  expect not tab.is_visible("As on the rolls")
+  tab.click("Old school until handover")
+  expect tab.value("Last day of period 1") == "2026-10-08"
+  expect tab.texts(css(".counts dd")) == ["28 (−16 on 44 claimed)", "45 (−1 on 46 claimed)"]
+  choose(tab, "Omar Haddad")
+  tab.click("As on the rolls")
+  expect tab.texts(css(".counts dd")) == ["15 as claimed", "46 as claimed", "7"]
+}
+
+test "changes wait while another case is looked at, and don't leak into it" {
+  tab = open_tab("/")
+  tab.type("First day of period 2", "2026-10-07")
+  choose(tab, "Dev Raman")
+  expect tab.value("First day of period 2") == "2026-11-09"
+  choose(tab, "Amara Okafor")
+  expect tab.value("First day of period 2") == "2026-10-07"
+}
+
+test "reopening starts from what was settled" {
+  tab = open_tab("/")
+  tab.type("First day of period 2", "2026-10-07")
+  tab.click("Settle")
+  tab.reload()
+  tab.click("Reopen")
+  expect tab.texts(css(".tally p")) == ["0 of 10 settled"]
+  expect tab.value("First day of period 2") == "2026-10-07"
+}
+
+test "a clean transfer can still be corrected" {
+  tab = open_case("Hugo Lindqvist")
+  expect not tab.is_visible("Settle")
+  tab.click("Correct anyway")
+  tab.type("First day of period 2", "2026-10-27")
+  tab.click("Settle")
+  expect tab.texts(css("[data-group=settled] .name")) == ["Hugo Lindqvist"]
+}
+
+test "a double click settles just the case that was on the screen" {
+  tab = open_tab("/")
+  test_tabs.browser_only()
+  tab.click("Settle")
+  tab.double_click("Next case")
+  expect tab.texts(css("h1")) == ["Dev Raman"] and tab.texts(css(".tally p")) == ["1 of 10 settled"]
+  tab.double_click("Settle")
+  expect tab.texts(css(".tally p")) == ["2 of 10 settled"]
+}
+
+test "two tabs' settlements are both kept" {
+  (one, other) = (open_case("Mei Tanaka"), open_case("Dev Raman"))
+  one.click("Settle")
+  other.click("Settle")
+  expect one.texts(css("[data-group=settled] .name")) == ["Dev Raman", "Mei Tanaka"]
+}
