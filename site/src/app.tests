@@ -26,3 +26,11 @@ test "an unknown address leads back to the cases" {
   tab.click("Go to the cases")
   expect tab.count(css(".queue")) == 1
 }
+
+test "a case's address leads back to it, and doesn't name the child" {
+  tab = open_tab("/")
+  tab.click(css(".queue .name", text: "Mei Tanaka"))
+  expect not tab.address().contains("tanaka")
+  expect open_tab(tab.address()).texts(css("h1")) == ["Mei Tanaka"]
+  expect open_tab("/?pupil=nobody").is_visible("That pupil isn't in these records")
+}

@@ -1,4 +1,6 @@
 // One real child, with all that the two schools have recorded about them.
+import codec
+import sha256
 import ./days { Day }
 import ./register { Mark }
 import ./roll { Child }
@@ -33,9 +35,11 @@ pub fn Pupil.of(records: Both<Child?>, schools: Both<School>, year: Year) -> Pup
   }
 }
 
-// The key changes with the pairing, so what was decided of one pupil never passes to another.
-fn key_for(records: Both<Child?>) -> Text {
-  "{records.first?.key else ""}~{records.second?.key else ""}"
+// The key changes with the pairing, so what was decided of one pupil never passes to another. It
+// goes in the page's address, and is hashed to keep the child's name and birth date out of that.
+pub fn key_for(records: Both<Child?>) -> Text {
+  both_keys = "{records.first?.key else ""}~{records.second?.key else ""}"
+  codec.hex(sha256.sha256(both_keys)[..8])
 }
 
 fn days_marked(
