@@ -92,7 +92,7 @@
   position: absolute;
   inset: -9.9rem auto -4rem -1px;
   z-index: 1;
-  border-left: 2px dotted var(--school);
+  border-left: 1.5px dashed var(--muted-foreground);
   pointer-events: none;
 }
 .handover span {
@@ -106,6 +106,16 @@
   font-weight: 700;
   translate: -50%;
 }
+
+.grip { position: absolute; inset: -0.2rem; border-radius: 6px; cursor: ew-resize; touch-action: none; }
+.movable .handover span::before { content: "‹ "; }
+.movable .handover span::after { content: " ›"; }
+.piece.edge { inset-block: 0.2rem; }
+.edge .grip { z-index: 2; width: 1.1rem; }
+.first-day .grip { right: auto; }
+.last-day .grip { left: auto; }
+.edge .grip::before { content: ""; position: absolute; inset: 0.55rem 0.42rem; border-radius: 2px; background: var(--card); }
+.timeline .hint { margin-inline-start: auto; color: var(--muted-foreground); }
 
 .legend { display: flex; flex-wrap: wrap; gap: 0.25rem 1rem; margin: 0; padding: 0; color: var(--muted-foreground); font-size: 0.78rem; list-style: none; }
 .legend li { display: flex; gap: 0.35rem; align-items: center; margin: 0; }

@@ -1,5 +1,5 @@
 // Compares the two schools' records, and says of each pupil what there is to settle.
-import ./days { Day }
+import ./days { Day, Span }
 import ./pairing { Answer, Question }
 import ./proposal
 import ./pupil { Pupil }
@@ -92,8 +92,13 @@ pub fn bridged(list: [Stay], year: Year) -> List<Stay> {
   moves = handovers(list)
   list.map(stay => {
     move = moves.first_where(it => it.leaving == stay) else return stay
-    before_move = days.Span { from: stay.span.from, to: move.joining.span.from - 1 }
-    to = year.calendars.at(stay.side).school_days(before_move).last() else return stay
-    Stay { ..stay, span: days.Span { from: stay.span.from, to } }
+    kept_until(stay, move.joining.span.from, year)
   })
+}
+
+// The stay, ending on its school's last school day before the handover.
+pub fn kept_until(stay: Stay, handover: Day, year: Year) -> Stay {
+  from = stay.span.from
+  to = year.calendars.at(stay.side).school_days(Span { from, to: handover - 1 }).last() else from
+  Stay { ..stay, span: Span { from, to } }
 }

@@ -13,9 +13,9 @@ pub fn Scale.left(self, day: Day) -> F64 { F64(day - @window.from) * 100.0 / F64
 
 pub fn Scale.width(self, span: Span) -> F64 { F64(span.size()) * 100.0 / F64(@window.size()) }
 
-// The date under a point, which is some fraction of the way across.
-pub fn Scale.day_at(self, fraction: F64) -> Day {
-  @window.from + (fraction * F64(@window.size())).floor().to_int_clamped(0, @window.size() - 1)
+// Where a date ends up if it's dragged by some fraction of the timeline's width.
+pub fn Scale.dragged(self, day: Day, fraction: F64) -> Day {
+  (F64(day) + fraction * F64(@window.size())).round().to_int_clamped(@window.from, @window.to)
 }
 
 // The part of the window that's in each month.

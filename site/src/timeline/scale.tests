@@ -1,9 +1,9 @@
 import ../helpers { fall, on, pupil_with, span, stay }
 
-test "a point maps back to the date that's drawn there, or to the nearest end" {
+test "dates are placed by the window, and can't be dragged out of it" {
   scale = Scale { window: span("09-22", "10-11") }
   expect scale.left(on("09-27")) == 25.0 and scale.width(span("10-01", "10-02")) == 10.0
-  expect [-1.0, 0.26, 0.99, 3.0].map(it => scale.day_at(it))
+  expect [-1.0, 0.01, 0.7, 3.0].map(it => scale.dragged(on("09-27"), it))
     == ["09-22", "09-27", "10-11", "10-11"].map(on)
   expect scale.months() == [span("09-22", "09-30"), span("10-01", "10-11")]
 }

@@ -1,4 +1,5 @@
 // One pupil's year, day by day: what each school recorded, and under that what's to be counted.
+import ./counted_lanes { CountedLanes }
 import ./lanes { Axis, Bar, DaysOff, Faults, Holidays, Lane, Piece, one_day }
 import ./scale { Scale }
 import ../rules/cases { Case }
@@ -9,7 +10,14 @@ import ../rules/stays { Stay }
 import ../rules/year { Year }
 
 // `counted` are the stays to draw under the heading, if there is one.
-pub view Timeline(case: Case, year: Year, heading: Str = "", counted: [Stay] = []) {
+pub view Timeline(
+  case: Case,
+  year: Year,
+  heading: Str = "",
+  counted: [Stay] = [],
+  can_move: Bool = false,
+  on.move: List<Stay>,
+) {
   var shows_all = false
   live close_up = scale.close_up(case, year)
   live shown = Scale { window: if @shows_all { year.span() } else { @close_up } }
@@ -29,6 +37,8 @@ pub view Timeline(case: Case, year: Year, heading: Str = "", counted: [Stay] = [
             heading={heading}
             schools={case.pupil.schools()}
             counted={counted}
+            can_move={can_move}
+            on.move={on.move(value)}
             year={year}
             scale={@shown}
           />
@@ -37,6 +47,9 @@ pub view Timeline(case: Case, year: Year, heading: Str = "", counted: [Stay] = [
     </div>
     <figcaption>
       <Legend/>
+      if can_move {
+        <small class="hint wide-only">"Drag a date to change it"</small>
+      }
       if @close_up != year.span() {
         <div class="segmented" role="group" aria-label="Dates shown">
           <button
@@ -90,29 +103,6 @@ view SchoolLanes(pupil: Pupil, side: Side, year: Year, scale: Scale) {
         ></Piece>
       }
     </Lane>
-  </div>
-}
-
-view CountedLanes(heading: Str, schools: [Side], counted: [Stay], year: Year, scale: Scale) {
-  <div class="lanes counted">
-    <Lane label={heading} class="flags">
-      for at, move in cases.handovers(counted) key at {
-        <Piece
-          span={one_day(move.joining.span.from)}
-          scale={scale}
-          class="handover side-{move.joining.side.name}"
-        >
-          <span>{days.short(move.joining.span.from)}</span>
-        </Piece>
-      }
-    </Lane>
-    for side in schools {
-      <Lane label={year.names.at(side)} class="stays side-{side.name}">
-        <DaysOff calendar={year.calendars.at(side)} scale={scale}/>
-        for at, stay in counted if stay.side == side key at { <Bar stay={stay} scale={scale}/> }
-      </Lane>
-    }
-    <Lane label="Together" class="faults"><Faults list={counted} year={year} scale={scale}/></Lane>
   </div>
 }
 

@@ -72,3 +72,56 @@ test "each kind of case is put into words" {
     expect tab.texts(css(".outcome")) == [outcome]
   }
 }
+
+// Presses on a grip, and moves the pointer some days along without letting go.
+fn pull(tab: BrowserTab, grip: Str, day_count: F64) {
+  tab.click("All dates")
+  (track, box) = (tab.bounding_box(css(".track.axis")), tab.bounding_box(grip))
+  tab.point_at(grip, box.width / 2.0, 5.0)
+  tab.pointer_down()
+  tab.point_at(
+    css(".track.axis"),
+    box.x + box.width / 2.0 - track.x + day_count * track.width / 114.0,
+    5.0,
+  )
+}
+
+test "dragging the handover moves both schools' dates, until it's let go" {
+  tab = open_case("Amara Okafor")
+  pull(tab, "Handover 1", -4.0)
+  tab.pointer_up()
+  tab.point_at(css(".track.flags"), 500.0, 5.0)
+  expect drawn(tab, ".stays .bar") == ["Aug 31 – Oct 2", "Oct 5 – Dec 22"]
+  expect tab.value("First day of period 2") == "2026-10-05"
+}
+
+test "an end that's dragged too far is refused, and Escape puts it back" {
+  tab = open_case("Amara Okafor")
+  pull(tab, "End of period 1", 14.0)
+  expect drawn(tab, ".counted .excess") == ["Oct 9 – Oct 20"] and tab.is_disabled("Settle")
+  tab.press("escape")
+  tab.pointer_up()
+  expect tab.value("Last day of period 1") == "2026-10-06" and tab.is_enabled("Settle")
+}
+
+test "a touch that the browser takes over changes nothing" {
+  tab = test_tabs.open_blank_tab()
+  tab.add_touch_screen()
+  tab.visit("/")
+  tab.finger_down("End of period 1", 5.0, 5.0)
+  tab.finger_move(css(".track.flags"), 20.0, 5.0)
+  expect tab.value("Last day of period 1") != "2026-10-06"
+  tab.cancel_touch()
+  expect tab.value("Last day of period 1") == "2026-10-06"
+}
+
+test "the arrow keys move a date by school days, and a settled case has no grips" {
+  tab = open_case("Amara Okafor")
+  tab.press_in("Handover 1", "right")
+  expect tab.texts(css(".outcome")) == ["Handover to Quarry Hill on Mon, Oct 12"]
+  tab.press("left")
+  tab.press("left")
+  expect tab.texts(css(".outcome")) == ["Handover to Quarry Hill on Thu, Oct 8"]
+  tab.click("Settle")
+  expect tab.count(css(".grip")) == 0
+}

@@ -111,7 +111,14 @@ view Settling(case: Case, year: Year) {
     office.settle(case.pupil.key, Settlement.of(case, plan, @work.note.trim()))
   }
 
-  <Timeline case={case} year={year} heading={@heading} counted={@counted}/>
+  <Timeline
+    case={case}
+    year={year}
+    heading={@heading}
+    counted={@counted}
+    can_move={@counted.size == @work.rows.size}
+    on.move={@work.rows = draft.rows_for(value)}
+  />
   <div class="details">
     <Periods rows={edit @work.rows} case={case} year={year}/>
     <div class="stack">

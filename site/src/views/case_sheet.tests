@@ -88,8 +88,9 @@ test "a clean transfer can still be corrected" {
 
 test "a double click settles just the case that was on the screen" {
   tab = open_tab("/")
-  test_tabs.browser_only()
+  settle = tab.bounding_box("Settle")
   tab.click("Settle")
+  expect tab.bounding_box("Next case").overlaps(settle)
   tab.double_click("Next case")
   expect tab.texts(css("h1")) == ["Dev Raman"] and tab.texts(css(".tally p")) == ["1 of 10 settled"]
   tab.double_click("Settle")
