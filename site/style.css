@@ -19,7 +19,7 @@
 .side-first { --school: var(--first); }
 .side-second { --school: var(--second); }
 .finding-double_claim, .finding-overshared { --finding: var(--double); }
-.finding-gap, .finding-no_show, .finding-wrong_dates { --finding: var(--neither); }
+.finding-possible_match, .finding-gap, .finding-no_show, .finding-wrong_dates { --finding: var(--neither); }
 
 .brand { font: 600 1.15rem var(--font-heading); }
 .brand rect { fill: var(--school); }
@@ -60,3 +60,6 @@ h1, h2 { letter-spacing: -0.01em; }
 .case > .verdict.refused { background: color-mix(in srgb, var(--double) 9%, var(--card)); color: var(--double); }
 .case > .verdict.settled { background: color-mix(in srgb, var(--done) 10%, var(--card)); }
 .verdict.settled small { color: var(--done); }
+
+/* Toasts keep clear of the buttons at the foot of a case. */
+.toasts { --toasts-inset: auto 1rem 8.5rem auto; }

@@ -4,7 +4,7 @@ with test_tabs
 
 test "the first visit lists the sample's cases, with double claims first" {
   tab = open_tab("/")
-  expect tab.texts(css(".tally p")) == ["0 of 10 settled"]
+  expect tab.texts(css(".tally p")) == ["0 of 12 settled"]
   expect tab.texts(css("[data-group=open] .name"))[..2] == ["Amara Okafor", "Dev Raman"]
   expect tab.texts(css("[data-group=open] .detail")) == [
     "Double claim · 22 days",
@@ -17,6 +17,8 @@ test "the first visit lists the sample's cases, with double claims first" {
     "Never attended",
     "Dates don't match marks",
     "Dates don't match marks",
+    "Same child?",
+    "Same child?",
   ]
   expect tab.texts(css("[data-group=agreed] .name")) == ["Hugo Lindqvist", "Priya Nair"]
 }

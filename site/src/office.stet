@@ -2,11 +2,13 @@
 // and can change it only by calling the functions here.
 import json { Json }
 import storage
-import ./rules/cases { Case, Comparison }
+import ./rules/cases { Case }
+import ./rules/comparison { Comparison }
 import ./rules/departures { Explanation }
 import ./rules/pairing { Answer }
 import ./rules/records { Obstacle, Records }
 import ./rules/settlements { Settlement, Settlements, Standing }
+import ./rules/sides { Both }
 import ./sample/sample
 
 pub data Decisions {
@@ -32,7 +34,7 @@ pub live progress = compare(@loaded, @answers)
 
 fn compare(files: Records, given: [Answer]) -> Progress {
   schools = files.schools() catch obstacle { return :blocked(obstacle) }
-  :compared(cases.compare(schools, given))
+  :compared(comparison.compare(schools, given))
 }
 
 pub fn standing(case: Case) -> Standing { settlements.standing(case, @settled) }
@@ -43,4 +45,12 @@ pub fn settle(key: Str, settlement: Settlement) {
 
 pub fn reopen(key: Str) {
   @saved_decisions.change(it => it.settlements.retain((other, _) => other != key))
+}
+
+// With none, the earlier answer is taken back.
+pub fn answer(keys: Both<Text>, is_same: Bool?) {
+  @saved_decisions.change(it => {
+    it.answers.retain(earlier => earlier.keys != keys)
+    if is_same is some(given) { it.answers.push(Answer { keys, is_same: given }) }
+  })
 }

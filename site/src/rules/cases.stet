@@ -1,11 +1,10 @@
-// Compares the two schools' records, and says of each pupil what there is to settle.
+// Says of each pupil what there is to settle.
 import ./days { Day, Span }
-import ./pairing { Answer, Question }
 import ./proposal
 import ./pupil { Pupil }
-import ./sides { Both, Side }
+import ./sides { Side }
 import ./stays { Stay }
-import ./year { School, Year }
+import ./year { Year }
 
 // They're in the order in which a clerk should take them.
 pub table Finding | label: Str                | needs_settling: Bool {
@@ -14,21 +13,13 @@ pub table Finding | label: Str                | needs_settling: Bool {
   gap             | "Gap"                     | true
   no_show         | "Never attended"          | true
   wrong_dates     | "Dates don't match marks" | true
+  possible_match  | "Same child?"             | true
   clean_transfer  | "Clean transfer"          | false
   shared          | "Shared part time"        | false
   ordinary        | "One school"              | false
 }
 
 pub data Case { pupil: Pupil, finding: Finding, proposal: List<Stay> }
-pub data Comparison { year: Year, cases: List<Case>, questions: List<Question> }
-
-pub fn compare(schools: Both<School>, answers: [Answer]) -> Comparison {
-  year = Year.of(schools)
-  pairs = pairing.pair(sides.both(side => schools.at(side).roll), answers)
-  var cases = pairs.map(records => Case.of(Pupil.of(records, schools, year), year))
-  cases.sort_by(case => (Int(case.finding), case.pupil.name[..]))
-  Comparison { year, cases, questions: pairing.questions(pairs, answers) }
-}
 
 pub fn Case.of(pupil: Pupil, year: Year) -> Case {
   proposed = proposal.propose(pupil, year)

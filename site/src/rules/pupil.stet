@@ -23,7 +23,7 @@ pub data Pupil {
 pub fn Pupil.of(records: Both<Child?>, schools: Both<School>, year: Year) -> Pupil {
   child = records.first else records.second else panic("a pair has at least one child")
   Pupil {
-    key: key_for(records),
+    key: key_for(sides.both(side => records.at(side)?.key else "")),
     name: child.name,
     born: child.born,
     records,
@@ -37,9 +37,8 @@ pub fn Pupil.of(records: Both<Child?>, schools: Both<School>, year: Year) -> Pup
 
 // The key changes with the pairing, so what was decided of one pupil never passes to another. It
 // goes in the page's address, and is hashed to keep the child's name and birth date out of that.
-pub fn key_for(records: Both<Child?>) -> Text {
-  both_keys = "{records.first?.key else ""}~{records.second?.key else ""}"
-  codec.hex(sha256.sha256(both_keys)[..8])
+pub fn key_for(child_keys: Both<Text>) -> Text {
+  codec.hex(sha256.sha256("{child_keys.first}~{child_keys.second}")[..8])
 }
 
 fn days_marked(

@@ -1,5 +1,6 @@
 // The order in which the clerk is shown the work.
-import ./cases { Case, Comparison, Finding }
+import ./cases { Case, Finding }
+import ./comparison { Comparison, Match }
 import ./settlements { Settlements }
 import ./stays { Stay }
 import ./year { Year }
@@ -20,14 +21,26 @@ pub data Item {
   stays: List<Stay>,
 }
 
-// Pupils who simply stayed at one school are left out.
-pub fn items(comparison: Comparison, decided: Settlements) -> List<Item> {
-  comparison.cases
-    .filter_map(case => item_for(case, comparison.year, decided))
-    .sorted_by(item => Int(item.group))
+// Pupils who simply stayed at one school are left out, and two children who may be one are
+// listed once, as a question.
+pub fn items(compared: Comparison, decided: Settlements) -> List<Item> {
+  listed = compared.cases.filter_map(case => item_for(case, compared.year, decided))
+  (listed + compared.matches.map(item_to_ask)).sorted_by(item => Int(item.group))
+}
+
+fn item_to_ask(found: Match) -> Item {
+  Item {
+    key: found.together.pupil.key,
+    name: found.names(" / "),
+    group: :open,
+    finding: :possible_match,
+    detail: Finding.possible_match.label,
+    stays: found.together.pupil.recorded,
+  }
 }
 
 fn item_for(case: Case, year: Year, decided: Settlements) -> Item? {
+  if case.finding == :possible_match { return none }
   standing = settlements.standing(case, decided)
   if standing is :agreed(_) and case.finding == :ordinary { return none }
   Item {

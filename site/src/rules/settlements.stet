@@ -26,6 +26,7 @@ pub fn standing(case: Case, settlements: Settlements) -> Standing {
       and it.recorded == case.pupil.recorded
   }
 
+  if case.finding == :possible_match { return :open }
   if settlements.get(case.pupil.key) is some(settlement) {
     if settlement.recorded == case.pupil.recorded and settlement.proposal == case.proposal {
       return :settled(settlement)

@@ -14,6 +14,7 @@ pub fn problem(case: Case, year: Year) -> Text {
     :gap => "On neither roll for {school_days(stays.gap_days(recorded, year.calendars))}."
     :no_show => "On a roll, but never marked present at that school."
     :wrong_dates => "The dates on the roll aren't those that were attended."
+    :possible_match => "The other school has a child who may be the same one."
     :clean_transfer =>
       "The rolls and the marks agree, and no school day falls between the two schools."
     :shared => "The two schools' shares never come to more than one enrollment."

@@ -1,7 +1,7 @@
-import ../rules/cases
+import ../rules/comparison
 
 test "the sample has a case of every kind" {
-  found = cases.compare(load().schools(), [])
+  found = comparison.compare(load().schools(), [])
   listed = found.cases
     .filter(it => it.finding != :ordinary)
     .map(it => "{it.pupil.name}: {it.finding.name}")
@@ -16,8 +16,13 @@ test "the sample has a case of every kind" {
     "Ruby Castellano: no_show",
     "Noor Siddiqui: wrong_dates",
     "Wren Adeyemi: wrong_dates",
+    "Eli Sandoval: possible_match",
+    "Ezra Sandoval: possible_match",
+    "Kate Byrne: possible_match",
+    "Katherine Byrne: possible_match",
     "Hugo Lindqvist: clean_transfer",
     "Priya Nair: shared",
   ]
-  expect found.questions.map(it => it.children.second.name) == ["Kate Byrne", "Ezra Sandoval"]
+  expect found.matches.map(it => it.question.children.second.name)
+    == ["Kate Byrne", "Ezra Sandoval"]
 }

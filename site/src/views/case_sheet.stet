@@ -2,6 +2,7 @@
 import icons { Icon }
 import router
 import ./counts { Counts }
+import ./match_sheet { PairingButton }
 import ./periods { Periods }
 import ../office
 import ../rules/cases { Case }
@@ -72,6 +73,7 @@ view Heading(case: Case, year: Year) {
       <h1>{case.pupil.name}</h1>
       <span class="badge finding-{case.finding.name}">{case.finding.label}</span>
       <small class="muted">"Born {days.with_year(case.pupil.born)} · {ids(case.pupil)}"</small>
+      <PairingButton pupil={case.pupil}/>
     </div>
     <p class="story">
       <strong>{wording.problem(case, year)}</strong> " {wording.evidence(case, year)}"

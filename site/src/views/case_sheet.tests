@@ -9,7 +9,7 @@ test "a proposal is settled, kept, and followed by the next case" {
   tab.type("Note for the file", "Phoned both offices")
   tab.click("Settle")
   tab.reload()
-  expect tab.texts(css(".tally p")) == ["1 of 10 settled"]
+  expect tab.texts(css(".tally p")) == ["1 of 12 settled"]
   expect tab.texts(css(".counted-periods li"))
     == ["Marlow Street Aug 31 – Oct 6, at 100%", "Quarry Hill Oct 9 – Dec 22, at 100%"]
   expect tab.is_visible("Note: Phoned both offices")
@@ -73,7 +73,7 @@ test "reopening starts from what was settled" {
   tab.click("Settle")
   tab.reload()
   tab.click("Reopen")
-  expect tab.texts(css(".tally p")) == ["0 of 10 settled"]
+  expect tab.texts(css(".tally p")) == ["0 of 12 settled"]
   expect tab.value("First day of period 2") == "2026-10-07"
 }
 
@@ -92,9 +92,9 @@ test "a double click settles just the case that was on the screen" {
   tab.click("Settle")
   expect tab.bounding_box("Next case").overlaps(settle)
   tab.double_click("Next case")
-  expect tab.texts(css("h1")) == ["Dev Raman"] and tab.texts(css(".tally p")) == ["1 of 10 settled"]
+  expect tab.texts(css("h1")) == ["Dev Raman"] and tab.texts(css(".tally p")) == ["1 of 12 settled"]
   tab.double_click("Settle")
-  expect tab.texts(css(".tally p")) == ["2 of 10 settled"]
+  expect tab.texts(css(".tally p")) == ["2 of 12 settled"]
 }
 
 test "two tabs' settlements are both kept" {

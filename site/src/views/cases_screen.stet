@@ -2,25 +2,32 @@
 import icons { Icon }
 import ./case_sheet { CaseSheet }
 import ./frame { Frame }
+import ./match_sheet { MatchSheet }
 import ./queue_list { QueueList }
 import ../office
-import ../rules/cases { Comparison }
+import ../rules/comparison { Comparison }
 import ../rules/queue
 
 view CasesScreen(pupil: Text = "") at "/" in Frame {
   <title>"Whose Pupil, Which Days"</title>
-  if office.progress is :compared(comparison) { <Desk comparison={comparison} chosen={pupil}/> }
+  if office.progress is :compared(compared) { <Desk compared={compared} chosen={pupil}/> }
 }
 
-view Desk(comparison: Comparison, chosen: Str) {
-  live items = queue.items(comparison, office.settled)
+view Desk(compared: Comparison, chosen: Str) {
+  live items = queue.items(compared, office.settled)
   live current: Text = if chosen.is_empty() { queue.next_open(@items, "") else "" } else { chosen }
 
   <main class="desk" class.has-choice={not chosen.is_empty()}>
-    <aside><QueueList items={@items} current={@current} year={comparison.year.span()}/></aside>
+    <aside><QueueList items={@items} current={@current} year={compared.year.span()}/></aside>
     <div class="sheet" key={@current}>
-      if comparison.cases.first_where(it => it.pupil.key == @current) is some(case) {
-        <CaseSheet case={case} year={comparison.year} next={queue.next_open(@items, @current)}/>
+      if compared.match_for(@current) is some(found) {
+        <MatchSheet
+          found={found}
+          year={compared.year}
+          next={queue.next_open(@items, found.together.pupil.key)}
+        />
+      } else if compared.cases.first_where(it => it.pupil.key == @current) is some(case) {
+        <CaseSheet case={case} year={compared.year} next={queue.next_open(@items, @current)}/>
       } else {
         <NoCase is_lost={not chosen.is_empty()}/>
       }
