@@ -8,3 +8,15 @@ pub fn open_case(name: Str) -> BrowserTab {
   choose(tab, name)
   tab
 }
+
+pub fn go_to(tab: BrowserTab, screen: Str) {
+  tab.click(css(".shell > header nav a[href='{screen}']"))
+}
+
+pub fn explain(tab: BrowserTab, name: Str) {
+  tab.click("Record an explanation for {name}")
+  tab.type("What happened", "Moved out of the district")
+  tab.type("How it was confirmed", "The new district asked for records.")
+  tab.type("Recorded by", "Jo Clerk")
+  tab.click("Record")
+}

@@ -6,6 +6,7 @@ import ./rules/cases { Case }
 import ./rules/comparison { Comparison }
 import ./rules/departures { Explanation }
 import ./rules/pairing { Answer }
+import ./rules/queue
 import ./rules/records { Obstacle, Records }
 import ./rules/settlements { Settlement, Settlements, Standing }
 import ./rules/sides { Both }
@@ -32,6 +33,21 @@ pub live explanations = @saved_decisions.value.explanations
 
 pub live progress = compare(@loaded, @answers)
 
+pub live pupils = if @progress is :compared(found) {
+  found.cases.map(case => case.pupil)
+} else {
+  []
+}
+
+pub live unconfirmed = if @progress is :compared(found) {
+  departures.unconfirmed(@pupils, found.year, @explanations)
+} else {
+  []
+}
+
+pub live queued = if @progress is :compared(found) { queue.items(found, @settled) } else { [] }
+pub live open_count = @queued.count(item => item.group == :open)
+
 fn compare(files: Records, given: [Answer]) -> Progress {
   schools = files.schools() catch obstacle { return :blocked(obstacle) }
   :compared(comparison.compare(schools, given))
@@ -52,5 +68,13 @@ pub fn answer(keys: Both<Text>, is_same: Bool?) {
   @saved_decisions.change(it => {
     it.answers.retain(earlier => earlier.keys != keys)
     if is_same is some(given) { it.answers.push(Answer { keys, is_same: given }) }
+  })
+}
+
+// With none, the child goes back on the list.
+pub fn explain(key: Str, explanation: Explanation?) {
+  @saved_decisions.change(it => {
+    it.explanations.retain((other, _) => other != key)
+    if explanation is some(given) { it.explanations[key] = copy given }
   })
 }

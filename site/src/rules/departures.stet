@@ -94,7 +94,7 @@ fn is_still_at(side: Side, pupil: Pupil, seen: Day, year: Year) -> Bool {
     and days_missed(side, seen, year) < long_absence
 }
 
-pub fn days_missed(side: Side, seen: Day, year: Year) -> Int {
+fn days_missed(side: Side, seen: Day, year: Year) -> Int {
   year.taken.at(side).count(day => day > seen)
 }
 
@@ -195,4 +195,12 @@ pub fn explained(
     explanation = try explanation_for(found, explanations)
     (found, explanation)
   })
+}
+
+// Counted at the school that saw the child last, or else at the one that has them on record.
+pub fn Departure.days_unseen(self, year: Year) -> Int {
+  if @last_seen is some(seen) { return days_missed(seen.side, seen.day, year) }
+  first = @pupil.recorded.min_by(stay => stay.span.from)
+    else return year.taken.at(@pupil.schools()[0]).size
+  days_missed(first.side, first.span.from - 1, year)
 }

@@ -59,3 +59,16 @@ pub fn Pupil.schools(self) -> List<Side> { Side.all.filter(side => @records.at(s
 pub fn Pupil.recorded_at(self, side: Side) -> List<Stay> {
   @recorded.filter(stay => stay.side == side)
 }
+
+pub fn Pupil.ids(self) -> List<Text> { @schools().flat_map(side => @records.at(side)?.ids else []) }
+
+// As in "Born Mar 14, 2016 · M1050 · Q2216".
+pub fn Pupil.particulars(self) -> Text { "Born {days.with_year(@born)} · {@ids().join(" · ")}" }
+
+// What each school's office wrote on its roll.
+pub fn Pupil.notes(self) -> List<(Side, Text)> {
+  @schools().flat_map(side => {
+    enrollments = @records.at(side)?.enrollments else []
+    enrollments.filter(it => not it.note.is_empty()).map(it => (side, it.note))
+  })
+}

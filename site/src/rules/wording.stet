@@ -1,6 +1,7 @@
 // Puts a case into the sentences that a clerk would write about it.
 import ./cases { Case }
 import ./days { Day }
+import ./departures { Departure }
 import ./pupil { Pupil }
 import ./sides { Side }
 import ./stays { Stay }
@@ -80,4 +81,20 @@ fn sharing(list: [Stay], year: Year) -> Text {
     else panic("a shared pupil is at both schools on some date")
   shares = Side.all.map(side => "{stays.share_at(list, side, from)}% {year.names.at(side)}")
   "Shared {shares.join(", ")} from {days.with_weekday(from)}"
+}
+
+// Why a child is on the list of unconfirmed arrivals.
+pub fn concern(departure: Departure, year: Year) -> Text {
+  match departure.concern {
+    :never_arrived(side, expected) => "Expected at {year.names.at(side)} from {days.short(expected)}, and never marked present there."
+    :withdrawn(side, on) => "Left {year.names.at(side)}'s roll on {days.short(on)}, and hasn't appeared at {year.names.at(side.other())}."
+    :stopped_attending(side) => "Still on {year.names.at(side)}'s roll, but no longer attending."
+    :left_off_roll(side) =>
+      "Missing from {year.names.at(side)}'s newest roll, with no leaving date."
+  }
+}
+
+pub fn last_seen(departure: Departure, year: Year) -> Text {
+  seen = departure.last_seen else return "Not seen at either school"
+  "Last seen at {year.names.at(seen.side)} on {days.with_weekday(seen.day)}"
 }

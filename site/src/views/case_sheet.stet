@@ -4,12 +4,11 @@ import router
 import ./counts { Counts }
 import ./match_sheet { PairingButton }
 import ./periods { Periods }
+import ./roll_notes { RollNotes }
 import ../office
 import ../rules/cases { Case }
-import ../rules/days
 import ../rules/draft { Row }
 import ../rules/plan { Plan }
-import ../rules/pupil { Pupil }
 import ../rules/settlements { Settlement }
 import ../rules/stays { Stay }
 import ../rules/wording
@@ -43,6 +42,14 @@ pub view CaseSheet(case: Case, year: Year, next: Text?) {
         "The records have changed since this was settled, so it's open again. It was: {wording.outcome(earlier.plan.stays, year)}."
       </p>
     }
+    if office.unconfirmed.any(it => it.pupil.key == case.pupil.key) {
+      <p class="alert danger">
+        <span>
+          "Nobody has confirmed where this child is. Settling the days doesn't change that. "
+          <a href="/unconfirmed">"See the list"</a>
+        </span>
+      </p>
+    }
     match @standing {
       :settled(it) => <Decided
         case={case}
@@ -72,17 +79,14 @@ view Heading(case: Case, year: Year) {
     <div class="title">
       <h1>{case.pupil.name}</h1>
       <span class="badge finding-{case.finding.name}">{case.finding.label}</span>
-      <small class="muted">"Born {days.with_year(case.pupil.born)} · {ids(case.pupil)}"</small>
+      <small class="muted">{case.pupil.particulars()}</small>
       <PairingButton pupil={case.pupil}/>
     </div>
     <p class="story">
       <strong>{wording.problem(case, year)}</strong> " {wording.evidence(case, year)}"
     </p>
+    <RollNotes pupil={case.pupil} year={year}/>
   </header>
-}
-
-fn ids(pupil: Pupil) -> Text {
-  pupil.schools().flat_map(side => pupil.records.at(side)?.ids else []).join(" · ")
 }
 
 fn work_on(case: Case) -> Work {

@@ -14,20 +14,27 @@ view CasesScreen(pupil: Text = "") at "/" in Frame {
 }
 
 view Desk(compared: Comparison, chosen: Str) {
-  live items = queue.items(compared, office.settled)
-  live current: Text = if chosen.is_empty() { queue.next_open(@items, "") else "" } else { chosen }
+  live current: Text = if chosen.is_empty() {
+    queue.next_open(office.queued, "") else ""
+  } else {
+    chosen
+  }
 
   <main class="desk" class.has-choice={not chosen.is_empty()}>
-    <aside><QueueList items={@items} current={@current} year={compared.year.span()}/></aside>
+    <aside><QueueList items={office.queued} current={@current} year={compared.year.span()}/></aside>
     <div class="sheet" key={@current}>
       if compared.match_for(@current) is some(found) {
         <MatchSheet
           found={found}
           year={compared.year}
-          next={queue.next_open(@items, found.together.pupil.key)}
+          next={queue.next_open(office.queued, found.together.pupil.key)}
         />
       } else if compared.cases.first_where(it => it.pupil.key == @current) is some(case) {
-        <CaseSheet case={case} year={compared.year} next={queue.next_open(@items, @current)}/>
+        <CaseSheet
+          case={case}
+          year={compared.year}
+          next={queue.next_open(office.queued, @current)}
+        />
       } else {
         <NoCase is_lost={not chosen.is_empty()}/>
       }
@@ -44,6 +51,11 @@ view NoCase(is_lost: Bool) {
       <Icon name={icons.circle_check_big}/>
       <h1>"Nothing is left to settle"</h1>
       <p>"No pupil is counted for more than one enrollment on any date."</p>
+      if not office.unconfirmed.is_empty() {
+        <a class="button" href="/unconfirmed">
+          "{office.unconfirmed.size.with_noun("child is", "children are")} still unconfirmed"
+        </a>
+      }
     }
   </div>
 }

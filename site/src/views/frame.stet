@@ -4,6 +4,7 @@ import router
 import widgets/dialog
 import widgets/toasts
 import widgets/tooltips
+import ../office
 
 pub view Frame(children: view()) {
   <div class="shell">
@@ -17,7 +18,12 @@ pub view Frame(children: view()) {
       </a>
       <nav aria-label="Screens">
         <a href="/" aria-current={if is_at("") { "page" }}>
-          <Icon name={icons.arrow_right_left}/>"Cases"
+          <Icon name={icons.arrow_right_left}/>"Cases" <Count count={office.open_count}/>
+        </a>
+        <a href="/unconfirmed" aria-current={if is_at("unconfirmed") { "page" }}>
+          <Icon name={icons.user_round_search}/>
+          "Unconfirmed"
+          <Count count={office.unconfirmed.size} class="danger"/>
         </a>
       </nav>
     </header>
@@ -29,3 +35,5 @@ pub view Frame(children: view()) {
 }
 
 fn is_at(segment: Str) -> Bool { (router.segments().first() else "") == segment }
+
+view Count(count: Int, ...span) {if count > 0 { <span class="badge" ...>"{count}"</span> }}
