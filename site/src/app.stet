@@ -2,6 +2,7 @@
 import calls { CallError }
 import ./views/cases_screen
 import ./views/frame { Frame }
+import ./views/funding_screen
 import ./views/unconfirmed_screen
 
 view NotFound(error: CallError) at else in Frame {

@@ -51,6 +51,7 @@ view NoCase(is_lost: Bool) {
       <Icon name={icons.circle_check_big}/>
       <h1>"Nothing is left to settle"</h1>
       <p>"No pupil is counted for more than one enrollment on any date."</p>
+      <a class="button primary" href="/funding">"See the corrected day counts"</a>
       if not office.unconfirmed.is_empty() {
         <a class="button" href="/unconfirmed">
           "{office.unconfirmed.size.with_noun("child is", "children are")} still unconfirmed"

@@ -25,6 +25,9 @@ pub view Frame(children: view()) {
           "Unconfirmed"
           <Count count={office.unconfirmed.size} class="danger"/>
         </a>
+        <a href="/funding" aria-current={if is_at("funding") { "page" }}>
+          <Icon name={icons.calculator}/>"Funding"
+        </a>
       </nav>
     </header>
     children()

@@ -1,9 +1,11 @@
 // The children who left without appearing elsewhere, and what's been learned of them.
 import icons { Icon }
 import widgets/toasts
+import ./download { DownloadButton, save_csv }
 import ./explain_dialog { ExplainDialog, Form }
 import ./frame { Frame }
 import ./roll_notes { RollNotes }
+import ../files/reports
 import ../office
 import ../rules/days
 import ../rules/departures { Departure, Explanation }
@@ -26,6 +28,14 @@ view Lists(year: Year) {
           "These children left without appearing at the other school. Each stays here until someone records where they went."
         </p>
       </hgroup>
+      <DownloadButton
+        on.click={save_csv(
+          "unconfirmed-arrivals.csv",
+          reports.arrivals(office.unconfirmed, @explained, year),
+        )}
+      >
+        "Download the list"
+      </DownloadButton>
     </header>
     if office.unconfirmed.is_empty() {
       <div class="empty">

@@ -66,3 +66,16 @@ test "the list says so when it's empty" {
   for name in everyone { explain(tab, name) }
   expect tab.is_visible("Every child is accounted for")
 }
+
+test "the downloaded list has the unconfirmed first, and then the explained" {
+  tab = open_tab("/unconfirmed")
+  explain(tab, "Isaac Mwangi")
+  tab.click("Download the list")
+  lines = tab.downloads()[0].text().lines().map(line => Text(line))
+  expect lines.size == 5
+  expect lines[1].starts_with("Noor Siddiqui,2018-06-09,") and lines[1].ends_with("Unconfirmed,,,")
+  expect lines[4].contains(",2026-10-02,")
+  expect lines[4].contains(
+    "Moved out of the district,The new district asked for records.,Jo Clerk,"
+  )
+}

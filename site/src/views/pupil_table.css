@@ -1,0 +1,1 @@
+.school { color: var(--school); font-weight: 600; }
