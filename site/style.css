@@ -36,6 +36,9 @@ h1, h2 { letter-spacing: -0.01em; }
   color: var(--finding, var(--muted-foreground));
 }
 .case h2 { margin: 0; font: 600 1.1rem var(--font-heading); }
+.details { display: grid; grid-template-columns: minmax(0, 1fr) 21rem; gap: 1.25rem 2.5rem; align-items: start; }
+.details .stack { gap: 0.6rem; }
+@media (max-width: 80rem) { .details { grid-template-columns: minmax(0, 1fr); } }
 
 /* The decision stays in view at the foot of the case, however far the rest is scrolled. */
 .case > .verdict {
