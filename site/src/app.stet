@@ -1,9 +1,15 @@
 // Each screen has a file in views/, and the rules that they all rely on are in rules/.
 import calls { CallError }
+import widgets/dialog
+import ./office
 import ./views/cases_screen
+import ./views/files_screen
 import ./views/frame { Frame }
 import ./views/funding_screen
 import ./views/unconfirmed_screen
+
+// Nothing erases the clerk's work without asking first.
+claim before office.start_over(_) { dialog.confirm returned true }
 
 view NotFound(error: CallError) at else in Frame {
   <main class="flow narrow">

@@ -20,3 +20,5 @@ pub fn work_on(case: Case) -> Work {
 pub fn keep(case: Case, rows: [Row], note: Str) {
   @unsettled[case.pupil.key] = Work { from_proposal: case.proposal, rows, note }
 }
+
+pub fn forget_all() { @unsettled = Map() }

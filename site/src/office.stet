@@ -2,14 +2,15 @@
 // and can change it only by calling the functions here.
 import json { Json }
 import storage
+import ./drafts
 import ./rules/cases { Case }
 import ./rules/comparison { Comparison }
 import ./rules/departures { Explanation }
 import ./rules/pairing { Answer }
 import ./rules/queue
-import ./rules/records { Obstacle, Records }
+import ./rules/records { Contents, Obstacle, Records }
 import ./rules/settlements { Settlement, Settlements, Standing }
-import ./rules/sides { Both }
+import ./rules/sides { Both, Side }
 import ./sample/sample
 
 pub data Decisions {
@@ -77,4 +78,24 @@ pub fn explain(key: Str, explanation: Explanation?) {
     it.explanations.retain((other, _) => other != key)
     if explanation is some(given) { it.explanations[key] = copy given }
   })
+}
+
+pub fn load(side: Side, contents: Contents) {
+  @saved_records.change(it => {
+    it.folders.at(side).load(contents)
+    it.is_sample = false
+  })
+}
+
+// A name that's blank, or the same as the other school's, is turned down.
+pub fn rename(side: Side, typed: Str) {
+  name = typed.trim()
+  if name.is_empty() or name == @loaded.folders.at(side.other()).name { return }
+  @saved_records.change(it => it.folders.at(side).name = name)
+}
+
+pub fn start_over(files: Records) {
+  @saved_records.set(files)
+  @saved_decisions.set(Decisions {})
+  drafts.forget_all()
 }

@@ -3,6 +3,7 @@ import ./cases { Case }
 import ./days { Day }
 import ./departures { Departure }
 import ./pupil { Pupil }
+import ./records { Obstacle, Records }
 import ./sides { Side }
 import ./stays { Stay }
 import ./year { Year }
@@ -97,4 +98,13 @@ pub fn concern(departure: Departure, year: Year) -> Text {
 pub fn last_seen(departure: Departure, year: Year) -> Text {
   seen = departure.last_seen else return "Not seen at either school"
   "Last seen at {year.names.at(seen.side)} on {days.with_weekday(seen.day)}"
+}
+
+pub fn obstacle(found: Obstacle, files: Records) -> Text {
+  match found {
+    :files_missing => "Each school needs its roll, its calendar and its attendance marks."
+    :different_years => "The two calendars have no dates in common. One may be from another year."
+    :marks_out_of_term(side) =>
+      "None of {files.folders.at(side).name}'s marks falls on one of its school days."
+  }
 }

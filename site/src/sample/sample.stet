@@ -7,7 +7,7 @@ import ../rules/days { Day }
 import ../rules/records { Folder, Records }
 import ../rules/sides { Both, Side }
 
-const names = Both<Text> { first: "Marlow Street", second: "Quarry Hill" }
+pub const names = Both<Text> { first: "Marlow Street", second: "Quarry Hill" }
 
 const calendar_files = Both<Text> {
   first: """

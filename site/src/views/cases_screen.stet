@@ -3,6 +3,7 @@ import icons { Icon }
 import ./case_sheet { CaseSheet }
 import ./frame { Frame }
 import ./match_sheet { MatchSheet }
+import ./not_ready { NotReady }
 import ./queue_list { QueueList }
 import ../office
 import ../rules/comparison { Comparison }
@@ -10,7 +11,10 @@ import ../rules/queue
 
 view CasesScreen(pupil: Text = "") at "/" in Frame {
   <title>"Whose Pupil, Which Days"</title>
-  if office.progress is :compared(compared) { <Desk compared={compared} chosen={pupil}/> }
+  match office.progress {
+    :compared(compared) => <Desk compared={compared} chosen={pupil}/>
+    :blocked(obstacle) => <NotReady obstacle={obstacle}/>
+  }
 }
 
 view Desk(compared: Comparison, chosen: Str) {

@@ -28,6 +28,9 @@ pub view Frame(children: view()) {
         <a href="/funding" aria-current={if is_at("funding") { "page" }}>
           <Icon name={icons.calculator}/>"Funding"
         </a>
+        <a href="/files" aria-current={if is_at("files") { "page" }}>
+          <Icon name={icons.folder_open}/>"Files"
+        </a>
       </nav>
     </header>
     children()

@@ -1,6 +1,7 @@
 // Each school's corrected day count, and how it was reached.
 import ./download { DownloadButton, save_csv }
 import ./frame { Frame }
+import ./not_ready { NotReady }
 import ./pupil_table { PupilTable }
 import ../files/reports
 import ../office
@@ -11,7 +12,10 @@ import ../rules/year { Year }
 
 view FundingScreen() at "/funding" in Frame {
   <title>"Days for funding"</title>
-  if office.progress is :compared(compared) { <Report compared={compared}/> }
+  match office.progress {
+    :compared(compared) => <Report compared={compared}/>
+    :blocked(obstacle) => <NotReady obstacle={obstacle}/>
+  }
 }
 
 view Report(compared: Comparison) {

@@ -4,6 +4,7 @@ import widgets/toasts
 import ./download { DownloadButton, save_csv }
 import ./explain_dialog { ExplainDialog, Form }
 import ./frame { Frame }
+import ./not_ready { NotReady }
 import ./roll_notes { RollNotes }
 import ../files/reports
 import ../office
@@ -14,7 +15,10 @@ import ../rules/year { Year }
 
 view UnconfirmedScreen() at "/unconfirmed" in Frame {
   <title>"Unconfirmed arrivals"</title>
-  if office.progress is :compared(compared) { <Lists year={compared.year}/> }
+  match office.progress {
+    :compared(compared) => <Lists year={compared.year}/>
+    :blocked(obstacle) => <NotReady obstacle={obstacle}/>
+  }
 }
 
 view Lists(year: Year) {

@@ -1,0 +1,53 @@
+// What a clerk should know about a school's files before trusting the results.
+import ./calendar { Calendar }
+import ./days
+import ./records { Folder }
+import ./register { Register }
+
+pub fn warnings(folder: Folder) -> List<Text> {
+  var found = List<Text>()
+  left_off = folder.roll.count(child => child.enrollments.is_empty())
+  if left_off > 0 {
+    found.push(
+      "{left_off.with_noun("child", "children")} from an earlier roll {if left_off == 1 { "is" } else { "are" }} still being followed."
+    )
+  }
+
+  register = folder.register else return found
+  if not folder.roll.is_empty() {
+    known = Set.of(folder.roll.flat_map(child => child.ids))
+    strangers = register.ids().filter(id => not known.has(id))
+    if not strangers.is_empty() {
+      found.push("Marks are ignored for ids that aren't on the roll: {first_few(strangers)}.")
+    }
+  }
+
+  if folder.calendar is some(calendar) { found += against_calendar(register, calendar) }
+  found
+}
+
+fn against_calendar(register: Register, calendar: Calendar) -> List<Text> {
+  var found = List<Text>()
+  taken = register.days_taken()
+  shut = taken.filter(day => not calendar.is_open(day)).map(days.short)
+  if not shut.is_empty() {
+    found.push("Marks are ignored on days when the school was shut: {first_few(shut)}.")
+  }
+
+  missed = calendar.school_days(calendar.span())
+    .filter(day => day < register.span.to and not taken.has(day))
+    .map(days.short)
+  if not missed.is_empty() {
+    found.push("Nobody was marked on some school days: {first_few(missed)}.")
+  }
+
+  found
+}
+
+fn first_few(items: [Text]) -> Text {
+  if items.size <= 4 {
+    items.join(", ")
+  } else {
+    "{items[..3].join(", ")} and {items.size - 3} more"
+  }
+}

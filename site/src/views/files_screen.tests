@@ -1,0 +1,125 @@
+import test_tabs { BrowserTab, css, open_tab, role }
+import ../browsing { choose, go_to }
+
+with test_tabs
+
+fn drop(tab: BrowserTab, side: Side, texts: [Text]) {
+  names = List.filled_by(texts.size, at => "{side.name}-{at}.csv")
+  for at, text in texts { tab.add_file(names[at], "text/csv", text.bytes) }
+  tab.drop_files(css(".side-{side.name} .files"), names)
+}
+
+fn emptied() -> BrowserTab {
+  tab = open_tab("/files")
+  tab.click("Start afresh")
+  tab.click("Erase")
+  tab
+}
+
+fn without_rows_of(name: Str, file: Str) -> Text {
+  file.lines().filter(line => not line.contains(name)).join("\n")
+}
+
+test "the sample's own downloads load into an empty page, in any order" {
+  tab = emptied()
+  go_to(tab, "/funding")
+  tab.click("Load the schools' files")
+  for side in Side.all {
+    for kind in ["attendance", "roll", "calendar"] {
+      tab.click("Download {sample.names.at(side)}'s sample {kind}")
+    }
+  }
+
+  files = tab.downloads().map(file => file.text())
+  drop(tab, :first, files[..3])
+  expect tab.texts(css(".folder.side-first dd"))
+    == ["26 pupils", "70 school days, Aug 31 – Dec 18", "26 ids marked, Aug 31 – Dec 18"]
+  expect tab.has_text(role(:status), "Each school needs")
+  drop(tab, :second, files[3..])
+  tab.reload()
+  expect tab.texts(css(".alert.success")) == ["41 pupils compared. 12 cases to settle"]
+}
+
+test "a bad file says what's wrong, and the good one beside it still loads" {
+  tab = emptied()
+  drop(tab, :first, ["id,date,mark\n7,10/9/26,P", sample.calendar_file(:first)])
+  expect tab.texts(css(".alert.danger"))
+    == ["first-0.csv wasn't loaded. Row 2: “10/9/26” isn't a date written like 2026-10-09."]
+  expect tab.count(css(".slot.filled")) == 1
+
+  tab.add_file("old.csv", "text/csv", [0x4a, 0xe9, 0x0a])
+  tab.drop_files(css(".side-first .files"), ["old.csv"])
+  expect tab.texts(css(".alert.danger"))
+    == ["old.csv wasn't loaded. It isn't UTF-8 text. Save it as “CSV UTF-8”."]
+}
+
+test "files that don't fit each other are pointed out" {
+  tab = open_tab("/files")
+  drop(tab, :first, ["id,date,mark\nM1040,2026-09-02,P\nX9,2026-09-05,P"])
+  expect tab.texts(css(".folder .warning")) == [
+    "Marks are ignored for ids that aren't on the roll: X9.",
+    "Marks are ignored on days when the school was shut: Sep 5.",
+    "Nobody was marked on some school days: Aug 31, Sep 1, Sep 3, Sep 4.",
+  ]
+
+  drop(tab, :first, ["id,date,mark\nM1040,2025-09-02,P"])
+  expect tab.is_visible("None of Marlow Street's marks falls on one of its school days.")
+  drop(tab, :first, ["kind,from,to\nterm,2025-09-01,2025-12-19"])
+  expect tab.has_text(role(:status), "no dates in common")
+}
+
+test "a child who's dropped from a newer roll stays on the list" {
+  tab = open_tab("/files")
+  newer = without_rows_of("Isaac", sample.roll_file(:second))
+  drop(tab, :second, [newer])
+  expect tab.is_visible("This roll leaves out 1 child")
+  tab.click("Cancel")
+  expect tab.count(css(".folder .warning")) == 0
+
+  drop(tab, :second, [newer])
+  tab.click("Load it")
+  expect tab.is_visible("1 child from an earlier roll is still being followed.")
+  go_to(tab, "/unconfirmed")
+  expect tab.texts(css(".unconfirmed .name"))[0] == "Isaac Mwangi"
+  expect tab.texts(css(".concern"))[0]
+    .ends_with("Missing from Quarry Hill's newest roll, with no leaving date.")
+}
+
+test "a newer roll reopens only the settlement that it touches" {
+  tab = open_tab("/")
+  tab.click("Settle")
+  tab.click("Next case")
+  tab.click("Settle")
+  go_to(tab, "/files")
+  drop(tab, :first, [sample.roll_file(:first).replace("2026-11-06", "2026-10-30")])
+  go_to(tab, "/")
+  expect tab.texts(css("[data-group=settled] .name")) == ["Dev Raman"]
+  choose(tab, "Amara Okafor")
+  expect tab.has_text(css(".alert"), "The records have changed since this was settled")
+}
+
+test "erasing asks first, and then takes the decisions too" {
+  tab = open_tab("/")
+  tab.type("First day of period 2", "2026-10-07")
+  tab.click("Settle")
+  go_to(tab, "/files")
+  tab.click("Start afresh")
+  tab.click("Cancel")
+  expect tab.is_visible("11 cases to settle")
+  tab.click("Restore the sample")
+  tab.click("Erase")
+  tab.click("12 cases to settle")
+  expect tab.value("First day of period 2") == "2026-10-09"
+}
+
+test "a school can be renamed, but not to nothing or to the other's name" {
+  tab = open_tab("/files")
+  for name in ["Ash Grove", " ", "Quarry Hill"] {
+    tab.type("Name of the first school", name)
+    tab.press("enter")
+    expect tab.value("Name of the first school") == "Ash Grove"
+  }
+
+  go_to(tab, "/funding")
+  expect tab.texts(css(".account h2")) == ["Ash Grove", "Quarry Hill"]
+}

@@ -1,0 +1,96 @@
+// One school's three files, and the place to load them.
+import icons { Icon }
+import uploads
+import widgets/dialog
+import ../files/reading
+import ../files/sheet { Unreadable }
+import ../office
+import ../rules/checks
+import ../rules/records { Contents, Folder }
+import ../rules/roll
+import ../rules/sides { Side }
+
+pub view FolderCard(side: Side, folder: Folder) {
+  var refusals: List<Text> = []
+
+  action load(files: List<File>) {
+    queue if running
+
+    @refusals = []
+    for file in files {
+      await load_file(side, file) catch e {
+        @refusals.push("{Files.name(file)} wasn't loaded. {e.message}")
+      }
+    }
+  }
+
+  <div class="card stack folder side-{side.name}">
+    <label>
+      "Name of the {side.name} school"
+      <input value={folder.name} on.change={office.rename(side, value)}/>
+    </label>
+    <uploads.DropZone class="files" on.files={load(value)}>
+      <dl>
+        <Slot title="Roll" summary={roll_summary(folder)}/>
+        <Slot title="Calendar" summary={calendar_summary(folder)}/>
+        <Slot title="Attendance" summary={marks_summary(folder)}/>
+      </dl>
+      <div class="row">
+        <uploads.FileButton
+          accept=".csv,.tsv,.txt"
+          aria-label="Load files for the {side.name} school"
+          on.files={load(value)}
+        >
+          <Icon name={icons.upload}/>"Load files"
+        </uploads.FileButton>
+        <small class="muted">"or drop them here, in any order"</small>
+      </div>
+    </uploads.DropZone>
+    for at, refusal in @refusals key at { <p class="alert danger" role="alert">{refusal}</p> }
+    for warning in checks.warnings(folder) { <p class="alert warning">{warning}</p> }
+  </div>
+}
+
+fn load_file(side: Side, file: File) {
+  text = await Files.read_text(file)
+    else fail Unreadable { message: "It isn't UTF-8 text. Save it as “CSV UTF-8”." }
+  contents = reading.read(text)
+  if await is_meant(side, contents) { office.load(side, contents) }
+}
+
+// A roll that drops children may well be the other school's.
+fn is_meant(side: Side, contents: Contents) -> Bool {
+  :roll(children) = contents else return true
+  earlier = office.loaded.folders.at(side).roll.filter(child => not child.enrollments.is_empty())
+  count = roll.left_out(earlier, children).size
+  count == 0
+    or await dialog.confirm(
+      "This roll leaves out {count.with_noun("child", "children")}",
+      detail: "They'll be listed as unconfirmed unless they turn up at the other school. If this is a different school, cancel and choose “Start afresh”.",
+      accept: "Load it",
+    )
+}
+
+view Slot(title: Str, summary: Text?) {
+  <div class="slot" class.filled={summary is not none}>
+    <dt>
+      <Icon name={if summary is none { icons.circle_dashed } else { icons.circle_check }}/>{title}
+    </dt>
+    <dd>{summary else "Not loaded yet"}</dd>
+  </div>
+}
+
+fn roll_summary(folder: Folder) -> Text? {
+  if folder.roll.is_empty() { return none }
+  folder.roll.count(child => not child.enrollments.is_empty()).with_noun("pupil", "pupils")
+}
+
+fn calendar_summary(folder: Folder) -> Text? {
+  calendar = try folder.calendar
+  "{calendar.school_days(calendar.span()).size.with_noun("school day", "school days")}, {calendar.span().label()}"
+}
+
+fn marks_summary(folder: Folder) -> Text? {
+  register = try folder.register
+  "{register.ids().size.with_noun("id", "ids")} marked, {register.span.label()}"
+}
