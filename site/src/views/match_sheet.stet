@@ -28,9 +28,7 @@ action give_answer(keys: Both<Text>, is_same: Bool, here: Text, next: Text) {
 pub view MatchSheet(found: Match, year: Year, next: Text?) {
   live together = found.together.pupil
 
-  // The second half of a double click would answer a question that hasn't been read.
-  fn choose(is_same: Bool, click: PointerEvent) {
-    if click.click_count > 1 { return }
+  fn choose(is_same: Bool) {
     give_answer(
       found.question.keys(),
       is_same,
@@ -60,8 +58,8 @@ pub view MatchSheet(found: Match, year: Year, next: Text?) {
         <small>"Neither is funded until you say"</small>
         <p>"Are these the same child?"</p>
       </div>
-      <button on.click={choose(false, event)}>"No, two children"</button>
-      <button class="primary" on.click={choose(true, event)}>"Yes, one child"</button>
+      <button on.click={choose(false)}>"No, two children"</button>
+      <button class="primary" on.click={choose(true)}>"Yes, one child"</button>
     </footer>
   </article>
 }

@@ -57,12 +57,7 @@ pub view Settling(case: Case, year: Year) {
         :refused(problem) => <p class="refusal">{problem.message(year)}</p>
       }
     </div>
-    // This is where "Next case" was, and the second half of a double click mustn't settle anything.
-    <button
-      class="primary"
-      disabled={@verdict is :refused(_)}
-      on.click={if event.click_count <= 1 { settle() }}
-    >
+    <button class="primary" disabled={@verdict is :refused(_)} on.click={settle()}>
       <Icon name={icons.check}/>"Settle"
     </button>
   </footer>
