@@ -120,3 +120,10 @@
 .legend { display: flex; flex-wrap: wrap; gap: 0.25rem 1rem; margin: 0; padding: 0; color: var(--muted-foreground); font-size: 0.78rem; list-style: none; }
 .legend li { display: flex; gap: 0.35rem; align-items: center; margin: 0; }
 .legend i { width: 0.8rem; height: 0.8rem; }
+
+.doubled .track, .in-gap .track { height: calc(var(--rows) * 1.25rem + 0.25rem); }
+.doubled .track { margin-top: 0.5rem; border-bottom: 1px solid var(--muted-foreground); }
+.column i { position: absolute; inset-inline: 8%; }
+.column .before { opacity: 0.22; }
+.doubled i { bottom: 0; border-radius: 2px 2px 0 0; background: var(--double); }
+.in-gap i { top: 0; border-radius: 0 0 2px 2px; background: light-dark(#d9931c, #f0b44c); }

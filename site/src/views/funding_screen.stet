@@ -3,11 +3,13 @@ import ./download { DownloadButton, save_csv }
 import ./frame { Frame }
 import ./not_ready { NotReady }
 import ./pupil_table { PupilTable }
+import ./year_chart { YearChart }
 import ../files/reports
 import ../office
 import ../rules/comparison { Comparison }
 import ../rules/funding { Totals, as_change, in_days }
 import ../rules/sides { Side }
+import ../rules/tally
 import ../rules/year { Year }
 
 view FundingScreen() at "/funding" in Frame {
@@ -54,6 +56,13 @@ view Report(compared: Comparison) {
         <Account side={side} totals={funding.totals(@lines, side)} year={compared.year}/>
       }
     </div>
+    <section>
+      <h2>"Day by day"</h2>
+      <YearChart
+        tallies={tally.by_day(compared.cases, compared.year, office.settled)}
+        year={compared.year}
+      />
+    </section>
     <section>
       <h2>"Pupil by pupil"</h2>
       <PupilTable lines={@lines} year={compared.year}/>

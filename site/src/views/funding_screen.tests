@@ -71,3 +71,19 @@ test "the table and the downloads have each pupil's own counts" {
   // The note is escaped, so that a spreadsheet won't run it as a formula.
   expect dates.contains(`"Quarry Hill","Q2224","Ruby Castellano","","","0%","'=Never came"`)
 }
+
+// The queue's double claims are of 22, 28, 3, 37 and 58 days, and its gaps of 4 and 7. Settling
+// Amara's takes 22 away, and leaves her two days at neither school.
+test "the chart shows what's on the rolls, and what's left after settling" {
+  tab = open_case("Amara Okafor")
+  tab.click("Settle")
+  go_to(tab, "/funding")
+  expect tab.has_text(css(".year-chart"), "Days claimed twice: 148 on the rolls, 126 now.")
+  expect tab.has_text(css(".year-chart"), "Days at neither school: 11 on the rolls, 13 now.")
+
+  // On October 9, Amara, Lena and Theo are all on both rolls.
+  column = ".doubled [data-tip='Fri, Oct 9: 3 on the rolls, 2 now']"
+  (before, now) =
+    (tab.bounding_box(css("{column} .before")), tab.bounding_box(css("{column} .now")))
+  expect (now.height / before.height - 2.0 / 3.0).abs() < 0.02
+}
