@@ -24,13 +24,19 @@
 .brand { font: 600 1.15rem var(--font-heading); }
 .brand rect { fill: var(--school); }
 h1, h2 { letter-spacing: -0.01em; }
+section > h2 { font: 600 1.3rem var(--font-heading); }
+.alert { max-width: none; }
+
+.shell > header { padding-inline: 1.35rem; }
+.shell > header nav .badge { background: color-mix(in srgb, var(--foreground) 14%, var(--background)); color: var(--foreground); font-weight: 600; }
+.shell > header nav .badge.danger { background: var(--double); color: var(--card); }
 
 /* A case and a question about a match are laid out alike. */
 .case { display: flex; flex-direction: column; gap: 1rem; min-height: 100%; padding: 1.25rem var(--sheet-margin) 0; }
 .case > * { flex: none; margin-block: 0; }
 .case .title { display: flex; flex-wrap: wrap; gap: 0.25rem 0.75rem; align-items: center; }
 .case h1 { margin: 0; font-size: 1.9rem; overflow-wrap: anywhere; }
-.case .story { max-width: 58rem; margin: 0.35rem 0 0; }
+.case .story { max-width: 70rem; margin: 0.35rem 0 0; }
 .badge[class*="finding-"] {
   background: color-mix(in srgb, var(--finding, var(--muted-foreground)) 12%, transparent);
   color: var(--finding, var(--muted-foreground));
@@ -56,6 +62,9 @@ h1, h2 { letter-spacing: -0.01em; }
   background: var(--card);
   box-shadow: 0 -4px 14px #0000000d;
 }
+/* On a phone it sits on the bar of screens, whose height is that of both bars less the top one. */
+@media (max-width: 59.99rem) { .case > .verdict { bottom: calc(var(--look-bars) - 3.25rem); } }
+@media print { .case > .verdict { position: static; } }
 .verdict > :first-child { flex: 1 1 12rem; }
 .verdict p { margin: 0; font: 600 1.2rem / 1.25 var(--font-heading); }
 .verdict small { color: var(--muted-foreground); font-size: 0.72rem; font-weight: 600; letter-spacing: 0.06em; text-transform: uppercase; }

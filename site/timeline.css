@@ -8,8 +8,7 @@
   font-size: 0.8rem;
   print-color-adjust: exact;
 }
-.timeline-scroll { overflow-x: auto; }
-.timeline-body { min-width: 42rem; padding: 0.6rem 1rem 0.5rem 0; overflow: clip; user-select: none; }
+.timeline-body { padding: 0.6rem 1rem 0.5rem 0; overflow: clip; user-select: none; }
 .timeline figcaption {
   display: flex;
   flex-wrap: wrap;
@@ -26,13 +25,9 @@
 .lanes.counted { margin-top: 0.5rem; padding-top: 0.4rem; border-top: 1px dashed var(--border); }
 .lane { display: grid; grid-template-columns: var(--label-width) 1fr; }
 .lane-label {
-  position: sticky;
-  left: 0;
-  z-index: 3;
   align-content: center;
   padding: 0 0.5rem 0 1rem;
   overflow: hidden;
-  background: var(--card);
   color: var(--muted-foreground);
   text-overflow: ellipsis;
   white-space: nowrap;
@@ -43,13 +38,13 @@
 .track.axis { height: 2.3rem; }
 .track.holidays, .track.flags { height: 1.25rem; }
 .track.stays { height: 2rem; }
-.track.faults { height: 1.25rem; margin-top: 0.25rem; background: linear-gradient(var(--border) 0 0) center / 100% 1px no-repeat; }
+.track.faults { height: 1.4rem; margin-block: 0.1rem; background: linear-gradient(var(--border) 0 0) center / 100% 1px no-repeat; }
 .piece { position: absolute; inset-block: 0; box-sizing: border-box; white-space: nowrap; }
 
 .piece.month { bottom: 50%; padding-left: 0.35rem; border-left: 1px solid var(--muted-foreground); font-weight: 600; line-height: 1.1; }
 .piece.tick { top: 55%; display: flex; justify-content: center; color: var(--muted-foreground); font-size: 0.68rem; }
 .day-off { background: color-mix(in srgb, var(--foreground) 6%, transparent); }
-.piece.holiday { color: var(--muted-foreground); font-size: 0.7rem; font-style: italic; line-height: 1.25rem; text-align: center; }
+.piece.holiday { display: flex; justify-content: center; color: var(--muted-foreground); font-size: 0.7rem; font-style: italic; line-height: 1.25rem; }
 
 .piece.bar {
   inset-block: 0.2rem;
@@ -127,3 +122,13 @@
 .column .before { opacity: 0.22; }
 .doubled i { bottom: 0; border-radius: 2px 2px 0 0; background: var(--double); }
 .in-gap i { top: 0; border-radius: 0 0 2px 2px; background: light-dark(#d9931c, #f0b44c); }
+
+/* A narrow timeline still shows all of its dates, and numbers fewer of them. */
+@media (max-width: 52rem) {
+  .timeline { --label-width: 5.6rem; font-size: 0.7rem; }
+  .timeline-body { padding-right: 0.5rem; }
+  .lane-label { padding: 0 0.2rem 0 0.5rem; }
+  .piece.month { padding-left: 0.15rem; overflow: hidden; }
+  .piece.tick { font-size: 0.6rem; }
+  .piece.tick:not(.monday), .piece.holiday { display: none; }
+}

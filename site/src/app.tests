@@ -1,4 +1,5 @@
 import test_tabs { css, open_tab }
+import ./helpers { on }
 
 with test_tabs
 
@@ -35,4 +36,32 @@ test "a case's address leads back to it, and doesn't name the child" {
   expect not tab.address().contains("tanaka")
   expect open_tab(tab.address()).texts(css("h1")) == ["Mei Tanaka"]
   expect open_tab("/?pupil=nobody").is_visible("That pupil isn't in these records")
+}
+
+test "a saved settlement that was edited to count a child twice isn't loaded" {
+  tab = open_tab("/")
+  tab.click("Settle")
+  saved = tab.stored(:local, "decisions") else panic("it was saved")
+  tab.store(:local, "decisions", saved.replace("{on("10-06")}", "{on("10-20")}"))
+  tab.reload()
+  expect tab.texts(css(".tally p")) == ["0 of 12 settled"]
+  expect tab.is_visible("Some of what this browser had saved can't be read, so it isn't shown.")
+}
+
+test "every screen fits a phone" {
+  tab = open_tab("/")
+  tab.resize(390, 800)
+  tab.click(css(".queue .name", text: "Theo Baptiste"))
+  expect not tab.overflows_horizontally(css("html"))
+  expect not tab.bounding_box("Settle").overlaps(tab.bounding_box(css(".shell > header nav")))
+  tab.click("All cases")
+  expect tab.is_visible("Mei Tanaka")
+  for screen in ["/", "/unconfirmed", "/funding", "/files"] {
+    tab.visit(screen)
+    expect not tab.overflows_horizontally(css("html"))
+  }
+}
+
+test "nothing that's clicked or typed at random breaks the page" {
+  open_tab(each("/", "/unconfirmed", "/files")).run_random_steps(60)
 }

@@ -32,6 +32,8 @@ pub live answers = @saved_decisions.value.answers
 pub live settled = @saved_decisions.value.settlements
 pub live explanations = @saved_decisions.value.explanations
 
+pub live is_unreadable = @saved_records.is_unreadable or @saved_decisions.is_unreadable
+
 pub live progress = compare(@loaded, @answers)
 
 pub live pupils = if @progress is :compared(found) {

@@ -34,7 +34,7 @@ pub view Axis(scale: Scale) {
       <Piece span={month} scale={scale} class="month">
         {days.format(
           month.from,
-          if scale.width(month) > 12.0 {
+          if scale.width(month) > 25.0 {
             "%B"
           } else if scale.width(month) > 4.0 {
             "%b"
@@ -45,7 +45,9 @@ pub view Axis(scale: Scale) {
       </Piece>
     }
     for day in scale.ticks() {
-      <Piece span={one_day(day)} scale={scale} class="tick">"{days.date(day).day}"</Piece>
+      <Piece span={one_day(day)} scale={scale} class="tick" class.monday={days.weekday(day) == 1}>
+        "{days.date(day).day}"
+      </Piece>
     }
   </Lane>
 }
@@ -68,7 +70,7 @@ pub view Holidays(calendar: Calendar, scale: Scale) {
       class="holiday"
       data-tip="{holiday.name}, {holiday.span.label()}"
     >
-      if scale.width(shown) > 1.1 * F64(holiday.name.size) - 3.0 { {holiday.name} }
+      if scale.width(shown) > 0.55 * F64(holiday.name.size) { {holiday.name} }
     </Piece>
   }
 }

@@ -23,27 +23,25 @@ pub view Timeline(
   live shown = Scale { window: if @shows_all { year.span() } else { @close_up } }
 
   <figure class="timeline" aria-label="Day by day">
-    <div class="timeline-scroll">
-      <div class="timeline-body">
-        <Axis scale={@shown}/>
-        for side in case.pupil.schools() {
-          <SchoolLanes pupil={case.pupil} side={side} year={year} scale={@shown}/>
-        }
-        <Lane label="Rolls together" class="faults recorded">
-          <Faults list={case.pupil.recorded} year={year} scale={@shown}/>
-        </Lane>
-        if not heading.is_empty() {
-          <CountedLanes
-            heading={heading}
-            schools={case.pupil.schools()}
-            counted={counted}
-            can_move={can_move}
-            on.move={on.move(value)}
-            year={year}
-            scale={@shown}
-          />
-        }
-      </div>
+    <div class="timeline-body">
+      <Axis scale={@shown}/>
+      for side in case.pupil.schools() {
+        <SchoolLanes pupil={case.pupil} side={side} year={year} scale={@shown}/>
+      }
+      <Lane label="Rolls together" class="faults recorded">
+        <Faults list={case.pupil.recorded} year={year} scale={@shown}/>
+      </Lane>
+      if not heading.is_empty() {
+        <CountedLanes
+          heading={heading}
+          schools={case.pupil.schools()}
+          counted={counted}
+          can_move={can_move}
+          on.move={on.move(value)}
+          year={year}
+          scale={@shown}
+        />
+      }
     </div>
     <figcaption>
       <Legend/>

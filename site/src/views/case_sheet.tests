@@ -5,7 +5,7 @@ with test_tabs
 
 test "a proposal is settled, kept, and followed by the next case" {
   tab = open_tab("/")
-  expect tab.texts(css(".counts dd")) == ["26 (−18 on 44 claimed)", "45 (−1 on 46 claimed)", "2"]
+  expect tab.texts(css(".counts dd")) == ["26 (44 claimed, −18)", "45 (46 claimed, −1)", "2"]
   tab.type("Note for the file", "Phoned both offices")
   tab.click("Settle")
   tab.reload()
@@ -52,7 +52,7 @@ test "the old school can keep the days before the handover" {
   expect not tab.is_visible("As on the rolls")
   tab.click("Old school until handover")
   expect tab.value("Last day of period 1") == "2026-10-08"
-  expect tab.texts(css(".counts dd")) == ["28 (−16 on 44 claimed)", "45 (−1 on 46 claimed)"]
+  expect tab.texts(css(".counts dd")) == ["28 (44 claimed, −16)", "45 (46 claimed, −1)"]
   choose(tab, "Omar Haddad")
   tab.click("As on the rolls")
   expect tab.texts(css(".counts dd")) == ["15 as claimed", "46 as claimed", "7"]
@@ -79,7 +79,7 @@ test "reopening starts from what was settled" {
 
 test "a clean transfer can still be corrected" {
   tab = open_case("Hugo Lindqvist")
-  expect not tab.is_visible("Settle")
+  expect tab.count(test_tabs.role(:button, "Settle")) == 0
   tab.click("Correct anyway")
   tab.type("First day of period 2", "2026-10-27")
   tab.click("Settle")

@@ -25,8 +25,18 @@ view Desk(compared: Comparison, chosen: Str) {
   }
 
   <main class="desk" class.has-choice={not chosen.is_empty()}>
-    <aside><QueueList items={office.queued} current={@current} year={compared.year.span()}/></aside>
+    <aside>
+      if office.loaded.is_sample {
+        <p class="welcome">
+          "Two invented schools disagree about who had which child, and when. Settle each case here, or "
+          <a href="/files">"load other files"</a>
+          "."
+        </p>
+      }
+      <QueueList items={office.queued} current={@current} year={compared.year.span()}/>
+    </aside>
     <div class="sheet" key={@current}>
+      <a class="back" href="/"><Icon name={icons.arrow_left}/>"All cases"</a>
       if compared.match_for(@current) is some(found) {
         <MatchSheet
           found={found}

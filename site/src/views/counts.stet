@@ -20,7 +20,7 @@ pub view Counts(pupil: Pupil, counted: [Stay], year: Year) {
             if corrected == claimed {
               " as claimed"
             } else {
-              " ({as_change(corrected - claimed)} on {in_days(claimed)} claimed)"
+              " ({in_days(claimed)} claimed, {as_change(corrected - claimed)})"
             }
           </dd>
         </div>

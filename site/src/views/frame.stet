@@ -33,6 +33,11 @@ pub view Frame(children: view()) {
         </a>
       </nav>
     </header>
+    if office.is_unreadable {
+      <p class="alert danger" role="alert">
+        "Some of what this browser had saved can't be read, so it isn't shown."
+      </p>
+    }
     children()
     <toasts.ToastList/>
     <tooltips.Tooltips/>

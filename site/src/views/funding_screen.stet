@@ -85,7 +85,7 @@ view Account(side: Side, totals: Totals, year: Year) {
       <div class="total"><dt>"Corrected days"</dt><dd>{in_days(totals.corrected)}</dd></div>
       if totals.projected != totals.corrected {
         <div class="muted">
-          <dt>"If the rest are settled as attended"</dt><dd>{in_days(totals.projected)}</dd>
+          <dt>"Likely final count, going by attendance"</dt><dd>{in_days(totals.projected)}</dd>
         </div>
       }
     </dl>

@@ -1,4 +1,5 @@
 // Asks whether two children are one, and lets the clerk take a pairing back.
+import icons { Icon }
 import router
 import widgets/toasts
 import ../office
@@ -80,7 +81,7 @@ pub view PairingButton(pupil: Pupil) {
       class="ghost small end"
       on.click={give_answer(Both { first: first.key, second: second.key }, false, pupil.key, "")}
     >
-      "Not the same child"
+      <Icon name={icons.unlink}/>"Not the same child?"
     </button>
   } else if @told_apart is some(answer) {
     <button class="ghost small end" on.click={ask_again(answer.keys)}>

@@ -25,7 +25,7 @@ test "twins stay two children, with nothing to settle" {
 test "a pair can be split, and its settlement comes back with it" {
   tab = open_case("Amara Okafor")
   tab.click("Settle")
-  tab.click("Not the same child")
+  tab.click("Not the same child?")
   expect tab.count(css("[data-group=settled]")) == 0
 
   // On its own, the first school's record has a month of absence at its end.

@@ -82,6 +82,14 @@ view Missing(departure: Departure, year: Year) {
         <strong>"{wording.last_seen(departure, year)}."</strong>
         " {wording.concern(departure, year)}"
       </p>
+      if office.progress is :compared(compared)
+          and compared.match_for(departure.pupil.key) is not none {
+        <p>
+          <a href="/?pupil={departure.pupil.key}">
+            "A child at the other school may be the same one"
+          </a>
+        </p>
+      }
       <RollNotes pupil={departure.pupil} year={year}/>
       if office.explanations.get(departure.pupil.key) is some(earlier) {
         <p class="muted">"Seen again after an earlier explanation: " <q>{earlier.details}</q></p>

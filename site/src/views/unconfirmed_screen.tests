@@ -25,7 +25,7 @@ test "settling a child's days doesn't take them off the list" {
 
 test "a child who turns out to be at the other school leaves the list" {
   tab = open_tab("/unconfirmed")
-  tab.click("Katherine Byrne")
+  tab.click("A child at the other school may be the same one")
   tab.click("Yes, one child")
   go_to(tab, "/unconfirmed")
   expect tab.texts(css(".unconfirmed .name")) == everyone[..3]

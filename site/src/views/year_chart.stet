@@ -9,22 +9,20 @@ pub view YearChart(tallies: [Tally], year: Year) {
   live shown = Scale { window: year.span() }
 
   <figure class="timeline year-chart" aria-label="Double claims and gaps on each date">
-    <div class="timeline-scroll">
-      <div class="timeline-body">
-        <Axis scale={@shown}/>
-        <Columns
-          label="Claimed twice"
-          scale={@shown}
-          counts={tallies.map(it => (it.on_rolls.doubled, it.now.doubled))}
-          class="doubled"
-        />
-        <Columns
-          label="At neither school"
-          scale={@shown}
-          counts={tallies.map(it => (it.on_rolls.in_gap, it.now.in_gap))}
-          class="in-gap"
-        />
-      </div>
+    <div class="timeline-body">
+      <Axis scale={@shown}/>
+      <Columns
+        label="Claimed twice"
+        scale={@shown}
+        counts={tallies.map(it => (it.on_rolls.doubled, it.now.doubled))}
+        class="doubled"
+      />
+      <Columns
+        label="At neither school"
+        scale={@shown}
+        counts={tallies.map(it => (it.on_rolls.in_gap, it.now.in_gap))}
+        class="in-gap"
+      />
     </div>
     <figcaption>
       <span>
