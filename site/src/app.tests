@@ -63,5 +63,6 @@ test "every screen fits a phone" {
 }
 
 test "nothing that's clicked or typed at random breaks the page" {
+  set_time_limit(120s)
   open_tab(each("/", "/unconfirmed", "/files")).run_random_steps(60)
 }

@@ -1,5 +1,7 @@
 import test_tabs { BrowserTab, css, open_tab, role }
 import ../browsing { choose, go_to }
+import ../helpers { on }
+import ../rules/days
 
 with test_tabs
 
@@ -122,4 +124,39 @@ test "a school can be renamed, but not to nothing or to the other's name" {
 
   go_to(tab, "/funding")
   expect tab.texts(css(".account h2")) == ["Ash Grove", "Quarry Hill"]
+}
+
+// A whole year of a school with `size` pupils. Every twentieth moves from the first school to the
+// second on January 11, and the first goes on claiming them.
+fn large_files(side: Side, size: Int) -> List<Text> {
+  var roll = "id,name,born,from,to\n", marks = "id,date,mark\n"
+  year = days.Span { from: on("08-31"), to: on("08-31") + 284 }
+  dates = year.days().filter(day => days.weekday(day) <= 5).map(day => "{days.date(day)}")
+  for id in 0..size {
+    is_mover = id % 20 == 0
+    name = if is_mover { "Mover{id}" } else { "{side.name}{id}" }
+    from = if is_mover and side == :second { "2027-01-11" } else { "2026-08-31" }
+    roll.add(
+      "{id},{name},{days.date(16_000 + id * 2 + if is_mover { 0 } else { Int(side) })},{from},\n"
+    )
+    for date in dates {
+      if not is_mover or (date < "2027-01-11") == (side == :first) { marks.add("{id},{date},P\n") }
+    }
+  }
+
+  [roll, marks, "kind,from,to\nterm,2026-08-31,2027-06-11\nholiday,2026-12-21,2027-01-01"]
+}
+
+test "a whole year of two large schools is loaded, saved and counted" {
+  set_time_limit(120s)
+  tab = emptied()
+  for side in Side.all { drop(tab, side, large_files(side, 800)) }
+  tab.reload()
+  tab.click("40 cases to settle")
+  expect tab.texts(css(".outcome")) == ["Handover to Second school on Mon, Jan 11"]
+  tab.click("Settle")
+
+  // There are 195 school days, and 110 of them are from January 11 on.
+  go_to(tab, "/funding")
+  expect tab.texts(css(".account.side-first dd"))[..4] == ["156,000", "−110", "−7,605", "148,285"]
 }
