@@ -77,3 +77,8 @@ test "no text makes the reader panic" (text: Text) {
     _ = complaint(headings + text)
   }
 }
+
+test "a quote that's never closed doesn't swallow the children after it" {
+  text = "id,name,born,from,to,note\n7,Ann,2016-03-04,2026-09-07,,\"Moving\n8,Bo,2016-03-05,2026-09-07,,\n"
+  expect complaint(text).starts_with("This isn't valid CSV")
+}

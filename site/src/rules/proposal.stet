@@ -31,23 +31,26 @@ fn borne_out_shares(pupil: Pupil, side: Side, year: Year) -> List<Int> {
     claimed = min(stays.total_on(recorded, day), full)
     if day < marks_begin { return claimed }
     if not attended.any(span => span.has(day)) { return 0 }
-    if claimed > 0 { claimed } else { nearest(recorded, day).share }
+    if claimed > 0 { claimed } else { nearest_share(recorded, day) }
   })
 }
 
 fn distance(span: Span, day: Day) -> Int { max(max(span.from - day, day - span.to), 0) }
 
-fn nearest(recorded: [Stay], day: Day) -> Stay {
-  recorded.min_by(stay => distance(stay.span, day)) else panic("the pupil is on this roll")
+fn nearest_share(recorded: [Stay], day: Day) -> Share {
+  recorded.min_by(stay => distance(stay.span, day))?.share else full
 }
 
 // The roll's dates, moved to the days that were attended wherever the two really disagree.
 fn attended_spans(pupil: Pupil, side: Side, year: Year) -> List<Span> {
   claims = unbroken_claims(pupil.recorded_at(side), side, year)
+  if claims.is_empty() { return visits(pupil.present.at(side), pupil, side, year) }
+
   claims.flat_map(claimed => {
-    // With no marks to go by, the roll stands.
     present =
       pupil.present.at(side).filter(day => claims.min_by(it => distance(it, day)) == claimed)
+
+    // With no marks to go by, the roll stands.
     if present.is_empty() and year.times_taken(side, claimed.from, claimed.to) == 0 {
       return [claimed]
     }
@@ -104,7 +107,7 @@ fn attended(pupil: Pupil, side: Side, from: Day, to: Day) -> Bool {
 // A few missed days at either end of an enrollment are ordinary absence, or a part-time pupil's
 // days elsewhere. Only when a full-time pupil changes schools does the attended day always rule.
 fn first_day(visit: Span, claimed: Span, pupil: Pupil, side: Side, year: Year) -> Day {
-  has_moved = nearest(pupil.recorded_at(side), visit.from).share == full
+  has_moved = nearest_share(pupil.recorded_at(side), visit.from) == full
     and attended(pupil, side.other(), year.span().from, visit.from)
     and not attended(
       pupil,
@@ -117,7 +120,7 @@ fn first_day(visit: Span, claimed: Span, pupil: Pupil, side: Side, year: Year) -
 }
 
 fn last_day(visit: Span, claimed: Span, pupil: Pupil, side: Side, year: Year) -> Day {
-  has_moved = nearest(pupil.recorded_at(side), visit.to).share == full
+  has_moved = nearest_share(pupil.recorded_at(side), visit.to) == full
     and attended(pupil, side.other(), visit.to, year.span().to)
     and not attended(pupil, side.other(), max(visit.from, visit.to - sharing_window), visit.to - 1)
   missed = year.times_taken(side, visit.to + 1, claimed.to)

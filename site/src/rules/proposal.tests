@@ -102,3 +102,8 @@ test "any proposal can be settled, and covers every day attended" (
     expect pupil.present.at(side).all(day => stays.share_at(proposal, side, day) > 0)
   }
 }
+
+test "a child who has been dropped from a roll is still proposed for the days that they came" {
+  attended = [stay(:first, "09-07", "09-29"), stay(:second, "09-30", "11-27")]
+  expect proposed(attended[1..], attended) == attended
+}

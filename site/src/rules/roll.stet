@@ -57,5 +57,9 @@ pub fn updated(earlier: [Child], newer: [Child]) -> List<Child> {
     any kept in result { child.is_same_as(kept) }
   }
 
-  newer + left_out(earlier, newer).map(child => Child { ..child, enrollments: [] })
+  newer + left_out(earlier, newer).map(child => {
+    // If their id has been given to someone else, its marks would make it seem that they're back.
+    ids = child.ids.filter(id => not newer.any(other => other.ids.has(id)))
+    Child { ..child, ids, enrollments: [] }
+  })
 }

@@ -26,3 +26,8 @@ test "a corrected name isn't a second child, but a reused id is" {
   expect left_out(earlier, [child("1", "Anne Lee")]).is_empty()
   expect left_out(earlier, [child("1", "Cy Diaz", born: 40)]) == earlier
 }
+
+test "a child who's kept doesn't get the marks of whoever has their id now" {
+  kept = updated([child("1", "Ann Lee")], [child("1", "Cy Diaz", born: 40)])
+  expect kept.map(it => (it.name, it.ids.size)) == [("Cy Diaz", 1), ("Ann Lee", 0)]
+}

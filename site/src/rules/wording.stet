@@ -71,7 +71,8 @@ pub fn outcome(list: [Stay], year: Year) -> Text {
   if not moves.is_empty() { return "Handover {moves.join(", then ")}" }
 
   schools = Side.all.filter(side => list.any(stay => stay.side == side))
-  "Counted at {schools.map(side => year.names.at(side)).join(" and ")}, {whole.label()}"
+  when = if list.size == 1 { whole.label() } else { "in {list.size} periods" }
+  "Counted at {schools.map(side => year.names.at(side)).join(" and ")}, {when}"
 }
 
 fn sharing(list: [Stay], year: Year) -> Text {

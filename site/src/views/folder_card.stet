@@ -66,7 +66,7 @@ fn is_meant(side: Side, contents: Contents) -> Bool {
   count == 0
     or await dialog.confirm(
       "This roll leaves out {count.with_noun("child", "children")}",
-      detail: "They'll be listed as unconfirmed unless they turn up at the other school. If this is a different school, cancel and choose “Start afresh”.",
+      detail: "The page will go on following them, and list any whom neither school is marking present. If this is a different school, cancel and choose “Start afresh”.",
       accept: "Load it",
     )
 }
