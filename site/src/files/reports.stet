@@ -37,12 +37,15 @@ pub fn settled_dates(compared: Comparison, decided: Settlements) -> Text {
     :settled(settlement) = settlements.standing(case, decided) else continue
     for side in case.pupil.schools() {
       child = case.pupil.records.at(side) else continue
-      who: List<Text> = [compared.year.names.at(side), child.ids.join(", "), child.name]
+      (school, ids) = (compared.year.names.at(side), child.ids.join(", "))
       own = settlement.plan.stays.filter(stay => stay.side == side)
-      if own.is_empty() { out.write_row(who + ["", "", "0%", settlement.note]) }
+      if own.is_empty() {
+        out.write_row([school, ids, child.name, "", "", "0%", settlement.note])
+      }
+
       for stay in own {
         (from, to) = (days.date(stay.span.from), days.date(stay.span.to))
-        out.write_row(who + ["{from}", "{to}", "{stay.share}%", settlement.note])
+        out.write_row([school, ids, child.name, "{from}", "{to}", "{stay.share}%", settlement.note])
       }
     }
   }

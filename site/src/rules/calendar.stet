@@ -10,12 +10,20 @@ pub Calendar is Json
 
 pub fn Calendar.is_open(self, day: Day) -> Bool {
   claim every holiday in @holidays { not (result and holiday.span.from <= day <= holiday.span.to) }
-  claim if result {
-    any term in @terms { term.span.from <= day <= term.span.to }
-  }
+  claim result == (is_in_term(self, day) and not is_holiday(self, day))
 
   @terms.any(term => term.span.has(day) and term.weekdays.has(days.weekday(day)))
     and not @holidays.any(holiday => holiday.span.has(day))
+}
+
+spec fn is_in_term(calendar: Calendar, day: Day) -> Bool {
+  any term in calendar.terms {
+    term.span.from <= day <= term.span.to and term.weekdays.has(days.weekday(day))
+  }
+}
+
+spec fn is_holiday(calendar: Calendar, day: Day) -> Bool {
+  any holiday in calendar.holidays { holiday.span.from <= day <= holiday.span.to }
 }
 
 pub fn Calendar.holiday_on(self, day: Day) -> Text? {
@@ -24,11 +32,19 @@ pub fn Calendar.holiday_on(self, day: Day) -> Text? {
 
 // From the start of the first term to the end of the last.
 pub fn Calendar.span(self) -> Span {
+  claim every term in @terms { result.from <= term.span.from and term.span.to <= result.to }
+
   var whole = @terms[0].span
   for term in @terms { whole = whole.joined(term.span) }
   whole
 }
 
 pub fn Calendar.school_days(self, span: Span) -> List<Day> {
+  claim every day: Day {
+    result.has(day) == (span.from <= day <= span.to and @is_open(day))
+  }
+
+  claim every at in 1..result.size { result[at - 1] < result[at] }
+
   span.days().filter(day => @is_open(day))
 }

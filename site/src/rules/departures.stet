@@ -177,7 +177,9 @@ pub fn unconfirmed(
     }
   }
 
-  claim every found in result { explanation_for(found, explanations) is none }
+  claim every found in result {
+    is_unaccounted_for(found.pupil, year) and explanation_for(found, explanations) is none
+  }
 
   pupils
     .filter_map(pupil => departure(pupil, year))

@@ -26,6 +26,10 @@ pub fn standing(case: Case, settlements: Settlements) -> Standing {
       and it.recorded == case.pupil.recorded
   }
 
+  // Any other pupil is counted as the clerk settled it, or else just as the rolls have it.
+  claim if result is :settled(it) { settlements.get(case.pupil.key) == it }
+  claim if result is :agreed(plan) { plan.stays == case.pupil.recorded }
+
   if case.finding == :possible_match { return :open }
   if settlements.get(case.pupil.key) is some(settlement) {
     if settlement.recorded == case.pupil.recorded and settlement.proposal == case.proposal {

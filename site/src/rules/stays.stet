@@ -22,6 +22,8 @@ pub fn Stay.share_on(self, day: Day) -> Int {
 pub fn total_on(stays: [Stay], day: Day) -> Int { stays.sum(stay => stay.share_on(day)) }
 
 pub fn share_at(stays: [Stay], side: Side, day: Day) -> Int {
+  claim if every stay in stays { stay.side != side or not stay.span.has(day) } { result == 0 }
+
   stays.sum(stay => if stay.side == side { stay.share_on(day) } else { 0 })
 }
 
