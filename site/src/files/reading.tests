@@ -49,7 +49,7 @@ test "a calendar has terms, weekdays and holidays" {
     "kind,from,to,name,weekdays\nTerm,2026-09-07,2026-09-18,,Mon Tue Thu\nholiday,2026-09-08,,Fair"
   :calendar(found) = read(text) else panic("that's a calendar")
   expect found.school_days(span("09-01", "09-14")) == [on("09-07"), on("09-10"), on("09-14")]
-  expect found.holiday_on(on("09-08")) == "Fair"
+  expect found.holidays == [Holiday { span: span("09-08", "09-08"), name: "Fair" }]
 }
 
 test "a calendar that couldn't be counted is refused" {

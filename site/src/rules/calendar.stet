@@ -26,10 +26,6 @@ spec fn is_holiday(calendar: Calendar, day: Day) -> Bool {
   any holiday in calendar.holidays { holiday.span.from <= day <= holiday.span.to }
 }
 
-pub fn Calendar.holiday_on(self, day: Day) -> Text? {
-  (try @holidays.first_where(holiday => holiday.span.has(day))).name
-}
-
 // From the start of the first term to the end of the last.
 pub fn Calendar.span(self) -> Span {
   claim every term in @terms { result.from <= term.span.from and term.span.to <= result.to }

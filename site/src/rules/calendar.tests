@@ -4,7 +4,6 @@ test "weekends, holidays and dates out of term aren't school days" {
   calendar = fall_calendar(span("10-12", "10-16"))
   expect calendar.school_days(span("10-09", "10-19")) == [on("10-09"), on("10-19")]
   expect calendar.school_days(span("01-01", "12-31")).size == 55
-  expect calendar.holiday_on(on("10-16")) == "Fall break"
 }
 
 test "each term has its own weekdays" {

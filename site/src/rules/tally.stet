@@ -1,6 +1,5 @@
 // How many pupils are claimed twice, or by nobody, on each date.
 import ./cases { Case }
-import ./days { Day }
 import ./settlements { Settlements }
 import ./stays
 import ./year { Year }
@@ -8,10 +7,11 @@ import ./year { Year }
 pub data Faults { doubled: Int = 0, in_gap: Int = 0 }
 
 // `now` goes by the settlement wherever there is one.
-pub data Tally { key day: Day, on_rolls: Faults = Faults {}, now: Faults = Faults {} }
+pub data Tally { on_rolls: Faults = Faults {}, now: Faults = Faults {} }
 
+// There's a tally for each date of the year, in order.
 pub fn by_day(all_cases: [Case], year: Year, decided: Settlements) -> List<Tally> {
-  var tallies = year.span().days().map(day => Tally { day })
+  var tallies = List.filled(year.span().size(), Tally {})
   start = year.span().from
   for case in all_cases {
     recorded = case.pupil.recorded
