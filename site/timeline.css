@@ -7,6 +7,7 @@
   background: var(--card);
   font-size: 0.8rem;
   print-color-adjust: exact;
+  container: timeline / inline-size;
 }
 .timeline-body { padding: 0.6rem 1rem 0.5rem 0; overflow: clip; user-select: none; }
 .timeline figcaption {
@@ -124,11 +125,12 @@
 .in-gap i { top: 0; border-radius: 0 0 2px 2px; background: light-dark(#d9931c, #f0b44c); }
 
 /* A narrow timeline still shows all of its dates, and numbers fewer of them. */
-@media (max-width: 52rem) {
+@container timeline (max-width: 54rem) { .piece.tick:not(.monday) { display: none; } }
+@media (max-width: 44rem) {
   .timeline { --label-width: 5.6rem; font-size: 0.7rem; }
   .timeline-body { padding-right: 0.5rem; }
   .lane-label { padding: 0 0.2rem 0 0.5rem; }
   .piece.month { padding-left: 0.15rem; overflow: hidden; }
   .piece.tick { font-size: 0.6rem; }
-  .piece.tick:not(.monday), .piece.holiday { display: none; }
+  .piece.holiday { display: none; }
 }

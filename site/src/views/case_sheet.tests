@@ -103,3 +103,11 @@ test "two tabs' settlements are both kept" {
   other.click("Settle")
   expect one.texts(css("[data-group=settled] .name")) == ["Dev Raman", "Mei Tanaka"]
 }
+
+test "settling leaves the pupil's name in sight, and the focus on the way forward" {
+  tab = open_tab("/")
+  tab.resize(1100, 700)
+  before = tab.bounding_box(css("h1"))
+  tab.click("Settle")
+  expect tab.bounding_box(css("h1")) == before and tab.is_focused("Next case")
+}

@@ -3,7 +3,7 @@ aside { border-inline-end: 1px solid var(--border); background: var(--paper); }
 
 @media screen and (min-width: 60rem) {
   .desk { height: calc(100dvh - var(--look-bars)); }
-  aside, .sheet { overflow-y: auto; scroll-padding-bottom: 5rem; }
+  aside, .sheet { overflow-y: auto; }
 }
 
 /* A narrow window has room for the queue or for a case. */
