@@ -66,3 +66,12 @@ test "nothing that's clicked or typed at random breaks the page" {
   set_time_limit(120s)
   open_tab(each("/", "/unconfirmed", "/files")).run_random_steps(60)
 }
+
+// August 31 to November 6 is 68 dates, and to October 6 it's 37.
+test "a case's thumbnail has the rolls' dates, and then the settled ones" {
+  tab = open_tab("/")
+  first_bar = css(".queue [aria-current] rect.side-first")
+  expect tab.attribute(first_bar, "width") == "68"
+  tab.click("Settle")
+  expect tab.attribute(first_bar, "width") == "37"
+}

@@ -46,3 +46,12 @@ test "newer records reopen a case, unless they leave nothing to settle" {
   expect settlements.standing(moved("09-25"), decided) is :agreed(_)
   expect first_totals(moved("09-25"), decided).corrected == 1500
 }
+
+test "newer marks reopen a case, and so does a possible match" {
+  case = moved("10-20")
+  decided = settled_as_proposed(case)
+  stayed_longer = [stay(:first, "09-07", "10-02"), stay(:second, "10-05", "11-27")]
+  remarked = Case.of(pupil_with(case.pupil.recorded, stayed_longer), fall())
+  expect settlements.standing(remarked, decided) is :outdated(_)
+  expect settlements.standing(Case { ..case, finding: :possible_match }, decided) is :open
+}

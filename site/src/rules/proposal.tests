@@ -107,3 +107,9 @@ test "a child who has been dropped from a roll is still proposed for the days th
   attended = [stay(:first, "09-07", "09-29"), stay(:second, "09-30", "11-27")]
   expect proposed(attended[1..], attended) == attended
 }
+
+test "contested days that were attended at neither school go to the one that saw the child last" {
+  recorded = [stay(:first, "09-07", "09-30", share: 80), stay(:second, "09-28", "11-27", share: 80)]
+  attended = [stay(:first, "09-07", "09-25", share: 80), stay(:second, "10-01", "11-27", share: 80)]
+  expect proposed(recorded, attended) == [recorded[0], attended[1]]
+}

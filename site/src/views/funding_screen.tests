@@ -80,6 +80,7 @@ test "the chart shows what's on the rolls, and what's left after settling" {
   go_to(tab, "/funding")
   expect tab.has_text(css(".year-chart"), "Days claimed twice: 148 on the rolls, 126 now.")
   expect tab.has_text(css(".year-chart"), "Days at neither school: 11 on the rolls, 13 now.")
+  expect tab.count(css(".in-gap [data-tip='Thu, Oct 8: 1 on the rolls, 2 now']")) == 1
 
   // On October 9, Amara, Lena and Theo are all on both rolls.
   column = ".doubled [data-tip='Fri, Oct 9: 3 on the rolls, 2 now']"
