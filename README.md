@@ -39,7 +39,7 @@ Dates are written like 2026-10-09, and the files cover one school year at most. 
 **Only tested:** that each pupil's line reaches that total once, and that files are read into the right dates.
 
 ### A child who left without appearing elsewhere stays listed until someone records an explanation
-**Proved:** a child who once attended is listed if both schools have lost them. A school has lost a child if it never saw them, if it has marked ten school days since it did, or if they were neither on its roll nor present on the latest day that it marked. So is a child who was expected on a marked day and has attended neither school. A child who was present on the latest marked day isn't. Of those who are found, only an explanation takes one off the list, and it lapses if they're seen later and leave again. Loading a newer roll never makes the page forget a child.
+**Proved:** a child who once attended is listed if both schools have lost them. A school has lost a child if it never saw them, if it has marked ten school days since it did, or if they were neither on its roll nor present on the latest day that it marked. So is a child who was expected on a marked day and has attended neither school. A child who was present on the latest marked day isn't. Of those who are found, only an explanation takes one off the list, and it lapses if they're seen later and leave again. Merging in a newer roll keeps a record for every earlier child, with the same name and birth date or the same id.
 
 **Only tested:** finding a child's marks, listing a missed arrival at once while the old roll is still open, and refusing a blank explanation. Settlements play no part in the list. Newer files can take a child off it, if they no longer show a departure.
 
