@@ -1,5 +1,6 @@
 // Steps that the page tests share.
 import test_tabs { BrowserTab, css, open_tab }
+import ./rules/sides { Side }
 
 pub fn choose(tab: BrowserTab, name: Str) { tab.click(css(".queue .name", text: name)) }
 
@@ -19,4 +20,17 @@ pub fn explain(tab: BrowserTab, name: Str) {
   tab.type("How it was confirmed", "The new district asked for records.")
   tab.type("Recorded by", "Jo Clerk")
   tab.click("Record")
+}
+
+pub fn drop(tab: BrowserTab, side: Side, texts: [Text]) {
+  names = List.filled_by(texts.size, at => "{side.name}-{at}.csv")
+  for at, text in texts { tab.add_file(names[at], "text/csv", text.bytes) }
+  tab.drop_files(css(".side-{side.name} .files"), names)
+}
+
+pub fn emptied() -> BrowserTab {
+  tab = open_tab("/files")
+  tab.click("Start afresh")
+  tab.click("Erase")
+  tab
 }

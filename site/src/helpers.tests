@@ -55,8 +55,14 @@ pub fn fall() -> Year {
   }
 }
 
-// A pupil who was present on every school day of the `attended` stays. A part-time one goes to the
-// first school at the start of each week, and to the second at its end.
+// A part-time pupil goes to the first school at the start of each week, and to the second at its
+// end.
+pub fn is_present(attended: [Stay], side: Side, day: Day) -> Bool {
+  place = if side == :first { days.weekday(day) } else { 6 - days.weekday(day) }
+  place * 20 <= stays.share_at(attended, side, day)
+}
+
+// A pupil who was present on every school day of the `attended` stays.
 pub fn pupil_with(recorded: [Stay], attended: [Stay]) -> Pupil {
   Pupil {
     key: "ann",
@@ -64,10 +70,7 @@ pub fn pupil_with(recorded: [Stay], attended: [Stay]) -> Pupil {
     born: 0,
     records: sides.both(side => record_of(recorded.filter(it => it.side == side))),
     recorded,
-    present: sides.both(side => fall().taken.at(side).filter(day => {
-      place = if side == :first { days.weekday(day) } else { 6 - days.weekday(day) }
-      place * 20 <= stays.share_at(attended, side, day)
-    })),
+    present: sides.both(side => fall().taken.at(side).filter(day => is_present(attended, side, day))),
     absent: Both { first: [], second: [] },
   }
 }

@@ -1,22 +1,9 @@
-import test_tabs { BrowserTab, css, open_tab, role }
-import ../browsing { choose, go_to }
+import test_tabs { css, open_tab, role }
+import ../browsing { choose, drop, emptied, go_to }
 import ../helpers { on }
 import ../rules/days
 
 with test_tabs
-
-fn drop(tab: BrowserTab, side: Side, texts: [Text]) {
-  names = List.filled_by(texts.size, at => "{side.name}-{at}.csv")
-  for at, text in texts { tab.add_file(names[at], "text/csv", text.bytes) }
-  tab.drop_files(css(".side-{side.name} .files"), names)
-}
-
-fn emptied() -> BrowserTab {
-  tab = open_tab("/files")
-  tab.click("Start afresh")
-  tab.click("Erase")
-  tab
-}
 
 fn without_rows_of(name: Str, file: Str) -> Text {
   file.lines().filter(line => not line.contains(name)).join("\n")

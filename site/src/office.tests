@@ -1,0 +1,98 @@
+// What becomes of a settlement when newer files are loaded.
+import test_tabs { BrowserTab, css }
+import ./browsing { drop, go_to }
+import ./helpers { stay }
+import ./two_schools { Story, mover }
+
+with test_tabs
+
+fn load_newer(tab: BrowserTab, side: Side, files: [Text]) {
+  go_to(tab, "/files")
+  drop(tab, side, files)
+  if tab.is_visible("Load it") { tab.click("Load it") }
+  go_to(tab, "/")
+}
+
+fn open_cases(tab: BrowserTab) -> List<Text> {
+  tab.texts(css("[data-group=open] :is(.name, .detail)"))
+}
+
+fn stopped_attending() -> Story {
+  Story {
+    name: "Ann",
+    recorded: [stay(:first, "09-07", "12-18")],
+    attended: [stay(:first, "09-07", "09-25")],
+    marks_end: "10-30",
+  }
+}
+
+// The roll on which the first school has put Ben's leaving date right.
+fn corrected_roll() -> Text {
+  ben = mover("Ben", "10-02")
+  Story { ..ben, recorded: ben.attended }.roll_file(:first)
+}
+
+test "a child who was settled as gone, and comes back, is a case again" {
+  var ann = stopped_attending()
+  tab = ann.open()
+  tab.click("Settle")
+  expect ann.funding(tab) == ["Settled | 70 | 15"]
+
+  ann.attended.push(stay(:first, "11-16", "12-18"))
+  ann.marks_end = "12-18"
+  for side in Side.all { load_newer(tab, side, [ann.marks_file(side)]) }
+  for _ in 0..2 {
+    expect ann.funding(tab) == ["Open case | 70 | –"]
+    expect open_cases(tab) == ["Ann", "Records changed"]
+    expect tab.has_text(css(".alert"), "It was: Counted at First school, Sep 7 – Sep 25.")
+    go_to(tab, "/funding")
+    expect tab.texts(css(".account.side-first dd"))[..4] == ["140", "0", "−70", "70"]
+    tab.reload()
+  }
+
+  go_to(tab, "/")
+  tab.click("Settle")
+  expect ann.funding(tab) == ["Settled | 70 | 70"]
+}
+
+test "a transfer whom the old school's newer files leave out is a case again" {
+  ben = mover("Ben", "10-02")
+  tab = ben.open()
+  tab.click("Settle")
+  expect ben.funding(tab) == ["Settled | 40 | 20", "Settled | 50 | 50"]
+
+  without_ben = Story { ..ben, recorded: [], attended: [] }
+  load_newer(tab, :first, [without_ben.marks_file(:first), without_ben.roll_file(:first)])
+  expect ben.funding(tab) == ["Open case | 0 | –", "Open case | 50 | –"]
+  expect open_cases(tab) == ["Ben", "Records changed"]
+  expect tab.has_text(css(".alert"), "It was: Handover to Second school on Mon, Oct 5.")
+  expect tab.texts(css(".alert li"))
+    == ["First school Sep 7 – Oct 2, at 100%", "Second school Oct 5 – Dec 18, at 100%"]
+
+  tab.click("Add a period at First school")
+  tab.type("First day of period 2", "2026-09-07")
+  tab.type("Last day of period 2", "2026-10-02")
+  tab.click("Settle")
+  expect ben.funding(tab) == ["Settled | 0 | 20", "Settled | 50 | 50"]
+}
+
+test "a roll that's corrected to what was settled leaves nothing to do" {
+  ben = mover("Ben", "10-02")
+  tab = ben.open()
+  tab.click("Settle")
+  load_newer(tab, :first, [corrected_roll()])
+  expect open_cases(tab).is_empty()
+  expect ben.funding(tab) == ["As on the roll | 20 | 20", "As on the roll | 50 | 50"]
+}
+
+test "a roll that's corrected to something else opens the case again" {
+  ben = mover("Ben", "10-02")
+  tab = ben.open()
+  tab.type("Last day of period 1", "2026-09-25")
+  tab.type("First day of period 2", "2026-09-28")
+  tab.click("Settle")
+  expect ben.funding(tab) == ["Settled | 40 | 15", "Settled | 50 | 55"]
+  load_newer(tab, :first, [corrected_roll()])
+  expect ben.funding(tab) == ["Open case | 20 | –", "Open case | 50 | –"]
+  expect open_cases(tab) == ["Ben", "Records changed"]
+}

@@ -1,0 +1,77 @@
+// The files of two small schools, for tests that follow one child through them. Both teach from
+// September 7 to December 18, which is 70 school days, and each has a pupil who's always present.
+import test_tabs { BrowserTab, css }
+import ./browsing { drop, emptied, go_to }
+import ./helpers { on, span, stay }
+import ./rules/days
+import ./rules/sides { Side }
+import ./rules/stays { Stay }
+
+// A child with no stay at a school is left out of its files.
+pub data Story {
+  name: Text,
+  born: Text = "2016-03-14",
+  recorded: List<Stay>,
+  attended: List<Stay>,
+  marks_end: Text = "12-18",
+}
+
+// Every child who moves on October 5 has these rolls, whose first was closed five weeks late.
+pub fn mover(name: Str, last_at_first: Str) -> Story {
+  joined = stay(:second, "10-05", "12-18")
+  Story {
+    name,
+    recorded: [stay(:first, "09-07", "11-06"), joined],
+    attended: [stay(:first, "09-07", last_at_first), joined],
+  }
+}
+
+pub fn calendar_file(side: Side) -> Text {
+  holiday = helpers.calendars().at(side).holidays[0].span
+  "kind,from,to\nterm,2026-09-07,2026-12-18\nholiday,{days.date(holiday.from)},{days.date(holiday.to)}"
+}
+
+pub fn Story.roll_file(self, side: Side) -> Text {
+  var file = "id,name,born,from,to,share\n1,{side.name},201{Int(side)}-01-01,2026-09-07,,"
+  for it in @recorded.filter(it => it.side == side) {
+    to = if it.span.to == on("12-18") { "" } else { "{days.date(it.span.to)}" }
+    file.add("\n2,{@name},{@born},{days.date(it.span.from)},{to},{it.share}%")
+  }
+
+  file
+}
+
+pub fn Story.marks_file(self, side: Side) -> Text {
+  var file = "id,date,mark"
+  holiday = helpers.calendars().at(side).holidays[0].span
+  for day in span("09-07", @marks_end).days() {
+    if days.weekday(day) > 5 or holiday.has(day) { continue }
+    file.add("\n1,{days.date(day)},P")
+    if helpers.is_present(@attended, side, day) {
+      file.add("\n2,{days.date(day)},P")
+    } else if stays.share_at(@recorded, side, day) > 0 {
+      file.add("\n2,{days.date(day)},A")
+    }
+  }
+
+  file
+}
+
+// Loads the files into an empty page, which then shows the child's case.
+pub fn Story.open(self) -> BrowserTab {
+  tab = emptied()
+  for side in Side.all {
+    drop(tab, side, [calendar_file(side), @roll_file(side), @marks_file(side)])
+  }
+
+  go_to(tab, "/")
+  tab
+}
+
+// The status, the days claimed and the days corrected, at each of the child's schools.
+pub fn Story.funding(self, tab: BrowserTab) -> List<Text> {
+  go_to(tab, "/funding")
+  rows = tab.texts(css("tbody td")).chunks(7).filter(row => row[0] == @name)
+  go_to(tab, "/")
+  rows.map(row => row[3..6].join(" | "))
+}
