@@ -70,7 +70,9 @@ pub fn pupil_with(recorded: [Stay], attended: [Stay]) -> Pupil {
     born: 0,
     records: sides.both(side => record_of(recorded.filter(it => it.side == side))),
     recorded,
-    present: sides.both(side => fall().taken.at(side).filter(day => is_present(attended, side, day))),
+    present: sides.both(
+      side => fall().taken.at(side).filter(day => is_present(attended, side, day))
+    ),
     absent: Both { first: [], second: [] },
   }
 }

@@ -11,6 +11,7 @@ import ./rules/queue
 import ./rules/records { Contents, Obstacle, Records }
 import ./rules/settlements { Settlement, Settlements, Standing }
 import ./rules/sides { Both, Side }
+import ./rules/year { Year }
 import ./sample/sample
 
 pub data Decisions {
@@ -56,7 +57,7 @@ fn compare(files: Records, given: [Answer]) -> Progress {
   :compared(comparison.compare(schools, given))
 }
 
-pub fn standing(case: Case) -> Standing { settlements.standing(case, @settled) }
+pub fn standing(case: Case, year: Year) -> Standing { settlements.standing(case, year, @settled) }
 
 pub fn settle(key: Str, settlement: Settlement) {
   @saved_decisions.change(it => it.settlements[key] = copy settlement)

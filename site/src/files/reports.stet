@@ -34,7 +34,7 @@ pub fn settled_dates(compared: Comparison, decided: Settlements) -> Text {
   var out = csv.Writer.for_people(',')
   out.write_row(["school", "id", "name", "from", "to", "share", "note"])
   for case in compared.cases {
-    :settled(settlement) = settlements.standing(case, decided) else continue
+    :settled(settlement) = settlements.standing(case, compared.year, decided) else continue
     for side in case.pupil.schools() {
       child = case.pupil.records.at(side) else continue
       (school, ids) = (compared.year.names.at(side), child.ids.join(", "))

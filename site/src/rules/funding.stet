@@ -35,12 +35,12 @@ pub data Totals {
 }
 
 pub fn line(case: Case, side: Side, year: Year, decided: Settlements) -> Line {
-  claim result.corrected == settlements.standing(case, decided)
+  claim result.corrected == settlements.standing(case, year, decided)
     .plan()
     .map(plan => day_count(plan.stays, side, year.calendars.at(side)))
 
   calendar = year.calendars.at(side)
-  standing = settlements.standing(case, decided)
+  standing = settlements.standing(case, year, decided)
   Line {
     pupil_key: case.pupil.key,
     name: case.pupil.name,

@@ -41,9 +41,9 @@ test "a settled case is counted as it was settled" {
 
 test "newer records reopen a case, unless they leave nothing to settle" {
   decided = settled_as_proposed(moved("10-20"))
-  expect settlements.standing(moved("10-21"), decided) is :outdated(_)
+  expect settlements.standing(moved("10-21"), fall(), decided) is :outdated(_)
   expect first_totals(moved("10-21"), decided).corrected == 0
-  expect settlements.standing(moved("09-25"), decided) is :agreed(_)
+  expect settlements.standing(moved("09-25"), fall(), decided) is :agreed(_)
   expect first_totals(moved("09-25"), decided).corrected == 1500
 }
 
@@ -52,6 +52,6 @@ test "newer marks reopen a case, and so does a possible match" {
   decided = settled_as_proposed(case)
   stayed_longer = [stay(:first, "09-07", "10-02"), stay(:second, "10-05", "11-27")]
   remarked = Case.of(pupil_with(case.pupil.recorded, stayed_longer), fall())
-  expect settlements.standing(remarked, decided) is :outdated(_)
-  expect settlements.standing(Case { ..case, finding: :possible_match }, decided) is :open
+  expect settlements.standing(remarked, fall(), decided) is :outdated(_)
+  expect settlements.standing(Case { ..case, finding: :possible_match }, fall(), decided) is :open
 }

@@ -41,7 +41,7 @@ fn item_to_ask(found: Match) -> Item {
 
 fn item_for(case: Case, year: Year, decided: Settlements) -> Item? {
   if case.finding == :possible_match { return none }
-  standing = settlements.standing(case, decided)
+  standing = settlements.standing(case, year, decided)
   if standing is :agreed(_) and case.finding == :ordinary { return none }
   Item {
     key: case.pupil.key,

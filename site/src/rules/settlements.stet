@@ -1,8 +1,11 @@
 // What the clerk has decided about each case.
 import json { Json }
 import ./cases { Case }
+import ./days { Day }
 import ./plan { Plan }
-import ./stays { Stay }
+import ./sides { Side }
+import ./stays { Stay, share_at }
+import ./year { Year }
 
 // A settlement remembers the records that it was made from. If newer files change those, it no
 // longer counts, and the case is open again.
@@ -18,7 +21,18 @@ pub fn Settlement.of(case: Case, plan: Plan, note: Str) -> Settlement {
   Settlement { plan, note, recorded: case.pupil.recorded, proposal: case.proposal }
 }
 
-pub fn standing(case: Case, settlements: Settlements) -> Standing {
+pub fn standing(case: Case, year: Year, settlements: Settlements) -> Standing {
+  // Whatever the records now say, no school is funded for another share than the one settled.
+  claim if result.plan() is some(funded) and settlements.get(case.pupil.key) is some(it) {
+    every side: Side {
+      every day: Day {
+        if year.is_open(side, day) {
+          share_at(funded.stays, side, day) == share_at(it.plan.stays, side, day)
+        }
+      }
+    }
+  }
+
   // A case that needs settling has a plan only if the clerk made one, from these same records.
   claim if case.finding.needs_settling and result.plan() is some(plan) {
     settlements.get(case.pupil.key) is some(it)

@@ -20,7 +20,7 @@ pub fn by_day(all_cases: [Case], year: Year, decided: Settlements) -> List<Tally
       tallies[day - start].on_rolls.in_gap += 1
     }
 
-    current = settlements.standing(case, decided).plan()?.stays else recorded
+    current = settlements.standing(case, year, decided).plan()?.stays else recorded
     for day in cases.double_days(current, year) { tallies[day - start].now.doubled += 1 }
     for day in stays.gap_days(current, year.calendars) { tallies[day - start].now.in_gap += 1 }
   }

@@ -14,7 +14,7 @@ import ../rules/year { Year }
 // `next` is the key of the case to go on to.
 pub view CaseSheet(case: Case, year: Year, next: Text?) {
   var is_correcting = false
-  live standing = office.standing(case)
+  live standing = office.standing(case, year)
 
   fn reopen(list: [Stay], note: Str) {
     drafts.keep(case, draft.rows_for(list), note)
