@@ -41,6 +41,7 @@ section > h2 { font: 600 1.3rem var(--font-heading); }
   background: color-mix(in srgb, var(--finding, var(--muted-foreground)) 12%, transparent);
   color: var(--finding, var(--muted-foreground));
 }
+.case .earlier { gap: 0.4rem; }
 .case h2 { margin: 0; font: 600 1.1rem var(--font-heading); }
 .details { display: grid; grid-template-columns: minmax(0, 1fr) 21rem; gap: 1.25rem 2.5rem; align-items: start; }
 .details :is(input, button) { scroll-margin-bottom: 5.5rem; }

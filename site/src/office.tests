@@ -1,6 +1,6 @@
 // What becomes of a settlement when newer files are loaded.
 import test_tabs { BrowserTab, css }
-import ./browsing { drop, go_to }
+import ./browsing { choose, drop, go_to }
 import ./helpers { stay }
 import ./two_schools { Story, mover }
 
@@ -95,4 +95,17 @@ test "a roll that's corrected to something else opens the case again" {
   load_newer(tab, :first, [corrected_roll()])
   expect ben.funding(tab) == ["Open case | 20 | –", "Open case | 50 | –"]
   expect open_cases(tab) == ["Ben", "Records changed"]
+}
+
+test "a settlement is remembered while the rolls agree with it, even if a correction is begun" {
+  ben = mover("Ben", "10-02")
+  tab = ben.open()
+  tab.click("Settle")
+  load_newer(tab, :first, [corrected_roll()])
+  choose(tab, "Ben")
+  tab.click("Correct anyway")
+
+  without_ben = Story { ..ben, recorded: [], attended: [] }
+  load_newer(tab, :first, [without_ben.marks_file(:first), without_ben.roll_file(:first)])
+  expect ben.funding(tab) == ["Open case | 0 | –", "Open case | 50 | –"]
 }

@@ -39,7 +39,7 @@ test "a settled case is counted as it was settled" {
     == Totals { claimed: 2700, change: -1200, held: 0, corrected: 1500, projected: 1500 }
 }
 
-test "newer records reopen a case, unless they leave nothing to settle" {
+test "newer records reopen a case, unless they leave nothing to settle and give the settled shares" {
   decided = settled_as_proposed(moved("10-20"))
   expect settlements.standing(moved("10-21"), fall(), decided) is :outdated(_)
   expect first_totals(moved("10-21"), decided).corrected == 0

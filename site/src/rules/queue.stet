@@ -1,7 +1,7 @@
 // The order in which the clerk is shown the work.
 import ./cases { Case, Finding }
 import ./comparison { Comparison, Match }
-import ./settlements { Settlements }
+import ./settlements { Settlements, Standing }
 import ./stays { Stay }
 import ./year { Year }
 
@@ -54,12 +54,18 @@ fn item_for(case: Case, year: Year, decided: Settlements) -> Item? {
       :agreed
     },
     finding: case.finding,
-    detail: detail(case, year),
+    detail: detail(case, standing, year),
     stays: standing.plan()?.stays else case.pupil.recorded,
   }
 }
 
-fn detail(case: Case, year: Year) -> Text {
+fn detail(case: Case, standing: Standing, year: Year) -> Text {
+  if standing is not :outdated(_) { return finding_detail(case, year) }
+  if not case.finding.needs_settling { return "Records changed" }
+  "Records changed · {finding_detail(case, year)}"
+}
+
+fn finding_detail(case: Case, year: Year) -> Text {
   count = match case.finding {
     :double_claim | :overshared => cases.double_days(case.pupil.recorded, year).size
     :gap => stays.gap_days(case.pupil.recorded, year.calendars).size

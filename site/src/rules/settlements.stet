@@ -8,7 +8,7 @@ import ./stays { Stay, share_at }
 import ./year { Year }
 
 // A settlement remembers the records that it was made from. If newer files change those, it no
-// longer counts, and the case is open again.
+// longer counts, and the case is open again, however clean the newer records look.
 pub data Settlement { plan: Plan, note: Text, recorded: List<Stay>, proposal: List<Stay> }
 pub Settlement is Json
 
@@ -33,6 +33,14 @@ pub fn standing(case: Case, year: Year, settlements: Settlements) -> Standing {
     }
   }
 
+  // A settlement stands for as long as its records do.
+  claim if case.finding != :possible_match
+      and settlements.get(case.pupil.key) is some(it)
+      and it.recorded == case.pupil.recorded
+      and it.proposal == case.proposal {
+    result == :settled(it)
+  }
+
   // A case that needs settling has a plan only if the clerk made one, from these same records.
   claim if case.finding.needs_settling and result.plan() is some(plan) {
     settlements.get(case.pupil.key) is some(it)
@@ -50,7 +58,11 @@ pub fn standing(case: Case, year: Year, settlements: Settlements) -> Standing {
       return :settled(settlement)
     }
 
-    if case.finding.needs_settling { return :outdated(settlement) }
+    // If the rolls now give just what was settled, the offices have only done as they were asked.
+    if case.finding.needs_settling
+        or not cases.count_alike(case.pupil.recorded, settlement.plan.stays, year) {
+      return :outdated(settlement)
+    }
   }
 
   if not case.finding.needs_settling and Plan.of(case.pupil.recorded) is some(plan) {

@@ -1,5 +1,5 @@
 // One case: what's wrong, the evidence, and the means to settle it.
-import ./decided { Decided }
+import ./decided { Decided, PlanDetails }
 import ./match_sheet { PairingButton }
 import ./roll_notes { RollNotes }
 import ./settling { Settling }
@@ -16,18 +16,27 @@ pub view CaseSheet(case: Case, year: Year, next: Text?) {
   var is_correcting = false
   live standing = office.standing(case, year)
 
-  fn reopen(list: [Stay], note: Str) {
+  fn correct(list: [Stay], note: Str) {
     drafts.keep(case, draft.rows_for(list), note)
     @is_correcting = true
+  }
+
+  fn reopen(list: [Stay], note: Str) {
+    correct(list, note)
     office.reopen(case.pupil.key)
   }
 
   <article class="case">
     <Heading case={case} year={year}/>
     if @standing is :outdated(earlier) {
-      <p class="alert warning">
-        "The records have changed since this was settled, so it's open again. It was: {wording.outcome(earlier.plan.stays, year)}."
-      </p>
+      <div class="alert warning">
+        <div class="stack earlier">
+          <span>
+            "The records have changed since this was settled, so it's open again. It was: {wording.outcome(earlier.plan.stays, year)}."
+          </span>
+          <PlanDetails plan={earlier.plan} note={earlier.note} year={year}/>
+        </div>
+      </div>
     }
     if office.unconfirmed.any(it => it.pupil.key == case.pupil.key) {
       <p class="alert danger">
@@ -54,7 +63,7 @@ pub view CaseSheet(case: Case, year: Year, next: Text?) {
         note=""
         next={next}
         is_settled={false}
-        on.reopen={reopen(plan.stays, "")}
+        on.reopen={correct(plan.stays, "")}
       />
       else => <Settling key={"{case.proposal}"} case={case} year={year}/>
     }

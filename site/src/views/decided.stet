@@ -22,14 +22,7 @@ pub view Decided(
   <div class="details">
     <div class="stack">
       <h2>"Periods counted"</h2>
-      <ul class="counted-periods">
-        for at, stay in plan.stays key at {
-          <li class="side-{stay.side.name}">
-            <strong>{year.names.at(stay.side)}</strong> " {stay.span.label()}, at {stay.share}%"
-          </li>
-        }
-      </ul>
-      if not note.is_empty() { <p class="note">"Note: {note}"</p> }
+      <PlanDetails plan={plan} note={note} year={year}/>
     </div>
     <Counts pupil={case.pupil} counted={plan.stays} year={year}/>
   </div>
@@ -46,4 +39,15 @@ pub view Decided(
       <Icon name={icons.arrow_right}/>
     </a>
   </footer>
+}
+
+pub view PlanDetails(plan: Plan, note: Str, year: Year) {
+  <ul class="counted-periods">
+    for at, stay in plan.stays key at {
+      <li class="side-{stay.side.name}">
+        <strong>{year.names.at(stay.side)}</strong> " {stay.span.label()}, at {stay.share}%"
+      </li>
+    }
+  </ul>
+  if not note.is_empty() { <p class="note">"Note: {note}"</p> }
 }

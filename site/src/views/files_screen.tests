@@ -85,6 +85,7 @@ test "a newer roll reopens only the settlement that it touches" {
   expect tab.texts(css("[data-group=settled] .name")) == ["Dev Raman"]
   choose(tab, "Amara Okafor")
   expect tab.has_text(css(".alert"), "The records have changed since this was settled")
+  expect tab.texts(css("[aria-current] .detail")) == ["Records changed · Double claim · 17 days"]
 }
 
 test "erasing asks first, and then takes the decisions too" {
