@@ -109,3 +109,39 @@ test "a settlement is remembered while the rolls agree with it, even if a correc
   load_newer(tab, :first, [without_ben.marks_file(:first), without_ben.roll_file(:first)])
   expect ben.funding(tab) == ["Open case | 0 | –", "Open case | 50 | –"]
 }
+
+test "a settled child who turns up on the other school's roll is a case again" {
+  tab = stopped_attending().open()
+  tab.click("Settle")
+  moved = mover("Ann", "10-02").attended
+  ann = Story { name: "Ann", recorded: moved, attended: moved }
+  for side in Side.all {
+    load_newer(tab, side, [ann.marks_file(side), ann.roll_file(side)])
+  }
+
+  expect ann.funding(tab) == ["Open case | 20 | –", "Open case | 50 | –"]
+  expect open_cases(tab) == ["Ann", "Records changed"]
+  expect tab.texts(css(".alert li")) == ["First school Sep 7 – Sep 25, at 100%"]
+  tab.click("Settle")
+  tab.reload()
+  expect ann.funding(tab) == ["Settled | 20 | 20", "Settled | 50 | 50"]
+}
+
+test "a settled child whose name is corrected, and then put back, is a case again each time" {
+  ann = stopped_attending()
+  tab = ann.open()
+  tab.click("Settle")
+  anne = Story { ..ann, name: "Anne", attended: ann.recorded }
+  load_newer(tab, :first, [anne.marks_file(:first), anne.roll_file(:first)])
+  expect anne.funding(tab) == ["Open case | 70 | –"]
+  expect tab.texts(css(".alert li")) == ["First school Sep 7 – Sep 25, at 100%"]
+  tab.click("Settle")
+
+  load_newer(tab, :first, [ann.marks_file(:first), ann.roll_file(:first)])
+  tab.reload()
+  expect ann.funding(tab) == ["Open case | 70 | –"]
+  expect tab.texts(css(".alert li")) == ["First school Sep 7 – Dec 18, at 100%"]
+  tab.click("Settle")
+  tab.reload()
+  expect ann.funding(tab) == ["Settled | 70 | 15"]
+}
