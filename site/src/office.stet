@@ -60,7 +60,7 @@ fn compare(files: Records, given: [Answer]) -> Progress {
 pub fn standing(case: Case, year: Year) -> Standing { settlements.standing(case, year, @settled) }
 
 pub fn settle(key: Str, settlement: Settlement) {
-  @saved_decisions.change(it => it.settlements[key] = copy settlement)
+  @saved_decisions.change(it => settlements.record(edit it.settlements, key, settlement))
 }
 
 pub fn reopen(key: Str) {

@@ -145,3 +145,21 @@ test "a settled child whose name is corrected, and then put back, is a case agai
   tab.reload()
   expect ann.funding(tab) == ["Settled | 70 | 15"]
 }
+
+test "two children who were settled apart, and turn out to be one, show both settlements" {
+  tab = stopped_attending().open()
+  tab.click("Settle")
+  joined = stay(:second, "10-05", "12-18")
+  nan = Story { name: "Nan", recorded: [joined], attended: [stay(:second, "11-02", "12-18")] }
+  load_newer(tab, :second, [Story { ..nan, born: "2016-04-14" }.roll_file(:second)])
+  load_newer(tab, :second, [nan.marks_file(:second)])
+  tab.click("Settle")
+
+  // A roll may correct the name or the birth date, though not both at once.
+  for name in ["Nan", "Ann"] {
+    load_newer(tab, :second, [Story { ..nan, name }.roll_file(:second)])
+  }
+
+  expect tab.texts(css(".alert li"))
+    == ["First school Sep 7 – Sep 25, at 100%", "Second school Nov 2 – Dec 18, at 100%"]
+}

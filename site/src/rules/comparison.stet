@@ -16,11 +16,11 @@ pub fn compare(schools: Both<School>, answers: [Answer]) -> Comparison {
   pairs = pairing.pair(sides.both(side => schools.at(side).roll), answers)
   matches = pairing.questions(pairs, answers).map(question => {
     records = sides.both(side => some(question.children.at(side)))
-    Match { question, together: Case.of(Pupil.of(records, schools, year), year) }
+    Match { question, together: Case.of(Pupil.of(records, schools, year, answers), year) }
   })
 
   // Until the clerk says whether they're one child, funding both could pay twice.
-  var found = pairs.map(records => Case.of(Pupil.of(records, schools, year), year))
+  var found = pairs.map(records => Case.of(Pupil.of(records, schools, year, answers), year))
   for edit case in found {
     if matches.any(it => it.involves(case.pupil.records)) { case.finding = :possible_match }
   }

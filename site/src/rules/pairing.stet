@@ -3,7 +3,7 @@
 import json { Json }
 import ./days { Day }
 import ./roll { Child }
-import ./sides { Both }
+import ./sides { Both, Side }
 
 // What the clerk said of two children, who are known by their keys.
 pub data Answer { keys: Both<Text>, is_same: Bool }
@@ -59,6 +59,19 @@ fn partner_key(child: Child, answers: [Answer]) -> Text? {
   if about_child.last_where(answer => answer.is_same) is some(answer) { return answer.keys.first }
   if about_child.any(answer => answer.keys.first == child.key) { return none }
   child.key
+}
+
+// Every pair that a child may have been in, by its children's keys, where "" is for no partner. A
+// pair that the clerk has split isn't one of them.
+pub fn possible_pairs(child: Child, side: Side, answers: [Answer]) -> List<Both<Text>> {
+  (child.earlier_keys + [child.key]).flat_map(key => {
+    alone = sides.both<Text>(it => if it == side { key } else { "" })
+    namesakes = Both { first: key, second: key }
+    about_child = answers.filter(answer => answer.keys.at(side) == key)
+    var found = about_child.filter(answer => answer.is_same).map(answer => answer.keys) + [alone]
+    if not about_child.any(answer => answer.keys == namesakes) { found.push(namesakes) }
+    found
+  })
 }
 
 // The children without partners who look alike, and whom the clerk hasn't yet told apart.

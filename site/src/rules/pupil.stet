@@ -2,6 +2,7 @@
 import codec
 import sha256
 import ./days { Day }
+import ./pairing { Answer }
 import ./register { Mark }
 import ./roll { Child }
 import ./sides { Both, Side }
@@ -10,6 +11,8 @@ import ./year { School, Year }
 
 pub data Pupil {
   key: Text,
+  // The keys that each school's child may have had, alone or paired, under any of their names.
+  possible_keys: Both<List<Text>> = Both { first: [], second: [] },
   name: Text,
   born: Day,
   records: Both<Child?>,
@@ -20,10 +23,18 @@ pub data Pupil {
   absent: Both<List<Day>>,
 }
 
-pub fn Pupil.of(records: Both<Child?>, schools: Both<School>, year: Year) -> Pupil {
+pub fn Pupil.of(
+  records: Both<Child?>,
+  schools: Both<School>,
+  year: Year,
+  answers: [Answer],
+) -> Pupil {
   child = records.first else records.second else panic("a pair has at least one child")
   Pupil {
     key: key_for(sides.both(side => records.at(side)?.key else "")),
+    possible_keys: sides.both(side => {
+      pairing.possible_pairs(records.at(side) else return [], side, answers).map(key_for)
+    }),
     name: child.name,
     born: child.born,
     records,
@@ -35,7 +46,7 @@ pub fn Pupil.of(records: Both<Child?>, schools: Both<School>, year: Year) -> Pup
   }
 }
 
-// The key changes with the pairing, so what was decided of one pupil never passes to another. It
+// The key changes with the pairing, so what was decided of one pupil never counts for another. It
 // goes in the page's address, and is hashed to keep the child's name and birth date out of that.
 pub fn key_for(child_keys: Both<Text>) -> Text {
   codec.hex(sha256.sha256("{child_keys.first}~{child_keys.second}")[..8])

@@ -9,7 +9,16 @@ import ./stays { Share, Stay }
 pub data Enrollment { from: Day, to: Day?, share: Share, note: Text = "" }
 
 // A child who comes back may be given a new id, so the key is their name and birth date.
-pub data Child { key: Text, name: Text, born: Day, ids: List<Text>, enrollments: List<Enrollment> }
+pub data Child {
+  key: Text,
+  name: Text,
+  born: Day,
+  ids: List<Text>,
+  enrollments: List<Enrollment>,
+  // The keys that they had before a newer roll corrected their name or birth date.
+  earlier_keys: List<Text> = [],
+}
+
 pub Child is Json
 
 // The words of a name in a fixed order, so that "NÚÑEZ, José" has the same as "Jose Nunez".
@@ -52,14 +61,28 @@ pub fn left_out(earlier: [Child], newer: [Child]) -> List<Child> {
 // out is kept, with no enrollments, or loading it would take them off the list of unconfirmed
 // arrivals.
 pub fn updated(earlier: [Child], newer: [Child]) -> List<Child> {
-  claim every child in newer { result.has(child) }
+  claim every child in newer {
+    any kept in result { kept == Child { ..child, earlier_keys: kept.earlier_keys } }
+  }
+
   claim every child in earlier {
     any kept in result { child.is_same_as(kept) }
   }
 
-  newer + left_out(earlier, newer).map(child => {
+  with_earlier_keys(earlier, newer) + left_out(earlier, newer).map(child => {
     // If their id has been given to someone else, its marks would make it seem that they're back.
     ids = child.ids.filter(id => not newer.any(other => other.ids.has(id)))
     Child { ..child, ids, enrollments: [] }
+  })
+}
+
+fn with_earlier_keys(earlier: [Child], newer: [Child]) -> List<Child> {
+  in_use = Set.of(newer.map(child => child.key))
+  corrected = earlier.filter(it => not in_use.has(it.key) or not it.earlier_keys.is_empty())
+  newer.map(child => {
+    keys = corrected
+      .filter(it => it.key == child.key or it.is_same_as(child) and not in_use.has(it.key))
+      .flat_map(it => it.earlier_keys + [it.key])
+    Child { ..child, earlier_keys: keys.filter(key => key != child.key) }
   })
 }

@@ -31,3 +31,13 @@ test "a child who's kept doesn't get the marks of whoever has their id now" {
   kept = updated([child("1", "Ann Lee")], [child("1", "Cy Diaz", born: 40)])
   expect kept.map(it => (it.name, it.ids.size)) == [("Cy Diaz", 1), ("Ann Lee", 0)]
 }
+
+test "a child's earlier keys last through later rolls, and don't pass to a twin" {
+  (ann, anne, bo) = (child("1", "Ann Lee"), child("1", "Anne Lee"), child("2", "Bo Lee"))
+  reborn = child("1", "Anne Lee", born: 40)
+  corrected = updated(updated([ann, bo], [anne, bo]), [reborn, bo])
+  ids_swapped = [Child { ..reborn, ids: ["2"] }, Child { ..bo, ids: ["1"] }]
+  expect updated(corrected, ids_swapped).map(it => it.earlier_keys) == [[ann.key, anne.key], []]
+  expect updated([ann, bo], [child("2", "Ann Lee"), child("1", "Bo Lee")])
+    .all(it => it.earlier_keys.is_empty())
+}

@@ -3,6 +3,7 @@ import json { Json }
 import ./cases { Case }
 import ./days { Day }
 import ./plan { Plan }
+import ./pupil { Pupil }
 import ./sides { Side }
 import ./stays { Stay, share_at }
 import ./year { Year }
@@ -12,30 +13,56 @@ import ./year { Year }
 pub data Settlement { plan: Plan, note: Text, recorded: List<Stay>, proposal: List<Stay> }
 pub Settlement is Json
 
-// They're kept by the pupil's key.
+// They're kept by the pupil's key, in the order in which they were made.
 pub type Settlements = Map<Text, Settlement>
 
-pub type Standing = open | outdated(Settlement) | settled(Settlement) | agreed(Plan)
+pub type Standing = open | outdated(List<Settlement>) | settled(Settlement) | agreed(Plan)
 
 pub fn Settlement.of(case: Case, plan: Plan, note: Str) -> Settlement {
   Settlement { plan, note, recorded: case.pupil.recorded, proposal: case.proposal }
 }
 
+pub fn record(edit settlements: Settlements, key: Str, settlement: Settlement) {
+  settlements.retain((other, _) => other != key)
+  settlements[key] = settlement
+}
+
+// Newer rolls can pair, part or rename a child, which changes the pupil's key. So this is the last
+// settlement of each school's child, under any key. There are two if they were settled apart.
+fn latest(pupil: Pupil, settlements: Settlements) -> List<Settlement> {
+  claim every side in pupil.schools() {
+    if last_position(pupil, side, settlements) is some(at) { result.has(settlements.value_at(at)) }
+  }
+
+  positions = pupil.schools().filter_map(side => last_position(pupil, side, settlements))
+  found = positions.map(at => settlements.value_at(at))
+  if found is [one, other] and one == other { [one] } else { found }
+}
+
+fn last_position(pupil: Pupil, side: Side, settlements: Settlements) -> Int? {
+  claim every key in pupil.possible_keys.at(side) + [pupil.key] {
+    if settlements.position(key) is some(at) { result is some(last) and last >= at }
+  }
+
+  (pupil.possible_keys.at(side) + [pupil.key]).filter_map(key => settlements.position(key)).max()
+}
+
 pub fn standing(case: Case, year: Year, settlements: Settlements) -> Standing {
   // Whatever the records now say, no school is funded for another share than the one settled.
-  claim if result.plan() is some(funded) and settlements.get(case.pupil.key) is some(it) {
+  claim every it in latest(case.pupil, settlements) {
     every side: Side {
       every day: Day {
-        if year.is_open(side, day) {
+        if result.plan() is some(funded) and year.is_open(side, day) {
           share_at(funded.stays, side, day) == share_at(it.plan.stays, side, day)
         }
       }
     }
   }
 
-  // A settlement stands for as long as its records do.
+  // The last settlement stands for as long as its records do.
   claim if case.finding != :possible_match
       and settlements.get(case.pupil.key) is some(it)
+      and latest(case.pupil, settlements) == [it]
       and it.recorded == case.pupil.recorded
       and it.proposal == case.proposal {
     result == :settled(it)
@@ -53,16 +80,19 @@ pub fn standing(case: Case, year: Year, settlements: Settlements) -> Standing {
   claim if result is :agreed(plan) { plan.stays == case.pupil.recorded }
 
   if case.finding == :possible_match { return :open }
-  if settlements.get(case.pupil.key) is some(settlement) {
-    if settlement.recorded == case.pupil.recorded and settlement.proposal == case.proposal {
-      return :settled(settlement)
-    }
+  earlier = latest(case.pupil, settlements)
+  if settlements.get(case.pupil.key) is some(settlement)
+      and earlier == [settlement]
+      and settlement.recorded == case.pupil.recorded
+      and settlement.proposal == case.proposal {
+    return :settled(settlement)
+  }
 
-    // If the rolls now give just what was settled, the offices have only done as they were asked.
-    if case.finding.needs_settling
-        or not cases.count_alike(case.pupil.recorded, settlement.plan.stays, year) {
-      return :outdated(settlement)
-    }
+  // If the rolls now give just what was settled, the offices have only done as they were asked.
+  if earlier.any(it => {
+    case.finding.needs_settling or not cases.count_alike(case.pupil.recorded, it.plan.stays, year)
+  }) {
+    return :outdated(earlier)
   }
 
   if not case.finding.needs_settling and Plan.of(case.pupil.recorded) is some(plan) {

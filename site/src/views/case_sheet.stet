@@ -7,6 +7,7 @@ import ../drafts
 import ../office
 import ../rules/cases { Case }
 import ../rules/draft
+import ../rules/settlements { Settlement }
 import ../rules/stays { Stay }
 import ../rules/wording
 import ../rules/year { Year }
@@ -29,14 +30,7 @@ pub view CaseSheet(case: Case, year: Year, next: Text?) {
   <article class="case">
     <Heading case={case} year={year}/>
     if @standing is :outdated(earlier) {
-      <div class="alert warning">
-        <div class="stack earlier">
-          <span>
-            "The records have changed since this was settled, so it's open again. It was: {wording.outcome(earlier.plan.stays, year)}."
-          </span>
-          <PlanDetails plan={earlier.plan} note={earlier.note} year={year}/>
-        </div>
-      </div>
+      for at, it in earlier key at { <Outdated earlier={it} year={year}/> }
     }
     if office.unconfirmed.any(it => it.pupil.key == case.pupil.key) {
       <p class="alert danger">
@@ -83,4 +77,15 @@ view Heading(case: Case, year: Year) {
     </p>
     <RollNotes pupil={case.pupil} year={year}/>
   </header>
+}
+
+view Outdated(earlier: Settlement, year: Year) {
+  <div class="alert warning">
+    <div class="stack earlier">
+      <span>
+        "The records have changed since this was settled, so it's open again. It was: {wording.outcome(earlier.plan.stays, year)}."
+      </span>
+      <PlanDetails plan={earlier.plan} note={earlier.note} year={year}/>
+    </div>
+  </div>
 }
