@@ -1,5 +1,6 @@
 import test_tabs { css, open_tab }
 import ../browsing { choose, open_case }
+import ../two_schools { mover }
 
 with test_tabs
 
@@ -110,4 +111,17 @@ test "settling leaves the pupil's name in sight, and the focus on the way forwar
   before = tab.bounding_box(css("h1"))
   tab.click("Settle")
   expect tab.bounding_box(css("h1")) == before and tab.is_focused("Next case")
+}
+
+test "a day on which both schools marked the child present is the day of the handover" {
+  cara = mover("Cara", "10-05")
+  tab = cara.open()
+  expect tab.texts(css(".story"))[0].ends_with(
+    "Last attended First school on Mon, Oct 5, and first attended Second school on Mon, Oct 5."
+  )
+  expect tab.texts(css(".outcome")) == ["Handover to Second school on Mon, Oct 5"]
+  expect tab.texts(css(".handover")) == ["Oct 5"]
+  tab.click("Settle")
+  expect tab.texts(css(".outcome")) == ["Handover to Second school on Mon, Oct 5"]
+  expect cara.funding(tab) == ["Settled | 40 | 20.5", "Settled | 50 | 49.5"]
 }
