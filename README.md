@@ -55,7 +55,7 @@ The proposals, the sorting of cases into kinds, the CSV files in and out, and al
 
 ## Where the brief was silent
 
-- **The handover** is the first day attended at the new school, and the old school keeps the child through their last day attended. Days in between go to neither, unless you choose "Old school until handover".
+- **The handover** is the first day attended at the new school, and the old school keeps the child through their last day attended. Days in between go to neither, unless you choose "Old school until handover". If both schools marked the child present on the day of the move, that day is split between them and is the handover. Moving such a handover ends the split.
 - **Absence isn't leaving.** Up to nine missed school days at either end of an enrollment are still counted, except where a full-time pupil changes schools. Ten move the date.
 - **A gap needs both schools to be open.** The two often have different breaks, and a holiday at either isn't held against the child.
 - **Shared pupils** keep their recorded shares if those fit in 100%. If not, the shares are cut to match attendance, in steps of 10%, and neither school is offered more than it claimed.

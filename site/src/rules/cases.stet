@@ -68,19 +68,52 @@ pub fn double_days(list: [Stay], year: Year) -> List<Day> {
 // A move from one school to the other. The handover date is the first day at the new one.
 pub data Handover { leaving: Stay, joining: Stay }
 
+// Whether the old school has a share of the handover date too.
+pub fn Handover.is_split(self) -> Bool { @leaving.span.has(@joining.span.from) }
+
 pub fn handovers(list: [Stay]) -> List<Handover> {
   list.sorted_by(stay => stay.span.from).filter_map(joining => {
-    earlier = list.filter(stay => stay.span.from < joining.span.from)
+    day = joining.span.from
+    if list.first_where(stay => stay.side != joining.side and stay.span.has(day)) is some(leaving) {
+      return if moved_to(day, list) == joining.side { Handover { leaving, joining } } else { none }
+    }
+
+    earlier = list.filter(stay => stay.span.from < day)
     leaving = try earlier.max_by(stay => (stay.span.to, stay.side != joining.side))
-    is_still_there = stays.share_at(list, joining.side.other(), joining.span.from) > 0
-    if leaving.side == joining.side or is_still_there { return none }
+    if leaving.side == joining.side or is_split_day(leaving.span.to, list) { return none }
     Handover { leaving, joining }
   })
 }
 
+// A single day at both schools. If the pupil moved at all, they did so on it and not after it.
+fn is_split_day(day: Day, list: [Stay]) -> Bool {
+  (before, after) = schools_around(day, list)
+  stays.schools_on(list, day).size == 2 and before.size < 2 and after.size < 2
+}
+
+// Where a pupil moved to on a day at both schools, unless they were only visiting or are shared.
+fn moved_to(day: Day, list: [Stay]) -> Side? {
+  match schools_around(day, list) {
+    ([before], [after]) if before != after => after
+    ([before], []) => before.other()
+    ([], [after]) => after
+    else => none
+  }
+}
+
+// The schools that have the pupil on the nearest counted date before this one, and after it.
+fn schools_around(day: Day, list: [Stay]) -> (List<Side>, List<Side>) {
+  before = list.filter(it => it.span.from < day).map(it => min(it.span.to, day - 1)).max()
+  after = list.filter(it => it.span.to > day).map(it => max(it.span.from, day + 1)).min()
+  (
+    before.map(it => stays.schools_on(list, it)) else [],
+    after.map(it => stays.schools_on(list, it)) else [],
+  )
+}
+
 // The same stays, but with the old school keeping the pupil until each handover.
 pub fn bridged(list: [Stay], year: Year) -> List<Stay> {
-  moves = handovers(list)
+  moves = handovers(list).filter(move => not move.is_split())
   list.map(stay => {
     move = moves.first_where(it => it.leaving == stay) else return stay
     kept_until(stay, move.joining.span.from, year)

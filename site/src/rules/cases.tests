@@ -48,3 +48,17 @@ test "bridging leaves the pupil with the old school through its last school day 
   expect bridged([stay(:first, "09-07", "10-05"), joined], fall())
     == [stay(:first, "09-07", "10-09"), joined]
 }
+
+fn halved(day: Str) -> List<Stay> { Side.all.map(side => stay(side, day, day, share: 50)) }
+
+test "a split day is a handover if the child moved on it, and not if they went back" {
+  (before, after) = (stay(:second, "09-07", "10-08"), stay(:first, "10-19", "11-27"))
+  moved = [before] + halved("10-09") + [after]
+  expect handovers(moved).map(it => (it.joining.side, it.joining.span.from))
+    == [(Side.first, on("10-09"))]
+  expect bridged(moved, fall()) == moved
+  expect handovers([before] + halved("10-09") + [stay(:second, "10-12", "11-27")]).is_empty()
+
+  there_and_back = [before] + halved("10-09") + [stay(:first, "10-19", "10-30")] + halved("11-02")
+  expect handovers(there_and_back).map(it => it.joining.span.from) == [on("10-09"), on("11-02")]
+}

@@ -27,6 +27,10 @@ pub fn share_at(stays: [Stay], side: Side, day: Day) -> Int {
   stays.sum(stay => if stay.side == side { stay.share_on(day) } else { 0 })
 }
 
+pub fn schools_on(stays: [Stay], day: Day) -> List<Side> {
+  Side.all.filter(side => share_at(stays, side, day) > 0)
+}
+
 // From the start of the first stay to the end of the last.
 pub fn extent(stays: [Stay]) -> Span? {
   claim every stay in stays {

@@ -42,8 +42,7 @@ pub fn evidence(case: Case, year: Year) -> Text {
   pupil = case.pupil
   if cases.handovers(case.proposal) is [move] and not cases.is_shared(case.proposal) {
     (old_school, new_school) = (move.leaving.side, move.joining.side)
-    last = pupil.present.at(old_school).last_where(day => day <= move.leaving.span.to)
-    first = pupil.present.at(new_school).first_where(day => day >= move.joining.span.from)
+    (last, first) = (pupil.present.at(old_school).last(), pupil.present.at(new_school).first())
     if last is some(left) and first is some(came) {
       return "Last attended {year.names.at(old_school)} on {days.with_weekday(left)}, and first attended "
         + "{year.names.at(new_school)} on {days.with_weekday(came)}."

@@ -21,7 +21,10 @@ fn Grip.stops(self, list: [Stay], year: Year) -> List<Day> {
   (stay, from, to) = match self {
     :start(at) => (list[at], whole.from, list[at].span.to)
     :end(at) => (list[at], list[at].span.from, whole.to)
-    :handover(leaving, at) => (list[at], list[leaving].span.from + 1, list[at].span.to)
+    :handover(leaving, joining) => {
+      (before, after) = either_side(leaving, joining, list)
+      (list[after], list[before].span.from + 1, list[after].span.to)
+    }
   }
 
   year.calendars.at(stay.side).school_days(Span.of(from, to) else return [])
@@ -33,13 +36,28 @@ pub fn Grip.moved_near(self, day: Day, list: [Stay], year: Year) -> List<Stay> {
   match self {
     :start(at) => moved[at].span.from = stop
     :end(at) => moved[at].span.to = stop
-    :handover(leaving, at) => {
-      moved[at].span.from = stop
-      moved[leaving] = cases.kept_until(list[leaving], stop, year)
+    :handover(leaving, joining) => {
+      (before, after) = either_side(leaving, joining, list)
+      moved[after].span.from = stop
+      moved[before] = cases.kept_until(list[before], stop, year)
+      halves = [leaving, joining].filter(at => at != before and at != after)
+      for at in reverse halves.sorted() { _ = moved.remove(at) }
     }
   }
 
   moved
+}
+
+// The two stays that move with a handover. Where its day is split, they're those on either side of
+// that day, whose halves then go, since they only stood for the marks on it.
+fn either_side(leaving: Size, joining: Size, list: [Stay]) -> (Size, Size) {
+  day = list[joining].span.from
+  if not list[leaving].span.has(day) { return (leaving, joining) }
+
+  positions = List.filled_by(list.size, at => Size(at))
+  before = positions.filter(at => list[at].span.from < day).max_by(at => list[at].span.to)
+  after = positions.filter(at => list[at].span.to > day).min_by(at => list[at].span.from)
+  (before else leaving, after else joining)
 }
 
 // Moves the grip by one school day.

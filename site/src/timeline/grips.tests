@@ -29,3 +29,18 @@ test "wherever a handover is dropped, no date is counted twice" (offset: i8) {
   expect stays.excess_days(dropped).is_empty()
     and stays.gap_days(dropped, fall().calendars).is_empty()
 }
+
+test "a handover whose day is split moves from that day, and leaves no half behind" {
+  split = [
+    stay(:first, "09-07", "10-02"),
+    stay(:first, "10-05", "10-05", share: 50),
+    stay(:second, "10-05", "10-05", share: 50),
+    stay(:second, "10-06", "11-27"),
+  ]
+  grip = handover_grips(split)[0]
+  expect grip.day(split) == on("10-05")
+  expect grip.stepped(true, split, fall())
+    == [stay(:first, "09-07", "10-05"), stay(:second, "10-06", "11-27")]
+  expect grip.stepped(false, split, fall())
+    == [stay(:first, "09-07", "10-01"), stay(:second, "10-02", "11-27")]
+}

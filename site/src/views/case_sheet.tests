@@ -125,3 +125,11 @@ test "a day on which both schools marked the child present is the day of the han
   expect tab.texts(css(".outcome")) == ["Handover to Second school on Mon, Oct 5"]
   expect cara.funding(tab) == ["Settled | 40 | 20.5", "Settled | 50 | 49.5"]
 }
+
+test "a handover whose day is split can be moved" {
+  tab = mover("Cara", "10-05").open()
+  tab.press_in("Handover 1", "right")
+  tab.press("right")
+  expect tab.texts(css(".outcome")) == ["Handover to Second school on Wed, Oct 7"]
+  expect tab.texts(css(".counts dd")) == ["22 (40 claimed, −18)", "48 (50 claimed, −2)"]
+}
