@@ -1,6 +1,7 @@
 import test_tabs { css, open_tab }
-import ../browsing { choose, open_case }
-import ../two_schools { mover }
+import ../browsing { choose, drop, go_to, open_case }
+import ../helpers { stay }
+import ../two_schools { Story, mover }
 
 with test_tabs
 
@@ -132,4 +133,38 @@ test "a handover whose day is split can be moved" {
   tab.press("right")
   expect tab.texts(css(".outcome")) == ["Handover to Second school on Wed, Oct 7"]
   expect tab.texts(css(".counts dd")) == ["22 (40 claimed, −18)", "48 (50 claimed, −2)"]
+}
+
+test "a few days' overlap is told with its end, when proposed, settled and open again" {
+  dee = mover("Dee", "10-07")
+  line = "Shared 50% First school, 50% Second school from Mon, Oct 5 to Wed, Oct 7, "
+    + "then Second school full time from Thu, Oct 8"
+  tab = dee.open()
+  expect tab.texts(css(".outcome")) == [line]
+  tab.click("Settle")
+  expect tab.texts(css(".outcome")) == [line]
+  expect dee.funding(tab) == ["Settled | 40 | 21.5", "Settled | 50 | 48.5"]
+
+  go_to(tab, "/files")
+  drop(tab, :first, [mover("Dee", "10-02").marks_file(:first)])
+  go_to(tab, "/")
+  expect tab.has_text(css(".alert"), "It was: {line}.")
+}
+
+test "a shared pupil who goes full time is told with both dates" {
+  (part_time, full_time) =
+    (stay(:second, "09-07", "10-30", share: 40), stay(:second, "11-02", "12-18"))
+  eve = Story {
+    name: "Eve",
+    recorded: [stay(:first, "09-07", "12-18", share: 60), part_time, full_time],
+    attended: [stay(:first, "09-07", "10-30", share: 60), part_time, full_time],
+  }
+
+  tab = eve.open()
+  expect tab.texts(css(".outcome")) == [
+    "Shared 60% First school, 40% Second school from Mon, Sep 7 to Wed, Oct 28, "
+      + "then Second school full time from Mon, Nov 2",
+  ]
+  tab.click("Settle")
+  expect eve.funding(tab) == ["Settled | 42 | 19.8", "Settled | 49 | 49"]
 }
