@@ -41,3 +41,89 @@ test "whatever the marks, a first or a last day that's told is the one that they
     if told.contains("first attended {name}") { expect told.ends_with("{name} on {present[0]}.") }
   }
 }
+
+table Split   | first: Int | second: Int {
+  first_only  | 100        | 0
+  second_only | 0          | 100
+  halves      | 50         | 50
+  uneven      | 60         | 40
+  first_part  | 60         | 0
+  second_part | 0          | 40
+  neither     | 0          | 0
+}
+
+data Spell { split: Split, extra_days: Offset }
+
+// The spells follow one another until the term ends.
+fn typed_periods(spells: [Spell]) -> List<Stay> {
+  var list = List<Stay>(), from = on("09-07")
+  for spell in spells {
+    span = days.Span.of(from, min(from + spell.extra_days, on("11-27"))) else break
+    for (side, part) in [(Side.first, spell.split.first), (Side.second, spell.split.second)] {
+      if stays.Share.of(part) is some(share) { list.push(Stay { side, span, share }) }
+    }
+
+    from = span.to + 1
+  }
+
+  list
+}
+
+fn date_after(words: Str, line: Str) -> Day? {
+  fall().span().days().last_where(day => line.contains("{words} {days.with_weekday(day)}"))
+}
+
+// Reads back the dates that follow the words. With no end, they run to the end of the term.
+fn dates_after(words: Str, line: Str) -> days.Span? {
+  if date_after("{words} on", line) is some(day) { return days.Span { from: day, to: day } }
+  from = try date_after("{words} from", line)
+  to = date_after("{words} from {days.with_weekday(from)} to", line) else on("11-27")
+  days.Span { from, to }
+}
+
+// Whether each school has the share that it has on `model` on all of its school days in the span.
+fn is_steady(list: [Stay], model: Day, span: days.Span) -> Bool {
+  Side.all.all(side => fall().calendars.at(side).school_days(span).all(day => {
+    stays.share_at(list, side, day) == stays.share_at(list, side, model)
+  }))
+}
+
+fn expect_line_to_agree(list: [Stay]) {
+  (year, line) = (fall(), outcome(list, fall()))
+  shared = year.span().days().filter(day => stays.schools_on(list, day).size == 2)
+  if not line.starts_with("Shared") {
+    expect shared.all(day => line.contains(" on {days.with_weekday(day)}"))
+    return
+  }
+
+  (first, last) = (shared[0], shared[shared.size - 1])
+  shares = Side.all.map(side => "{stays.share_at(list, side, first)}% {year.names.at(side)}")
+  opening = dates_after("Shared {shares.join(", ")}", line) else panic("it gives the first shares")
+  expect opening.from == first and is_steady(list, first, opening)
+  if opening.to == on("11-27") { return }
+
+  expect shared.has(opening.to)
+  expect opening.to == last or line.contains("more periods")
+  if is_steady(list, last, days.Span { from: last, to: on("11-27") }) { return }
+
+  expect opening.to == last or date_after("last time on", line) == last
+  later = list.filter(it => it.span.from > last)
+  full_time = later.filter(it => it.share == 100).min_by(it => it.span.from)
+  told = Side.all.filter_map(side => dates_after("{year.names.at(side)} full time", line)).first()
+  expect told?.from == full_time?.span.from
+  if full_time is some(it) and told is some(span) {
+    expect line.contains("{year.names.at(it.side)} full time") and is_steady(list, span.from, span)
+  }
+
+  expect line.contains("more periods")
+    or later.all(it => told is some(span) and span.within(it.span) == it.span)
+}
+
+test "the line agrees with any periods that are typed" (spells: List<Spell>) {
+  expect_line_to_agree(typed_periods(spells))
+}
+
+test "the line agrees with any proposal" (claimed: List<Sketch>, seen: List<Sketch>) {
+  pupil = pupil_with(claimed.map(it => it.stay()), seen.map(it => it.stay()))
+  expect_line_to_agree(Case.of(pupil, fall()).proposal)
+}
