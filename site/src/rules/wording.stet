@@ -4,6 +4,7 @@ import ./days { Day }
 import ./departures { Departure }
 import ./pupil { Pupil }
 import ./records { Obstacle, Records }
+import ./sharing { Sharing, Stretch }
 import ./sides { Side }
 import ./stays { Stay }
 import ./year { Year }
@@ -61,9 +62,15 @@ fn attendance(pupil: Pupil, side: Side, year: Year) -> Text {
 // What some stays amount to, in a line.
 pub fn outcome(list: [Stay], year: Year) -> Text {
   whole = stays.extent(list) else return "Counted at neither school"
-  if cases.is_shared(list) { return sharing(list, year) }
 
-  moves = cases.handovers(list).map(move => {
+  // A split day on which the pupil moved is told as a handover, and not as sharing.
+  handovers = cases.handovers(list)
+  if Sharing.of(list, year) is some(found)
+      and not sharing.dates(list).all(day => handovers.any(it => it.joining.span.from == day)) {
+    return shared(found, list.size, year)
+  }
+
+  moves = handovers.map(move => {
     "to {year.names.at(move.joining.side)} on {days.with_weekday(move.joining.span.from)}"
   })
 
@@ -74,14 +81,26 @@ pub fn outcome(list: [Stay], year: Year) -> Text {
   "Counted at {schools.map(side => year.names.at(side)).join(" and ")}, {when}"
 }
 
-fn sharing(list: [Stay], year: Year) -> Text {
-  from = list
-      .map(stay => stay.span.from)
-      .filter(day => Side.all.all(side => stays.share_at(list, side, day) > 0))
-      .min()
-    else panic("a shared pupil is at both schools on some date")
-  shares = Side.all.map(side => "{stays.share_at(list, side, from)}% {year.names.at(side)}")
-  "Shared {shares.join(", ")} from {days.with_weekday(from)}"
+fn shared(found: Sharing, period_count: Int, year: Year) -> Text {
+  shares = Side.all.map(side => "{found.opening.shares.at(side)}% {year.names.at(side)}")
+  var line = "Shared {shares.join(", ")} {dates_of(found.opening)}"
+  if found.goes_on {
+    line += ", and shared again later"
+    if found.last_shared is some(day) { line += ", for the last time on {days.with_weekday(day)}" }
+  }
+
+  if found.full_time is some((side, stretch)) {
+    line += ", then {year.names.at(side)} full time {dates_of(stretch)}"
+  }
+
+  if found.has_more { line += ". There are more periods, {period_count} in all" }
+  line
+}
+
+fn dates_of(stretch: Stretch) -> Text {
+  from = days.with_weekday(stretch.from)
+  to = stretch.to else return "from {from}"
+  if to == stretch.from { "on {from}" } else { "from {from} to {days.with_weekday(to)}" }
 }
 
 // Why a child is on the list of unconfirmed arrivals.

@@ -1,4 +1,4 @@
-import ../helpers { Offset, Sketch, fall, on, pupil_with }
+import ../helpers { Offset, Sketch, fall, on, pupil_with, stay }
 
 type Pause = Int where 0 <= it <= 3
 
@@ -126,4 +126,45 @@ test "the line agrees with any periods that are typed" (spells: List<Spell>) {
 test "the line agrees with any proposal" (claimed: List<Sketch>, seen: List<Sketch>) {
   pupil = pupil_with(claimed.map(it => it.stay()), seen.map(it => it.stay()))
   expect_line_to_agree(Case.of(pupil, fall()).proposal)
+}
+
+fn shared_as(share: stays.Share, from: Str, to: Str) -> List<Stay> {
+  [stay(:first, from, to, share: share), stay(:second, from, to, share: 100 - share)]
+}
+
+test "a line says when there's more than it can tell" {
+  (opening, later) = (shared_as(60, "09-07", "09-25"), shared_as(20, "09-28", "10-30"))
+  start = "Shared 60% Ash, 40% Beech from Mon, Sep 7 to Fri, Sep 25"
+  expect outcome(opening, fall()) == start
+  expect outcome(opening + shared_as(20, "09-28", "11-27"), fall())
+    == "{start}, and shared again later. There are more periods, 4 in all"
+  expect outcome(opening + later + [stay(:first, "11-02", "11-27")], fall())
+    == "{start}, and shared again later, for the last time on Fri, Oct 30, "
+      + "then Ash full time from Mon, Nov 2. There are more periods, 5 in all"
+  expect outcome(
+    opening + [stay(:first, "09-28", "10-30"), stay(:second, "11-02", "11-27")],
+    fall(),
+  )
+    == "{start}, then Ash full time from Mon, Sep 28 to Fri, Oct 30. There are more periods, 4 in all"
+
+  moved = [stay(:first, "09-07", "09-11"), stay(:second, "09-14", "09-25")]
+  expect outcome(moved + later, fall()).ends_with("Oct 30. There are more periods, 4 in all")
+}
+
+test "a day's visit to the other school is told as a shared day" {
+  visit = [stay(:first, "09-07", "10-02"), stay(:first, "10-06", "11-27")]
+    + shared_as(50, "10-05", "10-05")
+  expect outcome(visit, fall())
+    == "Shared 50% Ash, 50% Beech on Mon, Oct 5, then Ash full time from Tue, Oct 6"
+}
+
+test "sharing has no end if it lasts until either school's calendar does, holidays or not" {
+  var year = fall()
+  year.calendars.first.terms[0].span.to = on("11-15")
+  list = shared_as(60, "09-07", "10-09")
+    + [stay(:second, "10-12", "10-16", share: 40), stay(:first, "10-19", "10-23", share: 60)]
+    + shared_as(60, "10-26", "11-13")
+    + [stay(:second, "11-16", "11-27")]
+  expect outcome(list, year) == "Shared 60% Ash, 40% Beech from Mon, Sep 7"
+  expect outcome(list, fall()).ends_with("to Fri, Nov 13, then Beech full time from Mon, Nov 16")
 }
