@@ -163,3 +163,18 @@ test "two children who were settled apart, and turn out to be one, show both set
   expect tab.texts(css(".alert li"))
     == ["First school Sep 7 – Sep 25, at 100%", "Second school Nov 2 – Dec 18, at 100%"]
 }
+
+test "a case that newer files brought back is open again if its new settlement is reopened" {
+  ann = stopped_attending()
+  tab = ann.open()
+  tab.click("Settle")
+  load_newer(tab, :first, [Story { ..ann, attended: ann.recorded }.marks_file(:first)])
+  tab.type("Last day of period 1", "2026-10-02")
+  tab.click("Settle")
+  tab.click("Reopen")
+  tab.reload()
+  expect ann.funding(tab) == ["Open case | 70 | –"]
+  expect tab.texts(css(".alert li")) == ["First school Sep 7 – Oct 2, at 100%"]
+  tab.click("Settle")
+  expect ann.funding(tab) == ["Settled | 70 | 70"]
+}

@@ -86,6 +86,8 @@ test "a clean transfer can still be corrected" {
   tab.type("First day of period 2", "2026-10-27")
   tab.click("Settle")
   expect tab.texts(css("[data-group=settled] .name")) == ["Hugo Lindqvist"]
+  tab.click("Reopen")
+  expect tab.texts(css("[data-group=agreed] .name")) == ["Hugo Lindqvist", "Priya Nair"]
 }
 
 test "a double click settles just the case that was on the screen" {
