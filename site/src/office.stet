@@ -64,7 +64,7 @@ pub fn settle(key: Str, settlement: Settlement) {
 }
 
 pub fn reopen(key: Str) {
-  @saved_decisions.change(it => it.settlements.retain((other, _) => other != key))
+  @saved_decisions.change(it => settlements.withdraw(edit it.settlements, key))
 }
 
 // With none, the earlier answer is taken back.

@@ -27,6 +27,10 @@ pub fn record(edit settlements: Settlements, key: Str, settlement: Settlement) {
   settlements[key] = settlement
 }
 
+pub fn withdraw(edit settlements: Settlements, key: Str) {
+  settlements.retain((other, _) => other != key)
+}
+
 // Newer rolls can pair, part or rename a child, which changes the pupil's key. So this is the last
 // settlement of each school's child, under any key. There are two if they were settled apart.
 fn latest(pupil: Pupil, settlements: Settlements) -> List<Settlement> {

@@ -62,9 +62,17 @@ test "whatever files arrive, a school is funded for what was last settled, or th
         and case_at(round.side, compared.cases) is some(case)
         and case.finding != :possible_match {
       plan = Plan.of(case.pupil.schools().map(side => move.stay_at(side))) else panic("it fits")
+      was_open = standing(case, compared.year, decided).is_open()
       record(edit decided, case.pupil.key, Settlement.of(case, plan, ""))
       expect standing(case, compared.year, decided).plan() == plan
       for side in case.pupil.schools() { approved.at(side) = plan }
+
+      // Reopening what was an open case mustn't fund it for anything else.
+      var reopened = copy decided
+      withdraw(edit reopened, case.pupil.key)
+      if was_open and standing(case, compared.year, reopened).plan() is some(funded) {
+        expect funded == plan
+      }
     }
 
     for side in Side.all {
