@@ -44,9 +44,9 @@ Dates are written like 2026-10-09, and the files cover one school year at most. 
 **Only tested:** finding a child's marks, listing a missed arrival at once while the old roll is still open, and refusing a blank explanation. Settlements play no part in the list. Newer files can take a child off it, if they no longer show a departure.
 
 ### Settled shares are never replaced unless the case comes back to the clerk
-**Proved:** a pupil who has been settled is either held back, or funded at each school for just the share that was last settled, on every one of its school days.
+**Proved:** a pupil for whom a settlement is found is either held back, or funded at each school for just the share in the last such settlement, on every one of its school days.
 
-**Only tested:** finding a child's settlement after newer rolls have paired, parted or renamed them, how a reopened case is listed and shown, and that rolls which were corrected as asked open no case.
+**Only tested:** keeping settlements in the order that they were made, finding a child's after newer rolls have paired, parted or renamed them, what "Reopen" does, how a reopened case is listed and shown, and that rolls which were corrected as asked open no case.
 
 ### Everything else
 It's proved that "Start afresh" and "Restore the sample" erase nothing without a yes. That proof rests on Stet's experimental model of pages.
@@ -64,7 +64,7 @@ The proposals, the sorting of cases into kinds, the sentences that describe them
 - **The same name and birth date are one child,** whatever the case, accents or word order. A pair across the two rolls can be split. Two namesakes with one birth date on the same roll can't, so add a middle name to the file.
 - **Counts run to the end of each calendar,** even if the marks stop earlier. Marks on days when a school was shut are ignored.
 - **A settlement reopens** if newer files change that pupil's roll dates or their proposal, correct their name or birth date, or pair them differently, however clean the newer records look. The case is listed as "Records changed", shows what was settled, and is held back until it's settled again. The exception is when nothing is left to settle, and the rolls now give each school the settled share on every one of its school days. That pupil is counted as on the roll.
-- **Only the clerk takes a settlement back,** by "Reopen", or by splitting its pair with "Not the same child?". The records are then judged afresh, so any that are clean count as on the roll.
+- **Only the clerk takes a settlement back,** by "Reopen", or by splitting its pair with "Not the same child?". The records are then judged afresh, so any that are clean count as on the roll. But reopening a case that newer files had brought back never puts other shares in place of the settled ones.
 
 ## The code
 

@@ -7,6 +7,7 @@ import ./rules/cases { Case }
 import ./rules/comparison { Comparison }
 import ./rules/departures { Explanation }
 import ./rules/pairing { Answer }
+import ./rules/pupil { Pupil }
 import ./rules/queue
 import ./rules/records { Contents, Obstacle, Records }
 import ./rules/settlements { Settlement, Settlements, Standing }
@@ -59,8 +60,8 @@ fn compare(files: Records, given: [Answer]) -> Progress {
 
 pub fn standing(case: Case, year: Year) -> Standing { settlements.standing(case, year, @settled) }
 
-pub fn settle(key: Str, settlement: Settlement) {
-  @saved_decisions.change(it => settlements.record(edit it.settlements, key, settlement))
+pub fn settle(pupil: Pupil, settlement: Settlement) {
+  @saved_decisions.change(it => settlements.record(edit it.settlements, pupil, settlement))
 }
 
 pub fn reopen(key: Str) {

@@ -10,7 +10,16 @@ import ./year { Year }
 
 // A settlement remembers the records that it was made from. If newer files change those, it no
 // longer counts, and the case is open again, however clean the newer records look.
-pub data Settlement { plan: Plan, note: Text, recorded: List<Stay>, proposal: List<Stay> }
+pub data Settlement {
+  plan: Plan,
+  note: Text,
+  recorded: List<Stay>,
+  proposal: List<Stay>,
+  // Whether it took the place of one that newer files had put out of date.
+  is_renewal: Bool = false,
+  is_withdrawn: Bool = false,
+}
+
 pub Settlement is Json
 
 // They're kept by the pupil's key, in the order in which they were made.
@@ -22,13 +31,19 @@ pub fn Settlement.of(case: Case, plan: Plan, note: Str) -> Settlement {
   Settlement { plan, note, recorded: case.pupil.recorded, proposal: case.proposal }
 }
 
-pub fn record(edit settlements: Settlements, key: Str, settlement: Settlement) {
-  settlements.retain((other, _) => other != key)
-  settlements[key] = settlement
+pub fn record(edit settlements: Settlements, pupil: Pupil, settlement: Settlement) {
+  is_renewal = not latest(pupil, settlements).is_empty()
+  settlements.retain((key, _) => key != pupil.key)
+  settlements[pupil.key] = Settlement { ..settlement, is_renewal }
 }
 
+// A renewal is kept, since it may be all that holds open a case whose records look clean.
 pub fn withdraw(edit settlements: Settlements, key: Str) {
-  settlements.retain((other, _) => other != key)
+  if edit settlements.get(key) is some(it) and it.is_renewal {
+    it.is_withdrawn = true
+  } else {
+    settlements.retain((other, _) => other != key)
+  }
 }
 
 // Newer rolls can pair, part or rename a child, which changes the pupil's key. So this is the last
@@ -63,10 +78,11 @@ pub fn standing(case: Case, year: Year, settlements: Settlements) -> Standing {
     }
   }
 
-  // The last settlement stands for as long as its records do.
+  // Unless the clerk withdraws it, the last settlement stands for as long as its records do.
   claim if case.finding != :possible_match
       and settlements.get(case.pupil.key) is some(it)
       and latest(case.pupil, settlements) == [it]
+      and not it.is_withdrawn
       and it.recorded == case.pupil.recorded
       and it.proposal == case.proposal {
     result == :settled(it)
@@ -87,6 +103,7 @@ pub fn standing(case: Case, year: Year, settlements: Settlements) -> Standing {
   earlier = latest(case.pupil, settlements)
   if settlements.get(case.pupil.key) is some(settlement)
       and earlier == [settlement]
+      and not settlement.is_withdrawn
       and settlement.recorded == case.pupil.recorded
       and settlement.proposal == case.proposal {
     return :settled(settlement)

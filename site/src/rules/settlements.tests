@@ -63,7 +63,7 @@ test "whatever files arrive, a school is funded for what was last settled, or th
         and case.finding != :possible_match {
       plan = Plan.of(case.pupil.schools().map(side => move.stay_at(side))) else panic("it fits")
       was_open = standing(case, compared.year, decided).is_open()
-      record(edit decided, case.pupil.key, Settlement.of(case, plan, ""))
+      record(edit decided, case.pupil, Settlement.of(case, plan, ""))
       expect standing(case, compared.year, decided).plan() == plan
       for side in case.pupil.schools() { approved.at(side) = plan }
 

@@ -80,11 +80,15 @@ view Heading(case: Case, year: Year) {
 }
 
 view Outdated(earlier: Settlement, year: Year) {
+  live reason = if earlier.is_withdrawn {
+    "This was settled again after its records changed, and has been reopened."
+  } else {
+    "The records have changed since this was settled, so it's open again."
+  }
+
   <div class="alert warning">
     <div class="stack earlier">
-      <span>
-        "The records have changed since this was settled, so it's open again. It was: {wording.outcome(earlier.plan.stays, year)}."
-      </span>
+      <span>"{@reason} It was: {wording.outcome(earlier.plan.stays, year)}."</span>
       <PlanDetails plan={earlier.plan} note={earlier.note} year={year}/>
     </div>
   </div>

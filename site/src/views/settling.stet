@@ -29,7 +29,7 @@ pub view Settling(case: Case, year: Year) {
 
     // The address holds this case in place, so that the clerk sees what was settled.
     router.replace("/?pupil={case.pupil.key}")
-    office.settle(case.pupil.key, Settlement.of(case, plan, @work.note.trim()))
+    office.settle(case.pupil, Settlement.of(case, plan, @work.note.trim()))
   }
 
   <Timeline
