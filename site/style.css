@@ -69,6 +69,7 @@ section > h2 { font: 600 1.3rem var(--font-heading); }
 @media print { .case > .verdict { position: static; } }
 .verdict > :first-child { flex: 1 1 12rem; }
 .verdict p { margin: 0; font: 600 1.2rem / 1.25 var(--font-heading); }
+@media (max-width: 40rem) { .verdict p { font-size: 1rem; } }
 .verdict small { color: var(--muted-foreground); font-size: 0.72rem; font-weight: 600; letter-spacing: 0.06em; text-transform: uppercase; }
 .verdict .primary { min-width: 8.5rem; }
 .case > .verdict.refused { background: color-mix(in srgb, var(--double) 9%, var(--card)); color: var(--double); }
