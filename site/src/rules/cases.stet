@@ -22,11 +22,29 @@ pub table Finding | label: Str                | needs_settling: Bool {
 pub data Case { pupil: Pupil, finding: Finding, proposal: List<Stay> }
 
 pub fn Case.of(pupil: Pupil, year: Year) -> Case {
+  claim identical(result.pupil, pupil) and result.proposal == proposal.propose(pupil, year)
+  claim result.finding != :possible_match
+  claim if has_fault(pupil.recorded, year) { result.finding.needs_settling }
+
   proposed = proposal.propose(pupil, year)
   Case { pupil, finding: find(pupil, proposed, year), proposal: proposed }
 }
 
+// Some date is claimed for more than 100%, or is a gap.
+pub spec fn has_fault(list: [Stay], year: Year) -> Bool {
+  any day: Day {
+    stays.is_excess(list, day) or stays.is_gap(list, year.calendars, day)
+  }
+}
+
 fn find(pupil: Pupil, proposed: [Stay], year: Year) -> Finding {
+  spec has_excess = any day: Day { stays.is_excess(pupil.recorded, day) }
+  spec has_gap = any day: Day { stays.is_gap(pupil.recorded, year.calendars, day) }
+  claim (result is :double_claim | :overshared) == has_excess
+  claim (result == :gap) == (has_gap and not has_excess)
+  claim result.needs_settling
+    == (has_excess or has_gap or not count_alike(pupil.recorded, proposed, year))
+
   if not stays.excess_days(pupil.recorded).is_empty() {
     return if is_shared(proposed) { :overshared } else { :double_claim }
   }
@@ -53,6 +71,14 @@ pub fn is_shared(list: [Stay]) -> Bool {
 
 // Whether each school gets the same share on every one of its school days.
 pub fn count_alike(one: [Stay], other: [Stay], year: Year) -> Bool {
+  claim result == every side: Side {
+    every day: Day {
+      if year.is_open(side, day) {
+        stays.share_at(one, side, day) == stays.share_at(other, side, day)
+      }
+    }
+  }
+
   Side.all.all(side => year.span().days().all(day => {
     stays.share_at(one, side, day) == stays.share_at(other, side, day)
       or not year.is_open(side, day)
@@ -61,6 +87,13 @@ pub fn count_alike(one: [Stay], other: [Stay], year: Year) -> Bool {
 
 // The school days on which a school counts a pupil who's claimed for too much.
 pub fn double_days(list: [Stay], year: Year) -> List<Day> {
+  claim every day: Day {
+    result.has(day)
+      == (stays.is_excess(list, day) and any stay in list {
+        stay.span.from <= day <= stay.span.to and year.calendars.at(stay.side).is_open(day)
+      })
+  }
+
   stays.excess_days(list)
     .filter(day => list.any(stay => stay.span.has(day) and year.is_open(stay.side, day)))
 }

@@ -123,6 +123,17 @@ pub fn standing(case: Case, year: Year, settlements: Settlements) -> Standing {
   :open
 }
 
+// A double claim or a gap is funded at neither school until the clerk has settled those very rolls.
+pub proof fn faults_are_held_back(case: Case, year: Year, settlements: Settlements) {
+  require cases.has_fault(case.pupil.recorded, year)
+  require case.finding == :possible_match or case == Case.of(case.pupil, year)
+
+  claim standing(case, year, settlements).is_open()
+    or settlements.get(case.pupil.key) is some(it)
+      and standing(case, year, settlements) == :settled(it)
+      and it.recorded == case.pupil.recorded
+}
+
 // The plan that's funded, which an open case doesn't have.
 pub fn Standing.plan(self) -> Plan? {
   match self {

@@ -44,8 +44,15 @@ pub fn extent(stays: [Stay]) -> Span? {
 
 // The dates on which the shares come to more than one full enrollment.
 pub fn excess_days(stays: [Stay]) -> List<Day> {
+  claim every day: Day { result.has(day) == is_excess(stays, day) }
+  claim every at in 1..result.size { result[at - 1] < result[at] }
+
   whole = extent(stays) else return []
   whole.days().filter(day => total_on(stays, day) > full)
+}
+
+pub spec fn is_excess(stays: [Stay], day: Day) -> Bool {
+  stays.sum(stay => if stay.span.from <= day <= stay.span.to { stay.share } else { 0 }) > 100
 }
 
 // The school days between a pupil's stays on which no school had them. A day off at either of the
@@ -69,7 +76,7 @@ pub fn gap_days(stays: [Stay], calendars: Both<Calendar>) -> List<Day> {
   })
 }
 
-spec fn is_gap(stays: [Stay], calendars: Both<Calendar>, day: Day) -> Bool {
+pub spec fn is_gap(stays: [Stay], calendars: Both<Calendar>, day: Day) -> Bool {
   (any stay in stays { stay.span.to < day })
     and (any stay in stays { stay.span.from > day })
     and every stay in stays {
