@@ -5,6 +5,7 @@ import ./days { Day }
 import ./pupil { Pupil }
 import ./sides { Side }
 import ./year { Year, long_absence }
+import ./stays { Stay }
 
 pub data Sighting { side: Side, day: Day }
 
@@ -60,6 +61,12 @@ pub fn is_unaccounted_for(pupil: Pupil, year: Year) -> Bool {
     result
   }
 
+  // So is one who hasn't been seen since before they were due at their new school, from the first
+  // day that it marks without them. It makes no difference that the old roll is still open.
+  claim every stay in pupil.recorded {
+    if has_missed_arrival(stay, pupil, year) { result }
+  }
+
   // A child who was present on the latest day that anyone was marked isn't.
   claim every side: Side {
     every seen in pupil.present.at(side) {
@@ -85,6 +92,14 @@ spec fn has_lost(side: Side, pupil: Pupil, year: Year) -> Bool {
   latest = year.taken.at(side).max() else return true
   is_off_roll = every stay in pupil.recorded { stay.side != side or not stay.span.has(latest) }
   is_off_roll and seen != latest or year.taken.at(side).count(day => day > seen) >= 10
+}
+
+spec fn has_missed_arrival(stay: Stay, pupil: Pupil, year: Year) -> Bool {
+  (any day in year.taken.at(stay.side) { stay.span.from <= day <= stay.span.to })
+    and (every day in pupil.present.at(stay.side.other()) { day < stay.span.from })
+    and every day in pupil.present.at(stay.side) {
+      any later in pupil.present.at(stay.side.other()) { later > day }
+    }
 }
 
 fn is_still_at(side: Side, pupil: Pupil, seen: Day, year: Year) -> Bool {
