@@ -12,6 +12,34 @@ pub data Match { question: Question, together: Case }
 pub data Comparison { year: Year, cases: List<Case>, matches: List<Match> }
 
 pub fn compare(schools: Both<School>, answers: [Answer]) -> Comparison {
+  spec rolls = Both { first: schools.first.roll, second: schools.second.roll }
+  claim result.year == Year.of(schools)
+
+  // Each pair becomes just one case, and there are no others.
+  claim is_permutation(result.cases.map(case => case.pupil.records), pairing.pair(rolls, answers))
+  claim every case in result.cases {
+    case.pupil == Pupil.of(case.pupil.records, schools, result.year, answers)
+      and case.proposal == Case.of(case.pupil, result.year).proposal
+      and case.finding
+        == if is_asked_about(case, result.matches) {
+          :possible_match
+        } else {
+          Case.of(case.pupil, result.year).finding
+        }
+  }
+
+  // So each child on a roll is in just one case.
+  claim every child: Child {
+    result.cases.count(case => case.pupil.records.first == child)
+        == rolls.first.count(it => it == child)
+      and result.cases.count(case => case.pupil.records.second == child)
+        == rolls.second.count(it => it == child)
+  }
+
+  // Every look-alike is put to the clerk.
+  claim result.matches.map(it => it.question)
+    == pairing.questions(pairing.pair(rolls, answers), answers)
+
   year = Year.of(schools)
   pairs = pairing.pair(sides.both(side => schools.at(side).roll), answers)
   matches = pairing.questions(pairs, answers).map(question => {
@@ -21,12 +49,33 @@ pub fn compare(schools: Both<School>, answers: [Answer]) -> Comparison {
 
   // Until the clerk says whether they're one child, funding both could pay twice.
   var found = pairs.map(records => Case.of(Pupil.of(records, schools, year, answers), year))
-  for edit case in found {
+  spec alone = found
+  for at, edit case in found {
+    invariant found.size == alone.size and every i, it in found {
+      identical(
+        it,
+        if i < at and is_asked_about(alone[i], matches) {
+          Case { ..alone[i], finding: :possible_match }
+        } else {
+          alone[i]
+        },
+      )
+    }
+
     if matches.any(it => it.involves(case.pupil.records)) { case.finding = :possible_match }
   }
 
+  prove found.map(case => case.pupil.records) == pairs
   found.sort_by(case => (Int(case.finding), case.pupil.name[..]))
   Comparison { year, cases: found, matches }
+}
+
+spec fn is_asked_about(case: Case, matches: [Match]) -> Bool {
+  any found in matches {
+    any side: Side {
+      case.pupil.records.at(side)?.key == found.question.children.at(side).key
+    }
+  }
 }
 
 fn Match.involves(self, records: Both<Child?>) -> Bool {

@@ -38,6 +38,9 @@ pub fn line(case: Case, side: Side, year: Year, decided: Settlements) -> Line {
   claim result.corrected == settlements.standing(case, year, decided)
     .plan()
     .map(plan => day_count(plan.stays, side, year.calendars.at(side)))
+  claim result.pupil_key == case.pupil.key and result.side == side
+  claim result.claimed == day_count(case.pupil.recorded, side, year.calendars.at(side))
+  claim (result.status == :open) == (result.corrected is none)
 
   calendar = year.calendars.at(side)
   standing = settlements.standing(case, year, decided)
@@ -60,6 +63,14 @@ table status_of(standing: Standing) -> Status {
 }
 
 pub fn lines(cases: [Case], year: Year, decided: Settlements) -> List<Line> {
+  // A school has one line for each pupil that it has a record of, and no others.
+  claim every side: Side {
+    result.filter(it => it.side == side)
+      == cases
+        .filter(case => case.pupil.records.at(side) is not none)
+        .map(case => line(case, side, year, decided))
+  }
+
   cases.flat_map(case => case.pupil.schools().map(side => line(case, side, year, decided)))
 }
 
@@ -83,6 +94,22 @@ pub fn totals(all_lines: [Line], side: Side) -> Totals {
   }
 
   Totals { claimed, change, held, corrected, projected }
+}
+
+// Each pupil's days reach the total of each of their schools just once.
+pub proof fn counts_each_pupil_once(cases: [Case], side: Side, year: Year, decided: Settlements) {
+  require lines(cases, year, decided) returns _
+  require totals(lines(cases, year, decided), side) returns _
+
+  spec own_lines = cases
+    .filter(case => case.pupil.records.at(side) is not none)
+    .map(case => line(case, side, year, decided))
+  spec total = totals(lines(cases, year, decided), side)
+  claim total.claimed == own_lines.sum(it => it.claimed)
+  claim total.corrected == own_lines.sum(it => it.corrected else 0)
+
+  filter_sum(lines(cases, year, decided), it => it.side == side, it => it.claimed)
+  filter_sum(lines(cases, year, decided), it => it.side == side, it => it.corrected else 0)
 }
 
 // Writes a count in days, with no more decimals than it needs, as in "1,204.6".

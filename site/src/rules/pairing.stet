@@ -33,6 +33,12 @@ pub fn pair(rolls: Both<List<Child>>, answers: [Answer]) -> List<Both<Child?>> {
 
   claim result.count(found => found.first is not none) == rolls.first.size
   claim result.count(found => found.second is not none) == rolls.second.size
+  claim every child: Child {
+    result.count(found => found.first == child) == rolls.first.count(it => it == child)
+      and result.count(found => found.second == child) == rolls.second.count(it => it == child)
+  }
+
+  claim every found in result { found.first is not none or found.second is not none }
 
   var pairs = rolls.first.map(child => Both<Child?> { first: child, second: none })
   for child in rolls.second {

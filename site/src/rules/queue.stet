@@ -24,6 +24,18 @@ pub data Item {
 // Pupils who simply stayed at one school are left out, and two children who may be one are
 // listed once, as a question.
 pub fn items(compared: Comparison, decided: Settlements) -> List<Item> {
+  // No pupil is held back unless the clerk is shown their case, or the question about them.
+  claim every case in compared.cases {
+    if case.finding != :possible_match
+        and settlements.standing(case, compared.year, decided).is_open() {
+      any item in result { item.key == case.pupil.key and item.group == :open }
+    }
+  }
+
+  claim every found in compared.matches {
+    any item in result { item.key == found.together.pupil.key and item.group == :open }
+  }
+
   listed = compared.cases.filter_map(case => item_for(case, compared.year, decided))
   (listed + compared.matches.map(item_to_ask)).sorted_by(item => Int(item.group))
 }
