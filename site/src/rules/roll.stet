@@ -53,8 +53,21 @@ fn Child.is_same_as(self, other: Child) -> Bool {
     or @ids.any(id => other.ids.has(id)) and (@born == other.born or @name == other.name)
 }
 
+// A child whom the earlier roll had enrolled isn't a correction of someone else. Twins share a
+// birth date, so if one left and the other got their id, the first would otherwise vanish.
+fn Child.is_corrected_to(self, other: Child, enrolled: Set<Text>) -> Bool {
+  @is_same_as(other) and not enrolled.has(other.key)
+}
+
+fn enrolled_keys(children: [Child]) -> Set<Text> {
+  Set.of(children.filter(child => not child.enrollments.is_empty()).map(child => child.key))
+}
+
 pub fn left_out(earlier: [Child], newer: [Child]) -> List<Child> {
-  earlier.filter(child => not newer.any(other => child.is_same_as(other)))
+  (in_use, enrolled) = (Set.of(newer.map(child => child.key)), enrolled_keys(earlier))
+  earlier.filter(child => {
+    not in_use.has(child.key) and not newer.any(other => child.is_corrected_to(other, enrolled))
+  })
 }
 
 // Many offices export only the pupils that they have today. So a child whom the newer roll leaves
@@ -69,6 +82,14 @@ pub fn updated(earlier: [Child], newer: [Child]) -> List<Child> {
     any kept in result { child.is_same_as(kept) }
   }
 
+  // A child is never taken for another who was enrolled beside them, whatever ids the two are
+  // given.
+  claim every child in earlier {
+    if every other in newer { is_enrolled(other, earlier) or not child.is_same_as(other) } {
+      any kept in result { kept.key == child.key }
+    }
+  }
+
   with_earlier_keys(earlier, newer) + left_out(earlier, newer).map(child => {
     // If their id has been given to someone else, its marks would make it seem that they're back.
     ids = child.ids.filter(id => not newer.any(other => other.ids.has(id)))
@@ -76,12 +97,18 @@ pub fn updated(earlier: [Child], newer: [Child]) -> List<Child> {
   })
 }
 
+spec fn is_enrolled(child: Child, children: [Child]) -> Bool {
+  any it in children { it.key == child.key and not it.enrollments.is_empty() }
+}
+
 fn with_earlier_keys(earlier: [Child], newer: [Child]) -> List<Child> {
-  in_use = Set.of(newer.map(child => child.key))
+  (in_use, enrolled) = (Set.of(newer.map(child => child.key)), enrolled_keys(earlier))
   corrected = earlier.filter(it => not in_use.has(it.key) or not it.earlier_keys.is_empty())
   newer.map(child => {
     keys = corrected
-      .filter(it => it.key == child.key or it.is_same_as(child) and not in_use.has(it.key))
+      .filter(
+        it => it.key == child.key or it.is_corrected_to(child, enrolled) and not in_use.has(it.key)
+      )
       .flat_map(it => it.earlier_keys + [it.key])
     Child { ..child, earlier_keys: keys.filter(key => key != child.key) }
   })

@@ -41,3 +41,16 @@ test "a child's earlier keys last through later rolls, and don't pass to a twin"
   expect updated([ann, bo], [child("2", "Ann Lee"), child("1", "Bo Lee")])
     .all(it => it.earlier_keys.is_empty())
 }
+
+test "a twin who leaves is kept, though the other is given their id" {
+  (ann, amy) = (child("1", "Ann Lee"), child("2", "Amy Lee"))
+  renumbered = Child { ..amy, ids: ["1"] }
+  expect updated([ann, amy], [renumbered])
+    == [renumbered, Child { ..ann, ids: [], enrollments: [] }]
+}
+
+test "a child who was dropped by mistake is joined by their own record, once it's corrected" {
+  (ann, anne) = (child("1", "Ann Lee"), child("2", "Anne Lee"))
+  corrected = updated(updated([ann], [anne]), [child("2", "Ann Lee")])
+  expect corrected.map(it => (it.name, it.earlier_keys.size)) == [("Ann Lee", 1)]
+}
