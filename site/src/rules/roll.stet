@@ -17,6 +17,8 @@ pub data Child {
   enrollments: List<Enrollment>,
   // The keys that they had before a newer roll corrected their name or birth date.
   earlier_keys: List<Text> = [],
+  // What their key would be, if another child on the roll hadn't had that one before them.
+  taken_key: Text? = none,
 }
 
 pub Child is Json
@@ -42,31 +44,43 @@ pub fn Child.stays(self, side: Side, year: Span) -> List<Stay> {
   })
 }
 
+// The key of the child's name and birth date, by which a newer roll knows them.
+fn Child.name_key(self) -> Str {
+  if @taken_key is some(key) { key } else { @key }
+}
+
+pub fn Child.has_had(self, key: Str) -> Bool { @key == key or @earlier_keys.any(it => it == key) }
+
 // A newer roll may have corrected a child's name or their birth date.
 fn Child.is_same_as(self, other: Child) -> Bool {
-  claim if @key == other.key { result }
+  claim if @name_key() == other.name_key() { result }
   claim if result {
-    @key == other.key or any id in @ids { other.ids.has(id) }
+    @name_key() == other.name_key() or any id in @ids { other.ids.has(id) }
   }
 
-  @key == other.key
+  @name_key() == other.name_key()
     or @ids.any(id => other.ids.has(id)) and (@born == other.born or @name == other.name)
 }
 
 // A child whom the earlier roll had enrolled isn't a correction of someone else. Twins share a
 // birth date, so if one left and the other got their id, the first would otherwise vanish.
 fn Child.is_corrected_to(self, other: Child, enrolled: Set<Text>) -> Bool {
-  @is_same_as(other) and not enrolled.has(other.key)
+  @is_same_as(other) and not enrolled.has(other.name_key())
+}
+
+fn name_keys(children: [Child]) -> Set<Text> {
+  Set.of(children.map<Text>(child => child.name_key()))
 }
 
 fn enrolled_keys(children: [Child]) -> Set<Text> {
-  Set.of(children.filter(child => not child.enrollments.is_empty()).map(child => child.key))
+  name_keys(children.filter(child => not child.enrollments.is_empty()))
 }
 
 pub fn left_out(earlier: [Child], newer: [Child]) -> List<Child> {
-  (in_use, enrolled) = (Set.of(newer.map(child => child.key)), enrolled_keys(earlier))
+  (in_use, enrolled) = (name_keys(newer), enrolled_keys(earlier))
   earlier.filter(child => {
-    not in_use.has(child.key) and not newer.any(other => child.is_corrected_to(other, enrolled))
+    not in_use.has(child.name_key())
+      and not newer.any(other => child.is_corrected_to(other, enrolled))
   })
 }
 
@@ -75,7 +89,7 @@ pub fn left_out(earlier: [Child], newer: [Child]) -> List<Child> {
 // arrivals.
 pub fn updated(earlier: [Child], newer: [Child]) -> List<Child> {
   claim every child in newer {
-    any kept in result { kept == Child { ..child, earlier_keys: kept.earlier_keys } }
+    any kept in result { differ_only_in_keys(child, kept) }
   }
 
   claim every child in earlier {
@@ -86,30 +100,81 @@ pub fn updated(earlier: [Child], newer: [Child]) -> List<Child> {
   // given.
   claim every child in earlier {
     if every other in newer { is_enrolled(other, earlier) or not child.is_same_as(other) } {
-      any kept in result { kept.key == child.key }
+      any kept in result { kept.name_key() == child.name_key() }
     }
   }
 
-  with_earlier_keys(earlier, newer) + left_out(earlier, newer).map(child => {
-    // If their id has been given to someone else, its marks would make it seem that they're back.
-    ids = child.ids.filter(id => not newer.any(other => other.ids.has(id)))
-    Child { ..child, ids, enrollments: [] }
-  })
+  claim has_own_keys(result)
+
+  told_apart(
+    with_earlier_keys(earlier, newer) + left_out(earlier, newer).map(child => {
+      // If their id has been given to someone else, its marks would make it seem that they're back.
+      ids = child.ids.filter(id => not newer.any(other => other.ids.has(id)))
+      Child { ..child, ids, enrollments: [] }
+    })
+  )
+}
+
+spec fn differ_only_in_keys(one: Child, other: Child) -> Bool {
+  one.name_key() == other.name_key()
+    and one.name == other.name
+    and one.born == other.born
+    and one.ids == other.ids
+    and one.enrollments == other.enrollments
 }
 
 spec fn is_enrolled(child: Child, children: [Child]) -> Bool {
-  any it in children { it.key == child.key and not it.enrollments.is_empty() }
+  any it in children {
+    it.name_key() == child.name_key() and not it.enrollments.is_empty()
+  }
+}
+
+// No child has a key that another has, or once had.
+pub spec fn has_own_keys(children: [Child]) -> Bool {
+  every at, child in children {
+    every other_at, other in children { at == other_at or not other.has_had(child.key) }
+  }
 }
 
 fn with_earlier_keys(earlier: [Child], newer: [Child]) -> List<Child> {
-  (in_use, enrolled) = (Set.of(newer.map(child => child.key)), enrolled_keys(earlier))
-  corrected = earlier.filter(it => not in_use.has(it.key) or not it.earlier_keys.is_empty())
+  (in_use, enrolled) = (name_keys(newer), enrolled_keys(earlier))
+  gone = earlier.filter(it => not in_use.has(it.name_key()))
   newer.map(child => {
-    keys = corrected
-      .filter(
-        it => it.key == child.key or it.is_corrected_to(child, enrolled) and not in_use.has(it.key)
-      )
-      .flat_map(it => it.earlier_keys + [it.key])
-    Child { ..child, earlier_keys: keys.filter(key => key != child.key) }
+    before = earlier.filter(it => it.name_key() == child.name_key())
+      + gone.filter(it => it.is_corrected_to(child, enrolled))
+    Child { ..child, earlier_keys: before.flat_map(it => it.earlier_keys + [it.key]) }
   })
+}
+
+// Decisions are filed by key. So a child who has the name and birth date that were corrected on
+// another's record gets a key of their own, or settling either would overwrite the other.
+fn told_apart(take children: List<Child>) -> List<Child> {
+  claim has_own_keys(result)
+  claim result.size == (old children).size
+  claim every at, child in old children { differ_only_in_keys(child, result[at]) }
+
+  for at in 0..children.size {
+    invariant children.size == (old children).size
+    invariant every done in 0..at { not is_anothers(children[done].key, done, children) }
+
+    var key = copy children[at].key
+    while is_anothers(key, at, children) { key.add("+") }
+
+    edit child = children[at]
+    if key != child.key { child.taken_key = child.name_key() }
+    child.earlier_keys.retain(it => it != key)
+    child.key = key
+  }
+
+  children
+}
+
+fn is_anothers(key: Str, own: Int, children: [Child]) -> Bool {
+  claim result == any at, child in children { at != own and child.has_had(key) }
+
+  for at, child in children {
+    if at != own and child.has_had(key) { return true }
+  }
+
+  false
 }

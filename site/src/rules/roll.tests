@@ -54,3 +54,17 @@ test "a child who was dropped by mistake is joined by their own record, once it'
   corrected = updated(updated([ann], [anne]), [child("2", "Ann Lee")])
   expect corrected.map(it => (it.name, it.earlier_keys.size)) == [("Ann Lee", 1)]
 }
+
+test "a child with the name that was corrected on another's record has and keeps their own key" {
+  (ann, amy) = (child("1", "Ann Lee"), child("1", "Amy Lee"))
+  twins = updated(updated([ann], [amy]), [amy, child("2", "Ann Lee")])
+  keys = twins.map(it => (it.key, it.earlier_keys))
+  expect keys == [(amy.key, [ann.key]), ("{ann.key}+", [])]
+  expect updated(twins, [amy, child("3", "Ann Lee")]).map(it => (it.key, it.earlier_keys)) == keys
+  expect updated(twins, [amy]).map(it => (it.key, it.earlier_keys)) == keys
+}
+
+test "a name that's corrected and put back has its first key again" {
+  (ann, amy) = (child("1", "Ann Lee"), child("1", "Amy Lee"))
+  expect updated(updated([ann], [amy]), [ann]) == [Child { ..ann, earlier_keys: [amy.key] }]
+}

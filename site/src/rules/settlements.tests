@@ -83,3 +83,75 @@ test "whatever files arrive, a school is funded for what was last settled, or th
     }
   }
 }
+
+// Triplets, who are known to the offices by their ids. A roll may give any of them any of the
+// names.
+type Triplet = one | two | three
+data Entry { who: Triplet, spelling: Spelling }
+
+fn send_roll(edit files: Records, side: Side, entries: [Entry]) {
+  var file = "id,name,born,from,to\n1,{side.name},201{Int(side)}-01-01,2026-09-07,"
+  var ids = Set<Triplet>()
+  for entry in entries {
+    if ids.has(entry.who) { continue }
+    ids.add(entry.who)
+    span = Move.late.stay_at(side).span
+    dates = "{days.date(span.from)},{days.date(span.to)}"
+    file.add("\n{entry.who.name},{entry.spelling.written},2016-03-14,{dates}")
+  }
+
+  files.folders.at(side).load(reading.read(file))
+}
+
+type Step = roll(Side, List<Entry>) | answer(is_same: Bool) | settle(at: u8, Move) | reopen(at: u8)
+
+// Takes the steps, and expects each decision to change the standing of that pupil alone.
+fn decide_one_by_one(steps: [Step]) {
+  var files = Records.empty(), answers = List<Answer>(), decided = Settlements()
+  for side in Side.all { send(edit files, side, :ann, none) }
+  for step in steps {
+    compared = comparison.compare(files.schools(), answers)
+    triplets = compared.cases.filter(it => not it.pupil.ids().has("1"))
+    before = copy decided
+    var chosen = ""
+    match step {
+      :roll(side, entries) => send_roll(edit files, side, entries)
+      :answer(is_same) => if compared.matches.first() is some(found) {
+        answers.push(Answer { keys: found.question.keys(), is_same })
+      }
+      :settle(at, move) => if triplets.size > 0 {
+        case = triplets[Int(at) % triplets.size]
+        plan = Plan.of(case.pupil.schools().map(side => move.stay_at(side))) else panic("it fits")
+        record(edit decided, case.pupil, Settlement.of(case, plan, ""))
+        chosen = case.pupil.key
+      }
+      :reopen(at) => if triplets.size > 0 {
+        chosen = triplets[Int(at) % triplets.size].pupil.key
+        withdraw(edit decided, chosen)
+      }
+    }
+
+    expect Set.of(compared.cases.map(it => it.pupil.key)).size == compared.cases.size
+    for other in compared.cases.filter(it => it.pupil.key != chosen) {
+      expect standing(other, compared.year, decided) == standing(other, compared.year, before)
+    }
+  }
+}
+
+test "settling or reopening one pupil changes nothing for any other" (steps: List<Step>) {
+  set_time_limit(120s)
+  decide_one_by_one(steps)
+}
+
+test "a child who's given the name that another once had doesn't share their settlement" {
+  (ann, anne) = (Entry { who: :one, spelling: :ann }, Entry { who: :one, spelling: :anne })
+  decide_one_by_one([
+    :roll(:first, [ann]),
+    :roll(:first, [anne]),
+    :settle(0, :early),
+    :roll(:first, [anne, Entry { who: :two, spelling: :ann }]),
+    :settle(0, :late),
+    :settle(1, :late),
+    :reopen(0),
+  ])
+}
