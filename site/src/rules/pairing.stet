@@ -21,6 +21,17 @@ pub fn Question.keys(self) -> Both<Text> {
   Both { first: @children.first.key, second: @children.second.key }
 }
 
+// The keys of a pair's children, where "" is for no partner.
+pub fn keys_of(pair: Both<Child?>) -> Both<Text> {
+  Both { first: pair.first?.key else "", second: pair.second?.key else "" }
+}
+
+// The clerk has said that the two are one child, or they're namesakes whom nobody has told apart.
+pub spec fn are_one(keys: Both<Text>, answers: [Answer]) -> Bool {
+  (any answer in answers { answer.keys == keys and answer.is_same })
+    or keys.first == keys.second and every answer in answers { answer.keys != keys }
+}
+
 // Every child on either roll ends up in just one pair, with or without a partner.
 pub fn pair(rolls: Both<List<Child>>, answers: [Answer]) -> List<Both<Child?>> {
   claim every child in rolls.first {
@@ -40,6 +51,23 @@ pub fn pair(rolls: Both<List<Child>>, answers: [Answer]) -> List<Both<Child?>> {
 
   claim every found in result { found.first is not none or found.second is not none }
 
+  // Two children are never made one on a guess.
+  claim every found in result {
+    found.first is none or found.second is none or are_one(keys_of(found), answers)
+  }
+
+  // Nor is one child counted as two, unless the clerk has said that they're somebody else.
+  claim every one in result {
+    every other in result {
+      if one.second is none and other.first is none {
+        keys = Both { first: keys_of(one).first, second: keys_of(other).second }
+        not are_one(keys, answers) or any answer in answers {
+          answer.is_same and answer.keys.second == keys.second and answer.keys.first != keys.first
+        }
+      }
+    }
+  }
+
   var pairs = rolls.first.map(child => Both<Child?> { first: child, second: none })
   for child in rolls.second {
     if find_partner(pairs, child, answers) is some(at) {
@@ -54,6 +82,17 @@ pub fn pair(rolls: Both<List<Child>>, answers: [Answer]) -> List<Both<Child?>> {
 
 fn find_partner(pairs: [Both<Child?>], child: Child, answers: [Answer]) -> Size? {
   claim if result is some(at) { at < pairs.size and pairs[at].second is none }
+  claim if result is some(at) {
+    pairs[at].first is some(it) and are_one(Both { first: it.key, second: child.key }, answers)
+  }
+
+  claim if result is none {
+    every found in pairs {
+      found.second is not none
+        or found.first is none
+        or found.first?.key != partner_key(child, answers)
+    }
+  }
 
   wanted = try partner_key(child, answers)
   pairs.find_where(found => found.second is none and found.first is some(it) and it.key == wanted)
@@ -70,14 +109,62 @@ fn partner_key(child: Child, answers: [Answer]) -> Text? {
 // Every pair that a child may have been in, by its children's keys, where "" is for no partner. A
 // pair that the clerk has split isn't one of them.
 pub fn possible_pairs(child: Child, side: Side, answers: [Answer]) -> List<Both<Text>> {
-  (child.earlier_keys + [child.key]).flat_map(key => {
-    alone = sides.both<Text>(it => if it == side { key } else { "" })
-    namesakes = Both { first: key, second: key }
-    about_child = answers.filter(answer => answer.keys.at(side) == key)
-    var found = about_child.filter(answer => answer.is_same).map(answer => answer.keys) + [alone]
-    if not about_child.any(answer => answer.keys == namesakes) { found.push(namesakes) }
-    found
-  })
+  claim every keys in result { child.has_had(keys.at(side)) }
+  claim every keys: Both<Text> {
+    if child.has_had(keys.at(side)) {
+      result.has(keys) == (keys.at(side.other()) == "" or are_one(keys, answers))
+    }
+  }
+
+  (child.earlier_keys + [child.key]).flat_map(key => pairs_under(key, side, answers))
+}
+
+// No pupil is looked for under the keys that another pupil has now, if `roll.updated` made the
+// roll.
+pub proof fn keys_are_not_shared(
+  rolls: Both<List<Child>>,
+  answers: [Answer],
+  side: Side,
+  one: Size,
+  other: Size,
+) {
+  require roll.has_own_keys(rolls.at(side)), every child in rolls.at(side) { not child.has_had("") }
+  require pair(rolls, answers) returns _
+
+  spec pairs = pair(rolls, answers)
+
+  require one != other, one < pairs.size, other < pairs.size
+
+  claim if pairs[other].at(side) is some(child) {
+    not possible_pairs(child, side, answers).has(keys_of(pairs[one]))
+  }
+
+  if pairs[one].at(side) is some(first) and pairs[other].at(side) is some(second) {
+    prove every child: Child {
+      pairs.count(it => it.at(side) == child) == rolls.at(side).count(it => it == child)
+    } by {
+      cases side
+    }
+
+    prove rolls.at(side).has(first) and rolls.at(side).has(second)
+    prove rolls.at(side).count(it => it == first) <= 1
+    prove first != second
+    prove not second.has_had(first.key)
+  }
+}
+
+fn pairs_under(key: Str, side: Side, answers: [Answer]) -> List<Both<Text>> {
+  claim every keys: Both<Text> {
+    result.has(keys)
+      == (keys.at(side) == key and (keys.at(side.other()) == "" or are_one(keys, answers)))
+  }
+
+  alone = sides.both<Text>(it => if it == side { key } else { "" })
+  namesakes = Both<Text> { first: key, second: key }
+  about_child = answers.filter(answer => answer.keys.at(side) == key)
+  var found = about_child.filter(answer => answer.is_same).map(answer => answer.keys) + [alone]
+  if not about_child.any(answer => answer.keys == namesakes) { found.push(namesakes) }
+  found
 }
 
 // The children without partners who look alike, and whom the clerk hasn't yet told apart.

@@ -29,9 +29,19 @@ pub fn Pupil.of(
   year: Year,
   answers: [Answer],
 ) -> Pupil {
+  claim identical(result.records, records) and result.key == key_for(pairing.keys_of(records))
+  claim every side: Side {
+    result.possible_keys.at(side)
+      == if records.at(side) is some(child) {
+        pairing.possible_pairs(child, side, answers).map(key_for)
+      } else {
+        []
+      }
+  }
+
   child = records.first else records.second else panic("a pair has at least one child")
   Pupil {
-    key: key_for(sides.both(side => records.at(side)?.key else "")),
+    key: key_for(pairing.keys_of(records)),
     possible_keys: sides.both(side => {
       pairing.possible_pairs(records.at(side) else return [], side, answers).map(key_for)
     }),

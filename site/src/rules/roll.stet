@@ -77,6 +77,11 @@ fn enrolled_keys(children: [Child]) -> Set<Text> {
 }
 
 pub fn left_out(earlier: [Child], newer: [Child]) -> List<Child> {
+  claim every child in result { earlier.has(child) }
+  claim every child in earlier {
+    result.has(child) == not any other in newer { becomes(child, other, earlier, newer) }
+  }
+
   (in_use, enrolled) = (name_keys(newer), enrolled_keys(earlier))
   earlier.filter(child => {
     not in_use.has(child.name_key())
@@ -92,8 +97,15 @@ pub fn updated(earlier: [Child], newer: [Child]) -> List<Child> {
     any kept in result { differ_only_in_keys(child, kept) }
   }
 
+  // Every key stays with its child, and passes to nobody else.
   claim every child in earlier {
-    any kept in result { child.is_same_as(kept) }
+    any kept in result { child.is_same_as(kept) and has_keys_of(kept, child) }
+  }
+
+  claim every kept in result {
+    every key in kept.earlier_keys {
+      any child in earlier { child.has_had(key) and child.is_same_as(kept) }
+    }
   }
 
   // A child is never taken for another who was enrolled beside them, whatever ids the two are
@@ -106,13 +118,37 @@ pub fn updated(earlier: [Child], newer: [Child]) -> List<Child> {
 
   claim has_own_keys(result)
 
-  told_apart(
-    with_earlier_keys(earlier, newer) + left_out(earlier, newer).map(child => {
-      // If their id has been given to someone else, its marks would make it seem that they're back.
-      ids = child.ids.filter(id => not newer.any(other => other.ids.has(id)))
-      Child { ..child, ids, enrollments: [] }
-    })
-  )
+  gone = left_out(earlier, newer)
+  merged = with_earlier_keys(earlier, newer) + gone.map(child => unenrolled(child, newer))
+  prove every child in earlier {
+    any kept in merged { child.is_same_as(kept) and remembers(kept, child) }
+  } by {
+    if newer.find_where(other => becomes(child, other, earlier, newer)) is some(at) {
+      prove child.is_same_as(merged[at]) and remembers(merged[at], child)
+    } else if gone.find(child) is some(at) {
+      prove child.is_same_as(merged[newer.size + at]) and remembers(merged[newer.size + at], child)
+    }
+  }
+
+  prove every child in gone {
+    any kept in merged { kept.name_key() == child.name_key() }
+  } by {
+    if gone.find(child) is some(at) { prove merged[newer.size + at].name_key() == child.name_key() }
+  }
+
+  prove every kept in merged {
+    every key in kept.earlier_keys {
+      any child in earlier { child.has_had(key) and child.is_same_as(kept) }
+    }
+  }
+
+  told_apart(merged)
+}
+
+fn unenrolled(child: Child, newer: [Child]) -> Child {
+  // If their id has been given to someone else, its marks would make it seem that they're back.
+  ids = child.ids.filter(id => not newer.any(other => other.ids.has(id)))
+  Child { ..child, ids, enrollments: [], earlier_keys: all_keys([child]) }
 }
 
 spec fn differ_only_in_keys(one: Child, other: Child) -> Bool {
@@ -121,6 +157,12 @@ spec fn differ_only_in_keys(one: Child, other: Child) -> Bool {
     and one.born == other.born
     and one.ids == other.ids
     and one.enrollments == other.enrollments
+}
+
+pub spec fn has_keys_of(later: Child, child: Child) -> Bool {
+  every key: Text {
+    if child.has_had(key) { later.has_had(key) }
+  }
 }
 
 spec fn is_enrolled(child: Child, children: [Child]) -> Bool {
@@ -136,14 +178,51 @@ pub spec fn has_own_keys(children: [Child]) -> Bool {
   }
 }
 
+// A child who's still there by name is that child, and isn't also whoever has their id now.
+spec fn becomes(child: Child, other: Child, earlier: [Child], newer: [Child]) -> Bool {
+  if any it in newer { it.name_key() == child.name_key() } {
+    other.name_key() == child.name_key()
+  } else {
+    child.is_same_as(other) and not is_enrolled(other, earlier)
+  }
+}
+
+spec fn remembers(later: Child, child: Child) -> Bool {
+  every key: Text {
+    if child.has_had(key) { later.earlier_keys.has(key) }
+  }
+}
+
 fn with_earlier_keys(earlier: [Child], newer: [Child]) -> List<Child> {
+  claim result.size == newer.size
+  claim every at, child in newer { differ_only_in_keys(child, result[at]) }
+  claim every at, child in newer {
+    every it in earlier {
+      if becomes(it, child, earlier, newer) { remembers(result[at], it) }
+    }
+  }
+
+  claim every at, child in newer {
+    every key in result[at].earlier_keys {
+      any it in earlier { it.has_had(key) and it.is_same_as(child) }
+    }
+  }
+
   (in_use, enrolled) = (name_keys(newer), enrolled_keys(earlier))
   gone = earlier.filter(it => not in_use.has(it.name_key()))
   newer.map(child => {
     before = earlier.filter(it => it.name_key() == child.name_key())
       + gone.filter(it => it.is_corrected_to(child, enrolled))
-    Child { ..child, earlier_keys: before.flat_map(it => it.earlier_keys + [it.key]) }
+    Child { ..child, earlier_keys: all_keys(before) }
   })
+}
+
+fn all_keys(children: [Child]) -> List<Text> {
+  claim every key: Text {
+    result.has(key) == any child in children { child.has_had(key) }
+  }
+
+  children.flat_map(child => child.earlier_keys + [child.key])
 }
 
 // Decisions are filed by key. So a child who has the name and birth date that were corrected on
@@ -152,6 +231,11 @@ fn told_apart(take children: List<Child>) -> List<Child> {
   claim has_own_keys(result)
   claim result.size == (old children).size
   claim every at, child in old children { differ_only_in_keys(child, result[at]) }
+  claim every at, child in old children {
+    every key: Text {
+      result[at].earlier_keys.has(key) == (child.earlier_keys.has(key) and key != result[at].key)
+    }
+  }
 
   for at in 0..children.size {
     invariant children.size == (old children).size

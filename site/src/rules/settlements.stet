@@ -2,11 +2,15 @@
 import json { Json }
 import ./cases { Case }
 import ./days { Day }
+import ./pairing { Answer }
 import ./plan { Plan }
 import ./pupil { Pupil }
-import ./sides { Side }
+import ./roll { Child }
+import ./sides { Both, Side }
 import ./stays { Stay, share_at }
-import ./year { Year }
+import ./year { School, Year }
+
+part proofs/settlements
 
 // A settlement remembers the records that it was made from. If newer files change those, it no
 // longer counts, and the case is open again, however clean the newer records look.
@@ -32,6 +36,15 @@ pub fn Settlement.of(case: Case, plan: Plan, note: Str) -> Settlement {
 }
 
 pub fn record(edit settlements: Settlements, pupil: Pupil, settlement: Settlement) {
+  claim settlements.get(pupil.key) is some(it)
+    and it == Settlement { ..settlement, is_renewal: not latest(pupil, old settlements).is_empty() }
+  claim settlements.position(pupil.key) == settlements.size - 1
+  claim if latest(pupil, settlements) returns found {
+    pupil.schools().is_empty() or found == [settlements[pupil.key]]
+  }
+
+  claim differ_only_at(pupil.key, old settlements, settlements)
+
   is_renewal = not latest(pupil, settlements).is_empty()
   settlements.retain((key, _) => key != pupil.key)
   settlements[pupil.key] = Settlement { ..settlement, is_renewal }
@@ -39,11 +52,40 @@ pub fn record(edit settlements: Settlements, pupil: Pupil, settlement: Settlemen
 
 // A renewal is kept, since it may be all that holds open a case whose records look clean.
 pub fn withdraw(edit settlements: Settlements, key: Str) {
+  claim if (old settlements).get(key) is some(it) and it.is_renewal {
+    settlements.get(key) == Settlement { ..it, is_withdrawn: true }
+      and settlements.position(key) == (old settlements).position(key)
+  } else {
+    not settlements.has(key)
+  }
+
+  claim differ_only_at(key, old settlements, settlements)
+
   if edit settlements.get(key) is some(it) and it.is_renewal {
     it.is_withdrawn = true
   } else {
     settlements.retain((other, _) => other != key)
   }
+}
+
+// Every other key has the same settlement, and those are in the same order.
+spec fn differ_only_at(key: Str, before: Settlements, after: Settlements) -> Bool {
+  (every other: Text {
+    other == key or identical(after.get(other), before.get(other))
+  })
+    and every one: Text {
+      every other: Text {
+        if one != key and other != key and is_before(one, other, before) {
+          is_before(one, other, after)
+        }
+      }
+    }
+}
+
+spec fn is_before(one: Str, other: Str, settlements: Settlements) -> Bool {
+  settlements.position(one) is some(at)
+    and settlements.position(other) is some(later)
+    and at < later
 }
 
 // Newer rolls can pair, part or rename a child, which changes the pupil's key. So this is the last
@@ -53,9 +95,21 @@ fn latest(pupil: Pupil, settlements: Settlements) -> List<Settlement> {
     if last_position(pupil, side, settlements) is some(at) { result.has(settlements.value_at(at)) }
   }
 
+  claim result
+    == match (last_for(pupil, :first, settlements), last_for(pupil, :second, settlements)) {
+      (some(one), some(other)) if one != other => [one, other]
+      (some(one), _) | (_, some(one)) => [one]
+      (none, none) => []
+    }
+
   positions = pupil.schools().filter_map(side => last_position(pupil, side, settlements))
   found = positions.map(at => settlements.value_at(at))
   if found is [one, other] and one == other { [one] } else { found }
+}
+
+spec fn last_for(pupil: Pupil, side: Side, settlements: Settlements) -> Settlement? {
+  if pupil.records.at(side) is none { return none }
+  settlements.value_at(try last_position(pupil, side, settlements))
 }
 
 fn last_position(pupil: Pupil, side: Side, settlements: Settlements) -> Int? {
@@ -63,7 +117,15 @@ fn last_position(pupil: Pupil, side: Side, settlements: Settlements) -> Int? {
     if settlements.position(key) is some(at) { result is some(last) and last >= at }
   }
 
+  claim if result is some(at) {
+    0 <= at < settlements.size and is_known_by(settlements.key_at(at), pupil, side)
+  }
+
   (pupil.possible_keys.at(side) + [pupil.key]).filter_map(key => settlements.position(key)).max()
+}
+
+spec fn is_known_by(key: Str, pupil: Pupil, side: Side) -> Bool {
+  key == pupil.key or any it in pupil.possible_keys.at(side) { it == key }
 }
 
 pub fn standing(case: Case, year: Year, settlements: Settlements) -> Standing {
@@ -99,9 +161,12 @@ pub fn standing(case: Case, year: Year, settlements: Settlements) -> Standing {
   claim if result is :settled(it) { settlements.get(case.pupil.key) == it }
   claim if result is :agreed(plan) { plan.stays == case.pupil.recorded }
 
+  judged(case, year, settlements.get(case.pupil.key), latest(case.pupil, settlements))
+}
+
+fn judged(case: Case, year: Year, own: read Settlement?, earlier: [Settlement]) -> Standing {
   if case.finding == :possible_match { return :open }
-  earlier = latest(case.pupil, settlements)
-  if settlements.get(case.pupil.key) is some(settlement)
+  if own is some(settlement)
       and earlier == [settlement]
       and not settlement.is_withdrawn
       and settlement.recorded == case.pupil.recorded
@@ -121,17 +186,6 @@ pub fn standing(case: Case, year: Year, settlements: Settlements) -> Standing {
   }
 
   :open
-}
-
-// A double claim or a gap is funded at neither school until the clerk has settled those very rolls.
-pub proof fn faults_are_held_back(case: Case, year: Year, settlements: Settlements) {
-  require cases.has_fault(case.pupil.recorded, year)
-  require case.finding == :possible_match or case == Case.of(case.pupil, year)
-
-  claim standing(case, year, settlements).is_open()
-    or settlements.get(case.pupil.key) is some(it)
-      and standing(case, year, settlements) == :settled(it)
-      and it.recorded == case.pupil.recorded
 }
 
 // The plan that's funded, which an open case doesn't have.
