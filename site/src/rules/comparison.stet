@@ -28,6 +28,9 @@ pub fn compare(schools: Both<School>, answers: [Answer]) -> Comparison {
         }
   }
 
+  // What's proved of a proposal supposes this.
+  claim every case in result.cases { case.pupil.is_sound(result.year) }
+
   // So each child on a roll is in just one case.
   claim every child: Child {
     result.cases.count(case => case.pupil.records.first == child)

@@ -20,6 +20,7 @@ pub fn Span.size(self) -> Int { @to - @from + 1 }
 
 pub fn Span.days(self) -> List<Day> {
   claim every day: Day { result.has(day) == (@from <= day <= @to) }
+  claim result.size == @to - @from + 1 and every at, day in result { day == @from + at }
 
   List.filled_by(@size(), offset => @from + offset)
 }
@@ -36,6 +37,16 @@ pub fn Span.joined(self, other: Span) -> Span {
 
 // Groups dates, which are in order, into unbroken runs.
 pub fn runs(days: [Day]) -> List<Span> {
+  claim every day: Day {
+    days.has(day) == any run in result { run.from <= day <= run.to }
+  }
+
+  claim if are_in_order(days) {
+    every later in 0..result.size {
+      every earlier in 0..later { result[earlier].to < result[later].from }
+    }
+  }
+
   var found = List<Span>()
   for day in days {
     if found.last() is some(last) and last.to + 1 == day {
@@ -48,8 +59,14 @@ pub fn runs(days: [Day]) -> List<Span> {
   found
 }
 
+pub spec fn are_in_order(days: [Day]) -> Bool {
+  every later in 0..days.size {
+    every earlier in 0..later { days[earlier] < days[later] }
+  }
+}
+
 // Monday is 1 and Sunday is 7. Day 0 was a Thursday.
-pub fn weekday(day: Day) -> Int { (day + 3).floor_mod(7) + 1 }
+pub fn weekday(day: Day) -> Int { (day.floor_mod(7) + 3) % 7 + 1 }
 
 pub fn date(day: Day) -> time.Date { time.Date.from_day_number(day) }
 

@@ -3,7 +3,7 @@
 import ./days { Day, Span }
 import ./pupil { Pupil }
 import ./sides { Both, Side }
-import ./stays { Share, Stay, full }
+import ./stays { Share, Stay, full, share_at }
 import ./year { Year, long_absence }
 
 // A child who's back at the other school within this many dates is shared, and hasn't moved.
@@ -13,16 +13,32 @@ const sharing_window = 14
 const share_step = 10
 
 pub fn propose(pupil: Pupil, year: Year) -> List<Stay> {
-  dates = year.span().days()
+  // It never comes to more than one enrollment.
+  claim every day: Day {
+    share_at(result, :first, day) + share_at(result, :second, day) <= 100
+  }
+
+  // No school loses a day on which it had the child.
+  claim if pupil.is_sound(year) {
+    every side: Side {
+      every day in pupil.present.at(side) { share_at(result, side, day) > 0 }
+    }
+  }
+
   var shares = sides.both(side => borne_out_shares(pupil, side, year))
   divide_contested_days(edit shares, pupil, year.span())
-  Side.all
-    .flat_map(side => as_stays(shares.at(side), dates, side, year))
-    .sorted_by(stay => stay.span.from)
+  gathered(shares, year)
 }
 
 // For each date of the year, the share that a school's own marks support.
 fn borne_out_shares(pupil: Pupil, side: Side, year: Year) -> List<Int> {
+  claim result.size == year.span().size() and every share in result { 0 <= share <= full }
+  claim if pupil.is_sound(year) {
+    every day in pupil.present.at(side) {
+      year.span().has(day) and result[day - year.span().from] > 0
+    }
+  }
+
   recorded = pupil.recorded_at(side)
   attended = attended_spans(pupil, side, year)
   marks_begin = year.taken.at(side).first() else Day.max_value()
@@ -43,22 +59,51 @@ fn nearest_share(recorded: [Stay], day: Day) -> Share {
 
 // The roll's dates, moved to the days that were attended wherever the two really disagree.
 fn attended_spans(pupil: Pupil, side: Side, year: Year) -> List<Span> {
+  claim if pupil.is_sound(year) {
+    every day in pupil.present.at(side) {
+      any span in result { span.has(day) }
+    }
+  }
+
   claims = unbroken_claims(pupil.recorded_at(side), side, year)
   if claims.is_empty() { return visits(pupil.present.at(side), pupil, side, year) }
 
-  claims.flat_map(claimed => {
-    present =
-      pupil.present.at(side).filter(day => claims.min_by(it => distance(it, day)) == claimed)
+  claims.flat_map(claimed => attended_under(claimed, claims, pupil, side, year))
+}
 
-    // With no marks to go by, the roll stands.
-    if present.is_empty() and year.times_taken(side, claimed.from, claimed.to) == 0 {
-      return [claimed]
+fn nearest(claims: [Span], day: Day) -> Span? {
+  claim if result is some(found) { claims.has(found) } else { claims.is_empty() }
+
+  claims.min_by(it => distance(it, day))
+}
+
+// The same for one of the roll's claims, going by the days that are nearer to it than to the
+// others.
+fn attended_under(
+  claimed: Span,
+  claims: [Span],
+  pupil: Pupil,
+  side: Side,
+  year: Year,
+) -> List<Span> {
+  claim if pupil.is_sound(year) {
+    every day in pupil.present.at(side) {
+      if nearest(claims, day) == claimed {
+        any span in result { span.has(day) }
+      }
     }
+  }
 
-    visits(present, pupil, side, year).map(visit => Span {
-      from: first_day(visit, claimed, pupil, side, year),
-      to: last_day(visit, claimed, pupil, side, year),
-    })
+  present = pupil.present.at(side).filter(day => nearest(claims, day) == claimed)
+
+  // With no marks to go by, the roll stands.
+  if present.is_empty() and year.times_taken(side, claimed.from, claimed.to) == 0 {
+    return [claimed]
+  }
+
+  visits(present, pupil, side, year).map(visit => Span {
+    from: first_day(visit, claimed, pupil, side, year),
+    to: last_day(visit, claimed, pupil, side, year),
   })
 }
 
@@ -84,6 +129,13 @@ fn has_school_day(from: Day, to: Day, side: Side, year: Year) -> Bool {
 // Splits attendance wherever the child spent a long absence at the other school, and so finds a
 // move there and back that the roll never noticed.
 fn visits(present: [Day], pupil: Pupil, side: Side, year: Year) -> List<Span> {
+  claim every visit in result { present.has(visit.from) and present.has(visit.to) }
+  claim if days.are_in_order(present) {
+    every day in present {
+      any visit in result { visit.has(day) }
+    }
+  }
+
   var found = List<Span>()
   for day in present {
     if found.last() is some(visit) and not was_away(visit.to + 1, day - 1, pupil, side, year) {
@@ -129,28 +181,96 @@ fn last_day(visit: Span, claimed: Span, pupil: Pupil, side: Side, year: Year) ->
 
 // Where the two shares still come to too much, they're cut to how the child's time was spent.
 fn divide_contested_days(edit shares: Both<List<Int>>, pupil: Pupil, whole: Span) {
+  proved require are_daily(shares, whole)
+
+  claim are_daily(shares, whole)
+  claim every day in whole.from..=whole.to {
+    is_divided(pupil, day, shares_on(day, old shares, whole), shares_on(day, shares, whole))
+  }
+
   contested = whole.days().filter(day => {
     shares.first[day - whole.from] + shares.second[day - whole.from] > full
   })
 
-  for run in days.runs(contested) {
-    portion = first_schools_portion(pupil, run)
-    for at in run.from - whole.from..=run.to - whole.from {
-      if portion == 0 {
-        shares.first[at] = 0
-      } else if portion == full {
-        shares.second[at] = 0
-      } else {
-        // Neither school is given more than it claimed.
-        shares.first[at] = portion.clamp(full - shares.second[at], shares.first[at])
-        shares.second[at] = full - shares.first[at]
+  runs = days.runs(contested)
+  prove days.are_in_order(contested)
+  prove every run in runs { whole.from <= run.from and run.to <= whole.to } by {
+    prove contested.has(run.from) and contested.has(run.to)
+  }
+
+  for done, run in runs {
+    invariant shares.first.size == whole.size() and shares.second.size == whole.size()
+    invariant every it in runs[..done] {
+      every day in it.from..=it.to {
+        is_divided(pupil, day, shares_on(day, old shares, whole), shares_on(day, shares, whole))
       }
     }
+
+    invariant every day in whole.from..=whole.to {
+      shares_on(day, shares, whole) == shares_on(day, old shares, whole)
+        or any it in runs[..done] { it.has(day) }
+    }
+
+    divide_run(edit shares, run, first_schools_portion(pupil, run), whole)
+  }
+}
+
+fn divide_run(edit shares: Both<List<Int>>, run: Span, portion: Int, whole: Span) {
+  proved require shares.first.size == whole.size() and shares.second.size == whole.size()
+
+  claim shares.first.size == whole.size() and shares.second.size == whole.size()
+  claim every day in whole.from..=whole.to {
+    if run.has(day) {
+      is_cut(shares_on(day, old shares, whole), portion, shares_on(day, shares, whole))
+    } else {
+      shares_on(day, shares, whole) == shares_on(day, old shares, whole)
+    }
+  }
+
+  for at in run.from - whole.from..=run.to - whole.from {
+    if portion == 0 {
+      shares.first[at] = 0
+    } else if portion == full {
+      shares.second[at] = 0
+    } else {
+      // Neither school is given more than it claimed.
+      shares.first[at] = portion.clamp(full - shares.second[at], shares.first[at])
+      shares.second[at] = full - shares.first[at]
+    }
+  }
+}
+
+spec fn is_cut(claimed: Both<Int>, portion: Int, given: Both<Int>) -> Bool {
+  if portion == 0 { return given.first == 0 and given.second == claimed.second }
+  if portion == full { return given.first == claimed.first and given.second == 0 }
+  given.first == min(max(portion, full - claimed.second), claimed.first)
+    and given.first + given.second == full
+}
+
+spec fn shares_on(day: Day, shares: Both<List<Int>>, whole: Span) -> Both<Int> {
+  Both { first: shares.first[day - whole.from], second: shares.second[day - whole.from] }
+}
+
+// The shares fit, and are cut only if they didn't. A school that had the child keeps some.
+spec fn is_divided(pupil: Pupil, day: Day, claimed: Both<Int>, given: Both<Int>) -> Bool {
+  if claimed.first + claimed.second <= full { return given == claimed }
+  given.first + given.second <= full and every side: Side {
+    0 <= given.at(side) <= claimed.at(side)
+      and (given.at(side) > 0 or not pupil.present.at(side).has(day))
   }
 }
 
 // If the child attended neither school in that time, it goes to the one that saw them last.
 fn first_schools_portion(pupil: Pupil, run: Span) -> Int {
+  claim 0 <= result <= full
+  claim every day in pupil.present.first {
+    if run.has(day) { result > 0 }
+  }
+
+  claim every day in pupil.present.second {
+    if run.has(day) { result < full }
+  }
+
   counts = sides.both(side => pupil.present.at(side).count(day => run.has(day)))
   if counts.first == 0 and counts.second == 0 {
     seen = sides.both(
@@ -165,10 +285,57 @@ fn first_schools_portion(pupil: Pupil, run: Span) -> Int {
   ((exact + share_step / 2) / share_step * share_step).clamp(share_step, full - share_step)
 }
 
+fn gathered(shares: Both<List<Int>>, year: Year) -> List<Stay> {
+  proved require are_daily(shares, year.span())
+
+  claim every side: Side {
+    every day: Day {
+      follows(result, shares.at(side), year.span().from, day, side, year)
+    }
+  }
+
+  dates = year.span().days()
+  first = as_stays(shares.first, dates, :first, year)
+  second = as_stays(shares.second, dates, :second, year)
+  found = (first[..] + second[..]).sorted_by(stay => stay.span.from)
+  prove every day: Day {
+    share_at(found, :first, day) == share_at(first, :first, day)
+      and share_at(found, :second, day) == share_at(second, :second, day)
+  } by {
+    prove share_at(second, :first, day) == 0 and share_at(first, :second, day) == 0
+  }
+
+  found
+}
+
+// Each school has a share for each date.
+spec fn are_daily(shares: Both<List<Int>>, whole: Span) -> Bool {
+  every side: Side {
+    shares.at(side).size == whole.size() and every share in shares.at(side) { 0 <= share <= full }
+  }
+}
+
 // Gathers equal shares into stays, each of which begins and ends on a school day.
 fn as_stays(shares: [Int], dates: [Day], side: Side, year: Year) -> List<Stay> {
+  proved require shares.size == dates.size > 0 and every at, day in dates { day == dates[0] + at }
+  proved require every share in shares { 0 <= share <= full }
+
+  claim every stay in result { stay.side == side }
+  claim every day: Day { follows(result, shares, dates[0], day, side, year) }
+
   var found = List<Stay>(), is_unbroken = false
   for at, day in dates {
+    invariant every stay in found { stay.side == side }
+    invariant every it: Day { follows(found, shares[..at], dates[0], it, side, year) }
+    invariant if is_unbroken {
+      found.last() is some(last)
+        and dates[0] <= last.span.to < dates[0] + at
+        and (every it in last.span.to - dates[0]..at { shares[it] == last.share })
+        and every stay in found { stay.span.to <= last.span.to }
+    }
+
+    invariant every stay in found { stay.span.to < dates[0] + at }
+
     if at > 0 and shares[at] != shares[at - 1] { is_unbroken = false }
     share = Share.of(shares[at]) else continue
     if not year.is_open(side, day) { continue }
@@ -183,4 +350,11 @@ fn as_stays(shares: [Int], dates: [Day], side: Side, year: Year) -> List<Stay> {
   }
 
   found
+}
+
+// The stays give the date its share. On a day off, they may give it nothing.
+spec fn follows(list: [Stay], shares: [Int], start: Day, day: Day, side: Side, year: Year) -> Bool {
+  share = if start <= day < start + shares.size { shares[day - start] } else { 0 }
+  share_at(list, side, day) == share
+    or share_at(list, side, day) == 0 and not year.is_open(side, day)
 }

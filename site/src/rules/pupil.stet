@@ -39,6 +39,8 @@ pub fn Pupil.of(
       }
   }
 
+  claim if year.is_sound() { result.is_sound(year) }
+
   child = records.first else records.second else panic("a pair has at least one child")
   Pupil {
     key: key_for(pairing.keys_of(records)),
@@ -53,6 +55,14 @@ pub fn Pupil.of(
     }),
     present: days_marked(:present, records, schools, year),
     absent: days_marked(:absent, records, schools, year),
+  }
+}
+
+// The pupil was present only on days when attendance was taken, and those are listed in order.
+pub spec fn Pupil.is_sound(self, year: Year) -> Bool {
+  year.is_sound() and every side: Side {
+    days.are_in_order(@present.at(side))
+      and every day in @present.at(side) { year.taken.at(side).has(day) }
   }
 }
 

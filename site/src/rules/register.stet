@@ -39,12 +39,17 @@ pub fn Register.ids(self) -> List<Text> { @lines.keys() }
 
 // Those of the dates on which any of these ids has the mark.
 pub fn Register.days_marked(self, mark: Mark, ids: [Text], dates: [Day]) -> List<Day> {
+  claim every day in result { dates.has(day) }
+  claim if days.are_in_order(dates) { days.are_in_order(result) }
+
   lines = ids.filter_map(id => @lines.get(id))
   dates.filter(day => lines.any(line => line.bytes.get(day - @span.from) == mark.letter))
 }
 
 // The dates on which anyone was marked. On any other, a missing mark says nothing about a child.
 pub fn Register.days_taken(self) -> List<Day> {
+  claim days.are_in_order(result)
+
   @span.days().filter(day => {
     @lines.any((_, line) => (line.bytes.get(day - @span.from) else unmarked) != unmarked)
   })

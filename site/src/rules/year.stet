@@ -18,6 +18,10 @@ pub data Year {
 }
 
 pub fn Year.of(schools: Both<School>) -> Year {
+  claim result.calendars.first == schools.first.calendar
+  claim result.calendars.second == schools.second.calendar
+  claim result.is_sound()
+
   Year {
     names: sides.both(side => schools.at(side).name),
     calendars: sides.both(side => schools.at(side).calendar),
@@ -25,6 +29,13 @@ pub fn Year.of(schools: Both<School>) -> Year {
       school = schools.at(side)
       school.register.days_taken().filter(day => school.calendar.is_open(day))
     }),
+  }
+}
+
+// Attendance was taken only on a school's own school days, which are listed in order.
+pub spec fn Year.is_sound(self) -> Bool {
+  every side: Side {
+    days.are_in_order(@taken.at(side)) and every day in @taken.at(side) { @is_open(side, day) }
   }
 }
 
