@@ -25,17 +25,105 @@ pub fn propose(pupil: Pupil, year: Year) -> List<Stay> {
     }
   }
 
+  // When a full-time pupil moves, the last and the first day attended decide, whatever the rolls
+  // say.
+  claim every old_school: Side {
+    every day: Day {
+      if is_move(pupil, old_school, year) and has_begun_marking(old_school.other(), day - 1, year) {
+        is_handed_over(result, day, pupil, old_school, year)
+      }
+    }
+  }
+
   var shares = sides.both(side => borne_out_shares(pupil, side, year))
   divide_contested_days(edit shares, pupil, year.span())
   gathered(shares, year)
+}
+
+// A full-time pupil's last day at one school is no later than their first at the other. Any spell
+// that a roll gives them on the wrong side of the move has been marked, so it's known to be wrong.
+spec fn is_move(pupil: Pupil, old_school: Side, year: Year) -> Bool {
+  pupil.is_sound(year)
+    and pupil.present.at(old_school).last() is some(last)
+    and pupil.present.at(old_school.other()).first() is some(first)
+    and last <= first
+    and every stay in pupil.recorded {
+      stay.share == 100
+        and ((if stay.side == old_school { stay.span.from <= last } else { stay.span.to >= first })
+          or any day in year.taken.at(stay.side) { stay.span.has(day) })
+    }
+}
+
+spec fn has_begun_marking(side: Side, by: Day, year: Year) -> Bool {
+  any day in year.taken.at(side) { day <= by }
+}
+
+spec fn is_handed_over(
+  proposal: [Stay],
+  day: Day,
+  pupil: Pupil,
+  old_school: Side,
+  year: Year,
+) -> Bool {
+  new_school = old_school.other()
+  last = pupil.present.at(old_school).last() else return false
+  first = pupil.present.at(new_school).first() else return false
+  (old_share, new_share) =
+    (share_at(proposal, old_school, day), share_at(proposal, new_school, day))
+
+  (if day > last { old_share == 0 })
+    and (if day < first { new_share == 0 })
+    and (if day < first and belongs_at(old_school, day, pupil, year) { old_share == 100 })
+    and (if day > last and belongs_at(new_school, day, pupil, year) { new_share == 100 })
+    and (if day == last and day == first { old_share == 50 and new_share == 50 })
+}
+
+// The child was present, or it's a school day that they missed in the middle of their one stay.
+spec fn belongs_at(side: Side, day: Day, pupil: Pupil, year: Year) -> Bool {
+  pupil.present.at(side).has(day)
+    or year.is_open(side, day)
+      and pupil.recorded_at(side).size <= 1
+      and is_amid(day, pupil.present.at(side), pupil.present.at(side.other()))
+}
+
+// The day is between the first and the last at one school, and none at the other school is.
+spec fn is_amid(day: Day, present: [Day], elsewhere: [Day]) -> Bool {
+  present.first() is some(first)
+    and present.last() is some(last)
+    and first <= day <= last
+    and every other in elsewhere { other <= first or other >= last }
+}
+
+// No span goes past the move: the old school's end by its last day attended, and the new school's
+// begin no sooner than its first.
+spec fn stops_at_move(span: Span, pupil: Pupil, side: Side, year: Year) -> Bool {
+  (if is_move(pupil, side, year) {
+    pupil.present.at(side).last() is some(last) and span.to <= last
+  })
+    and (if is_move(pupil, side.other(), year) {
+      pupil.present.at(side).first() is some(first) and span.from >= first
+    })
 }
 
 // For each date of the year, the share that a school's own marks support.
 fn borne_out_shares(pupil: Pupil, side: Side, year: Year) -> List<Int> {
   claim result.size == year.span().size() and every share in result { 0 <= share <= full }
   claim if pupil.is_sound(year) {
-    every day in pupil.present.at(side) {
-      year.span().has(day) and result[day - year.span().from] > 0
+    every day: Day {
+      if belongs_at(side, day, pupil, year) {
+        year.span().has(day) and result[day - year.span().from] > 0
+      }
+    }
+  }
+
+  claim if every stay in pupil.recorded { stay.share == full } {
+    every share in result { share == 0 or share == full }
+  }
+
+  claim every at, share in result {
+    day = year.span().from + at
+    if share > 0 and has_begun_marking(side, day, year) {
+      stops_at_move(Span { from: day, to: day }, pupil, side, year)
     }
   }
 
@@ -44,11 +132,20 @@ fn borne_out_shares(pupil: Pupil, side: Side, year: Year) -> List<Int> {
   marks_begin = year.taken.at(side).first() else Day.max_value()
 
   year.span().days().map(day => {
-    claimed = min(stays.total_on(recorded, day), full)
+    claimed = claimed_share(recorded, day)
     if day < marks_begin { return claimed }
     if not attended.any(span => span.has(day)) { return 0 }
     if claimed > 0 { claimed } else { nearest_share(recorded, day) }
   })
+}
+
+fn claimed_share(recorded: [Stay], day: Day) -> Int {
+  claim 0 <= result <= full
+  claim if every stay in recorded { stay.share == full } { result == 0 or result == full } by {
+    stays.full_stays_give_all_or_nothing(recorded, day)
+  }
+
+  min(stays.total_on(recorded, day), full)
 }
 
 fn distance(span: Span, day: Day) -> Int { max(max(span.from - day, day - span.to), 0) }
@@ -60,10 +157,14 @@ fn nearest_share(recorded: [Stay], day: Day) -> Share {
 // The roll's dates, moved to the days that were attended wherever the two really disagree.
 fn attended_spans(pupil: Pupil, side: Side, year: Year) -> List<Span> {
   claim if pupil.is_sound(year) {
-    every day in pupil.present.at(side) {
-      any span in result { span.has(day) }
+    every day: Day {
+      if belongs_at(side, day, pupil, year) {
+        any span in result { span.has(day) }
+      }
     }
   }
+
+  claim every span in result { stops_at_move(span, pupil, side, year) }
 
   claims = unbroken_claims(pupil.recorded_at(side), side, year)
   if claims.is_empty() { return visits(pupil.present.at(side), pupil, side, year) }
@@ -94,6 +195,18 @@ fn attended_under(
     }
   }
 
+  claim if pupil.is_sound(year) and claims == [claimed] {
+    every day: Day {
+      if is_amid(day, pupil.present.at(side), pupil.present.at(side.other())) {
+        any span in result { span.has(day) }
+      }
+    }
+  }
+
+  claim if is_made_of(claimed, pupil.recorded_at(side)) {
+    every span in result { stops_at_move(span, pupil, side, year) }
+  }
+
   present = pupil.present.at(side).filter(day => nearest(claims, day) == claimed)
 
   // With no marks to go by, the roll stands.
@@ -109,6 +222,8 @@ fn attended_under(
 
 // Joins the rows that have no school day between them, as when only the share changes.
 fn unbroken_claims(recorded: [Stay], side: Side, year: Year) -> List<Span> {
+  claim result.size <= recorded.size and every span in result { is_made_of(span, recorded) }
+
   var joined = List<Span>()
   for stay in recorded.sorted_by(stay => stay.span.from) {
     if joined.last() is some(last)
@@ -120,6 +235,12 @@ fn unbroken_claims(recorded: [Stay], side: Side, year: Year) -> List<Span> {
   }
 
   joined
+}
+
+// It begins with one of the stays, and ends with one.
+spec fn is_made_of(span: Span, recorded: [Stay]) -> Bool {
+  (any stay in recorded { stay.span.from == span.from and stay.span.to <= span.to })
+    and any stay in recorded { stay.span.to == span.to and stay.span.from >= span.from }
 }
 
 fn has_school_day(from: Day, to: Day, side: Side, year: Year) -> Bool {
@@ -136,8 +257,22 @@ fn visits(present: [Day], pupil: Pupil, side: Side, year: Year) -> List<Span> {
     }
   }
 
+  claim every day: Day {
+    if days.are_in_order(present) and is_amid(day, present, pupil.present.at(side.other())) {
+      result is [only] and only.has(day)
+    }
+  }
+
   var found = List<Span>()
-  for day in present {
+  for at, day in present {
+    invariant if at > 0
+        and days.are_in_order(present)
+        and is_amid(present[0], present, pupil.present.at(side.other())) {
+      found is [only] and only.from == present[0] and only.to == present[at - 1]
+    }
+
+    invariant (at == 0) == found.is_empty()
+
     if found.last() is some(visit) and not was_away(visit.to + 1, day - 1, pupil, side, year) {
       found[found.size - 1].to = day
     } else {
@@ -159,6 +294,11 @@ fn attended(pupil: Pupil, side: Side, from: Day, to: Day) -> Bool {
 // A few missed days at either end of an enrollment are ordinary absence, or a part-time pupil's
 // days elsewhere. Only when a full-time pupil changes schools does the attended day always rule.
 fn first_day(visit: Span, claimed: Span, pupil: Pupil, side: Side, year: Year) -> Day {
+  claim result <= visit.from
+  claim if is_move(pupil, side.other(), year) and pupil.present.at(side).has(visit.from) {
+    result == visit.from
+  }
+
   has_moved = nearest_share(pupil.recorded_at(side), visit.from) == full
     and attended(pupil, side.other(), year.span().from, visit.from)
     and not attended(
@@ -172,6 +312,11 @@ fn first_day(visit: Span, claimed: Span, pupil: Pupil, side: Side, year: Year) -
 }
 
 fn last_day(visit: Span, claimed: Span, pupil: Pupil, side: Side, year: Year) -> Day {
+  claim result >= visit.to
+  claim if is_move(pupil, side, year) and pupil.present.at(side).has(visit.to) {
+    result == visit.to
+  }
+
   has_moved = nearest_share(pupil.recorded_at(side), visit.to) == full
     and attended(pupil, side.other(), visit.to, year.span().to)
     and not attended(pupil, side.other(), max(visit.from, visit.to - sharing_window), visit.to - 1)
@@ -186,6 +331,12 @@ fn divide_contested_days(edit shares: Both<List<Int>>, pupil: Pupil, whole: Span
   claim are_daily(shares, whole)
   claim every day in whole.from..=whole.to {
     is_divided(pupil, day, shares_on(day, old shares, whole), shares_on(day, shares, whole))
+  }
+
+  claim every day in whole.from..=whole.to {
+    if is_only_day_at_both(day, pupil, old shares, whole) {
+      shares_on(day, shares, whole) == Both { first: 50, second: 50 }
+    }
   }
 
   contested = whole.days().filter(day => {
@@ -209,6 +360,20 @@ fn divide_contested_days(edit shares: Both<List<Int>>, pupil: Pupil, whole: Span
     invariant every day in whole.from..=whole.to {
       shares_on(day, shares, whole) == shares_on(day, old shares, whole)
         or any it in runs[..done] { it.has(day) }
+    }
+
+    invariant every it in runs[..done] {
+      every day in it.from..=it.to {
+        if is_only_day_at_both(day, pupil, old shares, whole) {
+          shares_on(day, shares, whole) == Both { first: 50, second: 50 }
+        }
+      }
+    }
+
+    prove every day in run.from..=run.to {
+      if run.from < run.to { not is_only_day_at_both(day, pupil, old shares, whole) }
+    } by {
+      if day > run.from { prove contested.has(day - 1) } else { prove contested.has(day + 1) }
     }
 
     divide_run(edit shares, run, first_schools_portion(pupil, run), whole)
@@ -247,6 +412,22 @@ spec fn is_cut(claimed: Both<Int>, portion: Int, given: Both<Int>) -> Bool {
     and given.first + given.second == full
 }
 
+// Both schools had the child and claim them in full, and no other date is contested.
+spec fn is_only_day_at_both(day: Day, pupil: Pupil, shares: Both<List<Int>>, whole: Span) -> Bool {
+  was_at_both(day, pupil)
+    and shares_on(day, shares, whole) == Both { first: full, second: full }
+    and (day == whole.from
+      or shares.first[day - 1 - whole.from] + shares.second[day - 1 - whole.from] <= full)
+    and (day == whole.to
+      or shares.first[day + 1 - whole.from] + shares.second[day + 1 - whole.from] <= full)
+}
+
+spec fn was_at_both(day: Day, pupil: Pupil) -> Bool {
+  every side: Side {
+    days.are_in_order(pupil.present.at(side)) and pupil.present.at(side).has(day)
+  }
+}
+
 spec fn shares_on(day: Day, shares: Both<List<Int>>, whole: Span) -> Both<Int> {
   Both { first: shares.first[day - whole.from], second: shares.second[day - whole.from] }
 }
@@ -270,6 +451,8 @@ fn first_schools_portion(pupil: Pupil, run: Span) -> Int {
   claim every day in pupil.present.second {
     if run.has(day) { result < full }
   }
+
+  claim if run.from == run.to and was_at_both(run.from, pupil) { result == 50 }
 
   counts = sides.both(side => pupil.present.at(side).count(day => run.has(day)))
   if counts.first == 0 and counts.second == 0 {
