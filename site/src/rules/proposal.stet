@@ -1,16 +1,16 @@
 // Proposes a pupil's stays from the days that they actually attended. Nothing here is trusted: a
 // proposal goes through `Plan.of` like anything that the clerk types.
+import ./contested
+import ./daily_shares
 import ./days { Day, Span }
+import ./handover { belongs_at, has_begun_marking, is_amid, is_handed_over, is_move }
 import ./pupil { Pupil }
-import ./sides { Both, Side }
+import ./sides { Side }
 import ./stays { Share, Stay, full, share_at }
 import ./year { Year, long_absence }
 
 // A child who's back at the other school within this many dates is shared, and hasn't moved.
 const sharing_window = 14
-
-// Shared time is proposed in steps of this many percent.
-const share_step = 10
 
 pub fn propose(pupil: Pupil, year: Year) -> List<Stay> {
   // It never comes to more than one enrollment.
@@ -36,62 +36,8 @@ pub fn propose(pupil: Pupil, year: Year) -> List<Stay> {
   }
 
   var shares = sides.both(side => borne_out_shares(pupil, side, year))
-  divide_contested_days(edit shares, pupil, year.span())
-  gathered(shares, year)
-}
-
-// A full-time pupil's last day at one school is no later than their first at the other. Any spell
-// that a roll gives them on the wrong side of the move has been marked, so it's known to be wrong.
-spec fn is_move(pupil: Pupil, old_school: Side, year: Year) -> Bool {
-  pupil.is_sound(year)
-    and pupil.present.at(old_school).last() is some(last)
-    and pupil.present.at(old_school.other()).first() is some(first)
-    and last <= first
-    and every stay in pupil.recorded {
-      stay.share == 100
-        and ((if stay.side == old_school { stay.span.from <= last } else { stay.span.to >= first })
-          or any day in year.taken.at(stay.side) { stay.span.has(day) })
-    }
-}
-
-spec fn has_begun_marking(side: Side, by: Day, year: Year) -> Bool {
-  any day in year.taken.at(side) { day <= by }
-}
-
-spec fn is_handed_over(
-  proposal: [Stay],
-  day: Day,
-  pupil: Pupil,
-  old_school: Side,
-  year: Year,
-) -> Bool {
-  new_school = old_school.other()
-  last = pupil.present.at(old_school).last() else return false
-  first = pupil.present.at(new_school).first() else return false
-  (old_share, new_share) =
-    (share_at(proposal, old_school, day), share_at(proposal, new_school, day))
-
-  (if day > last { old_share == 0 })
-    and (if day < first { new_share == 0 })
-    and (if day < first and belongs_at(old_school, day, pupil, year) { old_share == 100 })
-    and (if day > last and belongs_at(new_school, day, pupil, year) { new_share == 100 })
-    and (if day == last and day == first { old_share == 50 and new_share == 50 })
-}
-
-// The child was present, or it's a school day that they missed in the middle of their one stay.
-spec fn belongs_at(side: Side, day: Day, pupil: Pupil, year: Year) -> Bool {
-  pupil.present.at(side).has(day)
-    or year.is_open(side, day)
-      and pupil.recorded_at(side).size <= 1
-      and is_amid(day, pupil.present.at(side), pupil.present.at(side.other()))
-}
-
-// The day is between the first and the last at one school, and none at the other school is.
-spec fn is_amid(day: Day, present: [Day], elsewhere: [Day]) -> Bool {
-  present.first() is some(first)
-    and present.last() is some(last)
-    and first <= day <= last
-    and every other in elsewhere { other <= first or other >= last }
+  contested.divide(edit shares, pupil, year.span())
+  daily_shares.gathered(shares, year)
 }
 
 // No span goes past the move: the old school's end by its last day attended, and the new school's
@@ -211,6 +157,13 @@ fn attended_under(
 
   // With no marks to go by, the roll stands.
   if present.is_empty() and year.times_taken(side, claimed.from, claimed.to) == 0 {
+    // It can't reach past a move, since that would put a marked day inside it.
+    prove if is_made_of(claimed, pupil.recorded_at(side)) {
+      stops_at_move(claimed, pupil, side, year)
+    } by {
+      prove every day in year.taken.at(side) { not claimed.has(day) }
+    }
+
     return [claimed]
   }
 
@@ -322,222 +275,4 @@ fn last_day(visit: Span, claimed: Span, pupil: Pupil, side: Side, year: Year) ->
     and not attended(pupil, side.other(), max(visit.from, visit.to - sharing_window), visit.to - 1)
   missed = year.times_taken(side, visit.to + 1, claimed.to)
   if has_moved or missed >= long_absence { visit.to } else { max(claimed.to, visit.to) }
-}
-
-// Where the two shares still come to too much, they're cut to how the child's time was spent.
-fn divide_contested_days(edit shares: Both<List<Int>>, pupil: Pupil, whole: Span) {
-  proved require are_daily(shares, whole)
-
-  claim are_daily(shares, whole)
-  claim every day in whole.from..=whole.to {
-    is_divided(pupil, day, shares_on(day, old shares, whole), shares_on(day, shares, whole))
-  }
-
-  claim every day in whole.from..=whole.to {
-    if is_only_day_at_both(day, pupil, old shares, whole) {
-      shares_on(day, shares, whole) == Both { first: 50, second: 50 }
-    }
-  }
-
-  contested = whole.days().filter(day => {
-    shares.first[day - whole.from] + shares.second[day - whole.from] > full
-  })
-
-  runs = days.runs(contested)
-  prove days.are_in_order(contested)
-  prove every run in runs { whole.from <= run.from and run.to <= whole.to } by {
-    prove contested.has(run.from) and contested.has(run.to)
-  }
-
-  for done, run in runs {
-    invariant shares.first.size == whole.size() and shares.second.size == whole.size()
-    invariant every it in runs[..done] {
-      every day in it.from..=it.to {
-        is_divided(pupil, day, shares_on(day, old shares, whole), shares_on(day, shares, whole))
-      }
-    }
-
-    invariant every day in whole.from..=whole.to {
-      shares_on(day, shares, whole) == shares_on(day, old shares, whole)
-        or any it in runs[..done] { it.has(day) }
-    }
-
-    invariant every it in runs[..done] {
-      every day in it.from..=it.to {
-        if is_only_day_at_both(day, pupil, old shares, whole) {
-          shares_on(day, shares, whole) == Both { first: 50, second: 50 }
-        }
-      }
-    }
-
-    prove every day in run.from..=run.to {
-      if run.from < run.to { not is_only_day_at_both(day, pupil, old shares, whole) }
-    } by {
-      if day > run.from { prove contested.has(day - 1) } else { prove contested.has(day + 1) }
-    }
-
-    divide_run(edit shares, run, first_schools_portion(pupil, run), whole)
-  }
-}
-
-fn divide_run(edit shares: Both<List<Int>>, run: Span, portion: Int, whole: Span) {
-  proved require shares.first.size == whole.size() and shares.second.size == whole.size()
-
-  claim shares.first.size == whole.size() and shares.second.size == whole.size()
-  claim every day in whole.from..=whole.to {
-    if run.has(day) {
-      is_cut(shares_on(day, old shares, whole), portion, shares_on(day, shares, whole))
-    } else {
-      shares_on(day, shares, whole) == shares_on(day, old shares, whole)
-    }
-  }
-
-  for at in run.from - whole.from..=run.to - whole.from {
-    if portion == 0 {
-      shares.first[at] = 0
-    } else if portion == full {
-      shares.second[at] = 0
-    } else {
-      // Neither school is given more than it claimed.
-      shares.first[at] = portion.clamp(full - shares.second[at], shares.first[at])
-      shares.second[at] = full - shares.first[at]
-    }
-  }
-}
-
-spec fn is_cut(claimed: Both<Int>, portion: Int, given: Both<Int>) -> Bool {
-  if portion == 0 { return given.first == 0 and given.second == claimed.second }
-  if portion == full { return given.first == claimed.first and given.second == 0 }
-  given.first == min(max(portion, full - claimed.second), claimed.first)
-    and given.first + given.second == full
-}
-
-// Both schools had the child and claim them in full, and no other date is contested.
-spec fn is_only_day_at_both(day: Day, pupil: Pupil, shares: Both<List<Int>>, whole: Span) -> Bool {
-  was_at_both(day, pupil)
-    and shares_on(day, shares, whole) == Both { first: full, second: full }
-    and (day == whole.from
-      or shares.first[day - 1 - whole.from] + shares.second[day - 1 - whole.from] <= full)
-    and (day == whole.to
-      or shares.first[day + 1 - whole.from] + shares.second[day + 1 - whole.from] <= full)
-}
-
-spec fn was_at_both(day: Day, pupil: Pupil) -> Bool {
-  every side: Side {
-    days.are_in_order(pupil.present.at(side)) and pupil.present.at(side).has(day)
-  }
-}
-
-spec fn shares_on(day: Day, shares: Both<List<Int>>, whole: Span) -> Both<Int> {
-  Both { first: shares.first[day - whole.from], second: shares.second[day - whole.from] }
-}
-
-// The shares fit, and are cut only if they didn't. A school that had the child keeps some.
-spec fn is_divided(pupil: Pupil, day: Day, claimed: Both<Int>, given: Both<Int>) -> Bool {
-  if claimed.first + claimed.second <= full { return given == claimed }
-  given.first + given.second <= full and every side: Side {
-    0 <= given.at(side) <= claimed.at(side)
-      and (given.at(side) > 0 or not pupil.present.at(side).has(day))
-  }
-}
-
-// If the child attended neither school in that time, it goes to the one that saw them last.
-fn first_schools_portion(pupil: Pupil, run: Span) -> Int {
-  claim 0 <= result <= full
-  claim every day in pupil.present.first {
-    if run.has(day) { result > 0 }
-  }
-
-  claim every day in pupil.present.second {
-    if run.has(day) { result < full }
-  }
-
-  claim if run.from == run.to and was_at_both(run.from, pupil) { result == 50 }
-
-  counts = sides.both(side => pupil.present.at(side).count(day => run.has(day)))
-  if counts.first == 0 and counts.second == 0 {
-    seen = sides.both(
-      side => pupil.present.at(side).last_where(day => day < run.from) else Day.min_value()
-    )
-    return if seen.first >= seen.second { full } else { 0 }
-  }
-
-  if counts.first == 0 { return 0 }
-  if counts.second == 0 { return full }
-  exact = counts.first * full / (counts.first + counts.second)
-  ((exact + share_step / 2) / share_step * share_step).clamp(share_step, full - share_step)
-}
-
-fn gathered(shares: Both<List<Int>>, year: Year) -> List<Stay> {
-  proved require are_daily(shares, year.span())
-
-  claim every side: Side {
-    every day: Day {
-      follows(result, shares.at(side), year.span().from, day, side, year)
-    }
-  }
-
-  dates = year.span().days()
-  first = as_stays(shares.first, dates, :first, year)
-  second = as_stays(shares.second, dates, :second, year)
-  found = (first[..] + second[..]).sorted_by(stay => stay.span.from)
-  prove every day: Day {
-    share_at(found, :first, day) == share_at(first, :first, day)
-      and share_at(found, :second, day) == share_at(second, :second, day)
-  } by {
-    prove share_at(second, :first, day) == 0 and share_at(first, :second, day) == 0
-  }
-
-  found
-}
-
-// Each school has a share for each date.
-spec fn are_daily(shares: Both<List<Int>>, whole: Span) -> Bool {
-  every side: Side {
-    shares.at(side).size == whole.size() and every share in shares.at(side) { 0 <= share <= full }
-  }
-}
-
-// Gathers equal shares into stays, each of which begins and ends on a school day.
-fn as_stays(shares: [Int], dates: [Day], side: Side, year: Year) -> List<Stay> {
-  proved require shares.size == dates.size > 0 and every at, day in dates { day == dates[0] + at }
-  proved require every share in shares { 0 <= share <= full }
-
-  claim every stay in result { stay.side == side }
-  claim every day: Day { follows(result, shares, dates[0], day, side, year) }
-
-  var found = List<Stay>(), is_unbroken = false
-  for at, day in dates {
-    invariant every stay in found { stay.side == side }
-    invariant every it: Day { follows(found, shares[..at], dates[0], it, side, year) }
-    invariant if is_unbroken {
-      found.last() is some(last)
-        and dates[0] <= last.span.to < dates[0] + at
-        and (every it in last.span.to - dates[0]..at { shares[it] == last.share })
-        and every stay in found { stay.span.to <= last.span.to }
-    }
-
-    invariant every stay in found { stay.span.to < dates[0] + at }
-
-    if at > 0 and shares[at] != shares[at - 1] { is_unbroken = false }
-    share = Share.of(shares[at]) else continue
-    if not year.is_open(side, day) { continue }
-
-    if is_unbroken {
-      found[found.size - 1].span.to = day
-    } else {
-      found.push(Stay { side, span: Span { from: day, to: day }, share })
-    }
-
-    is_unbroken = true
-  }
-
-  found
-}
-
-// The stays give the date its share. On a day off, they may give it nothing.
-spec fn follows(list: [Stay], shares: [Int], start: Day, day: Day, side: Side, year: Year) -> Bool {
-  share = if start <= day < start + shares.size { shares[day - start] } else { 0 }
-  share_at(list, side, day) == share
-    or share_at(list, side, day) == 0 and not year.is_open(side, day)
 }
