@@ -34,7 +34,6 @@ pub fn divide(edit shares: Both<List<Int>>, pupil: Pupil, whole: Span) {
   }
 
   for done, run in runs {
-    invariant shares.first.size == whole.size() and shares.second.size == whole.size()
     invariant every it in runs[..done] {
       every day in it.from..=it.to {
         is_divided(pupil, day, shares_on(day, old shares, whole), shares_on(day, shares, whole))
@@ -67,12 +66,7 @@ pub fn divide(edit shares: Both<List<Int>>, pupil: Pupil, whole: Span) {
   prove every day in whole.from..=whole.to {
     is_divided(pupil, day, shares_on(day, old shares, whole), shares_on(day, shares, whole))
   } by {
-    if runs.find_where(it => it.has(day)) is some(at) {
-      prove runs[at].from <= day <= runs[at].to
-    } else {
-      prove not over.has(day)
-      prove old shares.first[day - whole.from] + old shares.second[day - whole.from] <= full
-    }
+    if runs.find_where(it => it.has(day)) is none { prove not over.has(day) }
   }
 }
 

@@ -87,9 +87,7 @@ fn borne_out_shares(pupil: Pupil, side: Side, year: Year) -> List<Int> {
 
 fn claimed_share(recorded: [Stay], day: Day) -> Int {
   claim 0 <= result <= full
-  claim if every stay in recorded { stay.share == full } { result == 0 or result == full } by {
-    stays.full_stays_give_all_or_nothing(recorded, day)
-  }
+  claim if every stay in recorded { stay.share == full } { result == 0 or result == full }
 
   min(stays.total_on(recorded, day), full)
 }
@@ -223,8 +221,6 @@ fn visits(present: [Day], pupil: Pupil, side: Side, year: Year) -> List<Span> {
         and is_amid(present[0], present, pupil.present.at(side.other())) {
       found is [only] and only.from == present[0] and only.to == present[at - 1]
     }
-
-    invariant (at == 0) == found.is_empty()
 
     if found.last() is some(visit) and not was_away(visit.to + 1, day - 1, pupil, side, year) {
       found[found.size - 1].to = day

@@ -123,17 +123,14 @@ pub fn updated(earlier: [Child], newer: [Child]) -> List<Child> {
   prove every child in earlier {
     any kept in merged { child.is_same_as(kept) and remembers(kept, child) }
   } by {
-    if newer.find_where(other => becomes(child, other, earlier, newer)) is some(at) {
-      prove child.is_same_as(merged[at]) and remembers(merged[at], child)
-    } else if gone.find(child) is some(at) {
+    if newer.find_where(other => becomes(child, other, earlier, newer)) is none
+        and gone.find(child) is some(at) {
       prove child.is_same_as(merged[newer.size + at]) and remembers(merged[newer.size + at], child)
     }
   }
 
   prove every child in gone {
     any kept in merged { kept.name_key() == child.name_key() }
-  } by {
-    if gone.find(child) is some(at) { prove merged[newer.size + at].name_key() == child.name_key() }
   }
 
   prove every kept in merged {
@@ -238,7 +235,6 @@ fn told_apart(take children: List<Child>) -> List<Child> {
   }
 
   for at in 0..children.size {
-    invariant children.size == (old children).size
     invariant every done in 0..at { not is_anothers(children[done].key, done, children) }
 
     var key = copy children[at].key

@@ -21,14 +21,6 @@ pub fn Stay.share_on(self, day: Day) -> Int {
 // What the two schools have between them on a date.
 pub fn total_on(stays: [Stay], day: Day) -> Int { stays.sum(stay => stay.share_on(day)) }
 
-pub proof fn full_stays_give_all_or_nothing(stays: [Stay], day: Day) {
-  require every stay in stays { stay.share == full }
-
-  claim total_on(stays, day) == 0 or total_on(stays, day) >= full
-
-  if stays.size > 0 { full_stays_give_all_or_nothing(stays[..stays.size - 1], day) }
-}
-
 pub fn share_at(stays: [Stay], side: Side, day: Day) -> Int {
   claim if every stay in stays { stay.side != side or not stay.span.has(day) } { result == 0 }
 

@@ -33,18 +33,14 @@ pub proof fn follows_the_child(
 ) {
   require settled.at(side) is some(then) and records.at(side) is some(now) and now.has_had(then.key)
   require settled.at(side.other()) is none or pairing.are_one(pairing.keys_of(settled), answers)
-  require Pupil.of(records, schools, year, answers) returns _
 
   spec found = Pupil.of(records, schools, year, answers)
 
+  require Pupil.of(records, schools, year, answers) returns _
   require latest(found, settlements) returns _
 
   spec key = pupil.key_for(pairing.keys_of(settled))
   claim if settlements.has(key) { finds(found, side, key, settlements) }
-
-  if records.at(side) is some(now) {
-    prove pairing.possible_pairs(now, side, answers).has(pairing.keys_of(settled))
-  }
 
   prove is_known_by(key, found, side)
   prove found.schools().has(side)
@@ -80,12 +76,4 @@ proof fn same_last(key: Str, pupil: Pupil, side: Side, before: Settlements, afte
   require last_position(pupil, side, before) returns _, last_position(pupil, side, after) returns _
 
   claim identical(last_for(pupil, side, after), last_for(pupil, side, before))
-
-  if last_position(pupil, side, before) is some(at) { prove after.has(before.key_at(at)) }
-  if last_position(pupil, side, after) is some(at) { prove before.has(after.key_at(at)) }
-  if last_position(pupil, side, before) is some(then)
-      and last_position(pupil, side, after) is some(now) {
-    prove not is_before(after.key_at(now), before.key_at(then), before)
-    prove after.key_at(now) == before.key_at(then)
-  }
 }
