@@ -70,10 +70,7 @@ pub fn reopen(key: Str) {
 
 // With none, the earlier answer is taken back.
 pub fn answer(keys: Both<Text>, is_same: Bool?) {
-  @saved_decisions.change(it => {
-    it.answers.retain(earlier => earlier.keys != keys)
-    if is_same is some(given) { it.answers.push(Answer { keys, is_same: given }) }
-  })
+  @saved_decisions.change(it => pairing.record(edit it.answers, keys, is_same))
 }
 
 // With none, the child goes back on the list.

@@ -61,8 +61,19 @@ pub fn is_unaccounted_for(pupil: Pupil, year: Year) -> Bool {
     result
   }
 
-  // So is one who hasn't been seen since before they were due at their new school, from the first
-  // day that it marks without them. It makes no difference that the old roll is still open.
+  // Dropping such a child from the roll doesn't take them off the list, and nor does enrolling
+  // them again for later.
+  claim every side: Side {
+    if last_seen(pupil) is none and pupil.records.at(side) is some(child) {
+      result
+        or not child.enrollments.is_empty() and every it in child.enrollments {
+          every day in year.taken.at(side) { day < it.from }
+        }
+    }
+  }
+
+  // A child who hasn't been seen since before they were due at their new school is found from the
+  // first day that it marks without them. It makes no difference that the old roll is still open.
   claim every stay in pupil.recorded {
     if has_missed_arrival(stay, pupil, year) { result }
   }

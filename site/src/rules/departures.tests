@@ -1,5 +1,6 @@
 import ./stays { Stay }
 import ../helpers { fall, on, pupil_with, stay }
+import ./roll
 
 fn concern_of(recorded: [Stay], attended: [Stay]) -> Concern? {
   departure(pupil_with(recorded, attended), fall())?.concern
@@ -60,4 +61,17 @@ test "an explanation lasts until the child is seen again" {
   expect unconfirmed([pupil_with(left, left)], fall(), explanations).is_empty()
   expect explained([pupil_with(left, left)], fall(), explanations).size == 1
   expect unconfirmed([pupil_with(left_again, left_again)], fall(), explanations).size == 1
+}
+
+test "a child who never came is still listed once they're dropped from the roll" {
+  var dropped = pupil_with([], [])
+  dropped.records.first = roll.Child {
+    key: "ann",
+    name: "Ann Lee",
+    born: 0,
+    ids: [],
+    enrollments: [],
+  }
+
+  expect departure(dropped, fall())?.concern == :left_off_roll(:first)
 }

@@ -39,6 +39,12 @@ pub fn blank_row(rows: [Row], side: Side) -> Row {
 }
 
 pub fn Row.stay(self, year: Year) -> Stay fails Problem {
+  // A period is never settled for dates that its own school's calendar doesn't cover.
+  claim if succeeds {
+    whole = year.calendars.at(@side).span()
+    whole.has(result.span.from) and whole.has(result.span.to)
+  }
+
   (some(from), some(to), some(share)) = (@from, @to, @share) else fail Problem.unfinished
   span = Span.of(from.day_number(), to.day_number()) else fail Problem.backwards(@side)
   if span.within(year.calendars.at(@side).span()) != span { fail Problem.outside_calendar(@side) }

@@ -21,6 +21,16 @@ pub fn Question.keys(self) -> Both<Text> {
   Both { first: @children.first.key, second: @children.second.key }
 }
 
+// With none, the earlier answer is taken back.
+pub fn record(edit answers: List<Answer>, keys: Both<Text>, is_same: Bool?) {
+  claim every it: Answer {
+    answers.has(it) == if it.keys == keys { is_same == it.is_same } else { (old answers).has(it) }
+  }
+
+  answers.retain(earlier => earlier.keys != keys)
+  if is_same is some(given) { answers.push(Answer { keys, is_same: given }) }
+}
+
 // The keys of a pair's children, where "" is for no partner.
 pub fn keys_of(pair: Both<Child?>) -> Both<Text> {
   Both { first: pair.first?.key else "", second: pair.second?.key else "" }
@@ -169,14 +179,37 @@ fn pairs_under(key: Str, side: Side, answers: [Answer]) -> List<Both<Text>> {
 
 // The children without partners who look alike, and whom the clerk hasn't yet told apart.
 pub fn questions(pairs: [Both<Child?>], answers: [Answer]) -> List<Question> {
+  // An answer about one look-alike, such as a twin, doesn't stop the clerk being asked about
+  // another.
+  claim every one in pairs {
+    every other in pairs {
+      if one.second is none
+          and other.first is none
+          and one.first is some(first)
+          and other.second is some(second) {
+        is_asked_if_alike(first, second, result, answers)
+      }
+    }
+  }
+
   firsts = pairs.filter_map(found => if found.second is none { found.first } else { none })
   seconds = pairs.filter_map(found => if found.first is none { found.second } else { none })
   seconds_words = seconds.map(child => roll.name_words(child.name))
 
   var found = List<Question>()
-  for first in firsts {
+  for done, first in firsts {
+    invariant every one in firsts[..done] {
+      every other in seconds { is_asked_if_alike(one, other, found, answers) }
+    }
+
     words = roll.name_words(first.name)
     for at, second in seconds {
+      invariant every one in firsts[..done] {
+        every other in seconds { is_asked_if_alike(one, other, found, answers) }
+      }
+
+      invariant every other in seconds[..at] { is_asked_if_alike(first, other, found, answers) }
+
       likeness = compare(first, second, words, seconds_words[at]) else continue
       question = Question { children: Both { first, second }, likeness }
       if not answers.any(answer => answer.keys == question.keys()) { found.push(question) }
@@ -184,6 +217,17 @@ pub fn questions(pairs: [Both<Child?>], answers: [Answer]) -> List<Question> {
   }
 
   found
+}
+
+spec fn is_asked_if_alike(
+  first: Child,
+  second: Child,
+  asked: [Question],
+  answers: [Answer],
+) -> Bool {
+  compare(first, second, roll.name_words(first.name), roll.name_words(second.name)) is none
+    or (any it in answers { it.keys.first == first.key and it.keys.second == second.key })
+    or any it in asked { it.children.first == first and it.children.second == second }
 }
 
 fn compare(first: Child, second: Child, words: [Text], other_words: [Text]) -> Likeness? {

@@ -53,3 +53,15 @@ test "a slip in a birth date is asked about, and a different date isn't" {
   expect asked(ann, child("Bo Park")).is_empty()
   expect asked(ann, Child { ..child("Bo Park"), ids: ann.ids }) == [:same_id]
 }
+
+test "a name as short as two letters is something in common, and an initial isn't" {
+  expect asked(child("Katherine Li"), child("Kate Li")) == [:similar_name]
+  expect asked(child("Ann J. Lee"), child("Bo J. Park")).is_empty()
+}
+
+test "a child is asked about with each look-alike, until that very pair has been answered" {
+  (katherine, twin, kate) = (child("Katherine Lee"), child("Amy Lee"), child("Kate Lee"))
+  pairs = pair(Both { first: [katherine], second: [twin, kate] }, [])
+  expect questions(pairs, []).map(it => it.children.second) == [twin, kate]
+  expect questions(pairs, [answer(katherine, twin, false)]).map(it => it.children.second) == [kate]
+}

@@ -39,6 +39,19 @@ pub fn Pupil.of(
       }
   }
 
+  // Each school's own rows are cut to its own calendar.
+  claim result.recorded == stays_at(:first, records, year) + stays_at(:second, records, year)
+
+  // A mark under any of the child's ids at a school counts.
+  claim every side: Side {
+    every day: Day {
+      result.present.at(side).has(day)
+        == (year.taken.at(side).has(day)
+          and records.at(side) is some(child)
+          and any id in child.ids { schools.at(side).register.has_mark(id, day, :present) })
+    }
+  }
+
   claim if year.is_sound() { result.is_sound(year) }
 
   child = records.first else records.second else panic("a pair has at least one child")
@@ -56,6 +69,11 @@ pub fn Pupil.of(
     present: days_marked(:present, records, schools, year),
     absent: days_marked(:absent, records, schools, year),
   }
+}
+
+spec fn stays_at(side: Side, records: Both<Child?>, year: Year) -> [Stay] {
+  child = records.at(side) else return []
+  child.stays(side, year.calendars.at(side).span())
 }
 
 // The pupil was present only on days when attendance was taken, and those are listed in order.

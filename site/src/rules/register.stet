@@ -39,11 +39,20 @@ pub fn Register.ids(self) -> List<Text> { @lines.keys() }
 
 // Those of the dates on which any of these ids has the mark.
 pub fn Register.days_marked(self, mark: Mark, ids: [Text], dates: [Day]) -> List<Day> {
-  claim every day in result { dates.has(day) }
+  claim every day: Day {
+    result.has(day) == (dates.has(day) and any id in ids { @has_mark(id, day, mark) })
+  }
+
   claim if days.are_in_order(dates) { days.are_in_order(result) }
 
   lines = ids.filter_map(id => @lines.get(id))
   dates.filter(day => lines.any(line => line.bytes.get(day - @span.from) == mark.letter))
+}
+
+pub spec fn Register.has_mark(self, id: Text, day: Day, mark: Mark) -> Bool {
+  @lines.get(id) is some(line)
+    and 0 <= day - @span.from < line.size
+    and line[day - @span.from] == mark.letter
 }
 
 // The dates on which anyone was marked. On any other, a missing mark says nothing about a child.

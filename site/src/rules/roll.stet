@@ -38,10 +38,20 @@ pub fn key_for(name: Str, born: Day) -> Text { "{name_words(name).join("-")}-{da
 
 // The child's enrollments, cut to the dates that the school's calendar covers.
 pub fn Child.stays(self, side: Side, year: Span) -> List<Stay> {
+  claim every stay in result { stay.side == side }
+  claim every day: Day {
+    stays.total_on(result, day) == if year.has(day) { @claimed_on(day) } else { 0 }
+  }
+
   @enrollments.filter_map(enrollment => {
     span = try Span.of(max(enrollment.from, year.from), min(enrollment.to else year.to, year.to))
     Stay { side, span, share: enrollment.share }
   })
+}
+
+// What the child's rows on the roll come to on a date.
+pub spec fn Child.claimed_on(self, day: Day) -> Int {
+  @enrollments.sum(it => if it.from <= day <= (it.to else day) { it.share } else { 0 })
 }
 
 // The key of the child's name and birth date, by which a newer roll knows them.
