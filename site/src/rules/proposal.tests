@@ -1,5 +1,5 @@
 import ./plan { Plan }
-import ../helpers { Sketch, fall, on, pupil_with, stay }
+import ../helpers { Offset, Sketch, fall, on, pupil_with, stay }
 
 fn proposed(recorded: [Stay], attended: [Stay]) -> List<Stay> {
   propose(pupil_with(recorded, attended), fall())
@@ -112,4 +112,58 @@ test "contested days that were attended at neither school go to the one that saw
   recorded = [stay(:first, "09-07", "09-30", share: 80), stay(:second, "09-28", "11-27", share: 80)]
   attended = [stay(:first, "09-07", "09-25", share: 80), stay(:second, "10-01", "11-27", share: 80)]
   expect proposed(recorded, attended) == [recorded[0], attended[1]]
+}
+
+test "ten missed days around a visit to the other school are a move and back, and nine aren't" {
+  (before, visit) = (stay(:first, "09-07", "09-18"), stay(:second, "09-23", "09-29"))
+  recorded = [stay(:first, "09-07", "11-27"), visit]
+  away = [before, visit, stay(:first, "10-05", "11-27")]
+  expect proposed(recorded, away) == away
+  expect proposed(recorded, [before, visit, stay(:first, "10-02", "11-27")])
+    == [stay(:first, "09-07", "09-22"), visit, stay(:first, "09-30", "11-27")]
+}
+
+test "a part-time pupil who came before the roll's date is counted from then, at their own share" {
+  attended = [stay(:first, "09-07", "11-27", share: 60)]
+  expect proposed([stay(:first, "09-14", "11-27", share: 60)], attended) == attended
+}
+
+test "a single school day between two rows of a roll isn't counted, unless it was attended" {
+  recorded = [stay(:first, "09-07", "09-22"), stay(:first, "09-24", "11-27")]
+  expect proposed(recorded, recorded) == recorded
+  throughout = [stay(:first, "09-07", "11-27")]
+  expect proposed(recorded, throughout) == throughout
+}
+
+test "a child who's back at the old school within two weeks hasn't moved yet" {
+  (left, joined) = (stay(:second, "09-07", "09-25"), stay(:first, "09-28", "11-27"))
+  claimed = stay(:first, "09-23", "11-27")
+  for (back, first) in [("10-12", "09-23"), ("10-13", "09-28")] {
+    pupil = pupil_with([left, claimed], [left, joined, stay(:second, back, back)])
+    expect first_day(joined.span, claimed.span, pupil, :first, fall()) == on(first)
+  }
+}
+
+test "whatever dates the rolls give, a move is handed over on the first day attended" (
+  old_school: Side,
+  left: Offset,
+  pause: Offset,
+  closed: Offset,
+  opened: Offset,
+) {
+  (new_school, start, end) = (old_school.other(), on("09-07"), on("11-27"))
+  last = fall().taken.at(old_school)[left]
+  first = fall().taken.at(new_school).first_where(day => day > last + pause % 8)
+    else panic("it's in term")
+  attended = [full_time(old_school, start, last), full_time(new_school, first, end)]
+  recorded = [
+    full_time(old_school, start, start + 2 * closed),
+    full_time(new_school, start + 2 * opened, end),
+  ]
+  pupil = pupil_with(recorded, attended)
+  expect propose(pupil, fall()) == attended
+}
+
+fn full_time(side: Side, from: Day, to: Day) -> Stay {
+  Stay { side, span: Span { from, to }, share: full }
 }

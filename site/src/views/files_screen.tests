@@ -148,3 +148,20 @@ test "a whole year of two large schools is loaded, saved and counted" {
   go_to(tab, "/funding")
   expect tab.texts(css(".account.side-first dd"))[..4] == ["156,000", "−110", "−7,605", "148,285"]
 }
+
+test "loading newer files keeps the clerk's answers and explanations" {
+  tab = open_tab("/")
+  choose(tab, "Katherine Byrne / Kate Byrne")
+  tab.click("Yes, one child")
+  go_to(tab, "/unconfirmed")
+  browsing.explain(tab, "Isaac Mwangi")
+
+  go_to(tab, "/files")
+  for side in Side.all {
+    drop(tab, side, [sample.roll_file(side), sample.marks_file(side)])
+  }
+
+  go_to(tab, "/unconfirmed")
+  expect tab.texts(css(".unconfirmed .name")) == ["Noor Siddiqui", "Ruby Castellano"]
+  expect tab.texts(css(".explained .name")) == ["Isaac Mwangi"]
+}
