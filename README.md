@@ -29,29 +29,47 @@ Dates are written like 2026-10-09, and the files cover one school year at most. 
 ## The rules that it keeps
 
 ### A pupil's settled shares never exceed one full enrollment on any date
-**Proved:** no settlement holds more than 100% on any date, weekends included, and the check refuses only those that do. A pupil's corrected count always comes from dates that passed that check. Every child on a roll is put into exactly one pair, with or without a partner.
+**Proved:** no settlement holds more than 100% on any date, weekends included, and the check refuses only those that do. A pupil's corrected count always comes from dates that passed that check. Every child on a roll is in exactly one pair, with or without a partner, and each pair is exactly one case. Two children are paired only if they have the same key, which is made from the name and birth date, or if the clerk said so. Two who look alike and have no partners are put to the clerk, and held back, until that very pair has been answered.
 
-**Only tested:** that the right children are paired. One child who's entered under two quite different names is counted as two.
+**Only tested:** making the key from a name, and what counts as looking alike. One child who's entered under two quite different names is counted as two.
+
+### A double claim or a gap is an open case until it's settled
+**Proved:** the dates that are found to be over 100% are exactly those on which a pupil's rows come to more than that, each row being cut to its own school's calendar. A pupil with such a date, or with a gap, is funded at neither school unless the clerk has settled those very dates. Everyone who's held back is in the clerk's queue, as a case or as a question.
+
+### A handover follows the last and first days attended
+**Proved,** of every proposal: it comes to at most 100% on any date, and each school gets a share of every day on which it marked the child present.
+
+**Proved,** of a full-time pupil who moves once: the old school gets nothing after the last day attended, and the new one nothing before the first, whatever dates the rolls give. Each has its own attended days in full, and the school days missed between them too if the child has one row on its roll. A day of the move that both marked is halved. This covers the dates after the new school's first marked day. It leaves out a child whom a roll gives a whole spell on the wrong side of the move, if no attendance was taken in that spell.
+
+**Only tested:** the dates and shares that are proposed for anyone else, such as a shared pupil or one who moves and comes back, the rule of ten missed days, and reading the handover's date back out of the periods.
 
 ### Holidays never count as gaps, and each school's days follow its own calendar
-**Proved:** a school day is a teaching weekday in one of that school's terms, and in none of its holidays. A gap is exactly a date between two of a pupil's stays, covered by none, on which every school that they have a stay at was open. So it's never a holiday of one of those. A pupil's count at a school is the sum of their shares on that school's school days, and a school's total is the sum of its pupils' counts.
+**Proved:** a school day is a teaching weekday in one of that school's terms, and in none of its holidays. A gap is exactly a date between two of a pupil's stays, covered by none, on which every school that they have a stay at was open. So it's never a holiday of one of those. A pupil's count at a school is the sum of their shares on that school's school days, and a school has exactly one line for each pupil that it has a record of. Its total is the sum of those lines.
 
-**Only tested:** that each pupil's line reaches that total once, and that files are read into the right dates.
+**Only tested:** that files are read into the right dates, and that the table and the downloads show those lines.
 
 ### A child who left without appearing elsewhere stays listed until someone records an explanation
-**Proved:** a child who once attended is listed if both schools have lost them. A school has lost a child if it never saw them, if it has marked ten school days since it did, or if they were neither on its roll nor present on the latest day that it marked. So is a child who was expected on a marked day and has attended neither school. A child who was present on the latest marked day isn't. Of those who are found, only an explanation takes one off the list, and it lapses if they're seen later and leave again. Merging in a newer roll keeps a record for every earlier child, with the same name and birth date or the same id.
+**Proved:** a child who once attended is listed if both schools have lost them. A school has lost a child if it never saw them, if it has marked ten school days since it did, or if they were neither on its roll nor present on the latest day that it marked. So is a child who has attended neither school, if they were expected on a marked day or have been dropped from the roll. So is one who hasn't been seen since before they were due at their new school, from the first day that it marks without them, even while the old roll is still open. A child who was present on the latest marked day isn't. Of those who are found, only an explanation takes one off the list, and it lapses if they're seen later and leave again. A mark under any of a child's ids counts. Merging in a newer roll keeps a record for every earlier child, with the same name and birth date or the same id, and never takes them for a child who was already enrolled beside them.
 
-**Only tested:** finding a child's marks, listing a missed arrival at once while the old roll is still open, and refusing a blank explanation. Settlements play no part in the list. Newer files can take a child off it, if they no longer show a departure.
+**Only tested:** reading the marks into the register, the reason that's given for each child, and refusing a blank explanation. Settlements play no part in the list. Newer files can take a child off it, if they no longer show a departure.
 
 ### Settled shares are never replaced unless the case comes back to the clerk
-**Proved:** a pupil for whom a settlement is found is either held back, or funded at each school for just the share in the last such settlement, on every one of its school days.
+**Proved:** a pupil for whom a settlement is found is either held back, or funded at each school for just the share in the last such settlement, on every one of its school days. These are proved too:
 
-**Only tested:** keeping settlements in the order that they were made, finding a child's after newer rolls have paired, parted or renamed them, what "Reopen" does, how a reopened case is listed and shown, and that rolls which were corrected as asked open no case.
+- **A settlement is found.** Merging in a newer roll keeps every key that a child has had, and gives them no earlier key but their own. Their settlement under any of those, alone or in a pair that the clerk hasn't split, is found, or else a later one of theirs is.
+- **Settling or reopening one pupil changes nothing for another.** It keeps every other settlement, and their order. After a merge no child has a key that another on that roll has had, so no pupil is looked for under another's.
+- **Settling** makes the new settlement the only one that's found. **"Reopen"** removes it, or marks it as withdrawn if it took the place of an earlier one.
+
+Those proofs are of one step each. They stop at the hash under which a settlement is filed: it has 64 bits, and is taken to differ for different pupils.
+
+**Only tested:** those steps strung together over runs of newer files, that the page's buttons take them, how a reopened case is listed and shown, and that rolls which were corrected as asked open no case.
 
 ### Everything else
 It's proved that "Start afresh" and "Restore the sample" erase nothing without a yes. That proof rests on Stet's experimental model of pages.
 
-The proposals, the sorting of cases into kinds, the sentences that describe them, the CSV files in and out, and all that's drawn are only tested. The page tests read back the sample's figures and compare them with sums done by hand, measure the timeline, and load a whole year of two schools with 800 pupils each. Generated tests read the sentences back, and compare their first days, last days, handovers and shares with the marks and the periods.
+All the proofs are about calls that return, so they don't rule out a panic. It's checked at run time that a saved settlement fits in 100% when it's read back.
+
+Telling apart the kinds of case that have no double claim or gap, the sentences that describe them, the CSV files in and out, and all that's drawn are only tested. The page tests read back the sample's figures and compare them with sums done by hand, measure the timeline, and load a whole year of two schools with 800 pupils each. Generated tests read the sentences back, and compare their first days, last days, handovers and shares with the marks and the periods.
 
 ## Where the brief was silent
 
@@ -62,13 +80,15 @@ The proposals, the sorting of cases into kinds, the sentences that describe them
 - **The line beside "Settle"** gives a shared pupil's first shares and their dates. If the sharing stops, it gives the last date that both schools have, and then who has the pupil full time and from when. It says so if there are more periods than it tells. Sharing that lasts until either calendar ends has no end date.
 - **An open case is funded at neither school** until it's settled, and nor are two children who may be one.
 - **The same name and birth date are one child,** whatever the case, accents or word order. A pair across the two rolls can be split. Two namesakes with one birth date on the same roll can't, so add a middle name to the file.
+- **A newer roll corrects a child** if a row has their id and either their name or their birth date, and their old name and birth date are gone. It doesn't if that row's child was already enrolled, as when a twin is given the other's id. A newcomer with a leaver's id and birth date can't be told from a correction.
+- **A name that was corrected stays with the child who had it.** If a later roll adds someone else by that name and birth date, they're a new pupil, and the clerk is asked before they're paired with a child of that name at the other school, unless the same happened there.
 - **Counts run to the end of each calendar,** even if the marks stop earlier. Marks on days when a school was shut are ignored.
 - **A settlement reopens** if newer files change that pupil's roll dates or their proposal, correct their name or birth date, or pair them differently, however clean the newer records look. The case is listed as "Records changed", shows what was settled, and is held back until it's settled again. The exception is when nothing is left to settle, and the rolls now give each school the settled share on every one of its school days. That pupil is counted as on the roll.
 - **Only the clerk takes a settlement back,** by "Reopen", or by splitting its pair with "Not the same child?". The records are then judged afresh, so any that are clean count as on the roll. But reopening a case that newer files had brought back never puts other shares in place of the settled ones.
 
 ## The code
 
-It's all in site/src. rules/ has the rules and their claims, with no vars or views, so start with `stays`, `plan`, `proposal` and `departures`. files/ reads and writes CSV, and sample/ has the invented schools. office.stet holds what's saved, and views/ and timeline/ draw it.
+It's all in site/src. rules/ has the rules and their claims, with no vars or views, so start with `stays`, `plan`, `proposal` and `departures`. `handover` says what a proposal owes a pupil who moves, and rules/proofs/ has the rules that span several calls. files/ reads and writes CSV, and sample/ has the invented schools. office.stet holds what's saved, and views/ and timeline/ draw it.
 
 The page uses Stet's look, icons, data table, dialogs, toasts, tooltips and uploads. It leaves out some that might have fitted:
 
