@@ -37,7 +37,7 @@ Dates are written like 2026-10-09, and the files cover one school year at most. 
 **Proved:** the dates that are found to be over 100% are exactly those on which a pupil's rows come to more than that, each row being cut to its own school's calendar. A pupil with such a date, or with a gap, is funded at neither school unless the clerk has settled those very dates. Everyone who's held back is in the clerk's queue, as a case or as a question.
 
 ### A handover follows the last and first days attended
-**Proved,** of every proposal: it comes to at most 100% on any date, and each school gets a share of every day on which it marked the child present.
+**Proved,** of every proposal: it comes to at most 100% on any date, and each school gets a share of every school day on which it marked the child present.
 
 **Proved,** of a full-time pupil who moves once: the old school gets nothing after the last day attended, and the new one nothing before the first, whatever dates the rolls give. Each has its own attended days in full, and the school days missed between them too if the child has one row on its roll. A day of the move that both marked is halved. This covers the dates after the new school's first marked day. It leaves out a child whom a roll gives a whole spell on the wrong side of the move, if no attendance was taken in that spell.
 
@@ -49,14 +49,14 @@ Dates are written like 2026-10-09, and the files cover one school year at most. 
 **Only tested:** that files are read into the right dates, and that the table and the downloads show those lines.
 
 ### A child who left without appearing elsewhere stays listed until someone records an explanation
-**Proved:** a child who once attended is listed if both schools have lost them. A school has lost a child if it never saw them, if it has marked ten school days since it did, or if they were neither on its roll nor present on the latest day that it marked. So is a child who has attended neither school, if they were expected on a marked day or have been dropped from the roll. So is one who hasn't been seen since before they were due at their new school, from the first day that it marks without them, even while the old roll is still open. A child who was present on the latest marked day isn't. Of those who are found, only an explanation takes one off the list, and it lapses if they're seen later and leave again. A mark under any of a child's ids counts. Merging in a newer roll keeps a record for every earlier child, with the same name and birth date or the same id, and never takes them for a child who was already enrolled beside them.
+**Proved:** a child who once attended is listed if both schools have lost them. A school has lost a child if it never saw them, if it has marked ten school days since it did, or if they were neither on its roll nor present on the latest day that it marked. So is a child who has attended neither school, if they were expected on a marked day or have been dropped from the roll. So is one who was last seen at their old school before they were due at the new one, from the first day that it marks without them, even while the old roll is still open. A child who was present on the latest marked day isn't. Of those who are found, only an explanation takes one off the list, and it lapses if they're seen later and leave again. A mark under any of a child's ids counts. Merging in a newer roll keeps a record for every earlier child, with the same name and birth date or the same id, and never takes them for a child who was already enrolled beside them.
 
 **Only tested:** reading the marks into the register, the reason that's given for each child, and refusing a blank explanation. Settlements play no part in the list. Newer files can take a child off it, if they no longer show a departure.
 
 ### Settled shares are never replaced unless the case comes back to the clerk
 **Proved:** a pupil for whom a settlement is found is either held back, or funded at each school for just the share in the last such settlement, on every one of its school days. These are proved too:
 
-- **A settlement is found.** Merging in a newer roll keeps every key that a child has had, and gives them no earlier key but their own. Their settlement under any of those, alone or in a pair that the clerk hasn't split, is found, or else a later one of theirs is.
+- **A settlement is found.** Merging in a newer roll keeps every key that a child has had, and passes one on only to a child with the same name and birth date or the same id. Their settlement under any of those, alone or in a pair that the clerk hasn't split, is found, or else a later one of theirs is.
 - **Settling or reopening one pupil changes nothing for another.** It keeps every other settlement, and their order. After a merge no child has a key that another on that roll has had, so no pupil is looked for under another's.
 - **Settling** makes the new settlement the only one that's found. **"Reopen"** removes it, or marks it as withdrawn if it took the place of an earlier one.
 
@@ -67,7 +67,7 @@ Those proofs are of one step each. They stop at the hash under which a settlemen
 ### Everything else
 It's proved that "Start afresh" and "Restore the sample" erase nothing without a yes. That proof rests on Stet's experimental model of pages.
 
-All the proofs are about calls that return, so they don't rule out a panic. It's checked at run time that a saved settlement fits in 100% when it's read back.
+Nearly all the proofs are about calls that return, so they don't rule out a panic. It's checked at run time that a saved settlement fits in 100% when it's read back.
 
 Telling apart the kinds of case that have no double claim or gap, the sentences that describe them, the CSV files in and out, and all that's drawn are only tested. The page tests read back the sample's figures and compare them with sums done by hand, measure the timeline, and load a whole year of two schools with 800 pupils each. Generated tests read the sentences back, and compare their first days, last days, handovers and shares with the marks and the periods.
 

@@ -157,6 +157,9 @@ pub fn standing(case: Case, year: Year, settlements: Settlements) -> Standing {
       and it.recorded == case.pupil.recorded
   }
 
+  // Two children who may be one are held back until the clerk says, even if they were settled.
+  claim if case.finding == :possible_match { result == :open }
+
   // Any other pupil is counted as the clerk settled it, or else just as the rolls have it.
   claim if result is :settled(it) { settlements.get(case.pupil.key) == it }
   claim if result is :agreed(plan) { plan.stays == case.pupil.recorded }
