@@ -178,3 +178,28 @@ test "a case that newer files brought back is open again if its new settlement i
   tab.click("Settle")
   expect ann.funding(tab) == ["Settled | 70 | 70"]
 }
+
+// Both schools claim the child in full, and each has them for part of every week.
+fn claimed_twice(name: Str) -> Story {
+  Story {
+    name,
+    recorded: Side.all.map(side => stay(side, "09-07", "12-18")),
+    attended: [
+      stay(:first, "09-07", "12-18", share: 60),
+      stay(:second, "09-07", "12-18", share: 40),
+    ],
+  }
+}
+
+test "a child who was paired under two spellings is one child under either" {
+  tab = claimed_twice("Kate Byrne").open()
+  for name in ["Katherine Byrne", "Kathy Byrne"] {
+    load_newer(tab, :first, [claimed_twice(name).roll_file(:first)])
+    tab.click("Yes, one child")
+  }
+
+  katherine = claimed_twice("Katherine Byrne")
+  load_newer(tab, :first, [katherine.roll_file(:first)])
+  expect katherine.funding(tab) == ["Open case | 70 | –", "Open case | 70 | –"]
+  expect open_cases(tab) == ["Katherine Byrne", "Shared, over 100% · 75 days"]
+}
