@@ -66,14 +66,11 @@ pub fn pair(rolls: Both<List<Child>>, answers: [Answer]) -> List<Both<Child?>> {
     found.first is none or found.second is none or are_one(keys_of(found), answers)
   }
 
-  // Nor is one child counted as two, unless the clerk has said that they're somebody else.
+  // Nor are two who are one child both left without a partner, whatever else has been answered.
   claim every one in result {
     every other in result {
       if one.second is none and other.first is none {
-        keys = Both { first: keys_of(one).first, second: keys_of(other).second }
-        not are_one(keys, answers) or any answer in answers {
-          answer.is_same and answer.keys.second == keys.second and answer.keys.first != keys.first
-        }
+        not are_one(Both { first: keys_of(one).first, second: keys_of(other).second }, answers)
       }
     }
   }
