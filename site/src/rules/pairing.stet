@@ -95,22 +95,29 @@ fn find_partner(pairs: [Both<Child?>], child: Child, answers: [Answer]) -> Size?
 
   claim if result is none {
     every found in pairs {
-      found.second is not none
-        or found.first is none
-        or found.first?.key != partner_key(child, answers)
+      if found.second is none and found.first is some(it) {
+        not are_one(Both { first: it.key, second: child.key }, answers)
+      }
     }
   }
 
-  wanted = try partner_key(child, answers)
-  pairs.find_where(found => found.second is none and found.first is some(it) and it.key == wanted)
+  partner_keys(child, answers)
+    .filter_map(key => pairs.find_where(found => found.second is none and found.first?.key == key))
+    .first()
 }
 
-// The key to look for on the first roll, given a child on the second.
-fn partner_key(child: Child, answers: [Answer]) -> Text? {
+// The keys to look for on the first roll, given a child on the second. The clerk's latest yes comes
+// first, but it may be about a name that the roll no longer has.
+fn partner_keys(child: Child, answers: [Answer]) -> List<Text> {
+  claim every key: Text {
+    result.has(key) == are_one(Both { first: key, second: child.key }, answers)
+  }
+
   about_child = answers.filter(answer => answer.keys.second == child.key)
-  if about_child.last_where(answer => answer.is_same) is some(answer) { return answer.keys.first }
-  if about_child.any(answer => answer.keys.first == child.key) { return none }
-  child.key
+  var keys =
+    about_child.filter(answer => answer.is_same).map(answer => answer.keys.first).reversed()
+  if not about_child.any(answer => answer.keys.first == child.key) { keys.push(child.key) }
+  keys
 }
 
 // Every pair that a child may have been in, by its children's keys, where "" is for no partner. A

@@ -65,3 +65,11 @@ test "a child is asked about with each look-alike, until that very pair has been
   expect questions(pairs, []).map(it => it.children.second) == [twin, kate]
   expect questions(pairs, [answer(katherine, twin, false)]).map(it => it.children.second) == [kate]
 }
+
+test "the clerk's latest yes counts first, and one about a name that has gone is passed over" {
+  (kate, kathy, katherine) = (child("Kate Li"), child("Kathy Li"), child("Katherine Li"))
+  answers = [answer(katherine, kate, true), answer(kathy, kate, true)]
+  expect paired([kate, katherine, kathy], [kate], answers: answers).has("Kathy Li / Kate Li")
+  expect paired([kate, katherine], [kate], answers: answers).has("Katherine Li / Kate Li")
+  expect paired([kate], [kate], answers: answers) == ["Kate Li / Kate Li"]
+}
