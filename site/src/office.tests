@@ -203,3 +203,13 @@ test "a child who was paired under two spellings is one child under either" {
   expect katherine.funding(tab) == ["Open case | 70 | –", "Open case | 70 | –"]
   expect open_cases(tab) == ["Katherine Byrne", "Shared, over 100% · 75 days"]
 }
+
+test "a pair that a corrected birth date parts is put to the clerk" {
+  ann = claimed_twice("Ann Lee")
+  tab = ann.open()
+  load_newer(tab, :first, [Story { ..ann, born: "2015-09-02" }.roll_file(:first)])
+  expect ann.funding(tab) == ["Open case | 70 | –", "Open case | 70 | –"]
+  expect open_cases(tab) == ["Ann Lee / Ann Lee", "Same child?"]
+  tab.click("Yes, one child")
+  expect open_cases(tab) == ["Ann Lee", "Shared, over 100% · 75 days"]
+}
