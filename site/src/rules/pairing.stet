@@ -196,6 +196,19 @@ pub fn questions(pairs: [Both<Child?>], answers: [Answer]) -> List<Question> {
     }
   }
 
+  // No correction to a roll turns one child into two without a word from the clerk.
+  claim every one in pairs {
+    every other in pairs {
+      if one.second is none
+          and other.first is none
+          and one.first is some(first)
+          and other.second is some(second)
+          and were_one(first, second, answers) {
+        is_asked_or_answered(first, second, result, answers)
+      }
+    }
+  }
+
   firsts = pairs.filter_map(found => if found.second is none { found.first } else { none })
   seconds = pairs.filter_map(found => if found.first is none { found.second } else { none })
   seconds_words = seconds.map(child => roll.name_words(child.name))
@@ -230,8 +243,24 @@ spec fn is_asked_if_alike(
   answers: [Answer],
 ) -> Bool {
   compare(first, second, roll.name_words(first.name), roll.name_words(second.name)) is none
-    or (any it in answers { it.keys.first == first.key and it.keys.second == second.key })
+    or is_asked_or_answered(first, second, asked, answers)
+}
+
+spec fn is_asked_or_answered(
+  first: Child,
+  second: Child,
+  asked: [Question],
+  answers: [Answer],
+) -> Bool {
+  (any it in answers { it.keys.first == first.key and it.keys.second == second.key })
     or any it in asked { it.children.first == first and it.children.second == second }
+}
+
+// They're one child under some of the names and birth dates that they've had.
+spec fn were_one(first: Child, second: Child, answers: [Answer]) -> Bool {
+  any keys: Both<Text> {
+    first.has_had(keys.first) and second.has_had(keys.second) and are_one(keys, answers)
+  }
 }
 
 fn compare(first: Child, second: Child, words: [Text], other_words: [Text]) -> Likeness? {
