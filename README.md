@@ -29,7 +29,7 @@ Dates are written like 2026-10-09, and the files cover one school year at most. 
 ## The rules that it keeps
 
 ### A pupil's settled shares never exceed one full enrollment on any date
-**Proved:** no settlement holds more than 100% on any date, weekends included, and the check refuses only those that do. A pupil's corrected count always comes from dates that passed that check. Every child on a roll is in exactly one pair, with or without a partner, and each pair is exactly one case. Two children are paired only if they have the same key, which is made from the name and birth date, or if the clerk said so. Two who look alike and have no partners are put to the clerk, and held back, until that very pair has been answered.
+**Proved:** no settlement holds more than 100% on any date, weekends included, and the check refuses only those that do. A pupil's corrected count always comes from dates that passed that check. Every child on a roll is in exactly one pair, with or without a partner, and each pair is exactly one case. Two children are paired only if they have the same key, which is made from the name and birth date, or if the clerk said so. Two such children are never both left without a partner. Two who have no partners, and who look alike or matched before a roll corrected one of them, are put to the clerk, and held back, until that very pair has been answered.
 
 **Only tested:** making the key from a name, and what counts as looking alike. One child who's entered under two quite different names is counted as two.
 

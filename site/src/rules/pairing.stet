@@ -15,6 +15,7 @@ pub table Likeness | reason: Str {
   similar_name     | "They have the same birth date, and part of a name in common."
   similar_birth    | "They have the same name, and birth dates that could differ by a slip."
   same_id          | "They have the same birth date and the same id."
+  matched_before   | "They matched before a newer roll corrected a name or a birth date."
 }
 
 pub fn Question.keys(self) -> Both<Text> {
@@ -181,10 +182,10 @@ fn pairs_under(key: Str, side: Side, answers: [Answer]) -> List<Both<Text>> {
   found
 }
 
-// The children without partners who look alike, and whom the clerk hasn't yet told apart.
+// The children without partners who may be one, and whom the clerk hasn't yet told apart.
 pub fn questions(pairs: [Both<Child?>], answers: [Answer]) -> List<Question> {
   // An answer about one look-alike, such as a twin, doesn't stop the clerk being asked about
-  // another.
+  // another. And no correction to a roll turns one child into two without a word from the clerk.
   claim every one in pairs {
     every other in pairs {
       if one.second is none
@@ -192,19 +193,6 @@ pub fn questions(pairs: [Both<Child?>], answers: [Answer]) -> List<Question> {
           and one.first is some(first)
           and other.second is some(second) {
         is_asked_if_alike(first, second, result, answers)
-      }
-    }
-  }
-
-  // No correction to a roll turns one child into two without a word from the clerk.
-  claim every one in pairs {
-    every other in pairs {
-      if one.second is none
-          and other.first is none
-          and one.first is some(first)
-          and other.second is some(second)
-          and were_one(first, second, answers) {
-        is_asked_or_answered(first, second, result, answers)
       }
     }
   }
@@ -220,6 +208,7 @@ pub fn questions(pairs: [Both<Child?>], answers: [Answer]) -> List<Question> {
     }
 
     words = roll.name_words(first.name)
+    possible = possible_pairs(first, :first, answers)
     for at, second in seconds {
       invariant every one in firsts[..done] {
         every other in seconds { is_asked_if_alike(one, other, found, answers) }
@@ -227,7 +216,9 @@ pub fn questions(pairs: [Both<Child?>], answers: [Answer]) -> List<Question> {
 
       invariant every other in seconds[..at] { is_asked_if_alike(first, other, found, answers) }
 
-      likeness = compare(first, second, words, seconds_words[at]) else continue
+      likeness = compare(first, second, words, seconds_words[at])
+        else earlier_match(possible, second)
+        else continue
       question = Question { children: Both { first, second }, likeness }
       if not answers.any(answer => answer.keys == question.keys()) { found.push(question) }
     }
@@ -243,16 +234,8 @@ spec fn is_asked_if_alike(
   answers: [Answer],
 ) -> Bool {
   compare(first, second, roll.name_words(first.name), roll.name_words(second.name)) is none
-    or is_asked_or_answered(first, second, asked, answers)
-}
-
-spec fn is_asked_or_answered(
-  first: Child,
-  second: Child,
-  asked: [Question],
-  answers: [Answer],
-) -> Bool {
-  (any it in answers { it.keys.first == first.key and it.keys.second == second.key })
+      and not were_one(first, second, answers)
+    or (any it in answers { it.keys.first == first.key and it.keys.second == second.key })
     or any it in asked { it.children.first == first and it.children.second == second }
 }
 
@@ -261,6 +244,10 @@ spec fn were_one(first: Child, second: Child, answers: [Answer]) -> Bool {
   any keys: Both<Text> {
     first.has_had(keys.first) and second.has_had(keys.second) and are_one(keys, answers)
   }
+}
+
+fn earlier_match(possible: [Both<Text>], second: Child) -> Likeness? {
+  if possible.any(keys => second.has_had(keys.second)) { :matched_before } else { none }
 }
 
 fn compare(first: Child, second: Child, words: [Text], other_words: [Text]) -> Likeness? {

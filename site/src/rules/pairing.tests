@@ -73,3 +73,12 @@ test "the clerk's latest yes counts first, and one about a name that has gone is
   expect paired([kate, katherine], [kate], answers: answers).has("Katherine Li / Kate Li")
   expect paired([kate], [kate], answers: answers) == ["Kate Li / Kate Li"]
 }
+
+test "a pair that a correction parts is asked about, unless the clerk had split it" {
+  (ann, kate, bo) = (child("Ann Lee"), child("Kate Lee"), child("Bo Park"))
+  renamed = Child { ..bo, earlier_keys: [ann.key] }
+  expect asked(renamed, ann) == [:matched_before] and asked(ann, renamed) == [:matched_before]
+  expect asked(renamed, kate, answers: [answer(ann, kate, true)]) == [:matched_before]
+  expect asked(renamed, kate).is_empty()
+  expect asked(renamed, ann, answers: [answer(ann, ann, false)]).is_empty()
+}
