@@ -28,6 +28,13 @@ pub fn drop(tab: BrowserTab, side: Side, texts: [Text]) {
   tab.drop_files(css(".side-{side.name} .files"), names)
 }
 
+pub fn load_newer(tab: BrowserTab, side: Side, files: [Text]) {
+  go_to(tab, "/files")
+  drop(tab, side, files)
+  if tab.is_visible("Load it") { tab.click("Load it") }
+  go_to(tab, "/")
+}
+
 pub fn emptied() -> BrowserTab {
   tab = open_tab("/files")
   tab.click("Start afresh")

@@ -1,17 +1,10 @@
 // What becomes of a settlement when newer files are loaded.
 import test_tabs { BrowserTab, css }
-import ./browsing { choose, drop, go_to }
+import ./browsing { choose, go_to, load_newer }
 import ./helpers { stay }
 import ./two_schools { Story, mover }
 
 with test_tabs
-
-fn load_newer(tab: BrowserTab, side: Side, files: [Text]) {
-  go_to(tab, "/files")
-  drop(tab, side, files)
-  if tab.is_visible("Load it") { tab.click("Load it") }
-  go_to(tab, "/")
-}
 
 fn open_cases(tab: BrowserTab) -> List<Text> {
   tab.texts(css("[data-group=open] :is(.name, .detail)"))

@@ -1,0 +1,41 @@
+// What becomes of the unconfirmed list, and its explanations, when newer files are loaded.
+import test_tabs { BrowserTab, css }
+import ./browsing { explain, go_to, load_newer }
+import ./helpers { stay }
+import ./rules/stays { Stay }
+import ./two_schools { Story }
+
+with test_tabs
+
+// Ann came to school on just the dates that the rolls give.
+fn ann(enrolled: [Stay]) -> Story {
+  Story { name: "Ann Lee", recorded: enrolled, attended: enrolled }
+}
+
+fn leaver() -> Story { ann([stay(:first, "09-07", "10-02")]) }
+
+fn listed(tab: BrowserTab) -> List<Text> {
+  go_to(tab, "/unconfirmed")
+  tab.texts(css(".unconfirmed .name"))
+}
+
+fn explained(story: Story) -> BrowserTab {
+  tab = story.open()
+  go_to(tab, "/unconfirmed")
+  explain(tab, story.name)
+  tab
+}
+
+fn load_story(tab: BrowserTab, story: Story) {
+  load_newer(tab, :first, [story.marks_file(:first)])
+  load_newer(tab, :first, [story.roll_file(:first)])
+}
+
+test "a child who came back and left again stays listed when the files drop her" {
+  tab = explained(leaver())
+  load_story(tab, ann(leaver().recorded + [stay(:first, "11-02", "11-20")]))
+  expect listed(tab) == ["Ann Lee"]
+  load_story(tab, ann([]))
+  tab.reload()
+  expect listed(tab) == ["Ann Lee"]
+}
