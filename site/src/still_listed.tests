@@ -39,3 +39,28 @@ test "a child who came back and left again stays listed when the files drop her"
   tab.reload()
   expect listed(tab) == ["Ann Lee"]
 }
+
+// The ways in which newer files can lose a child's marks.
+type Loss = dropped | id_reused | december_only
+
+fn load_without_her_marks(tab: BrowserTab, loss: Loss) {
+  match loss {
+    :dropped => load_story(tab, ann([]))
+    :id_reused => {
+      cy = Story { ..ann([stay(:first, "12-01", "12-18")]), name: "Cy Diaz", born: "2017-06-01" }
+      load_story(tab, cy)
+    }
+    :december_only => load_newer(tab, :first, ["id,date,mark\n1,2026-12-18,P"])
+  }
+}
+
+test "however her marks are lost, an explanation lasts just if she wasn't seen after it" {
+  (had_come, came_back) = each((true, true), (false, true), (true, false))
+  tab = explained(if had_come { leaver() } else { Story { ..leaver(), attended: [] } })
+  if came_back {
+    load_story(tab, Story { ..ann([stay(:first, "11-02", "11-20")]), marks_end: "11-20" })
+  }
+
+  load_without_her_marks(tab, each(Loss.all))
+  expect listed(tab).has("Ann Lee") == came_back
+}
