@@ -49,9 +49,9 @@ Dates are written like 2026-10-09, and the files cover one school year at most. 
 **Only tested:** that files are read into the right dates, and that the table and the downloads show those lines.
 
 ### A child who left without appearing elsewhere stays listed until someone records an explanation
-**Proved:** a child who once attended is listed if both schools have lost them. A school has lost a child if it never saw them, if it has marked ten school days since it did, or if they were neither on its roll nor present on the latest day that it marked. So is a child who has attended neither school, if they were expected on a marked day or have been dropped from the roll. So is one who was last seen at their old school before they were due at the new one, from the first day that it marks without them, even while the old roll is still open. A child who was present on the latest marked day isn't. Of those who are found, only an explanation takes one off the list, and it lapses if they're seen later and leave again. A mark under any of a child's ids counts. Merging in a newer roll keeps a record for every earlier child, with the same name and birth date or the same id, and never takes them for a child who was already enrolled beside them.
+**Proved:** a child who once attended is listed if both schools have lost them. A school has lost a child if it never saw them, if it has marked ten school days since it did, or if they were neither on its roll nor present on the latest day that it marked. So is a child who has attended neither school, if they were expected on a marked day or have been dropped from the roll. So is one who was last seen at their old school before they were due at the new one, from the first day that it marks without them, even while the old roll is still open. A child who was present on the latest marked day isn't. Of those who are found, only an explanation takes one off the list, and it lapses if they're seen later and leave again. Just those whose child has been seen since are found to have lapsed, and one that's saved as lapsed never counts again. A mark under any of a child's ids counts. Merging in a newer roll keeps a record for every earlier child, with the same name and birth date or the same id, and never takes them for a child who was already enrolled beside them.
 
-**Only tested:** reading the marks into the register, the reason that's given for each child, and refusing a blank explanation. Settlements play no part in the list. Newer files can take a child off it, if they no longer show a departure.
+**Only tested:** reading the marks into the register, the reason that's given for each child, refusing a blank explanation, and saving a lapse before a file is loaded. Settlements play no part in the list. Newer files can take a child off it, if they no longer show a departure.
 
 ### Settled shares are never replaced unless the case comes back to the clerk
 **Proved:** a pupil for whom a settlement is found is either held back, or funded at each school for just the share in the last such settlement, on every one of its school days. These are proved too:
@@ -84,6 +84,7 @@ Telling apart the kinds of case that have no double claim or gap, the sentences 
 - **A name that was corrected stays with the child who had it.** If a later roll adds someone else by that name and birth date, they're a new pupil, and the clerk is asked before they're paired with a child of that name at the other school, unless the same happened there.
 - **Counts run to the end of each calendar,** even if the marks stop earlier. Marks on days when a school was shut are ignored.
 - **A settlement reopens** if newer files change that pupil's roll dates or their proposal, correct their name or birth date, or pair them differently, however clean the newer records look. The case is listed as "Records changed", shows what was settled, and is held back until it's settled again. The exception is when nothing is left to settle, and the rolls now give each school the settled share on every one of its school days. That pupil is counted as on the roll.
+- **An explanation lapses for good** once any loaded marks show the child after it, even if later files have none for them, or those marks were a slip.
 - **Only the clerk takes a settlement back,** by "Reopen", or by splitting its pair with "Not the same child?". The records are then judged afresh, so any that are clean count as on the roll. But reopening a case that newer files had brought back never puts other shares in place of the settled ones.
 
 ## The code

@@ -82,6 +82,13 @@ pub fn explain(key: Str, explanation: Explanation?) {
 }
 
 pub fn load(side: Side, contents: Contents) {
+  // The marks that show an explanation to have lapsed may be about to go.
+  for key in departures.lapsed_keys(@pupils, @explanations) {
+    @saved_decisions.change(it => {
+      if edit it.explanations.get(key) is some(found) { found.has_lapsed = true }
+    })
+  }
+
   @saved_records.change(it => {
     it.folders.at(side).load(contents)
     it.is_sample = false

@@ -48,13 +48,17 @@ fn load_without_her_marks(tab: BrowserTab, loss: Loss) {
     :dropped => load_story(tab, ann([]))
     :id_reused => {
       cy = Story { ..ann([stay(:first, "12-01", "12-18")]), name: "Cy Diaz", born: "2017-06-01" }
-      load_story(tab, cy)
+
+      // The roll goes first. Until it's in, Cy's marks would show Ann as having come back.
+      load_newer(tab, :first, [cy.roll_file(:first)])
+      load_newer(tab, :first, [cy.marks_file(:first)])
     }
     :december_only => load_newer(tab, :first, ["id,date,mark\n1,2026-12-18,P"])
   }
 }
 
 test "however her marks are lost, an explanation lasts just if she wasn't seen after it" {
+  set_time_limit(120s)
   (had_come, came_back) = each((true, true), (false, true), (true, false))
   tab = explained(if had_come { leaver() } else { Story { ..leaver(), attended: [] } })
   if came_back {

@@ -19,8 +19,17 @@ pub data Departure { pupil: Pupil, last_seen: Sighting?, concern: Concern }
 
 pub type Words = Text where not it.is_blank(), "This can't be blank."
 
-// `last_seen` is the child's last attendance as it was known when this was written.
-pub data Explanation { outcome: Outcome, details: Words, by: Words, written: Day, last_seen: Day? }
+pub data Explanation {
+  outcome: Outcome,
+  details: Words,
+  by: Words,
+  written: Day,
+  // The child's last attendance, as it was known when this was written.
+  last_seen: Day?,
+  // Whether files that have since been replaced showed the child after that.
+  has_lapsed: Bool = false,
+}
+
 pub Explanation is Json
 
 pub table Outcome | label: Str {
@@ -176,19 +185,43 @@ fn concern(pupil: Pupil, seen: Sighting?, year: Year) -> Concern {
 
 // An explanation covers one departure. If the child is seen again and then leaves, it's a new one.
 pub fn explanation_for(departure: Departure, explanations: Map<Text, Explanation>) -> Explanation? {
-  claim if result is some(found) { explanations.get(departure.pupil.key) == found }
+  claim if result is some(found) {
+    explanations.get(departure.pupil.key) == found and not found.has_lapsed
+  }
+
   claim if result is some(found) and departure.last_seen is some(seen) {
     found.last_seen is some(known) and seen.day <= known
   }
 
   claim if explanations.get(departure.pupil.key) is some(found)
+      and not found.has_lapsed
       and found.last_seen == departure.last_seen?.day {
     result is not none
   }
 
   found = try explanations.get(departure.pupil.key)
-  if departure.last_seen is some(seen) and seen.day > try found.last_seen { return none }
-  found
+  if found.has_lapsed or found.is_overtaken(departure.last_seen) { none } else { found }
+}
+
+fn Explanation.is_overtaken(self, latest: Sighting?) -> Bool {
+  latest is some(seen) and (@last_seen is none or @last_seen is some(known) and seen.day > known)
+}
+
+// The keys of the explanations whose children have been seen since.
+pub fn lapsed_keys(pupils: [Pupil], explanations: Map<Text, Explanation>) -> List<Text> {
+  claim every key: Text {
+    result.has(key)
+      == (explanations.get(key) is some(it) and any pupil in pupils {
+        pupil.keys().has(key)
+          and last_seen(pupil) is some(seen)
+          and (if it.last_seen is some(known) { known < seen.day })
+      })
+  }
+
+  pupils.flat_map(pupil => {
+    pupil.keys()
+      .filter(key => explanations.get(key) is some(it) and it.is_overtaken(last_seen(pupil)))
+  })
 }
 
 // The children to look for, beginning with the one who has been gone longest.

@@ -102,6 +102,9 @@ fn days_marked(
   })
 }
 
+// Every key under which something may have been decided about them.
+pub fn Pupil.keys(self) -> List<Text> { [@key] + @possible_keys.first + @possible_keys.second }
+
 // The schools that have a record of the pupil.
 pub fn Pupil.schools(self) -> List<Side> { Side.all.filter(side => @records.at(side) is not none) }
 
