@@ -68,3 +68,10 @@ test "however her marks are lost, an explanation lasts just if she wasn't seen a
   load_without_her_marks(tab, each(Loss.all))
   expect listed(tab).has("Ann Lee") == came_back
 }
+
+test "what was recorded of a child is still shown when her name is corrected" {
+  tab = explained(leaver())
+  load_newer(tab, :first, [Story { ..leaver(), name: "Anne Lee" }.roll_file(:first)])
+  expect listed(tab) == ["Anne Lee"]
+  expect tab.has_text(css(".unconfirmed"), "The new district asked for records.")
+}
