@@ -75,3 +75,23 @@ test "what was recorded of a child is still shown when her name is corrected" {
   expect listed(tab) == ["Anne Lee"]
   expect tab.has_text(css(".unconfirmed"), "The new district asked for records.")
 }
+
+// The ways in which a newer roll gives a pupil another key.
+type Change = renamed | birth_corrected | paired | parted
+
+test "whatever a roll changes, a child who's listed again is shown with what was recorded" {
+  set_time_limit(120s)
+  expected = Story { ..leaver(), recorded: leaver().recorded + [stay(:second, "10-05", "12-18")] }
+  change = each(Change.all)
+  tab = explained(if change == :parted { expected } else { leaver() })
+  match change {
+    :renamed => load_story(tab, Story { ..leaver(), name: "Zoe Park" })
+    :birth_corrected | :parted => load_story(tab, Story { ..leaver(), born: "2015-09-02" })
+    :paired => load_newer(tab, :second, [expected.roll_file(:second)])
+  }
+
+  cards = listed(tab).size
+  expect cards == if change == :parted { 2 } else { 1 }
+  expect tab.texts(css(".unconfirmed q"))
+    == List.filled(cards, Text("The new district asked for records."))
+}
