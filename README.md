@@ -84,7 +84,7 @@ Telling apart the kinds of case that have no double claim or gap, the sentences 
 - **A name that was corrected stays with the child who had it.** If a later roll adds someone else by that name and birth date, they're a new pupil, and the clerk is asked before they're paired with a child of that name at the other school, unless the same happened there.
 - **Counts run to the end of each calendar,** even if the marks stop earlier. Marks on days when a school was shut are ignored.
 - **A settlement reopens** if newer files change that pupil's roll dates or their proposal, correct their name or birth date, or pair them differently, however clean the newer records look. The case is listed as "Records changed", shows what was settled, and is held back until it's settled again. The exception is when nothing is left to settle, and the rolls now give each school the settled share on every one of its school days. That pupil is counted as on the roll.
-- **An explanation lapses for good** once any loaded marks show the child after it, even if later files have none for them, or those marks were a slip.
+- **An explanation lapses for good** once any loaded marks show the child after it, even if later files have none for them, or those marks were a slip. A child whom a newer roll renames, pairs or parts is listed again too. Either way, what was recorded is shown beside them.
 - **Only the clerk takes a settlement back,** by "Reopen", or by splitting its pair with "Not the same child?". The records are then judged afresh, so any that are clean count as on the roll. But reopening a case that newer files had brought back never puts other shares in place of the settled ones.
 
 ## The code

@@ -224,6 +224,15 @@ pub fn lapsed_keys(pupils: [Pupil], explanations: Map<Text, Explanation>) -> Lis
   })
 }
 
+// What was recorded of a child, even if a newer roll has since renamed, paired or parted them.
+pub fn on_file(pupil: Pupil, explanations: Map<Text, Explanation>) -> List<Explanation> {
+  claim every it: Explanation {
+    result.has(it) == any key in pupil.keys() { explanations.get(key) == it }
+  }
+
+  explanations.keys().filter(key => pupil.keys().has(key)).map(key => explanations[key])
+}
+
 // The children to look for, beginning with the one who has been gone longest.
 pub fn unconfirmed(
   pupils: [Pupil],

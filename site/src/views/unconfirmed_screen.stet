@@ -91,8 +91,11 @@ view Missing(departure: Departure, year: Year) {
         </p>
       }
       <RollNotes pupil={departure.pupil} year={year}/>
-      if office.explanations.get(departure.pupil.key) is some(earlier) {
-        <p class="muted">"Seen again after an earlier explanation: " <q>{earlier.details}</q></p>
+      for at, earlier in departures.on_file(departure.pupil, office.explanations) key at {
+        <p class="muted">
+          "Their records have changed since {earlier.by} wrote on {days.with_year(earlier.written)}: "
+          "{earlier.outcome.label}. " <q>{earlier.details}</q>
+        </p>
       }
     </div>
     <button
