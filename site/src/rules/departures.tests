@@ -75,3 +75,17 @@ test "a child who never came is still listed once they're dropped from the roll"
 
   expect departure(dropped, fall())?.concern == :left_off_roll(:first)
 }
+
+test "a child who has been withdrawn is listed, though their own school's marks are behind" {
+  var year = fall()
+  year.taken.first.retain(day => day <= on("10-02"))
+  ann = pupil_with([stay(:first, "09-07", "10-06")], [stay(:first, "09-07", "10-02")])
+  expect departure(ann, year)?.concern == :withdrawn(:first, on("10-06"))
+
+  // The second school has marked 35 days since October 2.
+  expect departure(ann, year)?.days_unseen(year) == 35
+
+  // Until some marks go past the leaving date, it may be yet to come.
+  year.taken.second.retain(day => day <= on("10-06"))
+  expect departure(ann, year) is none
+}
