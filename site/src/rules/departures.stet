@@ -87,6 +87,12 @@ pub fn is_unaccounted_for(pupil: Pupil, year: Year) -> Bool {
     if has_missed_arrival(stay, pupil, year) { result }
   }
 
+  // A child whom the roll has withdrawn is found once either school's marks show that a school day
+  // has gone by since, however far behind the other's are.
+  claim every side: Side {
+    if has_left_roll(side, pupil, year) { result }
+  }
+
   // A child who was present on the latest day that anyone was marked isn't.
   claim every side: Side {
     every seen in pupil.present.at(side) {
@@ -112,6 +118,19 @@ spec fn has_lost(side: Side, pupil: Pupil, year: Year) -> Bool {
   latest = year.taken.at(side).max() else return true
   is_off_roll = every stay in pupil.recorded { stay.side != side or not stay.span.has(latest) }
   is_off_roll and seen != latest or year.taken.at(side).count(day => day > seen) >= 10
+}
+
+// They were last seen at this school, and no later than the roll's leaving date, which has passed.
+spec fn has_left_roll(side: Side, pupil: Pupil, year: Year) -> Bool {
+  seen = pupil.present.at(side).max() else return false
+  (every day in pupil.present.at(side.other()) { day < seen })
+    and (any stay in pupil.recorded { stay.side == side and seen <= stay.span.to })
+    and any marker: Side {
+      any day in year.taken.at(marker) {
+        year.is_open(side, day)
+          and every stay in pupil.recorded { stay.side != side or stay.span.to < day }
+      }
+    }
 }
 
 spec fn has_missed_arrival(stay: Stay, pupil: Pupil, year: Year) -> Bool {
