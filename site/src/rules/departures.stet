@@ -146,6 +146,15 @@ fn is_still_at(side: Side, pupil: Pupil, seen: Day, year: Year) -> Bool {
   pupil.present.at(side).has(seen)
     and (seen == latest or pupil.recorded.any(stay => stay.side == side and stay.span.has(latest)))
     and days_missed(side, seen, year) < long_absence
+    and not left_after_marks_end(side, pupil, year)
+}
+
+// The school's own marks stop short of the roll's leaving date, but the other school's show that it
+// has passed. A roll that ends with the school's year isn't a departure.
+fn left_after_marks_end(side: Side, pupil: Pupil, year: Year) -> Bool {
+  end = pupil.recorded_at(side).map(stay => stay.span.to).max() else return false
+  year.taken.at(side).all(day => day <= end)
+    and year.taken.at(side.other()).any(day => day > end and year.is_open(side, day))
 }
 
 fn days_missed(side: Side, seen: Day, year: Year) -> Int {
@@ -195,7 +204,7 @@ fn concern(pupil: Pupil, seen: Sighting?, year: Year) -> Concern {
   side = seen?.side else pupil.schools()[0]
   enrollments = pupil.records.at(side)?.enrollments else []
   end = enrollments.map(it => it.to else Day.max_value()).max() else return :left_off_roll(side)
-  if year.taken.at(side).any(day => day > end) {
+  if year.taken.at(side).any(day => day > end) or left_after_marks_end(side, pupil, year) {
     :withdrawn(side, end)
   } else {
     :stopped_attending(side)
@@ -286,9 +295,14 @@ pub fn explained(
   })
 }
 
-// Counted at the school that saw the child last, or else at the one that has them on record.
+// Counted at the school that saw the child last, unless its marks stop before they left, or else at
+// the one that has them on record.
 pub fn Departure.days_unseen(self, year: Year) -> Int {
-  if @last_seen is some(seen) { return days_missed(seen.side, seen.day, year) }
+  if @last_seen is some(seen) {
+    side = if left_after_marks_end(seen.side, @pupil, year) { seen.side.other() } else { seen.side }
+    return days_missed(side, seen.day, year)
+  }
+
   first = @pupil.recorded.min_by(stay => stay.span.from)
     else return year.taken.at(@pupil.schools()[0]).size
   days_missed(first.side, first.span.from - 1, year)

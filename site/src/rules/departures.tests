@@ -89,3 +89,11 @@ test "a child who has been withdrawn is listed, though their own school's marks 
   year.taken.second.retain(day => day <= on("10-06"))
   expect departure(ann, year) is none
 }
+
+test "a child hasn't left because their school's year ends before the other's" {
+  var year = fall()
+  year.calendars.first.terms[0].span.to = on("11-22")
+  year.taken.first.retain(day => day <= on("11-20"))
+  stayed = [stay(:first, "09-07", "11-20")]
+  expect departure(pupil_with(stayed, stayed), year) is none
+}
