@@ -1,6 +1,6 @@
 // What becomes of the unconfirmed list, and its explanations, when newer files are loaded.
 import test_tabs { BrowserTab, css }
-import ./browsing { explain, go_to, load_newer }
+import ./browsing { drop, explain, go_to, load_newer }
 import ./helpers { stay }
 import ./rules/stays { Stay }
 import ./two_schools { Story }
@@ -94,4 +94,19 @@ test "whatever a roll changes, a child who's listed again is shown with what was
   expect cards == if change == :parted { 2 } else { 1 }
   expect tab.texts(css(".unconfirmed q"))
     == List.filled(cards, Text("The new district asked for records."))
+}
+
+test "older marks don't take a child off the list unless the clerk agrees" {
+  left = Story { ..leaver(), recorded: [stay(:first, "09-07", "12-18")] }
+  tab = left.open()
+  older = Story { ..left, marks_end: "10-09" }.marks_file(:first)
+  go_to(tab, "/files")
+  drop(tab, :first, [older])
+  expect tab.is_visible("This file takes 1 child off the unconfirmed list")
+  expect tab.has_text(css("dialog"), "Ann Lee")
+  tab.click("Cancel")
+  expect listed(tab) == ["Ann Lee"]
+
+  load_newer(tab, :first, [older])
+  expect listed(tab).is_empty()
 }
