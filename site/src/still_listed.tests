@@ -14,6 +14,10 @@ fn ann(enrolled: [Stay]) -> Story {
 
 fn leaver() -> Story { ann([stay(:first, "09-07", "10-02")]) }
 
+fn stopped_attending() -> Story {
+  Story { ..leaver(), recorded: [stay(:first, "09-07", "12-18")] }
+}
+
 fn listed(tab: BrowserTab) -> List<Text> {
   go_to(tab, "/unconfirmed")
   tab.texts(css(".unconfirmed .name"))
@@ -97,9 +101,8 @@ test "whatever a roll changes, a child who's listed again is shown with what was
 }
 
 test "older marks don't take a child off the list unless the clerk agrees" {
-  left = Story { ..leaver(), recorded: [stay(:first, "09-07", "12-18")] }
-  tab = left.open()
-  older = Story { ..left, marks_end: "10-09" }.marks_file(:first)
+  tab = stopped_attending().open()
+  older = Story { ..stopped_attending(), marks_end: "10-09" }.marks_file(:first)
   go_to(tab, "/files")
   drop(tab, :first, [older])
   expect tab.is_visible("This file takes 1 child off the unconfirmed list")
@@ -109,4 +112,38 @@ test "older marks don't take a child off the list unless the clerk agrees" {
 
   load_newer(tab, :first, [older])
   expect listed(tab).is_empty()
+}
+
+// Files that show a missing child again, or leave her missing, or only hide that she is.
+table NextFile  | is_asked_about: Bool | finds_her: Bool {
+  back_again    | false                | true
+  newer_marks   | false                | false
+  older_marks   | true                 | false
+  last_years    | true                 | false
+  roll_reopened | true                 | false
+  shorter_term  | true                 | false
+}
+
+fn NextFile.file(self) -> Text {
+  match self {
+    :back_again => ann([stay(:first, "09-07", "12-18")]).marks_file(:first)
+    :newer_marks => leaver().marks_file(:first)
+    :older_marks => Story { ..leaver(), marks_end: "10-02" }.marks_file(:first)
+    :last_years => leaver().marks_file(:first).replace("2026", "2025")
+    :roll_reopened => stopped_attending().roll_file(:first)
+    :shorter_term => "kind,from,to\nterm,2026-09-07,2026-10-02"
+  }
+}
+
+test "whatever file is loaded, a child stays listed until she's seen or the clerk says yes" {
+  set_time_limit(120s)
+  next = each(NextFile.all)
+  withdrawn = Story { ..leaver(), marks_end: "10-09" }
+  tab = (if next == :roll_reopened { withdrawn } else { stopped_attending() }).open()
+  go_to(tab, "/files")
+  drop(tab, :first, [next.file()])
+  was_asked = tab.is_visible("Load it")
+  if was_asked { tab.click("Cancel") }
+  expect listed(tab).is_empty() == next.finds_her
+  expect was_asked == next.is_asked_about
 }
