@@ -51,7 +51,7 @@ Dates are written like 2026-10-09, and the files cover one school year at most. 
 ### A child who left without appearing elsewhere stays listed until someone records an explanation
 **Proved:** a child who once attended is listed if both schools have lost them. A school has lost a child if it never saw them, if it has marked ten school days since it did, or if they were neither on its roll nor present on the latest day that it marked. So is a child who has attended neither school, if they were expected on a marked day or have been dropped from the roll. So is one who was last seen at their old school before they were due at the new one, from the first day that it marks without them, even while the old roll is still open. So is one who hasn't been seen since the roll withdrew them, once either school has marked a later school day. A child who was present on the latest day that either school marked isn't. Of those who are found, only an explanation takes one off the list, and it lapses if they're seen later and leave again. Just those whose child has been seen since are found to have lapsed, and one that's saved as lapsed never counts again. A mark under any of a child's ids counts. Merging in a newer roll keeps a record for every earlier child, with the same name and birth date or the same id, and never takes them for a child who was already enrolled beside them.
 
-**Only tested:** reading the marks into the register, the reason that's given for each child, refusing a blank explanation, and saving a lapse before a file is loaded. Settlements play no part in the list. Newer files can take a child off it, if they no longer show a departure.
+**Only tested:** reading the marks into the register, the reason that's given for each child, refusing a blank explanation, and saving a lapse before a file is loaded. Settlements play no part in the list. A file that no longer shows a departure, such as older marks, does take a child off it. It's proved that such children are found, unless the file shows them on a later day, and tested that the clerk is asked by name before it's loaded.
 
 ### Settled shares are never replaced unless the case comes back to the clerk
 **Proved:** a pupil for whom a settlement is found is either held back, or funded at each school for just the share in the last such settlement, on every one of its school days. These are proved too:

@@ -5,7 +5,7 @@ import storage
 import ./drafts
 import ./rules/cases { Case }
 import ./rules/comparison { Comparison }
-import ./rules/departures { Explanation }
+import ./rules/departures { Departure, Explanation }
 import ./rules/pairing { Answer }
 import ./rules/pupil { Pupil }
 import ./rules/queue
@@ -79,6 +79,15 @@ pub fn explain(key: Str, explanation: Explanation?) {
     it.explanations.retain((other, _) => other != key)
     if explanation is some(given) { it.explanations[key] = copy given }
   })
+}
+
+// The children who would leave the list, with no explanation or sighting, if a file were loaded.
+pub fn unlisted_by(side: Side, contents: Contents) -> List<Departure> {
+  if @unconfirmed.is_empty() { return [] }
+  var files = copy @loaded
+  files.folders.at(side).load(contents)
+  :compared(found) = compare(files, @answers) else return @unconfirmed
+  departures.taken_off(@unconfirmed, found.cases.map(case => case.pupil), found.year)
 }
 
 pub fn load(side: Side, contents: Contents) {

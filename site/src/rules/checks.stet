@@ -44,7 +44,7 @@ fn against_calendar(register: Register, calendar: Calendar) -> List<Text> {
   found
 }
 
-fn first_few(items: [Text]) -> Text {
+pub fn first_few(items: [Text]) -> Text {
   if items.size <= 4 {
     items.join(", ")
   } else {

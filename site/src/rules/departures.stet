@@ -228,11 +228,11 @@ pub fn explanation_for(departure: Departure, explanations: Map<Text, Explanation
   }
 
   found = try explanations.get(departure.pupil.key)
-  if found.has_lapsed or found.is_overtaken(departure.last_seen) { none } else { found }
+  if found.has_lapsed or is_later(departure.last_seen, found.last_seen) { none } else { found }
 }
 
-fn Explanation.is_overtaken(self, latest: Sighting?) -> Bool {
-  latest is some(seen) and (@last_seen is none or @last_seen is some(known) and seen.day > known)
+fn is_later(sighting: Sighting?, known: Day?) -> Bool {
+  sighting is some(seen) and (known is none or known is some(day) and seen.day > day)
 }
 
 // The keys of the explanations whose children have been seen since.
@@ -248,7 +248,7 @@ pub fn lapsed_keys(pupils: [Pupil], explanations: Map<Text, Explanation>) -> Lis
 
   pupils.flat_map(pupil => {
     pupil.keys()
-      .filter(key => explanations.get(key) is some(it) and it.is_overtaken(last_seen(pupil)))
+      .filter(key => explanations.get(key) is some(it) and is_later(last_seen(pupil), it.last_seen))
   })
 }
 
@@ -281,6 +281,23 @@ pub fn unconfirmed(
     .filter_map(pupil => departure(pupil, year))
     .filter(found => explanation_for(found, explanations) is none)
     .sorted_by(found => found.last_seen?.day else Day.min_value())
+}
+
+// Those of the listed children whom other files would stop following, without having seen them again.
+pub fn taken_off(listed: [Departure], others: [Pupil], year: Year) -> List<Departure> {
+  claim every it in listed {
+    result.has(it) != any pupil in others {
+      pupil.keys().has(it.pupil.key)
+        and (is_unaccounted_for(pupil, year)
+          or last_seen(pupil) is some(seen)
+            and (if it.last_seen is some(known) { known.day < seen.day }))
+    }
+  }
+
+  listed.filter(it => not others.any(pupil => {
+    pupil.keys().has(it.pupil.key)
+      and (is_later(last_seen(pupil), it.last_seen?.day) or is_unaccounted_for(pupil, year))
+  }))
 }
 
 pub fn explained(

@@ -58,17 +58,35 @@ fn load_file(side: Side, file: File) {
   if await is_meant(side, contents) { office.load(side, contents) }
 }
 
-// A roll that drops children may well be the other school's.
+data Caution { title: Text, detail: Text }
+
+// One question covers all that's surprising about a file.
 fn is_meant(side: Side, contents: Contents) -> Bool {
-  :roll(children) = contents else return true
+  cautions = [dropped(side, contents), unlisted(side, contents)].filter_map(it => it)
+  first = cautions.first() else return true
+  more = cautions[1..].map(it => " {it.title}. {it.detail}").join("")
+  await dialog.confirm(first.title, detail: first.detail + more, accept: "Load it")
+}
+
+// A roll that drops children may well be the other school's.
+fn dropped(side: Side, contents: Contents) -> Caution? {
+  :roll(children) = contents else return none
   earlier = office.loaded.folders.at(side).roll.filter(child => not child.enrollments.is_empty())
   count = roll.left_out(earlier, children).size
-  count == 0
-    or await dialog.confirm(
-      "This roll leaves out {count.with_noun("child", "children")}",
-      detail: "The page will go on following them, and list any whom neither school is marking present. If this is a different school, cancel and choose “Start afresh”.",
-      accept: "Load it",
-    )
+  if count == 0 { return none }
+  Caution {
+    title: "This roll leaves out {count.with_noun("child", "children")}",
+    detail: "The page will go on following them, and list any whom neither school is marking present. If this is a different school, cancel and choose “Start afresh”.",
+  }
+}
+
+fn unlisted(side: Side, contents: Contents) -> Caution? {
+  names = office.unlisted_by(side, contents).map(it => it.pupil.name)
+  if names.is_empty() { return none }
+  Caution {
+    title: "This file takes {names.size.with_noun("child", "children")} off the unconfirmed list",
+    detail: "Nobody has seen or explained {checks.first_few(names)}. It may be older than the file that it replaces, or from another year.",
+  }
 }
 
 view Slot(title: Str, summary: Text?) {
