@@ -147,3 +147,13 @@ test "whatever file is loaded, a child stays listed until she's seen or the cler
   expect listed(tab).is_empty() == next.finds_her
   expect was_asked == next.is_asked_about
 }
+
+test "a newcomer with a leaver's id and birth date doesn't replace her unless the clerk agrees" {
+  tab = leaver().open()
+  zed = Story { ..ann([stay(:first, "11-02", "12-18")]), name: "Zed Park" }
+  go_to(tab, "/files")
+  drop(tab, :first, [zed.roll_file(:first)])
+  expect tab.has_text(css("dialog"), "Ann Lee (Mar 14, 2016) becomes Zed Park (Mar 14, 2016)")
+  tab.click("Cancel")
+  expect listed(tab) == ["Ann Lee"]
+}
