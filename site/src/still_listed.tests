@@ -157,3 +157,16 @@ test "a newcomer with a leaver's id and birth date doesn't replace her unless th
   tab.click("Cancel")
   expect listed(tab) == ["Ann Lee"]
 }
+
+test "whoever is given her id, a child's name and birth date stay until the clerk says yes" {
+  set_time_limit(120s)
+  tab = leaver().open()
+  was_dropped = each(false, true)
+  if was_dropped { load_newer(tab, :first, [ann([]).roll_file(:first)]) }
+
+  (name, born) = each(("Zed Park", "2016-03-14"), ("Ann Lee", "2017-06-01"))
+  go_to(tab, "/files")
+  drop(tab, :first, [Story { ..leaver(), name, born }.roll_file(:first)])
+  if tab.is_visible("Load it") { tab.click("Cancel") }
+  expect listed(tab) == ["Ann Lee"] and tab.has_text(css(".unconfirmed"), "Born Mar 14, 2016")
+}
