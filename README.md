@@ -80,7 +80,7 @@ Telling apart the kinds of case that have no double claim or gap, the sentences 
 - **The line beside "Settle"** gives a shared pupil's first shares and their dates. If the sharing stops, it gives the last date that both schools have, and then who has the pupil full time and from when. It says so if there are more periods than it tells. Sharing that lasts until either calendar ends has no end date.
 - **An open case is funded at neither school** until it's settled, and nor are two children who may be one.
 - **The same name and birth date are one child,** whatever the case, accents or word order. A pair across the two rolls can be split. Two namesakes with one birth date on the same roll can't, so add a middle name to the file.
-- **A newer roll corrects a child** if a row has their id and either their name or their birth date, and their old name and birth date are gone. It doesn't if that row's child was already enrolled, as when a twin is given the other's id. A newcomer with a leaver's id and birth date can't be told from a correction.
+- **A newer roll corrects a child** if a row has their id and either their name or their birth date, and their old name and birth date are gone. It doesn't if that row's child was already enrolled, as when a twin is given the other's id. A newcomer with a leaver's id and birth date can't be told from a correction, so the clerk is shown each one, and asked, before the roll is loaded.
 - **A name that was corrected stays with the child who had it.** If a later roll adds someone else by that name and birth date, they're a new pupil, and the clerk is asked before they're paired with a child of that name at the other school, unless the same happened there.
 - **Counts run to the end of each calendar,** even if the marks stop earlier. Marks on days when a school was shut are ignored.
 - **A settlement reopens** if newer files change that pupil's roll dates or their proposal, correct their name or birth date, or pair them differently, however clean the newer records look. The case is listed as "Records changed", shows what was settled, and is held back until it's settled again. The exception is when nothing is left to settle, and the rolls now give each school the settled share on every one of its school days. That pupil is counted as on the roll.

@@ -78,3 +78,6 @@ section > h2 { font: 600 1.3rem var(--font-heading); }
 
 /* Toasts keep clear of the buttons at the foot of a case. */
 .toasts { --toasts-inset: auto 1rem 8.5rem auto; }
+
+/* A question about a file has a line for each child that it names. */
+dialog p { white-space: pre-line; }

@@ -99,6 +99,37 @@ pub fn left_out(earlier: [Child], newer: [Child]) -> List<Child> {
   })
 }
 
+// Each child whom the newer roll gives another name or birth date, and who they become.
+pub fn corrections(earlier: [Child], newer: [Child]) -> List<(Child, Child)> {
+  claim every child in earlier {
+    every other in newer {
+      result.has((child, other))
+        == (becomes(child, other, earlier, newer) and child.name_key() != other.name_key())
+    }
+  }
+
+  (in_use, enrolled) = (name_keys(newer), enrolled_keys(earlier))
+  var found = List<(Child, Child)>()
+  for done, child in earlier {
+    invariant every it: Child {
+      every other: Child {
+        found.has((it, other))
+          == (earlier[..done].has(it)
+            and not in_use.has(it.name_key())
+            and newer.has(other)
+            and it.is_corrected_to(other, enrolled))
+      }
+    }
+
+    if in_use.has(child.name_key()) { continue }
+    found += newer
+      .filter(other => child.is_corrected_to(other, enrolled))
+      .map(other => (child, other))
+  }
+
+  found
+}
+
 // Many offices export only the pupils that they have today. So a child whom the newer roll leaves
 // out is kept, with no enrollments, or loading it would take them off the list of unconfirmed
 // arrivals.

@@ -6,8 +6,9 @@ import ../files/reading
 import ../files/sheet { Unreadable }
 import ../office
 import ../rules/checks
+import ../rules/days
 import ../rules/records { Contents, Folder }
-import ../rules/roll
+import ../rules/roll { Child }
 import ../rules/sides { Side }
 
 pub view FolderCard(side: Side, folder: Folder) {
@@ -62,9 +63,13 @@ data Caution { title: Text, detail: Text }
 
 // One question covers all that's surprising about a file.
 fn is_meant(side: Side, contents: Contents) -> Bool {
-  cautions = [dropped(side, contents), unlisted(side, contents)].filter_map(it => it)
+  cautions = [
+    dropped(side, contents),
+    corrected(side, contents),
+    unlisted(side, contents),
+  ].filter_map(it => it)
   first = cautions.first() else return true
-  more = cautions[1..].map(it => " {it.title}. {it.detail}").join("")
+  more = cautions[1..].map(it => "\n\n{it.title}:\n{it.detail}").join("")
   await dialog.confirm(first.title, detail: first.detail + more, accept: "Load it")
 }
 
@@ -79,6 +84,20 @@ fn dropped(side: Side, contents: Contents) -> Caution? {
     detail: "The page will go on following them, and list any whom neither school is marking present. If this is a different school, cancel and choose “Start afresh”.",
   }
 }
+
+// The files can't tell a correction from a newcomer who has been given a leaver's id.
+fn corrected(side: Side, contents: Contents) -> Caution? {
+  :roll(children) = contents else return none
+  changes = roll.corrections(office.loaded.folders.at(side).roll, children)
+    .map(((before, after)) => "{identity(before)} becomes {identity(after)}.")
+  if changes.is_empty() { return none }
+  Caution {
+    title: "This roll changes the name or birth date of {changes.size.with_noun("child", "children")}",
+    detail: "{changes.join("\n")}\nIf any is a different child, cancel, and give them an id of their own in the roll and the marks.",
+  }
+}
+
+fn identity(child: Child) -> Text { "{child.name} ({days.with_year(child.born)})" }
 
 fn unlisted(side: Side, contents: Contents) -> Caution? {
   names = office.unlisted_by(side, contents).map(it => it.pupil.name)
