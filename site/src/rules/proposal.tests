@@ -64,6 +64,16 @@ test "a part-time pupil's days at the other school aren't absence" {
   expect proposed([stay(:first, "09-07", "11-27"), shared[2]], shared) == shared
 }
 
+test "a pupil who's shared in blocks of weeks keeps the shares on the rolls" {
+  shared = Side.all.map(side => stay(side, "09-07", "11-27", share: 50))
+  blocks = [
+    stay(:first, "09-07", "09-11"), stay(:second, "09-14", "10-02"), stay(:first, "10-05", "10-09"),
+    stay(:second, "10-12", "10-16"), stay(:first, "10-19", "11-20"),
+    stay(:second, "11-23", "11-27"),
+  ]
+  expect proposed(shared, blocks) == shared
+}
+
 test "a shared pupil whom both claim in full is divided by attendance" {
   shared = [stay(:first, "09-07", "11-27", share: 20), stay(:second, "09-07", "11-27", share: 80)]
   expect proposed([stay(:first, "09-07", "11-27"), stay(:second, "09-07", "11-27")], shared)
