@@ -74,6 +74,29 @@ test "a pupil who's shared in blocks of weeks keeps the shares on the rolls" {
   expect proposed(shared, blocks) == shared
 }
 
+type PartShare = Int where 1 <= it <= 99
+
+test "shares that fit are kept from a school's first day attended to its last, however they fall" (
+  share: PartShare,
+  spare: PartShare,
+  seen: List<Sketch>,
+) {
+  other = Share.of(min(spare, full - share)) else panic("some is left")
+  shared = [
+    stay(:first, "09-07", "11-27", share: share),
+    stay(:second, "09-07", "11-27", share: other),
+  ]
+  pupil = pupil_with(shared, seen.map(it => Sketch { ..it, length: it.length / 4 }.stay()))
+  proposal = propose(pupil, fall())
+  for claimed in shared {
+    present = pupil.present.at(claimed.side)
+    attended = Span.of(present.first() else continue, present.last() else continue) else continue
+    for day in fall().calendars.at(claimed.side).school_days(attended) {
+      expect share_at(proposal, claimed.side, day) == claimed.share
+    }
+  }
+}
+
 test "a shared pupil whom both claim in full is divided by attendance" {
   shared = [stay(:first, "09-07", "11-27", share: 20), stay(:second, "09-07", "11-27", share: 80)]
   expect proposed([stay(:first, "09-07", "11-27"), stay(:second, "09-07", "11-27")], shared)
