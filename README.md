@@ -76,7 +76,7 @@ Telling apart the kinds of case that have no double claim or gap, the sentences 
 - **The handover** is the first day attended at the new school, and the old school keeps the child through their last day attended. Days in between go to neither, unless you choose "Old school until handover". If both schools marked the child present on the day of the move, that day is split between them and is the handover. Moving such a handover ends the split. A longer overlap counts as sharing, and its flag on the timeline is on the first day after that.
 - **Absence isn't leaving.** Up to nine missed school days at either end of an enrollment are still counted, except where a full-time pupil changes schools. Ten move the date.
 - **A gap needs both schools to be open.** The two often have different breaks, and a holiday at either isn't held against the child.
-- **Shared pupils** keep their recorded shares if those fit in 100%. If not, the shares are cut to match attendance, in steps of 10%, and neither school is offered more than it claimed.
+- **Shared pupils** keep their recorded shares if those fit in 100%, even through weeks on end at one of the schools. Only before their first day at a school, or after their last, do ten of its days without them move a date. If the shares don't fit, they're cut to match attendance, in steps of 10%, and neither school is offered more than it claimed.
 - **The line beside "Settle"** gives a shared pupil's first shares and their dates. If the sharing stops, it gives the last date that both schools have, and then who has the pupil full time and from when. It says so if there are more periods than it tells. Sharing that lasts until either calendar ends has no end date.
 - **An open case is funded at neither school** until it's settled, and nor are two children who may be one.
 - **The same name and birth date are one child,** whatever the case, accents or word order. A pair across the two rolls can be split. Two namesakes with one birth date on the same roll can't, so add a middle name to the file.

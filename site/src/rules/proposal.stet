@@ -233,7 +233,14 @@ fn visits(present: [Day], pupil: Pupil, side: Side, year: Year) -> List<Span> {
 }
 
 fn was_away(from: Day, to: Day, pupil: Pupil, side: Side, year: Year) -> Bool {
-  attended(pupil, side.other(), from, to) and year.times_taken(side, from, to) >= long_absence
+  attended(pupil, side.other(), from, to)
+    and year.times_taken(side, from, to) >= long_absence
+    and year.taken.at(side).any(day => from <= day <= to and not is_part_time(pupil, side, day))
+}
+
+// The school has part of the pupil and the rolls agree, so time at the other school is expected.
+fn is_part_time(pupil: Pupil, side: Side, day: Day) -> Bool {
+  0 < share_at(pupil.recorded, side, day) < full and stays.total_on(pupil.recorded, day) <= full
 }
 
 fn attended(pupil: Pupil, side: Side, from: Day, to: Day) -> Bool {
