@@ -82,3 +82,10 @@ test "a quote that's never closed doesn't swallow the children after it" {
   text = "id,name,born,from,to,note\n7,Ann,2016-03-04,2026-09-07,,\"Moving\n8,Bo,2016-03-05,2026-09-07,,\n"
   expect complaint(text).starts_with("This isn't valid CSV")
 }
+
+test "a cell that would be thrown away makes the file be refused" {
+  expect complaint("kind,from,to,weekdays\nterm,2026-09-07,2026-12-18,Mon,Tue,Wed,Thu")
+    == "Row 2: “Tue” has no heading. Put quotes round a cell that has commas in it."
+  expect complaint("id,name,born,from,to,share,FTE\n7,Ann,2016-03-04,2026-09-07,,60%,")
+    == "More than one column could be “share”."
+}
