@@ -89,3 +89,28 @@ test "a cell that would be thrown away makes the file be refused" {
   expect complaint("id,name,born,from,to,share,FTE\n7,Ann,2016-03-04,2026-09-07,,60%,")
     == "More than one column could be “share”."
 }
+
+// A file of each kind, with every column that's read.
+table Example | headings: Str                     | row: Str {
+  roll        | "id,name,born,from,to,share,note" | "7,Ann,2016-03-04,2026-09-07,2026-10-02,60%,Hi"
+  calendar    | "kind,from,to,name,weekdays"      | "term,2026-09-07,2026-12-18,Fall,Mon"
+  marks       | "id,date,mark"                    | "7,2026-09-07,P"
+}
+
+test "any column that's read is refused if it's repeated, and no other is" (file: Example) {
+  for heading in file.headings.split(',') {
+    expect complaint("{file.headings},{heading}\n{file.row},").starts_with("More than one column")
+  }
+
+  expect complaint("{file.headings},grade,grade\n{file.row},3,4") == "none"
+}
+
+test "a row is refused just if something in it is past the last heading" (
+  file: Example,
+  are_filled: List<Bool>,
+  is_padded: Bool,
+) {
+  padding = if is_padded { ",".repeat(are_filled.size) } else { "" }
+  more = are_filled.map(is_filled => if is_filled { ",x" } else { ", " }).join("")
+  expect (complaint("{file.headings}{padding}\n{file.row}{more}") == "none") != are_filled.has(true)
+}
