@@ -24,7 +24,7 @@ It opens with two invented schools, so there's nothing to load first.
 | Calendar | kind (term or holiday), from, to | name, weekdays |
 | Attendance | id, date, mark | |
 
-Dates are written like 2026-10-09, and the files cover one school year at most. A file with a bad row is refused whole.
+Dates are written like 2026-10-09, and the files cover one school year at most. A file with a bad row is refused whole, as is one with a cell past its last heading, or with one of these columns twice.
 
 ## The rules that it keeps
 

@@ -25,7 +25,7 @@ pub fn read(text: Str) -> Contents fails Unreadable {
 }
 
 fn read_roll(found: Sheet) -> List<Child> {
-  found.needs(["id", "name", "born", "from", "to"])
+  found.needs(["id", "name", "born", "from", "to"], optional: ["share", "note"])
   var children = Map<Text, Child>(), owners = Map<Text, Text>()
   for row in found.rows {
     (id, name, born) = (row.required("id"), row.required("name"), row.day("born"))
@@ -56,7 +56,7 @@ fn parse_share(text: Str) -> Share? {
 }
 
 fn read_calendar(found: Sheet) -> Calendar {
-  found.needs(["kind", "from", "to"])
+  found.needs(["kind", "from", "to"], optional: ["name", "weekdays"])
   var terms = List<Term>(), holidays = List<Holiday>()
   for row in found.rows {
     from = row.day("from")

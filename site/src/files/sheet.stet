@@ -4,8 +4,8 @@ import ../rules/days { Day }
 
 pub data Unreadable { message: Text }
 
-// A row's number is the one that a spreadsheet shows beside it.
-pub type Row { number: Int, cells: Map<Text, Text> }
+// A row's number is the one that a spreadsheet shows beside it. A stray is past the last heading.
+pub type Row { number: Int, cells: Map<Text, Text>, stray: Text? }
 pub data Sheet { columns: List<Text>, rows: List<Row> }
 
 const earliest_year = 1900
@@ -40,24 +40,29 @@ fn read_rows(text: Str) -> Sheet {
   while reader.next() {
     if reader.row.all(cell => cell.is_blank()) { continue }
     if sheet.columns.is_empty() {
-      sheet.columns = reader.row.map(column_name)
+      last = reader.row.find_last_where(cell => not cell.is_blank()) else panic("it isn't blank")
+      sheet.columns = reader.row[..last + 1].map(column_name)
       continue
     }
 
     var cells = Map<Text, Text>()
     for at, column in sheet.columns { cells[column] = (reader.row.get(at) else "").trim() }
-    sheet.rows.push(Row { number: reader.row_number, cells })
+    beyond = reader.row[min(sheet.columns.size, reader.row.size)..]
+    stray = beyond.first_where(cell => not cell.is_blank())
+    sheet.rows.push(Row { number: reader.row_number, cells, stray })
   }
 
   sheet
 }
 
-pub fn Sheet.needs(self, columns: [Str]) {
+pub fn Sheet.needs(self, columns: [Str], optional: [Str] = []) {
   for column in columns {
     if not @columns.has(column) {
       fail Unreadable { message: "There's no column headed “{column}”." }
     }
+  }
 
+  for column in columns + optional {
     if @columns.count(it => it == column) > 1 {
       fail Unreadable { message: "More than one column could be “{column}”." }
     }
@@ -65,6 +70,11 @@ pub fn Sheet.needs(self, columns: [Str]) {
 
   if @rows.is_empty() {
     fail Unreadable { message: "There are no rows under the headings." }
+  }
+
+  for row in @rows {
+    stray = row.stray else continue
+    fail row.problem("“{stray}” has no heading. Put quotes round a cell that has commas in it.")
   }
 }
 
