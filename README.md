@@ -1,6 +1,6 @@
 # Whose Pupil, Which Days
 
-A page for a district clerk. It compares two schools' rolls, calendars and attendance marks day by day, to settle transfers, double claims, and gaps in which a child belonged to neither school. It has no server, and what's loaded stays in the browser.
+A page for a district clerk. It compares two schools' rolls, calendars and attendance marks day by day, to settle transfers, double claims, and gaps in which a child belonged to neither school. It has no server, and what's loaded and decided stays in the browser. What's only half typed lasts until the page is reloaded.
 
 It's written in Stet, whose pages are experimental. It has only been tried in Chromium.
 

@@ -1,6 +1,6 @@
 // What the clerk has typed, and not yet recorded, lasts while they look at something else.
 import test_tabs { BrowserTab, open_tab }
-import ./browsing { choose, go_to, open_case }
+import ./browsing { choose, explain, go_to, open_case }
 
 with test_tabs
 
@@ -65,4 +65,12 @@ test "wherever something is typed, it lasts through other screens, until all is 
     place.go(tab)
     expect tab.value(place.field) == if erases { "" } else { "Half done" }
   }
+}
+
+test "an explanation that was recorded isn't offered again as a draft" {
+  tab = open_tab("/unconfirmed")
+  explain(tab, "Noor Siddiqui")
+  tab.click("Put Noor Siddiqui back on the list")
+  tab.click("Record an explanation for Noor Siddiqui")
+  expect tab.value("How it was confirmed") == ""
 }

@@ -17,13 +17,14 @@ pub view CaseSheet(case: Case, year: Year, next: Text?) {
   var is_correcting = false
   live standing = office.standing(case, year)
 
-  fn correct(list: [Stay], note: Str) {
-    drafts.keep(case, draft.rows_for(list), note)
+  fn correct(list: [Stay]) {
+    if not drafts.has_work_on(case) { drafts.keep(case, draft.rows_for(list), "") }
     @is_correcting = true
   }
 
   fn reopen(list: [Stay], note: Str) {
-    correct(list, note)
+    drafts.keep(case, draft.rows_for(list), note)
+    @is_correcting = true
     office.reopen(case.pupil.key)
   }
 
@@ -57,7 +58,7 @@ pub view CaseSheet(case: Case, year: Year, next: Text?) {
         note=""
         next={next}
         is_settled={false}
-        on.reopen={correct(plan.stays, "")}
+        on.reopen={correct(plan.stays)}
       />
       else => <Settling key={"{case.proposal}"} case={case} year={year}/>
     }

@@ -2,16 +2,22 @@
 import locale
 import unicode
 import widgets/dialog
+import ../drafts { Form }
 import ../office
 import ../rules/departures { Departure, Explanation, Outcome, Words }
-
-pub data Form { outcome: Outcome? = none, details: Text = "" }
 
 // The same person usually records several in a row.
 var recorded_by = ""
 
-pub view ExplainDialog(departure: Departure, edit form: Form, on.close) {
+pub view ExplainDialog(departure: Departure, on.close) {
+  var form = drafts.form_for(departure.pupil.key)
   var was_refused = false
+
+  task keep_form {
+    restart on @form
+
+    drafts.keep_form(departure.pupil.key, @form)
+  }
 
   fn record() {
     (some(outcome), some(details), some(by)) = (
@@ -31,6 +37,8 @@ pub view ExplainDialog(departure: Departure, edit form: Form, on.close) {
       written: today.day_number(),
       last_seen: departure.last_seen?.day,
     })
+
+    drafts.keep_form(departure.pupil.key, Form {})
   }
 
   <dialog.Dialog aria-label="Record an explanation" on.close={on.close()}>

@@ -2,7 +2,7 @@
 import icons { Icon }
 import widgets/toasts
 import ./download { DownloadButton, save_csv }
-import ./explain_dialog { ExplainDialog, Form }
+import ./explain_dialog { ExplainDialog }
 import ./frame { Frame }
 import ./not_ready { NotReady }
 import ./roll_notes { RollNotes }
@@ -66,9 +66,6 @@ view Lists(year: Year) {
 
 view Missing(departure: Departure, year: Year) {
   var is_explaining = false
-
-  // The form is kept here, so that closing its dialog loses nothing.
-  var form = Form {}
   live unseen = departure.days_unseen(year)
 
   <li class="card">
@@ -105,7 +102,7 @@ view Missing(departure: Departure, year: Year) {
       <Icon name={icons.pen_line}/>"Record an explanation"
     </button>
     if @is_explaining {
-      <ExplainDialog departure={departure} form={edit @form} on.close={@is_explaining = false}/>
+      <ExplainDialog departure={departure} on.close={@is_explaining = false}/>
     }
   </li>
 }
