@@ -125,3 +125,11 @@ test "the arrow keys move a date by school days, and a settled case has no grips
   tab.click("Settle")
   expect tab.count(css(".grip")) == 0
 }
+
+test "the keyboard can find the dates that a timeline only shows under the pointer" {
+  tab = open_case("Amara Okafor")
+  tab.press_in("The same in words", "enter")
+  expect tab.has_text(css(".in-words .side-first"), "On the roll: Aug 31 – Nov 6")
+  expect tab.has_text(css(".in-words .side-first"), "Absent: Oct 7 – Nov 6")
+  expect tab.has_text(css(".in-words .side-second"), "Present: Oct 9 – ")
+}
