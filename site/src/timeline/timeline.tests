@@ -1,5 +1,5 @@
 import test_tabs { BrowserTab, css }
-import ../browsing { choose, open_case }
+import ../browsing { choose, go_to, open_case }
 import ../helpers { on }
 
 with test_tabs
@@ -132,4 +132,33 @@ test "the keyboard can find the dates that a timeline only shows under the point
   expect tab.has_text(css(".in-words .side-first"), "On the roll: Aug 31 – Nov 6")
   expect tab.has_text(css(".in-words .side-first"), "Absent: Oct 7 – Nov 6")
   expect tab.has_text(css(".in-words .side-second"), "Present: Oct 9 – ")
+}
+
+// Expects each tooltip in these lanes to be in the figure's words too.
+fn expect_tips_in_words(tab: BrowserTab, lanes: [Str]) {
+  tab.press_in("The same in words", "enter")
+  words = tab.texts(css(".in-words"))[0]
+  var tip_count = 0
+  for lane in lanes {
+    for at in 1..=tab.count(css("{lane} > *")) {
+      tip = tab.attribute(css("{lane} > :nth-child({at})"), "data-tip") else continue
+      expect words.contains(tip)
+      tip_count += 1
+    }
+  }
+
+  expect tip_count > 0
+}
+
+test "every row, holiday, fault and column that has a tooltip is also told in words" {
+  tab = open_case(
+    each("Lena Fischer", "Theo Baptiste", "Mei Tanaka", "Eli Sandoval / Ezra Sandoval")
+  )
+  expect_tips_in_words(tab, [
+    ".side-first .roll", ".side-second .roll", ".side-first .holidays", ".side-second .holidays",
+    ".faults.recorded", ".counted .faults",
+  ])
+
+  go_to(tab, "/funding")
+  expect_tips_in_words(tab, [".doubled .track", ".in-gap .track"])
 }
