@@ -13,7 +13,7 @@ It's written in Stet, whose pages are experimental. It has only been tried in Ch
 
 It opens with two invented schools, so there's nothing to load first.
 
-- **Cases** shows one pupil at a time, with both rolls and both sets of marks on a timeline, and a proposal under them. Settle it as it is, drag the handover, or type other dates and shares. Look-alikes, such as Katherine and Kate, are put to you as a question.
+- **Cases** shows one pupil at a time, with both rolls and both sets of marks on a timeline, and a proposal under them. "The same in words" lists what its tooltips say. Settle it as it is, drag the handover, or type other dates and shares. Look-alikes, such as Katherine and Kate, are put to you as a question.
 - **Unconfirmed** lists the children who left without appearing elsewhere, and takes an explanation for each.
 - **Funding** has each school's corrected day count, and downloads of the counts and the settled dates.
 - **Files** loads your own schools. Choose "Start afresh", and give each one three CSV files in UTF-8. The sample's files can be downloaded there as templates.

@@ -22,6 +22,13 @@
   border-top: 1px solid var(--border);
 }
 
+.timeline .in-words { margin: 0; padding: 0 1rem 0.3rem; border: 0; }
+.in-words summary { padding: 0; color: var(--muted-foreground); font-weight: 400; }
+.in-words strong { color: var(--school, var(--foreground)); }
+.in-words ul { margin: 0 0 0.5rem; }
+.in-words li { margin: 0; }
+.year-chart .in-words ul { columns: 16rem; }
+
 .lanes { margin-top: 0.4rem; }
 .lanes.counted { margin-top: 0.5rem; padding-top: 0.4rem; border-top: 1px dashed var(--border); }
 .lane { display: grid; grid-template-columns: var(--label-width) 1fr; }

@@ -1,6 +1,6 @@
 // The pieces that a timeline is drawn from.
 import ./scale { Scale }
-import ../rules/calendar { Calendar }
+import ../rules/calendar { Calendar, Holiday }
 import ../rules/days { Day, Span }
 import ../rules/stays { Stay, full }
 import ../rules/year { Year }
@@ -61,6 +61,8 @@ pub view DaysOff(calendar: Calendar, scale: Scale) {
   }
 }
 
+pub fn holiday_label(holiday: Holiday) -> Text { "{holiday.name}, {holiday.span.label()}" }
+
 pub view Holidays(calendar: Calendar, scale: Scale) {
   for at, holiday in calendar.holidays key at {
     shown = holiday.span.within(scale.window) else continue
@@ -68,19 +70,19 @@ pub view Holidays(calendar: Calendar, scale: Scale) {
       span={shown}
       scale={scale}
       class="holiday"
-      data-tip="{holiday.name}, {holiday.span.label()}"
+      data-tip={holiday_label(holiday)}
     >
       if scale.width(shown) > 0.55 * F64(holiday.name.size) { {holiday.name} }
     </Piece>
   }
 }
 
+pub fn bar_label(stay: Stay) -> Text {
+  if stay.share == full { stay.span.label() } else { "{stay.share}% · {stay.span.label()}" }
+}
+
 pub view Bar(stay: Stay, scale: Scale) {
-  live label = if stay.share == full {
-    stay.span.label()
-  } else {
-    "{stay.share}% · {stay.span.label()}"
-  }
+  live label = bar_label(stay)
 
   <Piece
     span={stay.span}

@@ -1,5 +1,6 @@
 // One pupil's year, day by day: what each school recorded, and under that what's to be counted.
 import ./counted_lanes { CountedLanes }
+import ./in_words { PupilInWords }
 import ./lanes { Axis, Bar, DaysOff, Faults, Holidays, Lane, Piece, one_day }
 import ./scale { Scale }
 import ../rules/cases { Case }
@@ -43,6 +44,7 @@ pub view Timeline(
         />
       }
     </div>
+    <PupilInWords pupil={case.pupil} heading={heading} counted={counted} year={year}/>
     <figcaption>
       <Legend/>
       if can_move {

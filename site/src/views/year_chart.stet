@@ -1,12 +1,15 @@
 // The whole year at once: double claims rise above the line, and gaps hang below it.
-import ../rules/days
+import ../rules/days { Day }
 import ../rules/tally { Tally }
 import ../rules/year { Year }
+import ../timeline/in_words { InWords, Section }
 import ../timeline/lanes { Axis, Lane, Piece, one_day }
 import ../timeline/scale { Scale }
 
 pub view YearChart(tallies: [Tally], year: Year) {
   live shown = Scale { window: year.span() }
+  live doubled = tallies.map(it => (it.on_rolls.doubled, it.now.doubled))
+  live in_gap = tallies.map(it => (it.on_rolls.in_gap, it.now.in_gap))
 
   <figure class="timeline year-chart" aria-label="Double claims and gaps on each date">
     <div class="timeline-body">
@@ -14,16 +17,20 @@ pub view YearChart(tallies: [Tally], year: Year) {
       <Columns
         label="Claimed twice"
         scale={@shown}
-        counts={tallies.map(it => (it.on_rolls.doubled, it.now.doubled))}
+        counts={@doubled}
         class="doubled"
       />
       <Columns
         label="At neither school"
         scale={@shown}
-        counts={tallies.map(it => (it.on_rolls.in_gap, it.now.in_gap))}
+        counts={@in_gap}
         class="in-gap"
       />
     </div>
+    <InWords>
+      <Section title="Claimed twice" lines={column_labels(@doubled, year.span().from)}/>
+      <Section title="At neither school" lines={column_labels(@in_gap, year.span().from)}/>
+    </InWords>
     <figcaption>
       <span>
         <strong>"Days claimed twice: "</strong>
@@ -48,7 +55,7 @@ view Columns(label: Str, scale: Scale, counts: [(Int, Int)], ...div) {
           span={one_day(day)}
           scale={scale}
           class="column"
-          data-tip="{days.with_weekday(day)}: {before} on the rolls, {now} now"
+          data-tip={column_label(day, before, now)}
         >
           <i class="before" style.height="{100 * before / @tallest}%"></i>
           <i class="now" style.height="{100 * now / @tallest}%"></i>
@@ -56,4 +63,17 @@ view Columns(label: Str, scale: Scale, counts: [(Int, Int)], ...div) {
       }
     </Lane>
   </div>
+}
+
+fn column_label(day: Day, before: Int, now: Int) -> Text {
+  "{days.with_weekday(day)}: {before} on the rolls, {now} now"
+}
+
+fn column_labels(counts: [(Int, Int)], start: Day) -> List<Text> {
+  var labels = List<Text>()
+  for at, (before, now) in counts {
+    if before + now > 0 { labels.push(column_label(start + at, before, now)) }
+  }
+
+  labels
 }
