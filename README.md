@@ -9,6 +9,17 @@ It's written in Stet, whose pages are experimental. It has only been tried in Ch
     stet prove          # proves the claims
     stet release        # writes the site to site/dist
 
+## Questions for the owner
+
+Each of these has been tried, and can give a wrong count or leave a child off the list. The brief doesn't settle them.
+
+1. **Should more records be put to the clerk as perhaps one child?** Only two records with no partners, one at each school, are asked about. So Ann Lee and Anne Lee on one roll, with one birth date, are both funded in full. So are two records with one name and id, if their birth dates differ by more than a slip. Asking within a roll would mean a question about every pair of twins.
+2. **Should two ids on one roll be two children, if the name and birth date are the same?** They're one child now, as one who came back under a new id would be. They show as a double claim, only one can be funded, and if one leaves they aren't listed. The clerk could be asked.
+3. **Should a newer roll keep a child's old id?** It doesn't. If a child comes back under a new id, and the roll has only the new row, their earlier days aren't funded, and the only sign is a warning on Files. Keeping it would instead count the marks of an id that was a slip.
+4. **Should the clerk be able to load a file that takes a child off the list?** They can, after a warning. The brief's words, taken strictly, would keep the child listed until explained, even if the first file was the wrong one.
+5. **Should one mark make a day count as marked for everyone?** It does. So ten days of one pupil's absence, entered ahead of time, put the whole school on the list and in the queue. The alternative is to count only days on which someone was present.
+6. **Should a pupil who's shared in blocks be counted from the roll's first day at both schools?** If the first or last block is ten school days or more, the other school isn't proposed its share of it. "As on the rolls" gives it.
+
 ## Using it
 
 It opens with two invented schools, so there's nothing to load first.
@@ -29,7 +40,7 @@ Dates are written like 2026-10-09, and the files cover one school year at most. 
 ## The rules that it keeps
 
 ### A pupil's settled shares never exceed one full enrollment on any date
-**Proved:** no settlement holds more than 100% on any date, weekends included, and the check refuses only those that do. A pupil's corrected count always comes from dates that passed that check. Every child on a roll is in exactly one pair, with or without a partner, and each pair is exactly one case. Two children are paired only if they have the same key, which is made from the name and birth date, or if the clerk said so. Two such children are never both left without a partner. Two who have no partners, and who look alike or matched before a roll corrected one of them, are put to the clerk, and held back, until that very pair has been answered.
+**Proved:** no settlement holds more than 100% on any date, weekends included, and the check refuses only those that do. A pupil's corrected count always comes from dates that passed that check. Every child on a roll is in exactly one pair, with or without a partner, and each pair is exactly one case. Two children are paired only if they have the same key, which is made from the name and birth date, or if the clerk said so. Unless the clerk has split them, two such children are never both left without a partner. Two who have no partners, and who look alike or matched before a roll corrected one of them, are put to the clerk, and held back, until that very pair has been answered.
 
 **Only tested:** making the key from a name, and what counts as looking alike. One child who's entered under two quite different names is counted as two.
 
@@ -49,9 +60,11 @@ Dates are written like 2026-10-09, and the files cover one school year at most. 
 **Only tested:** that files are read into the right dates, and that the table and the downloads show those lines.
 
 ### A child who left without appearing elsewhere stays listed until someone records an explanation
-**Proved:** a child who once attended is listed if both schools have lost them. A school has lost a child if it never saw them, if it has marked ten school days since it did, or if they were neither on its roll nor present on the latest day that it marked. So is a child who has attended neither school, if they were expected on a marked day or have been dropped from the roll. So is one who was last seen at their old school before they were due at the new one, from the first day that it marks without them, even while the old roll is still open. So is one who hasn't been seen since the roll withdrew them, once either school has marked a later school day. A child who was present on the latest day that either school marked isn't. Of those who are found, only an explanation takes one off the list, and it lapses if they're seen later and leave again. Just those whose child has been seen since are found to have lapsed, and one that's saved as lapsed never counts again. A mark under any of a child's ids counts. Merging in a newer roll keeps a record for every earlier child, with the same name and birth date or the same id, and never takes them for a child who was already enrolled beside them.
+**Proved:** a child who once attended is listed if both schools have lost them. A school has lost a child if it never saw them, if it has marked ten school days since it did, or if they were neither on its roll nor present on the latest day that it marked. So is a child who has attended neither school, if they were expected on a marked day or have been dropped from the roll. So is one who was last seen at their old school before they were due at the new one, from the first day that it marks without them, even while the old roll is still open. So is one whose last day attended was at just one school, if its roll has since withdrawn them, and either school has marked a later day on which it was open. A child who was present on the latest day that either school marked isn't. Of those who are found, only an explanation takes one off the list, and it lapses if they're seen later and leave again. One that has been saved as lapsed never counts again. A mark under any of a child's ids counts. Merging in a newer roll keeps a record for every earlier child, with the same name and birth date or the same id, and never takes them for a child who was already enrolled beside them.
 
-**Only tested:** reading the marks into the register, the reason that's given for each child, refusing a blank explanation, and saving a lapse before a file is loaded. Settlements play no part in the list. A file that no longer shows a departure, such as older marks, does take a child off it. It's proved that such children are found, unless the file shows them on a later day, and tested that the clerk is asked by name before it's loaded.
+**Only tested:** reading the marks into the register, the reason that's given for each child, refusing a blank explanation, and saving a lapse before a file is loaded. Settlements play no part in the list.
+
+Those proofs are about one set of files. A file that no longer shows a departure, such as older marks, does take a child off the list. It's proved that comparing the two sets finds every such child who isn't now seen on a later day. That the clerk is asked before the file is loaded is only tested.
 
 ### Settled shares are never replaced unless the case comes back to the clerk
 **Proved:** a pupil for whom a settlement is found is either held back, or funded at each school for just the share in the last such settlement, on every one of its school days. These are proved too:
@@ -62,7 +75,7 @@ Dates are written like 2026-10-09, and the files cover one school year at most. 
 
 Those proofs are of one step each. They stop at the hash under which a settlement is filed: it has 64 bits, and is taken to differ for different pupils.
 
-**Only tested:** those steps strung together over runs of newer files, that the page's buttons take them, how a reopened case is listed and shown, and that rolls which were corrected as asked open no case.
+**Only tested:** those steps strung together over runs of newer files, that the page's buttons take them, how a reopened case is listed and shown, and that rolls which were corrected as asked open no case, if that leaves nothing to settle.
 
 ### Everything else
 It's proved that "Start afresh" and "Restore the sample" erase nothing without a yes. That proof rests on Stet's experimental model of pages.
@@ -76,14 +89,14 @@ Telling apart the kinds of case that have no double claim or gap, the sentences 
 - **The handover** is the first day attended at the new school, and the old school keeps the child through their last day attended. Days in between go to neither, unless you choose "Old school until handover". If both schools marked the child present on the day of the move, that day is split between them and is the handover. Moving such a handover ends the split. A longer overlap counts as sharing, and its flag on the timeline is on the first day after that.
 - **Absence isn't leaving.** Up to nine missed school days at either end of an enrollment are still counted, except where a full-time pupil changes schools. Ten move the date.
 - **A gap needs both schools to be open.** The two often have different breaks, and a holiday at either isn't held against the child.
-- **Shared pupils** keep their recorded shares if those fit in 100%, even through weeks on end at one of the schools. Only before their first day at a school, or after their last, do ten of its days without them move a date. If the shares don't fit, they're cut to match attendance, in steps of 10%, and neither school is offered more than it claimed.
+- **Shared pupils** keep their recorded shares if those fit in 100%, even through weeks on end at one of the schools. The rule of ten missed days applies only at either end of their enrollment. If the shares don't fit, they're cut to match attendance, in steps of 10%, and neither school is offered more than it claimed.
 - **The line beside "Settle"** gives a shared pupil's first shares and their dates. If the sharing stops, it gives the last date that both schools have, and then who has the pupil full time and from when. It says so if there are more periods than it tells. Sharing that lasts until either calendar ends has no end date.
 - **An open case is funded at neither school** until it's settled, and nor are two children who may be one.
 - **The same name and birth date are one child,** whatever the case, accents or word order. A pair across the two rolls can be split. Two namesakes with one birth date on the same roll can't, so add a middle name to the file.
 - **A newer roll corrects a child** if a row has their id and either their name or their birth date, and their old name and birth date are gone. It doesn't if that row's child was already enrolled, as when a twin is given the other's id. A newcomer with a leaver's id and birth date can't be told from a correction, so the clerk is shown each one, and asked, before the roll is loaded.
 - **A name that was corrected stays with the child who had it.** If a later roll adds someone else by that name and birth date, they're a new pupil, and the clerk is asked before they're paired with a child of that name at the other school, unless the same happened there.
 - **Counts run to the end of each calendar,** even if the marks stop earlier. Marks on days when a school was shut are ignored.
-- **A settlement reopens** if newer files change that pupil's roll dates or their proposal, correct their name or birth date, or pair them differently, however clean the newer records look. The case is listed as "Records changed", shows what was settled, and is held back until it's settled again. The exception is when nothing is left to settle, and the rolls now give each school the settled share on every one of its school days. That pupil is counted as on the roll.
+- **A settlement reopens** if newer files change that pupil's roll dates or their proposal, correct their name or birth date, or pair them differently, however clean the newer records look. The case is listed as "Records changed", shows what was settled, and is held back until it's settled again. The exception is when nothing is left to settle, and the rolls now give each school the settled share on every one of its school days. That pupil is counted as on the roll. A settlement that left days to neither school is still a gap once the rolls agree with it, so it's settled once more.
 - **An explanation lapses for good** once any loaded marks show the child after it, even if later files have none for them, or those marks were a slip. A child whom a newer roll renames, pairs or parts is listed again too. Either way, what was recorded is shown beside them.
 - **Only the clerk takes a settlement back,** by "Reopen", or by splitting its pair with "Not the same child?". The records are then judged afresh, so any that are clean count as on the roll. But reopening a case that newer files had brought back never puts other shares in place of the settled ones.
 

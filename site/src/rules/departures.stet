@@ -283,8 +283,7 @@ pub fn unconfirmed(
     .sorted_by(found => found.last_seen?.day else Day.min_value())
 }
 
-// Those of the listed children whom other files would stop following, without having seen them
-// again.
+// The listed children whom other files would take off the list, without showing them again.
 pub fn taken_off(listed: [Departure], others: [Pupil], year: Year) -> List<Departure> {
   claim every it in listed {
     result.has(it) != any pupil in others {

@@ -185,7 +185,7 @@ fn pairs_under(key: Str, side: Side, answers: [Answer]) -> List<Both<Text>> {
 // The children without partners who may be one, and whom the clerk hasn't yet told apart.
 pub fn questions(pairs: [Both<Child?>], answers: [Answer]) -> List<Question> {
   // An answer about one look-alike, such as a twin, doesn't stop the clerk being asked about
-  // another. And no correction to a roll turns one child into two without a word from the clerk.
+  // another. Two whom a corrected roll has parted are asked about, however unlike they now look.
   claim every one in pairs {
     every other in pairs {
       if one.second is none

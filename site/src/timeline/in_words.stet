@@ -13,7 +13,9 @@ pub view Section(title: Str, lines: [Text], ...div) {
   if not lines.is_empty() {
     <div ...>
       <strong>{title}</strong>
-      <ul>for at, line in lines key at { <li>{line}</li> }</ul>
+      <ul>
+        for at, line in lines key at { <li>{line}</li> }
+      </ul>
     </div>
   }
 }
@@ -42,7 +44,8 @@ fn line(label: Str, items: [Text]) -> Text {
 
 // Runs of marked days, which only a day with another mark, or with none, breaks.
 fn spells(marked: [Day], taken: [Day]) -> List<Text> {
-  positions = marked.map<Int>(day => taken.find(day) else panic("marks are on days that were taken"))
+  positions =
+    marked.map<Int>(day => taken.find(day) else panic("marks are on days that were taken"))
   days.runs(positions).map(run => Span { from: taken[run.from], to: taken[run.to] }.label())
 }
 

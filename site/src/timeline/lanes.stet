@@ -66,12 +66,7 @@ pub fn holiday_label(holiday: Holiday) -> Text { "{holiday.name}, {holiday.span.
 pub view Holidays(calendar: Calendar, scale: Scale) {
   for at, holiday in calendar.holidays key at {
     shown = holiday.span.within(scale.window) else continue
-    <Piece
-      span={shown}
-      scale={scale}
-      class="holiday"
-      data-tip={holiday_label(holiday)}
-    >
+    <Piece span={shown} scale={scale} class="holiday" data-tip={holiday_label(holiday)}>
       if scale.width(shown) > 0.55 * F64(holiday.name.size) { {holiday.name} }
     </Piece>
   }

@@ -14,18 +14,8 @@ pub view YearChart(tallies: [Tally], year: Year) {
   <figure class="timeline year-chart" aria-label="Double claims and gaps on each date">
     <div class="timeline-body">
       <Axis scale={@shown}/>
-      <Columns
-        label="Claimed twice"
-        scale={@shown}
-        counts={@doubled}
-        class="doubled"
-      />
-      <Columns
-        label="At neither school"
-        scale={@shown}
-        counts={@in_gap}
-        class="in-gap"
-      />
+      <Columns label="Claimed twice" scale={@shown} counts={@doubled} class="doubled"/>
+      <Columns label="At neither school" scale={@shown} counts={@in_gap} class="in-gap"/>
     </div>
     <InWords>
       <Section title="Claimed twice" lines={column_labels(@doubled, year.span().from)}/>
