@@ -100,6 +100,49 @@ test "whatever a roll changes, a child who's listed again is shown with what was
     == List.filled(cards, Text("The new district asked for records."))
 }
 
+const not_shown = "The files now loaded don't show this departure."
+
+fn reasons(tab: BrowserTab) -> List<Text> {
+  go_to(tab, "/unconfirmed")
+  tab.texts(css(".unconfirmed .concern"))
+}
+
+fn downloaded(tab: BrowserTab) -> List<Text> {
+  tab.click("Download the list")
+  (tab.downloads().last() else panic("it was downloaded")).text().lines()[1..].map(it => Text(it))
+}
+
+test "older marks leave a child on the list, where she can be explained" {
+  gone = Story { ..stopped_attending(), attended: [stay(:first, "09-07", "09-25")] }
+  tab = gone.open()
+  expect listed(tab) == ["Ann Lee"]
+  load_newer(tab, :first, [Story { ..gone, marks_end: "09-30" }.marks_file(:first)])
+  for _ in 0..2 {
+    expect gone.funding(tab) == ["As on the roll | 70 | 70"]
+    expect reasons(tab) == ["Last seen at First school on Fri, Sep 25. {not_shown}"]
+    expect downloaded(tab) == ["Ann Lee,2016-03-14,2,2026-09-25,{not_shown},Unconfirmed,,,"]
+    tab.reload()
+  }
+
+  explain(tab, "Ann Lee")
+  expect listed(tab).is_empty() and tab.texts(css(".explained .name")) == ["Ann Lee"]
+  load_newer(tab, :first, [gone.marks_file(:first)])
+  expect listed(tab).is_empty() and tab.texts(css(".explained .name")) == ["Ann Lee"]
+}
+
+test "a reopened roll leaves a child on the list, until he's marked present again" {
+  ben = Story { ..ann([stay(:first, "09-07", "10-27")]), name: "Ben", marks_end: "10-30" }
+  tab = ben.open()
+  expect listed(tab) == ["Ben"]
+  reopened = Story { ..ben, recorded: [stay(:first, "09-07", "12-18")] }
+  load_newer(tab, :first, [reopened.roll_file(:first)])
+  expect reasons(tab) == ["Last seen at First school on Tue, Oct 27. {not_shown}"]
+
+  attended = ben.attended + [stay(:first, "11-02", "12-18")]
+  load_newer(tab, :first, [Story { ..reopened, attended, marks_end: "12-18" }.marks_file(:first)])
+  expect listed(tab).is_empty() and tab.count(css(".explained")) == 0
+}
+
 test "older marks don't take a child off the list unless the clerk agrees" {
   tab = stopped_attending().open()
   older = Story { ..stopped_attending(), marks_end: "10-09" }.marks_file(:first)
