@@ -4,12 +4,12 @@ import json { Json }
 import storage
 import ./drafts
 import ./rules/cases { Case }
-import ./rules/comparison { Comparison }
 import ./rules/departures { Departure, Explanation }
+import ./rules/findings { Findings }
 import ./rules/pairing { Answer }
 import ./rules/pupil { Pupil }
 import ./rules/queue
-import ./rules/records { Contents, Obstacle, Records }
+import ./rules/records { Contents, Records }
 import ./rules/settlements { Settlement, Settlements, Standing }
 import ./rules/sides { Both, Side }
 import ./rules/year { Year }
@@ -23,8 +23,6 @@ pub data Decisions {
 
 Decisions is Json
 
-pub type Progress = compared(Comparison) | blocked(Obstacle)
-
 // The records are large and seldom change, so they're saved apart from the decisions.
 live saved_records = storage.slot("records", sample.load())
 live saved_decisions = storage.slot("decisions", Decisions {})
@@ -36,27 +34,14 @@ pub live explanations = @saved_decisions.value.explanations
 
 pub live is_unreadable = @saved_records.is_unreadable or @saved_decisions.is_unreadable
 
-pub live progress = compare(@loaded, @answers)
+live findings = Findings.of(@loaded, @answers)
 
-pub live pupils = if @progress is :compared(found) {
-  found.cases.map(case => case.pupil)
-} else {
-  []
-}
-
-pub live unconfirmed = if @progress is :compared(found) {
-  departures.unconfirmed(@pupils, found.year, @explanations)
-} else {
-  []
-}
+pub live progress = @findings.progress
+pub live unconfirmed = departures.unconfirmed(@findings.departed, @explanations)
+pub live explained = departures.explained(@findings.departed, @explanations)
 
 pub live queued = if @progress is :compared(found) { queue.items(found, @settled) } else { [] }
 pub live open_count = @queued.count(item => item.group == :open)
-
-fn compare(files: Records, given: [Answer]) -> Progress {
-  schools = files.schools() catch obstacle { return :blocked(obstacle) }
-  :compared(comparison.compare(schools, given))
-}
 
 pub fn standing(case: Case, year: Year) -> Standing { settlements.standing(case, year, @settled) }
 
@@ -86,13 +71,13 @@ pub fn unlisted_by(side: Side, contents: Contents) -> List<Departure> {
   if @unconfirmed.is_empty() { return [] }
   var files = copy @loaded
   files.folders.at(side).load(contents)
-  :compared(found) = compare(files, @answers) else return @unconfirmed
+  :compared(found) = Findings.of(files, @answers).progress else return @unconfirmed
   departures.taken_off(@unconfirmed, found.cases.map(case => case.pupil), found.year)
 }
 
 pub fn load(side: Side, contents: Contents) {
   // The marks that show an explanation to have lapsed may be about to go.
-  for key in departures.lapsed_keys(@pupils, @explanations) {
+  for key in departures.lapsed_keys(@findings.pupils, @explanations) {
     @saved_decisions.change(it => {
       if edit it.explanations.get(key) is some(found) { found.has_lapsed = true }
     })

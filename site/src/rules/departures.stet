@@ -262,25 +262,14 @@ pub fn on_file(pupil: Pupil, explanations: Map<Text, Explanation>) -> List<Expla
 }
 
 // The children to look for, beginning with the one who has been gone longest.
-pub fn unconfirmed(
-  pupils: [Pupil],
-  year: Year,
-  explanations: Map<Text, Explanation>,
-) -> List<Departure> {
-  claim every pupil in pupils {
-    if departure(pupil, year) is some(found) and explanation_for(found, explanations) is none {
-      result.has(found)
-    }
+pub fn unconfirmed(departed: [Departure], explanations: Map<Text, Explanation>) -> List<Departure> {
+  claim every it: Departure {
+    result.has(it) == (departed.has(it) and explanation_for(it, explanations) is none)
   }
 
-  claim every found in result {
-    is_unaccounted_for(found.pupil, year) and explanation_for(found, explanations) is none
-  }
-
-  pupils
-    .filter_map(pupil => departure(pupil, year))
-    .filter(found => explanation_for(found, explanations) is none)
-    .sorted_by(found => found.last_seen?.day else Day.min_value())
+  departed
+    .filter(it => explanation_for(it, explanations) is none)
+    .sorted_by(it => it.last_seen?.day else Day.min_value())
 }
 
 // The listed children whom other files would take off the list, without showing them again.
@@ -301,15 +290,10 @@ pub fn taken_off(listed: [Departure], others: [Pupil], year: Year) -> List<Depar
 }
 
 pub fn explained(
-  pupils: [Pupil],
-  year: Year,
+  departed: [Departure],
   explanations: Map<Text, Explanation>,
 ) -> List<(Departure, Explanation)> {
-  pupils.filter_map(pupil => {
-    found = try departure(pupil, year)
-    explanation = try explanation_for(found, explanations)
-    (found, explanation)
-  })
+  departed.filter_map(it => (it, try explanation_for(it, explanations)))
 }
 
 // Counted at the school that saw the child last, unless its marks stop before they left, or else at

@@ -44,11 +44,15 @@ test "a child who starts after the marks end isn't late yet" {
   expect departure(pupil_with([stay(:first, "10-30", "11-27")], []), year) is not none
 }
 
+fn after(attended: [Stay]) -> Departure {
+  departure(pupil_with(attended, attended), fall()) else panic("she has left")
+}
+
 test "an explanation lasts until the child is seen again" {
   left = [stay(:first, "09-07", "10-02")]
   left_again = left[..] + [stay(:first, "11-02", "11-06")]
   var explanations = Map<Text, Explanation>()
-  expect unconfirmed([pupil_with(left, left)], fall(), explanations).size == 1
+  expect unconfirmed([after(left)], explanations).size == 1
 
   explanations["ann"] = Explanation {
     outcome: :moved_away,
@@ -58,9 +62,9 @@ test "an explanation lasts until the child is seen again" {
     last_seen: on("10-02"),
   }
 
-  expect unconfirmed([pupil_with(left, left)], fall(), explanations).is_empty()
-  expect explained([pupil_with(left, left)], fall(), explanations).size == 1
-  expect unconfirmed([pupil_with(left_again, left_again)], fall(), explanations).size == 1
+  expect unconfirmed([after(left)], explanations).is_empty()
+  expect explained([after(left)], explanations).size == 1
+  expect unconfirmed([after(left_again)], explanations).size == 1
 }
 
 test "a child who never came is still listed once they're dropped from the roll" {

@@ -22,8 +22,6 @@ view UnconfirmedScreen() at "/unconfirmed" in Frame {
 }
 
 view Lists(year: Year) {
-  live explained = departures.explained(office.pupils, year, office.explanations)
-
   <main class="flow">
     <header>
       <hgroup>
@@ -35,7 +33,7 @@ view Lists(year: Year) {
       <DownloadButton
         on.click={save_csv(
           "unconfirmed-arrivals.csv",
-          reports.arrivals(office.unconfirmed, @explained, year),
+          reports.arrivals(office.unconfirmed, office.explained, year),
         )}
       >
         "Download the list"
@@ -51,11 +49,11 @@ view Lists(year: Year) {
         <Missing departure={departure} year={year}/>
       }
     </ul>
-    if not @explained.is_empty() {
+    if not office.explained.is_empty() {
       <section>
         <h2>"Explained"</h2>
         <ul class="children explained">
-          for (departure, explanation) in @explained key departure.pupil.key {
+          for (departure, explanation) in office.explained key departure.pupil.key {
             <Explained departure={departure} explanation={explanation} year={year}/>
           }
         </ul>
