@@ -1,0 +1,106 @@
+import ./days { Day }
+import ./sides { Both, Side }
+import ./stays { Stay }
+import ../files/reading
+import ../helpers { on, stay }
+import ../two_schools { Story, calendar_file }
+
+table Start | day: Str {
+  september | "09-07"
+  october   | "10-05"
+  november  | "11-02"
+}
+
+table End   | day: Str {
+  september | "09-25"
+  october   | "10-27"
+  november  | "11-06"
+  december  | "12-18"
+}
+
+data Spell { from: Start, to: End }
+
+fn stays_in(spell: Spell?, side: Side) -> List<Stay> {
+  it = spell else return []
+  if on(it.from.day) > on(it.to.day) { [] } else { [stay(side, it.from.day, it.to.day)] }
+}
+
+// A roll may drop Ann, or rename her, which parts or pairs her two records. A file from last year
+// stops the schools being compared.
+type NextFile =
+  | roll(Spell?, is_renamed: Bool)
+  | marks(Spell?, End)
+  | calendar(End)
+  | last_years_marks
+  | last_years_calendar
+
+fn ann(spell: Spell?, side: Side) -> Story {
+  Story { name: "Ann Lee", recorded: stays_in(spell, side), attended: stays_in(spell, side) }
+}
+
+fn NextFile.text(self, side: Side) -> Text {
+  match self {
+    :roll(spell, is_renamed) => {
+      Story { ..ann(spell, side), name: if is_renamed { "Zoe Park" } else { "Ann Lee" } }.roll_file(
+        side
+      )
+    }
+    :marks(spell, end) => Story { ..ann(spell, side), marks_end: end.day }.marks_file(side)
+    :calendar(end) => calendar_file(side).replace("12-18", end.day)
+    :last_years_marks => ann(none, side).marks_file(side).replace("2026", "2025")
+    :last_years_calendar => calendar_file(side).replace("2026", "2025")
+  }
+}
+
+// The last day on which some marks have Ann present.
+fn last_marked(marks: Str) -> Day? {
+  marks.lines()
+    .filter_map(line => days.parse(try (try line.strip_prefix("2,")).strip_suffix(",P")))
+    .max()
+}
+
+fn anns_at(side: Side, departed: [Departure]) -> Departure? {
+  departed.first_where(it => it.pupil.records.at(side) is some(child) and child.ids.has("2"))
+}
+
+test "whatever files are loaded, a child stays listed until she's seen on a later day" (
+  steps: List<(Side, NextFile)>,
+) {
+  set_time_limit(120s)
+  var files = Records.empty(), marks = Both<Text> { first: "", second: "" }
+  for side in Side.all {
+    story = ann(Spell { from: :september, to: :october }, :first)
+    marks.at(side) = story.marks_file(side)
+    for file in [calendar_file(side), story.roll_file(side), marks.at(side)] {
+      files.folders.at(side).load(reading.read(file))
+    }
+  }
+
+  var before = Findings.of(files, []).departed
+  expect before.size == 1
+  for (side, next) in steps {
+    if next is :marks(_, _) | :last_years_marks { marks.at(side) = next.text(side) }
+    files.folders.at(side).load(reading.read(next.text(side)))
+    after = Findings.of(files, []).departed
+
+    marked = Side.all.filter_map(it => last_marked(marks.at(it))).max() else 0
+    for then in before {
+      school = then.last_seen?.side else then.pupil.schools()[0]
+      if anns_at(school, [then]) is none or marked > (then.last_seen?.day else 0) { continue }
+      expect anns_at(school, after) is not none
+      now = anns_at(school, after) else continue
+      expect (now.last_seen?.day else 0) >= (then.last_seen?.day else 0)
+      if now.pupil.key == then.pupil.key { expect now.last_seen?.day == then.last_seen?.day }
+    }
+
+    // Nobody is listed unless they were already, or these files alone would list them.
+    alone = Findings.of(Records { folders: files.folders }, []).departed
+    for now in after {
+      expect alone.any(it => it.pupil.key == now.pupil.key)
+        or now.pupil.schools()
+          .any(it => anns_at(it, [now]) is not none and anns_at(it, before) is not none)
+    }
+
+    before = after
+  }
+}
