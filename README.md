@@ -64,7 +64,12 @@ Dates are written like 2026-10-09, and the files cover one school year at most. 
 
 **Only tested:** reading the marks into the register, the reason that's given for each child, refusing a blank explanation, and saving a lapse before a file is loaded. Settlements play no part in the list.
 
-Those proofs are about one set of files. A file that no longer shows a departure, such as older marks, does take a child off the list. It's proved that comparing the two sets finds every such child who isn't now seen on a later day. That the clerk is asked before the file is loaded is only tested.
+### Whatever files are loaded, a listed child stays listed until they're explained or seen on a later day
+Counts and cases follow the loaded files, and the list also remembers who was on it.
+
+**Proved:** loading a file saves everyone whom it's given as missing. Each of those is still missing afterwards, and last seen no earlier, unless the marks have them present on a later day. That holds however they're renamed, paired or parted, and even if the schools can no longer be compared. Nobody is listed unless the loaded files show that they left, or they were saved like this and haven't been seen since.
+
+**Only tested:** that the page gives each load the children who were missing, those steps strung together over runs of files, the warning before a file that hides a departure, and that "Start afresh" and "Restore the sample" forget the list.
 
 ### Settled shares are never replaced unless the case comes back to the clerk
 **Proved:** a pupil for whom a settlement is found is either held back, or funded at each school for just the share in the last such settlement, on every one of its school days. These are proved too:
@@ -97,7 +102,8 @@ Telling apart the kinds of case that have no double claim or gap, the sentences 
 - **A name that was corrected stays with the child who had it.** If a later roll adds someone else by that name and birth date, they're a new pupil, and the clerk is asked before they're paired with a child of that name at the other school, unless the same happened there.
 - **Counts run to the end of each calendar,** even if the marks stop earlier. Marks on days when a school was shut are ignored.
 - **A settlement reopens** if newer files change that pupil's roll dates or their proposal, correct their name or birth date, or pair them differently, however clean the newer records look. The case is listed as "Records changed", shows what was settled, and is held back until it's settled again. The exception is when nothing is left to settle, and the rolls now give each school the settled share on every one of its school days. That pupil is counted as on the roll. A settlement that left days to neither school is still a gap once the rolls agree with it, so it's settled once more.
-- **An explanation lapses for good** once any loaded marks show the child after it, even if later files have none for them, or those marks were a slip. A child whom a newer roll renames, pairs or parts is listed again too. Either way, what was recorded is shown beside them.
+- **A listed child keeps their last-seen date,** even if newer marks have only an earlier one. If the loaded files don't show the departure, the reason says so, and the days unseen are shown as "?". The same goes for a child who has been explained, so that the explanation can still be taken back. Files that are dropped together are loaded one by one, so a child whom one of them lists stays listed too.
+- **An explanation lapses for good** once any loaded marks show the child after it, even if later files have none for them, or those marks were a slip. A child whom a newer roll renames, pairs or parts is listed again too, until a roll undoes that. Either way, what was recorded is shown beside them.
 - **Only the clerk takes a settlement back,** by "Reopen", or by splitting its pair with "Not the same child?". The records are then judged afresh, so any that are clean count as on the roll. But reopening a case that newer files had brought back never puts other shares in place of the settled ones.
 
 ## The code

@@ -34,7 +34,7 @@ pub live explanations = @saved_decisions.value.explanations
 
 pub live is_unreadable = @saved_records.is_unreadable or @saved_decisions.is_unreadable
 
-live findings = Findings.of(@loaded, @answers)
+pub live findings = Findings.of(@loaded, @answers)
 
 pub live progress = @findings.progress
 pub live unconfirmed = departures.unconfirmed(@findings.departed, @explanations)
@@ -66,13 +66,12 @@ pub fn explain(key: Str, explanation: Explanation?) {
   })
 }
 
-// The children who would leave the list, with no explanation or sighting, if a file were loaded.
-pub fn unlisted_by(side: Side, contents: Contents) -> List<Departure> {
+// The listed children whose departure would no longer be shown if a file were loaded.
+pub fn hidden_by(side: Side, contents: Contents) -> List<Departure> {
   if @unconfirmed.is_empty() { return [] }
   var files = copy @loaded
-  files.folders.at(side).load(contents)
-  :compared(found) = Findings.of(files, @answers).progress else return @unconfirmed
-  departures.taken_off(@unconfirmed, found.cases.map(case => case.pupil), found.year)
+  files.load(side, contents, @findings.missing())
+  departures.hidden(@unconfirmed, Findings.of(files, @answers).departed)
 }
 
 pub fn load(side: Side, contents: Contents) {
@@ -83,10 +82,8 @@ pub fn load(side: Side, contents: Contents) {
     })
   }
 
-  @saved_records.change(it => {
-    it.folders.at(side).load(contents)
-    it.is_sample = false
-  })
+  missing = @findings.missing()
+  @saved_records.change(it => it.load(side, contents, missing))
 }
 
 // A name that's blank, or the same as the other school's, is turned down.

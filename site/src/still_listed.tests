@@ -143,18 +143,14 @@ test "a reopened roll leaves a child on the list, until he's marked present agai
   expect listed(tab).is_empty() and tab.count(css(".explained")) == 0
 }
 
-test "older marks don't take a child off the list unless the clerk agrees" {
+test "the clerk is warned of marks that hide a departure, and can keep the ones that show it" {
   tab = stopped_attending().open()
-  older = Story { ..stopped_attending(), marks_end: "10-09" }.marks_file(:first)
   go_to(tab, "/files")
-  drop(tab, :first, [older])
-  expect tab.is_visible("This file takes 1 child off the unconfirmed list")
-  expect tab.has_text(css("dialog"), "Ann Lee")
+  drop(tab, :first, [NextFile.older_marks.file()])
+  expect tab.is_visible("This file doesn't show that 1 child is missing")
+  expect tab.has_text(css("dialog"), "Ann Lee will stay on the unconfirmed list.")
   tab.click("Cancel")
-  expect listed(tab) == ["Ann Lee"]
-
-  load_newer(tab, :first, [older])
-  expect listed(tab).is_empty()
+  expect reasons(tab)[0].ends_with("Still on First school's roll, but no longer attending.")
 }
 
 // Files that show a missing child again, or leave her missing, or only hide that she is.
@@ -178,7 +174,7 @@ fn NextFile.file(self) -> Text {
   }
 }
 
-test "whatever file is loaded, a child stays listed until she's seen or the clerk says yes" {
+test "whatever file is loaded, a child stays listed until she's seen" {
   set_time_limit(120s)
   next = each(NextFile.all)
   withdrawn = Story { ..leaver(), marks_end: "10-09" }
@@ -186,9 +182,38 @@ test "whatever file is loaded, a child stays listed until she's seen or the cler
   go_to(tab, "/files")
   drop(tab, :first, [next.file()])
   was_asked = tab.is_visible("Load it")
-  if was_asked { tab.click("Cancel") }
+  if was_asked { tab.click("Load it") }
   expect listed(tab).is_empty() == next.finds_her
   expect was_asked == next.is_asked_about
+  expect reasons(tab).has("Last seen at First school on Fri, Oct 2. {not_shown}") == was_asked
+}
+
+test "while the schools can't be compared, a listed child is still shown and can be explained" {
+  tab = stopped_attending().open()
+  load_newer(tab, :first, [NextFile.last_years.file()])
+  tab.reload()
+  expect listed(tab) == ["Ann Lee"] and tab.texts(css(".unseen strong")) == ["?"]
+  expect tab.has_text(css(".alert.warning"), "None of First school's marks")
+  expect downloaded(tab) == ["Ann Lee,2016-03-14,2,2026-10-02,{not_shown},Unconfirmed,,,"]
+  explain(tab, "Ann Lee")
+  expect not tab.is_visible("Every child is accounted for")
+
+  // Her explanation can be taken back, however many files have come since.
+  load_newer(tab, :first, [NextFile.older_marks.file()])
+  expect listed(tab).is_empty() and tab.is_visible("Every child is accounted for")
+  tab.click("Put Ann Lee back on the list")
+  expect listed(tab) == ["Ann Lee"]
+}
+
+test "erasing everything forgets who was listed" {
+  tab = stopped_attending().open()
+  load_newer(tab, :first, [NextFile.older_marks.file()])
+  go_to(tab, "/files")
+  tab.click(each("Start afresh", "Restore the sample"))
+  expect tab.stored(:local, "records") is some(saved) and saved.contains("ann-lee")
+  tab.click("Erase")
+  expect tab.stored(:local, "records") is some(left) and not left.contains("ann-lee")
+  expect not listed(tab).has("Ann Lee")
 }
 
 test "a newcomer with a leaver's id and birth date doesn't replace her unless the clerk agrees" {

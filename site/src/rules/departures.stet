@@ -1,9 +1,10 @@
-// Finds the children who left without appearing elsewhere. This goes by the rolls and the marks
-// alone, so no settlement can take a child off the list.
+// Finds the children who left without appearing elsewhere. This goes by the rolls, the marks and
+// who was listed before, so no settlement can take a child off the list.
 import json { Json }
 import ./days { Day }
+import ./listings { Listing }
 import ./pupil { Pupil }
-import ./sides { Side }
+import ./sides { Both, Side }
 import ./year { Year, long_absence }
 import ./stays { Stay }
 
@@ -14,6 +15,7 @@ pub type Concern =
   | withdrawn(side: Side, on: Day)
   | stopped_attending(side: Side)
   | left_off_roll(side: Side)
+  | not_shown
 
 pub data Departure { pupil: Pupil, last_seen: Sighting?, concern: Concern }
 
@@ -49,7 +51,27 @@ pub fn last_seen(pupil: Pupil) -> Sighting? {
     }
   }
 
-  match (pupil.present.first.max(), pupil.present.second.max()) {
+  later_of(sides.both(side => pupil.present.at(side).max()))
+}
+
+// The same, but counting what was seen of a listed child in marks that have since been replaced.
+fn last_known(pupil: Pupil, listed: [Listing]) -> Sighting? {
+  claim is_last_known(result, pupil, listed)
+
+  later_of(sides.both(side => listings.last_day_at(side, pupil, listed)))
+}
+
+pub spec fn is_last_known(last: Sighting?, pupil: Pupil, listed: [Listing]) -> Bool {
+  (if last is some(seen) { listings.was_at(seen.side, seen.day, pupil, listed) })
+    and every side: Side {
+      every day: Day {
+        if listings.was_at(side, day, pupil, listed) { last is some(seen) and day <= seen.day }
+      }
+    }
+}
+
+fn later_of(last_days: Both<Day?>) -> Sighting? {
+  match (last_days.first, last_days.second) {
     (some(day), some(other)) if day >= other => Sighting { side: :first, day }
     (_, some(day)) => Sighting { side: :second, day }
     (some(day), none) => Sighting { side: :first, day }
@@ -183,16 +205,35 @@ fn is_yet_to_start(pupil: Pupil, year: Year) -> Bool {
   })
 }
 
-pub fn departure(pupil: Pupil, year: Year) -> Departure? {
-  claim (result is not none) == is_unaccounted_for(pupil, year)
-  claim if result is some(found) { found.pupil == pupil and found.last_seen == last_seen(pupil) }
+pub fn departure(pupil: Pupil, year: Year, listed: [Listing] = []) -> Departure? {
+  claim (result is not none)
+    == (is_unaccounted_for(pupil, year) or listings.is_unseen_since_listed(pupil, listed))
+  claim if result is some(found) {
+    found.pupil == pupil and is_last_known(found.last_seen, pupil, listed)
+  }
 
-  if not is_unaccounted_for(pupil, year) { return none }
-  seen = last_seen(pupil)
+  if not is_unaccounted_for(pupil, year) { return still_missing(pupil, listed) }
+  seen = last_known(pupil, listed)
   Departure { pupil, last_seen: seen, concern: concern(pupil, seen, year) }
 }
 
+// A child who was listed stays so until they're seen on a later day, whatever else the files say.
+pub fn still_missing(pupil: Pupil, listed: [Listing]) -> Departure? {
+  claim (result is not none) == listings.is_unseen_since_listed(pupil, listed)
+  claim if result is some(found) {
+    found.pupil == pupil and is_last_known(found.last_seen, pupil, listed)
+  }
+
+  if not listings.is_still_missing(pupil, listed) { return none }
+  Departure { pupil, last_seen: last_known(pupil, listed), concern: :not_shown }
+}
+
 fn concern(pupil: Pupil, seen: Sighting?, year: Year) -> Concern {
+  // Marks that stop before the child was last seen can only show some earlier absence.
+  if seen is some(it) and Side.all.all(side => days_missed(side, it.day, year) == 0) {
+    return :not_shown
+  }
+
   unattended =
     pupil.recorded.filter(stay => pupil.present.at(stay.side).all(day => day < stay.span.from))
   if unattended.min_by(stay => stay.span.from) is some(stay)
@@ -272,21 +313,10 @@ pub fn unconfirmed(departed: [Departure], explanations: Map<Text, Explanation>) 
     .sorted_by(it => it.last_seen?.day else Day.min_value())
 }
 
-// The listed children whom other files would take off the list, without showing them again.
-pub fn taken_off(listed: [Departure], others: [Pupil], year: Year) -> List<Departure> {
-  claim every it in listed {
-    result.has(it) != any pupil in others {
-      pupil.keys().has(it.pupil.key)
-        and (is_unaccounted_for(pupil, year)
-          or last_seen(pupil) is some(seen)
-            and (if it.last_seen is some(known) { known.day < seen.day }))
-    }
-  }
-
-  listed.filter(it => not others.any(pupil => {
-    pupil.keys().has(it.pupil.key)
-      and (is_later(last_seen(pupil), it.last_seen?.day) or is_unaccounted_for(pupil, year))
-  }))
+// Those of the children whose departure these files show, and others wouldn't.
+pub fn hidden(departed: [Departure], by_others: [Departure]) -> List<Departure> {
+  not_shown = by_others.filter(it => it.concern == :not_shown).flat_map(it => it.pupil.keys())
+  departed.filter(it => it.concern != :not_shown and not_shown.has(it.pupil.key))
 }
 
 pub fn explained(
@@ -297,8 +327,9 @@ pub fn explained(
 }
 
 // Counted at the school that saw the child last, unless its marks stop before they left, or else at
-// the one that has them on record.
-pub fn Departure.days_unseen(self, year: Year) -> Int {
+// the one that has them on record. Files that don't show the departure can't tell.
+pub fn Departure.days_unseen(self, year: Year) -> Int? {
+  if @concern == :not_shown { return none }
   if @last_seen is some(seen) {
     side = if left_after_marks_end(seen.side, @pupil, year) { seen.side.other() } else { seen.side }
     return days_missed(side, seen.day, year)

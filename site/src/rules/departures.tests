@@ -101,3 +101,23 @@ test "a child hasn't left because their school's year ends before the other's" {
   stayed = [stay(:first, "09-07", "11-20")]
   expect departure(pupil_with(stayed, stayed), year) is none
 }
+
+test "a listed child keeps her last sighting, though the files now have only an earlier one" {
+  listed = [Listing { side: :first, key: "ann", last_seen: on("11-06") }]
+  ann = pupil_with([stay(:first, "09-07", "11-27")], [stay(:first, "09-07", "09-25")])
+  var year = fall()
+  expect departure(ann, year, listed: listed)?.last_seen?.day == on("11-06")
+  expect departure(ann, year, listed: listed)?.concern == :stopped_attending(:first)
+
+  for side in Side.all { year.taken.at(side).retain(day => day <= on("10-30")) }
+  expect departure(ann, year, listed: listed)?.last_seen?.day == on("11-06")
+  expect departure(ann, year, listed: listed)?.concern == :not_shown
+}
+
+test "a mark at either school ends a listing, but not one on the day that she was last seen" {
+  listed = [Listing { side: :first, key: "ann", last_seen: on("10-02") }]
+  left = stay(:first, "09-07", "10-02")
+  (to, is_missing) = each(("10-02", true), ("10-05", false))
+  attended = [left, stay(:second, "10-02", to)]
+  expect (still_missing(pupil_with(attended, attended), listed) is not none) == is_missing
+}

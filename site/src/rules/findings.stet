@@ -1,14 +1,23 @@
 // All that follows from the loaded files, and from the clerk's answers about who is who.
+import ./cases { Case }
 import ./comparison { Comparison }
 import ./departures { Departure }
+import ./listings
 import ./pairing { Answer }
 import ./pupil { Pupil }
 import ./records { Obstacle, Records }
+import ./roll { Child }
+import ./sides { Side }
+import ./year { Year }
+
+part proofs/findings
 
 pub type Progress = compared(Comparison) | blocked(Obstacle)
 
 pub data Findings {
   progress: Progress,
+  // There's a year, and there are pupils, once all six files are in.
+  year: Year? = none,
   pupils: List<Pupil> = [],
   // The children who left without appearing elsewhere, whether or not they've been explained.
   departed: List<Departure> = [],
@@ -17,17 +26,61 @@ pub data Findings {
 pub fn Findings.of(files: Records, answers: [Answer]) -> Findings {
   claim if result.progress is :compared(found) {
     every case in found.cases {
-      if departures.departure(case.pupil, found.year) is some(it) { result.departed.has(it) }
+      if departures.departure(case.pupil, found.year, listed: files.listed) is some(it) {
+        result.departed.has(it)
+      }
     }
   }
 
   claim every it in result.departed {
-    result.progress is :compared(found) and departures.is_unaccounted_for(it.pupil, found.year)
+    listings.is_unseen_since_listed(it.pupil, files.listed)
+      or result.progress is :compared(found) and departures.is_unaccounted_for(it.pupil, found.year)
   }
 
-  schools = files.schools() catch obstacle { return Findings { progress: :blocked(obstacle) } }
+  claim result.follow_from(files)
+
+  schools = files.schools() catch obstacle { return blocked(obstacle, files, answers) }
   compared = comparison.compare(schools, answers)
+  year = compared.year
   pupils = compared.cases.map(case => case.pupil)
-  departed = pupils.filter_map(pupil => departures.departure(pupil, compared.year))
-  Findings { progress: :compared(compared), pupils, departed }
+  prove schools.first.roll == files.folders.first.roll
+    and schools.second.roll == files.folders.second.roll
+  proof cases_have_everyone(compared.cases, files)
+  departed = pupils.filter_map(pupil => departures.departure(pupil, year, listed: files.listed))
+  Findings { progress: :compared(compared), year, pupils, departed }
 }
+
+// Whether or not the schools can be compared, whoever was listed and hasn't been seen is missing.
+spec fn Findings.follow_from(self, files: Records) -> Bool {
+  (if files.as_loaded() is none { @departed.is_empty() } else { has_everyone(@pupils, files) })
+    and (every pupil in @pupils {
+      if listings.is_unseen_since_listed(pupil, files.listed) {
+        any it in @departed { it.pupil == pupil }
+      }
+    })
+    and every it in @departed {
+      @pupils.has(it.pupil) and departures.is_last_known(it.last_seen, it.pupil, files.listed)
+    }
+}
+
+// The pupils' records are just the children on the two rolls.
+spec fn has_everyone(pupils: [Pupil], files: Records) -> Bool {
+  every side: Side {
+    every child: Child {
+      files.folders.at(side).roll.has(child)
+        == any pupil in pupils { pupil.records.at(side) == child }
+    }
+  }
+}
+
+// Files that can't be compared put nobody on the list, and don't empty it either.
+fn blocked(obstacle: Obstacle, files: Records, answers: [Answer]) -> Findings {
+  schools = files.as_loaded() else return Findings { progress: :blocked(obstacle) }
+  year = Year.of(schools)
+  pupils = pairing.pair(sides.both(side => schools.at(side).roll), answers)
+    .map(records => Pupil.of(records, schools, year, answers))
+  departed = pupils.filter_map(pupil => departures.still_missing(pupil, files.listed))
+  Findings { progress: :blocked(obstacle), year, pupils, departed }
+}
+
+pub fn Findings.missing(self) -> List<Pupil> { @departed.map(it => it.pupil) }

@@ -80,7 +80,7 @@ test "whatever files are loaded, a child stays listed until she's seen on a late
   expect before.size == 1
   for (side, next) in steps {
     if next is :marks(_, _) | :last_years_marks { marks.at(side) = next.text(side) }
-    files.folders.at(side).load(reading.read(next.text(side)))
+    files.load(side, reading.read(next.text(side)), before.map(it => it.pupil))
     after = Findings.of(files, []).departed
 
     marked = Side.all.filter_map(it => last_marked(marks.at(it))).max() else 0

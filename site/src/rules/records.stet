@@ -1,6 +1,8 @@
 // The files that have been loaded so far.
 import json { Json }
 import ./calendar { Calendar }
+import ./listings { Listing }
+import ./pupil { Pupil }
 import ./register { Register }
 import ./roll { Child }
 import ./sides { Both, Side }
@@ -15,7 +17,7 @@ pub data Folder {
   register: Register? = none,
 }
 
-pub data Records { folders: Both<Folder>, is_sample: Bool = false }
+pub data Records { folders: Both<Folder>, is_sample: Bool = false, listed: List<Listing> = [] }
 pub Records is Json
 
 // Why the schools can't be compared yet.
@@ -38,17 +40,38 @@ pub fn Folder.load(edit self, contents: Contents) {
   }
 }
 
+// The missing pupils are those of the files as they were, and this one may not show that they left.
+pub fn Records.load(edit self, side: Side, contents: Contents, missing: [Pupil]) {
+  claim @follows(old self, missing)
+
+  @listed = listings.renewed(@listed, missing)
+  @folders.at(side).load(contents)
+  @is_sample = false
+}
+
+// The missing pupils are listed, no child has gone from a roll, and no file has gone unreplaced.
+pub spec fn Records.follows(self, before: Records, missing: [Pupil]) -> Bool {
+  listings.covers(@listed, missing, before.listed)
+    and (before.as_loaded() is none or @as_loaded() is not none)
+    and every side: Side {
+      every child in before.folders.at(side).roll {
+        any kept in @folders.at(side).roll { kept.has_had(child.key) }
+      }
+    }
+}
+
 fn Folder.school(self) -> School? {
   if @roll.is_empty() { return none }
   School { name: @name, calendar: try @calendar, roll: @roll, register: try @register }
 }
 
-pub fn Records.schools(self) -> Both<School> fails Obstacle {
-  schools = Both {
-    first: @folders.first.school() else fail Obstacle.files_missing,
-    second: @folders.second.school() else fail Obstacle.files_missing,
-  }
+// The two schools once all six files are in, whether or not those fit together.
+pub fn Records.as_loaded(self) -> Both<School>? {
+  Both { first: try @folders.first.school(), second: try @folders.second.school() }
+}
 
+pub fn Records.schools(self) -> Both<School> fails Obstacle {
+  schools = @as_loaded() else fail Obstacle.files_missing
   if schools.first.calendar.span().within(schools.second.calendar.span()) is none {
     fail Obstacle.different_years
   }

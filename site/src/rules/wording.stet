@@ -111,6 +111,7 @@ pub fn concern(departure: Departure, year: Year) -> Text {
     :stopped_attending(side) => "Still on {year.names.at(side)}'s roll, but no longer attending."
     :left_off_roll(side) =>
       "Missing from {year.names.at(side)}'s newest roll, with no leaving date."
+    :not_shown => "The files now loaded don't show this departure."
   }
 }
 

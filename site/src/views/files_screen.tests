@@ -52,7 +52,7 @@ test "files that don't fit each other are pointed out" {
   ]
 
   drop(tab, :first, ["id,date,mark\nM1040,2025-09-02,P"])
-  expect tab.has_text(css("dialog"), "off the unconfirmed list")
+  expect tab.has_text(css("dialog"), "will stay on the unconfirmed list")
   tab.click("Load it")
   expect tab.is_visible("None of Marlow Street's marks falls on one of its school days.")
   drop(tab, :first, ["kind,from,to\nterm,2025-09-01,2025-12-19"])

@@ -66,7 +66,7 @@ fn is_meant(side: Side, contents: Contents) -> Bool {
   cautions = [
     dropped(side, contents),
     corrected(side, contents),
-    unlisted(side, contents),
+    hidden(side, contents),
   ].filter_map(it => it)
   first = cautions.first() else return true
   more = cautions[1..].map(it => "\n\n{it.title}:\n{it.detail}").join("")
@@ -99,12 +99,12 @@ fn corrected(side: Side, contents: Contents) -> Caution? {
 
 fn identity(child: Child) -> Text { "{child.name} ({days.with_year(child.born)})" }
 
-fn unlisted(side: Side, contents: Contents) -> Caution? {
-  names = office.unlisted_by(side, contents).map(it => it.pupil.name)
+fn hidden(side: Side, contents: Contents) -> Caution? {
+  names = office.hidden_by(side, contents).map(it => it.pupil.name)
   if names.is_empty() { return none }
   Caution {
-    title: "This file takes {names.size.with_noun("child", "children")} off the unconfirmed list",
-    detail: "Nobody has seen or explained {checks.first_few(names)}. It may be older than the file that it replaces, or from another year.",
+    title: "This file doesn't show that {names.size.with_noun("child is", "children are")} missing",
+    detail: "It may be older than the file that it replaces, or from another year. The counts will follow it, but {checks.first_few(names)} will stay on the unconfirmed list.",
   }
 }
 

@@ -15,9 +15,10 @@ import ../rules/year { Year }
 
 view UnconfirmedScreen() at "/unconfirmed" in Frame {
   <title>"Unconfirmed arrivals"</title>
-  match office.progress {
-    :compared(compared) => <Lists year={compared.year}/>
-    :blocked(obstacle) => <NotReady obstacle={obstacle}/>
+  if office.progress is :blocked(obstacle) and office.findings.departed.is_empty() {
+    <NotReady obstacle={obstacle}/>
+  } else if office.findings.year is some(year) {
+    <Lists year={year}/>
   }
 }
 
@@ -39,7 +40,11 @@ view Lists(year: Year) {
         "Download the list"
       </DownloadButton>
     </header>
-    if office.unconfirmed.is_empty() {
+    if office.progress is :blocked(obstacle) {
+      <p class="alert warning">
+        "{wording.obstacle(obstacle, office.loaded)} Until that's put right, only those who were already listed are here."
+      </p>
+    } else if office.unconfirmed.is_empty() {
       <div class="empty">
         <Icon name={icons.circle_check_big}/><h2>"Every child is accounted for"</h2>
       </div>
@@ -68,7 +73,9 @@ view Missing(departure: Departure, year: Year) {
 
   <li class="card">
     <p class="unseen">
-      <strong>"{@unseen}"</strong>
+      <strong>
+        if @unseen is some(count) { "{count}" } else { "?" }
+      </strong>
       if @unseen == 1 { " school day unseen" } else { " school days unseen" }
     </p>
     <div class="about">

@@ -1,0 +1,83 @@
+// What's proved of the list across two sets of files.
+part of findings
+
+// Whatever file is loaded, and whatever the clerk then says of who is who, a missing child is still
+// missing, and last seen no earlier, unless the marks have them present on a later day.
+pub proof fn stays_listed(
+  before: Records,
+  after: Records,
+  earlier: Findings,
+  later: Findings,
+  missing: [Pupil],
+  then: Departure,
+  side: Side,
+) {
+  // `Findings.of` and `Records.load` claim these.
+  require earlier.follow_from(before), after.follows(before, missing), later.follow_from(after)
+  require earlier.departed.has(then), missing.has(then.pupil)
+
+  // The child is followed by their record at the school that saw them last, if either did.
+  require then.last_seen is none or then.last_seen?.side == side
+
+  claim if then.pupil.records.at(side) is some(child) {
+    any pupil in later.pupils {
+      pupil.records.at(side) is some(now)
+        and now.has_had(child.key)
+        and (is_seen_after(then, pupil)
+          or any it in later.departed { it.pupil == pupil and keeps_date(then, it) })
+    }
+  }
+
+  if then.pupil.records.at(side) is some(child) {
+    spec listing = listings.Listing { side, key: child.key, last_seen: then.last_seen?.day }
+    prove after.listed.has(listing)
+    prove before.folders.at(side).roll.has(child)
+    prove any pupil in later.pupils { listing.is_of(pupil) }
+    prove every pupil in later.pupils {
+      if listing.is_of(pupil) and not is_seen_after(then, pupil) {
+        listings.is_unseen_since_listed(pupil, after.listed)
+      }
+    }
+
+    prove every it in later.departed {
+      if listing.is_of(it.pupil) { keeps_date(then, it) }
+    } by {
+      if listing.is_of(it.pupil) and then.last_seen is some(seen) {
+        prove listings.was_at(side, seen.day, it.pupil, after.listed)
+      }
+    }
+  }
+}
+
+spec fn is_seen_after(then: Departure, pupil: Pupil) -> Bool {
+  any side: Side {
+    any day in pupil.present.at(side) {
+      if then.last_seen is some(seen) { seen.day < day }
+    }
+  }
+}
+
+spec fn keeps_date(then: Departure, now: Departure) -> Bool {
+  if then.last_seen is some(seen) { now.last_seen is some(kept) and kept.day >= seen.day }
+}
+
+proof fn cases_have_everyone(all_cases: [Case], files: Records) {
+  require every child: Child {
+    all_cases.count(case => case.pupil.records.first == child)
+        == files.folders.first.roll.count(it => it == child)
+      and all_cases.count(case => case.pupil.records.second == child)
+        == files.folders.second.roll.count(it => it == child)
+  }
+
+  claim has_everyone(all_cases.map(case => case.pupil), files)
+
+  prove every child: Child {
+    files.folders.first.roll.has(child)
+      == any case in all_cases { case.pupil.records.first == child }
+  }
+
+  prove every child: Child {
+    files.folders.second.roll.has(child)
+      == any case in all_cases { case.pupil.records.second == child }
+  }
+}
