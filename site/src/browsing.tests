@@ -14,6 +14,15 @@ pub fn go_to(tab: BrowserTab, screen: Str) {
   tab.click(css(".shell > header nav a[href='{screen}']"))
 }
 
+pub fn open_cases(tab: BrowserTab) -> List<Text> {
+  tab.texts(css("[data-group=open] :is(.name, .detail)"))
+}
+
+pub fn listed(tab: BrowserTab) -> List<Text> {
+  go_to(tab, "/unconfirmed")
+  tab.texts(css(".unconfirmed .name"))
+}
+
 pub fn explain(tab: BrowserTab, name: Str) {
   tab.click("Record an explanation for {name}")
   tab.type("What happened", "Moved out of the district")

@@ -1,14 +1,10 @@
 // What becomes of a settlement when newer files are loaded.
 import test_tabs { BrowserTab, css }
-import ./browsing { choose, go_to, load_newer }
+import ./browsing { choose, go_to, load_newer, open_cases }
 import ./helpers { stay }
 import ./two_schools { Story, mover }
 
 with test_tabs
-
-fn open_cases(tab: BrowserTab) -> List<Text> {
-  tab.texts(css("[data-group=open] :is(.name, .detail)"))
-}
 
 fn stopped_attending() -> Story {
   Story {

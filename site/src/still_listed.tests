@@ -1,6 +1,6 @@
 // What becomes of the unconfirmed list, and its explanations, when newer files are loaded.
 import test_tabs { BrowserTab, css }
-import ./browsing { drop, explain, go_to, load_newer }
+import ./browsing { drop, explain, go_to, listed, load_newer }
 import ./helpers { stay }
 import ./rules/stays { Stay }
 import ./two_schools { Story }
@@ -16,11 +16,6 @@ fn leaver() -> Story { ann([stay(:first, "09-07", "10-02")]) }
 
 fn stopped_attending() -> Story {
   Story { ..leaver(), recorded: [stay(:first, "09-07", "12-18")] }
-}
-
-fn listed(tab: BrowserTab) -> List<Text> {
-  go_to(tab, "/unconfirmed")
-  tab.texts(css(".unconfirmed .name"))
 }
 
 fn explained(story: Story) -> BrowserTab {

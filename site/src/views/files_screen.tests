@@ -1,7 +1,8 @@
 import test_tabs { css, open_tab, role }
-import ../browsing { choose, drop, emptied, go_to }
-import ../helpers { on }
+import ../browsing { choose, drop, emptied, go_to, listed, load_newer, open_cases }
+import ../helpers { on, span, stay }
 import ../rules/days
+import ../two_schools { Story }
 
 with test_tabs
 
@@ -57,6 +58,25 @@ test "files that don't fit each other are pointed out" {
   expect tab.is_visible("None of Marlow Street's marks falls on one of its school days.")
   drop(tab, :first, ["kind,from,to\nterm,2025-09-01,2025-12-19"])
   expect tab.has_text(role(:status), "no dates in common")
+}
+
+test "a pupil's absence that's entered ahead of time lists nobody, and opens no case" {
+  all_term = [stay(:first, "09-07", "12-18")]
+  cara = Story { name: "Cara", recorded: all_term, attended: all_term, marks_end: "10-30" }
+  away = span("11-02", "11-13").days().filter(day => days.weekday(day) <= 5)
+  planned = away.map(day => "\n2,{days.date(day)},excused").join("")
+  tab = cara.open()
+  load_newer(tab, :first, [cara.marks_file(:first) + planned])
+  expect open_cases(tab).is_empty() and listed(tab).is_empty()
+  expect cara.funding(tab) == ["As on the roll | 70 | 70"]
+  expect Story { ..cara, name: "first" }.funding(tab) == ["As on the roll | 70 | 70"]
+
+  go_to(tab, "/files")
+  expect tab.texts(css(".folder .warning"))
+    == ["Marks are ignored on school days that have only absences: Nov 2, Nov 3, Nov 4 and 7 more."]
+  drop(tab, :first, ["id,date,mark{planned}"])
+  expect tab.texts(css(".alert.danger")) == ["first-0.csv wasn't loaded. Nobody is marked present."]
+  expect tab.texts(css(".folder.side-first dd"))[2] == "2 ids marked, Sep 7 – Nov 13"
 }
 
 test "a child who's dropped from a newer roll stays on the list" {
