@@ -1,3 +1,4 @@
+import ./cases { Case }
 import ./days { Day }
 import ./sides { Both, Side }
 import ./stays { Stay }
@@ -103,4 +104,43 @@ test "whatever files are loaded, a child stays listed until she's seen on a late
 
     before = after
   }
+}
+
+type DayOfTerm = Int where 0 <= it <= 110
+
+// All that's found of everyone but the pupil whose id is 1 at that school.
+fn others(side: Side, files: Records) -> (List<Case>, List<(Departure, Int?)>) {
+  found = Findings.of(files, [])
+  :compared(compared) = found.progress else panic("the files fit together")
+  (
+    compared.cases.filter(it => it.pupil.name != side.name),
+    found.departed
+      .filter(it => it.pupil.name != side.name)
+      .map(it => (it, it.days_unseen(compared.year))),
+  )
+}
+
+test "absences that are entered for one pupil change nothing for another" (
+  enrolled: Both<Spell?>,
+  attended: Both<Spell?>,
+  marks_end: Both<End>,
+  side: Side,
+  away: List<DayOfTerm>,
+) {
+  set_time_limit(120s)
+  var files = Records.empty()
+  for it in Side.all {
+    texts = [
+      calendar_file(it),
+      ann(enrolled.at(it), it).roll_file(it),
+      NextFile.marks(attended.at(it), marks_end.at(it)).text(it),
+    ]
+    for text in texts { files.folders.at(it).load(reading.read(text)) }
+  }
+
+  before = others(side, files)
+  marks = NextFile.marks(attended.at(side), marks_end.at(side)).text(side)
+  absences = away.map(it => "\n1,{days.date(on("09-01") + it)},excused").join("")
+  files.folders.at(side).load(reading.read(marks + absences))
+  expect others(side, files) == before
 }

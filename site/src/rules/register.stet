@@ -55,6 +55,10 @@ pub spec fn Register.has_mark(self, id: Text, day: Day, mark: Mark) -> Bool {
     and line[day - @span.from] == mark.letter
 }
 
+pub spec fn Register.has_anyone(self, day: Day, mark: Mark) -> Bool {
+  @span.has(day) and any id, _ in @lines { @has_mark(id, day, mark) }
+}
+
 // The dates on which anyone was marked. On any other, a missing mark says nothing about a child.
 pub fn Register.days_taken(self) -> List<Day> {
   claim days.are_in_order(result)

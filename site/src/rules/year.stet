@@ -22,6 +22,14 @@ pub fn Year.of(schools: Both<School>) -> Year {
   claim result.calendars.second == schools.second.calendar
   claim result.is_sound()
 
+  // Absences can be entered ahead of time, so they don't show that a day has come.
+  claim every side: Side {
+    every day: Day {
+      result.taken.at(side).has(day)
+        == (schools.at(side).calendar.is_open(day) and schools.at(side).register.has_anyone(day, :present))
+    }
+  }
+
   Year {
     names: sides.both(side => schools.at(side).name),
     calendars: sides.both(side => schools.at(side).calendar),
