@@ -16,9 +16,7 @@ Each of these has been tried, and can give a wrong count or leave a child off th
 1. **Should more records be put to the clerk as perhaps one child?** Only two records with no partners, one at each school, are asked about. So Ann Lee and Anne Lee on one roll, with one birth date, are both funded in full. So are two records with one name and id, if their birth dates differ by more than a slip. Asking within a roll would mean a question about every pair of twins.
 2. **Should two ids on one roll be two children, if the name and birth date are the same?** They're one child now, as one who came back under a new id would be. They show as a double claim, only one can be funded, and if one leaves they aren't listed. The clerk could be asked.
 3. **Should a newer roll keep a child's old id?** It doesn't. If a child comes back under a new id, and the roll has only the new row, their earlier days aren't funded, and the only sign is a warning on Files. Keeping it would instead count the marks of an id that was a slip.
-4. **Should the clerk be able to load a file that takes a child off the list?** They can, after a warning. The brief's words, taken strictly, would keep the child listed until explained, even if the first file was the wrong one.
-5. **Should one mark make a day count as marked for everyone?** It does. So ten days of one pupil's absence, entered ahead of time, put the whole school on the list and in the queue. The alternative is to count only days on which someone was present.
-6. **Should a pupil who's shared in blocks be counted from the roll's first day at both schools?** If the first or last block is ten school days or more, the other school isn't proposed its share of it. "As on the rolls" gives it.
+4. **Should a pupil who's shared in blocks be counted from the roll's first day at both schools?** If the first or last block is ten school days or more, the other school isn't proposed its share of it. "As on the rolls" gives it.
 
 ## Using it
 
@@ -35,7 +33,7 @@ It opens with two invented schools, so there's nothing to load first.
 | Calendar | kind (term or holiday), from, to | name, weekdays |
 | Attendance | id, date, mark | |
 
-Dates are written like 2026-10-09, and the files cover one school year at most. A file with a bad row is refused whole, as is one with a cell past its last heading, or with one of these columns twice.
+Dates are written like 2026-10-09, and the files cover one school year at most. A file with a bad row is refused whole, as is one with a cell past its last heading, or with one of these columns twice. So are marks in which nobody is present.
 
 ## The rules that it keeps
 
@@ -71,6 +69,11 @@ Counts and cases follow the loaded files, and the list also remembers who was on
 
 **Only tested:** that the page gives each load the children who were missing, those steps strung together over runs of files, the warning before a file that hides a departure, and that "Start afresh" and "Restore the sample" forget the list.
 
+### Absences entered for one pupil never change another's case, count or place on the list
+**Proved:** a school's marked days are exactly its school days on which it marked someone present.
+
+**Only tested:** that adding absences for one pupil leaves the others' cases and departures as they were, and that Files warns of days with only absences. Changing a day's only "present" to "absent" does unmark that day for everyone.
+
 ### Settled shares are never replaced unless the case comes back to the clerk
 **Proved:** a pupil for whom a settlement is found is either held back, or funded at each school for just the share in the last such settlement, on every one of its school days. These are proved too:
 
@@ -100,7 +103,7 @@ Telling apart the kinds of case that have no double claim or gap, the sentences 
 - **The same name and birth date are one child,** whatever the case, accents or word order. A pair across the two rolls can be split. Two namesakes with one birth date on the same roll can't, so add a middle name to the file.
 - **A newer roll corrects a child** if a row has their id and either their name or their birth date, and their old name and birth date are gone. It doesn't if that row's child was already enrolled, as when a twin is given the other's id. A newcomer with a leaver's id and birth date can't be told from a correction, so the clerk is shown each one, and asked, before the roll is loaded.
 - **A name that was corrected stays with the child who had it.** If a later roll adds someone else by that name and birth date, they're a new pupil, and the clerk is asked before they're paired with a child of that name at the other school, unless the same happened there.
-- **Counts run to the end of each calendar,** even if the marks stop earlier. Marks on days when a school was shut are ignored.
+- **Counts run to the end of each calendar,** even if the marks stop earlier. Marks are ignored on days when a school was shut, or had nobody present, and the timeline leaves them out.
 - **A settlement reopens** if newer files change that pupil's roll dates or their proposal, correct their name or birth date, or pair them differently, however clean the newer records look. The case is listed as "Records changed", shows what was settled, and is held back until it's settled again. The exception is when nothing is left to settle, and the rolls now give each school the settled share on every one of its school days. That pupil is counted as on the roll. A settlement that left days to neither school is still a gap once the rolls agree with it, so it's settled once more.
 - **A listed child keeps their last-seen date,** even if newer marks have only an earlier one. If the loaded files don't show the departure, the reason says so, and the days unseen are shown as "?". The same goes for a child who has been explained, so that the explanation can still be taken back. Files that are dropped together are loaded one by one, so a child whom one of them lists stays listed too.
 - **An explanation lapses for good** once any loaded marks show the child after it, even if later files have none for them, or those marks were a slip. A child whom a newer roll renames, pairs or parts is listed again too, until a roll undoes that. Either way, what was recorded is shown beside them.

@@ -72,6 +72,12 @@ test "late is present, excused is absent, and a blank is neither" {
   expect complaint("id,date,mark\n7,2026-09-07,P\n7,2062-09-08,P").ends_with("at a time.")
 }
 
+test "marks are refused just if nobody is present in them" (are_present: List<Bool>) {
+  rows = are_present.map(is_present => "\n7,2026-09-08,{if is_present { "late" } else { "A" }}")
+  expect complaint("id,date,mark\n8,2026-09-07,E{rows.join("")}")
+    == if are_present.has(true) { "none" } else { "Nobody is marked present." }
+}
+
 test "no text makes the reader panic" (text: Text) {
   for headings in ["", roll_headings, "kind,from,to\n", "id,date,mark\n"] {
     _ = complaint(headings + text)

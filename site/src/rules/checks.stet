@@ -28,14 +28,20 @@ pub fn warnings(folder: Folder) -> List<Text> {
 
 fn against_calendar(register: Register, calendar: Calendar) -> List<Text> {
   var found = List<Text>()
-  taken = register.days_taken()
-  shut = taken.filter(day => not calendar.is_open(day)).map(days.short)
+  (present, absent) = (register.days_with(:present), register.days_with(:absent))
+  marked = register.span.days().filter(day => present.has(day) or absent.has(day))
+  shut = marked.filter(day => not calendar.is_open(day)).map(days.short)
   if not shut.is_empty() {
     found.push("Marks are ignored on days when the school was shut: {first_few(shut)}.")
   }
 
+  unattended = absent.filter(day => calendar.is_open(day) and not present.has(day)).map(days.short)
+  if not unattended.is_empty() {
+    found.push("Marks are ignored on school days that have only absences: {first_few(unattended)}.")
+  }
+
   missed = calendar.school_days(calendar.span())
-    .filter(day => day < register.span.to and not taken.has(day))
+    .filter(day => day < register.span.to and not marked.has(day))
     .map(days.short)
   if not missed.is_empty() {
     found.push("Nobody was marked on some school days: {first_few(missed)}.")

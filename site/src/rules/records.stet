@@ -21,7 +21,7 @@ pub data Records { folders: Both<Folder>, is_sample: Bool = false, listed: List<
 pub Records is Json
 
 // Why the schools can't be compared yet.
-pub type Obstacle = files_missing | marks_out_of_term(Side) | different_years
+pub type Obstacle = files_missing | marks_out_of_term(Side) | only_absences(Side) | different_years
 
 pub fn Records.empty() -> Records {
   Records {
@@ -78,9 +78,9 @@ pub fn Records.schools(self) -> Both<School> fails Obstacle {
 
   for side in Side.all {
     school = schools.at(side)
-    if not school.register.days_taken().any(day => school.calendar.is_open(day)) {
-      fail Obstacle.marks_out_of_term(side)
-    }
+    if school.has_in_term(:present) { continue }
+    if school.has_in_term(:absent) { fail Obstacle.only_absences(side) }
+    fail Obstacle.marks_out_of_term(side)
   }
 
   schools

@@ -59,11 +59,11 @@ pub spec fn Register.has_anyone(self, day: Day, mark: Mark) -> Bool {
   @span.has(day) and any id, _ in @lines { @has_mark(id, day, mark) }
 }
 
-// The dates on which anyone was marked. On any other, a missing mark says nothing about a child.
-pub fn Register.days_taken(self) -> List<Day> {
+// The dates on which anyone has the mark.
+pub fn Register.days_with(self, mark: Mark) -> List<Day> {
+  claim every day: Day { result.has(day) == @has_anyone(day, mark) }
   claim days.are_in_order(result)
 
-  @span.days().filter(day => {
-    @lines.any((_, line) => (line.bytes.get(day - @span.from) else unmarked) != unmarked)
-  })
+  @span.days()
+    .filter(day => @lines.any((_, line) => line.bytes.get(day - @span.from) == mark.letter))
 }

@@ -15,5 +15,10 @@ test "a register gives back the marks that went in" (marks: List<(Bool, FewDays,
   )
   expect register.days_marked(:present, ["ann", "nobody"], dates) == present
   expect register.days_marked(:absent, ["ann"], dates) == absent
-  expect register.days_taken() == dates.filter(day => entries.any(entry => entry.day == day))
+  for day in dates {
+    expect register.days_with(:present).has(day)
+      == entries.any(it => it.day == day and it.mark == :present)
+    expect Mark.all.any(mark => register.days_with(mark).has(day))
+      == entries.any(it => it.day == day)
+  }
 }

@@ -126,5 +126,7 @@ pub fn obstacle(found: Obstacle, files: Records) -> Text {
     :different_years => "The two calendars have no dates in common. One may be from another year."
     :marks_out_of_term(side) =>
       "None of {files.folders.at(side).name}'s marks falls on one of its school days."
+    :only_absences(side) =>
+      "{files.folders.at(side).name}'s marks have nobody present on any of its school days."
   }
 }

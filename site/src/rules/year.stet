@@ -1,7 +1,7 @@
 // What's known about the two schools' year, apart from any one pupil.
 import ./calendar { Calendar }
 import ./days { Day, Span }
-import ./register { Register }
+import ./register { Mark, Register }
 import ./roll { Child }
 import ./sides { Both, Side }
 
@@ -10,10 +10,15 @@ pub const long_absence = 10
 
 pub data School { name: Text, calendar: Calendar, roll: List<Child>, register: Register }
 
+pub fn School.has_in_term(self, mark: Mark) -> Bool {
+  @register.days_with(mark).any(day => @calendar.is_open(day))
+}
+
 pub data Year {
   names: Both<Text>,
   calendars: Both<Calendar>,
-  // The school days on which each school took attendance, in order.
+  // The school days on which each school marked someone present, in order. On any other, a missing
+  // mark says nothing about a child.
   taken: Both<List<Day>>,
 }
 
@@ -35,7 +40,7 @@ pub fn Year.of(schools: Both<School>) -> Year {
     calendars: sides.both(side => schools.at(side).calendar),
     taken: sides.both(side => {
       school = schools.at(side)
-      school.register.days_taken().filter(day => school.calendar.is_open(day))
+      school.register.days_with(:present).filter(day => school.calendar.is_open(day))
     }),
   }
 }

@@ -60,6 +60,13 @@ test "files that don't fit each other are pointed out" {
   expect tab.has_text(role(:status), "no dates in common")
 }
 
+test "marks that have only absences on a school's own days can't be compared" {
+  tab = open_tab("/files")
+  drop(tab, :first, ["id,date,mark\nM1040,2026-09-02,A\nM1040,2026-09-05,P"])
+  tab.click("Load it")
+  expect tab.is_visible("Marlow Street's marks have nobody present on any of its school days.")
+}
+
 test "a pupil's absence that's entered ahead of time lists nobody, and opens no case" {
   all_term = [stay(:first, "09-07", "12-18")]
   cara = Story { name: "Cara", recorded: all_term, attended: all_term, marks_end: "10-30" }
