@@ -10,6 +10,7 @@ import ./rules/stays { Stay }
 // A child with no stay at a school is left out of its files.
 pub data Story {
   name: Text,
+  id: Text = "2",
   born: Text = "2016-03-14",
   recorded: List<Stay>,
   attended: List<Stay>,
@@ -35,7 +36,7 @@ pub fn Story.roll_file(self, side: Side) -> Text {
   var file = "id,name,born,from,to,share\n1,{side.name},201{Int(side)}-01-01,2026-09-07,,"
   for it in @recorded.filter(it => it.side == side) {
     to = if it.span.to == on("12-18") { "" } else { "{days.date(it.span.to)}" }
-    file.add("\n2,{@name},{@born},{days.date(it.span.from)},{to},{it.share}%")
+    file.add("\n{@id},{@name},{@born},{days.date(it.span.from)},{to},{it.share}%")
   }
 
   file
@@ -48,9 +49,9 @@ pub fn Story.marks_file(self, side: Side) -> Text {
     if days.weekday(day) > 5 or holiday.has(day) { continue }
     file.add("\n1,{days.date(day)},P")
     if helpers.is_present(@attended, side, day) {
-      file.add("\n2,{days.date(day)},P")
+      file.add("\n{@id},{days.date(day)},P")
     } else if stays.share_at(@recorded, side, day) > 0 {
-      file.add("\n2,{days.date(day)},A")
+      file.add("\n{@id},{days.date(day)},A")
     }
   }
 
