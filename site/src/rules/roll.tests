@@ -1,3 +1,4 @@
+import ../files/reading
 import ../helpers { on, span, stay }
 
 fn child(id: Str, name: Str, born: Day = 0) -> Child {
@@ -67,4 +68,80 @@ test "a child with the name that was corrected on another's record has and keeps
 test "a name that's corrected and put back has its first key again" {
   (ann, amy) = (child("1", "Ann Lee"), child("1", "Amy Lee"))
   expect updated(updated([ann], [amy]), [ann]) == [Child { ..ann, earlier_keys: [amy.key] }]
+}
+
+// Few ids and dates are drawn, so that ids change hands, and rows meet on the very day.
+type Id = a | b | c
+type Who = dee | eli
+type Offset = Int where 0 <= it <= 4
+data Row { who: Who, id: Id, from: Offset, length: Offset? }
+
+fn Row.dates(self) -> (Day, Day?) {
+  from = on("09-07") + @from
+  (from, @length.map(it => from + it))
+}
+
+// A roll that gives one id to two children is refused, so the first to have it keeps it.
+fn loadable(rows: [Row]) -> List<Row> {
+  rows.filter(row => rows.first_where(it => it.id == row.id)?.who == row.who)
+}
+
+fn read_roll(rows: [Row], name_and_birth: fn(Who) -> Text) -> List<Child> {
+  var file = "id,name,born,from,to\nz,Zed,2010-01-01,2026-09-07,"
+  for row in rows {
+    (from, to) = row.dates()
+    end = to.map(day => "{days.date(day)}") else ""
+    file.add("\n{row.id.name},{name_and_birth(row.who)},{days.date(from)},{end}")
+  }
+
+  :roll(children) = reading.read(file) else panic("that's a roll")
+  children
+}
+
+test "over any rolls, a child has the newest rows, and those that had ended before them" (
+  rolls: List<List<Row>>,
+) {
+  var merged = List<Child>(), rows = List<Row>(), ids = List<(Who, Id)>()
+  for drawn in rolls {
+    newer = loadable(drawn)
+    merged = updated(merged, read_roll(newer, who => "{who.name},201{Int(who) + 1}-01-01"))
+
+    // A child whom the roll leaves out has nothing replaced, and no row counted until they're back.
+    rows.retain(row => newer.all(it => {
+      it.who != row.who or row.length is some(length) and row.from + length < it.from
+    }))
+
+    ids.retain(((who, id)) => {
+      rows.any(it => it.who == who and it.id == id) and not newer.any(it => it.id == id)
+    })
+
+    rows += newer
+    ids += newer.map(it => (it.who, it.id))
+    for who in Who.all {
+      found = merged.first_where(it => it.name == who.name)
+      counted = rows.filter(it => it.who == who and newer.any(other => other.who == who))
+      expect (found?.enrollments else []).map(it => (it.from, it.to))
+        == counted.map(it => it.dates())
+      expect (found?.ids else []).sorted()
+        == Id.all.filter(id => ids.has((who, id))).map<Text>(id => id.name)
+    }
+  }
+}
+
+// Two of these share a name, and two a birth date, so that a roll can pass for a correction.
+table Identity | cells: Str {
+  dee          | "Dee,2016-03-14"
+  twin         | "Eli,2016-03-14"
+  namesake     | "Dee,2015-09-02"
+}
+
+test "loading the same roll twice is the same as loading it once" (
+  rolls: List<(List<Row>, Identity, Identity)>,
+) {
+  var merged = List<Child>()
+  for (rows, dee, eli) in rolls {
+    newer = read_roll(loadable(rows), who => if who == :dee { dee.cells } else { eli.cells })
+    merged = updated(merged, newer)
+    expect updated(merged, newer) == merged
+  }
 }
