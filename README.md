@@ -15,8 +15,7 @@ Each of these has been tried, and can give a wrong count or leave a child off th
 
 1. **Should more records be put to the clerk as perhaps one child?** Only two records with no partners, one at each school, are asked about. So Ann Lee and Anne Lee on one roll, with one birth date, are both funded in full. So are two records with one name and id, if their birth dates differ by more than a slip. Asking within a roll would mean a question about every pair of twins.
 2. **Should two ids on one roll be two children, if the name and birth date are the same?** They're one child now, as one who came back under a new id would be. They show as a double claim, only one can be funded, and if one leaves they aren't listed. The clerk could be asked.
-3. **Should a newer roll keep a child's old id?** It doesn't. If a child comes back under a new id, and the roll has only the new row, their earlier days aren't funded, and the only sign is a warning on Files. Keeping it would instead count the marks of an id that was a slip.
-4. **Should a pupil who's shared in blocks be counted from the roll's first day at both schools?** If the first or last block is ten school days or more, the other school isn't proposed its share of it. "As on the rolls" gives it.
+3. **Should a pupil who's shared in blocks be counted from the roll's first day at both schools?** If the first or last block is ten school days or more, the other school isn't proposed its share of it. "As on the rolls" gives it.
 
 ## Using it
 
@@ -74,6 +73,13 @@ Counts and cases follow the loaded files, and the list also remembers who was on
 
 **Only tested:** that adding absences for one pupil leaves the others' cases and departures as they were, and that Files warns of days with only absences. Changing a day's only "present" to "absent" does unmark that day for everyone.
 
+### A child who comes back keeps their earlier days
+When a newer roll has a child, each of their earlier rows that ended before their first row on it is kept. So is that row's id, unless the newer roll gives it to someone else. Their other rows and ids are replaced.
+
+**Proved:** a child on the newer roll has all of its rows and ids for them, and every such earlier row, with its id unless that's now another's. Any other row that they have ended before their first on the newer roll.
+
+**Only tested:** that no other id is kept, finding the ids of rows that an earlier version saved, and that loading the same roll twice gives the same result as loading it once.
+
 ### Settled shares are never replaced unless the case comes back to the clerk
 **Proved:** a pupil for whom a settlement is found is either held back, or funded at each school for just the share in the last such settlement, on every one of its school days. These are proved too:
 
@@ -83,7 +89,7 @@ Counts and cases follow the loaded files, and the list also remembers who was on
 
 Those proofs are of one step each. They stop at the hash under which a settlement is filed: it has 64 bits, and is taken to differ for different pupils.
 
-**Only tested:** those steps strung together over runs of newer files, that the page's buttons take them, how a reopened case is listed and shown, and that rolls which were corrected as asked open no case, if that leaves nothing to settle.
+**Only tested:** those steps strung together over runs of newer files, that the page's buttons take them, how a reopened case is listed and shown, and that rolls which were corrected as asked open no case, if that leaves nothing to settle and no earlier row is kept.
 
 ### Everything else
 It's proved that "Start afresh" and "Restore the sample" erase nothing without a yes. That proof rests on Stet's experimental model of pages.
@@ -102,6 +108,8 @@ Telling apart the kinds of case that have no double claim or gap, the sentences 
 - **An open case is funded at neither school** until it's settled, and nor are two children who may be one.
 - **The same name and birth date are one child,** whatever the case, accents or word order. A pair across the two rolls can be split. Two namesakes with one birth date on the same roll can't, so add a middle name to the file.
 - **A newer roll corrects a child** if a row has their id and either their name or their birth date, and their old name and birth date are gone. It doesn't if that row's child was already enrolled, as when a twin is given the other's id. A newcomer with a leaver's id and birth date can't be told from a correction, so the clerk is shown each one, and asked, before the roll is loaded.
+- **A child whom a roll leaves out** has no rows counted while they're off it. If a later roll has them again, the rows that they had are their earlier rows. A row that had no end isn't kept.
+- **A row that was kept may have been a slip.** It's counted like any other, so settle the case that it opens. If an earlier version saved it, and it can't be told which of the child's ids it had, they're all kept.
 - **A name that was corrected stays with the child who had it.** If a later roll adds someone else by that name and birth date, they're a new pupil, and the clerk is asked before they're paired with a child of that name at the other school, unless the same happened there.
 - **Counts run to the end of each calendar,** even if the marks stop earlier. Marks are ignored on days when a school was shut, or had nobody present, and the timeline leaves them out.
 - **A settlement reopens** if newer files change that pupil's roll dates or their proposal, correct their name or birth date, or pair them differently, however clean the newer records look. The case is listed as "Records changed", shows what was settled, and is held back until it's settled again. The exception is when nothing is left to settle, and the rolls now give each school the settled share on every one of its school days. That pupil is counted as on the roll. A settlement that left days to neither school is still a gap once the rolls agree with it, so it's settled once more.

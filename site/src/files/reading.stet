@@ -36,16 +36,16 @@ fn read_roll(found: Sheet) -> List<Child> {
 
     edit child = children.get_or_insert(key, Child { key, name, born, ids: [], enrollments: [] })
     if not child.ids.has(id) { child.ids.push(id) }
-    child.enrollments.push(read_enrollment(row))
+    child.enrollments.push(read_enrollment(row, id))
   }
 
   children.values()
 }
 
-fn read_enrollment(row: Row) -> Enrollment {
+fn read_enrollment(row: Row, id: Str) -> Enrollment {
   share = parse_share(row.cell("share"))
     else fail row.problem("“{row.cell("share")}” isn't a share such as 60% or 0.6.")
-  Enrollment { from: row.day("from"), to: row.last_day(), share, note: row.cell("note") }
+  Enrollment { from: row.day("from"), to: row.last_day(), share, note: row.cell("note"), id }
 }
 
 // A bare 1 is a full enrollment, as 0.6 is 60% of one.

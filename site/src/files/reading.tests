@@ -14,8 +14,8 @@ test "a roll is read as a spreadsheet writes it" {
   :roll([ann]) = read(text) else panic("that's a roll of one child")
   expect ann.name == "Lee, Ann" and ann.ids == ["7", "9"]
   expect ann.enrollments == [
-    Enrollment { from: on("09-07"), to: on("10-02"), share: 100 },
-    Enrollment { from: on("11-02"), to: none, share: 60 },
+    Enrollment { from: on("09-07"), to: on("10-02"), share: 100, id: "7" },
+    Enrollment { from: on("11-02"), to: none, share: 60, id: "9" },
   ]
 }
 

@@ -6,7 +6,14 @@ import ./sides { Side }
 import ./stays { Share, Stay }
 
 // One row of a roll. It has no end while the child is still enrolled.
-pub data Enrollment { from: Day, to: Day?, share: Share, note: Text = "" }
+pub data Enrollment {
+  from: Day,
+  to: Day?,
+  share: Share,
+  note: Text = "",
+  // An earlier version of the page didn't save this.
+  id: Text? = none,
+}
 
 // A child who comes back may be given a new id, so the key is their name and birth date.
 pub data Child {
@@ -15,6 +22,8 @@ pub data Child {
   born: Day,
   ids: List<Text>,
   enrollments: List<Enrollment>,
+  // The rows that they had when a roll left them out, which aren't counted unless they come back.
+  dropped_rows: List<Enrollment> = [],
   // The keys that they had before a newer roll corrected their name or birth date.
   earlier_keys: List<Text> = [],
   // What their key would be, if another child on the roll hadn't had that one before them.
@@ -132,10 +141,21 @@ pub fn corrections(earlier: [Child], newer: [Child]) -> List<(Child, Child)> {
 
 // Many offices export only the pupils that they have today. So a child whom the newer roll leaves
 // out is kept, with no enrollments, or loading it would take them off the list of unconfirmed
-// arrivals.
+// arrivals. And one who's on it keeps the rows that had ended before their first on it.
 pub fn updated(earlier: [Child], newer: [Child]) -> List<Child> {
   claim every child in newer {
-    any kept in result { differ_only_in_keys(child, kept) }
+    any kept in result { is_built_on(kept, child) }
+  }
+
+  // A child who comes back loses no row that had ended, nor its id unless that's now another's.
+  claim every child in earlier {
+    every other in newer {
+      if becomes(child, other, earlier, newer) {
+        any kept in result {
+          is_built_on(kept, other) and keeps_rows(kept, child, other, newer)
+        }
+      }
+    }
   }
 
   // Every key stays with its child, and passes to nobody else.
@@ -160,7 +180,7 @@ pub fn updated(earlier: [Child], newer: [Child]) -> List<Child> {
   claim has_own_keys(result)
 
   gone = left_out(earlier, newer)
-  merged = with_earlier_keys(earlier, newer) + gone.map(child => unenrolled(child, newer))
+  merged = with_their_past(earlier, newer) + gone.map(child => unenrolled(child, newer))
   prove every child in earlier {
     any kept in merged { child.is_same_as(kept) and remembers(kept, child) }
   } by {
@@ -186,7 +206,86 @@ pub fn updated(earlier: [Child], newer: [Child]) -> List<Child> {
 fn unenrolled(child: Child, newer: [Child]) -> Child {
   // If their id has been given to someone else, its marks would make it seem that they're back.
   ids = child.ids.filter(id => not newer.any(other => other.ids.has(id)))
-  Child { ..child, ids, enrollments: [], earlier_keys: all_keys([child]) }
+  Child {
+    ..child,
+    ids,
+    enrollments: [],
+    dropped_rows: child.rows(),
+    earlier_keys: all_keys([child]),
+  }
+}
+
+// The child's rows, counted or not. If they were saved without ids, those are filled in where the
+// child's own can tell, since they're in the order of the rows.
+fn Child.rows(self) -> List<Enrollment> {
+  claim every row in @dropped_rows + @enrollments {
+    any it in result { is_same_row(it, row) }
+  }
+
+  can_tell =
+    @enrollments.all(row => row.id is none) and (@ids.size == 1 or @ids.size == @enrollments.size)
+  if not can_tell { return @dropped_rows + @enrollments }
+  @dropped_rows + List.filled_by(@enrollments.size, at => {
+    Enrollment { ..@enrollments[at], id: @ids[if @ids.size == 1 { 0 } else { at }] }
+  })
+}
+
+// The files can't tell a return from a corrected date, so every row that had ended is kept.
+fn Child.with_rows_of(self, before: [Child], newer: [Child]) -> Child {
+  claim is_built_on(result, self)
+  claim every child in before { keeps_rows(result, child, self, newer) }
+
+  ended = before.flat_map(child => child.rows()).filter(row => row.ends_before(self))
+
+  // A row whose id isn't known may have had any of them.
+  ids = before.flat_map(child => child.ids).filter(id => {
+    ended.any(row => row.id is none or row.id == id) and not newer.any(other => other.ids.has(id))
+  })
+
+  Child { ..self, ids: ids + @ids, enrollments: ended + @enrollments }
+}
+
+fn Enrollment.ends_before(self, child: Child) -> Bool {
+  @to is some(last)
+    and child.enrollments.all(row => last < row.from)
+    and not child.enrollments.is_empty()
+}
+
+spec fn is_same_row(later: Enrollment, row: Enrollment) -> Bool {
+  later.from == row.from
+    and later.to == row.to
+    and later.share == row.share
+    and (row.id is none or later.id == row.id)
+}
+
+// It has the name and birth date of the child on the newer roll, and all of their rows and ids.
+spec fn is_built_on(kept: Child, child: Child) -> Bool {
+  kept.name_key() == child.name_key()
+    and kept.name == child.name
+    and kept.born == child.born
+    and (every id in child.ids { kept.ids.has(id) })
+    and kept.enrollments.size >= child.enrollments.size
+    and kept.enrollments[kept.enrollments.size - child.enrollments.size..] == child.enrollments
+    and (every row in kept.enrollments[..kept.enrollments.size - child.enrollments.size] {
+      had_ended(row, child)
+    })
+}
+
+spec fn had_ended(row: Enrollment, child: Child) -> Bool {
+  row.to is some(last)
+    and child.enrollments.size > 0
+    and every it in child.enrollments { last < it.from }
+}
+
+spec fn keeps_rows(kept: Child, earlier: Child, child: Child, newer: [Child]) -> Bool {
+  every row in earlier.dropped_rows + earlier.enrollments {
+    if had_ended(row, child) {
+      (any it in kept.enrollments { is_same_row(it, row) })
+        and if row.id is some(id) and earlier.ids.has(id) {
+          kept.ids.has(id) or any other in newer { other.ids.has(id) }
+        }
+    }
+  }
 }
 
 spec fn differ_only_in_keys(one: Child, other: Child) -> Bool {
@@ -231,9 +330,15 @@ spec fn remembers(later: Child, child: Child) -> Bool {
   }
 }
 
-fn with_earlier_keys(earlier: [Child], newer: [Child]) -> List<Child> {
+fn with_their_past(earlier: [Child], newer: [Child]) -> List<Child> {
   claim result.size == newer.size
-  claim every at, child in newer { differ_only_in_keys(child, result[at]) }
+  claim every at, child in newer { is_built_on(result[at], child) }
+  claim every at, child in newer {
+    every it in earlier {
+      if becomes(it, child, earlier, newer) { keeps_rows(result[at], it, child, newer) }
+    }
+  }
+
   claim every at, child in newer {
     every it in earlier {
       if becomes(it, child, earlier, newer) { remembers(result[at], it) }
@@ -251,7 +356,7 @@ fn with_earlier_keys(earlier: [Child], newer: [Child]) -> List<Child> {
   newer.map(child => {
     before = earlier.filter(it => it.name_key() == child.name_key())
       + gone.filter(it => it.is_corrected_to(child, enrolled))
-    Child { ..child, earlier_keys: all_keys(before) }
+    Child { ..child.with_rows_of(before, newer), earlier_keys: all_keys(before) }
   })
 }
 

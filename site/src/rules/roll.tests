@@ -2,7 +2,7 @@ import ../files/reading
 import ../helpers { on, span, stay }
 
 fn child(id: Str, name: Str, born: Day = 0) -> Child {
-  enrollment = Enrollment { from: on("01-05"), to: none, share: 100 }
+  enrollment = Enrollment { from: on("01-05"), to: none, share: 100, id }
   Child { key: key_for(name, born), name, born, ids: [id], enrollments: [enrollment] }
 }
 
@@ -19,7 +19,8 @@ test "an enrollment is cut to the school's year" {
 
 test "a child whom a newer roll leaves out is kept, with no enrollment" {
   (ann, bo) = (child("1", "Ann Lee"), child("2", "Bo Park"))
-  expect updated([ann, bo], [bo]) == [bo, Child { ..ann, enrollments: [] }]
+  expect updated([ann, bo], [bo])
+    == [bo, Child { ..ann, enrollments: [], dropped_rows: ann.enrollments }]
 }
 
 test "a corrected name isn't a second child, but a reused id is" {
@@ -47,7 +48,7 @@ test "a twin who leaves is kept, though the other is given their id" {
   (ann, amy) = (child("1", "Ann Lee"), child("2", "Amy Lee"))
   renumbered = Child { ..amy, ids: ["1"] }
   expect updated([ann, amy], [renumbered])
-    == [renumbered, Child { ..ann, ids: [], enrollments: [] }]
+    == [renumbered, Child { ..ann, ids: [], enrollments: [], dropped_rows: ann.enrollments }]
 }
 
 test "a child who was dropped by mistake is joined by their own record, once it's corrected" {
@@ -68,6 +69,33 @@ test "a child with the name that was corrected on another's record has and keeps
 test "a name that's corrected and put back has its first key again" {
   (ann, amy) = (child("1", "Ann Lee"), child("1", "Amy Lee"))
   expect updated(updated([ann], [amy]), [ann]) == [Child { ..ann, earlier_keys: [amy.key] }]
+}
+
+fn row_in(month: Int, id: Text? = none) -> Enrollment {
+  from = on("{month.zero_pad(2)}-01")
+  Enrollment { from, to: from + 20, share: 100, id }
+}
+
+test "rows that were saved without ids keep those that they may have had" {
+  (ids, months, expected) = each<(List<Text>, List<Int>, List<Text>)>(
+    (["a"], [8, 9, 11], ["a", "new"]),
+    (["a", "b"], [9, 11], ["a", "new"]),
+    (["b", "a"], [11, 9], ["a", "new"]),
+    (["a", "b"], [8, 9, 11], ["a", "b", "new"]),
+    (["a", "b"], [11, 11, 11], ["new"]),
+  )
+
+  saved = Child { ..child("a", "Dee"), ids, enrollments: months.map(month => row_in(month)) }
+  newer = [Child { ..child("new", "Dee"), enrollments: [row_in(11, id: "new")] }]
+  merged = updated([saved], newer)
+  expect merged[0].ids == expected and updated(merged, newer) == merged
+}
+
+test "a child whose name is corrected as they come back keeps their earlier row" {
+  (left, back) = (row_in(9, id: "1"), row_in(11, id: "1"))
+  earlier = Child { ..child("1", "Ann Lee"), enrollments: [left] }
+  merged = updated([earlier], [Child { ..child("1", "Anne Lee"), enrollments: [back] }])
+  expect merged.map(it => (it.name, it.enrollments)) == [("Anne Lee", [left, back])]
 }
 
 // Few ids and dates are drawn, so that ids change hands, and rows meet on the very day.
