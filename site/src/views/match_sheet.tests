@@ -1,5 +1,8 @@
-import test_tabs { css }
-import ../browsing { open_case }
+import test_tabs { BrowserTab, css }
+import ../browsing { drop, emptied, go_to, listed, open_case, open_cases }
+import ../helpers { stay }
+import ../rules/sides { Side }
+import ../two_schools { Story, calendar_file }
 
 with test_tabs
 
@@ -34,4 +37,56 @@ test "a pair can be split, and its settlement comes back with it" {
   tab.click("Look again at a possible match")
   expect tab.texts(css("[data-group=settled] .name")) == ["Amara Okafor"]
   expect tab.is_visible("Reopen")
+}
+
+// Fay Lee stops coming to the first school as a Fay Lee with quite another birth date joins the
+// second.
+fn fay(side: Side, id: Str = "a") -> Story {
+  (from, to, born) = match side {
+    :first => ("09-07", "10-02", "2015-02-03")
+    :second => ("10-05", "12-18", "2014-11-20")
+  }
+
+  Story {
+    name: "Fay Lee",
+    id,
+    born,
+    recorded: [stay(side, from, "12-18")],
+    attended: [stay(side, from, to)],
+  }
+}
+
+fn open_fays(second_id: Str) -> BrowserTab {
+  tab = emptied()
+  for side in Side.all {
+    story = fay(side, id: if side == :first { "a" } else { second_id })
+    drop(tab, side, [calendar_file(side), story.roll_file(side), story.marks_file(side)])
+  }
+
+  go_to(tab, "/")
+  tab
+}
+
+test "one name and id at both schools is asked about, however unlike the birth dates are" {
+  set_time_limit(120s)
+  tab = open_fays("a")
+  expect open_cases(tab) == ["Fay Lee / Fay Lee", "Same child?"]
+  expect tab.has_text(css(".story"), "They have the same name and the same id")
+  expect fay(:first).funding(tab) == ["Open case | 70 | –", "Open case | 50 | –"]
+  if each(true, false) {
+    tab.click("Yes, one child")
+    expect listed(tab).is_empty()
+    go_to(tab, "/")
+    tab.click("Settle")
+    expect fay(:first).funding(tab) == ["Settled | 70 | 20", "Settled | 50 | 50"]
+  } else {
+    tab.click("No, two children")
+    expect open_cases(tab) == ["Fay Lee", "Dates don't match marks"]
+    expect fay(:first).funding(tab) == ["Open case | 70 | –", "As on the roll | 50 | 50"]
+    expect listed(tab) == ["Fay Lee"] and tab.has_text(css(".unconfirmed"), "Born Feb 3, 2015")
+  }
+}
+
+test "namesakes with other ids and unlike birth dates aren't asked about" {
+  expect open_cases(open_fays("b")) == ["Fay Lee", "Dates don't match marks"]
 }
