@@ -251,6 +251,17 @@ fn earlier_match(possible: [Both<Text>], second: Child) -> Likeness? {
 }
 
 fn compare(first: Child, second: Child, words: [Text], other_words: [Text]) -> Likeness? {
+  // An id in common is enough with either the name or the birth date, whatever the other is.
+  claim if (any id in first.ids { second.ids.has(id) })
+      and (words == other_words or first.born == second.born) {
+    result is not none
+  }
+
+  // With no id in common, it takes the birth date, or one that could be a slip for it.
+  claim if result is not none and every id in first.ids { not second.ids.has(id) } {
+    first.born == second.born or could_be_slip(first.born, second.born)
+  }
+
   if first.born != second.born {
     return if words == other_words and could_be_slip(first.born, second.born) {
       :similar_birth

@@ -31,7 +31,8 @@ pub fn Year.of(schools: Both<School>) -> Year {
   claim every side: Side {
     every day: Day {
       result.taken.at(side).has(day)
-        == (schools.at(side).calendar.is_open(day) and schools.at(side).register.has_anyone(day, :present))
+        == (schools.at(side).calendar.is_open(day)
+          and schools.at(side).register.has_anyone(day, :present))
     }
   }
 
