@@ -13,7 +13,7 @@ It's written in Stet, whose pages are experimental. It has only been tried in Ch
 
 Each of these has been tried, and can give a wrong count or leave a child off the list. The brief doesn't settle them.
 
-1. **Should more records be put to the clerk as perhaps one child?** Only two records with no partners, one at each school, are asked about. So Ann Lee and Anne Lee on one roll, with one birth date, are both funded in full. So are two records with one name and id, if their birth dates differ by more than a slip. Asking within a roll would mean a question about every pair of twins.
+1. **Should more records be put to the clerk as perhaps one child?** Only two records with no partners, one at each school, are asked about. So Ann Lee and Anne Lee on one roll, with one birth date, are both funded in full. Asking within a roll would mean a question about every pair of twins.
 2. **Should two ids on one roll be two children, if the name and birth date are the same?** They're one child now, as one who came back under a new id would be. They show as a double claim, only one can be funded, and if one leaves they aren't listed. The clerk could be asked.
 3. **Should a pupil who's shared in blocks be counted from the roll's first day at both schools?** If the first or last block is ten school days or more, the other school isn't proposed its share of it. "As on the rolls" gives it.
 
@@ -37,9 +37,9 @@ Dates are written like 2026-10-09, and the files cover one school year at most. 
 ## The rules that it keeps
 
 ### A pupil's settled shares never exceed one full enrollment on any date
-**Proved:** no settlement holds more than 100% on any date, weekends included, and the check refuses only those that do. A pupil's corrected count always comes from dates that passed that check. Every child on a roll is in exactly one pair, with or without a partner, and each pair is exactly one case. Two children are paired only if they have the same key, which is made from the name and birth date, or if the clerk said so. Unless the clerk has split them, two such children are never both left without a partner. Two who have no partners, and who look alike or matched before a roll corrected one of them, are put to the clerk, and held back, until that very pair has been answered.
+**Proved:** no settlement holds more than 100% on any date, weekends included, and the check refuses only those that do. A pupil's corrected count always comes from dates that passed that check. Every child on a roll is in exactly one pair, with or without a partner, and each pair is exactly one case. Two children are paired only if they have the same key, which is made from the name and birth date, or if the clerk said so. Unless the clerk has split them, two such children are never both left without a partner. Two who have no partners, and who look alike or matched before a roll corrected one of them, are put to the clerk, and held back, until that very pair has been answered. Two with an id in common, and either the same name or the same birth date, always look alike.
 
-**Only tested:** making the key from a name, and what counts as looking alike. One child who's entered under two quite different names is counted as two.
+**Only tested:** making the key from a name, and the other ways of looking alike. One child who's entered under two quite different names is counted as two.
 
 ### A double claim or a gap is an open case until it's settled
 **Proved:** the dates that are found to be over 100% are exactly those on which a pupil's rows come to more than that, each row being cut to its own school's calendar. A pupil with such a date, or with a gap, is funded at neither school unless the clerk has settled those very dates. Everyone who's held back is in the clerk's queue, as a case or as a question.

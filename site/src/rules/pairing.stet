@@ -15,6 +15,7 @@ pub table Likeness | reason: Str {
   similar_name     | "They have the same birth date, and part of a name in common."
   similar_birth    | "They have the same name, and birth dates that could differ by a slip."
   same_id          | "They have the same birth date and the same id."
+  same_name_and_id | "They have the same name and the same id, but different birth dates."
   matched_before   | "They matched before a newer roll corrected a name or a birth date."
 }
 
@@ -263,16 +264,16 @@ fn compare(first: Child, second: Child, words: [Text], other_words: [Text]) -> L
   }
 
   if first.born != second.born {
-    return if words == other_words and could_be_slip(first.born, second.born) {
-      :similar_birth
-    } else {
-      none
-    }
+    if words != other_words { return none }
+    if could_be_slip(first.born, second.born) { return :similar_birth }
+    return if share_an_id(first, second) { :same_name_and_id } else { none }
   }
 
   if words.any(word => word.size > 1 and other_words.has(word)) { return :similar_name }
-  if first.ids.any(id => second.ids.has(id)) { :same_id } else { none }
+  if share_an_id(first, second) { :same_id } else { none }
 }
+
+fn share_an_id(first: Child, second: Child) -> Bool { first.ids.any(id => second.ids.has(id)) }
 
 // One part of the date is wrong, or the day and the month are swapped.
 fn could_be_slip(one: Day, other: Day) -> Bool {

@@ -54,6 +54,12 @@ test "a slip in a birth date is asked about, and a different date isn't" {
   expect asked(ann, Child { ..child("Bo Park"), ids: ann.ids }) == [:same_id]
 }
 
+test "any id in common is enough with the same name, however that's written" {
+  (ann, other) = (child("Ann Lee"), child("LEE, Ann", born_on: "2014-11-20"))
+  expect asked(ann, Child { ..other, ids: other.ids + ann.ids }) == [:same_name_and_id]
+  expect asked(ann, Child { ..child("Bo Lee", born_on: "2014-11-20"), ids: ann.ids }).is_empty()
+}
+
 test "a name as short as two letters is something in common, and an initial isn't" {
   expect asked(child("Katherine Li"), child("Kate Li")) == [:similar_name]
   expect asked(child("Ann J. Lee"), child("Bo J. Park")).is_empty()
