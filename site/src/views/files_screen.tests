@@ -2,7 +2,7 @@ import test_tabs { css, open_tab, role }
 import ../browsing { choose, drop, emptied, go_to, listed, load_newer, open_cases }
 import ../helpers { on, span, stay }
 import ../rules/days
-import ../two_schools { Story }
+import ../two_schools { Story, calendar_file }
 
 with test_tabs
 
@@ -41,6 +41,18 @@ test "a bad file says what's wrong, and the good one beside it still loads" {
   tab.drop_files(css(".side-first .files"), ["old.csv"])
   expect tab.texts(css(".alert.danger"))
     == ["old.csv wasn't loaded. It isn't UTF-8 text. Save it as “CSV UTF-8”."]
+}
+
+test "a term with no end is refused, and a holiday with none is one day" {
+  tab = emptied()
+  drop(tab, :first, [calendar_file(:first)])
+  drop(tab, :first, ["kind,from,to\nterm,2026-09-07,"])
+  expect tab.texts(css(".alert.danger"))
+    == ["first-0.csv wasn't loaded. Row 2: a term needs its last day in “to”."]
+  expect tab.texts(css(".folder.side-first dd"))[1] == "70 school days, Sep 7 – Dec 18"
+
+  drop(tab, :first, ["{calendar_file(:first)}\nholiday,2026-11-11,"])
+  expect tab.texts(css(".folder.side-first dd"))[1] == "69 school days, Sep 7 – Dec 18"
 }
 
 test "files that don't fit each other are pointed out" {
