@@ -61,6 +61,26 @@ test "a calendar that couldn't be counted is refused" {
     .contains("one by one")
 }
 
+type Kind = term | holiday | closed
+
+test "a calendar is refused at its first term with no end, and any other such row is one day" (
+  rows: List<(Kind, Bool)>,
+) {
+  var text = "kind,from,to\nterm,2026-09-07,2026-12-18"
+  for (kind, has_end) in rows {
+    text.add("\n{kind.name},2026-11-11,{if has_end { "2026-11-13" } else { " " }}")
+  }
+
+  if rows.find((:term, false)) is some(at) {
+    expect complaint(text).starts_with("Row {at + 3}: ")
+    return
+  }
+
+  :calendar(found) = read(text) else panic("that's a calendar")
+  expect found.holidays.map(it => it.span.size())
+    == rows.filter(row => row.0 != :term).map(row => if row.1 { 3 } else { 1 })
+}
+
 test "late is present, excused is absent, and a blank is neither" {
   text = "id,date,mark\n7,2026-09-07,Late\n7,2026-09-08,E\n7,2026-09-09,\n"
   :marks(found) = read(text) else panic("those are marks")
