@@ -32,7 +32,7 @@ It opens with two invented schools, so there's nothing to load first.
 | Calendar | kind (term or holiday), from, to | name, weekdays |
 | Attendance | id, date, mark | |
 
-Dates are written like 2026-10-09, and the files cover one school year at most. A file with a bad row is refused whole, as is one with a cell past its last heading, or with one of these columns twice. So are marks in which nobody is present.
+Dates are written like 2026-10-09, and the files cover one school year at most. A file with a bad row is refused whole, as is one with a cell past its last heading, or with one of these columns twice. So are marks in which nobody is present, and a calendar in which a term has no end. A holiday with no end is one day.
 
 ## The rules that it keeps
 

@@ -59,12 +59,15 @@ fn read_calendar(found: Sheet) -> Calendar {
   found.needs(["kind", "from", "to"], optional: ["name", "weekdays"])
   var terms = List<Term>(), holidays = List<Holiday>()
   for row in found.rows {
-    from = row.day("from")
-    span = Span { from, to: row.last_day() else from }
+    (from, last) = (row.day("from"), row.last_day())
     name = if row.cell("name").is_empty() { "Holiday" } else { row.cell("name") }
     match row.required("kind").lower_ascii() {
-      "term" => terms.push(Term { span, weekdays: read_weekdays(row) })
-      "holiday" | "closed" => holidays.push(Holiday { span, name })
+      "term" => {
+        to = last else fail row.problem("a term needs its last day in “to”.")
+        terms.push(Term { span: Span { from, to }, weekdays: read_weekdays(row) })
+      }
+      "holiday" | "closed" =>
+        holidays.push(Holiday { span: Span { from, to: last else from }, name })
       else => fail row.problem("“{row.cell("kind")}” should be “term” or “holiday”.")
     }
   }

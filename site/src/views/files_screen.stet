@@ -80,7 +80,7 @@ view Formats() {
         headings="kind, from, to, name, weekdays"
         example={sample.calendar_file}
       >
-        "A row for each term and each holiday. A term runs Monday to Friday unless it lists its own weekdays."
+        "A row for each term and each holiday. A term needs both dates, and runs Monday to Friday unless it lists its own weekdays."
       </Format>
       <Format title="Attendance" headings="id, date, mark" example={sample.marks_file}>
         "A row for each pupil and day. A mark is present, late, absent or excused, or its first letter."
