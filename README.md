@@ -9,14 +9,6 @@ It's written in Stet, whose pages are experimental. It has only been tried in Ch
     stet prove          # proves the claims
     stet release        # writes the site to site/dist
 
-## Questions for the owner
-
-Each of these has been tried, and can give a wrong count or leave a child off the list. The brief doesn't settle them.
-
-1. **Should more records be put to the clerk as perhaps one child?** Only two records with no partners, one at each school, are asked about. So Ann Lee and Anne Lee on one roll, with one birth date, are both funded in full. Asking within a roll would mean a question about every pair of twins.
-2. **Should two ids on one roll be two children, if the name and birth date are the same?** They're one child now, as one who came back under a new id would be. They show as a double claim, only one can be funded, and if one leaves they aren't listed. The clerk could be asked.
-3. **Should a pupil who's shared in blocks be counted from the roll's first day at both schools?** If the first or last block is ten school days or more, the other school isn't proposed its share of it. "As on the rolls" gives it.
-
 ## Using it
 
 It opens with two invented schools, so there's nothing to load first.
@@ -98,6 +90,15 @@ Nearly all the proofs are about calls that return, so they don't rule out a pani
 
 Telling apart the kinds of case that have no double claim or gap, the sentences that describe them, the CSV files in and out, and all that's drawn are only tested. The page tests read back the sample's figures and compare them with sums done by hand, measure the timeline, and load a whole year of two schools with 800 pupils each. Generated tests read the sentences back, and compare their first days, last days, handovers and shares with the marks and the periods.
 
+## Limits
+
+Each of these can give a wrong count or leave a child off the list, and the owner has chosen to leave it so.
+
+- **Look-alikes on one roll aren't asked about,** since most are twins. So Ann Lee and Anne Lee, with one birth date, are both funded in full.
+- **Two ids on one roll with one name and birth date are one child.** If they're really two, they show as a double claim, only one can be funded, and one who leaves isn't listed. Add a middle name to the file to tell them apart.
+- **A newcomer with a leaver's id and birth date** is shown to the clerk before the roll is loaded. If the clerk accepts it, they're taken for a correction, and their marks take the leaver off the list.
+- **A pupil who's shared in blocks,** with a first or last block of ten school days or more, is an open case, and the other school isn't proposed its share of that block. "As on the rolls" settles it.
+
 ## Where the brief was silent
 
 - **The handover** is the first day attended at the new school, and the old school keeps the child through their last day attended. Days in between go to neither, unless you choose "Old school until handover". If both schools marked the child present on the day of the move, that day is split between them and is the handover. Moving such a handover ends the split. A longer overlap counts as sharing, and its flag on the timeline is on the first day after that.
@@ -106,8 +107,8 @@ Telling apart the kinds of case that have no double claim or gap, the sentences 
 - **Shared pupils** keep their recorded shares if those fit in 100%, even through weeks on end at one of the schools. The rule of ten missed days applies only at either end of their enrollment. If the shares don't fit, they're cut to match attendance, in steps of 10%, and neither school is offered more than it claimed.
 - **The line beside "Settle"** gives a shared pupil's first shares and their dates. If the sharing stops, it gives the last date that both schools have, and then who has the pupil full time and from when. It says so if there are more periods than it tells. Sharing that lasts until either calendar ends has no end date.
 - **An open case is funded at neither school** until it's settled, and nor are two children who may be one.
-- **The same name and birth date are one child,** whatever the case, accents or word order. A pair across the two rolls can be split. Two namesakes with one birth date on the same roll can't, so add a middle name to the file.
-- **A newer roll corrects a child** if a row has their id and either their name or their birth date, and their old name and birth date are gone. It doesn't if that row's child was already enrolled, as when a twin is given the other's id. A newcomer with a leaver's id and birth date can't be told from a correction, so the clerk is shown each one, and asked, before the roll is loaded.
+- **The same name and birth date are one child,** whatever the case, accents or word order. A pair across the two rolls can be split.
+- **A newer roll corrects a child** if a row has their id and either their name or their birth date, and their old name and birth date are gone. It doesn't if that row's child was already enrolled, as when a twin is given the other's id. The clerk is shown each correction, and asked, before the roll is loaded.
 - **A child whom a roll leaves out** has no rows counted while they're off it. If a later roll has them again, the rows that they had are their earlier rows. A row that had no end isn't kept.
 - **A row that was kept may have been a slip.** It's counted like any other, so settle the case that it opens. If an earlier version saved it, and it can't be told which of the child's ids it had, they're all kept.
 - **A name that was corrected stays with the child who had it.** If a later roll adds someone else by that name and birth date, they're a new pupil, and the clerk is asked before they're paired with a child of that name at the other school, unless the same happened there.
@@ -119,7 +120,7 @@ Telling apart the kinds of case that have no double claim or gap, the sentences 
 
 ## The code
 
-It's all in site/src. rules/ has the rules and their claims, with no vars or views, so start with `stays`, `plan`, `proposal` and `departures`. `handover` says what a proposal owes a pupil who moves, and rules/proofs/ has the rules that span several calls. files/ reads and writes CSV, and sample/ has the invented schools. office.stet holds what's saved, and views/ and timeline/ draw it.
+It's all in site/src. rules/ has the rules and their claims, with no vars or views, so start with `stays`, `plan`, `proposal` and `departures`. `findings` puts them together for a set of files, `listings` carries the list from one set to the next, `handover` says what a proposal owes a pupil who moves, and rules/proofs/ has the rules that span several calls. files/ reads and writes CSV, and sample/ has the invented schools. office.stet holds what's saved, and views/ and timeline/ draw it.
 
 The page uses Stet's look, icons, data table, dialogs, toasts, tooltips and uploads. It leaves out some that might have fitted:
 
