@@ -49,7 +49,7 @@ Dates are written like 2026-10-09, and the files cover one school year at most. 
 **Only tested:** that files are read into the right dates, and that the table and the downloads show those lines.
 
 ### A child who left without appearing elsewhere stays listed until someone records an explanation
-**Proved:** a child who once attended is listed if both schools have lost them. A school has lost a child if it never saw them, if it has marked ten school days since it did, or if they were neither on its roll nor present on the latest day that it marked. So is a child who has attended neither school, if they were expected on a marked day or have been dropped from the roll. So is one who was last seen at their old school before they were due at the new one, from the first day that it marks without them, even while the old roll is still open. So is one whose last day attended was at just one school, if its roll has since withdrawn them, and either school has marked a later day on which it was open. A child who was present on the latest day that either school marked isn't. Of those who are found, only an explanation takes one off the list, and it lapses if they're seen later and leave again. One that has been saved as lapsed never counts again. A mark under any of a child's ids counts. Merging in a newer roll keeps a record for every earlier child, with the same name and birth date or the same id, and never takes them for a child who was already enrolled beside them.
+**Proved:** a child who once attended is listed if both schools have lost them. A school has lost a child if it never saw them, if it has marked ten school days since it did, or if they were neither on its roll nor present on the latest day that it marked. So is a child who has attended neither school, if they were expected on a marked day or have been dropped from the roll. So is one who was last seen at their old school before they were due at the new one, from the first day that it marks without them, even while the old roll is still open. So is one whose last day attended was at just one school, if its roll has since withdrawn them, and either school has marked a later day on which it was open. A child who was present on the latest day that either school marked isn't, unless they were listed already. Of those who are found, only an explanation takes one off the list, and it lapses if they're seen later and leave again. One that has been saved as lapsed never counts again. A mark under any of a child's ids counts. Merging in a newer roll keeps a record for every earlier child, with the same name and birth date or the same id, and never takes them for a child who was already enrolled beside them.
 
 **Only tested:** reading the marks into the register, the reason that's given for each child, refusing a blank explanation, and saving a lapse before a file is loaded. Settlements play no part in the list.
 

@@ -102,6 +102,12 @@ test "whatever files are loaded, a child stays listed until she's seen on a late
           .any(it => anns_at(it, [now]) is not none and anns_at(it, before) is not none)
     }
 
+    if next is :roll(_, _) {
+      var again = copy files
+      again.load(side, reading.read(next.text(side)), after.map(it => it.pupil))
+      expect Findings.of(again, []) == Findings.of(files, [])
+    }
+
     before = after
   }
 }

@@ -190,6 +190,24 @@ test "a whole year of two large schools is loaded, saved and counted" {
   expect tab.texts(css(".account.side-first dd"))[..4] == ["156,000", "−110", "−7,605", "148,285"]
 }
 
+test "a large school that's all on the list stays there, until its marks are back" {
+  set_time_limit(120s)
+  tab = emptied()
+  for side in Side.all { drop(tab, side, large_files(side, 800)) }
+  [roll, marks, _] = large_files(:first, 800) else panic("there are three")
+
+  // The 40 who move are seen at the second school, and one other pupil is marked.
+  badge = css("nav a[href='/unconfirmed'] .badge")
+  only_one = marks.lines().filter(line => line.starts_with("id,") or line.starts_with("1,"))
+  for file in [only_one.join("\n"), roll, "id,date,mark\n1,2025-09-01,P"] {
+    load_newer(tab, :first, [file])
+  }
+
+  expect tab.texts(badge) == ["759"]
+  load_newer(tab, :first, [marks])
+  expect tab.count(badge) == 0
+}
+
 test "loading newer files keeps the clerk's answers and explanations" {
   tab = open_tab("/")
   choose(tab, "Katherine Byrne / Kate Byrne")

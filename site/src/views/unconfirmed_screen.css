@@ -2,6 +2,7 @@
 .children:empty { display: none; }
 li { display: grid; grid-template-columns: 6.5rem minmax(0, 1fr) auto; gap: 0.75rem 1.5rem; align-items: center; margin: 0; break-inside: avoid; }
 p { margin: 0; overflow-wrap: anywhere; }
+.alert { margin-block: 1rem; }
 .about { display: grid; gap: 0.25rem; }
 .row { --gap: 0.1rem 0.75rem; align-items: baseline; }
 .name { color: inherit; font: 600 1.3rem var(--font-heading); text-decoration-color: var(--border); }
