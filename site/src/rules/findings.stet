@@ -1,5 +1,4 @@
 // All that follows from the loaded files, and from the clerk's answers about who is who.
-import ./cases { Case }
 import ./comparison { Comparison }
 import ./departures { Departure }
 import ./listings
@@ -43,9 +42,7 @@ pub fn Findings.of(files: Records, answers: [Answer]) -> Findings {
   compared = comparison.compare(schools, answers)
   year = compared.year
   pupils = compared.cases.map(case => case.pupil)
-  prove schools.first.roll == files.folders.first.roll
-    and schools.second.roll == files.folders.second.roll
-  proof cases_have_everyone(compared.cases, files)
+  proof count_as_everyone(pupils, files)
   departed = pupils.filter_map(pupil => departures.departure(pupil, year, listed: files.listed))
   Findings { progress: :compared(compared), year, pupils, departed }
 }
@@ -75,10 +72,14 @@ spec fn has_everyone(pupils: [Pupil], files: Records) -> Bool {
 
 // Files that can't be compared put nobody on the list, and don't empty it either.
 fn blocked(obstacle: Obstacle, files: Records, answers: [Answer]) -> Findings {
+  claim result.progress == :blocked(obstacle) and result.follow_from(files)
+  claim every it in result.departed { listings.is_unseen_since_listed(it.pupil, files.listed) }
+
   schools = files.as_loaded() else return Findings { progress: :blocked(obstacle) }
   year = Year.of(schools)
   pupils = pairing.pair(sides.both(side => schools.at(side).roll), answers)
     .map(records => Pupil.of(records, schools, year, answers))
+  proof count_as_everyone(pupils, files)
   departed = pupils.filter_map(pupil => departures.still_missing(pupil, files.listed))
   Findings { progress: :blocked(obstacle), year, pupils, departed }
 }

@@ -71,6 +71,8 @@ pub fn Records.as_loaded(self) -> Both<School>? {
 }
 
 pub fn Records.schools(self) -> Both<School> fails Obstacle {
+  claim if succeeds { @as_loaded() == result }
+
   schools = @as_loaded() else fail Obstacle.files_missing
   if schools.first.calendar.span().within(schools.second.calendar.span()) is none {
     fail Obstacle.different_years

@@ -61,23 +61,21 @@ spec fn keeps_date(then: Departure, now: Departure) -> Bool {
   if then.last_seen is some(seen) { now.last_seen is some(kept) and kept.day >= seen.day }
 }
 
-proof fn cases_have_everyone(all_cases: [Case], files: Records) {
+proof fn count_as_everyone(pupils: [Pupil], files: Records) {
   require every child: Child {
-    all_cases.count(case => case.pupil.records.first == child)
+    pupils.count(pupil => pupil.records.first == child)
         == files.folders.first.roll.count(it => it == child)
-      and all_cases.count(case => case.pupil.records.second == child)
+      and pupils.count(pupil => pupil.records.second == child)
         == files.folders.second.roll.count(it => it == child)
   }
 
-  claim has_everyone(all_cases.map(case => case.pupil), files)
+  claim has_everyone(pupils, files)
 
   prove every child: Child {
-    files.folders.first.roll.has(child)
-      == any case in all_cases { case.pupil.records.first == child }
+    files.folders.first.roll.has(child) == any pupil in pupils { pupil.records.first == child }
   }
 
   prove every child: Child {
-    files.folders.second.roll.has(child)
-      == any case in all_cases { case.pupil.records.second == child }
+    files.folders.second.roll.has(child) == any pupil in pupils { pupil.records.second == child }
   }
 }
