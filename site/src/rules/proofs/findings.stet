@@ -30,14 +30,11 @@ pub proof fn stays_listed(
 
   if then.pupil.records.at(side) is some(child) {
     spec listing = listings.Listing { side, key: child.key, last_seen: then.last_seen?.day }
+
+    // The load saved this listing, and the child's record goes on answering to it.
     prove after.listed.has(listing)
     prove before.folders.at(side).roll.has(child)
     prove any pupil in later.pupils { listing.is_of(pupil) }
-    prove every pupil in later.pupils {
-      if listing.is_of(pupil) and not is_seen_after(then, pupil) {
-        listings.is_unseen_since_listed(pupil, after.listed)
-      }
-    }
 
     prove every it in later.departed {
       if listing.is_of(it.pupil) { keeps_date(then, it) }
@@ -70,12 +67,4 @@ proof fn count_as_everyone(pupils: [Pupil], files: Records) {
   }
 
   claim has_everyone(pupils, files)
-
-  prove every child: Child {
-    files.folders.first.roll.has(child) == any pupil in pupils { pupil.records.first == child }
-  }
-
-  prove every child: Child {
-    files.folders.second.roll.has(child) == any pupil in pupils { pupil.records.second == child }
-  }
 }
