@@ -68,7 +68,7 @@ Counts and cases follow the loaded files, and the list also remembers who was on
 ### A child who comes back keeps their earlier days
 When a newer roll has a child, each of their earlier rows that ended before their first row on it is kept. So is that row's id, unless the newer roll gives it to someone else. Their other rows and ids are replaced.
 
-**Proved:** a child on the newer roll has all of its rows and ids for them, and every such earlier row, with its id unless that's now another's. Any other row that they have ended before their first on the newer roll.
+**Proved:** a child on the newer roll has all of its rows and ids for them, and every such earlier row, with its id unless a roll has given that to someone else. No row is kept unless it ended before their first on the newer roll.
 
 **Only tested:** that no other id is kept, finding the ids of rows that an earlier version saved, and that loading the same roll twice gives the same result as loading it once.
 
