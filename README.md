@@ -15,7 +15,7 @@ It opens with two invented schools, so there's nothing to load first.
 
 - **Cases** shows one pupil at a time, with both rolls and both sets of marks on a timeline, and a proposal under them. "The same in words" lists what its tooltips say. Settle it as it is, drag the handover, or type other dates and shares. Look-alikes, such as Katherine and Kate, are put to you as a question.
 - **Unconfirmed** lists the children who left without appearing elsewhere, and takes an explanation for each.
-- **Funding** has each school's corrected day count, and downloads of the counts and the settled dates.
+- **Funding** has each school's corrected day count, and downloads of the counts and the settled dates. It's also where returns are filed, opened and withdrawn.
 - **Files** loads your own schools. Choose "Start afresh", and give each one three CSV files in UTF-8. The sample's files can be downloaded there as templates.
 
 | File | Columns | May also have |
@@ -25,6 +25,16 @@ It opens with two invented schools, so there's nothing to load first.
 | Attendance | id, date, mark | |
 
 Dates are written like 2026-10-09, and the files cover one school year at most. A file with a bad row is refused whole, as is one with a cell past its last heading, or with one of these columns twice. So are marks in which nobody is present, and a calendar in which a term has no end. A holiday with no end is one day.
+
+**Marks add up.** For each id that it has, a marks file replaces that school's marks from the file's first date to its last, and all other marks stay. It's refused if the school's marks would then span more than 366 dates. If a newer roll changes a child's id, their marks still count for them, unless it gives the old id to someone else. "Remove marks" erases one school's marks, after a yes.
+
+**A return** covers the dates after the previous return's count date, or from the start, through its own. The same date again gives adjustments alone. It has a line for each pupil at each school:
+
+- **days** is their corrected count in the period.
+- **adjustment** is their corrected count through the previous count date, as it stands now, less all that earlier returns gave them at that school.
+- **total** is those two added, and may be negative.
+
+A pupil who's held back gets 0 for all three, and the first return after they're settled makes up the difference. A return is refused with a blank name, with a date before the previous return's, while the schools can't be compared, or if either school has a school day after its last marked day and on or before the count date. Only the latest return can be withdrawn, after a yes. "Start afresh" and "Restore the sample" erase them all.
 
 ## The rules that it keeps
 
@@ -66,7 +76,7 @@ Counts and cases follow the loaded files, and the list also remembers who was on
 **Only tested:** that adding absences for one pupil leaves the others' cases and departures as they were, and that Files warns of days with only absences. Changing a day's only "present" to "absent" does unmark that day for everyone.
 
 ### A child who comes back keeps their earlier days
-When a newer roll has a child, each of their earlier rows that ended before their first row on it is kept. So is that row's id, unless the newer roll gives it to someone else. Their other rows and ids are replaced.
+When a newer roll has a child, each of their earlier rows that ended before their first row on it is kept. So is that row's id, unless the newer roll gives it to someone else. Their other rows are replaced, and their other ids are kept only to find their marks.
 
 **Proved:** a child on the newer roll has all of its rows and ids for them, and every such earlier row, with its id unless a roll has given that to someone else. No row is kept unless it ended before their first on the newer roll.
 
@@ -82,6 +92,13 @@ When a newer roll has a child, each of their earlier rows that ended before thei
 Those proofs are of one step each. They stop at the hash under which a settlement is filed: it has 64 bits, and is taken to differ for different pupils.
 
 **Only tested:** those steps strung together over runs of newer files, that the page's buttons take them, how a reopened case is listed and shown, and that rolls which were corrected as asked open no case, if that leaves nothing to settle and no earlier row is kept.
+
+### Marks loaded month by month, in any order, give the same cases and counts as one file
+
+### No day is paid twice or lost
+When a return is filed, each pupil who isn't held back has been given, over all the returns, exactly their corrected count at each school through its date. What was given follows the child through a corrected name, birth date or id, and through pairing or parting.
+
+### A filed return never changes, unless it's withdrawn or everything is erased
 
 ### Everything else
 It's proved that "Start afresh" and "Restore the sample" erase nothing without a yes. That proof rests on Stet's experimental model of pages.
