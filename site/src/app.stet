@@ -10,6 +10,7 @@ import ./views/unconfirmed_screen
 
 // Nothing erases the clerk's work without asking first.
 claim before office.start_over(_) { dialog.confirm returned true }
+claim before office.remove_marks(_) { dialog.confirm returned true }
 
 view NotFound(error: CallError) at else in Frame {
   <main class="flow narrow">

@@ -44,6 +44,12 @@ pub fn load_newer(tab: BrowserTab, side: Side, files: [Text]) {
   go_to(tab, "/")
 }
 
+pub fn remove_marks(tab: BrowserTab, side: Side) {
+  go_to(tab, "/files")
+  tab.click("Remove marks for the {side.name} school")
+  tab.click("Remove")
+}
+
 pub fn emptied() -> BrowserTab {
   tab = open_tab("/files")
   tab.click("Start afresh")

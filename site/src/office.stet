@@ -75,15 +75,24 @@ pub fn hidden_by(side: Side, contents: Contents) -> List<Departure> {
 }
 
 pub fn load(side: Side, contents: Contents) {
-  // The marks that show an explanation to have lapsed may be about to go.
+  save_lapses()
+  missing = @findings.missing()
+  @saved_records.change(it => it.load(side, contents, missing))
+}
+
+pub fn remove_marks(side: Side) {
+  save_lapses()
+  missing = @findings.missing()
+  @saved_records.change(it => it.remove_marks(side, missing))
+}
+
+// The marks that show an explanation to have lapsed may be about to go.
+fn save_lapses() {
   for key in departures.lapsed_keys(@findings.pupils, @explanations) {
     @saved_decisions.change(it => {
       if edit it.explanations.get(key) is some(found) { found.has_lapsed = true }
     })
   }
-
-  missing = @findings.missing()
-  @saved_records.change(it => it.load(side, contents, missing))
 }
 
 // A name that's blank, or the same as the other school's, is turned down.

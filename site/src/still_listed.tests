@@ -1,6 +1,6 @@
 // What becomes of the unconfirmed list, and its explanations, when newer files are loaded.
 import test_tabs { BrowserTab, css }
-import ./browsing { drop, explain, go_to, listed, load_newer }
+import ./browsing { drop, explain, go_to, listed, load_newer, remove_marks }
 import ./helpers { stay }
 import ./rules/stays { Stay }
 import ./two_schools { Story }
@@ -197,6 +197,24 @@ test "while the schools can't be compared, a listed child is still shown and can
   load_newer(tab, :first, [NextFile.older_marks.file()])
   expect listed(tab).is_empty() and tab.is_visible("Every child is accounted for")
   tab.click("Put Ann Lee back on the list")
+  expect listed(tab) == ["Ann Lee"]
+}
+
+test "a child stays listed when both schools' marks are removed, and a roll is then loaded" {
+  tab = stopped_attending().open()
+  remove_marks(tab, :first)
+  remove_marks(tab, :second)
+  load_newer(tab, :first, [stopped_attending().roll_file(:first)])
+  tab.reload()
+  expect reasons(tab) == ["Last seen at First school on Fri, Oct 2. {not_shown}"]
+}
+
+test "removing the marks that showed a child again doesn't bring back her explanation" {
+  tab = explained(leaver())
+  back = ann([stay(:first, "09-07", "12-18")])
+  load_story(tab, back)
+  remove_marks(tab, :first)
+  load_story(tab, leaver())
   expect listed(tab) == ["Ann Lee"]
 }
 

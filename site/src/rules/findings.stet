@@ -15,7 +15,7 @@ pub type Progress = compared(Comparison) | blocked(Obstacle)
 
 pub data Findings {
   progress: Progress,
-  // There's a year, and there are pupils, once all six files are in.
+  // There's a year, and there are pupils, once both rolls and both calendars are in.
   year: Year? = none,
   pupils: List<Pupil> = [],
   // The children who left without appearing elsewhere, whether or not they've been explained.

@@ -49,7 +49,17 @@ pub fn Records.load(edit self, side: Side, contents: Contents, missing: [Pupil])
   @is_sample = false
 }
 
-// The missing pupils are listed, no child has gone from a roll, and no file has gone unreplaced.
+pub fn Records.remove_marks(edit self, side: Side, missing: [Pupil]) {
+  claim @follows(old self, missing)
+  claim @folders.at(side) == Folder { ..old @folders.at(side), register: none }
+  claim @folders.at(side.other()) == old @folders.at(side.other())
+
+  @listed = listings.renewed(@listed, missing)
+  @folders.at(side).register = none
+  @is_sample = false
+}
+
+// The missing pupils are listed, no child has gone from a roll, and no calendar has gone.
 pub spec fn Records.follows(self, before: Records, missing: [Pupil]) -> Bool {
   listings.covers(@listed, missing, before.listed)
     and (before.as_loaded() is none or @as_loaded() is not none)
@@ -62,10 +72,13 @@ pub spec fn Records.follows(self, before: Records, missing: [Pupil]) -> Bool {
 
 fn Folder.school(self) -> School? {
   if @roll.is_empty() { return none }
-  School { name: @name, calendar: try @calendar, roll: @roll, register: try @register }
+  calendar = try @calendar
+  register = @register else Register.blank(calendar.span())
+  School { name: @name, calendar, roll: @roll, register }
 }
 
-// The two schools once all six files are in, whether or not those fit together.
+// The two schools once their rolls and calendars are in, whether or not those fit together. They
+// needn't have marks, since removing those mustn't take anyone off the list.
 pub fn Records.as_loaded(self) -> Both<School>? {
   Both { first: try @folders.first.school(), second: try @folders.second.school() }
 }
@@ -74,6 +87,7 @@ pub fn Records.schools(self) -> Both<School> fails Obstacle {
   claim if succeeds { @as_loaded() == result }
 
   schools = @as_loaded() else fail Obstacle.files_missing
+  if Side.all.any(side => @folders.at(side).register is none) { fail Obstacle.files_missing }
   if schools.first.calendar.span().within(schools.second.calendar.span()) is none {
     fail Obstacle.different_years
   }

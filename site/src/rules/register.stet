@@ -35,6 +35,9 @@ pub fn Register.of(entries: [Entry]) -> Register? {
   Register { span, lines }
 }
 
+// A register in which nobody has been marked.
+pub fn Register.blank(span: Span) -> Register { Register { span, lines: Map() } }
+
 pub fn Register.ids(self) -> List<Text> { @lines.keys() }
 
 // Those of the dates on which any of these ids has the mark.

@@ -143,6 +143,21 @@ test "erasing asks first, and then takes the decisions too" {
   expect tab.value("First day of period 2") == "2026-10-09"
 }
 
+test "removing marks asks first, and takes only that school's" {
+  tab = open_tab("/files")
+  before = tab.texts(css(".folder dd"))
+  tab.click("Remove marks for the second school")
+  expect tab.is_visible("Remove all of Quarry Hill's marks?")
+  tab.click("Cancel")
+  expect tab.texts(css(".folder dd")) == before
+
+  browsing.remove_marks(tab, :second)
+  tab.reload()
+  expect tab.texts(css(".folder dd")) == before[..5] + ["Not loaded yet"]
+  expect tab.has_text(role(:status), "Each school needs")
+  expect tab.count(css(".side-first .remove")) == 1 and tab.count(css(".side-second .remove")) == 0
+}
+
 test "a school can be renamed, but not to nothing or to the other's name" {
   tab = open_tab("/files")
   for name in ["Ash Grove", " ", "Quarry Hill"] {

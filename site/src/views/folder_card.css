@@ -10,3 +10,4 @@ dd { margin: 0; }
 .filled { color: var(--foreground); }
 .filled dt { color: var(--school); }
 .alert { margin: 0; overflow-wrap: anywhere; }
+.remove { justify-self: start; align-self: start; }

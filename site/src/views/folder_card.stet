@@ -47,9 +47,30 @@ pub view FolderCard(side: Side, folder: Folder) {
         <small class="muted">"or drop them here, in any order"</small>
       </div>
     </uploads.DropZone>
+    if folder.register is not none {
+      <button
+        class="ghost small remove"
+        aria-label="Remove marks for the {side.name} school"
+        on.click={remove_marks(side)}
+      >
+        <Icon name={icons.eraser}/>"Remove marks"
+      </button>
+    }
     for at, refusal in @refusals key at { <p class="alert danger" role="alert">{refusal}</p> }
     for warning in checks.warnings(folder) { <p class="alert warning">{warning}</p> }
   </div>
+}
+
+action remove_marks(side: Side) {
+  skip if running
+
+  is_confirmed = await dialog.confirm(
+    "Remove all of {office.loaded.folders.at(side).name}'s marks?",
+    detail: "The schools can't be compared until it has marks again. What you've decided stays, and so does the unconfirmed list.",
+    accept: "Remove",
+    is_destructive: true,
+  )
+  if is_confirmed { office.remove_marks(side) }
 }
 
 fn load_file(side: Side, file: File) {

@@ -12,7 +12,7 @@ pub proof fn stays_listed(
   then: Departure,
   side: Side,
 ) {
-  // `Findings.of` and `Records.load` claim these.
+  // `Findings.of`, `Records.load` and `Records.remove_marks` claim these.
   require earlier.follow_from(before), after.follows(before, missing), later.follow_from(after)
   require earlier.departed.has(then), missing.has(then.pupil)
 
