@@ -18,6 +18,17 @@ pub fn open_cases(tab: BrowserTab) -> List<Text> {
   tab.texts(css("[data-group=open] :is(.name, .detail)"))
 }
 
+pub fn settle(tab: BrowserTab, name: Str) {
+  go_to(tab, "/")
+  choose(tab, name)
+  tab.click("Settle")
+}
+
+pub fn warnings(tab: BrowserTab) -> List<Text> {
+  go_to(tab, "/files")
+  tab.texts(css(".folder .warning"))
+}
+
 pub fn listed(tab: BrowserTab) -> List<Text> {
   go_to(tab, "/unconfirmed")
   tab.texts(css(".unconfirmed .name"))
@@ -48,6 +59,11 @@ pub fn remove_marks(tab: BrowserTab, side: Side) {
   go_to(tab, "/files")
   tab.click("Remove marks for the {side.name} school")
   tab.click("Remove")
+}
+
+pub fn replace_marks(tab: BrowserTab, side: Side, file: Str) {
+  remove_marks(tab, side)
+  load_newer(tab, side, [file])
 }
 
 pub fn emptied() -> BrowserTab {

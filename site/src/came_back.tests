@@ -1,6 +1,6 @@
 // What becomes of a child's earlier rows and ids when a newer roll doesn't have them.
 import test_tabs { BrowserTab, css, open_tab }
-import ./browsing { go_to, listed, load_newer, open_cases }
+import ./browsing { go_to, listed, load_newer, open_cases, warnings }
 import ./helpers { stay }
 import ./two_schools { Story }
 
@@ -18,11 +18,6 @@ fn bring_back(tab: BrowserTab, back: Story) {
   later = back.marks_file(:first).lines().filter(line => line.starts_with("{back.id},"))
   load_newer(tab, :first, [back.roll_file(:first)])
   load_newer(tab, :first, ["{september().marks_file(:first)}\n{later.join("\n")}"])
-}
-
-fn warnings(tab: BrowserTab) -> List<Text> {
-  go_to(tab, "/files")
-  tab.texts(css(".folder .warning"))
 }
 
 test "a child who comes back keeps her earlier days, under a new id or the same one" {

@@ -51,6 +51,7 @@ test "a transfer whom the old school's newer files leave out is a case again" {
   expect ben.funding(tab) == ["Settled | 40 | 20", "Settled | 50 | 50"]
 
   without_ben = Story { ..ben, recorded: [], attended: [] }
+  browsing.remove_marks(tab, :first)
   load_newer(tab, :first, [without_ben.marks_file(:first), without_ben.roll_file(:first)])
   expect ben.funding(tab) == ["Open case | 0 | –", "Open case | 50 | –"]
   expect open_cases(tab) == ["Ben", "Records changed"]
@@ -95,6 +96,7 @@ test "a settlement is remembered while the rolls agree with it, even if a correc
   tab.click("Correct anyway")
 
   without_ben = Story { ..ben, recorded: [], attended: [] }
+  browsing.remove_marks(tab, :first)
   load_newer(tab, :first, [without_ben.marks_file(:first), without_ben.roll_file(:first)])
   expect ben.funding(tab) == ["Open case | 0 | –", "Open case | 50 | –"]
 }

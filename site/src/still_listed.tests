@@ -1,6 +1,6 @@
 // What becomes of the unconfirmed list, and its explanations, when newer files are loaded.
 import test_tabs { BrowserTab, css }
-import ./browsing { drop, explain, go_to, listed, load_newer, remove_marks }
+import ./browsing { drop, explain, go_to, listed, load_newer, remove_marks, replace_marks }
 import ./helpers { stay }
 import ./rules/stays { Stay }
 import ./two_schools { Story }
@@ -26,7 +26,7 @@ fn explained(story: Story) -> BrowserTab {
 }
 
 fn load_story(tab: BrowserTab, story: Story) {
-  load_newer(tab, :first, [story.marks_file(:first)])
+  replace_marks(tab, :first, story.marks_file(:first))
   load_newer(tab, :first, [story.roll_file(:first)])
 }
 
@@ -52,7 +52,7 @@ fn load_without_her_marks(tab: BrowserTab, loss: Loss) {
       load_newer(tab, :first, [cy.roll_file(:first)])
       load_newer(tab, :first, [cy.marks_file(:first)])
     }
-    :december_only => load_newer(tab, :first, ["id,date,mark\n1,2026-12-18,P"])
+    :december_only => replace_marks(tab, :first, "id,date,mark\n1,2026-12-18,P")
   }
 }
 
@@ -111,7 +111,7 @@ test "older marks leave a child on the list, where she can be explained" {
   gone = Story { ..stopped_attending(), attended: [stay(:first, "09-07", "09-25")] }
   tab = gone.open()
   expect listed(tab) == ["Ann Lee"]
-  load_newer(tab, :first, [Story { ..gone, marks_end: "09-30" }.marks_file(:first)])
+  replace_marks(tab, :first, Story { ..gone, marks_end: "09-30" }.marks_file(:first))
   for _ in 0..2 {
     expect gone.funding(tab) == ["As on the roll | 70 | 70"]
     expect reasons(tab) == ["Last seen at First school on Fri, Sep 25. {not_shown}"]
@@ -141,7 +141,7 @@ test "a reopened roll leaves a child on the list, until he's marked present agai
 test "the clerk is warned of marks that hide a departure, and can keep the ones that show it" {
   tab = stopped_attending().open()
   go_to(tab, "/files")
-  drop(tab, :first, [NextFile.older_marks.file()])
+  drop(tab, :first, [NextFile.days_unmarked.file()])
   expect tab.is_visible("This file doesn't show that 1 child is missing")
   expect tab.has_text(css("dialog"), "Ann Lee will stay on the unconfirmed list.")
   tab.click("Cancel")
@@ -152,8 +152,9 @@ test "the clerk is warned of marks that hide a departure, and can keep the ones 
 table NextFile  | is_asked_about: Bool | finds_her: Bool {
   back_again    | false                | true
   newer_marks   | false                | false
-  older_marks   | true                 | false
-  last_years    | true                 | false
+  older_marks   | false                | false
+  last_years    | false                | false
+  days_unmarked | true                 | false
   roll_reopened | true                 | false
   shorter_term  | true                 | false
 }
@@ -164,6 +165,7 @@ fn NextFile.file(self) -> Text {
     :newer_marks => leaver().marks_file(:first)
     :older_marks => Story { ..leaver(), marks_end: "10-02" }.marks_file(:first)
     :last_years => leaver().marks_file(:first).replace("2026", "2025")
+    :days_unmarked => "id,date,mark\n1,2026-10-02,P\n1,2026-12-18,A"
     :roll_reopened => stopped_attending().roll_file(:first)
     :shorter_term => "kind,from,to\nterm,2026-09-07,2026-10-02"
   }
@@ -185,7 +187,7 @@ test "whatever file is loaded, a child stays listed until she's seen" {
 
 test "while the schools can't be compared, a listed child is still shown and can be explained" {
   tab = stopped_attending().open()
-  load_newer(tab, :first, [NextFile.last_years.file()])
+  replace_marks(tab, :first, NextFile.last_years.file())
   tab.reload()
   expect listed(tab) == ["Ann Lee"] and tab.texts(css(".unseen strong")) == ["?"]
   expect tab.has_text(css(".alert.warning"), "None of First school's marks")
@@ -194,7 +196,7 @@ test "while the schools can't be compared, a listed child is still shown and can
   expect not tab.is_visible("Every child is accounted for")
 
   // Her explanation can be taken back, however many files have come since.
-  load_newer(tab, :first, [NextFile.older_marks.file()])
+  replace_marks(tab, :first, NextFile.older_marks.file())
   expect listed(tab).is_empty() and tab.is_visible("Every child is accounted for")
   tab.click("Put Ann Lee back on the list")
   expect listed(tab) == ["Ann Lee"]
@@ -213,14 +215,13 @@ test "removing the marks that showed a child again doesn't bring back her explan
   tab = explained(leaver())
   back = ann([stay(:first, "09-07", "12-18")])
   load_story(tab, back)
-  remove_marks(tab, :first)
   load_story(tab, leaver())
   expect listed(tab) == ["Ann Lee"]
 }
 
 test "erasing everything forgets who was listed" {
   tab = stopped_attending().open()
-  load_newer(tab, :first, [NextFile.older_marks.file()])
+  replace_marks(tab, :first, NextFile.older_marks.file())
   go_to(tab, "/files")
   tab.click(each("Start afresh", "Restore the sample"))
   expect tab.stored(:local, "records") is some(saved) and saved.contains("ann-lee")

@@ -3,14 +3,13 @@
 import ./sheet { Row, Sheet, Unreadable }
 import ../rules/calendar { Calendar, Holiday, Term }
 import ../rules/days { Span }
-import ../rules/records { Contents }
+import ../rules/records { Contents, longest_year }
 import ../rules/register { Entry, Mark, Register }
 import ../rules/roll { Child, Enrollment }
 import ../rules/stays { Share }
 
 type Fraction = Decimal(2)
 
-const longest_year = 366
 const weekday_names: List<Text> = ["mon", "tue", "wed", "thu", "fri", "sat", "sun"]
 
 // A file's headings tell which of the three it is.

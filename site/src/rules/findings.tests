@@ -27,10 +27,12 @@ fn stays_in(spell: Spell?, side: Side) -> List<Stay> {
 }
 
 // A roll may drop Ann, or rename her, which parts or pairs her two records. A file from last year
-// stops the schools being compared.
+// stops the schools being compared. Marks are removed before any but `added_marks` are loaded.
 type NextFile =
   | roll(Spell?, is_renamed: Bool)
   | marks(Spell?, End)
+  | added_marks(Spell?, End)
+  | no_marks
   | calendar(End)
   | last_years_marks
   | last_years_calendar
@@ -46,18 +48,18 @@ fn NextFile.text(self, side: Side) -> Text {
         side
       )
     }
-    :marks(spell, end) => Story { ..ann(spell, side), marks_end: end.day }.marks_file(side)
+    :marks(spell, end) | :added_marks(spell, end) =>
+      Story { ..ann(spell, side), marks_end: end.day }.marks_file(side)
+    :no_marks => ""
     :calendar(end) => calendar_file(side).replace("12-18", end.day)
     :last_years_marks => ann(none, side).marks_file(side).replace("2026", "2025")
     :last_years_calendar => calendar_file(side).replace("2026", "2025")
   }
 }
 
-// The last day on which some marks have Ann present.
-fn last_marked(marks: Str) -> Day? {
-  marks.lines()
-    .filter_map(line => days.parse(try (try line.strip_prefix("2,")).strip_suffix(",P")))
-    .max()
+// The days on which some marks have Ann present.
+fn anns_days(marks: Str) -> List<Day> {
+  marks.lines().filter_map(line => days.parse(try (try line.strip_prefix("2,")).strip_suffix(",P")))
 }
 
 fn anns_at(side: Side, departed: [Departure]) -> Departure? {
@@ -68,11 +70,11 @@ test "whatever files are loaded, a child stays listed until she's seen on a late
   steps: List<(Side, NextFile)>,
 ) {
   set_time_limit(120s)
-  var files = Records.empty(), marks = Both<Text> { first: "", second: "" }
+  var files = Records.empty(), present = Both<List<Day>> { first: [], second: [] }
   for side in Side.all {
     story = ann(Spell { from: :september, to: :october }, :first)
-    marks.at(side) = story.marks_file(side)
-    for file in [calendar_file(side), story.roll_file(side), marks.at(side)] {
+    present.at(side) = anns_days(story.marks_file(side))
+    for file in [calendar_file(side), story.roll_file(side), story.marks_file(side)] {
       files.folders.at(side).load(reading.read(file))
     }
   }
@@ -80,11 +82,30 @@ test "whatever files are loaded, a child stays listed until she's seen on a late
   var before = Findings.of(files, []).departed
   expect before.size == 1
   for (side, next) in steps {
-    if next is :marks(_, _) | :last_years_marks { marks.at(side) = next.text(side) }
-    files.load(side, reading.read(next.text(side)), before.map(it => it.pupil))
+    var missing = before.map(it => it.pupil)
+    if next is :marks(_, _) | :last_years_marks | :no_marks {
+      files.remove_marks(side, missing)
+      missing = Findings.of(files, []).missing()
+      present.at(side) = []
+    }
+
+    if next != :no_marks {
+      // Marks can't be added to last year's.
+      files.load(side, reading.read(next.text(side)), missing) catch records.OverAYear(_) {
+        expect next is :added_marks(_, _)
+        continue
+      }
+    }
+
+    newer = anns_days(next.text(side))
+    if next is :added_marks(_, end) and not newer.is_empty() {
+      present.at(side).retain(day => day > on(end.day))
+    }
+
+    present.at(side) += newer
     after = Findings.of(files, []).departed
 
-    marked = Side.all.filter_map(it => last_marked(marks.at(it))).max() else 0
+    marked = (present.first + present.second).max() else 0
     for then in before {
       school = then.last_seen?.side else then.pupil.schools()[0]
       if anns_at(school, [then]) is none or marked > (then.last_seen?.day else 0) { continue }

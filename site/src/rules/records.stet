@@ -1,12 +1,15 @@
 // The files that have been loaded so far.
 import json { Json }
 import ./calendar { Calendar }
+import ./days { Span }
 import ./listings { Listing }
 import ./pupil { Pupil }
 import ./register { Register }
 import ./roll { Child }
 import ./sides { Both, Side }
 import ./year { School }
+
+pub const longest_year = 366
 
 pub type Contents = roll(List<Child>) | calendar(Calendar) | marks(Register)
 
@@ -32,20 +35,37 @@ pub fn Records.empty() -> Records {
   }
 }
 
-pub fn Folder.load(edit self, contents: Contents) {
+// The dates that a school's marks would have run over, which are more than a year.
+pub data OverAYear { span: Span }
+
+pub fn Folder.check_fits(self, contents: Contents) fails OverAYear {
+  if contents is :marks(newer) and @register is some(earlier) {
+    span = earlier.span.joined(newer.span)
+    if span.size() > longest_year { fail OverAYear { span } }
+  }
+}
+
+pub fn Folder.load(edit self, contents: Contents) fails OverAYear {
+  claim fails
+    == (contents is :marks(newer)
+      and old @register is some(earlier)
+      and max(earlier.span.to, newer.span.to) - min(earlier.span.from, newer.span.from) >= 366)
+  claim if fails { identical(self, old self) }
+
+  @check_fits(contents)
   match contents {
     :roll(children) => @roll = roll.updated(@roll, children)
     :calendar(calendar) => @calendar = calendar
-    :marks(register) => @register = register
+    :marks(newer) => @register = @register?.updated(newer) else newer
   }
 }
 
 // The missing pupils are those of the files as they were, and this one may not show that they left.
 pub fn Records.load(edit self, side: Side, contents: Contents, missing: [Pupil]) {
-  claim @follows(old self, missing)
+  claim if fails { identical(self, old self) } else { @follows(old self, missing) }
 
-  @listed = listings.renewed(@listed, missing)
   @folders.at(side).load(contents)
+  @listed = listings.renewed(@listed, missing)
   @is_sample = false
 }
 

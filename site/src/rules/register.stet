@@ -38,6 +38,57 @@ pub fn Register.of(entries: [Entry]) -> Register? {
 // A register in which nobody has been marked.
 pub fn Register.blank(span: Span) -> Register { Register { span, lines: Map() } }
 
+// For each id that the newer register has, it replaces the marks from its first date to its last.
+pub fn Register.updated(self, newer: Register) -> Register {
+  claim result.span == @span.joined(newer.span)
+  claim every id: Text { result.has_id(id) == (@has_id(id) or newer.has_id(id)) }
+  claim every id: Text {
+    every day: Day {
+      every mark: Mark {
+        if result.span.has(day) {
+          result.has_mark(id, day, mark)
+            == if newer.has_id(id) and newer.span.has(day) {
+              newer.has_mark(id, day, mark)
+            } else {
+              @has_mark(id, day, mark)
+            }
+        }
+      }
+    }
+  }
+
+  span = @span.joined(newer.span)
+  var lines = Map<Text, Text>()
+  for id in @ids() + newer.ids().filter(id => not @has_id(id)) {
+    is_newer = newer.has_id(id)
+    lines[id] = line_of(span.days().map(day => {
+      if is_newer and newer.span.has(day) { newer.mark_on(id, day) } else { @mark_on(id, day) }
+    }))
+  }
+
+  Register { span, lines }
+}
+
+fn line_of(marks: [Mark?]) -> Text {
+  claim result.size == marks.size
+  claim every at, it in marks {
+    every mark: Mark { (result[at] == mark.letter) == (it == mark) }
+  }
+
+  var line = ""
+  for mark in marks { line.push(mark?.letter else unmarked) }
+  line
+}
+
+fn Register.mark_on(self, id: Str, day: Day) -> Mark? {
+  claim every mark: Mark { (result == mark) == @has_mark(id, day, mark) }
+
+  letter = try (try @lines.get(id)).bytes.get(day - @span.from)
+  Mark.all.first_where(mark => mark.letter == letter)
+}
+
+pub fn Register.has_id(self, id: Str) -> Bool { @lines.has(id) }
+
 pub fn Register.ids(self) -> List<Text> { @lines.keys() }
 
 // Those of the dates on which any of these ids has the mark.

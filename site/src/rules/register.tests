@@ -22,3 +22,43 @@ test "a register gives back the marks that went in" (marks: List<(Bool, FewDays,
       == entries.any(it => it.day == day)
   }
 }
+
+type Id = ann | bo | cy
+type Sheet = List<(Id, FewDays, Mark)>
+
+fn entries_in(sheet: Sheet) -> List<Entry> {
+  sheet.map(((id, day, mark)) => Entry { id: id.name, day, mark })
+}
+
+fn loaded(sheets: [Sheet]) -> Register? {
+  var all: Register? = none
+  for sheet in sheets {
+    newer = Register.of(entries_in(sheet)) else continue
+    all = all?.updated(newer) else newer
+  }
+
+  all
+}
+
+test "each file replaces its own ids' marks from its first date to its last" (sheets: List<Sheet>) {
+  var kept = Sheet()
+  for sheet in sheets {
+    kept.retain(((id, day, _)) => {
+      not (sheet.any(it => it.0 == id)
+        and sheet.any(it => it.1 <= day)
+        and sheet.any(it => it.1 >= day))
+    })
+
+    kept += sheet
+  }
+
+  expect loaded(sheets) == Register.of(entries_in(kept))
+}
+
+test "marks that are cut up by date, and loaded in any order, are those of one file" (
+  sheet: Sheet,
+  order: List<FewDays>,
+) {
+  parts = (order + [0, 2, 4, 6]).map(day => sheet.filter(it => it.1 / 2 == day / 2))
+  expect loaded(parts) == loaded([sheet])
+}

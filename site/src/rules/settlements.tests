@@ -32,6 +32,7 @@ data Round { side: Side, spelling: Spelling, move: Move?, pairs: Bool, settles: 
 fn send(edit files: Records, side: Side, spelling: Spelling, move: Move?) {
   enrolled: List<Stay> = if move is some(it) { [it.stay_at(side)] } else { [] }
   story = Story { name: spelling.written, recorded: enrolled, attended: enrolled }
+  files.folders.at(side).register = none
   for file in [calendar_file(side), story.roll_file(side), story.marks_file(side)] {
     files.folders.at(side).load(reading.read(file))
   }

@@ -32,7 +32,8 @@ pub fn load() -> Records {
   folders = sides.both(side => {
     var folder = Folder { name: names.at(side) }
     for file in [roll_file(side), calendar_file(side), marks_file(side)] {
-      folder.load(reading.read(file) catch e { panic("a sample file is wrong: {e.message}") })
+      contents = reading.read(file) catch e { panic("a sample file is wrong: {e.message}") }
+      folder.load(contents) catch _ { panic("the folder had no marks") }
     }
 
     folder

@@ -65,7 +65,7 @@ view Formats() {
   <section>
     <h2>"What the files hold"</h2>
     <p class="muted">
-      "Each is a CSV file with a row of headings, and dates written like 2026-10-09. A newer file takes the place of the one before."
+      "Each is a CSV file with a row of headings, and dates written like 2026-10-09. A newer roll or calendar takes the place of the one before, and marks add up."
     </p>
     <div class="columns">
       <Format
@@ -83,7 +83,7 @@ view Formats() {
         "A row for each term and each holiday. A term needs both dates, and runs Monday to Friday unless it lists its own weekdays."
       </Format>
       <Format title="Attendance" headings="id, date, mark" example={sample.marks_file}>
-        "A row for each pupil and day. A mark is present, late, absent or excused, or its first letter."
+        "A row for each pupil and day. A mark is present, late, absent or excused, or its first letter. A file replaces the marks of its own pupils, from its first date to its last."
       </Format>
     </div>
   </section>

@@ -1,5 +1,7 @@
 import test_tabs { css, open_tab, role }
-import ../browsing { choose, drop, emptied, go_to, listed, load_newer, open_cases }
+import ../browsing {
+  choose, drop, emptied, go_to, listed, load_newer, open_cases, remove_marks, replace_marks,
+}
 import ../helpers { on, span, stay }
 import ../rules/days
 import ../two_schools { Story, calendar_file }
@@ -57,6 +59,7 @@ test "a term with no end is refused, and a holiday with none is one day" {
 
 test "files that don't fit each other are pointed out" {
   tab = open_tab("/files")
+  remove_marks(tab, :first)
   drop(tab, :first, ["id,date,mark\nM1040,2026-09-02,P\nX9,2026-09-05,P"])
   expect tab.texts(css(".folder .warning")) == [
     "Marks are ignored for ids that aren't on the roll: X9.",
@@ -64,9 +67,8 @@ test "files that don't fit each other are pointed out" {
     "Nobody was marked on some school days: Aug 31, Sep 1, Sep 3, Sep 4.",
   ]
 
+  remove_marks(tab, :first)
   drop(tab, :first, ["id,date,mark\nM1040,2025-09-02,P"])
-  expect tab.has_text(css("dialog"), "will stay on the unconfirmed list")
-  tab.click("Load it")
   expect tab.is_visible("None of Marlow Street's marks falls on one of its school days.")
   drop(tab, :first, ["kind,from,to\nterm,2025-09-01,2025-12-19"])
   expect tab.has_text(role(:status), "no dates in common")
@@ -74,8 +76,8 @@ test "files that don't fit each other are pointed out" {
 
 test "marks that have only absences on a school's own days can't be compared" {
   tab = open_tab("/files")
+  remove_marks(tab, :first)
   drop(tab, :first, ["id,date,mark\nM1040,2026-09-02,A\nM1040,2026-09-05,P"])
-  tab.click("Load it")
   expect tab.is_visible("Marlow Street's marks have nobody present on any of its school days.")
 }
 
@@ -151,7 +153,7 @@ test "removing marks asks first, and takes only that school's" {
   tab.click("Cancel")
   expect tab.texts(css(".folder dd")) == before
 
-  browsing.remove_marks(tab, :second)
+  remove_marks(tab, :second)
   tab.reload()
   expect tab.texts(css(".folder dd")) == before[..5] + ["Not loaded yet"]
   expect tab.has_text(role(:status), "Each school needs")
@@ -214,12 +216,11 @@ test "a large school that's all on the list stays there, until its marks are bac
   // The 40 who move are seen at the second school, and one other pupil is marked.
   badge = css("nav a[href='/unconfirmed'] .badge")
   only_one = marks.lines().filter(line => line.starts_with("id,") or line.starts_with("1,"))
-  for file in [only_one.join("\n"), roll, "id,date,mark\n1,2025-09-01,P"] {
-    load_newer(tab, :first, [file])
-  }
-
+  replace_marks(tab, :first, only_one.join("\n"))
+  load_newer(tab, :first, [roll])
+  replace_marks(tab, :first, "id,date,mark\n1,2025-09-01,P")
   expect tab.texts(badge) == ["759"]
-  load_newer(tab, :first, [marks])
+  replace_marks(tab, :first, marks)
   expect tab.count(badge) == 0
 }
 

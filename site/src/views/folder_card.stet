@@ -7,7 +7,7 @@ import ../files/sheet { Unreadable }
 import ../office
 import ../rules/checks
 import ../rules/days
-import ../rules/records { Contents, Folder }
+import ../rules/records { Contents, Folder, OverAYear }
 import ../rules/roll { Child }
 import ../rules/sides { Side }
 
@@ -77,7 +77,15 @@ fn load_file(side: Side, file: File) {
   text = await Files.read_text(file)
     else fail Unreadable { message: "It isn't UTF-8 text. Save it as “CSV UTF-8”." }
   contents = reading.read(text)
-  if await is_meant(side, contents) { office.load(side, contents) }
+  {
+    office.loaded.folders.at(side).check_fits(contents)
+    if await is_meant(side, contents) { office.load(side, contents) }
+  } catch OverAYear(it) {
+    dates = "{days.with_year(it.span.from)} to {days.with_year(it.span.to)}"
+    fail Unreadable {
+      message: "This school's marks would run from {dates}, which is more than a year. For another school year, choose “Remove marks” first.",
+    }
+  }
 }
 
 data Caution { title: Text, detail: Text }
@@ -125,7 +133,7 @@ fn hidden(side: Side, contents: Contents) -> Caution? {
   if names.is_empty() { return none }
   Caution {
     title: "This file doesn't show that {names.size.with_noun("child is", "children are")} missing",
-    detail: "It may be older than the file that it replaces, or from another year. The counts will follow it, but {checks.first_few(names)} will stay on the unconfirmed list.",
+    detail: "It may be older than what it replaces, or from another year. The counts will follow it, but {checks.first_few(names)} will stay on the unconfirmed list.",
   }
 }
 
