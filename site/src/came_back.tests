@@ -77,7 +77,7 @@ test "what an earlier version saved still opens, and keeps its rows, ids and mis
   expect september().funding(tab) == ["Open case | 7 | –"]
 }
 
-test "an id that's only changed isn't kept" {
+test "an id that's only changed isn't shown" {
   eli = Story { ..spell("a", "09-07", "12-18"), name: "Eli" }
   tab = eli.open()
   renumbered = Story { ..eli, id: "b" }

@@ -54,3 +54,52 @@ test "a school's marks may span 366 dates, and no more" {
   expect tab.texts(css(".alert.danger")).map(it => it.starts_with("first-0.csv")) == [true]
   expect tab.texts(css(".folder.side-first dd"))[2] == "2 ids marked, Dec 18 – Dec 18"
 }
+
+fn eli(id: Str) -> Story { regular("Eli Lee", id) }
+
+// The files that follow Eli's first roll, on which his id is a.
+type Update = early_as_a | roll_as_b | late_as_b
+
+test "a child's marks count under the id that he had and the one that he has, in any order" {
+  set_time_limit(120s)
+  tab = open_with([eli("a")], span("09-07", "09-07"))
+  for update in each<List<Update>>(
+    [:early_as_a, :roll_as_b, :late_as_b],
+    [:late_as_b, :roll_as_b, :early_as_a],
+  ) {
+    match update {
+      :early_as_a => add_marks(tab, [eli("a")], early())
+      :roll_as_b => load_newer(tab, :first, [eli("b").roll_file(:first)])
+      :late_as_b => add_marks(tab, [eli("b")], late())
+    }
+  }
+
+  tab.reload()
+  expect open_cases(tab).is_empty() and warnings(tab).is_empty() and listed(tab).is_empty()
+  expect eli("b").funding(tab) == ["As on the roll | 70 | 70"]
+}
+
+test "marks under a child's new id correct those under his old one" {
+  tab = open_with([eli("a")], early())
+  load_newer(tab, :first, [eli("b").roll_file(:first)])
+  absent = Story { ..eli("b"), attended: [] }
+  load_newer(tab, :first, [marks_of([absent], :first, span("09-28", "10-30"))])
+  settle(tab, "Eli Lee")
+  expect absent.funding(tab) == ["Settled | 70 | 15"]
+}
+
+test "an old id's marks go with it only if the roll that changes it gives it to someone else" {
+  set_time_limit(120s)
+  zed = Story { ..regular("Zed Park", "a", from: "11-02"), born: "2017-06-01" }
+  tab = open_with([eli("a")], early())
+  is_later_roll = each(true, false)
+  if is_later_roll { load_newer(tab, :first, [eli("b").roll_file(:first)]) }
+  add_marks(tab, [eli("b"), zed], late())
+  load_newer(tab, :first, [roll_of([eli("b"), zed], :first)])
+  expect eli("b").funding(tab) + zed.funding(tab)
+    == if is_later_roll {
+      ["As on the roll | 70 | 70", "As on the roll | 35 | 35"]
+    } else {
+      ["Open case | 70 | –", "Open case | 35 | –"]
+    }
+}

@@ -15,7 +15,7 @@ pub fn warnings(folder: Folder) -> List<Text> {
 
   register = folder.register else return found
   if not folder.roll.is_empty() {
-    known = Set.of(folder.roll.flat_map(child => child.ids))
+    known = Set.of(folder.roll.flat_map(child => child.all_ids()))
     strangers = register.ids().filter(id => not known.has(id))
     if not strangers.is_empty() {
       found.push("Marks are ignored for ids that aren't on the roll: {first_few(strangers)}.")

@@ -42,13 +42,13 @@ pub fn Pupil.of(
   // Each school's own rows are cut to its own calendar.
   claim result.recorded == stays_at(:first, records, year) + stays_at(:second, records, year)
 
-  // A mark under any of the child's ids at a school counts.
+  // A mark under any of the child's ids at a school counts, even one that a roll has changed.
   claim every side: Side {
     every day: Day {
       result.present.at(side).has(day)
         == (year.taken.at(side).has(day)
           and records.at(side) is some(child)
-          and any id in child.ids { schools.at(side).register.has_mark(id, day, :present) })
+          and any id in child.ids + child.former_ids { schools.at(side).register.has_mark(id, day, :present) })
     }
   }
 
@@ -98,7 +98,7 @@ fn days_marked(
 ) -> Both<List<Day>> {
   sides.both(side => {
     child = records.at(side) else return []
-    schools.at(side).register.days_marked(mark, child.ids, year.taken.at(side))
+    schools.at(side).register.days_marked(mark, child.all_ids(), year.taken.at(side))
   })
 }
 

@@ -5,6 +5,7 @@ import ./days { Span }
 import ./listings { Listing }
 import ./pupil { Pupil }
 import ./register { Register }
+import ./renumbering
 import ./roll { Child }
 import ./sides { Both, Side }
 import ./year { School }
@@ -54,9 +55,16 @@ pub fn Folder.load(edit self, contents: Contents) fails OverAYear {
 
   @check_fits(contents)
   match contents {
-    :roll(children) => @roll = roll.updated(@roll, children)
+    :roll(children) => {
+      merged = roll.updated(@roll, children)
+      @register = @register.map(marks => renumbering.refiled(marks, @roll, merged))
+      @roll = merged
+    }
     :calendar(calendar) => @calendar = calendar
-    :marks(newer) => @register = @register?.updated(newer) else newer
+    :marks(newer) => {
+      kept = @register.map(marks => renumbering.superseded(marks, newer, @roll))
+      @register = kept?.updated(newer) else newer
+    }
   }
 }
 

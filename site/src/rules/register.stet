@@ -69,6 +69,23 @@ pub fn Register.updated(self, newer: Register) -> Register {
   Register { span, lines }
 }
 
+// Gives an id a mark, or none, for each date of the span, in place of all that it had.
+pub fn Register.set_marks(edit self, id: Text, marks: [Mark?]) {
+  require marks.size == @span.size()
+  claim @span == old @span
+  claim every other: Text {
+    every day: Day {
+      every mark: Mark {
+        if other != id {
+          @has_mark(other, day, mark) == (old self).has_mark(other, day, mark)
+        }
+      }
+    }
+  }
+
+  @lines[id] = line_of(marks)
+}
+
 fn line_of(marks: [Mark?]) -> Text {
   claim result.size == marks.size
   claim every at, it in marks {
@@ -80,7 +97,7 @@ fn line_of(marks: [Mark?]) -> Text {
   line
 }
 
-fn Register.mark_on(self, id: Str, day: Day) -> Mark? {
+pub fn Register.mark_on(self, id: Str, day: Day) -> Mark? {
   claim every mark: Mark { (result == mark) == @has_mark(id, day, mark) }
 
   letter = try (try @lines.get(id)).bytes.get(day - @span.from)

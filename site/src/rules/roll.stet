@@ -28,6 +28,8 @@ pub data Child {
   earlier_keys: List<Text> = [],
   // What their key would be, if another child on the roll hadn't had that one before them.
   taken_key: Text? = none,
+  // The ids that newer rolls have changed, and have given to nobody else.
+  former_ids: List<Text> = [],
 }
 
 pub Child is Json
@@ -62,6 +64,9 @@ pub fn Child.stays(self, side: Side, year: Span) -> List<Stay> {
 pub spec fn Child.claimed_on(self, day: Day) -> Int {
   @enrollments.sum(it => if it.from <= day <= (it.to else day) { it.share } else { 0 })
 }
+
+// The ids whose marks count for the child.
+pub fn Child.all_ids(self) -> List<Text> { @ids + @former_ids }
 
 // The key of the child's name and birth date, by which a newer roll knows them.
 fn Child.name_key(self) -> Str {
@@ -158,6 +163,15 @@ pub fn updated(earlier: [Child], newer: [Child]) -> List<Child> {
     }
   }
 
+  // A child whose id is changed still has the marks under the old one, unless it's now another's.
+  claim every child in earlier {
+    every other in newer {
+      if becomes(child, other, earlier, newer) {
+        any kept in result { is_built_on(kept, other) and keeps_ids(kept, child, newer) }
+      }
+    }
+  }
+
   // Every key stays with its child, and passes to nobody else.
   claim every child in earlier {
     any kept in result { child.is_same_as(kept) and has_keys_of(kept, child) }
@@ -205,15 +219,17 @@ pub fn updated(earlier: [Child], newer: [Child]) -> List<Child> {
 
 fn unenrolled(child: Child, newer: [Child]) -> Child {
   // If their id has been given to someone else, its marks would make it seem that they're back.
-  ids = child.ids.filter(id => not newer.any(other => other.ids.has(id)))
   Child {
     ..child,
-    ids,
+    ids: child.ids.filter(id => is_free(id, newer)),
+    former_ids: child.former_ids.filter(id => is_free(id, newer)),
     enrollments: [],
     dropped_rows: child.rows(),
     earlier_keys: all_keys([child]),
   }
 }
+
+fn is_free(id: Text, children: [Child]) -> Bool { not children.any(child => child.ids.has(id)) }
 
 // The child's rows, counted or not. If they were saved without ids, those are filled in where the
 // child's own can tell, since they're in the order of the rows.
@@ -234,15 +250,18 @@ fn Child.rows(self) -> List<Enrollment> {
 fn Child.with_rows_of(self, before: [Child], newer: [Child]) -> Child {
   claim is_built_on(result, self)
   claim every child in before { keeps_rows(result, child, self, newer) }
+  claim every child in before { keeps_ids(result, child, newer) }
 
   ended = before.flat_map(child => child.rows()).filter(row => row.ends_before(self))
 
   // A row whose id isn't known may have had any of them.
   ids = before.flat_map(child => child.ids).filter(id => {
-    ended.any(row => row.id is none or row.id == id) and not newer.any(other => other.ids.has(id))
+    ended.any(row => row.id is none or row.id == id) and is_free(id, newer)
   })
 
-  Child { ..self, ids: ids + @ids, enrollments: ended + @enrollments }
+  former_ids =
+    before.flat_map(child => child.all_ids()).filter(id => not ids.has(id) and is_free(id, newer))
+  Child { ..self, ids: ids + @ids, former_ids, enrollments: ended + @enrollments }
 }
 
 fn Enrollment.ends_before(self, child: Child) -> Bool {
@@ -288,11 +307,18 @@ spec fn keeps_rows(kept: Child, earlier: Child, child: Child, newer: [Child]) ->
   }
 }
 
+spec fn keeps_ids(kept: Child, earlier: Child, newer: [Child]) -> Bool {
+  every id in earlier.ids + earlier.former_ids {
+    kept.ids.has(id) or kept.former_ids.has(id) or any other in newer { other.ids.has(id) }
+  }
+}
+
 spec fn differ_only_in_keys(one: Child, other: Child) -> Bool {
   one.name_key() == other.name_key()
     and one.name == other.name
     and one.born == other.born
     and one.ids == other.ids
+    and one.former_ids == other.former_ids
     and one.enrollments == other.enrollments
 }
 
@@ -342,6 +368,12 @@ fn with_their_past(earlier: [Child], newer: [Child]) -> List<Child> {
   claim every at, child in newer {
     every it in earlier {
       if becomes(it, child, earlier, newer) { remembers(result[at], it) }
+    }
+  }
+
+  claim every at, child in newer {
+    every it in earlier {
+      if becomes(it, child, earlier, newer) { keeps_ids(result[at], it, newer) }
     }
   }
 

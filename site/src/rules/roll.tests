@@ -47,8 +47,10 @@ test "a child's earlier keys last through later rolls, and don't pass to a twin"
 test "a twin who leaves is kept, though the other is given their id" {
   (ann, amy) = (child("1", "Ann Lee"), child("2", "Amy Lee"))
   renumbered = Child { ..amy, ids: ["1"] }
-  expect updated([ann, amy], [renumbered])
-    == [renumbered, Child { ..ann, ids: [], enrollments: [], dropped_rows: ann.enrollments }]
+  expect updated([ann, amy], [renumbered]) == [
+    Child { ..renumbered, former_ids: ["2"] },
+    Child { ..ann, ids: [], enrollments: [], dropped_rows: ann.enrollments },
+  ]
 }
 
 test "a child who was dropped by mistake is joined by their own record, once it's corrected" {
@@ -130,6 +132,7 @@ test "over any rolls, a child has the newest rows, and those that had ended befo
   rolls: List<List<Row>>,
 ) {
   var merged = List<Child>(), rows = List<Row>(), ids = List<(Who, Id)>()
+  var last_holders = Map<Id, Who>()
   for drawn in rolls {
     newer = loadable(drawn)
     merged = updated(merged, read_roll(newer, who => "{who.name},201{Int(who) + 1}-01-01"))
@@ -145,6 +148,7 @@ test "over any rolls, a child has the newest rows, and those that had ended befo
 
     rows += newer
     ids += newer.map(it => (it.who, it.id))
+    for row in newer { last_holders[row.id] = row.who }
     for who in Who.all {
       found = merged.first_where(it => it.name == who.name)
       counted = rows.filter(it => it.who == who and newer.any(other => other.who == who))
@@ -152,6 +156,10 @@ test "over any rolls, a child has the newest rows, and those that had ended befo
         == counted.map(it => it.dates())
       expect (found?.ids else []).sorted()
         == Id.all.filter(id => ids.has((who, id))).map<Text>(id => id.name)
+
+      // The marks under an id count for whoever had it last, and for nobody else.
+      expect (found?.all_ids() else []).sorted()
+        == Id.all.filter(id => last_holders.get(id) == who).map<Text>(id => id.name)
     }
   }
 }
