@@ -56,7 +56,7 @@ pub fn line(case: Case, side: Side, year: Year, decided: Settlements) -> Line {
   }
 }
 
-table status_of(standing: Standing) -> Status {
+pub table status_of(standing: Standing) -> Status {
   :open or :outdated(_) => :open
   :settled(_)           => :settled
   :agreed(_)            => :as_recorded
