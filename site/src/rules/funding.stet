@@ -1,4 +1,5 @@
 // The day counts that each school is funded by. All are in hundredths of a day.
+import json { Json }
 import ./cases { Case }
 import ./settlements { Settlements, Standing }
 import ./sides { Side }
@@ -22,6 +23,8 @@ pub table Status | label: Str {
   settled        | "Settled"
   as_recorded    | "As on the roll"
 }
+
+pub Status is Json
 
 pub data Totals {
   claimed: Int,

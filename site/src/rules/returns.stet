@@ -1,4 +1,5 @@
 // What each school is given, period by period. Counts are in hundredths of a day.
+import json { Json }
 import unicode
 import ./calendar { Calendar }
 import ./cases { Case }
@@ -15,10 +16,12 @@ import ./year { Year }
 
 // The dates after the previous return's count date, if there is one, through this one's.
 pub data Period { after: Day?, through: Day }
+pub Period is Json
 
 // One pupil at one school, as they were known then. The key is the child's on that school's roll,
 // and not the pupil's, so that it lasts however they're paired or parted.
 pub data Payee { side: Side, key: Text, ids: Text, name: Text }
+pub Payee is Json
 
 pub data Line { payee: Payee, status: Status, days: Int, adjustment: Int }
 
