@@ -1,15 +1,18 @@
-// What the clerk has loaded and decided, which is saved in the browser. Other files can read it,
-// and can change it only by calling the functions here.
+// What the clerk has loaded, decided and filed, which is saved in the browser. Other files can read
+// it, and can change it only by calling the functions here.
 import json { Json }
 import storage
 import ./drafts
+import ./rules/cabinet { Cabinet }
 import ./rules/cases { Case }
+import ./rules/days { Day }
 import ./rules/departures { Departure, Explanation }
 import ./rules/findings { Findings }
 import ./rules/pairing { Answer }
 import ./rules/pupil { Pupil }
 import ./rules/queue
 import ./rules/records { Contents, Records }
+import ./rules/returns { Refusal, Return, Statement }
 import ./rules/settlements { Settlement, Settlements, Standing }
 import ./rules/sides { Both, Side }
 import ./rules/year { Year }
@@ -26,13 +29,16 @@ Decisions is Json
 // The records are large and seldom change, so they're saved apart from the decisions.
 live saved_records = storage.slot("records", sample.load())
 live saved_decisions = storage.slot("decisions", Decisions {})
+live saved_returns = storage.slot("returns", Cabinet())
 
 pub live loaded = @saved_records.value
 pub live answers = @saved_decisions.value.answers
 pub live settled = @saved_decisions.value.settlements
 pub live explanations = @saved_decisions.value.explanations
+pub live filed = @saved_returns.value.returns()
 
-pub live is_unreadable = @saved_records.is_unreadable or @saved_decisions.is_unreadable
+pub live is_unreadable =
+  @saved_records.is_unreadable or @saved_decisions.is_unreadable or @saved_returns.is_unreadable
 
 pub live findings = Findings.of(@loaded, @answers)
 
@@ -95,6 +101,22 @@ fn save_lapses() {
   }
 }
 
+pub fn draw_up(through: Day) -> Statement fails Refusal {
+  // Without the earlier returns, this one would pay their days again.
+  if @saved_returns.is_unreadable { fail Refusal.earlier_unreadable }
+  returns.draw_up(through, @progress, @settled, @filed)
+}
+
+pub fn file_return(through: Day, typed_name: Str) fails Refusal {
+  if @saved_returns.is_unreadable { fail Refusal.earlier_unreadable }
+
+  // It's drawn up again from what's saved, in case another tab has just filed one.
+  (now, found, decided) = (Clock.now(), @progress, @settled)
+  @saved_returns.change(it => {
+    it.add(returns.draw_up(through, found, decided, it.returns()).signed(typed_name, now))
+  })
+}
+
 // A name that's blank, or the same as the other school's, is turned down.
 pub fn rename(side: Side, typed: Str) {
   name = typed.trim()
@@ -105,5 +127,6 @@ pub fn rename(side: Side, typed: Str) {
 pub fn start_over(files: Records) {
   @saved_records.set(files)
   @saved_decisions.set(Decisions {})
+  @saved_returns.set(Cabinet())
   drafts.forget_all()
 }

@@ -48,7 +48,9 @@ pub fn Pupil.of(
       result.present.at(side).has(day)
         == (year.taken.at(side).has(day)
           and records.at(side) is some(child)
-          and any id in child.ids + child.former_ids { schools.at(side).register.has_mark(id, day, :present) })
+          and any id in child.ids + child.former_ids {
+            schools.at(side).register.has_mark(id, day, :present)
+          })
     }
   }
 

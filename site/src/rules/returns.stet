@@ -34,6 +34,7 @@ pub type Refusal =
   | blank_name
   | before_previous(Day)
   | not_compared(Obstacle)
+  | earlier_unreadable
   | unmarked(school_days: List<(Text, Day)>)
 
 pub fn Line.total(self) -> Int { @days + @adjustment }

@@ -4,6 +4,7 @@ import ./days { Day }
 import ./departures { Departure }
 import ./pupil { Pupil }
 import ./records { Obstacle, Records }
+import ./returns { Period, Refusal }
 import ./sharing { Sharing, Stretch }
 import ./sides { Side }
 import ./stays { Stay }
@@ -128,5 +129,32 @@ pub fn obstacle(found: Obstacle, files: Records) -> Text {
       "None of {files.folders.at(side).name}'s marks falls on one of its school days."
     :only_absences(side) =>
       "{files.folders.at(side).name}'s marks have nobody present on any of its school days."
+  }
+}
+
+pub fn period(covered: Period) -> Text {
+  through = days.with_year(covered.through)
+  previous = covered.after else return "From the start through {through}"
+  if previous == covered.through { return "Adjustments alone, through {through}" }
+  "From {days.with_year(previous + 1)} through {through}"
+}
+
+// Why a return can't be filed.
+pub fn refusal(found: Refusal, files: Records) -> Text {
+  match found {
+    :blank_name => "A return needs your name."
+    :before_previous(date) =>
+      "The count date can't be before the previous return's, which is {days.with_year(date)}."
+    :not_compared(cause) =>
+      "A return can't be filed while the schools can't be compared. {obstacle(cause, files)}"
+    :earlier_unreadable =>
+      "The earlier returns can't be read, so another one could pay their days twice."
+    :unmarked(school_days) => {
+      behind = school_days.map(((school, day)) => {
+        "{school}'s marks stop before its school day on {days.with_year(day)}."
+      })
+
+      "{behind.join(" ")} Load newer marks, or choose an earlier date."
+    }
   }
 }

@@ -3,6 +3,7 @@ import ./download { DownloadButton, save_csv }
 import ./frame { Frame }
 import ./not_ready { NotReady }
 import ./pupil_table { PupilTable }
+import ./returns_section { Returns }
 import ./year_chart { YearChart }
 import ../files/reports
 import ../office
@@ -16,7 +17,7 @@ view FundingScreen() at "/funding" in Frame {
   <title>"Days for funding"</title>
   match office.progress {
     :compared(compared) => <Report compared={compared}/>
-    :blocked(obstacle) => <NotReady obstacle={obstacle}/>
+    :blocked(obstacle) => <NotReady obstacle={obstacle}><Returns/></NotReady>
   }
 }
 
@@ -56,6 +57,7 @@ view Report(compared: Comparison) {
         <Account side={side} totals={funding.totals(@lines, side)} year={compared.year}/>
       }
     </div>
+    <Returns/>
     <section>
       <h2>"Day by day"</h2>
       <YearChart

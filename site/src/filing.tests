@@ -1,0 +1,28 @@
+// Steps that the page tests of returns share.
+import test_tabs { BrowserTab, css }
+import ./browsing { go_to }
+
+pub fn preview(tab: BrowserTab, month_and_day: Str) {
+  go_to(tab, "/funding")
+  tab.type("Count date", "2026-{month_and_day}")
+  tab.type("Your name", "Jo Clerk")
+}
+
+pub fn file_for(tab: BrowserTab, month_and_day: Str) {
+  preview(tab, month_and_day)
+  tab.click("File the return")
+}
+
+// A pupil's status, days, adjustment and total at each school, in the return that's showing.
+pub fn figures(tab: BrowserTab, name: Str) -> List<Text> {
+  tab.texts(css(".return-lines tbody td"))
+    .chunks(7)
+    .filter(row => row[0] == name)
+    .map(row => "{row[3]}: {row[4..].join(", ")}")
+}
+
+// Each school's total in each filed return.
+pub fn filed_totals(tab: BrowserTab) -> List<Text> {
+  go_to(tab, "/funding")
+  tab.texts(css(".filed dd"))
+}
