@@ -26,3 +26,16 @@ pub fn filed_totals(tab: BrowserTab) -> List<Text> {
   go_to(tab, "/funding")
   tab.texts(css(".filed dd"))
 }
+
+pub fn open_return(tab: BrowserTab, number: Int) {
+  go_to(tab, "/funding")
+  tab.click("Return {number}")
+}
+
+pub fn downloaded(tab: BrowserTab, number: Int) -> Text {
+  go_to(tab, "/funding")
+  before = tab.downloads().size
+  tab.click("Download return {number}")
+  expect tab.downloads()[before..].size == 1
+  (tab.downloads().last() else panic("it was downloaded")).text()
+}

@@ -117,6 +117,9 @@ pub fn file_return(through: Day, typed_name: Str) fails Refusal {
   })
 }
 
+// Returns false if it's no longer the latest.
+pub fn withdraw_return(chosen: Return) -> Bool { @saved_returns.change(it => it.withdraw(chosen)) }
+
 // A name that's blank, or the same as the other school's, is turned down.
 pub fn rename(side: Side, typed: Str) {
   name = typed.trim()

@@ -4,6 +4,7 @@ import ../rules/comparison { Comparison }
 import ../rules/days
 import ../rules/departures { Departure, Explanation }
 import ../rules/funding { Line }
+import ../rules/returns { Statement }
 import ../rules/settlements { Settlements }
 import ../rules/wording
 import ../rules/year { Year }
@@ -23,6 +24,24 @@ pub fn day_counts(lines: [Line], year: Year) -> Text {
       line.status.label,
       "{Days.units(line.claimed)}",
       corrected,
+    ])
+  }
+
+  out.take_text()
+}
+
+pub fn return_lines(statement: Statement) -> Text {
+  var out = csv.Writer.for_people(',')
+  out.write_row(["school", "id", "name", "status", "days", "adjustment", "total"])
+  for line in statement.lines.sorted_by(it => (Int(it.payee.side), it.payee.name[..])) {
+    out.write_row([
+      statement.schools.at(line.payee.side),
+      line.payee.ids,
+      line.payee.name,
+      line.status.label,
+      "{Days.units(line.days)}",
+      "{Days.units(line.adjustment)}",
+      "{Days.units(line.total())}",
     ])
   }
 

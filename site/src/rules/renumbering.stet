@@ -27,8 +27,9 @@ pub fn superseded(take marks: Register, newer: Register, children: [Child]) -> R
 pub fn refiled(take marks: Register, earlier: [Child], merged: [Child]) -> Register {
   for child in earlier {
     for former in child.former_ids {
-      newcomer = merged.first_where(it => it.ids.has(former) and not it.has_had(child.key))
-      arrival = newcomer?.enrollments.map(row => row.from).min() else continue
+      newcomer =
+        merged.first_where(it => it.ids.has(former) and not it.has_had(child.key)) else continue
+      arrival = newcomer.enrollments.map(row => row.from).min() else continue
       own = merged.first_where(it => it.has_had(child.key))?.ids.last() else continue
       if marks.has_id(former) { move(edit marks, former, own, arrival) }
     }

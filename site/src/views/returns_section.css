@@ -5,3 +5,6 @@
 .next h3, .next p { margin: 0; }
 form { display: flex; flex-flow: row wrap; gap: 0.75rem; align-items: end; max-width: 44rem; }
 form label { flex: 1 1 11rem; }
+.about a { width: fit-content; font-weight: 600; }
+form button { align-self: end; }
+.filed :global(.row) { flex: 0 0 13.5rem; }

@@ -1,8 +1,7 @@
 // The returns that have been filed, and the form for the next one.
-import locale
 import time
-import widgets/toasts
 import ./return_lines { ReturnLines, SchoolTotals }
+import ./return_screen { ReturnButtons, signature }
 import ../office
 import ../rules/returns { Return, Statement }
 import ../rules/wording
@@ -30,15 +29,14 @@ pub view Returns() {
 view Filed(number: Int, filed: Return) {
   <li>
     <div class="about">
-      <strong>"Return {number}"</strong>
+      <a href="/funding/{number}">"Return {number}"</a>
       <span>{wording.period(filed.statement.period)}</span>
       <small class="muted">{signature(filed)}</small>
     </div>
     <SchoolTotals statement={filed.statement}/>
+    <ReturnButtons number={number} filed={filed}/>
   </li>
 }
-
-pub fn signature(filed: Return) -> Text { "Filed by {filed.by} on {locale.date_time(filed.filed)}" }
 
 fn next_return() -> Preview {
   date = @count_date else return :no_date
@@ -54,6 +52,7 @@ view NextReturn() {
 
   // What was wrong when the button was last pressed.
   var mistake: Text? = none
+  var last_filed: Int? = none
 
   fn file() {
     date = @count_date else {
@@ -66,12 +65,11 @@ view NextReturn() {
       return
     }
 
-    (@count_date, @mistake) = (none, none)
-    toasts.show("The return was filed.")
+    (@count_date, @mistake, @last_filed) = (none, none, office.filed.size)
   }
 
   <div class="card stack next">
-    <h3>"Return {office.filed.size + 1}"</h3>
+    <h3>"The next return"</h3>
     <form on.submit={file()} on.input={@mistake = none}>
       <label>"Count date" <input type="date" value={edit @count_date}/></label>
       <label>"Your name" <input autocomplete="name" value={edit @filed_by}/></label>
@@ -81,7 +79,10 @@ view NextReturn() {
       <p class="alert danger" role="alert">{problem}</p>
     }
     match @shown {
-      :no_date => <p class="muted">"Give a count date to see the return before you file it."</p>
+      :no_date => <p class="muted" role="status">
+        if @last_filed == office.filed.size { "Return {office.filed.size} was filed. " }
+        "Give a count date to see the next return before you file it."
+      </p>
       :refused(_) => {}
       :ready(statement) => {
         <div class="summary">
