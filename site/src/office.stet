@@ -112,9 +112,17 @@ pub fn file_return(through: Day, typed_name: Str) fails Refusal {
 
   // It's drawn up again from what's saved, in case another tab has just filed one.
   (now, found, decided) = (Clock.now(), @progress, @settled)
-  @saved_returns.change(it => {
-    it.add(returns.draw_up(through, found, decided, it.returns()).signed(typed_name, now))
+  newest = @saved_returns.change(it => {
+    signed = returns.draw_up(through, found, decided, it.returns()).signed(typed_name, now)
+    it.add(signed)
+    signed
   })
+
+  // One that was claimed, and then lost at a reload, would have its days paid again.
+  if @saved_returns.has_failed {
+    _ = @saved_returns.change(it => it.withdraw(newest))
+    fail Refusal.not_saved
+  }
 }
 
 // Returns false if it's no longer the latest.

@@ -35,6 +35,7 @@ pub type Refusal =
   | before_previous(Day)
   | not_compared(Obstacle)
   | earlier_unreadable
+  | not_saved
   | unmarked(school_days: List<(Text, Day)>)
 
 pub fn Line.total(self) -> Int { @days + @adjustment }

@@ -149,6 +149,7 @@ pub fn refusal(found: Refusal, files: Records) -> Text {
       "A return can't be filed while the schools can't be compared. {obstacle(cause, files)}"
     :earlier_unreadable =>
       "The earlier returns can't be read, so another one could pay their days twice."
+    :not_saved => "The return wasn't filed, since this browser couldn't save it."
     :unmarked(school_days) => {
       behind = school_days.map(((school, day)) => {
         "{school}'s marks stop before its school day on {days.with_year(day)}."

@@ -2,6 +2,7 @@ import test_tabs { css, open_tab, role }
 import ../browsing {
   choose, drop, emptied, go_to, listed, load_newer, open_cases, remove_marks, replace_marks,
 }
+import ../filing
 import ../helpers { on, span, stay }
 import ../rules/days
 import ../two_schools { Story, calendar_file }
@@ -205,6 +206,24 @@ test "a whole year of two large schools is loaded, saved and counted" {
   // There are 195 school days, and 110 of them are from January 11 on.
   go_to(tab, "/funding")
   expect tab.texts(css(".account.side-first dd"))[..4] == ["156,000", "−110", "−7,605", "148,285"]
+}
+
+test "twelve returns for two large schools are saved, and add up to the year's count" {
+  set_time_limit(240s)
+  tab = emptied()
+  for side in Side.all { drop(tab, side, large_files(side, 800)) }
+  go_to(tab, "/funding")
+  tab.type("Your name", "Jo Clerk")
+  for period in 1..=12 {
+    tab.type("Count date", "{days.date(on("08-30") + 24 * period)}")
+    tab.click("File the return")
+  }
+
+  // The 760 who aren't held back have 195 days each, and the first period has 18 of those.
+  tab.reload()
+  totals = tab.texts(css(".filed .side-first dd")).filter_map(it => it.replace(",", "").to_int())
+  expect totals.size == 12 and totals[0] == 760 * 18 and totals.sum() == 760 * 195
+  expect filing.downloaded(tab, 12).lines().size == 1601
 }
 
 test "a large school that's all on the list stays there, until its marks are back" {

@@ -53,6 +53,7 @@ view NextReturn() {
   // What was wrong when the button was last pressed.
   var mistake: Text? = none
   var last_filed: Int? = none
+  live problem = if @shown is :refused(why) { some(why) } else { @mistake }
 
   fn file() {
     date = @count_date else {
@@ -75,9 +76,7 @@ view NextReturn() {
       <label>"Your name" <input autocomplete="name" value={edit @filed_by}/></label>
       <button>"File the return"</button>
     </form>
-    if (if @shown is :refused(why) { some(why) } else { @mistake }) is some(problem) {
-      <p class="alert danger" role="alert">{problem}</p>
-    }
+    if @problem is some(problem) { <p class="alert danger" role="alert">{problem}</p> }
     match @shown {
       :no_date => <p class="muted" role="status">
         if @last_filed == office.filed.size { "Return {office.filed.size} was filed. " }

@@ -90,6 +90,31 @@ test "no return is filed while the earlier ones can't be read" {
   expect tab.stored(:local, "returns") == "\{"
 }
 
+test "a return that can't be saved isn't filed" {
+  tab = open_tab("/funding")
+  file_for(tab, "09-30")
+  expect tab.has_text(css(".next"), "Return 1 was filed.")
+  tab.set_storage_full(true)
+  file_for(tab, "10-30")
+  expect refusals(tab) == ["The return wasn't filed, since this browser couldn't save it."]
+  expect filed_totals(tab).size == 2
+
+  tab.set_storage_full(false)
+  tab.click("File the return")
+  tab.reload()
+  expect filed_totals(tab).size == 4
+}
+
+test "any date that can be typed can be a count date" {
+  tab = open_tab("/funding")
+  tab.type("Count date", each("0001-01-01", "9999-12-31"))
+  tab.type("Your name", "Jo")
+  tab.click("File the return")
+  file_for(tab, "10-30")
+  tab.reload()
+  expect tab.texts(css(".filed .about span"))[0].starts_with("From the start through")
+}
+
 test "erasing everything says that the returns go too, and they do" {
   tab = open_tab("/funding")
   file_for(tab, "10-30")
