@@ -30,6 +30,8 @@ section > h2 { font: 600 1.3rem var(--font-heading); }
 .shell > header { padding-inline: 1.35rem; }
 .shell > header nav .badge { background: color-mix(in srgb, var(--foreground) 14%, var(--background)); color: var(--foreground); font-weight: 600; }
 .shell > header nav .badge.danger { background: var(--double); color: var(--card); }
+/* On a phone a count goes beside its icon, and grows away from it. */
+@media (max-width: 59.99rem) { .shell > header nav .badge { inset-inline: calc(50% + 0.75rem) auto; margin-inline: 0; } }
 
 /* A case and a question about a match are laid out alike. */
 .case { display: flex; flex-direction: column; gap: 1rem; min-height: 100%; padding: 1.25rem var(--sheet-margin) 0; }

@@ -71,7 +71,11 @@
 .stays .bar.part-time { background: color-mix(in srgb, var(--school) 32%, var(--card)); color: var(--foreground); }
 .piece.bar.cut-start { border-left: 0; border-top-left-radius: 0; border-bottom-left-radius: 0; }
 .piece.bar.cut-end { border-right: 0; border-top-right-radius: 0; border-bottom-right-radius: 0; }
-@container (max-width: 6.5rem) { .bar span { visibility: hidden; } }
+/* A bar drops its dates, and then its share, rather than cut them off. Its two grips take 1.8rem. */
+@container (max-width: 6.5rem) { .bar .dates { display: none; } }
+@container (max-width: calc(8.4em + 1.8rem)) { .stays .bar .dates { display: none; } }
+@container (max-width: calc(11.6em + 1.8rem)) { .bar.part-time .dates { display: none; } }
+@container (max-width: calc(2.4em + 1.8rem)) { .bar .words { display: none; } }
 
 .present, .absent { display: grid; place-items: center; }
 .present::before, .absent::before {
@@ -140,4 +144,5 @@
   .piece.month { padding-left: 0.15rem; overflow: hidden; }
   .piece.tick { font-size: 0.6rem; }
   .piece.holiday { display: none; }
+  .piece.bar { font-size: 0.68rem; }
 }

@@ -62,9 +62,18 @@ test "every screen fits a phone" {
   }
 }
 
+test "on a phone, a screen's count is clear of its icon" {
+  tab = open_tab("/")
+  tab.resize(each(320, 390, 768), 800)
+  for screen in ["/", "/unconfirmed"] {
+    badge = tab.bounding_box(css("nav a[href='{screen}'] .badge"))
+    expect not tab.bounding_boxes(css("nav svg")).any(icon => icon.overlaps(badge))
+  }
+}
+
 test "nothing that's clicked or typed at random breaks the page" {
   set_time_limit(120s)
-  open_tab(each("/", "/unconfirmed", "/files")).run_random_steps(60)
+  open_tab(each("/", "/unconfirmed", "/funding", "/files")).run_random_steps(60)
 }
 
 // August 31 to November 6 is 68 dates, and to October 6 it's 37.

@@ -77,16 +77,20 @@ pub fn bar_label(stay: Stay) -> Text {
 }
 
 pub view Bar(stay: Stay, scale: Scale) {
-  live label = bar_label(stay)
-
   <Piece
     span={stay.span}
     scale={scale}
     class="bar"
     class.part-time={stay.share < full}
-    data-tip={@label}
+    data-tip={bar_label(stay)}
   >
-    <span>{@label}</span>
+    <span class="words">
+      if stay.share < full { "{stay.share}%" }
+      <span class="dates">
+        if stay.share < full { " · " }
+        {stay.span.label()}
+      </span>
+    </span>
   </Piece>
 }
 

@@ -162,3 +162,25 @@ test "every row, holiday, fault and column that has a tooltip is also told in wo
   go_to(tab, "/funding")
   expect_tips_in_words(tab, [".doubled .track", ".in-gap .track"])
 }
+
+test "a period's label is whole, and clear of the grips, however narrow the screen" {
+  set_time_limit(120s)
+  tab = open_case("Theo Baptiste")
+  for width in [320, 360, 390, 430, 480, 600, 768, 1280] {
+    tab.resize(width, 800)
+    grips = tab.bounding_boxes(css(".grip"))
+    for lane in [".roll", ".stays"] {
+      (bars, labels) =
+        (tab.bounding_boxes(css("{lane} .bar")), tab.bounding_boxes(css("{lane} .words")))
+      expect labels.size == bars.size
+      for at, label in labels {
+        expect bars[at].x <= label.x and label.x + label.width <= bars[at].x + bars[at].width
+        expect not grips.any(grip => grip.overlaps(label))
+      }
+    }
+  }
+
+  expect tab.texts(css(".stays .bar"))[1] == "60% · Sep 28 – Dec 18"
+  tab.resize(390, 800)
+  expect tab.texts(css(".stays .bar")) == ["Aug 31 – Sep 25", "60%", "40%"]
+}
