@@ -44,14 +44,7 @@ fn ShortReturn.in_full(self, payees: [Payee]) -> Return {
 pub fn Cabinet.add(edit self, newest: Return) {
   claim @returns() == old @returns() + [newest]
 
-  var positions = Map<Payee, Size>(), lines = List<ShortLine>()
-  for at, payee in @payees { positions[payee] = at }
-  for line in newest.statement.lines {
-    at = positions.get(line.payee) else @payees.size
-    if at == @payees.size { @payees.push(line.payee) }
-    lines.push((at, line.status, line.days, line.adjustment))
-  }
-
+  lines = shortened(newest.statement.lines, edit @payees)
   @filed.push(ShortReturn {
     period: newest.statement.period,
     schools: newest.statement.schools,
@@ -59,6 +52,39 @@ pub fn Cabinet.add(edit self, newest: Return) {
     by: newest.by,
     filed: newest.filed,
   })
+}
+
+fn shortened(lines: [Line], edit payees: List<Payee>) -> List<ShortLine> {
+  claim begins_with(payees, old payees) and stand_for(result, lines, payees)
+
+  var positions = Map<Payee, Size>(), short = List<ShortLine>()
+  for at, payee in payees {
+    invariant every it, found in positions { found < payees.size and payees[found] == it }
+
+    positions[payee] = at
+  }
+
+  for done, line in lines {
+    invariant begins_with(payees, old payees) and stand_for(short, lines[..done], payees)
+    invariant every it, found in positions { found < payees.size and payees[found] == it }
+
+    at = positions.get(line.payee) else payees.size
+    if at == payees.size { payees.push(line.payee) }
+    short.push((at, line.status, line.days, line.adjustment))
+  }
+
+  short
+}
+
+spec fn begins_with(payees: [Payee], earlier: [Payee]) -> Bool {
+  earlier.size <= payees.size and every at, it in earlier { payees[at] == it }
+}
+
+spec fn stand_for(short: [ShortLine], lines: [Line], payees: [Payee]) -> Bool {
+  short.size == lines.size and every at, it in short {
+    it.0 < payees.size
+      and lines[at] == Line { payee: payees[it.0], status: it.1, days: it.2, adjustment: it.3 }
+  }
 }
 
 // Does nothing unless this is still the latest return, which another tab may have changed.

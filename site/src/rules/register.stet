@@ -46,27 +46,50 @@ pub fn Register.updated(self, newer: Register) -> Register {
     every day: Day {
       every mark: Mark {
         if result.span.has(day) {
-          result.has_mark(id, day, mark)
-            == if newer.has_id(id) and newer.span.has(day) {
-              newer.has_mark(id, day, mark)
-            } else {
-              @has_mark(id, day, mark)
-            }
+          result.has_mark(id, day, mark) == @has_updated_mark(newer, id, day, mark)
         }
       }
     }
   }
 
   span = @span.joined(newer.span)
+  ids = @ids() + newer.ids().filter(id => not @has_id(id))
   var lines = Map<Text, Text>()
-  for id in @ids() + newer.ids().filter(id => not @has_id(id)) {
-    is_newer = newer.has_id(id)
-    lines[id] = line_of(span.days().map(day => {
-      if is_newer and newer.span.has(day) { newer.mark_on(id, day) } else { @mark_on(id, day) }
-    }))
+  for done, id in ids {
+    invariant every it: Text { lines.has(it) == ids[..done].has(it) }
+    invariant every it, line in lines { @is_updated_line(line, newer, it, span) }
+
+    lines[id] = @updated_line(newer, id, span)
   }
 
   Register { span, lines }
+}
+
+fn Register.updated_line(self, newer: Register, id: Text, span: Span) -> Text {
+  claim @is_updated_line(result, newer, id, span)
+
+  is_replaced = newer.has_id(id)
+  line_of(span.days().map(day => {
+    if is_replaced and newer.span.has(day) { newer.mark_on(id, day) } else { @mark_on(id, day) }
+  }))
+}
+
+spec fn Register.is_updated_line(self, line: Text, newer: Register, id: Text, span: Span) -> Bool {
+  line.size == span.to - span.from + 1 and every day: Day {
+    every mark: Mark {
+      if span.has(day) {
+        (line[day - span.from] == mark.letter) == @has_updated_mark(newer, id, day, mark)
+      }
+    }
+  }
+}
+
+spec fn Register.has_updated_mark(self, newer: Register, id: Text, day: Day, mark: Mark) -> Bool {
+  if newer.has_id(id) and newer.span.from <= day <= newer.span.to {
+    newer.has_mark(id, day, mark)
+  } else {
+    @has_mark(id, day, mark)
+  }
 }
 
 // Gives an id a mark, or none, for each date of the span, in place of all that it had.

@@ -1,7 +1,6 @@
 // What each school is given, period by period. Counts are in hundredths of a day.
 import json { Json }
 import unicode
-import ./calendar { Calendar }
 import ./cases { Case }
 import ./comparison { Comparison }
 import ./days { Day }
@@ -13,6 +12,8 @@ import ./settlements { Settlements }
 import ./sides { Both, Side }
 import ./stays { Stay, share_at }
 import ./year { Year }
+
+part proofs/returns
 
 // The dates after the previous return's count date, if there is one, through this one's.
 pub data Period { after: Day?, through: Day }
@@ -117,11 +118,21 @@ fn lines_at(
   decided: Settlements,
   earlier: [Return],
 ) -> List<Line> {
-  own = compared.cases.filter(case => case.pupil.records.at(side) is not none)
-  given = given_so_far(earlier, side, heirs(own.map(case => child_at(side, case))))
+  spec theirs = cases_at(side, compared)
+  claim result.size == theirs.size and every at, case in theirs {
+    given = given_to(child_at(side, case).key, side, earlier, heirs_at(side, compared))
+    is_line_for(result[at], case, side, period, compared.year, decided, given)
+  }
+
+  own = cases_at(side, compared)
+  given = given_so_far(earlier, side, heirs_at(side, compared))
   own.map(case => {
     line(case, side, period, compared.year, decided, given.get(child_at(side, case).key) else 0)
   })
+}
+
+fn cases_at(side: Side, compared: Comparison) -> List<Case> {
+  compared.cases.filter(case => case.pupil.records.at(side) is not none)
 }
 
 fn child_at(side: Side, case: Case) -> Child {
@@ -136,21 +147,7 @@ fn line(
   decided: Settlements,
   given: Int,
 ) -> Line {
-  claim result.payee.side == side and result.payee.key == case.pupil.records.at(side)?.key
-  claim if settlements.standing(case, year, decided).plan() is some(plan) {
-    calendar = year.calendars.at(side)
-    before = if period.after is some(date) {
-      count_through(date, plan.stays, side, calendar)
-    } else {
-      0
-    }
-
-    result.status != :open
-      and result.days == count_through(period.through, plan.stays, side, calendar) - before
-      and result.adjustment == before - given
-  } else {
-    result.status == :open and result.days == 0 and result.adjustment == 0
-  }
+  claim is_line_for(result, case, side, period, year, decided, given)
 
   child = child_at(side, case)
   payee = Payee { side, key: child.key, ids: child.ids.join(", "), name: case.pupil.name }
@@ -158,41 +155,144 @@ fn line(
   status = funding.status_of(standing)
   plan = standing.plan() else return Line { payee, status, days: 0, adjustment: 0 }
 
-  calendar = year.calendars.at(side)
-  before = period.after.map(date => count_through(date, plan.stays, side, calendar)) else 0
-  days = count_through(period.through, plan.stays, side, calendar) - before
+  before = period.after.map(date => count_through(date, plan.stays, side, year)) else 0
+  days = count_through(period.through, plan.stays, side, year) - before
   Line { payee, status, days, adjustment: before - given }
 }
 
+spec fn is_line_for(
+  found: Line,
+  case: Case,
+  side: Side,
+  period: Period,
+  year: Year,
+  decided: Settlements,
+  given: Int,
+) -> Bool {
+  found.payee.side == side
+    and found.payee.key == case.pupil.records.at(side)?.key
+    and if settlements.standing(case, year, decided).plan() is some(plan) {
+      before = if period.after is some(date) {
+        owed_through(date, plan.stays, side, year)
+      } else {
+        0
+      }
+
+      found.status != :open
+        and found.days == owed_through(period.through, plan.stays, side, year) - before
+        and found.adjustment == before - given
+    } else {
+      found.status == :open and found.days == 0 and found.adjustment == 0
+    }
+}
+
+// A pupil's shares on the school's own school days, up to a date.
+spec fn owed_through(last: Day, counted: [Stay], side: Side, year: Year) -> Int {
+  calendar = year.calendars.at(side)
+  calendar.school_days(calendar.span())
+    .filter(day => day <= last)
+    .sum(day => share_at(counted, side, day))
+}
+
 // The school's count for a pupil, leaving out the days after a date.
-fn count_through(last: Day, counted: [Stay], side: Side, calendar: Calendar) -> Int {
+fn count_through(last: Day, counted: [Stay], side: Side, year: Year) -> Int {
+  claim result == owed_through(last, counted, side, year)
+
+  calendar = year.calendars.at(side)
   calendar.school_days(calendar.span())
     .sum(day => if day <= last { share_at(counted, side, day) } else { 0 })
+}
+
+fn heirs_at(side: Side, compared: Comparison) -> Map<Text, Text> {
+  claim every case in cases_at(side, compared) {
+    result.get(child_at(side, case).key) == child_at(side, case).key
+  }
+
+  heirs(cases_at(side, compared).map(case => child_at(side, case)))
 }
 
 // For each key that a child on a roll has had, the key that they have now. If a roll has made two
 // children of one, both have had its key, but only one may be taken to have been paid. It's chosen
 // by their oldest keys, so that it's the same one in every return.
 fn heirs(children: [Child]) -> Map<Text, Text> {
+  claim every child in children { result.get(child.key) == child.key }
+  claim are_heirs(result, children) and has_earlier_keys(result, children)
+
+  by_oldest_keys = children.sorted_by(child => (child.earlier_keys + [child.key]).join(" "))
   var found = Map<Text, Text>()
-  for child in children.sorted_by(it => it.earlier_keys + [it.key]) {
-    for key in child.earlier_keys { found[key] = child.key }
+  for done, child in by_oldest_keys {
+    invariant are_heirs(found, children) and has_earlier_keys(found, by_oldest_keys[..done])
+
+    for at, key in child.earlier_keys {
+      invariant are_heirs(found, children) and has_earlier_keys(found, by_oldest_keys[..done])
+      invariant every it in child.earlier_keys[..at] { found.has(it) }
+
+      found[key] = child.key
+    }
   }
 
-  for child in children { found[child.key] = child.key }
+  for done, child in children {
+    invariant are_heirs(found, children) and has_earlier_keys(found, children)
+    invariant every it in children[..done] { found.get(it.key) == it.key }
+
+    found[child.key] = child.key
+  }
+
   found
+}
+
+spec fn has_earlier_keys(heir_of: Map<Text, Text>, children: [Child]) -> Bool {
+  every child in children {
+    every key in child.earlier_keys { heir_of.has(key) }
+  }
+}
+
+spec fn are_heirs(heir_of: Map<Text, Text>, children: [Child]) -> Bool {
+  every key, heir in heir_of {
+    any child in children { child.key == heir and child.has_had(key) }
+  }
 }
 
 // What the returns have given each child at a school, by the key that they have now.
 fn given_so_far(filed: [Return], side: Side, heir_of: Map<Text, Text>) -> Map<Text, Int> {
+  claim every key: Text {
+    (result.get(key) else 0) == given_to(key, side, filed, heir_of)
+  }
+
   var given = Map<Text, Int>()
-  for it in filed.flat_map(earlier => earlier.statement.lines) {
-    if it.payee.side == side and heir_of.get(it.payee.key) is some(key) {
-      given.get_or_insert(key, 0) += it.total()
+  for done, earlier in filed {
+    invariant every key: Text {
+      (given.get(key) else 0) == given_to(key, side, filed[..done], heir_of)
+    }
+
+    for at, it in earlier.statement.lines {
+      invariant every key: Text {
+        (given.get(key) else 0)
+          == given_to(key, side, filed[..done], heir_of)
+            + given_in(earlier.statement.lines[..at], key, side, heir_of)
+      }
+
+      if it.payee.side == side and heir_of.get(it.payee.key) is some(key) {
+        given.get_or_insert(key, 0) += it.total()
+      }
     }
   }
 
   given
+}
+
+spec fn given_to(key: Str, side: Side, filed: [Return], heir_of: Map<Text, Text>) -> Int {
+  filed.sum(it => given_in(it.statement.lines, key, side, heir_of))
+}
+
+spec fn given_in(lines: [Line], key: Str, side: Side, heir_of: Map<Text, Text>) -> Int {
+  lines.sum(it => {
+    if it.payee.side == side and heir_of.get(it.payee.key) == key {
+      it.days + it.adjustment
+    } else {
+      0
+    }
+  })
 }
 
 pub fn held_back(compared: Comparison, decided: Settlements) -> Int {
