@@ -1,10 +1,10 @@
 // The files that have been loaded so far.
 import json { Json }
 import ./calendar { Calendar }
-import ./days { Span }
+import ./days { Day, Span }
 import ./listings { Listing }
 import ./pupil { Pupil }
-import ./register { Register }
+import ./register { Mark, Register }
 import ./renumbering
 import ./roll { Child }
 import ./sides { Both, Side }
@@ -52,6 +52,19 @@ pub fn Folder.load(edit self, contents: Contents) fails OverAYear {
       and old @register is some(earlier)
       and max(earlier.span.to, newer.span.to) - min(earlier.span.from, newer.span.from) >= 366)
   claim if fails { identical(self, old self) }
+
+  // Marks add up. Those under an id that a roll has changed may also give way to the new id's.
+  claim if succeeds and contents is :marks(newer) and old @register is some(earlier) {
+    @register is some(now) and now.span == earlier.span.joined(newer.span) and every id: Text {
+      every day: Day {
+        every mark: Mark {
+          if now.span.has(day) and not renumbering.is_former(id, @roll) {
+            now.has_mark(id, day, mark) == earlier.has_updated_mark(newer, id, day, mark)
+          }
+        }
+      }
+    }
+  }
 
   @check_fits(contents)
   match contents {

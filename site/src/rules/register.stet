@@ -84,7 +84,13 @@ spec fn Register.is_updated_line(self, line: Text, newer: Register, id: Text, sp
   }
 }
 
-spec fn Register.has_updated_mark(self, newer: Register, id: Text, day: Day, mark: Mark) -> Bool {
+pub spec fn Register.has_updated_mark(
+  self,
+  newer: Register,
+  id: Text,
+  day: Day,
+  mark: Mark,
+) -> Bool {
   if newer.has_id(id) and newer.span.from <= day <= newer.span.to {
     newer.has_mark(id, day, mark)
   } else {

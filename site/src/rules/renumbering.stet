@@ -7,8 +7,14 @@ import ./roll { Child }
 // A newer mark for a child replaces that day's under an id that they used to have. Otherwise a
 // "present" that was loaded before their id changed couldn't be corrected.
 pub fn superseded(take marks: Register, newer: Register, children: [Child]) -> Register {
+  claim differ_only_under_former_ids(old marks, result, children)
+
   for child in children {
+    invariant differ_only_under_former_ids(old marks, marks, children)
+
     for former in child.former_ids {
+      invariant differ_only_under_former_ids(old marks, marks, children)
+
       if not marks.has_id(former) { continue }
       kept = marks.span.days().map(day => {
         if child.ids.any(id => newer.mark_on(id, day) is not none) { return none }
@@ -48,4 +54,18 @@ fn move(edit marks: Register, from: Text, to: Text, until: Day) {
 
   marks.set_marks(from, left)
   marks.set_marks(to, joined)
+}
+
+pub spec fn is_former(id: Text, children: [Child]) -> Bool {
+  any child in children { child.former_ids.has(id) }
+}
+
+spec fn differ_only_under_former_ids(one: Register, other: Register, children: [Child]) -> Bool {
+  one.span == other.span and every id: Text {
+    every day: Day {
+      every mark: Mark {
+        is_former(id, children) or one.has_mark(id, day, mark) == other.has_mark(id, day, mark)
+      }
+    }
+  }
 }
