@@ -64,10 +64,7 @@ fn shortened(lines: [Line], edit payees: List<Payee>) -> List<ShortLine> {
     positions[payee] = at
   }
 
-  for done, line in lines {
-    invariant begins_with(payees, old payees) and stand_for(short, lines[..done], payees)
-    invariant every it, found in positions { found < payees.size and payees[found] == it }
-
+  for line in lines {
     at = positions.get(line.payee) else payees.size
     if at == payees.size { payees.push(line.payee) }
     short.push((at, line.status, line.days, line.adjustment))

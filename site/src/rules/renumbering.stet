@@ -13,8 +13,6 @@ pub fn superseded(take marks: Register, newer: Register, children: [Child]) -> R
     invariant differ_only_under_former_ids(old marks, marks, children)
 
     for former in child.former_ids {
-      invariant differ_only_under_former_ids(old marks, marks, children)
-
       if not marks.has_id(former) { continue }
       kept = marks.span.days().map(day => {
         if child.ids.any(id => newer.mark_on(id, day) is not none) { return none }

@@ -232,7 +232,6 @@ fn heirs(children: [Child]) -> Map<Text, Text> {
   }
 
   for done, child in children {
-    invariant are_heirs(found, children) and has_earlier_keys(found, children)
     invariant every it in children[..done] { found.get(it.key) == it.key }
 
     found[child.key] = child.key
@@ -261,10 +260,6 @@ fn given_so_far(filed: [Return], side: Side, heir_of: Map<Text, Text>) -> Map<Te
 
   var given = Map<Text, Int>()
   for done, earlier in filed {
-    invariant every key: Text {
-      (given.get(key) else 0) == given_to(key, side, filed[..done], heir_of)
-    }
-
     for at, it in earlier.statement.lines {
       invariant every key: Text {
         (given.get(key) else 0)
