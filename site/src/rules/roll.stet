@@ -388,6 +388,12 @@ fn with_their_past(earlier: [Child], newer: [Child]) -> List<Child> {
   newer.map(child => {
     before = earlier.filter(it => it.name_key() == child.name_key())
       + gone.filter(it => it.is_corrected_to(child, enrolled))
+
+    // Whoever becomes this child is among those, and so has their rows, ids and keys passed on.
+    prove every it in earlier {
+      if becomes(it, child, earlier, newer) { before.has(it) }
+    }
+
     Child { ..child.with_rows_of(before, newer), earlier_keys: all_keys(before) }
   })
 }
