@@ -1,6 +1,6 @@
 # Whose Pupil, Which Days
 
-A page for a district clerk. It compares two schools' rolls, calendars and attendance marks day by day, to settle transfers, double claims, and gaps in which a child belonged to neither school. It has no server, and what's loaded and decided stays in the browser. What's only half typed lasts until the page is reloaded.
+A page for a district clerk. It compares two schools' rolls, calendars and attendance marks day by day, to settle transfers, double claims, and gaps in which a child belonged to neither school. It has no server, and what's loaded, decided and filed stays in the browser. What's only half typed lasts until the page is reloaded.
 
 It's written in Stet, whose pages are experimental. It has only been tried in Chromium.
 
@@ -16,7 +16,7 @@ It opens with two invented schools, so there's nothing to load first.
 - **Cases** shows one pupil at a time, with both rolls and both sets of marks on a timeline, and a proposal under them. "The same in words" lists what its tooltips say. Settle it as it is, drag the handover, or type other dates and shares. Look-alikes, such as Katherine and Kate, are put to you as a question.
 - **Unconfirmed** lists the children who left without appearing elsewhere, and takes an explanation for each.
 - **Funding** has each school's corrected day count, and downloads of the counts and the settled dates. It's also where returns are filed, opened and withdrawn.
-- **Files** loads your own schools. Choose "Start afresh", and give each one three CSV files in UTF-8. The sample's files can be downloaded there as templates.
+- **Files** loads your own schools. Choose "Start afresh", and give each one three kinds of CSV file, in UTF-8. The sample's files can be downloaded there as templates.
 
 | File | Columns | May also have |
 |-|-|-|
@@ -59,14 +59,14 @@ A pupil who's held back gets 0 for all three, and the first return after they're
 **Only tested:** that files are read into the right dates, and that the table and the downloads show those lines.
 
 ### A child who left without appearing elsewhere stays listed until someone records an explanation
-**Proved:** a child who once attended is listed if both schools have lost them. A school has lost a child if it never saw them, if it has marked ten school days since it did, or if they were neither on its roll nor present on the latest day that it marked. So is a child who has attended neither school, if they were expected on a marked day or have been dropped from the roll. So is one who was last seen at their old school before they were due at the new one, from the first day that it marks without them, even while the old roll is still open. So is one whose last day attended was at just one school, if its roll has since withdrawn them, and either school has marked a later day on which it was open. A child who was present on the latest day that either school marked isn't, unless they were listed already. Of those who are found, only an explanation takes one off the list, and it lapses if they're seen later and leave again. One that has been saved as lapsed never counts again. A mark under any of a child's ids counts. Merging in a newer roll keeps a record for every earlier child, with the same name and birth date or the same id, and never takes them for a child who was already enrolled beside them.
+**Proved:** a child who once attended is listed if both schools have lost them. A school has lost a child if it never saw them, if it has marked ten school days since it did, or if they were neither on its roll nor present on the latest day that it marked. So is a child who has attended neither school, if they were expected on a marked day or have been dropped from the roll. So is one who was last seen at their old school before they were due at the new one, from the first day that it marks without them, even while the old roll is still open. So is one whose last day attended was at just one school, if its roll has since withdrawn them, and either school has marked a later day on which it was open. A child who was present on the latest day that either school marked isn't, unless they were listed already. Of those who are found, only an explanation takes one off the list, and it lapses if they're seen later and leave again. One that has been saved as lapsed never counts again. A mark under any of a child's ids counts, even one that a roll has changed. Merging in a newer roll keeps a record for every earlier child, with the same name and birth date or the same id, and never takes them for a child who was already enrolled beside them.
 
 **Only tested:** reading the marks into the register, the reason that's given for each child, refusing a blank explanation, and saving a lapse before a file is loaded. Settlements play no part in the list.
 
 ### Whatever files are loaded, a listed child stays listed until they're explained or seen on a later day
 Counts and cases follow the loaded files, and the list also remembers who was on it.
 
-**Proved:** loading a file saves everyone whom it's given as missing. Each of those is still missing afterwards, and last seen no earlier, unless the marks have them present on a later day. That holds however they're renamed, paired or parted, and even if the schools can no longer be compared. Nobody is listed unless the loaded files show that they left, or they were saved like this and haven't been seen since.
+**Proved:** loading a file, or removing a school's marks, saves everyone whom it's given as missing. Each of those is still missing afterwards, and last seen no earlier, unless the marks have them present on a later day. That holds however they're renamed, paired or parted, and even if the schools can no longer be compared. Nobody is listed unless the loaded files show that they left, or they were saved like this and haven't been seen since.
 
 **Only tested:** that the page gives each load the children who were missing, those steps strung together over runs of files, the warning before a file that hides a departure, and that "Start afresh" and "Restore the sample" forget the list.
 
@@ -80,7 +80,7 @@ When a newer roll has a child, each of their earlier rows that ended before thei
 
 **Proved:** a child on the newer roll has all of its rows and ids for them, and every such earlier row, with its id unless a roll has given that to someone else. No row is kept unless it ended before their first on the newer roll.
 
-**Only tested:** that no other id is kept, finding the ids of rows that an earlier version saved, and that loading the same roll twice gives the same result as loading it once.
+**Only tested:** that no other id is shown as theirs, finding the ids of rows that an earlier version saved, and that loading the same roll twice gives the same result as loading it once.
 
 ### Settled shares are never replaced unless the case comes back to the clerk
 **Proved:** a pupil for whom a settlement is found is either held back, or funded at each school for just the share in the last such settlement, on every one of its school days. These are proved too:
@@ -94,14 +94,24 @@ Those proofs are of one step each. They stop at the hash under which a settlemen
 **Only tested:** those steps strung together over runs of newer files, that the page's buttons take them, how a reopened case is listed and shown, and that rolls which were corrected as asked open no case, if that leaves nothing to settle and no earlier row is kept.
 
 ### Marks loaded month by month, in any order, give the same cases and counts as one file
+**Proved:** for each id in a marks file, the school then has just that file's marks from its first date to its last. Every other mark is as it was. This leaves out the marks under an id that a roll has changed. A file is refused at this step just when the marks would span more than 366 dates, and then nothing changes. A child on a newer roll keeps every id that they've had, unless it's now someone else's.
+
+**Only tested:** that a file which is cut up by date, and loaded in any order, gives the same marks as the whole, and what becomes of the marks under a changed id when more files are loaded.
 
 ### No day is paid twice or lost
 When a return is filed, each pupil who isn't held back has been given, over all the returns, exactly their corrected count at each school through its date. What was given follows the child through a corrected name, birth date or id, and through pairing or parting.
 
+**Proved:** that sum comes out right whatever the earlier returns said, and a pupil who's held back gets 0 and keeps what they had. It supposes that no two children on a roll share a key, which is proved of merging in a roll. A return has one line for each pupil at each school, whose days and adjustment are as given above. An earlier line counts for exactly one child, who has had its key, if anyone on the roll has. A return is drawn up just when the schools can be compared, its date isn't before the previous one's, and no school day up to it comes after that school's last marked day. A blank name is refused.
+
+**Only tested:** those steps strung together over runs of rolls, marks, calendars, pairings, settlements and withdrawals, the names and ids on the lines, each school's total, the number held back, the reasons given for refusing, and what the page shows and downloads.
+
 ### A filed return never changes, unless it's withdrawn or everything is erased
+**Proved:** filing a return adds just that one, and leaves every earlier one as it was, names included. Withdrawing takes away only the latest, and only if it's the one that the clerk chose.
+
+**Only tested:** that they read back the same after a reload, whatever files are loaded, and that twelve for two schools of 800 fit.
 
 ### Everything else
-It's proved that "Start afresh" and "Restore the sample" erase nothing without a yes. That proof rests on Stet's experimental model of pages.
+It's proved that "Start afresh", "Restore the sample", "Remove marks" and "Withdraw" erase nothing without a yes. That proof rests on Stet's experimental model of pages.
 
 Nearly all the proofs are about calls that return, so they don't rule out a panic. It's checked at run time that a saved settlement fits in 100% when it's read back.
 
@@ -129,7 +139,14 @@ Each of these can give a wrong count or leave a child off the list, and the owne
 - **A child whom a roll leaves out** has no rows counted while they're off it. If a later roll has them again, the rows that they had are their earlier rows. A row that had no end isn't kept.
 - **A row that was kept may have been a slip.** It's counted like any other, so settle the case that it opens. If an earlier version saved it, and it can't be told which of the child's ids it had, they're all kept.
 - **A name that was corrected stays with the child who had it.** If a later roll adds someone else by that name and birth date, they're a new pupil, and the clerk is asked before they're paired with a child of that name at the other school, unless the same happened there.
-- **Counts run to the end of each calendar,** even if the marks stop earlier. Marks are ignored on days when a school was shut, or had nobody present, and the timeline leaves them out.
+- **A row with a blank mark** is passed over. It erases nothing, and doesn't count toward a file's ids or dates.
+- **An id that a roll has changed** still finds the child's marks, even those that are loaded later. A later file's mark under their new id replaces that day's under the old one. If a still later roll gives the old id to a newcomer, the child keeps its marks from before the newcomer's first row.
+- **A school's last marked day** is its last school day with someone present. An earlier day that wasn't marked doesn't stop a return.
+- **If a roll makes two children of one,** what was given counts for just one of them, and the next return puts both right.
+- **Two children who may be one** are told as two pupils held back.
+- **A return is also refused** if the browser can't save it, or can't read the earlier ones, since its days could then be paid twice.
+- **A period's label** on the timeline drops its dates, and then its share, where there's no room for them.
+- **The whole year's counts run to the end of each calendar,** even if the marks stop earlier. Marks are ignored on days when a school was shut, or had nobody present, and the timeline leaves them out.
 - **A settlement reopens** if newer files change that pupil's roll dates or their proposal, correct their name or birth date, or pair them differently, however clean the newer records look. The case is listed as "Records changed", shows what was settled, and is held back until it's settled again. The exception is when nothing is left to settle, and the rolls now give each school the settled share on every one of its school days. That pupil is counted as on the roll. A settlement that left days to neither school is still a gap once the rolls agree with it, so it's settled once more.
 - **A listed child keeps their last-seen date,** even if newer marks have only an earlier one. If the loaded files don't show the departure, the reason says so, and the days unseen are shown as "?". The same goes for a child who has been explained, so that the explanation can still be taken back. Files that are dropped together are loaded one by one, so a child whom one of them lists stays listed too.
 - **An explanation lapses for good** once any loaded marks show the child after it, even if later files have none for them, or those marks were a slip. A child whom a newer roll renames, pairs or parts is listed again too, until a roll undoes that. Either way, what was recorded is shown beside them.
@@ -137,7 +154,7 @@ Each of these can give a wrong count or leave a child off the list, and the owne
 
 ## The code
 
-It's all in site/src. rules/ has the rules and their claims, with no vars or views, so start with `stays`, `plan`, `proposal` and `departures`. `findings` puts them together for a set of files, `listings` carries the list from one set to the next, `handover` says what a proposal owes a pupil who moves, and rules/proofs/ has the rules that span several calls. files/ reads and writes CSV, and sample/ has the invented schools. office.stet holds what's saved, and views/ and timeline/ draw it.
+It's all in site/src. rules/ has the rules and their claims, with no vars or views, so start with `stays`, `plan`, `proposal` and `departures`. `findings` puts them together for a set of files, `listings` carries the list from one set to the next, `returns` draws up a return and `cabinet` keeps the filed ones, `handover` says what a proposal owes a pupil who moves, and rules/proofs/ has the rules that span several calls. files/ reads and writes CSV, and sample/ has the invented schools. office.stet holds what's saved, and views/ and timeline/ draw it.
 
 The page uses Stet's look, icons, data table, dialogs, toasts, tooltips and uploads. It leaves out some that might have fitted:
 
