@@ -2,14 +2,14 @@
 import test_tabs { BrowserTab, css }
 import ./browsing { go_to }
 
-pub fn preview(tab: BrowserTab, month_and_day: Str) {
+pub fn preview(tab: BrowserTab, month_and_day: Str, year: Int = 2026) {
   go_to(tab, "/funding")
-  tab.type("Count date", "2026-{month_and_day}")
+  tab.type("Count date", "{year}-{month_and_day}")
   tab.type("Your name", "Jo Clerk")
 }
 
-pub fn file_for(tab: BrowserTab, month_and_day: Str) {
-  preview(tab, month_and_day)
+pub fn file_for(tab: BrowserTab, month_and_day: Str, year: Int = 2026) {
+  preview(tab, month_and_day, year: year)
   tab.click("File the return")
 }
 

@@ -7,11 +7,13 @@ import ./rules/roll { Child, Enrollment }
 import ./rules/stays { Share, Stay }
 import ./rules/year { Year }
 
-pub fn on(month_and_day: Str) -> Day {
-  days.parse("2026-{month_and_day}") else panic("that isn't a date")
+pub fn on(month_and_day: Str, year: Int = 2026) -> Day {
+  days.parse("{year}-{month_and_day}") else panic("that isn't a date")
 }
 
-pub fn span(from: Str, to: Str) -> Span { Span { from: on(from), to: on(to) } }
+pub fn span(from: Str, to: Str, year: Int = 2026) -> Span {
+  Span { from: on(from, year: year), to: on(to, year: year) }
+}
 
 // Mondays to Fridays from Monday, September 7 to Friday, November 27, with one holiday.
 pub fn fall_calendar(holiday: Span) -> Calendar {
