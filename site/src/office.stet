@@ -37,6 +37,9 @@ pub live settled = @saved_decisions.value.settlements
 pub live explanations = @saved_decisions.value.explanations
 pub live filed = @saved_returns.value.returns()
 
+// The last date that the filed returns cover.
+pub live covered = @filed.last()?.statement.period.through
+
 pub live is_unreadable =
   @saved_records.is_unreadable or @saved_decisions.is_unreadable or @saved_returns.is_unreadable
 
@@ -76,14 +79,14 @@ pub fn explain(key: Str, explanation: Explanation?) {
 pub fn hidden_by(side: Side, contents: Contents) -> List<Departure> {
   if @unconfirmed.is_empty() { return [] }
   var files = copy @loaded
-  files.load(side, contents, @findings.missing())
+  files.load(side, contents, @findings.missing(), @covered)
   departures.hidden(@unconfirmed, Findings.of(files, @answers).departed)
 }
 
 pub fn load(side: Side, contents: Contents) {
   save_lapses()
-  missing = @findings.missing()
-  @saved_records.change(it => it.load(side, contents, missing))
+  (missing, last_covered) = (@findings.missing(), @covered)
+  @saved_records.change(it => it.load(side, contents, missing, last_covered))
 }
 
 pub fn remove_marks(side: Side) {

@@ -91,7 +91,7 @@ test "whatever files are loaded, a child stays listed until she's seen on a late
 
     if next != :no_marks {
       // Marks can't be added to last year's.
-      files.load(side, reading.read(next.text(side)), missing) catch records.OverAYear(_) {
+      files.load(side, reading.read(next.text(side)), missing, none) catch records.OverAYear(_) {
         expect next is :added_marks(_, _)
         continue
       }
@@ -125,7 +125,7 @@ test "whatever files are loaded, a child stays listed until she's seen on a late
 
     if next is :roll(_, _) {
       var again = copy files
-      again.load(side, reading.read(next.text(side)), after.map(it => it.pupil))
+      again.load(side, reading.read(next.text(side)), after.map(it => it.pupil), none)
       expect Findings.of(again, []) == Findings.of(files, [])
     }
 

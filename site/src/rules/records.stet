@@ -82,8 +82,10 @@ pub fn Folder.load(edit self, contents: Contents) fails OverAYear {
 }
 
 // The missing pupils are those of the files as they were, and this one may not show that they left.
-pub fn Records.load(edit self, side: Side, contents: Contents, missing: [Pupil]) {
+// `covered` is the last date that the filed returns cover, if there are any.
+pub fn Records.load(edit self, side: Side, contents: Contents, missing: [Pupil], covered: Day?) {
   claim if fails { identical(self, old self) } else { @follows(old self, missing) }
+  claim if covered is some(last) { @keeps_days_through(last, old self) }
 
   @folders.at(side).load(contents)
   @listed = listings.renewed(@listed, missing)
@@ -109,6 +111,17 @@ pub spec fn Records.follows(self, before: Records, missing: [Pupil]) -> Bool {
         any kept in @folders.at(side).roll { kept.has_had(child.key) }
       }
     }
+}
+
+// At each school, all but ten of the school days that it had up to a date are still in a term.
+spec fn Records.keeps_days_through(self, last: Day, before: Records) -> Bool {
+  every side: Side {
+    if before.folders.at(side).calendar is some(earlier) {
+      @folders.at(side).calendar is some(now)
+        and earlier.school_days(earlier.span())
+          .count(day => day <= last and not now.terms.any(term => term.span.has(day))) <= 10
+    }
+  }
 }
 
 fn Folder.school(self) -> School? {

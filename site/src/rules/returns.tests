@@ -15,7 +15,9 @@ data Desk {
   filed: List<Return> = [],
 }
 
-fn Desk.load(edit self, side: Side, file: Str) { @files.folders.at(side).load(reading.read(file)) }
+fn Desk.load(edit self, side: Side, file: Str) {
+  @files.load(side, reading.read(file), [], @filed.last()?.statement.period.through)
+}
 
 fn desk_with(stories: [Story], marks_end: Str = "12-18") -> Desk {
   var desk = Desk { files: Records.empty() }
@@ -212,4 +214,34 @@ fn expect_paid_through(last: Day, desk: Desk) {
       expect theirs.sum(it => it.days + it.adjustment) == owed
     }
   }
+}
+
+// Some of the autumn's dates, which a newer calendar has in no term.
+data Cut { start: Int where 0 <= it <= 102, length: Int where 1 <= it <= 21 }
+
+fn Cut.has(self, day: Day) -> Bool { 0 <= day - on("09-07") - @start < @length }
+
+test "whatever terms a newer calendar has, the next return takes back ten days at most" (
+  side: Side,
+  count_date: Date,
+  cuts: List<Cut>,
+) {
+  set_time_limit(120s)
+  var desk = desk_with([])
+  _ = desk.file(count_date.day)
+
+  holiday = helpers.calendars().at(side).holidays[0].span
+  var file = "kind,from,to\nholiday,{days.date(holiday.from)},{days.date(holiday.to)}", lost = 0
+  for day in span("09-07", "12-18").days() {
+    if not cuts.any(cut => cut.has(day)) {
+      file.add("\nterm,{days.date(day)},{days.date(day)}")
+    } else if day <= on(count_date.day) and days.weekday(day) <= 5 and not holiday.has(day) {
+      lost += 1
+    }
+  }
+
+  desk.load(side, "{file}\nterm,2027-01-04,2027-06-11") catch _ { expect lost > 10 }
+  next = desk.draw_up(on(count_date.day))
+  expect next.total(side) == if lost <= 10 { -100 * lost } else { 0 }
+  expect next.total(side.other()) == 0
 }
