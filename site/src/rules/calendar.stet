@@ -44,3 +44,26 @@ pub fn Calendar.school_days(self, span: Span) -> List<Day> {
 
   span.days().filter(day => @is_open(day))
 }
+
+// This calendar's school days, up to a date, that are in none of a newer one's terms. A day that
+// the newer one only closes, by a holiday or by a term's weekdays, isn't left out.
+pub fn Calendar.left_out_by(self, newer: Calendar, through: Day) -> List<Day> {
+  claim every day: Day {
+    result.has(day)
+      == (@is_open(day)
+        and day <= through
+        and every term in newer.terms { day < term.span.from or term.span.to < day })
+  }
+
+  claim days.are_in_order(result)
+  claim result.size
+    == @school_days(@span()).count(day => day <= through and not newer.has_term_on(day))
+
+  @school_days(@span()).filter(day => day <= through and not newer.has_term_on(day))
+}
+
+pub fn Calendar.has_term_on(self, day: Day) -> Bool {
+  claim result == any term in @terms { term.span.from <= day <= term.span.to }
+
+  @terms.any(term => term.span.has(day))
+}

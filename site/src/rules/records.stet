@@ -12,6 +12,9 @@ import ./year { School }
 
 pub const longest_year = 366
 
+// How many of the school days that the returns have covered a newer calendar may leave out.
+const most_left_out = 10
+
 pub type Contents = roll(List<Child>) | calendar(Calendar) | marks(Register)
 
 pub data Folder {
@@ -39,19 +42,35 @@ pub fn Records.empty() -> Records {
 // The dates that a school's marks would have run over, which are more than a year.
 pub data OverAYear { span: Span }
 
-pub fn Folder.check_fits(self, contents: Contents) fails OverAYear {
+// A calendar leaves out too many of the school days that the returns have covered.
+pub data LeavesOut { school_days: Int }
+
+// `covered` is the last date that the filed returns cover, if there are any.
+pub fn Folder.check_fits(self, contents: Contents, covered: Day?) fails OverAYear | LeavesOut {
   if contents is :marks(newer) and @register is some(earlier) {
     span = earlier.span.joined(newer.span)
     if span.size() > longest_year { fail OverAYear { span } }
   }
+
+  if contents is :calendar(newer) and @calendar is some(earlier) and covered is some(last) {
+    school_days = earlier.left_out_by(newer, last).size
+    if school_days > most_left_out { fail LeavesOut { school_days } }
+  }
 }
 
-pub fn Folder.load(edit self, contents: Contents) fails OverAYear {
-  claim fails
-    == (contents is :marks(newer)
-      and old @register is some(earlier)
-      and max(earlier.span.to, newer.span.to) - min(earlier.span.from, newer.span.from) >= 366)
+pub fn Folder.load(edit self, contents: Contents, covered: Day? = none) fails OverAYear | LeavesOut {
+  claim fails == match contents {
+    :roll(_) => false
+    :calendar(newer) => old @calendar is some(earlier)
+      and covered is some(last)
+      and earlier.left_out_by(newer, last).size > 10
+    :marks(newer) => old @register is some(earlier)
+      and max(earlier.span.to, newer.span.to) - min(earlier.span.from, newer.span.from) >= 366
+  }
+
   claim if fails { identical(self, old self) }
+  claim if succeeds and contents is :calendar(newer) { @calendar == newer }
+  claim if covered is some(last) { @keeps_days_through(last, old self) }
 
   // Marks add up. Those under an id that a roll has changed may also give way to the new id's.
   claim if succeeds and contents is :marks(newer) and old @register is some(earlier) {
@@ -66,7 +85,7 @@ pub fn Folder.load(edit self, contents: Contents) fails OverAYear {
     }
   }
 
-  @check_fits(contents)
+  @check_fits(contents, covered)
   match contents {
     :roll(children) => {
       merged = roll.updated(@roll, children)
@@ -82,12 +101,13 @@ pub fn Folder.load(edit self, contents: Contents) fails OverAYear {
 }
 
 // The missing pupils are those of the files as they were, and this one may not show that they left.
-// `covered` is the last date that the filed returns cover, if there are any.
 pub fn Records.load(edit self, side: Side, contents: Contents, missing: [Pupil], covered: Day?) {
   claim if fails { identical(self, old self) } else { @follows(old self, missing) }
-  claim if covered is some(last) { @keeps_days_through(last, old self) }
+  claim if covered is some(last) {
+    every it: Side { @folders.at(it).keeps_days_through(last, old @folders.at(it)) }
+  }
 
-  @folders.at(side).load(contents)
+  @folders.at(side).load(contents, covered: covered)
   @listed = listings.renewed(@listed, missing)
   @is_sample = false
 }
@@ -113,14 +133,12 @@ pub spec fn Records.follows(self, before: Records, missing: [Pupil]) -> Bool {
     }
 }
 
-// At each school, all but ten of the school days that it had up to a date are still in a term.
-spec fn Records.keeps_days_through(self, last: Day, before: Records) -> Bool {
-  every side: Side {
-    if before.folders.at(side).calendar is some(earlier) {
-      @folders.at(side).calendar is some(now)
-        and earlier.school_days(earlier.span())
-          .count(day => day <= last and not now.terms.any(term => term.span.has(day))) <= 10
-    }
+// All but ten of the school days that it had, up to a date, are still in a term.
+spec fn Folder.keeps_days_through(self, last: Day, before: Folder) -> Bool {
+  if before.calendar is some(earlier) {
+    @calendar is some(now)
+      and earlier.school_days(earlier.span())
+        .count(day => day <= last and not now.has_term_on(day)) <= 10
   }
 }
 

@@ -240,7 +240,10 @@ test "whatever terms a newer calendar has, the next return takes back ten days a
     }
   }
 
-  desk.load(side, "{file}\nterm,2027-01-04,2027-06-11") catch _ { expect lost > 10 }
+  desk.load(side, "{file}\nterm,2027-01-04,2027-06-11") catch records.LeavesOut(it) {
+    expect it.school_days == lost and lost > 10
+  }
+
   next = desk.draw_up(on(count_date.day))
   expect next.total(side) == if lost <= 10 { -100 * lost } else { 0 }
   expect next.total(side.other()) == 0

@@ -6,8 +6,8 @@ import ../files/reading
 import ../files/sheet { Unreadable }
 import ../office
 import ../rules/checks
-import ../rules/days
-import ../rules/records { Contents, Folder, OverAYear }
+import ../rules/days { Span }
+import ../rules/records { Contents, Folder, LeavesOut, OverAYear }
 import ../rules/roll { Child }
 import ../rules/sides { Side }
 
@@ -78,14 +78,28 @@ fn load_file(side: Side, file: File) {
     else fail Unreadable { message: "It isn't UTF-8 text. Save it as “CSV UTF-8”." }
   contents = reading.read(text)
   {
-    office.loaded.folders.at(side).check_fits(contents)
+    office.loaded.folders.at(side).check_fits(contents, office.covered)
     if await is_meant(side, contents) { office.load(side, contents) }
-  } catch OverAYear(it) {
-    dates = "{days.with_year(it.span.from)} to {days.with_year(it.span.to)}"
-    fail Unreadable {
-      message: "This school's marks would run from {dates}, which is more than a year. For another school year, choose “Remove marks” first.",
+  } catch e {
+    message = match e {
+      OverAYear(it) => over_a_year(it.span)
+      LeavesOut(it) => leaves_out(it.school_days)
     }
+
+    fail Unreadable { message }
   }
+}
+
+const new_year_advice =
+  "For a new school year, download the returns and the unconfirmed list, and choose “Start afresh”."
+
+fn over_a_year(marked: Span) -> Text {
+  dates = "{days.with_year(marked.from)} to {days.with_year(marked.to)}"
+  "This school's marks would run from {dates}, which is more than a year. For another school year, choose “Remove marks” first."
+}
+
+fn leaves_out(school_days: Int) -> Text {
+  "It leaves out {school_days} school days, so the next return could take back what's been claimed for them. For a new term, load a calendar that has the earlier terms too. {new_year_advice}"
 }
 
 data Caution { title: Text, detail: Text }
