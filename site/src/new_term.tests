@@ -118,3 +118,17 @@ test "any calendar loads once the only return is withdrawn" {
   expect refusals(tab, :first, spring_alone).is_empty()
   expect first_calendar(tab) == "115 school days, Jan 4 – Jun 11"
 }
+
+test "next year's marks are refused, with advice that suits whether a return is filed" {
+  set_time_limit(120s)
+  tab = filed_through("12-18")
+  september = marks_of([], :first, span("09-06", "09-30", year: 2027))
+  reason = "first-0.csv wasn't loaded. This school's marks would run from Sep 7, 2026 to Sep 30, 2027, which is more than a year."
+  expect refusals(tab, :first, september) == ["{reason} {new_year_advice}"]
+
+  go_to(tab, "/funding")
+  tab.click("Withdraw return 1")
+  tab.click("Withdraw it")
+  expect refusals(tab, :first, september)
+    == ["{reason} For another school year, choose “Remove marks” first."]
+}
