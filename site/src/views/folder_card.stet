@@ -95,7 +95,13 @@ const new_year_advice =
 
 fn over_a_year(marked: Span) -> Text {
   dates = "{days.with_year(marked.from)} to {days.with_year(marked.to)}"
-  "This school's marks would run from {dates}, which is more than a year. For another school year, choose “Remove marks” first."
+  advice = if office.covered is none {
+    "For another school year, choose “Remove marks” first."
+  } else {
+    new_year_advice
+  }
+
+  "This school's marks would run from {dates}, which is more than a year. {advice}"
 }
 
 fn leaves_out(school_days: Int) -> Text {
