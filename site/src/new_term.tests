@@ -1,10 +1,10 @@
 // What becomes of the days that returns have covered when a newer calendar is loaded.
-import test_tabs { BrowserTab, css }
-import ./browsing { drop, go_to, load_newer, remove_marks }
-import ./filing { figures, file_for, preview }
+import test_tabs { BrowserTab, css, open_tab }
+import ./browsing { drop, go_to, listed, load_newer, remove_marks }
+import ./filing { figures, file_for, filed_totals, preview }
 import ./helpers { span }
 import ./rules/sides { Side }
-import ./two_schools { add_marks, calendar_file, marks_of, open_with, roll_of }
+import ./two_schools { add_marks, calendar_file, gil, marks_of, open_with, roll_of }
 
 with test_tabs
 
@@ -131,4 +131,40 @@ test "next year's marks are refused, with advice that suits whether a return is 
   tab.click("Withdraw it")
   expect refusals(tab, :first, september)
     == ["{reason} For another school year, choose “Remove marks” first."]
+}
+
+test "a calendar is refused if another tab files a return while the clerk is asked about it" {
+  set_time_limit(120s)
+  (one, other) = (gil().open(), open_tab("/funding"))
+  expect refusals(one, :first, spring_alone).is_empty()
+  file_for(other, "12-18")
+  before = all_saved(one)
+  one.click("Load it")
+  expect one.texts(css(".folder .danger")) == [leaving_out(70, :first)]
+  expect all_saved(one) == before
+
+  // Now that it's known to be refused, nothing is asked.
+  expect refusals(one, :first, spring_alone) == [leaving_out(70, :first)]
+  expect not one.is_visible("Load it") and listed(one) == ["Gil"]
+  expect gil().funding(one) == ["Open case | 70 | –"]
+}
+
+test "a return that this tab hasn't yet heard of still guards the calendar" {
+  set_time_limit(120s)
+  tab = filed_through("12-18")
+  saved = tab.stored(:local, "returns")
+  tab.store(:local, "returns", none)
+  expect filed_totals(tab).is_empty()
+  tab.store(:local, "returns", saved, is_heard: false)
+  expect refusals(tab, :first, spring_alone) == [leaving_out(70, :first)]
+}
+
+test "returns that can't be read are taken to cover every date" {
+  set_time_limit(120s)
+  tab = filed_through("09-30")
+  tab.store(:local, "returns", "\{")
+  tab.reload()
+  expect refusals(tab, :first, spring_alone) == [leaving_out(70, :first)]
+  expect refusals(tab, :first, "{calendar_file(:first)}\n{spring_term}").is_empty()
+  expect first_calendar(tab) == "185 school days, Sep 7 – Jun 11"
 }
