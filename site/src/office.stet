@@ -37,8 +37,12 @@ pub live settled = @saved_decisions.value.settlements
 pub live explanations = @saved_decisions.value.explanations
 pub live filed = @saved_returns.value.returns()
 
-// The last date that the filed returns cover.
-pub live covered = @filed.last()?.statement.period.through
+// The last date that the filed returns cover. If they can't be read, it could be any.
+pub live covered: Day? = if @saved_returns.is_unreadable {
+  Int.max_value()
+} else {
+  @filed.last()?.statement.period.through
+}
 
 pub live is_unreadable =
   @saved_records.is_unreadable or @saved_decisions.is_unreadable or @saved_returns.is_unreadable
@@ -84,6 +88,8 @@ pub fn hidden_by(side: Side, contents: Contents) -> List<Departure> {
 }
 
 pub fn load(side: Side, contents: Contents) {
+  // Another tab may have just filed a return.
+  @saved_returns.read_again()
   save_lapses()
   (missing, last_covered) = (@findings.missing(), @covered)
   @saved_records.change(it => it.load(side, contents, missing, last_covered))
