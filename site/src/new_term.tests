@@ -1,10 +1,10 @@
 // What becomes of the days that returns have covered when a newer calendar is loaded.
 import test_tabs { BrowserTab, css, open_tab }
-import ./browsing { drop, go_to, listed, load_newer, remove_marks }
+import ./browsing { drop, go_to, listed, load_newer, remove_marks, settle }
 import ./filing { figures, file_for, filed_totals, preview }
 import ./helpers { span }
 import ./rules/sides { Side }
-import ./two_schools { add_marks, calendar_file, gil, marks_of, open_with, roll_of }
+import ./two_schools { add_marks, calendar_file, gil, marks_of, mover, open_with, regular, roll_of }
 
 with test_tabs
 
@@ -71,6 +71,23 @@ test "a new term is added to the earlier one, and can't be dropped once it's cla
   expect refusals(tab, :second, calendar_file(:second)) == [leaving_out(20, :second)]
 }
 
+test "a settled pupil whose enrollment runs on into a new term keeps what they were given" {
+  set_time_limit(120s)
+  tab = mover("Ann", "10-02").open()
+  settle(tab, "Ann")
+  file_for(tab, "12-18")
+  for side in Side.all {
+    load_newer(tab, side, ["{calendar_file(side)}\n{spring_term}"])
+  }
+
+  preview(tab, "12-18")
+  expect figures(tab, "Ann") == ["Open case: 0, 0, 0", "Open case: 0, 0, 0"]
+
+  settle(tab, "Ann")
+  preview(tab, "12-18")
+  expect figures(tab, "Ann") == ["Settled: 0, 0, 0", "Settled: 0, 0, 0"]
+}
+
 test "a new school year's calendar is refused until the clerk starts afresh" {
   set_time_limit(120s)
   tab = filed_through("12-18")
@@ -108,7 +125,7 @@ test "a holiday inside a term isn't left out, however long it is" {
 test "days after the latest count date aren't left out" {
   tab = filed_through("09-30")
   expect refusals(tab, :first, "kind,from,to\nterm,2026-09-07,2026-09-30").is_empty()
-  expect two_schools.regular("first", "1").funding(tab) == ["As on the roll | 18 | 18"]
+  expect regular("first", "1").funding(tab) == ["As on the roll | 18 | 18"]
 }
 
 test "any calendar loads once the only return is withdrawn" {

@@ -224,6 +224,10 @@ test "twelve returns for two large schools are saved, and add up to the year's c
   totals = tab.texts(css(".filed .side-first dd")).filter_map(it => it.replace(",", "").to_int())
   expect totals.size == 12 and totals[0] == 760 * 18 and totals.sum() == 760 * 195
   expect filing.downloaded(tab, 12).lines().size == 1601
+
+  go_to(tab, "/files")
+  drop(tab, :first, ["kind,from,to\nterm,2027-08-30,2028-06-09"])
+  expect tab.has_text(css(".alert.danger"), "It leaves out 195 school days")
 }
 
 test "a large school that's all on the list stays there, until its marks are back" {
