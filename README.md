@@ -36,6 +36,12 @@ Dates are written like 2026-10-09, and the files cover one school year at most. 
 
 A pupil who's held back gets 0 for all three, and the first return after they're settled makes up the difference. A return is refused with a blank name, with a date before the previous return's, while the schools can't be compared, or if either school has a school day after its last marked day and on or before the count date. Only the latest return can be withdrawn, after a yes. "Start afresh" and "Restore the sample" erase them all.
 
+**For a new term,** load each school's calendar with the new term added to the earlier terms and their holidays, and then the new marks. A settled pupil whose enrollment runs on into the new term comes back as "Records changed", and keeps what they were given while they wait to be settled again.
+
+**For a new school year,** download the returns and the unconfirmed list, and choose "Start afresh". Only then load any of the new year's files.
+
+**While a return is filed,** a school's calendar is refused if it leaves out more than ten days, since the next return would take them back. A day is left out if it's a school day on that school's loaded calendar, is on or before the latest return's count date, and is in none of the new calendar's terms. A holiday inside a term isn't left out, however long it is. See Limits for what this doesn't stop.
+
 ## The rules that it keeps
 
 ### A pupil's settled shares never exceed one full enrollment on any date
@@ -105,6 +111,11 @@ When a return is filed, each pupil who isn't held back has been given, over all 
 
 **Only tested:** those steps strung together over runs of rolls, marks, calendars, pairings, settlements and withdrawals, the names and ids on the lines, each school's total, the number held back, the reasons given for refusing, and what the page shows and downloads.
 
+### No calendar is loaded that leaves out more than ten school days that the returns have covered
+**Proved,** given the last date that they cover: whatever file is loaded, all but ten of each school's school days up to that date are still in one of its terms. A calendar that can be read is refused just when it leaves out more, and otherwise becomes the school's. A refused one leaves both schools' files, and the saved list of missing children, as they were.
+
+**Only tested:** that the page gives each load the latest return's count date, even one that another tab has just filed, that a refusal leaves decisions and returns alone, what the next return takes back, and the number and the advice in the messages.
+
 ### A filed return never changes, unless it's withdrawn or everything is erased
 **Proved:** filing a return adds just that one, and leaves every earlier one as it was, names included. Withdrawing takes away only the latest, and only if it's the one that the clerk chose.
 
@@ -125,6 +136,7 @@ Each of these can give a wrong count or leave a child off the list, and the owne
 - **Two ids on one roll with one name and birth date are one child.** If they're really two, they show as a double claim, only one can be funded, and one who leaves isn't listed. Add a middle name to the file to tell them apart.
 - **A newcomer with a leaver's id and birth date** is shown to the clerk before the roll is loaded. If the clerk accepts it, they're taken for a correction, and their marks take the leaver off the list.
 - **A pupil who's shared in blocks,** with a first or last block of ten school days or more, is an open case, and the other school isn't proposed its share of that block. "As on the rolls" settles it.
+- **A calendar can still take back days that were claimed.** It may leave out ten, and each is compared only with the one that's loaded, so several in a row can leave out more. Any number can go by a holiday, or by a term with fewer weekdays. Files then warns only that those days' marks are ignored, so look at the next return's adjustments before you file it.
 
 ## Where the brief was silent
 
@@ -145,6 +157,7 @@ Each of these can give a wrong count or leave a child off the list, and the owne
 - **If a roll makes two children of one,** what was given counts for just one of them, and the next return puts both right.
 - **Two children who may be one** are told as two pupils held back.
 - **A return is also refused** if the browser can't save it, or can't read the earlier ones, since its days could then be paid twice.
+- **Returns that can't be read** are taken to cover every date when a calendar is checked.
 - **A period's label** on the timeline drops its dates, and then its share, where there's no room for them.
 - **The whole year's counts run to the end of each calendar,** even if the marks stop earlier. Marks are ignored on days when a school was shut, or had nobody present, and the timeline leaves them out.
 - **A settlement reopens** if newer files change that pupil's roll dates or their proposal, correct their name or birth date, or pair them differently, however clean the newer records look. The case is listed as "Records changed", shows what was settled, and is held back until it's settled again. The exception is when nothing is left to settle, and the rolls now give each school the settled share on every one of its school days. That pupil is counted as on the roll. A settlement that left days to neither school is still a gap once the rolls agree with it, so it's settled once more.
