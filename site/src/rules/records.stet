@@ -58,7 +58,8 @@ pub fn Folder.check_fits(self, contents: Contents, covered: Day?) fails OverAYea
   }
 }
 
-pub fn Folder.load(edit self, contents: Contents, covered: Day? = none) fails OverAYear | LeavesOut {
+pub fn Folder.load(edit self, contents: Contents, covered: Day? = none)
+    fails OverAYear | LeavesOut {
   claim fails == match contents {
     :roll(_) => false
     :calendar(newer) => old @calendar is some(earlier)
@@ -104,7 +105,9 @@ pub fn Folder.load(edit self, contents: Contents, covered: Day? = none) fails Ov
 pub fn Records.load(edit self, side: Side, contents: Contents, missing: [Pupil], covered: Day?) {
   claim if fails { identical(self, old self) } else { @follows(old self, missing) }
   claim if covered is some(last) {
-    every it: Side { @folders.at(it).keeps_days_through(last, old @folders.at(it)) }
+    every it: Side {
+      @folders.at(it).keeps_days_through(last, old @folders.at(it))
+    }
   }
 
   @folders.at(side).load(contents, covered: covered)
@@ -137,8 +140,8 @@ pub spec fn Records.follows(self, before: Records, missing: [Pupil]) -> Bool {
 spec fn Folder.keeps_days_through(self, last: Day, before: Folder) -> Bool {
   if before.calendar is some(earlier) {
     @calendar is some(now)
-      and earlier.school_days(earlier.span())
-        .count(day => day <= last and not now.has_term_on(day)) <= 10
+      and earlier.school_days(earlier.span()).count(day => day <= last and not now.has_term_on(day))
+        <= 10
   }
 }
 
