@@ -16,7 +16,7 @@ It opens with two invented schools, so there's nothing to load first.
 - **Cases** shows one pupil at a time, with both rolls and both sets of marks on a timeline, and a proposal under them. "The same in words" lists what its tooltips say. Settle it as it is, drag the handover, or type other dates and shares. Look-alikes, such as Katherine and Kate, are put to you as a question.
 - **Unconfirmed** lists the children who left without appearing elsewhere, and takes an explanation for each.
 - **Funding** has each school's corrected day count, and downloads of the counts and the settled dates. It's also where returns are filed, opened and withdrawn.
-- **Files** loads your own schools. Choose "Start afresh", and give each one three kinds of CSV file, in UTF-8. The sample's files can be downloaded there as templates.
+- **Files** loads your own schools. Choose "Start afresh", and give each one three kinds of CSV file, in UTF-8. The sample's files can be downloaded there as templates. It's also where a school is closed for a day.
 
 | File | Columns | May also have |
 |-|-|-|
@@ -27,6 +27,12 @@ It opens with two invented schools, so there's nothing to load first.
 Dates are written like 2026-10-09, and the files cover one school year at most. A file with a bad row is refused whole, as is one with a cell past its last heading, or with one of these columns twice. So are marks in which nobody is present, and a calendar in which a term has no end. A holiday with no end is one day.
 
 **Marks add up.** For each id that it has, a marks file replaces that school's marks from the file's first date to its last, and all other marks stay. It's refused if the school's marks would then span more than 366 dates. If a newer roll changes a child's id, their marks still count for them, unless it gives the old id to someone else. "Remove marks" erases one school's marks, after a yes.
+
+**A closed day** is a one-day holiday at one school, such as for snow. On Files, give the date under that school's "Closed days", with a reason if you like. It counts as a holiday for the school's number of school days, the cases, the counts, the timeline and later returns. Filed returns stay as they are, and the next one adjusts.
+
+- The date has to be one of that school's school days, past or still to come, and not closed already. So the school needs a calendar first.
+- If the school has marked anyone present or late that day, you're told how many pupils, and asked. The marks are kept, and count again after "Open again", which asks nothing.
+- Closed days outlast a reload, "Remove marks" and any newer file. One on which a newer calendar has no school anyway is still listed, and changes nothing. "Start afresh" and "Restore the sample" erase them.
 
 **A return** covers the dates after the previous return's count date, or from the start, through its own. The same date again gives adjustments alone. It has a line for each pupil at each school:
 
@@ -40,7 +46,7 @@ A pupil who's held back gets 0 for all three, and the first return after they're
 
 **For a new school year,** download the returns and the unconfirmed list, and choose "Start afresh". Only then load any of the new year's files.
 
-**While a return is filed,** a school's calendar is refused if it leaves out more than ten days, since the next return would take them back. A day is left out if it's a school day on that school's loaded calendar, is on or before the latest return's count date, and is in none of the new calendar's terms. A holiday inside a term isn't left out, however long it is. See Limits for what this doesn't stop.
+**While a return is filed,** a school's calendar is refused if it leaves out more than ten days, since the next return would take them back. A day is left out if it's a school day on that school's loaded calendar, isn't closed, is on or before the latest return's count date, and is in none of the new calendar's terms. A holiday inside a term isn't left out, however long it is. See Limits for what this doesn't stop.
 
 ## The rules that it keeps
 
@@ -158,6 +164,9 @@ Each of these can give a wrong count or leave a child off the list, and the owne
 - **Two children who may be one** are told as two pupils held back.
 - **A return is also refused** if the browser can't save it, or can't read the earlier ones, since its days could then be paid twice.
 - **Returns that can't be read** are taken to cover every date when a calendar is checked.
+- **A closed day is a holiday in every other way too.** It isn't one of the ten days that a newer calendar may leave out, and Files says that its marks are ignored. It reopens a settlement if it changes the proposal, as when it's the first or last day of one of its periods. The timeline names it by its reason, or else "Closed".
+- **Closing or opening a day takes nobody off the unconfirmed list,** unless it shows them present on a later day, just as with a file. So a child who was listed while a day was closed can still be listed once it's open again.
+- **The pupils who were present** on a day that's being closed are counted once each, however many ids they have. An id that isn't on the roll counts as one pupil.
 - **A period's label** on the timeline drops its dates, and then its share, where there's no room for them.
 - **The whole year's counts run to the end of each calendar,** even if the marks stop earlier. Marks are ignored on days when a school was shut, or had nobody present, and the timeline leaves them out.
 - **A settlement reopens** if newer files change that pupil's roll dates or their proposal, correct their name or birth date, or pair them differently, however clean the newer records look. The case is listed as "Records changed", shows what was settled, and is held back until it's settled again. The exception is when nothing is left to settle, and the rolls now give each school the settled share on every one of its school days. That pupil is counted as on the roll. A settlement that left days to neither school is still a gap once the rolls agree with it, so it's settled once more.
