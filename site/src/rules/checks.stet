@@ -22,7 +22,7 @@ pub fn warnings(folder: Folder) -> List<Text> {
     }
   }
 
-  if folder.calendar is some(calendar) { found += against_calendar(register, calendar) }
+  if folder.calendar_in_force() is some(calendar) { found += against_calendar(register, calendar) }
   found
 }
 

@@ -1,6 +1,7 @@
-// The files that have been loaded so far.
+// The files that have been loaded so far, and the days that have been closed.
 import json { Json }
 import ./calendar { Calendar }
+import ./closures { CannotClose, Closure }
 import ./days { Day, Span }
 import ./listings { Listing }
 import ./pupil { Pupil }
@@ -20,9 +21,13 @@ pub type Contents = roll(List<Child>) | calendar(Calendar) | marks(Register)
 pub data Folder {
   name: Text,
   roll: List<Child> = [],
+  // As its file has it. The school's days are those of `calendar_in_force`.
   calendar: Calendar? = none,
   register: Register? = none,
+  closed: List<Closure> = [],
 }
+
+pub fn Folder.calendar_in_force(self) -> Calendar? { closures.applied(@closed, try @calendar) }
 
 pub data Records { folders: Both<Folder>, is_sample: Bool = false, listed: List<Listing> = [] }
 pub Records is Json
@@ -52,7 +57,7 @@ pub fn Folder.check_fits(self, contents: Contents, covered: Day?) fails OverAYea
     if span.size() > longest_year { fail OverAYear { span } }
   }
 
-  if contents is :calendar(newer) and @calendar is some(earlier) and covered is some(last) {
+  if contents is :calendar(newer) and @calendar_in_force() is some(earlier) and covered is some(last) {
     school_days = earlier.left_out_by(newer, last).size
     if school_days > most_left_out { fail LeavesOut { school_days } }
   }
@@ -62,7 +67,7 @@ pub fn Folder.load(edit self, contents: Contents, covered: Day? = none)
     fails OverAYear | LeavesOut {
   claim fails == match contents {
     :roll(_) => false
-    :calendar(newer) => old @calendar is some(earlier)
+    :calendar(newer) => old @calendar_in_force() is some(earlier)
       and covered is some(last)
       and earlier.left_out_by(newer, last).size > 10
     :marks(newer) => old @register is some(earlier)
@@ -125,6 +130,23 @@ pub fn Records.remove_marks(edit self, side: Side, missing: [Pupil]) {
   @is_sample = false
 }
 
+pub fn Folder.check_can_close(self, day: Day) fails CannotClose {
+  closures.check(day, @closed, @calendar else fail CannotClose.no_calendar)
+}
+
+// Like a file, closing or opening a day can hide a departure, so the missing pupils are saved.
+pub fn Records.close_day(edit self, side: Side, closure: Closure, missing: [Pupil])
+    fails CannotClose {
+  @folders.at(side).check_can_close(closure.day)
+  @folders.at(side).closed.push(closure)
+  @listed = listings.renewed(@listed, missing)
+}
+
+pub fn Records.open_day(edit self, side: Side, day: Day, missing: [Pupil]) {
+  @folders.at(side).closed.retain(it => it.day != day)
+  @listed = listings.renewed(@listed, missing)
+}
+
 // The missing pupils are listed, no child has gone from a roll, and no calendar has gone.
 pub spec fn Records.follows(self, before: Records, missing: [Pupil]) -> Bool {
   listings.covers(@listed, missing, before.listed)
@@ -138,7 +160,7 @@ pub spec fn Records.follows(self, before: Records, missing: [Pupil]) -> Bool {
 
 // All but ten of the school days that it had, up to a date, are still in a term.
 spec fn Folder.keeps_days_through(self, last: Day, before: Folder) -> Bool {
-  if before.calendar is some(earlier) {
+  if before.calendar_in_force() is some(earlier) {
     @calendar is some(now)
       and earlier.school_days(earlier.span()).count(day => day <= last and not now.has_term_on(day))
         <= 10
@@ -147,7 +169,7 @@ spec fn Folder.keeps_days_through(self, last: Day, before: Folder) -> Bool {
 
 fn Folder.school(self) -> School? {
   if @roll.is_empty() { return none }
-  calendar = try @calendar
+  calendar = try @calendar_in_force()
   register = @register else Register.blank(calendar.span())
   School { name: @name, calendar, roll: @roll, register }
 }

@@ -172,7 +172,7 @@ fn roll_summary(folder: Folder) -> Text? {
 }
 
 fn calendar_summary(folder: Folder) -> Text? {
-  calendar = try folder.calendar
+  calendar = try folder.calendar_in_force()
   "{calendar.school_days(calendar.span()).size.with_noun("school day", "school days")}, {calendar.span().label()}"
 }
 
