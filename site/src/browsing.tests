@@ -1,5 +1,7 @@
 // Steps that the page tests share.
 import test_tabs { BrowserTab, css, open_tab }
+import ./helpers { on }
+import ./rules/days
 import ./rules/sides { Side }
 
 pub fn choose(tab: BrowserTab, name: Str) { tab.click(css(".queue .name", text: name)) }
@@ -71,4 +73,33 @@ pub fn emptied() -> BrowserTab {
   tab.click("Start afresh")
   tab.click("Erase")
   tab
+}
+
+// Fills in the form that closes a school for a day, and sends it.
+pub fn ask_to_close(tab: BrowserTab, side: Side, date: Str, reason: Str = "") {
+  go_to(tab, "/files")
+  tab.type("Date to close the {side.name} school", date)
+  tab.type("Reason (optional) for closing the {side.name} school", reason)
+  tab.click("Close the day at the {side.name} school")
+}
+
+pub fn close_day(tab: BrowserTab, side: Side, month_and_day: Str, reason: Str = "") {
+  ask_to_close(tab, side, "2026-{month_and_day}", reason: reason)
+}
+
+pub fn open_day(tab: BrowserTab, side: Side, month_and_day: Str) {
+  go_to(tab, "/files")
+  tab.click("Open again on {days.with_year(on(month_and_day))} at the {side.name} school")
+}
+
+// Each closed day's date, and then its reason if it has one.
+pub fn closed_days(tab: BrowserTab, side: Side) -> List<Text> {
+  go_to(tab, "/files")
+  tab.texts(css(".side-{side.name} .closed-day > *"))
+}
+
+// How many school days each school's calendar is said to have.
+pub fn school_days(tab: BrowserTab) -> List<Int> {
+  go_to(tab, "/files")
+  Side.all.filter_map(side => tab.texts(css(".folder.side-{side.name} dd"))[1].cut(' ').0.to_int())
 }

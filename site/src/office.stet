@@ -5,6 +5,7 @@ import storage
 import ./drafts
 import ./rules/cabinet { Cabinet }
 import ./rules/cases { Case }
+import ./rules/closures { CannotClose, Closure }
 import ./rules/days { Day }
 import ./rules/departures { Departure, Explanation }
 import ./rules/findings { Findings }
@@ -101,7 +102,19 @@ pub fn remove_marks(side: Side) {
   @saved_records.change(it => it.remove_marks(side, missing))
 }
 
-// The marks that show an explanation to have lapsed may be about to go.
+pub fn close_day(side: Side, closure: Closure) fails CannotClose {
+  save_lapses()
+  missing = @findings.missing()
+  @saved_records.change(it => it.close_day(side, closure, missing))
+}
+
+pub fn open_day(side: Side, day: Day) {
+  save_lapses()
+  missing = @findings.missing()
+  @saved_records.change(it => it.open_day(side, day, missing))
+}
+
+// The marks that show an explanation to have lapsed may be about to go, or to stop counting.
 fn save_lapses() {
   for key in departures.lapsed_keys(@findings.pupils, @explanations) {
     @saved_decisions.change(it => {

@@ -85,6 +85,9 @@ pub fn with_weekday(day: Day) -> Text { format(day, "%a, %b %-d") }
 // As in "Oct 9, 2026".
 pub fn with_year(day: Day) -> Text { format(day, "%b %-d, %Y") }
 
+// As in "Fri, Oct 9, 2026".
+pub fn in_full(day: Day) -> Text { format(day, "%a, %b %-d, %Y") }
+
 // As in "Oct 9 – Nov 2".
 pub fn Span.label(self) -> Text {
   if @from == @to { short(@from) } else { "{short(@from)} – {short(@to)}" }

@@ -1,5 +1,6 @@
 // Puts a case into the sentences that a clerk would write about it.
 import ./cases { Case }
+import ./closures { CannotClose }
 import ./days { Day }
 import ./departures { Departure }
 import ./pupil { Pupil }
@@ -130,6 +131,18 @@ pub fn obstacle(found: Obstacle, files: Records) -> Text {
     :only_absences(side) =>
       "{files.folders.at(side).name}'s marks have nobody present on any of its school days."
   }
+}
+
+pub fn cannot_close(found: CannotClose, school: Str, day: Day) -> Text {
+  why = match found {
+    :no_calendar => "It has no calendar yet."
+    :closed_already => "It's closed that day already."
+    :out_of_term => "That date isn't in any of its terms."
+    :holiday(name) => "Its calendar has that day off already ({name})."
+    :day_off => "It doesn't teach on {days.format(day, "%A")}s in that term."
+  }
+
+  "{school} can't be closed on {days.with_year(day)}. {why}"
 }
 
 pub fn period(covered: Period) -> Text {

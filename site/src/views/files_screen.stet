@@ -52,7 +52,7 @@ action start_over(files: Records) {
 
   is_confirmed = await dialog.confirm(
     "Erase these files and decisions?",
-    detail: "Every settlement, explanation and filed return goes too, and this can't be undone.",
+    detail: "Every closed day, settlement, explanation and filed return goes too, and this can't be undone.",
     accept: "Erase",
     is_destructive: true,
   )

@@ -2,6 +2,7 @@
 import icons { Icon }
 import uploads
 import widgets/dialog
+import ./closed_days { ClosedDays }
 import ../files/reading
 import ../files/sheet { Unreadable }
 import ../office
@@ -58,6 +59,7 @@ pub view FolderCard(side: Side, folder: Folder) {
     }
     for at, refusal in @refusals key at { <p class="alert danger" role="alert">{refusal}</p> }
     for warning in checks.warnings(folder) { <p class="alert warning">{warning}</p> }
+    <ClosedDays side={side} folder={folder}/>
   </div>
 }
 

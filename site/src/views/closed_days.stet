@@ -1,0 +1,77 @@
+// The days on which one school has been closed, and the form that closes another.
+import time
+import unicode
+import ../office
+import ../rules/closures { Closure }
+import ../rules/days
+import ../rules/records { Folder }
+import ../rules/sides { Side }
+import ../rules/wording
+
+pub view ClosedDays(side: Side, folder: Folder) {
+  var date: time.Date? = none
+  var reason = ""
+
+  // What was wrong when the button was last pressed.
+  var mistake: Text? = none
+
+  fn close() {
+    day = @date?.day_number() else {
+      @mistake = "Give the date to close."
+      return
+    }
+
+    office.close_day(side, Closure { day, reason: unicode.trim(@reason) }) catch refusal {
+      @mistake = wording.cannot_close(refusal, folder.name, day)
+      return
+    }
+
+    (@date, @reason, @mistake) = (none, "", none)
+  }
+
+  <div class="stack closed-days" tabindex="-1">
+    <h2>"Closed days"</h2>
+    if not folder.closed.is_empty() {
+      <ul class="list">
+        for it in closures.in_order(folder.closed) key it.day {
+          <li>
+            <div class="closed-day">
+              <span>{days.in_full(it.day)}</span>
+              if not it.reason.is_empty() { <small>{it.reason}</small> }
+            </div>
+            <button
+              class="ghost small"
+              aria-label="Open again on {days.with_year(it.day)} at the {side.name} school"
+              on.click={
+                office.open_day(side, it.day)
+                @mistake = none
+              }
+            >
+              "Open again"
+            </button>
+          </li>
+        }
+      </ul>
+    }
+    if folder.calendar is none {
+      <p class="muted">"No day can be closed until this school's calendar is loaded."</p>
+    } else {
+      <form on.submit={close()} on.input={@mistake = none}>
+        <label>
+          "Date"
+          <input type="date" aria-label="Date to close the {side.name} school" value={edit @date}/>
+        </label>
+        <label>
+          "Reason (optional)"
+          <input
+            aria-label="Reason (optional) for closing the {side.name} school"
+            placeholder="Such as snow"
+            value={edit @reason}
+          />
+        </label>
+        <button aria-label="Close the day at the {side.name} school">"Close the day"</button>
+      </form>
+      if @mistake is some(mistake) { <p class="alert danger" role="alert">{mistake}</p> }
+    }
+  </div>
+}

@@ -1,0 +1,132 @@
+import test_tabs { BrowserTab, css, open_tab }
+import ../browsing {
+  ask_to_close, close_day, closed_days, drop, go_to, load_newer, open_day, remove_marks,
+  school_days,
+}
+import ../helpers { span }
+import ../two_schools { calendar_file, marks_of, open_with, roll_of }
+
+with test_tabs
+
+fn autumn() -> BrowserTab { open_with([], span("09-07", "12-18")) }
+
+fn refusals(tab: BrowserTab) -> List<Text> { tab.texts(css(".closed-days [role=alert]")) }
+
+test "a date that isn't one of the school's days is refused, with the reason" {
+  tab = autumn()
+  before = tab.stored(:local, "records")
+  for (date, why) in [
+    ("2026-10-14", "Oct 14, 2026. Its calendar has that day off already (Holiday)."),
+    ("2026-11-14", "Nov 14, 2026. It doesn't teach on Saturdays in that term."),
+    ("2026-12-21", "Dec 21, 2026. That date isn't in any of its terms."),
+    ("9999-12-31", "Dec 31, 9999. That date isn't in any of its terms."),
+  ] {
+    ask_to_close(tab, :first, date)
+    expect refusals(tab) == ["First school can't be closed on {why}"]
+  }
+
+  ask_to_close(tab, :first, "")
+  expect refusals(tab) == ["Give the date to close."]
+  expect tab.stored(:local, "records") == before
+}
+
+test "a school is closed just once on a date, whatever the other's calendar says" {
+  tab = autumn()
+  close_day(tab, :first, "11-10", reason: " Snow ")
+  expect refusals(tab).is_empty() and tab.value("Date to close the first school") == ""
+  ask_to_close(tab, :first, "2026-11-10", reason: "Ice")
+  expect refusals(tab)
+    == ["First school can't be closed on Nov 10, 2026. It's closed that day already."]
+  expect school_days(tab) == [69, 70]
+
+  close_day(tab, :second, "10-14")
+  expect closed_days(tab, :first) == ["Tue, Nov 10, 2026", "Snow"]
+  expect closed_days(tab, :second) == ["Wed, Oct 14, 2026"]
+  expect school_days(tab) == [69, 69]
+}
+
+test "closed days are shown in date order, and outlast newer calendars" {
+  set_time_limit(120s)
+  tab = autumn()
+  close_day(tab, :first, "11-10", reason: "Snow")
+  close_day(tab, :first, "09-18")
+  both_days: List<Text> = ["Fri, Sep 18, 2026", "Tue, Nov 10, 2026", "Snow"]
+  expect closed_days(tab, :first) == both_days
+
+  with_spring = "{calendar_file(:first)}\nterm,2027-01-04,2027-06-11"
+  for file in [with_spring, "{with_spring}\nholiday,2026-11-10,"] {
+    load_newer(tab, :first, [file])
+    expect school_days(tab) == [183, 70] and closed_days(tab, :first) == both_days
+  }
+
+  open_day(tab, :first, "11-10")
+  expect school_days(tab) == [183, 70]
+  open_day(tab, :first, "09-18")
+  expect school_days(tab) == [184, 70] and closed_days(tab, :first).is_empty()
+}
+
+test "closed days outlast a reload, removing the marks, and a newer roll and marks" {
+  set_time_limit(120s)
+  tab = autumn()
+  close_day(tab, :first, "11-10", reason: "Snow")
+  remove_marks(tab, :first)
+  close_day(tab, :first, "11-11")
+  load_newer(tab, :first, [roll_of([], :first), marks_of([], :first, span("09-07", "12-18"))])
+  tab.reload()
+  expect closed_days(tab, :first) == ["Tue, Nov 10, 2026", "Snow", "Wed, Nov 11, 2026"]
+  expect school_days(tab) == [68, 70]
+}
+
+test "starting afresh erases the closed days, and none can be closed without a calendar" {
+  set_time_limit(120s)
+  tab = autumn()
+  close_day(tab, :first, "11-10")
+  tab.click("Start afresh")
+  expect tab.has_text(css("dialog"), "Every closed day")
+  tab.click("Erase")
+  expect tab.count(css(".closed-days form")) == 0
+  expect tab.has_text(css(".side-first .closed-days"), "until this school's calendar is loaded")
+
+  for side in Side.all {
+    drop(tab, side, [calendar_file(side), roll_of([], side)])
+    drop(tab, side, [marks_of([], side, span("09-07", "12-18"))])
+  }
+
+  expect school_days(tab) == [70, 70] and closed_days(tab, :first).is_empty()
+}
+
+test "restoring the sample erases the closed days" {
+  tab = open_tab("/files")
+  close_day(tab, :second, "11-10")
+  expect school_days(tab) == [70, 70]
+  tab.click("Restore the sample")
+  tab.click("Erase")
+  expect school_days(tab) == [70, 71] and closed_days(tab, :second).is_empty()
+}
+
+// Two schools with one pupil and a week of marks each, as saved before days could be closed.
+const saved_earlier = """
+  \{"folders":\{"first":\{"name":"First school","roll":[\{"key":"first-2010-01-01","name":"first",
+  "born":14610,"ids":["1"],"enrollments":[\{"from":20703,"share":100,"note":"","id":"1"\}],
+  "dropped_rows":[],"earlier_keys":[],"former_ids":[]\}],
+  "calendar":\{"terms":[\{"span":\{"from":20703,"to":20805\},"weekdays":[1,2,3,4,5]\}],
+  "holidays":[\{"span":\{"from":20738,"to":20742\},"name":"Holiday"\}]\},
+  "register":\{"span":\{"from":20703,"to":20707\},"lines":\{"1":"PPPPP"\}\}\},
+  "second":\{"name":"Second school","roll":[\{"key":"second-2011-01-01","name":"second",
+  "born":14975,"ids":["1"],"enrollments":[\{"from":20703,"share":100,"note":"","id":"1"\}],
+  "dropped_rows":[],"earlier_keys":[],"former_ids":[]\}],
+  "calendar":\{"terms":[\{"span":\{"from":20703,"to":20805\},"weekdays":[1,2,3,4,5]\}],
+  "holidays":[\{"span":\{"from":20745,"to":20749\},"name":"Holiday"\}]\},
+  "register":\{"span":\{"from":20703,"to":20707\},"lines":\{"1":"PPPPP"\}\}\}\},
+  "is_sample":false,"listed":[]\}
+  """
+
+test "work that an earlier version saved opens with no days closed" {
+  tab = open_tab("/files")
+  tab.store(:local, "records", saved_earlier)
+  tab.reload()
+  expect tab.texts(css(".alert")) == ["2 pupils compared. 0 cases to settle"]
+  expect school_days(tab) == [70, 70] and tab.count(css(".closed-day")) == 0
+  close_day(tab, :first, "11-10")
+  expect school_days(tab) == [69, 70]
+}
