@@ -3,7 +3,7 @@ import ./records { Records }
 import ./sides { Both, Side }
 import ../files/reading
 import ../helpers { fall_calendar, on, span }
-import ../two_schools { calendar_file, marks_of, mover, roll_of }
+import ../two_schools { calendar_file, marks_of, mover, regular, roll_of }
 import ./cases
 import ./funding
 import ./checks
@@ -31,6 +31,25 @@ test "a closed day is a holiday by its reason, unless the calendar has no school
 
   expect applied(closed, autumn).holidays.map(it => "{it.name}, {it.span.label()}")
     == ["Fall break, Oct 12 – Oct 16", "Closed, Sep 18", "Snow, Nov 10"]
+}
+
+test "a pupil who was present or late is counted once, whatever their ids and the roll" {
+  var folder = Records.empty().folders.first
+  expect folder.pupils_present(on("11-10")) == 0
+  marks = [
+    "a,2026-11-10,P", "b,2026-11-10,late", "c,2026-11-10,P", "d,2026-11-10,A", "x,2026-11-10,P",
+  ]
+  folder.load(reading.read("id,date,mark\n{marks.join("\n")}"))
+  expect folder.pupils_present(on("11-10")) == 4
+
+  // Ann has two ids, Cy's is changed, and x is nobody's.
+  others = [regular("Ann", "a"), regular("Ann", "b"), regular("Di", "d")]
+  for id in ["c", "z"] {
+    folder.load(reading.read(roll_of(others + [regular("Cy", id)], :first)))
+    expect folder.pupils_present(on("11-10")) == 3
+  }
+
+  expect folder.pupils_present(on(each("11-09", "11-11"))) == 0
 }
 
 // The ends of the term and of Ben's two stays, a day of each school's break, and a Saturday.

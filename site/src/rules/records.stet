@@ -134,6 +134,15 @@ pub fn Folder.check_can_close(self, day: Day) fails CannotClose {
   closures.check(day, @closed, @calendar else fail CannotClose.no_calendar)
 }
 
+// A child is one pupil however many of their ids were marked, and so is an id not on the roll.
+pub fn Folder.pupils_present(self, day: Day) -> Int {
+  register = @register else return 0
+  present = register.ids().filter(id => register.mark_on(id, day) == Mark.present)
+  known = Set.of(@roll.flat_map(child => child.all_ids()))
+  @roll.count(child => child.all_ids().any(id => register.mark_on(id, day) == Mark.present))
+    + present.count(id => not known.has(id))
+}
+
 // Like a file, closing or opening a day can hide a departure, so the missing pupils are saved.
 pub fn Records.close_day(edit self, side: Side, closure: Closure, missing: [Pupil])
     fails CannotClose {

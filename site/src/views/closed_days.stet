@@ -1,9 +1,10 @@
 // The days on which one school has been closed, and the form that closes another.
 import time
 import unicode
+import widgets/dialog
 import ../office
 import ../rules/closures { Closure }
-import ../rules/days
+import ../rules/days { Day }
 import ../rules/records { Folder }
 import ../rules/sides { Side }
 import ../rules/wording
@@ -15,13 +16,20 @@ pub view ClosedDays(side: Side, folder: Folder) {
   // What was wrong when the button was last pressed.
   var mistake: Text? = none
 
-  fn close() {
+  action close() {
+    skip if running
+
     day = @date?.day_number() else {
       @mistake = "Give the date to close."
       return
     }
 
-    office.close_day(side, Closure { day, reason: unicode.trim(@reason) }) catch refusal {
+    closure = Closure { day, reason: unicode.trim(@reason) }
+    {
+      folder.check_can_close(day)
+      if not await is_meant(folder, day) { return }
+      office.close_day(side, closure)
+    } catch refusal {
       @mistake = wording.cannot_close(refusal, folder.name, day)
       return
     }
@@ -71,7 +79,18 @@ pub view ClosedDays(side: Side, folder: Folder) {
         </label>
         <button aria-label="Close the day at the {side.name} school">"Close the day"</button>
       </form>
-      if @mistake is some(mistake) { <p class="alert danger" role="alert">{mistake}</p> }
     }
+    if @mistake is some(mistake) { <p class="alert danger" role="alert">{mistake}</p> }
   </div>
+}
+
+// If pupils were there that day, the date or the school may be a slip.
+fn is_meant(folder: Folder, day: Day) -> Bool {
+  count = folder.pupils_present(day)
+  if count == 0 { return true }
+  await dialog.confirm(
+    "Close {folder.name} on {days.in_full(day)}?",
+    detail: "{count.with_noun("pupil was", "pupils were")} marked present or late that day. The marks are kept, and count again if you open the day.",
+    accept: "Close it",
+  )
 }

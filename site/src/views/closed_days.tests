@@ -3,8 +3,8 @@ import ../browsing {
   ask_to_close, close_day, closed_days, drop, go_to, load_newer, open_day, remove_marks,
   school_days,
 }
-import ../helpers { span }
-import ../two_schools { calendar_file, marks_of, open_with, roll_of }
+import ../helpers { span, stay }
+import ../two_schools { Story, calendar_file, marks_of, open_with, regular, roll_of }
 
 with test_tabs
 
@@ -43,6 +43,68 @@ test "a school is closed just once on a date, whatever the other's calendar says
   expect closed_days(tab, :first) == ["Tue, Nov 10, 2026", "Snow"]
   expect closed_days(tab, :second) == ["Wed, Oct 14, 2026"]
   expect school_days(tab) == [69, 69]
+}
+
+test "the clerk is told how many were present, and the day is closed only after a yes" {
+  set_time_limit(120s)
+  shared = [stay(:first, "09-07", "12-18", share: 60), stay(:second, "09-07", "12-18", share: 40)]
+  cara = Story { name: "Cara", recorded: shared, attended: shared }
+  tab = cara.open()
+  before = tab.stored(:local, "records")
+  ask_to_close(tab, :first, "2026-11-10", reason: "Snow")
+  expect tab.is_visible("Close First school on Tue, Nov 10, 2026?")
+  expect tab.has_text(css("dialog"), "2 pupils were marked present or late that day.")
+  tab.click("Cancel")
+  expect tab.stored(:local, "records") == before
+
+  close_day(tab, :first, "11-10", reason: "Snow")
+  for _ in 0..2 {
+    expect school_days(tab) == [69, 70]
+    expect regular("first", "1").funding(tab) == ["As on the roll | 69 | 69"]
+    expect regular("second", "1").funding(tab) == ["As on the roll | 70 | 70"]
+    expect cara.funding(tab) == ["As on the roll | 41.4 | 41.4", "As on the roll | 28 | 28"]
+    tab.reload()
+  }
+
+  open_day(tab, :first, "11-10")
+  expect tab.count(css("dialog")) == 0
+  expect regular("first", "1").funding(tab) == ["As on the roll | 70 | 70"]
+  expect cara.funding(tab) == ["As on the roll | 42 | 42", "As on the roll | 28 | 28"]
+}
+
+test "a date that's refused, or has only absences, is never asked about" {
+  set_time_limit(120s)
+  tab = autumn()
+  load_newer(tab, :first, ["id,date,mark\n1,2026-11-13,A\n1,2026-11-14,P"])
+  ask_to_close(tab, :first, "2026-11-14")
+  expect tab.count(css("dialog")) == 0 and refusals(tab).size == 1
+  ask_to_close(tab, :first, "2026-11-13")
+  expect tab.count(css("dialog")) == 0 and school_days(tab) == [69, 70]
+}
+
+test "two tabs that close days at the same time lose none, and close none twice" {
+  set_time_limit(120s)
+  (one, other) = (autumn(), open_tab("/files"))
+  ask_to_close(one, :first, "2026-11-10", reason: "Snow")
+  close_day(other, :first, "11-11")
+  one.click("Close it")
+
+  ask_to_close(one, :first, "2026-11-12", reason: "Snow")
+  close_day(other, :first, "11-12", reason: "Ice")
+  one.click("Close it")
+  expect refusals(one)
+    == ["First school can't be closed on Nov 12, 2026. It's closed that day already."]
+  expect closed_days(one, :first)
+    == ["Tue, Nov 10, 2026", "Snow", "Wed, Nov 11, 2026", "Thu, Nov 12, 2026", "Ice"]
+}
+
+test "a day isn't closed if another tab erases the calendar while the clerk is asked" {
+  tab = autumn()
+  ask_to_close(tab, :first, "2026-11-10")
+  _ = browsing.emptied()
+  tab.click("Close it")
+  expect closed_days(tab, :first).is_empty()
+  expect refusals(tab) == ["First school can't be closed on Nov 10, 2026. It has no calendar yet."]
 }
 
 test "closed days are shown in date order, and outlast newer calendars" {
