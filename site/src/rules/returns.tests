@@ -1,3 +1,4 @@
+import ./closures { Closure }
 import ./findings { Findings }
 import ./pairing { Answer }
 import ./plan { Plan }
@@ -123,6 +124,8 @@ type Step =
   | enroll(Side, until: Date?, is_half: Bool)
   | attend(Side, until: Date)
   | close(Side, Date)
+  | close_day(Side, Date)
+  | open_day(Side, Date)
   | answer(is_same: Bool)
   | settle
   | file(Date)
@@ -169,6 +172,13 @@ test "whatever changes between returns, a pupil has been given just her count" (
         desk.load(side, ann.at(side).marks_file(side))
       }
       :close(side, date) => desk.load(side, "{calendar_file(side)}\nholiday,2026-{date.day},")
+      :close_day(side, date) => {
+        // The dates that aren't school days are refused.
+        desk.files.close_day(side, Closure { day: on(date.day), reason: "" }, []) catch _ {
+          continue
+        }
+      }
+      :open_day(side, date) => desk.files.open_day(side, on(date.day), [])
       :answer(is_same) => {
         keys = sides.both<Text>(side => {
           desk.files.folders.at(side).roll.first_where(it => it.ids != ["1"])?.key

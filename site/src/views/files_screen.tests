@@ -206,6 +206,13 @@ test "a whole year of two large schools is loaded, saved and counted" {
   // There are 195 school days, and 110 of them are from January 11 on.
   go_to(tab, "/funding")
   expect tab.texts(css(".account.side-first dd"))[..4] == ["156,000", "−110", "−7,605", "148,285"]
+
+  // The movers have gone by January 12, so closing it changes none of their proposals.
+  browsing.ask_to_close(tab, :first, "2027-01-12")
+  expect tab.has_text(css("dialog"), "760 pupils were marked present")
+  tab.click("Close it")
+  go_to(tab, "/funding")
+  expect tab.texts(css(".account.side-first dd"))[..4] == ["155,200", "−109", "−7,566", "147,525"]
 }
 
 test "twelve returns for two large schools are saved, and add up to the year's count" {
