@@ -85,7 +85,7 @@ pub fn ask_to_close(tab: BrowserTab, side: Side, date: Str, reason: Str = "") {
 
 pub fn close_day(tab: BrowserTab, side: Side, month_and_day: Str, reason: Str = "") {
   ask_to_close(tab, side, "2026-{month_and_day}", reason: reason)
-  if tab.is_visible("Close it") { tab.click("Close it") }
+  if tab.is_visible("Close the school") { tab.click("Close the school") }
 }
 
 pub fn open_day(tab: BrowserTab, side: Side, month_and_day: Str) {

@@ -1,5 +1,5 @@
 // What a closed day does to the returns, the cases, the timeline and the unconfirmed list.
-import test_tabs { BrowserTab, css }
+import test_tabs { BrowserTab, css, open_tab }
 import ./browsing {
   ask_to_close, choose, close_day, drop, explain, go_to, listed, load_newer, open_cases, open_day,
   school_days, settle, warnings,
@@ -100,6 +100,14 @@ test "the timeline has a closed day as that school's holiday, without its marks"
   expect tab.count(css(".present[data-tip='Present Fri, Oct 2']")) == 1
   tab.click("The same in words")
   expect tab.is_visible("Holidays: Holiday, Oct 12 – Oct 16; Snow, Oct 1")
+}
+
+test "snow days in a row are named just once on the timeline, and each has its tooltip" {
+  set_time_limit(120s)
+  tab = open_tab("/files")
+  for day in ["11-03", "11-04"] { close_day(tab, :first, day, reason: "Snow") }
+  go_to(tab, "/")
+  expect tab.texts(css(".holiday[data-tip^=Snow]")) == ["Snow", ""]
 }
 
 test "Files says that a closed day's marks are ignored, and misses none on it" {

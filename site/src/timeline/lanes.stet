@@ -67,9 +67,16 @@ pub view Holidays(calendar: Calendar, scale: Scale) {
   for at, holiday in calendar.holidays key at {
     shown = holiday.span.within(scale.window) else continue
     <Piece span={shown} scale={scale} class="holiday" data-tip={holiday_label(holiday)}>
-      if scale.width(shown) > 0.55 * F64(holiday.name.size) { {holiday.name} }
+      if scale.width(shown) > 0.55 * F64(holiday.name.size) and not runs_on(holiday, calendar) {
+        {holiday.name}
+      }
     </Piece>
   }
+}
+
+// Of one-day holidays in a row, such as snow days, only the first is named, or they'd overlap.
+fn runs_on(holiday: Holiday, calendar: Calendar) -> Bool {
+  holiday.span.size() == 1 and calendar.holidays.any(it => it.span == one_day(holiday.span.from - 1))
 }
 
 pub fn bar_label(stay: Stay) -> Text {

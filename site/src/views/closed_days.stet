@@ -91,6 +91,6 @@ fn is_meant(folder: Folder, day: Day) -> Bool {
   await dialog.confirm(
     "Close {folder.name} on {days.in_full(day)}?",
     detail: "{count.with_noun("pupil was", "pupils were")} marked present or late that day. The marks are kept, and count again if you open the day.",
-    accept: "Close it",
+    accept: "Close the school",
   )
 }

@@ -87,11 +87,11 @@ test "two tabs that close days at the same time lose none, and close none twice"
   (one, other) = (autumn(), open_tab("/files"))
   ask_to_close(one, :first, "2026-11-10", reason: "Snow")
   close_day(other, :first, "11-11")
-  one.click("Close it")
+  one.click("Close the school")
 
   ask_to_close(one, :first, "2026-11-12", reason: "Snow")
   close_day(other, :first, "11-12", reason: "Ice")
-  one.click("Close it")
+  one.click("Close the school")
   expect refusals(one)
     == ["First school can't be closed on Nov 12, 2026. It's closed that day already."]
   expect closed_days(one, :first)
@@ -102,7 +102,7 @@ test "a day isn't closed if another tab erases the calendar while the clerk is a
   tab = autumn()
   ask_to_close(tab, :first, "2026-11-10")
   _ = browsing.emptied()
-  tab.click("Close it")
+  tab.click("Close the school")
   expect closed_days(tab, :first).is_empty()
   expect refusals(tab) == ["First school can't be closed on Nov 10, 2026. It has no calendar yet."]
 }

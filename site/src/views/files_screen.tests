@@ -210,7 +210,7 @@ test "a whole year of two large schools is loaded, saved and counted" {
   // The movers have gone by January 12, so closing it changes none of their proposals.
   browsing.ask_to_close(tab, :first, "2027-01-12")
   expect tab.has_text(css("dialog"), "760 pupils were marked present")
-  tab.click("Close it")
+  tab.click("Close the school")
   go_to(tab, "/funding")
   expect tab.texts(css(".account.side-first dd"))[..4] == ["155,200", "−109", "−7,566", "147,525"]
 }
