@@ -76,7 +76,8 @@ pub view Holidays(calendar: Calendar, scale: Scale) {
 
 // Of one-day holidays in a row, such as snow days, only the first is named, or they'd overlap.
 fn runs_on(holiday: Holiday, calendar: Calendar) -> Bool {
-  holiday.span.size() == 1 and calendar.holidays.any(it => it.span == one_day(holiday.span.from - 1))
+  holiday.span.size() == 1
+    and calendar.holidays.any(it => it.span == one_day(holiday.span.from - 1))
 }
 
 pub fn bar_label(stay: Stay) -> Text {
