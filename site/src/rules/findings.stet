@@ -1,5 +1,6 @@
 // All that follows from the loaded files, and from the clerk's answers about who is who.
 import ./comparison { Comparison }
+import ./days { Day }
 import ./departures { Departure }
 import ./listings
 import ./pairing { Answer }
@@ -37,6 +38,15 @@ pub fn Findings.of(files: Records, answers: [Answer]) -> Findings {
   }
 
   claim result.follow_from(files)
+
+  // The cases, the counts and the returns go by these days, which leave out the closed ones.
+  claim if result.progress is :compared(found) {
+    every side: Side {
+      every day: Day {
+        found.year.is_open(side, day) == files.folders.at(side).has_school_on(day)
+      }
+    }
+  }
 
   schools = files.schools() catch obstacle { return blocked(obstacle, files, answers) }
   compared = comparison.compare(schools, answers)

@@ -27,7 +27,14 @@ pub data Folder {
   closed: List<Closure> = [],
 }
 
-pub fn Folder.calendar_in_force(self) -> Calendar? { closures.applied(@closed, try @calendar) }
+pub fn Folder.calendar_in_force(self) -> Calendar? {
+  claim (result is none) == (@calendar is none)
+  claim every day: Day {
+    (result is some(it) and it.is_open(day)) == @has_school_on(day)
+  }
+
+  closures.applied(@closed, try @calendar)
+}
 
 pub data Records { folders: Both<Folder>, is_sample: Bool = false, listed: List<Listing> = [] }
 pub Records is Json
@@ -57,7 +64,9 @@ pub fn Folder.check_fits(self, contents: Contents, covered: Day?) fails OverAYea
     if span.size() > longest_year { fail OverAYear { span } }
   }
 
-  if contents is :calendar(newer) and @calendar_in_force() is some(earlier) and covered is some(last) {
+  if contents is :calendar(newer)
+      and @calendar_in_force() is some(earlier)
+      and covered is some(last) {
     school_days = earlier.left_out_by(newer, last).size
     if school_days > most_left_out { fail LeavesOut { school_days } }
   }
@@ -76,6 +85,7 @@ pub fn Folder.load(edit self, contents: Contents, covered: Day? = none)
 
   claim if fails { identical(self, old self) }
   claim if succeeds and contents is :calendar(newer) { @calendar == newer }
+  claim @closed == old @closed
   claim if covered is some(last) { @keeps_days_through(last, old self) }
 
   // Marks add up. Those under an id that a roll has changed may also give way to the new id's.
@@ -109,6 +119,7 @@ pub fn Folder.load(edit self, contents: Contents, covered: Day? = none)
 // The missing pupils are those of the files as they were, and this one may not show that they left.
 pub fn Records.load(edit self, side: Side, contents: Contents, missing: [Pupil], covered: Day?) {
   claim if fails { identical(self, old self) } else { @follows(old self, missing) }
+  claim every it: Side { @folders.at(it).closed == old @folders.at(it).closed }
   claim if covered is some(last) {
     every it: Side {
       @folders.at(it).keeps_days_through(last, old @folders.at(it))
@@ -146,14 +157,49 @@ pub fn Folder.pupils_present(self, day: Day) -> Int {
 // Like a file, closing or opening a day can hide a departure, so the missing pupils are saved.
 pub fn Records.close_day(edit self, side: Side, closure: Closure, missing: [Pupil])
     fails CannotClose {
+  spec before = old @folders.at(side)
+  claim succeeds == before.has_school_on(closure.day)
+  claim if fails { identical(self, old self) } else { @follows(old self, missing) }
+  claim if succeeds {
+    identical(@folders.at(side), Folder { ..before, closed: before.closed + [closure] })
+  }
+
+  // That school loses just that day, and the other loses none.
+  claim identical(@folders.at(side.other()), old @folders.at(side.other()))
+  claim every day: Day {
+    @folders.at(side).has_school_on(day) == (before.has_school_on(day) and day != closure.day)
+  }
+
   @folders.at(side).check_can_close(closure.day)
   @folders.at(side).closed.push(closure)
   @listed = listings.renewed(@listed, missing)
 }
 
 pub fn Records.open_day(edit self, side: Side, day: Day, missing: [Pupil]) {
+  spec before = old @folders.at(side)
+  claim @follows(old self, missing)
+  claim identical(@folders.at(side), Folder {
+    ..before,
+    closed: before.closed.filter(it => it.day != day),
+  })
+
+  // That school gets back just that day, if its calendar has it, and the other gets none.
+  claim identical(@folders.at(side.other()), old @folders.at(side.other()))
+  claim every it: Day {
+    @folders.at(side).has_school_on(it)
+      == if it == day {
+        before.calendar is some(calendar) and calendar.is_open(day)
+      } else {
+        before.has_school_on(it)
+      }
+  }
+
   @folders.at(side).closed.retain(it => it.day != day)
   @listed = listings.renewed(@listed, missing)
+}
+
+pub spec fn Folder.has_school_on(self, day: Day) -> Bool {
+  @calendar is some(calendar) and calendar.is_open(day) and every it in @closed { it.day != day }
 }
 
 // The missing pupils are listed, no child has gone from a roll, and no calendar has gone.
@@ -191,6 +237,13 @@ pub fn Records.as_loaded(self) -> Both<School>? {
 
 pub fn Records.schools(self) -> Both<School> fails Obstacle {
   claim if succeeds { @as_loaded() == result }
+  claim if succeeds {
+    every side: Side {
+      every day: Day {
+        result.at(side).calendar.is_open(day) == @folders.at(side).has_school_on(day)
+      }
+    }
+  }
 
   schools = @as_loaded() else fail Obstacle.files_missing
   if Side.all.any(side => @folders.at(side).register is none) { fail Obstacle.files_missing }

@@ -1,5 +1,7 @@
-// What's proved of the list across two sets of files.
+// What's proved of the findings across two sets of files.
 part of findings
+
+import ../closures
 
 // Whatever file is loaded, and whatever the clerk then says of who is who, a missing child is still
 // missing, and last seen no earlier, unless the marks have them present on a later day.
@@ -12,7 +14,7 @@ pub proof fn stays_listed(
   then: Departure,
   side: Side,
 ) {
-  // `Findings.of`, `Records.load` and `Records.remove_marks` claim these.
+  // `Findings.of` claims these, with whichever method of `Records` made the change.
   require earlier.follow_from(before), after.follows(before, missing), later.follow_from(after)
   require earlier.departed.has(then), missing.has(then.pupil)
 
@@ -56,6 +58,36 @@ spec fn is_seen_after(then: Departure, pupil: Pupil) -> Bool {
 
 spec fn keeps_date(then: Departure, now: Departure) -> Bool {
   if then.last_seen is some(seen) { now.last_seen is some(kept) and kept.day >= seen.day }
+}
+
+// Closing a day and opening it again leaves both schools' files, and every case, as they were. The
+// counts come from those cases and that year.
+pub proof fn opening_undoes_closing(
+  before: Records,
+  side: Side,
+  closure: closures.Closure,
+  missing: [Pupil],
+  missing_while_closed: [Pupil],
+  answers: [Answer],
+) {
+  spec after = closed_and_opened(before, side, closure, missing, missing_while_closed)
+  claim identical(after.folders, before.folders)
+  claim if Findings.of(before, answers) returns then and Findings.of(after, answers) returns now {
+    now.progress == then.progress
+  }
+}
+
+spec fn closed_and_opened(
+  before: Records,
+  side: Side,
+  closure: closures.Closure,
+  missing: [Pupil],
+  missing_while_closed: [Pupil],
+) -> Records {
+  var files = before
+  files.close_day(side, closure, missing) catch _ { return files }
+  files.open_day(side, closure.day, missing_while_closed)
+  files
 }
 
 proof fn count_as_everyone(pupils: [Pupil], files: Records) {
