@@ -66,7 +66,7 @@ A pupil who's held back gets 0 for all three, and the first return after they're
 **Only tested:** the dates and shares that are proposed for anyone else, such as a shared pupil or one who moves and comes back, the rule of ten missed days, and reading the handover's date back out of the periods.
 
 ### Holidays never count as gaps, and each school's days follow its own calendar
-**Proved:** a school day is a teaching weekday in one of that school's terms, and in none of its holidays. A gap is exactly a date between two of a pupil's stays, covered by none, on which every school that they have a stay at was open. So it's never a holiday of one of those. A pupil's count at a school is the sum of their shares on that school's school days, and a school has exactly one line for each pupil that it has a record of. Its total is the sum of those lines.
+**Proved:** a school day is a teaching weekday in one of that school's terms, in none of its holidays, and not closed. A gap is exactly a date between two of a pupil's stays, covered by none, on which every school that they have a stay at was open. So it's never a holiday of one of those. A pupil's count at a school is the sum of their shares on that school's school days, and a school has exactly one line for each pupil that it has a record of. Its total is the sum of those lines.
 
 **Only tested:** that files are read into the right dates, and that the table and the downloads show those lines.
 
@@ -78,9 +78,9 @@ A pupil who's held back gets 0 for all three, and the first return after they're
 ### Whatever files are loaded, a listed child stays listed until they're explained or seen on a later day
 Counts and cases follow the loaded files, and the list also remembers who was on it.
 
-**Proved:** loading a file, or removing a school's marks, saves everyone whom it's given as missing. Each of those is still missing afterwards, and last seen no earlier, unless the marks have them present on a later day. That holds however they're renamed, paired or parted, and even if the schools can no longer be compared. Nobody is listed unless the loaded files show that they left, or they were saved like this and haven't been seen since.
+**Proved:** loading a file, removing a school's marks, or closing or opening a day, saves everyone whom it's given as missing. Each of those is still missing afterwards, and last seen no earlier, unless the marks have them present on a later day. That holds however they're renamed, paired or parted, and even if the schools can no longer be compared. Nobody is listed unless the loaded files show that they left, or they were saved like this and haven't been seen since.
 
-**Only tested:** that the page gives each load the children who were missing, those steps strung together over runs of files, the warning before a file that hides a departure, and that "Start afresh" and "Restore the sample" forget the list.
+**Only tested:** that the page gives each of those steps the children who were missing, those steps strung together over runs of files, the warning before a file that hides a departure, and that "Start afresh" and "Restore the sample" forget the list.
 
 ### Absences entered for one pupil never change another's case, count or place on the list
 **Proved:** a school's marked days are exactly its school days on which it marked someone present.
@@ -122,6 +122,16 @@ When a return is filed, each pupil who isn't held back has been given, over all 
 
 **Only tested:** that the page gives each load the latest return's count date, even one that another tab has just filed, that a refusal leaves decisions and returns alone, what the next return takes back, and the number and the advice in the messages.
 
+### Closing or opening a day at one school never changes the other's school days
+**Proved:** either step leaves the other school's files and closed days just as they were, and that school's own files too, marks included. Closing is refused, and changes nothing, unless the date is one of that school's school days and isn't closed. Otherwise the school loses just that day. Opening gives back just that day, if its calendar has school then. The cases, counts and returns go by those school days. Loading a file or removing marks leaves the closed days alone.
+
+**Only tested:** that the page sends the school and date that were chosen, the question and its number of pupils, the reasons given for refusing, what Files and the timeline show, saving and erasing, and that work from an earlier version opens. A generated test compares closed days with the same holidays written into the calendar.
+
+### Closing a day and opening it again leaves every count and case as it was
+**Proved:** with nothing done in between, both schools' files and closed days are just as they were, and so are the school days and every case that the counts are worked out from. The unconfirmed list isn't part of this, since it remembers who was on it.
+
+**Only tested:** that the page leaves the settlements and returns alone, so that a settled pupil is settled again.
+
 ### A filed return never changes, unless it's withdrawn or everything is erased
 **Proved:** filing a return adds just that one, and leaves every earlier one as it was, names included. Withdrawing takes away only the latest, and only if it's the one that the clerk chose.
 
@@ -142,7 +152,7 @@ Each of these can give a wrong count or leave a child off the list, and the owne
 - **Two ids on one roll with one name and birth date are one child.** If they're really two, they show as a double claim, only one can be funded, and one who leaves isn't listed. Add a middle name to the file to tell them apart.
 - **A newcomer with a leaver's id and birth date** is shown to the clerk before the roll is loaded. If the clerk accepts it, they're taken for a correction, and their marks take the leaver off the list.
 - **A pupil who's shared in blocks,** with a first or last block of ten school days or more, is an open case, and the other school isn't proposed its share of that block. "As on the rolls" settles it.
-- **A calendar can still take back days that were claimed.** It may leave out ten, and each is compared only with the one that's loaded, so several in a row can leave out more. Any number can go by a holiday, or by a term with fewer weekdays. Files then warns only that those days' marks are ignored, so look at the next return's adjustments before you file it.
+- **A calendar can still take back days that were claimed.** It may leave out ten, and each is compared only with the one that's loaded, so several in a row can leave out more. Any number can go by a holiday, or by a term with fewer weekdays. Closed days aren't among the ten, and opening one that a calendar has left out doesn't bring it back. Files warns only that those days' marks are ignored, so look at the next return's adjustments before you file it.
 
 ## Where the brief was silent
 
@@ -164,7 +174,7 @@ Each of these can give a wrong count or leave a child off the list, and the owne
 - **Two children who may be one** are told as two pupils held back.
 - **A return is also refused** if the browser can't save it, or can't read the earlier ones, since its days could then be paid twice.
 - **Returns that can't be read** are taken to cover every date when a calendar is checked.
-- **A closed day is a holiday in every other way too.** It isn't one of the ten days that a newer calendar may leave out, and Files says that its marks are ignored. It reopens a settlement if it changes the proposal, as when it's the first or last day of one of its periods. The timeline names it by its reason, or else "Closed".
+- **A closed day is a holiday in every other way too.** It isn't one of the ten days that a newer calendar may leave out, and Files says that its marks are ignored. It reopens a settlement if it changes the proposal, as when it's the first or last day of one of its periods. The timeline names it by its reason, or else "Closed". Of one-day holidays in a row, only the first has its name drawn, and each has its tooltip.
 - **Closing or opening a day takes nobody off the unconfirmed list,** unless it shows them present on a later day, just as with a file. So a child who was listed while a day was closed can still be listed once it's open again.
 - **The pupils who were present** on a day that's being closed are counted once each, however many ids they have. An id that isn't on the roll counts as one pupil.
 - **A period's label** on the timeline drops its dates, and then its share, where there's no room for them.
@@ -176,11 +186,12 @@ Each of these can give a wrong count or leave a child off the list, and the owne
 
 ## The code
 
-It's all in site/src. rules/ has the rules and their claims, with no vars or views, so start with `stays`, `plan`, `proposal` and `departures`. `findings` puts them together for a set of files, `listings` carries the list from one set to the next, `returns` draws up a return and `cabinet` keeps the filed ones, `handover` says what a proposal owes a pupil who moves, and rules/proofs/ has the rules that span several calls. files/ reads and writes CSV, and sample/ has the invented schools. office.stet holds what's saved, and views/ and timeline/ draw it.
+It's all in site/src. rules/ has the rules and their claims, with no vars or views, so start with `stays`, `plan`, `proposal` and `departures`. `closures` adds the closed days to a calendar, `findings` puts it all together for a set of files, `listings` carries the list from one set to the next, `returns` draws up a return and `cabinet` keeps the filed ones, `handover` says what a proposal owes a pupil who moves, and rules/proofs/ has the rules that span several calls. files/ reads and writes CSV, and sample/ has the invented schools. office.stet holds what's saved, and views/ and timeline/ draw it.
 
 The page uses Stet's look, icons, data table, dialogs, toasts, tooltips and uploads. It leaves out some that might have fitted:
 
 - **range_slider**, because a period's ends have to snap to one school's days, and a handover moves two periods at once.
+- **data_table** for the closed days, because they're a short list that's always in date order.
 - **tabs**, because each screen has its own address, and so is a link.
 - **panes**, because the queue needs only one width, and on a phone it takes turns with the case.
 - **undo**, because each decision has its own way back, which still works after a reload or from another tab.
