@@ -50,99 +50,148 @@ A pupil who's held back gets 0 for all three, and the first return after they're
 
 ## The rules that it keeps
 
-### A pupil's settled shares never exceed one full enrollment on any date
-**Proved:** no settlement holds more than 100% on any date, weekends included, and the check refuses only those that do. A pupil's corrected count always comes from dates that passed that check. Every child on a roll is in exactly one pair, with or without a partner, and each pair is exactly one case. Two children are paired only if they have the same key, which is made from the name and birth date, or if the clerk said so. Unless the clerk has split them, two such children are never both left without a partner. Two who have no partners, and who look alike or matched before a roll corrected one of them, are put to the clerk, and held back, until that very pair has been answered. Two with an id in common, and either the same name or the same birth date, always look alike.
+"Proved" means that the prover has checked it for every input. These gaps apply to all the rules below:
 
-**Only tested:** making the key from a name, and the other ways of looking alike. One child who's entered under two quite different names is counted as two.
+- **The proofs are of the rules, and mostly of one step at a time.** Reading the CSV files, handing them and the clerk's choices to the right rule, saving, and all that's shown or downloaded are only tested. So are long runs of files and decisions.
+- **"Present" and "attended" mean marked present under one of the child's ids.** Nothing proves that those marks are really that child's. When a roll gives one child's id to another, the earlier marks can go with it, and so can the days.
+- **A "marked day" is a school day on which any id is marked present,** even one that isn't on the roll. One such mark is enough for the whole school.
+- **Nearly all the proofs leave open that a step could stop with an error.**
+
+REVIEWS.md has cases in which the second and third give wrong counts.
+
+### A pupil's settled shares never exceed one full enrollment on any date
+**Proved:**
+
+- No settlement holds more than 100% on any date, weekends included, and the check refuses only those that do. Every corrected count comes from dates that passed that check.
+- Every child on a roll is in exactly one case, alone or paired with a child on the other roll.
+- Two children are paired only if they match by name and birth date, or the clerk said that they're one. Two such children are never both left unpaired, unless the clerk has split them.
+- Two unpaired children, one at each school, are put to the clerk if they look alike, or if they matched before a roll corrected one of them. Both are held back until the clerk has answered for those two.
+- Two with an id in common always look alike if they also have the same name or the same birth date.
+
+**Only tested:** which spellings count as the same name, and the other ways of looking alike. One child who's entered under two quite different names is counted as two. A saved settlement is checked against 100% each time that it's read back.
 
 ### A double claim or a gap is an open case until it's settled
-**Proved:** the dates that are found to be over 100% are exactly those on which a pupil's rows come to more than that, each row being cut to its own school's calendar. A pupil with such a date, or with a gap, is funded at neither school unless the clerk has settled those very dates. Everyone who's held back is in the clerk's queue, as a case or as a question.
+**Proved:** a date is found to be over 100% exactly when the pupil's rows add up to more than that. A row counts only from the start of its school's calendar to the end. A pupil with such a date, or with a gap, is funded at neither school until the clerk has settled those very rows. Everyone who's held back is in the clerk's queue, as a case or as a question.
+
+**Only tested:** telling apart the other kinds of case, and the sentences that describe a case.
 
 ### A handover follows the last and first days attended
-**Proved,** of every proposal: it comes to at most 100% on any date, and each school gets a share of every school day on which it marked the child present.
+**Proved,** of every proposal: it comes to at most 100% on any date, and each school gets some share of every school day on which it marked the child present.
 
-**Proved,** of a full-time pupil who moves once: the old school gets nothing after the last day attended, and the new one nothing before the first, whatever dates the rolls give. Each has its own attended days in full, and the school days missed between them too if the child has one row on its roll. A day of the move that both marked is halved. This covers the dates after the new school's first marked day. It leaves out a child whom a roll gives a whole spell on the wrong side of the move, if no attendance was taken in that spell.
+**Proved,** of a full-time pupil who attends one school and then the other, on the dates after the new school's first marked day:
 
-**Only tested:** the dates and shares that are proposed for anyone else, such as a shared pupil or one who moves and comes back, the rule of ten missed days, and reading the handover's date back out of the periods.
+- The old school gets nothing after their last day there, and the new one nothing before their first, whatever dates the rolls give.
+- Each school has the days attended there in full. If the child has one row on its roll, it also has the school days that they missed in between.
+- If both marked the child present on the day of the move, each has half of it.
+
+That leaves out a child with a row that's wholly after the move at the old school, or wholly before it at the new one, if none of that row's days has been marked.
+
+**Only tested:** the dates and shares that are proposed for anyone else, such as a part-time pupil or one who moves and comes back, the rule of ten missed days, and the handover date that's shown. Nothing keeps a proposal within the share that a roll once gave: a part-time child whom a newer roll leaves out can be proposed full time.
 
 ### Holidays never count as gaps, and each school's days follow its own calendar
-**Proved:** a school day is a teaching weekday in one of that school's terms, in none of its holidays, and not closed. A gap is exactly a date between two of a pupil's stays, covered by none, on which every school that they have a stay at was open. So it's never a holiday of one of those. A pupil's count at a school is the sum of their shares on that school's school days, and a school has exactly one line for each pupil that it has a record of. Its total is the sum of those lines.
+**Proved:**
 
-**Only tested:** that files are read into the right dates, and that the table and the downloads show those lines.
+- A school day is a teaching weekday in one of that school's terms, in none of its holidays, and not closed.
+- A gap is exactly a date between two of a pupil's enrollments, covered by none, on which all of that pupil's schools were open. So it's never a holiday at one of them.
+- A pupil's count at a school is the sum of their shares on that school's school days.
+- A school has exactly one line for each pupil that it has a record of, and its total is the sum of those lines.
 
 ### A child who left without appearing elsewhere stays listed until someone records an explanation
-**Proved:** a child who once attended is listed if both schools have lost them. A school has lost a child if it never saw them, if it has marked ten school days since it did, or if they were neither on its roll nor present on the latest day that it marked. So is a child who has attended neither school, if they were expected on a marked day or have been dropped from the roll. So is one who was last seen at their old school before they were due at the new one, from the first day that it marks without them, even while the old roll is still open. So is one whose last day attended was at just one school, if its roll has since withdrawn them, and either school has marked a later day on which it was open. A child who was present on the latest day that either school marked isn't, unless they were listed already. Of those who are found, only an explanation takes one off the list, and it lapses if they're seen later and leave again. One that has been saved as lapsed never counts again. A mark under any of a child's ids counts, even one that a roll has changed. Merging in a newer roll keeps a record for every earlier child, with the same name and birth date or the same id, and never takes them for a child who was already enrolled beside them.
+**Proved:** each of these is listed.
 
-**Only tested:** reading the marks into the register, the reason that's given for each child, refusing a blank explanation, and saving a lapse before a file is loaded. Settlements play no part in the list.
+- A child who once attended, and whom both schools have lost. A school has lost a child if it never saw them, if it has marked ten school days since it did, or if on its latest marked day they were neither on its roll nor present.
+- A child who has attended neither school, and was expected on a marked day or has been dropped from the roll.
+- A child who hasn't been seen since before they were due at their new school, from the first day that it marks without them. The old roll may still be open.
+- A child whose last day attended was at just one school, and whose roll there has since withdrawn them. They're listed once either school has marked a later day on which that school was open.
+
+These are proved too:
+
+- A child who was present on the very latest marked day isn't listed, unless they were already.
+- While a child is missing, only an explanation takes them off the list. It lapses if they're seen later and leave again, and once that's been saved it never counts again.
+- A newer roll never removes the record of an earlier child, and never takes them for a child who was already enrolled beside them.
+
+**Only tested:** the reason that's given for each child, refusing a blank explanation, and saving a lapse before a file is loaded. Settlements play no part in the list.
 
 ### Whatever files are loaded, a listed child stays listed until they're explained or seen on a later day
 Counts and cases follow the loaded files, and the list also remembers who was on it.
 
-**Proved:** loading a file, removing a school's marks, or closing or opening a day, saves everyone whom it's given as missing. Each of those is still missing afterwards, and last seen no earlier, unless the marks have them present on a later day. That holds however they're renamed, paired or parted, and even if the schools can no longer be compared. Nobody is listed unless the loaded files show that they left, or they were saved like this and haven't been seen since.
+**Proved:** a missing child is still missing, and last seen no earlier, after a file is loaded, a school's marks are removed, or a day is closed or opened. The one exception is if the marks then have them present on a later day. That holds however they're renamed, paired or parted, and even if the schools can no longer be compared. Nobody is listed unless the loaded files show that they left, or they were listed before and haven't been seen since.
 
-**Only tested:** that the page gives each of those steps the children who were missing, those steps strung together over runs of files, the warning before a file that hides a departure, and that "Start afresh" and "Restore the sample" forget the list.
+**Only tested:** that the page tells each of those steps who was missing, the warning before a file that hides a departure, and that "Start afresh" and "Restore the sample" forget the list.
 
 ### Absences entered for one pupil never change another's case, count or place on the list
-**Proved:** a school's marked days are exactly its school days on which it marked someone present.
+**Proved:** absences alone never make a day a marked day.
 
-**Only tested:** that adding absences for one pupil leaves the others' cases and departures as they were, and that Files warns of days with only absences. Changing a day's only "present" to "absent" does unmark that day for everyone.
+**Only tested:** the rest of the rule, and that Files warns of days with only absences. Changing a day's only "present" to "absent" does unmark that day for everyone.
 
 ### A child who comes back keeps their earlier days
-When a newer roll has a child, each of their earlier rows that ended before their first row on it is kept. So is that row's id, unless the newer roll gives it to someone else. Their other rows are replaced, and their other ids are kept only to find their marks.
+When a newer roll has a child, each of their earlier rows that ended before their first row on it is kept. So is that row's id, unless the newer roll gives it to someone else. Their other rows are replaced, including any that had no end, and their other ids are kept only to find their marks.
 
-**Proved:** a child on the newer roll has all of its rows and ids for them, and every such earlier row, with its id unless a roll has given that to someone else. No row is kept unless it ended before their first on the newer roll.
+**Proved:** the child has all the rows and ids that the newer roll gives them, and every such earlier row. No row is kept unless it had ended by then. They keep every id that they've had, unless a roll has given it to someone else. This is about rows and ids, and not about the days that are then proposed.
 
 **Only tested:** that no other id is shown as theirs, finding the ids of rows that an earlier version saved, and that loading the same roll twice gives the same result as loading it once.
 
 ### Settled shares are never replaced unless the case comes back to the clerk
-**Proved:** a pupil for whom a settlement is found is either held back, or funded at each school for just the share in the last such settlement, on every one of its school days. These are proved too:
+**Proved:**
 
-- **A settlement is found.** Merging in a newer roll keeps every key that a child has had, and passes one on only to a child with the same name and birth date or the same id. Their settlement under any of those, alone or in a pair that the clerk hasn't split, is found, or else a later one of theirs is.
-- **Settling or reopening one pupil changes nothing for another.** It keeps every other settlement, and their order. After a merge no child has a key that another on that roll has had, so no pupil is looked for under another's.
-- **Settling** makes the new settlement the only one that's found. **"Reopen"** removes it, or marks it as withdrawn if it took the place of an earlier one.
+- A pupil who has a settlement is either held back, or funded for just the shares in their latest one, on every school day at each school.
+- A settlement follows its child through a corrected name or birth date, and through pairing or parting, unless the clerk splits the pair that it was made for. A newer roll passes it on only to a child with the same name and birth date, or the same id.
+- Settling or reopening one pupil changes no other pupil's settlement.
+- Settling makes the new settlement the only one that counts. "Reopen" removes it, or marks it as withdrawn if it took the place of an earlier one.
 
-Those proofs are of one step each. They stop at the hash under which a settlement is filed: it has 64 bits, and is taken to differ for different pupils.
+Settlements are filed under a 64-bit hash of names and birth dates, and the proofs assume that no two pupils share one.
 
-**Only tested:** those steps strung together over runs of newer files, that the page's buttons take them, how a reopened case is listed and shown, and that rolls which were corrected as asked open no case, if that leaves nothing to settle and no earlier row is kept.
+**Only tested:** how a reopened case is listed and shown, and that rolls which were corrected as asked open no case, if that leaves nothing to settle and no earlier row is kept.
 
 ### Marks loaded month by month, in any order, give the same cases and counts as one file
-**Proved:** for each id in a marks file, the school then has just that file's marks from its first date to its last. Every other mark is as it was. This leaves out the marks under an id that a roll has changed. A file is refused at this step just when the marks would span more than 366 dates, and then nothing changes. A child on a newer roll keeps every id that they've had, unless it's now someone else's.
+**Proved,** of a file that's added to a school's marks: each id in the file then has just that file's marks, from its first date to its last. Every other mark is as it was. This leaves out the marks under an id that a roll has changed. A file that can be read is refused just when the marks would span more than 366 dates, and then nothing changes.
 
-**Only tested:** that a file which is cut up by date, and loaded in any order, gives the same marks as the whole, and what becomes of the marks under a changed id when more files are loaded.
+**Only tested:** loading a school's first marks file, that the order makes no difference, and what becomes of the marks under a changed id. If that id has since been given to a newcomer, it does matter whether its marks were loaded before that roll or after.
 
 ### No day is paid twice or lost
 When a return is filed, each pupil who isn't held back has been given, over all the returns, exactly their corrected count at each school through its date. What was given follows the child through a corrected name, birth date or id, and through pairing or parting.
 
-**Proved:** that sum comes out right whatever the earlier returns said, and a pupil who's held back gets 0 and keeps what they had. It supposes that no two children on a roll share a key, which is proved of merging in a roll. A return has one line for each pupil at each school, whose days and adjustment are as given above. An earlier line counts for exactly one child, who has had its key, if anyone on the roll has. A return is drawn up just when the schools can be compared, its date isn't before the previous one's, and no school day up to it comes after that school's last marked day. A blank name is refused.
+That's the count as it stands that day. If newer files have lowered it, rightly or wrongly, the return takes the difference back.
 
-**Only tested:** those steps strung together over runs of rolls, marks, calendars, pairings, settlements and withdrawals, the names and ids on the lines, each school's total, the number held back, the reasons given for refusing, and what the page shows and downloads.
+**Proved:**
+
+- That sum comes out right whatever the earlier returns said. A pupil who's held back gets 0, and keeps what they had.
+- A return has one line for each pupil at each school, with the days and adjustment that "Using it" describes.
+- A line in an earlier return counts for exactly one child, who has or once had that name and birth date, if the school has any such child.
+- A return can be drawn up just when the schools can be compared, its date isn't before the previous one's, and no school day up to it comes after that school's last marked day. It can't be filed with a blank name.
+
+**Only tested:** the names and ids on the lines, each school's total, the number held back, and the reasons given for refusing.
 
 ### No calendar is loaded that leaves out more than ten school days that the returns have covered
-**Proved,** given the last date that they cover: whatever file is loaded, all but ten of each school's school days up to that date are still in one of its terms. A calendar that can be read is refused just when it leaves out more, and otherwise becomes the school's. A refused one leaves both schools' files, and the saved list of missing children, as they were.
+**Proved:** after any one file is loaded, all but ten of a school's covered school days are still inside one of its terms. They needn't still be school days, since a holiday can take any number (see Limits). A calendar that can be read is refused just when it leaves out more than ten, and otherwise becomes the school's. A refused one changes neither school's files, nor the list of missing children.
 
-**Only tested:** that the page gives each load the latest return's count date, even one that another tab has just filed, that a refusal leaves decisions and returns alone, what the next return takes back, and the number and the advice in the messages.
+**Only tested:** that the check uses the latest return's count date, even one that another tab has just filed, that a refusal leaves decisions and returns alone, what the next return takes back, and the number and the advice in the messages.
 
 ### Closing or opening a day at one school never changes the other's school days
-**Proved:** either step leaves the other school's files and closed days just as they were, and that school's own files too, marks included. Closing is refused, and changes nothing, unless the date is one of that school's school days and isn't closed. Otherwise the school loses just that day. Opening gives back just that day, if its calendar has school then. The cases, counts and returns go by those school days. Loading a file or removing marks leaves the closed days alone.
+**Proved:**
 
-**Only tested:** that the page sends the school and date that were chosen, the question and its number of pupils, the reasons given for refusing, what Files and the timeline show, saving and erasing, and that work from an earlier version opens. A generated test compares closed days with the same holidays written into the calendar.
+- Neither step changes a loaded file or a mark at either school, or the other school's closed days.
+- Closing takes away just that day. If the date isn't one of that school's school days, or is closed already, it's refused and nothing changes.
+- Opening gives back just that day, if the calendar has school then.
+- The cases, counts and returns go by the school days that are left.
+- Loading a file or removing marks leaves the closed days alone.
+
+**Only tested:** the question and its number of pupils, the reasons given for refusing, erasing the closed days, and that work from an earlier version opens. A generated test compares closed days with the same holidays written into the calendar.
 
 ### Closing a day and opening it again leaves every count and case as it was
-**Proved:** with nothing done in between, both schools' files and closed days are just as they were, and so are the school days and every case that the counts are worked out from. The unconfirmed list isn't part of this, since it remembers who was on it.
+**Proved:** with nothing done in between, both schools' files, their closed days, their school days and every case are just as they were. The unconfirmed list isn't part of this, since it remembers who was on it.
 
-**Only tested:** that the page leaves the settlements and returns alone, so that a settled pupil is settled again.
+**Only tested:** that the page leaves the settlements and returns alone, so that a settled pupil is settled again, with the same count.
 
 ### A filed return never changes, unless it's withdrawn or everything is erased
 **Proved:** filing a return adds just that one, and leaves every earlier one as it was, names included. Withdrawing takes away only the latest, and only if it's the one that the clerk chose.
 
-**Only tested:** that they read back the same after a reload, whatever files are loaded, and that twelve for two schools of 800 fit.
+**Only tested:** that they read back the same after a reload, whatever files are loaded, and that twelve for two schools of 800 fit in the browser's storage.
 
 ### Everything else
 It's proved that "Start afresh", "Restore the sample", "Remove marks" and "Withdraw" erase nothing without a yes. That proof rests on Stet's experimental model of pages.
 
-Nearly all the proofs are about calls that return, so they don't rule out a panic. It's checked at run time that a saved settlement fits in 100% when it's read back.
-
-Telling apart the kinds of case that have no double claim or gap, the sentences that describe them, the CSV files in and out, and all that's drawn are only tested. The page tests read back the sample's figures and compare them with sums done by hand, measure the timeline, and load a whole year of two schools with 800 pupils each. Generated tests read the sentences back, and compare their first days, last days, handovers and shares with the marks and the periods.
+The page tests read back the sample's figures and compare them with sums done by hand, measure the timeline, and load a whole year of two schools with 800 pupils each. Generated tests read the sentences back, and compare their first days, last days, handovers and shares with the marks and the periods.
 
 ## Limits
 
