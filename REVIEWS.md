@@ -52,3 +52,59 @@ I saw each of these. They may be deliberate, but each can give a wrong count or 
 - **Closing and opening a day can leave a child listed who wasn't before.** Gil's rows are September 7 to October 27, and October 30 on. He's absent on October 30, where the marks end. Close that day and open it, and he's listed.
 
 The five Limits in README.md, which the owner has already chosen, behave as they're described. A holiday whose end is typed as 2027 in place of 2026 was loaded with no question, and the next return took back 68 of a pupil's 69 days.
+
+## 2027-01-09, of d58f559
+
+This is a second review of the same code, so it looks where the first didn't: marks files whose dates overlap, schools whose marks end on different days, rolls that change two things at once, and what follows a "Cancel". I drove the released build in Chromium, with scripts that aren't committed, and found four more bugs. None comes from closed days.
+
+These came out right: 18 runs of random calendars, rolls and marks for 40 children, in which every case was opened and its handles moved, and a return filed, with no panic; renumbering a school of 2,500, listing nearly all of it, and loading the other school's roll and then its own, at under two seconds a step; leaving Files while good files load; settling and filing while storage is full; twins with Hindi, Thai and Japanese names; pairing and then parting across returns; turned-down school names; and bad addresses.
+
+The schools, the children and the answers are as in the review above. A child who's on the roll and isn't present is marked absent, and a return's figures are days, adjustment and total.
+
+### Bugs
+
+#### 1. One pupil's absence, dated outside its file's month, erases the other pupils' marks
+**Input:** Ann is on First school's roll from September 7 to November 6, and present through October 2. She's at Second school from October 5. Cara is at First school all autumn. Load the marks through October 30, settle Ann as proposed, and file a return, which gives her 20 at First school. Load the marks for November 2 to December 18. First school's file has one more row, which excuses Cara on September 14. Settle whatever is open as proposed, and look at a return for December 18.
+
+**Right:** Ann stays settled at 20, and her line at First school is 0, 0, 0, as it is without that row. README.md says that "Absences entered for one pupil never change another's case, count or place on the list".
+
+**Seen:** nothing is asked, and everyone in the file loses their marks for September 14 to October 30. Ann is reopened, said to have last attended on September 11, and proposed 5. Her line is 0, −15, −15. Files warns only afterwards, that those days have no marks. If the row is dated September 7, and a child who left on September 25 isn't in the later file, every pupil who's been there all autumn is an open case, and is proposed 35 in place of 70.
+
+Planned absences do it too, and break "Marks loaded month by month, in any order, give the same cases and counts as one file". Gil's row has no end, and he's present through November 6. The file that runs to October 30 also excuses Cara for November 2 to 13. If it's loaded before November's, Gil is proposed 40, which is right. If it's loaded after, he's proposed 35.
+
+The page is following "Marks add up" to the letter here. So that rule and these two can't all hold as they're written, and the owner asked for all three.
+
+#### 2. A corrected birth date makes two children of one, if the name's case or order changed too
+**Input:** Ann Lee (id a, born 2016-03-14) is on First school's roll from September 7 to October 9, and present through October 2. She's at Second school from October 5, under id q, so she's an open double claim of 5 days. Load a roll for First school that has her as ANN LEE, born 2016-03-15, with the same id and dates.
+
+**Right:** the clerk is shown the correction, and then asked whether the two are one child, as happens if the roll spells her Ann Lee. She's held back meanwhile, and is owed 20 and 50. README.md says that a row with a child's id and name corrects them, and that names are the same "whatever the case, accents or word order".
+
+**Seen:** the only question is "This roll leaves out 1 child". Her case is gone, and a return for December 18 gives her 25 and 50 with nobody held back, so October 5 to 9 is paid at both schools. She's also listed as not having appeared at Second school. A child who's at one school alone is counted rightly, but her old record is listed as "Not seen at either school". That happens with "Lee, Ann" too.
+
+#### 3. A child who left twice is proposed the time away, once a roll leaves them out
+**Input:** Dee's rows are September 7 to 25, and November 16 to December 4. Settle her gap as proposed, and file a return for December 4, which gives her 30. Load a roll that has only today's pupils, and settle her as proposed again.
+
+**Right:** 30 days. No roll ever claimed the time between, and her marks haven't changed.
+
+**Seen:** she's proposed September 7 to December 4, which is 60 days, under a sentence that says she attended on 30. The next return gives her 0, 30, 30, so she's paid double. It's like the first review's third bug, but with dates in place of a share.
+
+#### 4. A shared pupil's split favors the school whose marks run later
+**Input:** Cara is on both rolls at 100% all autumn. She attends First school from Monday to Wednesday, and Second school on the other days. First school's marks run to December 18, and Second school's to September 30. Settle her as proposed, and file a return for September 30.
+
+**Right:** about 60% and 40%, which gives 10.8 and 7.2. README.md says that such shares are "cut to match attendance", and she has missed none of her days at either. With both schools' marks ending on September 30, she's proposed 70% and 30%.
+
+**Seen:** she's proposed 90% and 10%, and is paid 16.2 and 1.8. The case's sentences don't say that Second school's marks stop early. With First school's just a month ahead, it's 80% and 20%. The case does reopen when the missing marks come. If Second school's October never does, she counts 49 and 21 for the autumn, in place of 42 and 28.
+
+### For the owner to decide
+I saw each of these. They may be deliberate, but each can give a wrong count or a wrong list.
+
+- **"Cancel" stops only one of the files that were dropped together.** Drop Second school's roll, calendar and marks on First school by mistake. The question says to cancel if it's a different school, but the calendar and the marks then load unasked. If both schools have an id 2, First school's child, missing since September 25, is taken off the list and counts 70. Loading the right files again lists him again, but an explanation that he had has lapsed.
+- **"Away, and expected back" never runs out.** Gil is explained so after September 25. He stays off the list if a later roll withdraws him, or if it has him due back on November 9 and he never comes.
+- **A new share is proposed backwards.** Kit is full time on a row with no end, and has been given 35 days through October 30. The next roll has only her row at 50% from November 2. She's proposed 50% from September 7, and the next return takes back 17.5.
+- **A child who's paired isn't compared with any other record.** Kate Lee moves to Second school, and comes back on November 9 as Katherine Lee under a new id. Second school's roll has her until November 19. Nothing is asked, those nine days are paid at both schools, and she's listed as missing.
+- **A middle name and a slip in the birth date aren't asked about, even with the same id.** Ann Lee, born March 4, and Ann Marie Lee, born April 3, are both paid for five days of overlap, and the first is listed.
+- **A refusal is lost if the clerk leaves Files while the files load.** I dropped three months of marks for 800, a calendar, and a roll with a bad date, and went straight to Cases. The roll wasn't loaded, and no screen said so, even on going back. The click has to come before the loading ends, which is soon.
+- **Ditto marks can swallow rows.** In a tab-separated roll, two rows whose note is a lone `"` are read as one, and the second child is left out with no refusal.
+- **A marks file that's cut off in the middle of a date is loaded.** It erases the last pupil's later marks with no warning, so he's listed as no longer attending.
+- **A row that ended last June puts the child on this year's list,** as "Not seen at either school".
+- **A return gives a paired child First school's name at both schools.** Second school's Katherine Lee is Kate Lee on its line.
