@@ -1,7 +1,9 @@
 // What becomes of a school's marks when more are loaded.
 import test_tabs { css }
 import ./browsing { drop, go_to, listed, load_newer, open_cases, settle, warnings }
+import ./filing { figures, file_for, preview }
 import ./helpers { span, stay }
+import ./rules/days
 import ./two_schools {
   Story, add_marks, early, gil, late, marks_of, mover, open_with, regular, roll_of,
 }
@@ -45,6 +47,54 @@ test "a file replaces only its own ids' marks, and only on its own dates" {
   expect listed(tab).has("Gil")
   expect tab.texts(css(".concern strong"))[listed(tab).find("Gil") else 0]
     == "Last seen at First school on Fri, Sep 25."
+}
+
+fn cara() -> Story { Story { ..regular("Cara", "c"), born: "2015-05-05" } }
+
+test "a backdated row for one pupil leaves everyone's other marks alone" {
+  set_time_limit(120s)
+  pupils = [mover("Ann", "10-02"), cara()]
+  tab = open_with(pupils, early())
+  settle(tab, "Ann")
+  preview(tab, "10-30")
+  expect figures(tab, "Ann") == ["Settled: 20, 0, 20", "Settled: 15, 0, 15"]
+  file_for(tab, "10-30")
+
+  row = each("c,2026-09-14,excused", "c,2026-09-07,excused", "c,2026-09-14,late")
+  load_newer(tab, :first, ["{marks_of(pupils, :first, late())}\n{row}"])
+  load_newer(tab, :second, [marks_of(pupils, :second, late())])
+  expect open_cases(tab).is_empty() and warnings(tab).is_empty()
+  preview(tab, "12-18")
+  expect figures(tab, "Ann") == ["Settled: 0, 0, 0", "Settled: 35, 0, 35"]
+  expect figures(tab, "Cara") == ["As on the roll: 35, 0, 35"]
+}
+
+test "absences that are planned ahead erase nothing, and a later row corrects just its own day" {
+  set_time_limit(120s)
+  stopped = Story { ..gil(), attended: [stay(:first, "09-07", "11-06")] }
+  away = Story {
+    ..cara(),
+    attended: [stay(:first, "09-07", "10-30"), stay(:first, "11-16", "12-18")],
+  }
+
+  planned = span("11-02", "11-13").days().filter(day => days.weekday(day) <= 5)
+  files = [
+    marks_of([stopped, away], :first, early())
+      + planned.map(day => "\nc,{days.date(day)},excused").join(""),
+    marks_of([stopped, away], :first, late()),
+  ]
+
+  tab = open_with([stopped, away], span("09-07", "09-07"))
+  load_newer(tab, :second, [marks_of([], :second, span("09-07", "12-18"))])
+  for at in each<List<Int>>([0, 1], [1, 0]) { load_newer(tab, :first, [files[at]]) }
+  settle(tab, "Gil")
+  expect stopped.funding(tab) == ["Settled | 70 | 40"]
+
+  load_newer(tab, :first, ["id,date,mark\n1,2026-11-02,P\ng,2026-11-06,A"])
+  settle(tab, "Gil")
+  expect stopped.funding(tab) == ["Settled | 70 | 39"] and warnings(tab).is_empty()
+  expect away.funding(tab) + regular("first", "1").funding(tab)
+    == List.filled(2, Text("As on the roll | 70 | 70"))
 }
 
 test "a school's marks may span 366 dates, and no more" {
