@@ -84,6 +84,7 @@ spec fn Register.is_updated_line(self, line: Text, newer: Register, id: Text, sp
   }
 }
 
+// A mark changes only if the newer register has one for that very id and date.
 pub spec fn Register.has_updated_mark(
   self,
   newer: Register,
@@ -91,7 +92,7 @@ pub spec fn Register.has_updated_mark(
   day: Day,
   mark: Mark,
 ) -> Bool {
-  if newer.has_id(id) and newer.span.from <= day <= newer.span.to {
+  if newer.has_mark(id, day, :present) or newer.has_mark(id, day, :absent) {
     newer.has_mark(id, day, mark)
   } else {
     @has_mark(id, day, mark)

@@ -40,15 +40,10 @@ fn loaded(sheets: [Sheet]) -> Register? {
   all
 }
 
-test "each file replaces its own ids' marks from its first date to its last" (sheets: List<Sheet>) {
+test "a file replaces a mark only if it has a row for that id and date" (sheets: List<Sheet>) {
   var kept = Sheet()
   for sheet in sheets {
-    kept.retain(((id, day, _)) => {
-      not (sheet.any(it => it.0 == id)
-        and sheet.any(it => it.1 <= day)
-        and sheet.any(it => it.1 >= day))
-    })
-
+    kept.retain(((id, day, _)) => not sheet.any(it => it.0 == id and it.1 == day))
     kept += sheet
   }
 
@@ -61,4 +56,13 @@ test "marks that are cut up by date, and loaded in any order, are those of one f
 ) {
   parts = (order + [0, 2, 4, 6]).map(day => sheet.filter(it => it.1 / 2 == day / 2))
   expect loaded(parts) == loaded([sheet])
+}
+
+test "files that share no id and date give the marks of one file, in either order" (
+  one: Sheet,
+  drawn: Sheet,
+) {
+  other = drawn.filter(((id, day, _)) => not one.any(it => it.0 == id and it.1 == day))
+  expect loaded([one, other]) == loaded([one + other])
+  expect loaded([other, one]) == loaded([one + other])
 }
