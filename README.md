@@ -26,7 +26,7 @@ It opens with two invented schools, so there's nothing to load first.
 
 Dates are written like 2026-10-09, and the files cover one school year at most. A file with a bad row is refused whole, as is one with a cell past its last heading, or with one of these columns twice. So are marks in which nobody is present, and a calendar in which a term has no end. A holiday with no end is one day.
 
-**Marks add up.** For each id that it has, a marks file replaces that school's marks from the file's first date to its last, and all other marks stay. It's refused if the school's marks would then span more than 366 dates. If a newer roll changes a child's id, their marks still count for them, unless it gives the old id to someone else. "Remove marks" erases one school's marks, after a yes.
+**Marks add up.** A marks file replaces a mark only where it has a row for that id and date, and all other marks stay. It's refused if the school's marks would then span more than 366 dates. If a newer roll changes a child's id, their marks still count for them, unless it gives the old id to someone else. "Remove marks" erases one school's marks, after a yes.
 
 **A closed day** is a one-day holiday at one school, such as for snow. On Files, give the date under that school's "Closed days", with a reason if you like. It counts as a holiday for the school's number of school days, the cases, the counts, the timeline and later returns. Filed returns stay as they are, and the next one adjusts.
 
@@ -144,7 +144,7 @@ Settlements are filed under a 64-bit hash of names and birth dates, and the proo
 **Only tested:** how a reopened case is listed and shown, and that rolls which were corrected as asked open no case, if that leaves nothing to settle and no earlier row is kept.
 
 ### Marks loaded month by month, in any order, give the same cases and counts as one file
-**Proved,** of a file that's added to a school's marks: each id in the file then has just that file's marks, from its first date to its last. Every other mark is as it was. This leaves out the marks under an id that a roll has changed. A file that can be read is refused just when the marks would span more than 366 dates, and then nothing changes.
+**Proved,** of a file that's added to a school's marks: each id and date that it has a mark for then has that mark, and every other mark is as it was. This leaves out the marks under an id that a roll has changed. A file that can be read is refused just when the marks would span more than 366 dates, and then nothing changes.
 
 **Only tested:** loading a school's first marks file, that the order makes no difference, and what becomes of the marks under a changed id. If that id has since been given to a newcomer, it does matter whether its marks were loaded before that roll or after.
 
@@ -216,7 +216,7 @@ Each of these can give a wrong count or leave a child off the list, and the owne
 - **A child whom a roll leaves out** has no rows counted while they're off it. If a later roll has them again, the rows that they had are their earlier rows. A row that had no end isn't kept.
 - **A row that was kept may have been a slip.** It's counted like any other, so settle the case that it opens. If an earlier version saved it, and it can't be told which of the child's ids it had, they're all kept.
 - **A name that was corrected stays with the child who had it.** If a later roll adds someone else by that name and birth date, they're a new pupil, and the clerk is asked before they're paired with a child of that name at the other school, unless the same happened there.
-- **A row with a blank mark** is passed over. It erases nothing, and doesn't count toward a file's ids or dates.
+- **A row with a blank mark** is passed over. It erases nothing. So a mark can be corrected, but only "Remove marks" takes one away.
 - **An id that a roll has changed** still finds the child's marks, even those that are loaded later. A later file's mark under their new id replaces that day's under the old one. If a still later roll gives the old id to a newcomer, the child keeps its marks from before the newcomer's first row.
 - **A school's last marked day** is its last school day with someone present. An earlier day that wasn't marked doesn't stop a return.
 - **If a roll makes two children of one,** what was given counts for just one of them, and the next return puts both right.

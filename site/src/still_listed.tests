@@ -1,7 +1,8 @@
 // What becomes of the unconfirmed list, and its explanations, when newer files are loaded.
 import test_tabs { BrowserTab, css }
 import ./browsing { drop, explain, go_to, listed, load_newer, remove_marks, replace_marks }
-import ./helpers { stay }
+import ./helpers { span, stay }
+import ./rules/days
 import ./rules/stays { Stay }
 import ./two_schools { Story }
 
@@ -165,7 +166,10 @@ fn NextFile.file(self) -> Text {
     :newer_marks => leaver().marks_file(:first)
     :older_marks => Story { ..leaver(), marks_end: "10-02" }.marks_file(:first)
     :last_years => leaver().marks_file(:first).replace("2026", "2025")
-    :days_unmarked => "id,date,mark\n1,2026-10-02,P\n1,2026-12-18,A"
+    :days_unmarked => {
+      absences = span("10-05", "12-18").days().map(day => "\n1,{days.date(day)},A")
+      "id,date,mark\n1,2026-10-02,P{absences.join("")}"
+    }
     :roll_reopened => stopped_attending().roll_file(:first)
     :shorter_term => "kind,from,to\nterm,2026-09-07,2026-10-02"
   }

@@ -97,12 +97,7 @@ test "whatever files are loaded, a child stays listed until she's seen on a late
       }
     }
 
-    newer = anns_days(next.text(side))
-    if next is :added_marks(_, end) and not newer.is_empty() {
-      present.at(side).retain(day => day > on(end.day))
-    }
-
-    present.at(side) += newer
+    present.at(side) += anns_days(next.text(side))
     after = Findings.of(files, []).departed
 
     marked = (present.first + present.second).max() else 0

@@ -38,7 +38,7 @@ pub fn Register.of(entries: [Entry]) -> Register? {
 // A register in which nobody has been marked.
 pub fn Register.blank(span: Span) -> Register { Register { span, lines: Map() } }
 
-// For each id that the newer register has, it replaces the marks from its first date to its last.
+// The newer register's marks, and the earlier ones wherever it has none.
 pub fn Register.updated(self, newer: Register) -> Register {
   claim result.span == @span.joined(newer.span)
   claim every id: Text { result.has_id(id) == (@has_id(id) or newer.has_id(id)) }
@@ -68,10 +68,7 @@ pub fn Register.updated(self, newer: Register) -> Register {
 fn Register.updated_line(self, newer: Register, id: Text, span: Span) -> Text {
   claim @is_updated_line(result, newer, id, span)
 
-  is_replaced = newer.has_id(id)
-  line_of(span.days().map(day => {
-    if is_replaced and newer.span.has(day) { newer.mark_on(id, day) } else { @mark_on(id, day) }
-  }))
+  line_of(span.days().map(day => newer.mark_on(id, day) else @mark_on(id, day)))
 }
 
 spec fn Register.is_updated_line(self, line: Text, newer: Register, id: Text, span: Span) -> Bool {

@@ -83,7 +83,7 @@ view Formats() {
         "A row for each term and each holiday. A term needs both dates, and runs Monday to Friday unless it lists its own weekdays."
       </Format>
       <Format title="Attendance" headings="id, date, mark" example={sample.marks_file}>
-        "A row for each pupil and day. A mark is present, late, absent or excused, or its first letter. A file replaces the marks of its own pupils, from its first date to its last."
+        "A row for each pupil and day. A mark is present, late, absent or excused, or its first letter. A file replaces a mark only where it has a row for that id and date."
       </Format>
     </div>
   </section>
