@@ -1,0 +1,54 @@
+// What a child is proposed once a newer roll leaves them out.
+import test_tabs { css }
+import ./browsing { choose, go_to, listed, load_newer, open_cases, settle }
+import ./filing { figures, file_for, preview }
+import ./helpers { span, stay }
+import ./two_schools { Story, open_with, regular, roll_of }
+
+with test_tabs
+
+// She's half time, and comes every day until October 2.
+fn kit(row_ends: Str) -> Story {
+  Story {
+    ..regular("Kit", "k", to: "10-02"),
+    born: "2015-05-05",
+    recorded: [stay(:first, "09-07", row_ends, share: 50)],
+  }
+}
+
+fn dee() -> Story {
+  spells = [stay(:first, "09-07", "09-25"), stay(:first, "11-16", "12-04")]
+  Story { name: "Dee", id: "d", recorded: spells, attended: spells }
+}
+
+test "a leaver whom a roll leaves out keeps to her share, and to the break between her spells" {
+  set_time_limit(120s)
+  tab = open_with([kit("10-02"), dee()], span("09-07", "12-18"))
+  settle(tab, "Dee")
+  preview(tab, "12-04")
+  expect figures(tab, "Kit") + figures(tab, "Dee")
+    == ["As on the roll: 10, 0, 10", "Settled: 30, 0, 30"]
+  file_for(tab, "12-04")
+
+  load_newer(tab, :first, [roll_of([], :first)])
+  tab.reload()
+  expect open_cases(tab).chunks(2).map(it => Text(it[0])) == ["Dee", "Kit"]
+  choose(tab, "Dee")
+  expect tab.texts(css(".outcome")) == ["Counted at First school, in 2 periods"]
+  choose(tab, "Kit")
+  expect tab.texts(css(".outcome")) == ["Counted at First school, Sep 7 – Oct 2"]
+  expect tab.value("Share of period 1") == "50"
+  expect listed(tab) == ["Kit", "Dee"]
+
+  settle(tab, "Kit")
+  settle(tab, "Dee")
+  preview(tab, "12-18")
+  expect figures(tab, "Kit") + figures(tab, "Dee") == ["Settled: 0, 0, 0", "Settled: 0, 0, 0"]
+}
+
+test "if her row had no end, she's proposed up to her last day attended" {
+  tab = open_with([kit("12-18")], span("09-07", each("10-05", "12-18")))
+  load_newer(tab, :first, [roll_of([], :first)])
+  settle(tab, "Kit")
+  expect kit("12-18").funding(tab) == ["Settled | 0 | 10"]
+}
