@@ -3,7 +3,7 @@ import ./days { Day }
 import ./sides { Both, Side }
 import ./stays { Stay }
 import ../files/reading
-import ../helpers { on, stay }
+import ../helpers { Sketch, on, stay }
 import ../two_schools { Story, calendar_file }
 
 table Start | day: Str {
@@ -165,4 +165,55 @@ test "absences that are entered for one pupil change nothing for another" (
   absences = away.map(it => "\n1,{days.date(on("09-01") + it)},excused").join("")
   files.folders.at(side).load(reading.read(marks + absences))
   expect others(side, files) == before
+}
+
+fn files_of(story: Story, marks_end: Both<End>) -> Records {
+  var files = Records.empty()
+  for side in Side.all {
+    marks = Story { ..story, marks_end: marks_end.at(side).day }.marks_file(side)
+    for text in [calendar_file(side), story.roll_file(side), marks] {
+      files.folders.at(side).load(reading.read(text))
+    }
+  }
+
+  files
+}
+
+fn without_ann(take files: Records, side: Side) -> Records {
+  files.folders.at(side).load(reading.read(ann(none, side).roll_file(side)))
+  files
+}
+
+fn anns_case(files: Records) -> Case? {
+  :compared(compared) = Findings.of(files, []).progress else panic("the files fit together")
+  compared.cases.first_where(it => it.pupil.name == "Ann Lee")
+}
+
+test "a child who's left out is proposed what her rows would give, while she was attending" (
+  side: Side,
+  rows: Both<(Sketch, List<Sketch>)>,
+  seen: List<Sketch>,
+  marks_end: Both<End>,
+  is_off_both: Bool,
+) {
+  set_time_limit(120s)
+  recorded = Side.all.flat_map(it => {
+    ([rows.at(it).0] + rows.at(it).1).map(row => Sketch { ..row, side: it }.stay())
+  })
+
+  story = Story { name: "Ann Lee", recorded, attended: seen.map(it => it.stay()) }
+  var files = files_of(story, marks_end)
+  if is_off_both { files = without_ann(files, side.other()) }
+  before = anns_case(files) else panic("she's on the roll")
+  after = anns_case(without_ann(files, side)) else panic("she's still followed")
+
+  present = after.pupil.present.at(side)
+  for day in helpers.span("09-07", "11-27").days() {
+    if not helpers.calendars().at(side).is_open(day) { continue }
+    (then, now) =
+      (stays.share_at(before.proposal, side, day), stays.share_at(after.proposal, side, day))
+    is_attending = present.any(it => it <= day) and present.any(it => it >= day)
+    expect now <= then and (is_attending or now == 0)
+    if is_attending and not is_off_both { expect now == then }
+  }
 }
