@@ -78,7 +78,7 @@ REVIEWS.md has cases in which the second and third give wrong counts.
 ### A handover follows the last and first days attended
 **Proved,** of every proposal: it comes to at most 100% on any date, and each school gets some share of every school day on which it marked the child present.
 
-**Proved,** of a full-time pupil who attends one school and then the other, on the dates after the new school's first marked day:
+**Proved,** of a pupil who's full time on all their rows, even dropped ones, and who attends one school and then the other, on the dates after the new school's first marked day:
 
 - The old school gets nothing after their last day there, and the new one nothing before their first, whatever dates the rolls give.
 - Each school has the days attended there in full. If the child has one row on its roll, it also has the school days that they missed in between.
@@ -86,7 +86,14 @@ REVIEWS.md has cases in which the second and third give wrong counts.
 
 That leaves out a child with a row that's wholly after the move at the old school, or wholly before it at the new one, if none of that row's days has been marked.
 
-**Only tested:** the dates and shares that are proposed for anyone else, such as a part-time pupil or one who moves and comes back, the rule of ten missed days, and the handover date that's shown. Nothing keeps a proposal within the share that a roll once gave: a part-time child whom a newer roll leaves out can be proposed full time.
+**Only tested:** the dates and shares that are proposed for anyone else, such as a part-time pupil or one who moves and comes back, the rule of ten missed days, and the handover date that's shown.
+
+### A child whom a roll leaves out is never proposed more for it
+They're proposed what their last rows would give, with those shares and the breaks between them, from their first day attended at that school to their last.
+
+**Proved:** with the same marks, they're proposed no more on any of that school's days than if those rows were counted, and nothing after their last day attended there.
+
+**Only tested:** that those are the rows that they last had, that they're proposed no less while they were attending, and what the other school is proposed.
 
 ### Holidays never count as gaps, and each school's days follow its own calendar
 **Proved:**
@@ -213,7 +220,7 @@ Each of these can give a wrong count or leave a child off the list, and the owne
 - **An open case is funded at neither school** until it's settled, and nor are two children who may be one.
 - **The same name and birth date are one child,** whatever the case, accents or word order. A pair across the two rolls can be split.
 - **A newer roll corrects a child** if a row has their id and either their name or their birth date, and their old name and birth date are gone. It doesn't if that row's child was already enrolled, as when a twin is given the other's id. The clerk is shown each correction, and asked, before the roll is loaded.
-- **A child whom a roll leaves out** has no rows counted while they're off it. If a later roll has them again, the rows that they had are their earlier rows. A row that had no end isn't kept.
+- **A child whom a roll leaves out** has no rows counted while they're off it, though their last ones shape the proposal. If a later roll has them again, the rows that they had are their earlier rows. A row that had no end isn't kept.
 - **A row that was kept may have been a slip.** It's counted like any other, so settle the case that it opens. If an earlier version saved it, and it can't be told which of the child's ids it had, they're all kept.
 - **A name that was corrected stays with the child who had it.** If a later roll adds someone else by that name and birth date, they're a new pupil, and the clerk is asked before they're paired with a child of that name at the other school, unless the same happened there.
 - **A row with a blank mark** is passed over. It erases nothing. So a mark can be corrected, but only "Remove marks" takes one away.

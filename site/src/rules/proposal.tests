@@ -200,3 +200,16 @@ test "whatever dates the rolls give, a move is handed over on the first day atte
 fn full_time(side: Side, from: Day, to: Day) -> Stay {
   Stay { side, span: Span { from, to }, share: full }
 }
+
+test "a school that leaves out a shared pupil gets no more, and the other has her once she's gone" {
+  claimed = Side.all.map(side => stay(side, "09-07", "11-27"))
+  attended = [stay(:first, "09-07", "11-20", share: 60), stay(:second, "09-07", "11-27", share: 40)]
+  left_out = Pupil { ..pupil_with(claimed[1..], attended), dropped: claimed[..1] }
+  expect proposed(claimed, attended)
+    == claimed.map(it => Stay { ..it, share: 60 - 20 * Int(it.side) })
+  expect propose(left_out, fall()) == [
+    stay(:first, "09-07", "11-18", share: 60),
+    stay(:second, "09-07", "11-18", share: 40),
+    stay(:second, "11-19", "11-27"),
+  ]
+}

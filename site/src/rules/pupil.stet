@@ -18,6 +18,8 @@ pub data Pupil {
   records: Both<Child?>,
   // What the rolls claim.
   recorded: List<Stay>,
+  // What a roll last claimed, before a newer one left the child out.
+  dropped: List<Stay> = [],
   // Marks count only on a school's own school days. Each list is in order.
   present: Both<List<Day>>,
   absent: Both<List<Day>>,
@@ -68,6 +70,9 @@ pub fn Pupil.of(
     recorded: Side.all.flat_map(side => {
       records.at(side)?.stays(side, year.calendars.at(side).span()) else []
     }),
+    dropped: Side.all.flat_map(side => {
+      records.at(side)?.dropped_stays(side, year.calendars.at(side).span()) else []
+    }),
     present: days_marked(:present, records, schools, year),
     absent: days_marked(:absent, records, schools, year),
   }
@@ -112,6 +117,13 @@ pub fn Pupil.schools(self) -> List<Side> { Side.all.filter(side => @records.at(s
 
 pub fn Pupil.recorded_at(self, side: Side) -> List<Stay> {
   @recorded.filter(stay => stay.side == side)
+}
+
+pub fn Pupil.is_left_out(self, side: Side) -> Bool { @dropped.any(stay => stay.side == side) }
+
+// The pupil as they'd be if no roll had left them out.
+pub fn Pupil.as_enrolled(self) -> Pupil {
+  Pupil { ..self, recorded: @recorded + @dropped, dropped: [] }
 }
 
 pub fn Pupil.ids(self) -> List<Text> { @schools().flat_map(side => @records.at(side)?.ids else []) }

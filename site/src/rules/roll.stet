@@ -60,6 +60,11 @@ pub fn Child.stays(self, side: Side, year: Span) -> List<Stay> {
   })
 }
 
+// The same for the rows that they had when a roll left them out.
+pub fn Child.dropped_stays(self, side: Side, year: Span) -> List<Stay> {
+  Child { ..self, enrollments: @dropped_rows }.stays(side, year)
+}
+
 // What the child's rows on the roll come to on a date.
 pub spec fn Child.claimed_on(self, day: Day) -> Int {
   @enrollments.sum(it => if it.from <= day <= (it.to else day) { it.share } else { 0 })
