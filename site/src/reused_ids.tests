@@ -1,0 +1,73 @@
+// Whose marks are whose, once a roll has given one child's id to another.
+import test_tabs { BrowserTab }
+import ./browsing { go_to, listed, load_newer, open_cases, settle, warnings }
+import ./filing { figures, file_for, preview }
+import ./helpers { span }
+import ./two_schools { Story, add_marks, early, late, open_with, regular, roll_of }
+
+with test_tabs
+
+fn gil() -> Story { regular("Gil", "g", to: "09-25") }
+
+fn hal(from: Str) -> Story {
+  Story { ..regular("Hal", "g", from: from), born: "2015-05-05" }
+}
+
+fn load_roll(tab: BrowserTab, stories: [Story]) {
+  load_newer(tab, :first, [roll_of(stories, :first)])
+}
+
+fn open_names(tab: BrowserTab) -> List<Text> {
+  go_to(tab, "/")
+  open_cases(tab).chunks(2).map(it => Text(it[0]))
+}
+
+// What comes between the first return and the roll that has Hal.
+type Meanwhile = nothing | gil_is_dropped | hals_marks
+
+test "a leaver keeps his days when a newcomer is given his id" {
+  set_time_limit(120s)
+  tab = open_with([gil()], early())
+  file_for(tab, "10-30")
+  meanwhile = each(Meanwhile.all)
+  if meanwhile == :gil_is_dropped { load_roll(tab, []) }
+  if meanwhile == :hals_marks { add_marks(tab, [hal("11-02")], late()) }
+  load_roll(tab, [hal("11-02")])
+  if meanwhile != :hals_marks { add_marks(tab, [hal("11-02")], late()) }
+
+  tab.reload()
+  expect open_names(tab) == ["Gil"] and listed(tab) == ["Gil"]
+  expect tab.is_visible("Last seen at First school on Fri, Sep 25.")
+  expect hal("11-02").funding(tab) == ["As on the roll | 35 | 35"]
+  settle(tab, "Gil")
+  expect gil().funding(tab) == ["Settled | 0 | 15"]
+  preview(tab, "12-18")
+  expect figures(tab, "Gil") + figures(tab, "Hal")
+    == ["Settled: 0, 0, 0", "As on the roll: 35, 0, 35"]
+}
+
+test "so does a child who has come back under another id" {
+  back = regular("Gil", "g2", from: "11-02")
+  tab = open_with([gil()], early())
+  load_roll(tab, [back])
+  load_roll(tab, [back, hal("11-30")])
+  add_marks(tab, [back, hal("11-30")], late())
+  expect open_names(tab) == ["Gil"]
+  settle(tab, "Gil")
+  expect back.funding(tab) + hal("11-30").funding(tab)
+    == ["Settled | 50 | 50", "As on the roll | 15 | 15"]
+}
+
+test "so does one who was renumbered, whenever the marks under his old id are loaded" {
+  set_time_limit(120s)
+  (before, after) = (regular("Gil", "g"), regular("Gil", "g2"))
+  (is_loaded_before, is_loaded_after) = each((true, false), (false, true), (true, true))
+  tab = open_with([before], if is_loaded_before { early() } else { span("09-07", "09-07") })
+  load_roll(tab, [after])
+  load_roll(tab, [after, hal("11-02")])
+  if is_loaded_after { add_marks(tab, [before], early()) }
+  add_marks(tab, [after, hal("11-02")], late())
+  expect open_names(tab).is_empty() and warnings(tab).is_empty() and listed(tab).is_empty()
+  expect after.funding(tab) + hal("11-02").funding(tab)
+    == ["As on the roll | 70 | 70", "As on the roll | 35 | 35"]
+}
