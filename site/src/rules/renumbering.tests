@@ -1,0 +1,123 @@
+// Three children and three ids in one week, so that ids change hands and rows meet on the very day.
+import ./findings { Findings }
+import ./records { Records }
+import ./sides { Side }
+import ../files/reading
+import ../helpers { on }
+
+type Id = a | b | c
+type Who = dee | eli | fay
+type Weekday = Int where 0 <= it <= 4
+
+data Row { who: Who, id: Id, from: Weekday, length: Weekday? }
+type Marks = List<(Id, Weekday, Mark)>
+type NextFile = roll(List<Row>) | marks(Marks)
+
+fn date(day: Int) -> Text { "{days.date(on("09-07") + day)}" }
+
+// A roll that gives one id to two children is refused, so the first to have it keeps it.
+fn loadable(rows: [Row]) -> List<Row> {
+  rows.filter(row => rows.first_where(it => it.id == row.id)?.who == row.who)
+}
+
+// Zed is on every roll, and is present all week.
+fn NextFile.text(self) -> Text {
+  match self {
+    :roll(rows) => "id,name,born,from,to\nz,Zed,2010-01-01,2026-09-07,"
+      + loadable(rows)
+        .map(row => {
+          end = row.length.map(it => date(row.from + it)) else ""
+          "\n{row.id.name},{row.who.name},201{Int(row.who) + 1}-01-01,{date(row.from)},{end}"
+        })
+        .join("")
+    :marks(marks) => "id,date,mark"
+      + List.filled_by(5, day => "\nz,{date(day)},P").join("")
+      + marks.map(((id, day, mark)) => "\n{id.name},{date(day)},{mark.name}").join("")
+  }
+}
+
+fn after(steps: [NextFile]) -> Records {
+  var files = Records.empty()
+  for side in Side.all {
+    files.folders.at(side).load(reading.read("kind,from,to\nterm,2026-09-07,2026-09-11"))
+    for it in [NextFile.roll([]), :marks([])] {
+      files.folders.at(side).load(reading.read(it.text()))
+    }
+  }
+
+  for step in steps { files.folders.first.load(reading.read(step.text())) }
+  files
+}
+
+// What the page makes of each child on each day.
+fn attendance(files: Records) -> Map<(Who, Int), Mark> {
+  var found = Map<(Who, Int), Mark>()
+  for pupil in Findings.of(files, []).pupils {
+    who = Who.from_name(pupil.name) else continue
+    for day in pupil.absent.first { found[(who, day - on("09-07"))] = :absent }
+    for day in pupil.present.first { found[(who, day - on("09-07"))] = :present }
+  }
+
+  found
+}
+
+// For each id and day, the children whose mark it may be. There's just one, unless a roll has put
+// the first row of the id's holder later, or has given the id back to a child who had it before.
+fn owners(steps: [NextFile]) -> Map<(Id, Int), List<Who>> {
+  var found = Map<(Id, Int), List<Who>>(), holders = Map<Id, List<Who>>()
+  for step in steps {
+    :roll(drawn) = step else continue
+    for id in Id.all {
+      first = loadable(drawn).filter(it => it.id == id).min_by(it => it.from) else continue
+      var all: List<Who> = copy holders.get(id) else []
+      is_new = all.last() != first.who
+      if is_new { all.push(first.who) }
+      is_back = all.count(it => it == first.who) > 1
+      for day in 0..5 {
+        if all.size == 1 or day >= first.from and (first.length is none or not is_back) {
+          found[(id, day)] = [first.who]
+        } else if is_back or not is_new and found[(id, day)].has(first.who) {
+          found[(id, day)] = all
+        }
+      }
+
+      holders[id] = all
+    }
+  }
+
+  found
+}
+
+test "whenever it's loaded, a mark is its id's new holder's only from their first row" (
+  rolls: List<List<Row>>,
+  present: List<(Id, Weekday)>,
+  loaded_after: u8,
+) {
+  var steps = rolls.map(rows => NextFile.roll(rows))
+  steps.insert(
+    loaded_after % (steps.size + 1),
+    :marks(present.map(it => (it.0, it.1, Mark.present))),
+  )
+  (found, owned) = (attendance(after(steps)), owners(steps))
+  for who in Who.all {
+    for day in 0..5 {
+      marked = present.filter(it => it.1 == day).filter_map(it => owned.get((it.0, Int(day))))
+      if marked.any(it => it == [who]) { expect found.has((who, day)) }
+      if not marked.any(it => it.has(who)) { expect not found.has((who, day)) }
+    }
+  }
+}
+
+test "a marks file changes a child's day if it has a row for them on it, and not otherwise" (
+  steps: List<NextFile>,
+  newer: Marks,
+) {
+  (then, now) = (attendance(after(steps)), attendance(after(steps + [:marks(newer)])))
+  alone = attendance(after(steps.filter(it => it is :roll(_)) + [:marks(newer)]))
+  for who in Who.all {
+    for day in 0..5 {
+      if not alone.has((who, day)) { expect now.get((who, day)) == then.get((who, day)) }
+      if alone.get((who, day)) == Mark.present { expect now.get((who, day)) == Mark.present }
+    }
+  }
+}
