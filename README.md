@@ -26,7 +26,7 @@ It opens with two invented schools, so there's nothing to load first.
 
 Dates are written like 2026-10-09, and the files cover one school year at most. A file with a bad row is refused whole, as is one with a cell past its last heading, or with one of these columns twice. So are marks in which nobody is present, and a calendar in which a term has no end. A holiday with no end is one day.
 
-**Marks add up.** A marks file replaces a mark only where it has a row for that id and date, and all other marks stay. It's refused if the school's marks would then span more than 366 dates. If a newer roll changes a child's id, their marks still count for them, unless it gives the old id to someone else. "Remove marks" erases one school's marks, after a yes.
+**Marks add up.** A marks file replaces a mark only where it has a row for that id and date, and all other marks stay. It's refused if the school's marks would then span more than 366 dates. If a newer roll changes a child's id, their marks still count for them. If a roll gives a child's id to someone else, its marks are the new holder's from their first row under it, and the earlier ones stay whose they were, whenever they're loaded. "Remove marks" erases one school's marks, after a yes.
 
 **A closed day** is a one-day holiday at one school, such as for snow. On Files, give the date under that school's "Closed days", with a reason if you like. It counts as a holiday for the school's number of school days, the cases, the counts, the timeline and later returns. Filed returns stay as they are, and the next one adjusts.
 
@@ -53,7 +53,7 @@ A pupil who's held back gets 0 for all three, and the first return after they're
 "Proved" means that the prover has checked it for every input. These gaps apply to all the rules below:
 
 - **The proofs are of the rules, and mostly of one step at a time.** Reading the CSV files, handing them and the clerk's choices to the right rule, saving, and all that's shown or downloaded are only tested. So are long runs of files and decisions.
-- **"Present" and "attended" mean marked present under one of the child's ids.** Nothing proves that those marks are really that child's. When a roll gives one child's id to another, the earlier marks can go with it, and so can the days.
+- **"Present" and "attended" mean marked present under an id that was the child's on that date.** The files can't always say whose it was (see Limits).
 - **A "marked day" is a school day on which any id is marked present,** even one that isn't on the roll. One such mark is enough for the whole school.
 - **Nearly all the proofs leave open that a step could stop with an error.**
 
@@ -151,9 +151,14 @@ Settlements are filed under a 64-bit hash of names and birth dates, and the proo
 **Only tested:** how a reopened case is listed and shown, and that rolls which were corrected as asked open no case, if that leaves nothing to settle and no earlier row is kept.
 
 ### Marks loaded month by month, in any order, give the same cases and counts as one file
-**Proved,** of a file that's added to a school's marks: each id and date that it has a mark for then has that mark, and every other mark is as it was. This leaves out the marks under an id that a roll has changed. A file that can be read is refused just when the marks would span more than 366 dates, and then nothing changes.
+**Proved,** of a file that's added to a school's marks: each id and date that it has a mark for then has that mark, and every other mark is as it was. The one exception is a mark under a child's old id, on a date when the file has that child absent. A file that can be read is refused just when the marks would span more than 366 dates, and then nothing changes.
 
-**Only tested:** loading a school's first marks file, that the order makes no difference, and what becomes of the marks under a changed id. If that id has since been given to a newcomer, it does matter whether its marks were loaded before that roll or after.
+**Only tested:** loading a school's first marks file, that the order makes no difference, and that an absence under a child's new id corrects a "present" under their old one.
+
+### Giving a child's id to a newcomer never moves a mark from before the newcomer's first row
+**Proved:** when a roll gives an id to a child who isn't its last holder, each child who had its marks on a date before all of the newcomer's rows still has them. A pupil is present on just the marked days on which an id that was then theirs is marked present.
+
+**Only tested:** that those marks aren't the newcomer's too, that the later ones are, that it makes no difference when they're loaded, what follows if the newcomer's first row is then changed or the id is given back, and work from an earlier version.
 
 ### No day is paid twice or lost
 When a return is filed, each pupil who isn't held back has been given, over all the returns, exactly their corrected count at each school through its date. What was given follows the child through a corrected name, birth date or id, and through pairing or parting.
@@ -207,6 +212,7 @@ Each of these can give a wrong count or leave a child off the list, and the owne
 - **Look-alikes on one roll aren't asked about,** since most are twins. So Ann Lee and Anne Lee, with one birth date, are both funded in full.
 - **Two ids on one roll with one name and birth date are one child.** If they're really two, they show as a double claim, only one can be funded, and one who leaves isn't listed. Add a middle name to the file to tell them apart.
 - **A newcomer with a leaver's id and birth date** is shown to the clerk before the roll is loaded. If the clerk accepts it, they're taken for a correction, and their marks take the leaver off the list.
+- **Two children whose rows cover the same dates under one id** can't be told apart. The id's marks from its new holder's first row on are all taken to be the new holder's, and the other child loses them. Type the right periods in each case. Or give each child an id of their own in the roll and the marks, and load those after "Remove marks".
 - **A pupil who's shared in blocks,** with a first or last block of ten school days or more, is an open case, and the other school isn't proposed its share of that block. "As on the rolls" settles it.
 - **A calendar can still take back days that were claimed.** It may leave out ten, and each is compared only with the one that's loaded, so several in a row can leave out more. Any number can go by a holiday, or by a term with fewer weekdays. Closed days aren't among the ten, and opening one that a calendar has left out doesn't bring it back. Files warns only that those days' marks are ignored, so look at the next return's adjustments before you file it.
 
@@ -224,7 +230,8 @@ Each of these can give a wrong count or leave a child off the list, and the owne
 - **A row that was kept may have been a slip.** It's counted like any other, so settle the case that it opens. If an earlier version saved it, and it can't be told which of the child's ids it had, they're all kept.
 - **A name that was corrected stays with the child who had it.** If a later roll adds someone else by that name and birth date, they're a new pupil, and the clerk is asked before they're paired with a child of that name at the other school, unless the same happened there.
 - **A row with a blank mark** is passed over. It erases nothing. So a mark can be corrected, but only "Remove marks" takes one away.
-- **An id that a roll has changed** still finds the child's marks, even those that are loaded later. A later file's mark under their new id replaces that day's under the old one. If a still later roll gives the old id to a newcomer, the child keeps its marks from before the newcomer's first row.
+- **An id that a roll has changed** still finds the child's marks, even those that are loaded later. A later file's absence under their new id replaces that day's mark under the old one.
+- **If a roll changes the first row of an id's new holder,** the marks follow it. But a later first row may only be a new spell, so it hands nothing back to a child whose rows had already ended. A child who gets their own id back has it from their first row that hadn't ended when they lost it.
 - **A school's last marked day** is its last school day with someone present. An earlier day that wasn't marked doesn't stop a return.
 - **If a roll makes two children of one,** what was given counts for just one of them, and the next return puts both right.
 - **Two children who may be one** are told as two pupils held back.

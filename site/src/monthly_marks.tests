@@ -138,7 +138,7 @@ test "marks under a child's new id correct those under his old one" {
   expect absent.funding(tab) == ["Settled | 70 | 15"]
 }
 
-test "an old id's marks go with it only if the roll that changes it gives it to someone else" {
+test "an old id's marks stay with him, whichever roll gives it to someone else" {
   set_time_limit(120s)
   zed = Story { ..regular("Zed Park", "a", from: "11-02"), born: "2017-06-01" }
   tab = open_with([eli("a")], early())
@@ -147,9 +147,5 @@ test "an old id's marks go with it only if the roll that changes it gives it to 
   add_marks(tab, [eli("b"), zed], late())
   load_newer(tab, :first, [roll_of([eli("b"), zed], :first)])
   expect eli("b").funding(tab) + zed.funding(tab)
-    == if is_later_roll {
-      ["As on the roll | 70 | 70", "As on the roll | 35 | 35"]
-    } else {
-      ["Open case | 70 | –", "Open case | 35 | –"]
-    }
+    == ["As on the roll | 70 | 70", "As on the roll | 35 | 35"]
 }

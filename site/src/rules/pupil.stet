@@ -4,6 +4,7 @@ import sha256
 import ./days { Day }
 import ./pairing { Answer }
 import ./register { Mark }
+import ./renumbering
 import ./roll { Child }
 import ./sides { Both, Side }
 import ./stays { Stay }
@@ -44,15 +45,19 @@ pub fn Pupil.of(
   // Each school's own rows are cut to its own calendar.
   claim result.recorded == stays_at(:first, records, year) + stays_at(:second, records, year)
 
-  // A mark under any of the child's ids at a school counts, even one that a roll has changed.
+  // A mark under any of the child's ids at a school counts, on the dates when that id was theirs.
   claim every side: Side {
     every day: Day {
       result.present.at(side).has(day)
         == (year.taken.at(side).has(day)
           and records.at(side) is some(child)
-          and any id in child.ids + child.former_ids {
-            schools.at(side).register.has_mark(id, day, :present)
-          })
+          and renumbering.has_mark(
+            child,
+            day,
+            :present,
+            schools.at(side).register,
+            schools.at(side).reuses,
+          ))
     }
   }
 
@@ -105,7 +110,8 @@ fn days_marked(
 ) -> Both<List<Day>> {
   sides.both(side => {
     child = records.at(side) else return []
-    schools.at(side).register.days_marked(mark, child.all_ids(), year.taken.at(side))
+    school = schools.at(side)
+    renumbering.days_marked(child, mark, year.taken.at(side), school.register, school.reuses)
   })
 }
 

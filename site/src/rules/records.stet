@@ -6,7 +6,7 @@ import ./days { Day, Span }
 import ./listings { Listing }
 import ./pupil { Pupil }
 import ./register { Mark, Register }
-import ./renumbering
+import ./renumbering { Reuses }
 import ./roll { Child }
 import ./sides { Both, Side }
 import ./year { School }
@@ -25,7 +25,11 @@ pub data Folder {
   calendar: Calendar? = none,
   register: Register? = none,
   closed: List<Closure> = [],
+  // An earlier version of the page didn't save these, so go by `known_reuses`.
+  reuses: Reuses? = none,
 }
+
+fn Folder.known_reuses(self) -> Reuses { @reuses else renumbering.shown_by_rows(@roll) }
 
 pub fn Folder.calendar_in_force(self) -> Calendar? {
   claim (result is none) == (@calendar is none)
@@ -88,12 +92,14 @@ pub fn Folder.load(edit self, contents: Contents, covered: Day? = none)
   claim @closed == old @closed
   claim if covered is some(last) { @keeps_days_through(last, old self) }
 
-  // Marks add up. Those under an id that a roll has changed may also give way to the new id's.
+  // Marks add up. One under a child's old id also gives way to that day's absence under their new
+  // one.
   claim if succeeds and contents is :marks(newer) and old @register is some(earlier) {
     @register is some(now) and now.span == earlier.span.joined(newer.span) and every id: Text {
       every day: Day {
         every mark: Mark {
-          if now.span.has(day) and not renumbering.is_former(id, @roll) {
+          if now.span.has(day)
+              and not renumbering.is_corrected(id, day, newer, @roll, @known_reuses()) {
             now.has_mark(id, day, mark) == earlier.has_updated_mark(newer, id, day, mark)
           }
         }
@@ -105,12 +111,12 @@ pub fn Folder.load(edit self, contents: Contents, covered: Day? = none)
   match contents {
     :roll(children) => {
       merged = roll.updated(@roll, children)
-      @register = @register.map(marks => renumbering.refiled(marks, @roll, merged))
+      @reuses = renumbering.updated(@known_reuses(), @roll, children, merged)
       @roll = merged
     }
     :calendar(calendar) => @calendar = calendar
     :marks(newer) => {
-      kept = @register.map(marks => renumbering.superseded(marks, newer, @roll))
+      kept = @register.map(marks => renumbering.superseded(marks, newer, @roll, @known_reuses()))
       @register = kept?.updated(newer) else newer
     }
   }
@@ -150,7 +156,8 @@ pub fn Folder.pupils_present(self, day: Day) -> Int {
   register = @register else return 0
   present = register.ids().filter(id => register.mark_on(id, day) == Mark.present)
   known = Set.of(@roll.flat_map(child => child.all_ids()))
-  @roll.count(child => child.all_ids().any(id => register.mark_on(id, day) == Mark.present))
+  reuses = @known_reuses()
+  @roll.sum(child => renumbering.days_marked(child, :present, [day], register, reuses).size)
     + present.count(id => not known.has(id))
 }
 
@@ -226,7 +233,7 @@ fn Folder.school(self) -> School? {
   if @roll.is_empty() { return none }
   calendar = try @calendar_in_force()
   register = @register else Register.blank(calendar.span())
-  School { name: @name, calendar, roll: @roll, register }
+  School { name: @name, calendar, roll: @roll, register, reuses: @known_reuses() }
 }
 
 // The two schools once their rolls and calendars are in, whether or not those fit together. They

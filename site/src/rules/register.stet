@@ -96,21 +96,22 @@ pub spec fn Register.has_updated_mark(
   }
 }
 
-// Gives an id a mark, or none, for each date of the span, in place of all that it had.
-pub fn Register.set_marks(edit self, id: Text, marks: [Mark?]) {
-  require marks.size == @span.size()
+// Takes away an id's marks on those dates.
+pub fn Register.erase(edit self, id: Text, dates: [Day]) {
   claim @span == old @span
-  claim every other: Text {
+  claim every it: Text {
     every day: Day {
       every mark: Mark {
-        if other != id {
-          @has_mark(other, day, mark) == (old self).has_mark(other, day, mark)
-        }
+        @has_mark(it, day, mark)
+          == ((old self).has_mark(it, day, mark) and not (it == id and dates.has(day)))
       }
     }
   }
 
-  @lines[id] = line_of(marks)
+  size = @lines.get(id)?.size else return
+  @lines[id] = line_of(List.filled_by(size, at => {
+    if dates.has(@span.from + at) { none } else { @mark_on(id, @span.from + at) }
+  }))
 }
 
 fn line_of(marks: [Mark?]) -> Text {

@@ -121,3 +121,66 @@ test "a marks file changes a child's day if it has a row for them on it, and not
     }
   }
 }
+
+// Who has each day's mark under the id a, once the rolls have been loaded.
+fn holders_of_a(rolls: [List<Row>]) -> List<Text> {
+  marks = NextFile.marks([0, 1, 2, 3, 4].map<(Id, Weekday, Mark)>(day => (:a, day, :present)))
+  found = attendance(after([marks] + rolls.map(rows => NextFile.roll(rows))))
+  List.filled_by(5, day => Who.all.filter(who => found.has((who, day))).map(it => it.name).join(""))
+}
+
+fn row(who: Who, from: Weekday, length: Weekday? = none) -> Row {
+  Row { who, id: :a, from, length }
+}
+
+test "a newcomer's first row can be corrected either way, and the marks follow it" {
+  (left, joined) = ([row(:dee, 0, length: 1)], [row(:eli, 3)])
+  expect holders_of_a([left, [row(:eli, 0)]]) == ["eli", "eli", "eli", "eli", "eli"]
+  expect holders_of_a([left, [row(:eli, each(0, 4))], joined])
+    == ["dee", "dee", "dee", "eli", "eli"]
+}
+
+test "a newcomer's later row hands no marks back to a child who had left" {
+  expect holders_of_a([[row(:dee, 0, length: 1)], [row(:eli, 2)], [row(:eli, 4)]])
+    == ["dee", "dee", "eli", "eli", "eli"]
+}
+
+test "a roll that doesn't have an id moves none of its marks" {
+  overlapping = [row(:eli, 0), row(:eli, 1, length: 0)]
+  expect holders_of_a([[row(:dee, 0)], overlapping, [Row { ..row(:eli, 2), id: :b }]])
+    == ["eli", "eli", "eli", "eli", "eli"]
+}
+
+test "a child who gets her id back doesn't take the marks of whoever had it in between" {
+  (left, between, back) = (row(:dee, 0, length: 1), row(:eli, 2, length: 1), row(:dee, 4))
+  newest = each<List<Row>>([back], [left, back])
+  expect holders_of_a([[left], [between], newest, newest]) == ["dee", "dee", "eli", "eli", "dee"]
+  expect holders_of_a([[left], [between], [left]]) == ["dee", "dee", "eli", "eli", "eli"]
+}
+
+test "an absence under a child's new id corrects her mark under the one that she lost" {
+  renumbered = Row { ..row(:dee, 0), id: :b }
+  found = attendance(after([
+    :roll([row(:dee, 0)]),
+    :roll([renumbered, row(:eli, 3)]),
+    :marks([(:a, 1, :present), (:a, 2, :present), (:a, 3, :present)]),
+    :marks([(:b, 2, :absent), (:b, 3, :absent)]),
+  ]))
+
+  expect [(Who.dee, 1), (:dee, 2), (:dee, 3), (:eli, 3)].map(it => found[it].name).join(" ")
+    == "present absent absent present"
+}
+
+test "work that was saved without reuses gets them from its rows, if those show them" {
+  rolls = [[row(:dee, 0, length: 0)], [row(:eli, 2, length: 0)], [row(:fay, 3)]]
+  files = after(
+    [:marks([(:a, 0, :present), (:a, 2, :present), (:a, 3, :present)])]
+      + rolls.map(it => NextFile.roll(it))
+  )
+  var saved = copy files
+  saved.folders.first.reuses = none
+  expect attendance(saved) == attendance(files) and attendance(files).size == 3
+
+  saved.folders.first.load(reading.read(NextFile.roll(rolls[2]).text()))
+  expect saved == files
+}

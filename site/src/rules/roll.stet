@@ -70,7 +70,7 @@ pub spec fn Child.claimed_on(self, day: Day) -> Int {
   @enrollments.sum(it => if it.from <= day <= (it.to else day) { it.share } else { 0 })
 }
 
-// The ids whose marks count for the child.
+// The ids that the child has had, and that no roll has since given to someone else.
 pub fn Child.all_ids(self) -> List<Text> { @ids + @former_ids }
 
 // The key of the child's name and birth date, by which a newer roll knows them.
@@ -238,7 +238,7 @@ fn is_free(id: Text, children: [Child]) -> Bool { not children.any(child => chil
 
 // The child's rows, counted or not. If they were saved without ids, those are filled in where the
 // child's own can tell, since they're in the order of the rows.
-fn Child.rows(self) -> List<Enrollment> {
+pub fn Child.rows(self) -> List<Enrollment> {
   claim every row in @dropped_rows + @enrollments {
     any it in result { is_same_row(it, row) }
   }
@@ -268,6 +268,8 @@ fn Child.with_rows_of(self, before: [Child], newer: [Child]) -> Child {
     before.flat_map(child => child.all_ids()).filter(id => not ids.has(id) and is_free(id, newer))
   Child { ..self, ids: ids + @ids, former_ids, enrollments: ended + @enrollments }
 }
+
+pub fn Enrollment.has_ended_by(self, day: Day) -> Bool { @to is some(last) and last < day }
 
 fn Enrollment.ends_before(self, child: Child) -> Bool {
   @to is some(last)

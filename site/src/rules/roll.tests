@@ -157,7 +157,7 @@ test "over any rolls, a child has the newest rows, and those that had ended befo
       expect (found?.ids else []).sorted()
         == Id.all.filter(id => ids.has((who, id))).map<Text>(id => id.name)
 
-      // The marks under an id count for whoever had it last, and for nobody else.
+      // An id stays with whoever had it last, and with nobody else.
       expect (found?.all_ids() else []).sorted()
         == Id.all.filter(id => last_holders.get(id) == who).map<Text>(id => id.name)
     }

@@ -2,13 +2,20 @@
 import ./calendar { Calendar }
 import ./days { Day, Span }
 import ./register { Mark, Register }
+import ./renumbering { Reuses }
 import ./roll { Child }
 import ./sides { Both, Side }
 
 // Missing this many school days in a row is no longer ordinary absence.
 pub const long_absence = 10
 
-pub data School { name: Text, calendar: Calendar, roll: List<Child>, register: Register }
+pub data School {
+  name: Text,
+  calendar: Calendar,
+  roll: List<Child>,
+  register: Register,
+  reuses: Reuses,
+}
 
 pub fn School.has_in_term(self, mark: Mark) -> Bool {
   @register.days_with(mark).any(day => @calendar.is_open(day))
