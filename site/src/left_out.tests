@@ -52,3 +52,19 @@ test "if her row had no end, she's proposed up to her last day attended" {
   settle(tab, "Kit")
   expect kit("12-18").funding(tab) == ["Settled | 0 | 10"]
 }
+
+test "a child who was paid for is an open case, even if her marks go with her rows" {
+  tab = open_with([kit("10-02")], span("09-07", "12-18"))
+  file_for(tab, "10-30")
+  browsing.replace_marks(tab, :first, two_schools.marks_of([], :first, span("09-07", "12-18")))
+  load_newer(tab, :first, [roll_of([], :first)])
+  preview(tab, "12-18")
+  expect figures(tab, "Kit") == ["Open case: 0, 0, 0"]
+}
+
+test "a roll that drops a child who was only ever marked absent leaves nothing to settle" {
+  tab = open_with([Story { ..kit("12-18"), attended: [] }], span("09-07", "10-30"))
+  if each(false, true) { settle(tab, "Kit") }
+  load_newer(tab, :first, [roll_of([], :first)])
+  expect open_cases(tab).is_empty() and listed(tab) == ["Kit"]
+}

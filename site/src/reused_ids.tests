@@ -71,3 +71,13 @@ test "so does one who was renumbered, whenever the marks under his old id are lo
   expect after.funding(tab) + hal("11-02").funding(tab)
     == ["As on the roll | 70 | 70", "As on the roll | 35 | 35"]
 }
+
+test "a leaver whose marks can't be told from her twin's is an open case" {
+  (ann, amy) = (regular("Ann Lee", "x", to: "09-25"), regular("Amy Lee", "t"))
+  tab = open_with([ann, amy], early())
+  renumbered = Story { ..amy, id: "x" }
+  load_roll(tab, [renumbered])
+  add_marks(tab, [renumbered], late())
+  expect amy.funding(tab) == ["As on the roll | 70 | 70"] and listed(tab) == ["Ann Lee"]
+  expect open_names(tab) == ["Ann Lee"] and ann.funding(tab) == ["Open case | 0 | –"]
+}
