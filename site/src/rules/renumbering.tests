@@ -1,4 +1,5 @@
 // Three children and three ids in one week, so that ids change hands and rows meet on the very day.
+import ./cases
 import ./findings { Findings }
 import ./records { Records }
 import ./sides { Side }
@@ -183,4 +184,23 @@ test "work that was saved without reuses gets them from its rows, if those show 
 
   saved.folders.first.load(reading.read(NextFile.roll(rolls[2]).text()))
   expect saved == files
+}
+
+fn case_of(who: Who, files: Records) -> cases.Case? {
+  :compared(compared) = Findings.of(files, []).progress else panic("the files fit together")
+  compared.cases.first_where(it => it.pupil.name == who.name)
+}
+
+test "whoever has her ids, a child who had days is an open case for as long as she's left out" (
+  earlier: List<NextFile>,
+  own: Row,
+  marks: Marks,
+  later: List<List<Row>>,
+) {
+  steps = earlier + [:roll([own]), :marks(marks)]
+  before = case_of(own.who, after(steps)) else panic("she's on the roll")
+  if before.proposal.is_empty() or later.is_empty() { return }
+
+  rolls = later.map(rows => NextFile.roll(rows.filter(it => it.who != own.who)))
+  expect case_of(own.who, after(steps + rolls)) is some(case) and case.finding.needs_settling
 }
