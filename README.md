@@ -93,7 +93,9 @@ They're proposed what their last rows would give, with those shares and the brea
 
 **Proved:** with the same marks, they're proposed no more on any of that school's days than if those rows were counted, and nothing after their last day attended there.
 
-**Only tested:** that those are the rows that they last had, that they're proposed no less while they were attending, and what the other school is proposed.
+It's also proved that they're an open case until they're settled. The one exception is a child who's marked absent there, has lost no id to another child, and would be proposed nothing there on those rows.
+
+**Only tested:** that those are the rows that they last had, that they're proposed no less while they were attending, and what the other school is proposed. Rows that are wholly outside the school's calendar play no part.
 
 ### Holidays never count as gaps, and each school's days follow its own calendar
 **Proved:**

@@ -54,7 +54,7 @@ test "a transfer whom the old school's newer files leave out is a case again" {
   browsing.remove_marks(tab, :first)
   load_newer(tab, :first, [without_ben.marks_file(:first), without_ben.roll_file(:first)])
   expect ben.funding(tab) == ["Open case | 0 | –", "Open case | 50 | –"]
-  expect open_cases(tab) == ["Ben", "Records changed"]
+  expect open_cases(tab) == ["Ben", "Records changed · Left off the roll"]
   expect tab.has_text(css(".alert"), "It was: Handover to Second school on Mon, Oct 5.")
   expect tab.texts(css(".alert li"))
     == ["First school Sep 7 – Oct 2, at 100%", "Second school Oct 5 – Dec 18, at 100%"]

@@ -1,5 +1,5 @@
 // Whose marks are whose, once a roll has given one child's id to another.
-import test_tabs { BrowserTab }
+import test_tabs { BrowserTab, css }
 import ./browsing { go_to, listed, load_newer, open_cases, settle, warnings }
 import ./filing { figures, file_for, preview }
 import ./helpers { span }
@@ -80,4 +80,26 @@ test "a leaver whose marks can't be told from her twin's is an open case" {
   add_marks(tab, [renumbered], late())
   expect amy.funding(tab) == ["As on the roll | 70 | 70"] and listed(tab) == ["Ann Lee"]
   expect open_names(tab) == ["Ann Lee"] and ann.funding(tab) == ["Open case | 0 | –"]
+  expect open_cases(tab) == ["Ann Lee", "Left off the roll"]
+  expect tab.texts(css(".story")) == [
+    "A newer roll leaves this child out. Their last rows were: First school, Sep 7 – Sep 25, at 100%. "
+      + "First school has given their id to another child, who may have their marks.",
+  ]
+
+  tab.click("Add a period at First school")
+  tab.type("First day of period 1", "2026-09-07")
+  tab.type("Last day of period 1", "2026-09-25")
+  tab.click("Settle")
+  expect ann.funding(tab) == ["Settled | 0 | 15"]
+}
+
+test "an older roll that's loaded again takes none of the newcomer's marks" {
+  tab = open_with([gil()], early())
+  load_roll(tab, [hal("11-02")])
+  add_marks(tab, [hal("11-02")], late())
+  load_roll(tab, [gil()])
+  tab.reload()
+  expect gil().funding(tab) == ["As on the roll | 15 | 15"] and open_names(tab) == ["Hal"]
+  settle(tab, "Hal")
+  expect hal("11-02").funding(tab) == ["Settled | 0 | 35"]
 }

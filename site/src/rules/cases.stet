@@ -13,6 +13,7 @@ pub table Finding | label: Str                | needs_settling: Bool {
   gap             | "Gap"                     | true
   no_show         | "Never attended"          | true
   wrong_dates     | "Dates don't match marks" | true
+  left_off        | "Left off the roll"       | true
   possible_match  | "Same child?"             | true
   clean_transfer  | "Clean transfer"          | false
   shared          | "Shared part time"        | false
@@ -25,6 +26,15 @@ pub fn Case.of(pupil: Pupil, year: Year) -> Case {
   claim identical(result.pupil, pupil) and result.proposal == proposal.propose(pupil, year)
   claim result.finding != :possible_match
   claim if has_fault(pupil.recorded, year) { result.finding.needs_settling }
+
+  // A child whom a roll leaves out is a case, unless their own marks show that they had no days.
+  claim every side: Side {
+    if pupil.is_left_out(side) and not result.finding.needs_settling {
+      not pupil.absent.at(side).is_empty()
+        and not pupil.has_lost_id.at(side)
+        and every stay in proposal.propose(pupil.as_enrolled(), year) { stay.side != side }
+    }
+  }
 
   proposed = proposal.propose(pupil, year)
   Case { pupil, finding: find(pupil, proposed, year), proposal: proposed }
@@ -43,7 +53,10 @@ fn find(pupil: Pupil, proposed: [Stay], year: Year) -> Finding {
   claim (result is :double_claim | :overshared) == has_excess
   claim (result == :gap) == (has_gap and not has_excess)
   claim result.needs_settling
-    == (has_excess or has_gap or not count_alike(pupil.recorded, proposed, year))
+    == (has_excess
+      or has_gap
+      or not count_alike(pupil.recorded, proposed, year)
+      or any side: Side { may_lose_days(pupil, side, year) })
 
   if not stays.excess_days(pupil.recorded).is_empty() {
     return if is_shared(proposed) { :overshared } else { :double_claim }
@@ -58,8 +71,18 @@ fn find(pupil: Pupil, proposed: [Stay], year: Year) -> Finding {
     }
   }
 
+  if Side.all.any(side => may_lose_days(pupil, side, year)) { return :left_off }
   if is_shared(pupil.recorded) { return :shared }
   if pupil.schools().size == 2 { :clean_transfer } else { :ordinary }
+}
+
+// A roll has left the child out. Having no marks doesn't show that they never came, since those may
+// have been removed or have gone with an id.
+fn may_lose_days(pupil: Pupil, side: Side, year: Year) -> Bool {
+  pupil.is_left_out(side)
+    and (pupil.absent.at(side).is_empty()
+      or pupil.has_lost_id.at(side)
+      or proposal.propose(pupil.as_enrolled(), year).any(stay => stay.side == side))
 }
 
 // A single day at both schools is just the day of a move.

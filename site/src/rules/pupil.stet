@@ -24,6 +24,8 @@ pub data Pupil {
   // Marks count only on a school's own school days. Each list is in order.
   present: Both<List<Day>>,
   absent: Both<List<Day>>,
+  // Whether a roll has given one of their ids to another child, who may have some of their marks.
+  has_lost_id: Both<Bool> = Both { first: false, second: false },
 }
 
 pub fn Pupil.of(
@@ -80,6 +82,9 @@ pub fn Pupil.of(
     }),
     present: days_marked(:present, records, schools, year),
     absent: days_marked(:absent, records, schools, year),
+    has_lost_id: sides.both(side => {
+      records.at(side) is some(it) and not renumbering.lost_ids(it, schools.at(side).reuses).is_empty()
+    }),
   }
 }
 

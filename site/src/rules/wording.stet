@@ -19,12 +19,19 @@ pub fn problem(case: Case, year: Year) -> Text {
     :gap => "On neither roll for {school_days(stays.gap_days(recorded, year.calendars))}."
     :no_show => "On a roll, but never marked present at that school."
     :wrong_dates => "The dates on the roll aren't those that were attended."
+    :left_off => left_off(case.pupil, year)
     :possible_match => "The other school has a child who may be the same one."
     :clean_transfer =>
       "The rolls and the marks agree, and no school day falls between the two schools."
     :shared => "The two schools' shares never come to more than one enrollment."
     :ordinary => "Only one school has a record of this pupil."
   }
+}
+
+// The timeline doesn't draw dropped rows, and the clerk may need to type them in.
+fn left_off(pupil: Pupil, year: Year) -> Text {
+  rows = pupil.dropped.map(it => "{year.names.at(it.side)}, {it.span.label()}, at {it.share}%")
+  "A newer roll leaves this child out. Their last rows were: {rows.join("; ")}."
 }
 
 fn excess(recorded: [Stay], year: Year) -> Text {
@@ -57,6 +64,10 @@ pub fn evidence(case: Case, year: Year) -> Text {
 
 fn attendance(pupil: Pupil, side: Side, year: Year) -> Text {
   present = pupil.present.at(side)
+  if present.is_empty() and pupil.has_lost_id.at(side) {
+    return "{year.names.at(side)} has given their id to another child, who may have their marks."
+  }
+
   if present.is_empty() { return "Never attended {year.names.at(side)}." }
   "Attended {year.names.at(side)} on {school_days(present)}."
 }
