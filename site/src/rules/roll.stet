@@ -83,6 +83,11 @@ pub fn Child.has_had(self, key: Str) -> Bool { @key == key or @earlier_keys.any(
 // A newer roll may have corrected a child's name or their birth date.
 fn Child.is_same_as(self, other: Child) -> Bool {
   claim if @name_key() == other.name_key() { result }
+  claim if (any id in @ids { other.ids.has(id) })
+      and (@born == other.born or name_words(@name) == name_words(other.name)) {
+    result
+  }
+
   claim if result {
     @name_key() == other.name_key() or any id in @ids { other.ids.has(id) }
   }

@@ -181,3 +181,32 @@ test "loading the same roll twice is the same as loading it once" (
     expect updated(merged, newer) == merged
   }
 }
+
+type Spelling = plain | capitals | surname_first | accented
+
+fn Identity.spelled(self, spelling: Spelling) -> Text {
+  (name, some(born)) = @cells.cut(',') else panic("it has two cells")
+  match spelling {
+    :plain => "{name} Lee,{born}"
+    :capitals => "{name.upper_ascii()} LEE,{born}"
+    :surname_first => "\"Lee, {name}\",{born}"
+    :accented => "{name} Lée,{born}"
+  }
+}
+
+fn without_names(children: [Child]) -> List<Child> { children.map(it => Child { ..it, name: "" }) }
+
+test "a name's case, accents and word order never change what a roll makes of a child" (
+  rolls: List<(List<Row>, Identity, Identity, Spelling)>,
+) {
+  var plain = List<Child>(), respelled = List<Child>()
+  for (rows, dee, eli, spelling) in rolls {
+    [one, other] = [Spelling.plain, spelling].map(it => {
+      read_roll(loadable(rows), who => (if who == :dee { dee } else { eli }).spelled(it))
+    }) else panic("there are two")
+
+    expect corrections(respelled, other).size == corrections(plain, one).size
+    (plain, respelled) = (updated(plain, one), updated(respelled, other))
+    expect without_names(respelled) == without_names(plain)
+  }
+}
