@@ -227,7 +227,7 @@ Each of these can give a wrong count or leave a child off the list, and the owne
 - **The line beside "Settle"** gives a shared pupil's first shares and their dates. If the sharing stops, it gives the last date that both schools have, and then who has the pupil full time and from when. It says so if there are more periods than it tells. Sharing that lasts until either calendar ends has no end date.
 - **An open case is funded at neither school** until it's settled, and nor are two children who may be one.
 - **The same name and birth date are one child,** whatever the case, accents or word order. A pair across the two rolls can be split.
-- **A newer roll corrects a child** if a row has their id and either their name or their birth date, and their old name and birth date are gone. It doesn't if that row's child was already enrolled, as when a twin is given the other's id. The clerk is shown each correction, and asked, before the roll is loaded.
+- **A newer roll corrects a child** if a row has their id and either their birth date or their name, whatever its case, accents or word order, and their old name and birth date are gone. It doesn't if that row's child was already enrolled, as when a twin is given the other's id. The clerk is shown each correction, and asked, before the roll is loaded.
 - **A child whom a roll leaves out** has no rows counted while they're off it, though their last ones shape the proposal. If a later roll has them again, the rows that they had are their earlier rows. A row that had no end isn't kept.
 - **A row that was kept may have been a slip.** It's counted like any other, so settle the case that it opens. If an earlier version saved it, and it can't be told which of the child's ids it had, they're all kept.
 - **A name that was corrected stays with the child who had it.** If a later roll adds someone else by that name and birth date, they're a new pupil, and the clerk is asked before they're paired with a child of that name at the other school, unless the same happened there.

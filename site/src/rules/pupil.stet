@@ -83,7 +83,8 @@ pub fn Pupil.of(
     present: days_marked(:present, records, schools, year),
     absent: days_marked(:absent, records, schools, year),
     has_lost_id: sides.both(side => {
-      records.at(side) is some(it) and not renumbering.lost_ids(it, schools.at(side).reuses).is_empty()
+      records.at(side) is some(it)
+        and not renumbering.lost_ids(it, schools.at(side).reuses).is_empty()
     }),
   }
 }

@@ -93,7 +93,8 @@ fn Child.is_same_as(self, other: Child) -> Bool {
   }
 
   @name_key() == other.name_key()
-    or @ids.any(id => other.ids.has(id)) and (@born == other.born or @name == other.name)
+    or @ids.any(id => other.ids.has(id))
+      and (@born == other.born or name_words(@name) == name_words(other.name))
 }
 
 // A child whom the earlier roll had enrolled isn't a correction of someone else. Twins share a
