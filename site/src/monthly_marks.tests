@@ -149,3 +149,39 @@ test "an old id's marks stay with him, whichever roll gives it to someone else" 
   expect eli("b").funding(tab) + zed.funding(tab)
     == ["As on the roll | 70 | 70", "As on the roll | 35 | 35"]
 }
+
+// Second school's marks, whose only id has never been on First school's roll.
+fn wrong_schools_marks() -> Text {
+  marks_of([], :second, span("10-01", "10-30")).replace("\n1,", "\nQ1,")
+}
+
+test "marks under ids that no roll has had count for nothing, until one has them" {
+  set_time_limit(120s)
+  tab = open_with([], span("09-07", "09-30"))
+  load_newer(tab, :second, [marks_of([], :second, early())])
+  load_newer(tab, :first, [wrong_schools_marks()])
+  expect open_cases(tab).is_empty() and listed(tab).is_empty()
+  expect warnings(tab) == [
+    "Marks are ignored for ids that aren't on the roll: Q1.",
+    "Nobody was marked on some school days: Oct 1, Oct 2, Oct 5 and 13 more.",
+  ]
+
+  file_for(tab, "10-09")
+  expect tab.has_text(
+    css("main"),
+    "First school's marks stop before its school day on Oct 1, 2026.",
+  )
+  expect filing.filed_totals(tab).is_empty()
+
+  hal = regular("Hal", "h", from: "11-02")
+  add_marks(tab, [hal], span("10-01", "12-18"))
+  load_newer(tab, :first, [roll_of([hal], :first)])
+  expect open_cases(tab).is_empty() and hal.funding(tab) == ["As on the roll | 35 | 35"]
+}
+
+test "a school that has only such marks can't be compared" {
+  tab = open_with([], early())
+  browsing.replace_marks(tab, :first, wrong_schools_marks())
+  expect tab.is_visible("None of First school's marks is under an id on its roll.")
+  expect listed(tab).is_empty()
+}
