@@ -204,3 +204,25 @@ test "whoever has her ids, a child who had days is an open case for as long as s
   rolls = later.map(rows => NextFile.roll(rows.filter(it => it.who != own.who)))
   expect case_of(own.who, after(steps + rolls)) is some(case) and case.finding.needs_settling
 }
+
+test "marks under an id that no roll has had change nothing, and any other's mark a day" (
+  rolls: List<List<Row>>,
+  marks: Marks,
+) {
+  var files = after(rolls.map(rows => NextFile.roll(rows)))
+  files.remove_marks(:first, [])
+  known = marks.filter(((id, _, _)) => rolls.any(rows => rows.any(row => row.id == id)))
+  (found, without) = (findings_with(marks, files), findings_with(known, files))
+  expect found == without
+  for day in 1..5 {
+    expect found.year?.taken.first.has(on("09-07") + day)
+      == known.any(it => it.1 == day and it.2 == :present)
+  }
+}
+
+// Zed is marked only on Monday.
+fn findings_with(marks: Marks, take files: Records) -> Findings {
+  rows = marks.map(((id, day, mark)) => "\n{id.name},{date(day)},{mark.name}")
+  files.folders.first.load(reading.read("id,date,mark\nz,{date(0)},P{rows.join("")}"))
+  Findings.of(files, [])
+}

@@ -34,12 +34,16 @@ pub fn Year.of(schools: Both<School>) -> Year {
   claim result.calendars.second == schools.second.calendar
   claim result.is_sound()
 
-  // Absences can be entered ahead of time, so they don't show that a day has come.
+  // Absences can be entered ahead of time, so they don't show that a day has come. Nor do marks
+  // under an id that no roll has had, which may be another school's.
   claim every side: Side {
     every day: Day {
       result.taken.at(side).has(day)
         == (schools.at(side).calendar.is_open(day)
-          and schools.at(side).register.has_anyone(day, :present))
+          and schools.at(side).register.span.has(day)
+          and any child in schools.at(side).roll {
+            any id in child.ids + child.former_ids { schools.at(side).register.has_mark(id, day, :present) }
+          })
     }
   }
 
