@@ -54,10 +54,8 @@ A pupil who's held back gets 0 for all three, and the first return after they're
 
 - **The proofs are of the rules, and mostly of one step at a time.** Reading the CSV files, handing them and the clerk's choices to the right rule, saving, and all that's shown or downloaded are only tested. So are long runs of files and decisions.
 - **"Present" and "attended" mean marked present under an id that was the child's on that date.** The files can't always say whose it was (see Limits).
-- **A "marked day" is a school day on which any id is marked present,** even one that isn't on the roll. One such mark is enough for the whole school.
+- **A "marked day" is a school day on which someone is marked present,** under an id that's on that school's roll, or was on an earlier one. One such mark is enough for the whole school.
 - **Nearly all the proofs leave open that a step could stop with an error.**
-
-REVIEWS.md has cases in which the second and third give wrong counts.
 
 ### A pupil's settled shares never exceed one full enrollment on any date
 **Proved:**
@@ -132,6 +130,13 @@ Counts and cases follow the loaded files, and the list also remembers who was on
 **Proved:** absences alone never make a day a marked day.
 
 **Only tested:** the rest of the rule, and that Files warns of days with only absences. Changing a day's only "present" to "absent" does unmark that day for everyone.
+
+### Marks under an id that no roll has had change no case, count, list or return
+They're kept, and count once a roll has that id.
+
+**Proved:** they never make a day a marked day.
+
+**Only tested:** the rest of the rule, what Files says of them, and that a school with no other marks can't be compared.
 
 ### A child who comes back keeps their earlier days
 When a newer roll has a child, each of their earlier rows that ended before their first row on it is kept. So is that row's id, unless the newer roll gives it to someone else. Their other rows are replaced, including any that had no end, and their other ids are kept only to find their marks.
@@ -234,7 +239,7 @@ Each of these can give a wrong count or leave a child off the list, and the owne
 - **A row with a blank mark** is passed over. It erases nothing. So a mark can be corrected, but only "Remove marks" takes one away.
 - **An id that a roll has changed** still finds the child's marks, even those that are loaded later. A later file's absence under their new id replaces that day's mark under the old one.
 - **If a roll changes the first row of an id's new holder,** the marks follow it. But a later first row may only be a new spell, so it hands nothing back to a child whose rows had already ended. A child who gets their own id back has it from their first row that hadn't ended when they lost it.
-- **A school's last marked day** is its last school day with someone present. An earlier day that wasn't marked doesn't stop a return.
+- **A school's last marked day** is its last school day with one of its own present. An earlier day that wasn't marked doesn't stop a return.
 - **If a roll makes two children of one,** what was given counts for just one of them, and the next return puts both right.
 - **Two children who may be one** are told as two pupils held back.
 - **A return is also refused** if the browser can't save it, or can't read the earlier ones, since its days could then be paid twice.

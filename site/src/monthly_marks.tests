@@ -163,6 +163,7 @@ test "marks under ids that no roll has had count for nothing, until one has them
   expect open_cases(tab).is_empty() and listed(tab).is_empty()
   expect warnings(tab) == [
     "Marks are ignored for ids that aren't on the roll: Q1.",
+    "Marks are ignored on days when the school was shut: Oct 12, Oct 13, Oct 14 and 2 more.",
     "Nobody was marked on some school days: Oct 1, Oct 2, Oct 5 and 13 more.",
   ]
 
@@ -176,6 +177,7 @@ test "marks under ids that no roll has had count for nothing, until one has them
   hal = regular("Hal", "h", from: "11-02")
   add_marks(tab, [hal], span("10-01", "12-18"))
   load_newer(tab, :first, [roll_of([hal], :first)])
+  tab.reload()
   expect open_cases(tab).is_empty() and hal.funding(tab) == ["As on the roll | 35 | 35"]
 }
 

@@ -3,6 +3,7 @@ import ./calendar { Calendar }
 import ./days
 import ./records { Folder }
 import ./register { Register }
+import ./roll
 
 pub fn warnings(folder: Folder) -> List<Text> {
   var found = List<Text>()
@@ -14,34 +15,37 @@ pub fn warnings(folder: Folder) -> List<Text> {
   }
 
   register = folder.register else return found
-  if not folder.roll.is_empty() {
-    known = Set.of(folder.roll.flat_map(child => child.all_ids()))
-    strangers = register.ids().filter(id => not known.has(id))
-    if not strangers.is_empty() {
-      found.push("Marks are ignored for ids that aren't on the roll: {first_few(strangers)}.")
-    }
+
+  // Until there's a roll, any id may be on it.
+  ids = if folder.roll.is_empty() { register.ids() } else { roll.known_ids(folder.roll) }
+  known = Set.of(ids)
+  strangers = register.ids().filter(id => not known.has(id))
+  if not strangers.is_empty() {
+    found.push("Marks are ignored for ids that aren't on the roll: {first_few(strangers)}.")
   }
 
-  if folder.calendar_in_force() is some(calendar) { found += against_calendar(register, calendar) }
+  if folder.calendar_in_force() is some(calendar) { found += against_calendar(register, ids, calendar) }
   found
 }
 
-fn against_calendar(register: Register, calendar: Calendar) -> List<Text> {
+fn against_calendar(register: Register, ids: [Text], calendar: Calendar) -> List<Text> {
   var found = List<Text>()
-  (present, absent) = (register.days_with(:present), register.days_with(:absent))
-  marked = register.span.days().filter(day => present.has(day) or absent.has(day))
-  shut = marked.filter(day => not calendar.is_open(day)).map(days.short)
+  dates = register.span.days()
+  marked = register.days_with(:present) + register.days_with(:absent)
+  shut = dates.filter(day => marked.has(day) and not calendar.is_open(day)).map(days.short)
   if not shut.is_empty() {
     found.push("Marks are ignored on days when the school was shut: {first_few(shut)}.")
   }
 
+  present = register.days_marked(:present, ids, dates)
+  absent = register.days_marked(:absent, ids, dates)
   unattended = absent.filter(day => calendar.is_open(day) and not present.has(day)).map(days.short)
   if not unattended.is_empty() {
     found.push("Marks are ignored on school days that have only absences: {first_few(unattended)}.")
   }
 
   missed = calendar.school_days(calendar.span())
-    .filter(day => day < register.span.to and not marked.has(day))
+    .filter(day => day < register.span.to and not present.has(day) and not absent.has(day))
     .map(days.short)
   if not missed.is_empty() {
     found.push("Nobody was marked on some school days: {first_few(missed)}.")

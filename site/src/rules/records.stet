@@ -44,7 +44,7 @@ pub data Records { folders: Both<Folder>, is_sample: Bool = false, listed: List<
 pub Records is Json
 
 // Why the schools can't be compared yet.
-pub type Obstacle = files_missing | marks_out_of_term(Side) | only_absences(Side) | different_years
+pub type Obstacle = files_missing | marks_off_roll(Side) | marks_out_of_term(Side) | only_absences(Side) | different_years
 
 pub fn Records.empty() -> Records {
   Records {
@@ -155,7 +155,7 @@ pub fn Folder.check_can_close(self, day: Day) fails CannotClose {
 pub fn Folder.pupils_present(self, day: Day) -> Int {
   register = @register else return 0
   present = register.ids().filter(id => register.mark_on(id, day) == Mark.present)
-  known = Set.of(@roll.flat_map(child => child.all_ids()))
+  known = Set.of(roll.known_ids(@roll))
   reuses = @known_reuses()
   @roll.sum(child => renumbering.days_marked(child, :present, [day], register, reuses).size)
     + present.count(id => not known.has(id))
@@ -260,8 +260,12 @@ pub fn Records.schools(self) -> Both<School> fails Obstacle {
 
   for side in Side.all {
     school = schools.at(side)
-    if school.has_in_term(:present) { continue }
-    if school.has_in_term(:absent) { fail Obstacle.only_absences(side) }
+    if not school.days_with(:present).is_empty() { continue }
+    if not school.days_with(:absent).is_empty() { fail Obstacle.only_absences(side) }
+    if not roll.known_ids(school.roll).any(id => school.register.has_id(id)) {
+      fail Obstacle.marks_off_roll(side)
+    }
+
     fail Obstacle.marks_out_of_term(side)
   }
 

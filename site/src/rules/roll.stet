@@ -73,6 +73,9 @@ pub spec fn Child.claimed_on(self, day: Day) -> Int {
 // The ids that the child has had, and that no roll has since given to someone else.
 pub fn Child.all_ids(self) -> List<Text> { @ids + @former_ids }
 
+// Every id that's on the roll, or was on an earlier one. Each stays with its last holder.
+pub fn known_ids(children: [Child]) -> List<Text> { children.flat_map(child => child.all_ids()) }
+
 // The key of the child's name and birth date, by which a newer roll knows them.
 fn Child.name_key(self) -> Str {
   if @taken_key is some(key) { key } else { @key }

@@ -137,6 +137,8 @@ pub fn obstacle(found: Obstacle, files: Records) -> Text {
   match found {
     :files_missing => "Each school needs its roll, its calendar and its attendance marks."
     :different_years => "The two calendars have no dates in common. One may be from another year."
+    :marks_off_roll(side) =>
+      "None of {files.folders.at(side).name}'s marks is under an id on its roll."
     :marks_out_of_term(side) =>
       "None of {files.folders.at(side).name}'s marks falls on one of its school days."
     :only_absences(side) =>

@@ -17,14 +17,16 @@ pub data School {
   reuses: Reuses,
 }
 
-pub fn School.has_in_term(self, mark: Mark) -> Bool {
-  @register.days_with(mark).any(day => @calendar.is_open(day))
+// The school days on which anyone whom its rolls have had has the mark.
+pub fn School.days_with(self, mark: Mark) -> List<Day> {
+  @register.days_marked(mark, roll.known_ids(@roll), @register.span.days())
+    .filter(day => @calendar.is_open(day))
 }
 
 pub data Year {
   names: Both<Text>,
   calendars: Both<Calendar>,
-  // The school days on which each school marked someone present, in order. On any other, a missing
+  // The school days on which each school marked one of its own present, in order. On any other, a missing
   // mark says nothing about a child.
   taken: Both<List<Day>>,
 }
@@ -50,10 +52,7 @@ pub fn Year.of(schools: Both<School>) -> Year {
   Year {
     names: sides.both(side => schools.at(side).name),
     calendars: sides.both(side => schools.at(side).calendar),
-    taken: sides.both(side => {
-      school = schools.at(side)
-      school.register.days_with(:present).filter(day => school.calendar.is_open(day))
-    }),
+    taken: sides.both(side => schools.at(side).days_with(:present)),
   }
 }
 
