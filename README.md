@@ -219,9 +219,42 @@ Each of these can give a wrong count or leave a child off the list, and the owne
 - **Look-alikes on one roll aren't asked about,** since most are twins. So Ann Lee and Anne Lee, with one birth date, are both funded in full.
 - **Two ids on one roll with one name and birth date are one child.** If they're really two, they show as a double claim, only one can be funded, and one who leaves isn't listed. Add a middle name to the file to tell them apart.
 - **A newcomer with a leaver's id and birth date** is shown to the clerk before the roll is loaded. If the clerk accepts it, they're taken for a correction, and their marks take the leaver off the list.
-- **Two children whose rows cover the same dates under one id** can't be told apart. The id's marks from its new holder's first row on are all taken to be the new holder's, and the other child loses them. Type the right periods in each case. Or give each child an id of their own in the roll and the marks, and load those after "Remove marks".
 - **A pupil who's shared in blocks,** with a first or last block of ten school days or more, is an open case, and the other school isn't proposed its share of that block. "As on the rolls" settles it.
 - **A calendar can still take back days that were claimed.** It may leave out ten, and each is compared only with the one that's loaded, so several in a row can leave out more. Any number can go by a holiday, or by a term with fewer weekdays. Closed days aren't among the ten, and opening one that a calendar has left out doesn't bring it back. Files warns only that those days' marks are ignored, so look at the next return's adjustments before you file it.
+
+### Ids and names
+- **If two children's rows cover the same dates under one id,** the files can't say whose marks they are, and they go to the id's new holder. The other child is an open case if the roll leaves them out, so type their periods. Or give each an id of their own in the roll and the marks, and load those after "Remove marks".
+- **Until the roll that gives away an id is loaded,** its marks are all the earlier child's. So they can take that child off the list and end their explanation, and that child's absences can erase them. Load each roll before its marks.
+- **A child who's paired isn't compared with any other record.** If Kate Lee moves, and comes back as Katherine Lee under a new id, any overlap is paid at both schools, and Kate is listed. Correct Kate's dates by hand and explain her, or have the roll use one name.
+- **A middle name and a slip in the birth date together aren't asked about,** even with the same id. Both records are funded, and the earlier is listed. Correct either detail in the roll.
+
+### Proposals
+To change a pupil who has no open case, choose their name on Funding, and then "Correct anyway".
+
+- **A shared pupil's split favors the school whose marks run later,** such as 90/10 in place of 60/40. Load both schools' marks to the same date before you settle, or type the shares.
+- **One stray present mark at the old school makes a transfer "Shared".** Load a row that marks that day absent, or correct the periods.
+- **If the old school's marks stop early,** its unmarked days before a handover are proposed for neither school. Load the rest, or choose "Old school until handover".
+- **Before a school's first marked day, its roll is believed,** so a handover can be proposed too early. Load the earlier marks, or move the handover.
+- **A part-time pupil who moves can be paid at both schools for up to nine days,** with no case. Correct the old roll's leaving date.
+- **A row that had no end is replaced by a later one.** So a child who comes back is proposed the time away, and a new share is proposed from the start. Load a roll that has both rows, with an end on the first, or type the periods.
+- **Closing a school's last day reopens those who are settled to its end,** and holds them back at both schools. Settle them again before you file.
+- **Opening a day doesn't lengthen a settlement that was made while it was closed.** Reopen the case, and add the day.
+
+### The unconfirmed list
+- **"Away, and expected back" never runs out,** even if the child is withdrawn or never comes. Look through the explained children, and put back any who are overdue.
+- **A row that ended before this school year** lists its child as "Not seen at either school". Leave such rows out of the roll, or record an explanation.
+- **Closing and opening a day can leave a child listed** who wasn't before. Their next present mark takes them off, or record an explanation.
+
+### Files
+- **One present mark makes a whole school count as marked,** so a stray late one lets a return through. Read Files' warning about unmarked days before you file.
+- **A correction to "absent" can't be loaded by itself.** Add a true row for someone who was present.
+- **A marks file that's cut off can still load,** and pupils whose rows are missing can be listed and lose days. Load the whole file.
+- **A share column with another heading,** such as "Share %", is passed over, and everyone is full time. Head it "share", and load the roll again.
+- **A part-time row that's in a roll twice is added up,** and a row that's cut off after "from" is full time. Check part-time pupils' counts on Funding, and mend the roll.
+- **Ditto marks can swallow a roll's rows,** since two lone `"` cells are read as one quotation. Take them out, and check the number of pupils on Files.
+- **A holiday's weekdays are passed over,** so it takes every day in its dates. Give each day off its own row.
+- **"Cancel" stops only one of the files that were dropped together.** So drop a roll by itself. If another school's files did load, choose "Remove marks", load the right calendar and marks, and record again any explanation that has lapsed.
+- **A refusal isn't shown if you leave Files while the files load.** Stay until they have.
 
 ## Where the brief was silent
 
@@ -234,6 +267,8 @@ Each of these can give a wrong count or leave a child off the list, and the owne
 - **The same name and birth date are one child,** whatever the case, accents or word order. A pair across the two rolls can be split.
 - **A newer roll corrects a child** if a row has their id and either their birth date or their name, whatever its case, accents or word order, and their old name and birth date are gone. It doesn't if that row's child was already enrolled, as when a twin is given the other's id. The clerk is shown each correction, and asked, before the roll is loaded.
 - **A child whom a roll leaves out** has no rows counted while they're off it, though their last ones shape the proposal. If a later roll has them again, the rows that they had are their earlier rows. A row that had no end isn't kept.
+- **A child who's left out and has no marks left** is a case called "Left off the roll", which gives their last rows and proposes nothing at that school.
+- **Work from an earlier version** follows today's rules wherever it has the dropped rows, and their ids, that they need. Elsewhere an id's marks stay with its last holder, and a child who was left out is proposed full time. A settlement whose proposal that changes comes back as "Records changed".
 - **A row that was kept may have been a slip.** It's counted like any other, so settle the case that it opens. If an earlier version saved it, and it can't be told which of the child's ids it had, they're all kept.
 - **A name that was corrected stays with the child who had it.** If a later roll adds someone else by that name and birth date, they're a new pupil, and the clerk is asked before they're paired with a child of that name at the other school, unless the same happened there.
 - **A row with a blank mark** is passed over. It erases nothing. So a mark can be corrected, but only "Remove marks" takes one away.
@@ -256,7 +291,7 @@ Each of these can give a wrong count or leave a child off the list, and the owne
 
 ## The code
 
-It's all in site/src. rules/ has the rules and their claims, with no vars or views, so start with `stays`, `plan`, `proposal` and `departures`. `closures` adds the closed days to a calendar, `findings` puts it all together for a set of files, `listings` carries the list from one set to the next, `returns` draws up a return and `cabinet` keeps the filed ones, `handover` says what a proposal owes a pupil who moves, and rules/proofs/ has the rules that span several calls. files/ reads and writes CSV, and sample/ has the invented schools. office.stet holds what's saved, and views/ and timeline/ draw it.
+It's all in site/src. rules/ has the rules and their claims, with no vars or views, so start with `stays`, `plan`, `proposal` and `departures`. `closures` adds the closed days to a calendar, `renumbering` says whose each mark is, `findings` puts it all together for a set of files, `listings` carries the list from one set to the next, `returns` draws up a return and `cabinet` keeps the filed ones, `handover` says what a proposal owes a pupil who moves, and rules/proofs/ has the rules that span several calls. files/ reads and writes CSV, and sample/ has the invented schools. office.stet holds what's saved, and views/ and timeline/ draw it.
 
 The page uses Stet's look, icons, data table, dialogs, toasts, tooltips and uploads. It leaves out some that might have fitted:
 
