@@ -81,6 +81,7 @@ test "a leaver whose marks can't be told from her twin's is an open case" {
   expect amy.funding(tab) == ["As on the roll | 70 | 70"] and listed(tab) == ["Ann Lee"]
   expect open_names(tab) == ["Ann Lee"] and ann.funding(tab) == ["Open case | 0 | –"]
   expect open_cases(tab) == ["Ann Lee", "Left off the roll"]
+  expect tab.texts(css(".case .title small")) == ["Born Mar 14, 2016"]
   expect tab.texts(css(".story")) == [
     "A newer roll leaves this child out. Their last rows were: First school, Sep 7 – Sep 25, at 100%. "
       + "First school has given their id to another child, who may have their marks.",

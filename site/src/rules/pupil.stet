@@ -141,7 +141,7 @@ pub fn Pupil.as_enrolled(self) -> Pupil {
 pub fn Pupil.ids(self) -> List<Text> { @schools().flat_map(side => @records.at(side)?.ids else []) }
 
 // As in "Born Mar 14, 2016 · M1050 · Q2216".
-pub fn Pupil.particulars(self) -> Text { "Born {days.with_year(@born)} · {@ids().join(" · ")}" }
+pub fn Pupil.particulars(self) -> Text { (["Born {days.with_year(@born)}"] + @ids()).join(" · ") }
 
 // What each school's office wrote on its roll.
 pub fn Pupil.notes(self) -> List<(Side, Text)> {

@@ -19,8 +19,8 @@ pub type Reuses = Map<Text, List<Reuse>>
 
 fn Reuse.was_from(self, child: Child) -> Bool { @earlier_keys.any(key => child.has_had(key)) }
 
-// The keys of whoever had an id on a date, unless it's whoever has it now. The latest reuse that
-// had begun by then is the one that counts, so the next says whom it gave the id to.
+// The keys of whoever had an id on a date, or none if that's whoever has it now. It was given to
+// them by the latest reuse that had begun by then, and taken from them by the next.
 fn keys_on(id: Text, day: Day, reuses: Reuses) -> read List<Text>? {
   history = try reuses.get(id)
   next = if history.find_last_where(it => it.from <= day) is some(at) { at + 1 } else { 0 }
@@ -207,7 +207,7 @@ fn had_not_left(child: Child, reuse: Reuse) -> Bool {
   reuse.was_from(child) and child.rows().any(row => not row.has_ended_by(reuse.from))
 }
 
-// When the holder's first row under the id begins. If they've had the id before, their rows from
+// When the holder's first row under the id begins, which is never if they have none. If they've had the id before, their rows from
 // that time are passed over, or they'd take the marks of whoever had it in between.
 fn first_day(holder: Child, id: Text, history: [Reuse]) -> Day {
   claim every day: Day {
