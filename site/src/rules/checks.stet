@@ -24,7 +24,10 @@ pub fn warnings(folder: Folder) -> List<Text> {
     found.push("Marks are ignored for ids that aren't on the roll: {first_few(strangers)}.")
   }
 
-  if folder.calendar_in_force() is some(calendar) { found += against_calendar(register, ids, calendar) }
+  if folder.calendar_in_force() is some(calendar) {
+    found += against_calendar(register, ids, calendar)
+  }
+
   found
 }
 

@@ -44,7 +44,12 @@ pub data Records { folders: Both<Folder>, is_sample: Bool = false, listed: List<
 pub Records is Json
 
 // Why the schools can't be compared yet.
-pub type Obstacle = files_missing | marks_off_roll(Side) | marks_out_of_term(Side) | only_absences(Side) | different_years
+pub type Obstacle =
+  | files_missing
+  | marks_off_roll(Side)
+  | marks_out_of_term(Side)
+  | only_absences(Side)
+  | different_years
 
 pub fn Records.empty() -> Records {
   Records {

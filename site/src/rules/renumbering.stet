@@ -207,8 +207,9 @@ fn had_not_left(child: Child, reuse: Reuse) -> Bool {
   reuse.was_from(child) and child.rows().any(row => not row.has_ended_by(reuse.from))
 }
 
-// When the holder's first row under the id begins, which is never if they have none. If they've had the id before, their rows from
-// that time are passed over, or they'd take the marks of whoever had it in between.
+// When the holder's first row under the id begins, which is never if they have none. If they've had
+// the id before, their rows from that time are passed over, or they'd take the marks of whoever had
+// it in between.
 fn first_day(holder: Child, id: Text, history: [Reuse]) -> Day {
   claim every day: Day {
     if begins_after(day, holder) { day < result }

@@ -410,6 +410,9 @@ fn with_their_past(earlier: [Child], newer: [Child]) -> List<Child> {
       if becomes(it, child, earlier, newer) { before.has(it) }
     }
 
+    // And nobody else is, so no other child's keys are passed on.
+    prove every it in before { earlier.has(it) and it.is_same_as(child) }
+
     Child { ..child.with_rows_of(before, newer), earlier_keys: all_keys(before) }
   })
 }

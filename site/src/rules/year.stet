@@ -26,8 +26,8 @@ pub fn School.days_with(self, mark: Mark) -> List<Day> {
 pub data Year {
   names: Both<Text>,
   calendars: Both<Calendar>,
-  // The school days on which each school marked one of its own present, in order. On any other, a missing
-  // mark says nothing about a child.
+  // The school days on which each school marked one of its own present, in order. On any other, a
+  // missing mark says nothing about a child.
   taken: Both<List<Day>>,
 }
 
@@ -44,7 +44,9 @@ pub fn Year.of(schools: Both<School>) -> Year {
         == (schools.at(side).calendar.is_open(day)
           and schools.at(side).register.span.has(day)
           and any child in schools.at(side).roll {
-            any id in child.ids + child.former_ids { schools.at(side).register.has_mark(id, day, :present) }
+            any id in child.ids + child.former_ids {
+              schools.at(side).register.has_mark(id, day, :present)
+            }
           })
     }
   }
