@@ -1,5 +1,7 @@
-import test_tabs { css, open_tab }
+import test_tabs { BrowserTab, css, open_tab }
+import ./browsing { close_day, go_to, load_newer, open_day, remove_marks }
 import ./helpers { on }
+import ./sample/sample
 
 with test_tabs
 
@@ -22,6 +24,29 @@ test "the first visit lists the sample's cases, with double claims first" {
     "Same child?",
   ]
   expect tab.texts(css("[data-group=agreed] .name")) == ["Hugo Lindqvist", "Priya Nair"]
+}
+
+fn is_welcomed(tab: BrowserTab) -> Bool {
+  go_to(tab, "/")
+  tab.texts(css(".welcome")).any(it => it.starts_with("Two invented schools"))
+}
+
+test "the sample's welcome outlasts a closed day, but not a loaded file or removed marks" {
+  set_time_limit(120s)
+  tab = open_tab("/")
+  expect is_welcomed(tab)
+  close_day(tab, :first, "11-10")
+  expect is_welcomed(tab)
+  open_day(tab, :first, "11-10")
+  expect is_welcomed(tab)
+
+  if each(true, false) {
+    load_newer(tab, :first, [sample.calendar_file(:first)])
+    expect not is_welcomed(tab) and tab.count(css(".queue")) == 1
+  } else {
+    remove_marks(tab, :first)
+    expect tab.stored(:local, "records") is some(saved) and saved.contains(`"is_sample":false`)
+  }
 }
 
 test "an unknown address leads back to the cases" {

@@ -62,6 +62,21 @@ test "a child who was paid for is an open case, even if her marks go with her ro
   expect figures(tab, "Kit") == ["Open case: 0, 0, 0"]
 }
 
+test "her case then gives all her last rows and proposes nothing, and she's still listed" {
+  set_time_limit(120s)
+  spells = [stay(:first, "09-07", "09-25"), stay(:first, "11-16", "12-04", share: 50)]
+  tab = open_with([Story { ..dee(), recorded: spells }], span("09-07", "12-18"))
+  browsing.replace_marks(tab, :first, two_schools.marks_of([], :first, span("09-07", "12-18")))
+  load_newer(tab, :first, [roll_of([], :first)])
+  expect open_cases(tab) == ["Dee", "Left off the roll"]
+  expect tab.has_text(
+    css(".story"),
+    "Their last rows were: First school, Sep 7 – Sep 25, at 100%; First school, Nov 16 – Dec 4, at 50%.",
+  )
+  expect tab.texts(css(".outcome")) == ["Counted at neither school"]
+  expect listed(tab) == ["Dee"] and tab.is_visible("Last seen at First school on Fri, Dec 4.")
+}
+
 test "a roll that drops a child who was only ever marked absent leaves nothing to settle" {
   tab = open_with([Story { ..kit("12-18"), attended: [] }], span("09-07", "10-30"))
   if each(false, true) { settle(tab, "Kit") }

@@ -174,3 +174,22 @@ test "an explanation that has lapsed doesn't count again when the day he came ba
   close_day(tab, :first, "12-17")
   expect listed(tab) == ["Gil"]
 }
+
+test "a mark on a closed day ends an explanation only once the day is open, and then for good" {
+  set_time_limit(120s)
+  tab = gil().open()
+  go_to(tab, "/unconfirmed")
+  explain(tab, "Gil")
+  close_day(tab, :first, "11-10")
+  load_newer(tab, :first, ["id,date,mark\ng,2026-11-10,P"])
+  expect listed(tab).is_empty() and tab.texts(css(".explained .name")) == ["Gil"]
+
+  last_seen = "Last seen at First school on Tue, Nov 10."
+  open_day(tab, :first, "11-10")
+  expect listed(tab) == ["Gil"] and tab.is_visible(last_seen)
+  expect tab.texts(css(".unconfirmed q")) == ["The new district asked for records."]
+
+  close_day(tab, :first, "11-10")
+  tab.reload()
+  expect listed(tab) == ["Gil"] and tab.is_visible(last_seen)
+}

@@ -5,7 +5,7 @@ import ../browsing {
 import ../filing
 import ../helpers { on, span, stay }
 import ../rules/days
-import ../two_schools { Story, calendar_file }
+import ../two_schools { Story, calendar_file, marks_of, open_with, regular, roll_of }
 
 with test_tabs
 
@@ -31,6 +31,43 @@ test "the sample's own downloads load into an empty page, in any order" {
   drop(tab, :second, files[3..])
   tab.reload()
   expect tab.texts(css(".alert.success")) == ["41 pupils compared. 12 cases to settle"]
+}
+
+test "an office's own headings, tabs and marks are read, and its note is shown" {
+  set_time_limit(120s)
+  roll = [
+    "Pupil ID\tFull name\tDate of birth\tStart date\tEnd date\tNote",
+    "1\tfirst\t2010-01-01\t2026-09-07\t\t",
+    "g\tGil\t2016-03-14\t2026-09-07\t\tMoving to Leeds",
+  ].join("\n")
+  marks = marks_of([regular("Gil", "g", to: "09-24")], :first, span("09-07", "12-18"))
+    .replace("id,date,mark", "Student ID,Date,Attendance")
+  tab = open_with([], span("09-07", "12-18"))
+  load_newer(tab, :first, [roll, "{marks}\ng,2026-09-25,A\ng,2026-09-25,T"])
+
+  note: List<Text> = ["First school's roll says: Moving to Leeds"]
+  expect tab.texts(css(".outcome")) == ["Counted at First school, Sep 7 – Sep 25"]
+  expect tab.texts(css(".counts strong")) == ["15"] and tab.texts(css(".roll-note")) == note
+  expect listed(tab) == ["Gil"] and tab.texts(css(".unconfirmed .roll-note")) == note
+  expect tab.is_visible("Last seen at First school on Fri, Sep 25.")
+}
+
+test "a calendar may span 366 dates, and a birth date may be as early as 1900" {
+  tab = emptied()
+  year = "kind,from,to\nterm,2026-09-07,2027-09-07"
+  roll = "id,name,born,from,to\n1,Ann,1900-01-01,2026-09-07,"
+  drop(tab, :first, [year, roll])
+  loaded: List<Text> = ["1 pupil", "262 school days, Sep 7 – Sep 7", "Not loaded yet"]
+  expect tab.texts(css(".folder.side-first dd")) == loaded
+
+  drop(tab, :first, [
+    year.replace("2027-09-07", "2027-09-08"), roll.replace("1900-01-01", "1899-12-31"),
+  ])
+  expect tab.texts(css(".alert.danger")) == [
+    "first-0.csv wasn't loaded. The dates run from Sep 7, 2026 to Sep 8, 2027. Load one school year at a time.",
+    "first-1.csv wasn't loaded. Row 2: “1899-12-31” isn't a date written like 2026-10-09.",
+  ]
+  expect tab.texts(css(".folder.side-first dd")) == loaded
 }
 
 test "a bad file says what's wrong, and the good one beside it still loads" {
@@ -116,6 +153,32 @@ test "a child who's dropped from a newer roll stays on the list" {
   expect tab.texts(css(".unconfirmed .name"))[0] == "Isaac Mwangi"
   expect tab.texts(css(".concern"))[0]
     .ends_with("Missing from Quarry Hill's newest roll, with no leaving date.")
+}
+
+test "one question covers all that's surprising about a roll" {
+  set_time_limit(120s)
+  (ann, kit) = (regular("Ann Lee", "a"), regular("Kit", "k", to: "12-15"))
+  tab = open_with([regular("Gil", "g", to: "09-25"), kit, ann], span("09-07", "12-18"))
+  expect listed(tab) == ["Gil", "Kit"]
+
+  go_to(tab, "/files")
+  drop(tab, :first, [roll_of([regular("Kit", "k"), Story { ..ann, name: "Anne Lee" }], :first)])
+  expect tab.texts(css("dialog h2")) == ["This roll leaves out 1 child"]
+  expect tab.texts(css("dialog p")) == [
+    [
+      "The page will go on following them, and list any whom neither school is marking present.",
+      "If this is a different school, cancel and choose “Start afresh”.",
+      "This roll changes the name or birth date of 1 child:",
+      "Ann Lee (Mar 14, 2016) becomes Anne Lee (Mar 14, 2016).",
+      "If any is a different child, cancel, and give them an id of their own in the roll and the marks.",
+      "This file doesn't show that 1 child is missing:",
+      "It may be older than what it replaces, or from another year.",
+      "The counts will follow it, but Kit will stay on the unconfirmed list.",
+    ].join(" "),
+  ]
+
+  tab.click("Load it")
+  expect tab.count(css("dialog")) == 0 and listed(tab) == ["Gil", "Kit"]
 }
 
 test "a newer roll reopens only the settlement that it touches" {

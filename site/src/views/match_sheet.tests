@@ -1,8 +1,9 @@
 import test_tabs { BrowserTab, css }
 import ../browsing { drop, emptied, go_to, listed, open_case, open_cases }
-import ../helpers { stay }
+import ../filing { figures, preview }
+import ../helpers { span, stay }
 import ../rules/sides { Side }
-import ../two_schools { Story, calendar_file }
+import ../two_schools { Story, calendar_file, open_with, regular }
 
 with test_tabs
 
@@ -89,4 +90,25 @@ test "one name and id at both schools is asked about, however unlike the birth d
 
 test "namesakes with other ids and unlike birth dates aren't asked about" {
   expect open_cases(open_fays("b")) == ["Fay Lee", "Dates don't match marks"]
+}
+
+test "look-alikes are held back until they're answered for, and then have one name in a return" {
+  set_time_limit(120s)
+  joined = [stay(:second, "10-05", "12-18")]
+  katherine = Story { name: "Katherine Lee", id: "q", recorded: joined, attended: joined }
+  tab = open_with([regular("Kate Lee", "k", to: "10-02"), katherine], span("09-07", "12-18"))
+  preview(tab, "10-30")
+  expect tab.has_text(css(".held"), "2 pupils are held back.")
+  expect figures(tab, "Kate Lee") + figures(tab, "Katherine Lee")
+    == ["Open case: 0, 0, 0", "Open case: 0, 0, 0"]
+  tab.click("File the return")
+
+  go_to(tab, "/")
+  tab.click("Yes, one child")
+  expect open_cases(tab).is_empty()
+  preview(tab, "12-18")
+  expect figures(tab, "Kate Lee") == ["As on the roll: 0, 20, 20", "As on the roll: 35, 15, 50"]
+  lines = tab.texts(css(".return-lines tbody td")).chunks(7).filter(row => row[1] != "1")
+  expect lines.map(row => row[..3].join(", "))
+    == ["Kate Lee, k, First school", "Kate Lee, q, Second school"]
 }

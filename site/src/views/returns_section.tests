@@ -74,6 +74,18 @@ test "a return needs a name, and a date that's marked and isn't before the previ
   expect filed_totals(tab) == ["30", "30"]
 }
 
+test "a refusal names each school whose marks are behind, with its own first unmarked day" {
+  tab = open_with([], span("09-07", "10-09"))
+  load_newer(tab, :second, [marks_of([], :second, span("09-07", "10-16"))])
+  file_for(tab, "10-30")
+  expect refusals(tab) == [
+    "First school's marks stop before its school day on Oct 19, 2026. "
+      + "Second school's marks stop before its school day on Oct 26, 2026. "
+      + "Load newer marks, or choose an earlier date.",
+  ]
+  expect filed_totals(tab).is_empty()
+}
+
 test "a return that one tab files is allowed for in another's" {
   (one, other) = (open_with([], early()), open_tab("/funding"))
   preview(other, "10-30")
