@@ -4,7 +4,7 @@
 import test_tabs { BrowserTab, css, open_tab }
 import ./browsing { go_to, listed, load_newer, open_cases, settle }
 import ./filing { figures, filed_totals, preview }
-import ./two_schools { Story, mover, regular, roll_of }
+import ./two_schools { hal, mover, roll_of }
 
 with test_tabs
 
@@ -21,15 +21,11 @@ fn open_with_records(saved: Str) -> BrowserTab {
   tab
 }
 
-fn hal() -> Story {
-  Story { ..regular("Hal", "g", from: "11-02"), born: "2015-05-05" }
-}
-
 test "it opens with all that was decided and filed, and the wrong counts come back as cases" {
   set_time_limit(120s)
   tab = open_with_records(records.utf8_lossy())
   if each(false, true) {
-    load_newer(tab, :first, [roll_of([mover("Ann", "10-02"), hal()], :first)])
+    load_newer(tab, :first, [roll_of([mover("Ann", "10-02"), hal("11-02")], :first)])
   }
 
   expect tab.texts(css("[data-group=settled] .name")) == ["Ann", "Wes"]
@@ -50,5 +46,5 @@ test "where it lacks the dropped rows, the answers are what they were" {
   expect tab.texts(css("[data-group=settled] .name")) == ["Ann", "Kit", "Wes"]
   expect open_cases(tab) == ["Hal", "Dates don't match marks"]
   settle(tab, "Hal")
-  expect hal().funding(tab) == ["Settled | 35 | 70"]
+  expect hal("11-02").funding(tab) == ["Settled | 35 | 70"]
 }

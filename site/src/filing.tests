@@ -1,6 +1,7 @@
 // Steps that the page tests of returns share.
 import test_tabs { BrowserTab, css }
 import ./browsing { go_to }
+import ./rules/sides { Side }
 
 pub fn preview(tab: BrowserTab, month_and_day: Str, year: Int = 2026) {
   go_to(tab, "/funding")
@@ -19,6 +20,12 @@ pub fn figures(tab: BrowserTab, name: Str) -> List<Text> {
     .chunks(7)
     .filter(row => row[0] == name)
     .map(row => "{row[3]}: {row[4..].join(", ")}")
+}
+
+// The days, adjustment and total of each school's own pupil, in the next return.
+pub fn next_return(tab: BrowserTab, count_date: Str, year: Int = 2026) -> List<Text> {
+  preview(tab, count_date, year: year)
+  Side.all.flat_map(side => figures(tab, side.name)).map(it => it.trim_prefix("As on the roll: "))
 }
 
 // Each school's total in each filed return.

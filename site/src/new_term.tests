@@ -1,7 +1,7 @@
 // What becomes of the days that returns have covered when a newer calendar is loaded.
 import test_tabs { BrowserTab, css, open_tab }
 import ./browsing { drop, go_to, listed, load_newer, remove_marks, settle }
-import ./filing { figures, file_for, filed_totals, preview }
+import ./filing { figures, file_for, filed_totals, next_return, preview }
 import ./helpers { span }
 import ./rules/sides { Side }
 import ./two_schools { add_marks, calendar_file, gil, marks_of, mover, open_with, regular, roll_of }
@@ -36,12 +36,6 @@ fn leaving_out(count: Int, side: Side) -> Text {
 fn first_calendar(tab: BrowserTab) -> Text {
   go_to(tab, "/files")
   tab.texts(css(".folder.side-first dd"))[1]
-}
-
-// The days, adjustment and total of each school's own pupil, in the next return.
-fn next_return(tab: BrowserTab, count_date: Str, year: Int = 2026) -> List<Text> {
-  preview(tab, count_date, year: year)
-  Side.all.flat_map(side => figures(tab, side.name)).map(it => it.trim_prefix("As on the roll: "))
 }
 
 fn all_saved(tab: BrowserTab) -> List<Text?> {

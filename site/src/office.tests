@@ -6,7 +6,7 @@ import ./two_schools { Story, mover }
 
 with test_tabs
 
-fn stopped_attending() -> Story {
+fn gone_since_september() -> Story {
   Story {
     name: "Ann",
     recorded: [stay(:first, "09-07", "12-18")],
@@ -22,7 +22,7 @@ fn corrected_roll() -> Text {
 }
 
 test "a child who was settled as gone, and comes back, is a case again" {
-  var ann = stopped_attending()
+  var ann = gone_since_september()
   tab = ann.open()
   tab.click("Settle")
   expect ann.funding(tab) == ["Settled | 70 | 15"]
@@ -102,7 +102,7 @@ test "a settlement is remembered while the rolls agree with it, even if a correc
 }
 
 test "a settled child who turns up on the other school's roll is a case again" {
-  tab = stopped_attending().open()
+  tab = gone_since_september().open()
   tab.click("Settle")
   moved = mover("Ann", "10-02").attended
   ann = Story { name: "Ann", recorded: moved, attended: moved }
@@ -119,7 +119,7 @@ test "a settled child who turns up on the other school's roll is a case again" {
 }
 
 test "a settled child whose name is corrected, and then put back, is a case again each time" {
-  ann = stopped_attending()
+  ann = gone_since_september()
   tab = ann.open()
   tab.click("Settle")
   anne = Story { ..ann, name: "Anne", attended: ann.recorded }
@@ -138,7 +138,7 @@ test "a settled child whose name is corrected, and then put back, is a case agai
 }
 
 test "two children who were settled apart, and turn out to be one, show both settlements" {
-  tab = stopped_attending().open()
+  tab = gone_since_september().open()
   tab.click("Settle")
   joined = stay(:second, "10-05", "12-18")
   nan = Story { name: "Nan", recorded: [joined], attended: [stay(:second, "11-02", "12-18")] }
@@ -156,7 +156,7 @@ test "two children who were settled apart, and turn out to be one, show both set
 }
 
 test "a case that newer files brought back is open again if its new settlement is reopened" {
-  ann = stopped_attending()
+  ann = gone_since_september()
   tab = ann.open()
   tab.click("Settle")
   load_newer(tab, :first, [Story { ..ann, attended: ann.recorded }.marks_file(:first)])

@@ -3,15 +3,12 @@ import test_tabs { BrowserTab, css }
 import ./browsing { go_to, listed, load_newer, open_cases, settle, warnings }
 import ./filing { figures, file_for, preview }
 import ./helpers { span }
-import ./two_schools { Story, add_marks, early, late, open_with, regular, roll_of }
+import ./two_schools { Story, add_marks, early, hal, late, open_with, regular, roll_of }
 
 with test_tabs
 
-fn gil() -> Story { regular("Gil", "g", to: "09-25") }
-
-fn hal(from: Str) -> Story {
-  Story { ..regular("Hal", "g", from: from), born: "2015-05-05" }
-}
+// Unlike `two_schools.gil`, he has a leaving date.
+fn withdrawn_gil() -> Story { regular("Gil", "g", to: "09-25") }
 
 fn load_roll(tab: BrowserTab, stories: [Story]) {
   load_newer(tab, :first, [roll_of(stories, :first)])
@@ -27,7 +24,7 @@ type Meanwhile = nothing | gil_is_dropped | hals_marks
 
 test "a leaver keeps his days when a newcomer is given his id" {
   set_time_limit(120s)
-  tab = open_with([gil()], early())
+  tab = open_with([withdrawn_gil()], early())
   file_for(tab, "10-30")
   meanwhile = each(Meanwhile.all)
   if meanwhile == :gil_is_dropped { load_roll(tab, []) }
@@ -40,7 +37,7 @@ test "a leaver keeps his days when a newcomer is given his id" {
   expect tab.is_visible("Last seen at First school on Fri, Sep 25.")
   expect hal("11-02").funding(tab) == ["As on the roll | 35 | 35"]
   settle(tab, "Gil")
-  expect gil().funding(tab) == ["Settled | 0 | 15"]
+  expect withdrawn_gil().funding(tab) == ["Settled | 0 | 15"]
   preview(tab, "12-18")
   expect figures(tab, "Gil") + figures(tab, "Hal")
     == ["Settled: 0, 0, 0", "As on the roll: 35, 0, 35"]
@@ -48,7 +45,7 @@ test "a leaver keeps his days when a newcomer is given his id" {
 
 test "so does a child who has come back under another id" {
   back = regular("Gil", "g2", from: "11-02")
-  tab = open_with([gil()], early())
+  tab = open_with([withdrawn_gil()], early())
   load_roll(tab, [back])
   load_roll(tab, [back, hal("11-30")])
   add_marks(tab, [back, hal("11-30")], late())
@@ -95,12 +92,12 @@ test "a leaver whose marks can't be told from her twin's is an open case" {
 }
 
 test "an older roll that's loaded again takes none of the newcomer's marks" {
-  tab = open_with([gil()], early())
+  tab = open_with([withdrawn_gil()], early())
   load_roll(tab, [hal("11-02")])
   add_marks(tab, [hal("11-02")], late())
-  load_roll(tab, [gil()])
+  load_roll(tab, [withdrawn_gil()])
   tab.reload()
-  expect gil().funding(tab) == ["As on the roll | 15 | 15"] and open_names(tab) == ["Hal"]
+  expect withdrawn_gil().funding(tab) == ["As on the roll | 15 | 15"] and open_names(tab) == ["Hal"]
   settle(tab, "Hal")
   expect hal("11-02").funding(tab) == ["Settled | 0 | 35"]
 }

@@ -4,18 +4,11 @@ import ./browsing {
   ask_to_close, choose, close_day, drop, explain, go_to, listed, load_newer, open_cases, open_day,
   school_days, settle, warnings,
 }
-import ./filing { downloaded, figures, file_for, filed_totals, preview }
+import ./filing { downloaded, file_for, filed_totals, next_return }
 import ./helpers { span, stay }
-import ./rules/sides { Side }
 import ./two_schools { Story, calendar_file, early, gil, marks_of, mover, open_with }
 
 with test_tabs
-
-// The days, adjustment and total of each school's own pupil, in the next return.
-fn next_return(tab: BrowserTab, count_date: Str) -> List<Text> {
-  preview(tab, count_date)
-  Side.all.flat_map(side => figures(tab, side.name)).map(it => it.trim_prefix("As on the roll: "))
-}
 
 test "a return needs no marks for a closed day" {
   set_time_limit(120s)

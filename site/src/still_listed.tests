@@ -15,7 +15,7 @@ fn ann(enrolled: [Stay]) -> Story {
 
 fn leaver() -> Story { ann([stay(:first, "09-07", "10-02")]) }
 
-fn stopped_attending() -> Story {
+fn never_withdrawn() -> Story {
   Story { ..leaver(), recorded: [stay(:first, "09-07", "12-18")] }
 }
 
@@ -109,7 +109,7 @@ fn downloaded(tab: BrowserTab) -> List<Text> {
 }
 
 test "older marks leave a child on the list, where she can be explained" {
-  gone = Story { ..stopped_attending(), attended: [stay(:first, "09-07", "09-25")] }
+  gone = Story { ..never_withdrawn(), attended: [stay(:first, "09-07", "09-25")] }
   tab = gone.open()
   expect listed(tab) == ["Ann Lee"]
   replace_marks(tab, :first, Story { ..gone, marks_end: "09-30" }.marks_file(:first))
@@ -140,7 +140,7 @@ test "a reopened roll leaves a child on the list, until he's marked present agai
 }
 
 test "the clerk is warned of marks that hide a departure, and can keep the ones that show it" {
-  tab = stopped_attending().open()
+  tab = never_withdrawn().open()
   go_to(tab, "/files")
   drop(tab, :first, [NextFile.days_unmarked.file()])
   expect tab.is_visible("This file doesn't show that 1 child is missing")
@@ -170,7 +170,7 @@ fn NextFile.file(self) -> Text {
       absences = span("10-05", "12-18").days().map(day => "\n1,{days.date(day)},A")
       "id,date,mark\n1,2026-10-02,P{absences.join("")}"
     }
-    :roll_reopened => stopped_attending().roll_file(:first)
+    :roll_reopened => never_withdrawn().roll_file(:first)
     :shorter_term => "kind,from,to\nterm,2026-09-07,2026-10-02"
   }
 }
@@ -179,7 +179,7 @@ test "whatever file is loaded, a child stays listed until she's seen" {
   set_time_limit(120s)
   next = each(NextFile.all)
   withdrawn = Story { ..leaver(), marks_end: "10-09" }
-  tab = (if next == :roll_reopened { withdrawn } else { stopped_attending() }).open()
+  tab = (if next == :roll_reopened { withdrawn } else { never_withdrawn() }).open()
   go_to(tab, "/files")
   drop(tab, :first, [next.file()])
   was_asked = tab.is_visible("Load it")
@@ -190,7 +190,7 @@ test "whatever file is loaded, a child stays listed until she's seen" {
 }
 
 test "while the schools can't be compared, a listed child is still shown and can be explained" {
-  tab = stopped_attending().open()
+  tab = never_withdrawn().open()
   replace_marks(tab, :first, NextFile.last_years.file())
   tab.reload()
   expect listed(tab) == ["Ann Lee"] and tab.texts(css(".unseen strong")) == ["?"]
@@ -207,10 +207,10 @@ test "while the schools can't be compared, a listed child is still shown and can
 }
 
 test "a child stays listed when both schools' marks are removed, and a roll is then loaded" {
-  tab = stopped_attending().open()
+  tab = never_withdrawn().open()
   remove_marks(tab, :first)
   remove_marks(tab, :second)
-  load_newer(tab, :first, [stopped_attending().roll_file(:first)])
+  load_newer(tab, :first, [never_withdrawn().roll_file(:first)])
   tab.reload()
   expect reasons(tab) == ["Last seen at First school on Fri, Oct 2. {not_shown}"]
 }
@@ -224,7 +224,7 @@ test "removing the marks that showed a child again doesn't bring back her explan
 }
 
 test "erasing everything forgets who was listed" {
-  tab = stopped_attending().open()
+  tab = never_withdrawn().open()
   replace_marks(tab, :first, NextFile.older_marks.file())
   go_to(tab, "/files")
   tab.click(each("Start afresh", "Restore the sample"))

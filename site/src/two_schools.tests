@@ -2,8 +2,10 @@
 // September 7 to December 18, which is 70 school days, and each has a pupil who's always present.
 import test_tabs { BrowserTab, css }
 import ./browsing { drop, emptied, go_to, load_newer }
+import ./files/reading
 import ./helpers { on, span, stay }
 import ./rules/days { Span }
+import ./rules/records { Records }
 import ./rules/sides { Side }
 import ./rules/stays { Stay }
 
@@ -31,6 +33,11 @@ pub fn mover(name: Str, last_at_first: Str) -> Story {
 pub fn gil() -> Story {
   recorded = [stay(:first, "09-07", "12-18")]
   Story { name: "Gil", id: "g", recorded, attended: [stay(:first, "09-07", "09-25")] }
+}
+
+// A newcomer who has been given Gil's id.
+pub fn hal(from: Str) -> Story {
+  Story { ..regular("Hal", "g", from: from), born: "2015-05-05" }
 }
 
 // A full-time pupil at the first school, who's present on every day that the roll gives.
@@ -81,6 +88,27 @@ pub fn Story.marks_file(self, side: Side) -> Text {
   marks_of([self], side, span("09-07", @marks_end))
 }
 
+// A school's calendar, roll and marks.
+pub fn three_files(stories: [Story], side: Side, marked: Span) -> List<Text> {
+  [calendar_file(side), roll_of(stories, side), marks_of(stories, side, marked)]
+}
+
+pub fn Story.files(self, side: Side) -> List<Text> {
+  three_files([self], side, span("09-07", @marks_end))
+}
+
+// Loads a school's files with no page, and so without listing anyone.
+pub fn load_into(edit files: Records, side: Side, texts: [Text]) {
+  for text in texts { files.folders.at(side).load(reading.read(text)) }
+}
+
+// The records that each school's files make.
+pub fn records_of(texts_for: fn(Side) -> List<Text>) -> Records {
+  var files = Records.empty()
+  for side in Side.all { load_into(edit files, side, texts_for(side)) }
+  files
+}
+
 // Each of these has 35 school days at either school.
 pub fn early() -> Span { span("09-07", "10-30") }
 pub fn late() -> Span { span("11-02", "12-18") }
@@ -88,10 +116,7 @@ pub fn late() -> Span { span("11-02", "12-18") }
 // Loads the children's files into an empty page, with the marks for those dates.
 pub fn open_with(stories: [Story], marked: Span) -> BrowserTab {
   tab = emptied()
-  for side in Side.all {
-    drop(tab, side, [calendar_file(side), roll_of(stories, side), marks_of(stories, side, marked)])
-  }
-
+  for side in Side.all { drop(tab, side, three_files(stories, side, marked)) }
   go_to(tab, "/")
   tab
 }

@@ -3,7 +3,7 @@ import ./records { Records }
 import ./sides { Both, Side }
 import ../files/reading
 import ../helpers { fall_calendar, on, span }
-import ../two_schools { calendar_file, marks_of, mover, regular, roll_of }
+import ../two_schools { calendar_file, mover, records_of, regular, roll_of }
 import ./cases
 import ./funding
 import ./checks
@@ -70,22 +70,7 @@ fn with_holidays(file: Str, dates: [Date]) -> Text {
   file + dates.map(it => "\nholiday,2026-{it.day},").join("")
 }
 
-fn files_with(calendars: Both<Text>) -> Records {
-  var files = Records.empty()
-  for side in Side.all {
-    files.load(side, reading.read(calendars.at(side)), [], none)
-    load_roll_and_marks(edit files, side)
-  }
-
-  files
-}
-
-fn load_roll_and_marks(edit files: Records, side: Side) {
-  ben = [mover("Ben", "10-02")]
-  for file in [roll_of(ben, side), marks_of(ben, side, span("09-07", "12-18"))] {
-    files.load(side, reading.read(file), [], none)
-  }
-}
+fn bens_roll_and_marks(side: Side) -> List<Text> { mover("Ben", "10-02").files(side)[1..] }
 
 // The cases, each school's lines of funding, and the warnings about its files.
 fn outcome(files: Records) -> (List<cases.Case>, List<funding.Line>, List<Text>) {
@@ -99,7 +84,7 @@ test "closed days give the same as holidays that are written into each newer cal
 ) {
   set_time_limit(120s)
   var from_office = sides.both(calendar_file), shut = Both<List<Date>> { first: [], second: [] }
-  var files = files_with(from_office)
+  var files = records_of(side => [from_office.at(side)] + bens_roll_and_marks(side))
   for (side, step) in steps {
     match step {
       :close(date) => {
@@ -123,11 +108,14 @@ test "closed days give the same as holidays that are written into each newer cal
       }
       :newer_roll_and_marks => {
         files.remove_marks(side, [])
-        load_roll_and_marks(edit files, side)
+        for file in bens_roll_and_marks(side) { files.load(side, reading.read(file), [], none) }
       }
     }
   }
 
-  by_hand = files_with(sides.both(side => with_holidays(from_office.at(side), shut.at(side))))
+  by_hand = records_of(side => {
+    [with_holidays(from_office.at(side), shut.at(side))] + bens_roll_and_marks(side)
+  })
+
   expect outcome(files) == outcome(by_hand)
 }

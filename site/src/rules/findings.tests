@@ -4,7 +4,7 @@ import ./sides { Both, Side }
 import ./stays { Stay }
 import ../files/reading
 import ../helpers { Sketch, on, stay }
-import ../two_schools { Story, calendar_file }
+import ../two_schools { Story, calendar_file, load_into, records_of }
 
 table Start | day: Str {
   september | "09-07"
@@ -70,15 +70,9 @@ test "whatever files are loaded, a child stays listed until she's seen on a late
   steps: List<(Side, NextFile)>,
 ) {
   set_time_limit(120s)
-  var files = Records.empty(), present = Both<List<Day>> { first: [], second: [] }
-  for side in Side.all {
-    story = ann(Spell { from: :september, to: :october }, :first)
-    present.at(side) = anns_days(story.marks_file(side))
-    for file in [calendar_file(side), story.roll_file(side), story.marks_file(side)] {
-      files.folders.at(side).load(reading.read(file))
-    }
-  }
-
+  story = ann(Spell { from: :september, to: :october }, :first)
+  var files = records_of(side => story.files(side))
+  var present = sides.both(side => anns_days(story.marks_file(side)))
   var before = Findings.of(files, []).departed
   expect before.size == 1
   for (side, next) in steps {
@@ -150,37 +144,21 @@ test "absences that are entered for one pupil change nothing for another" (
   away: List<DayOfTerm>,
 ) {
   set_time_limit(120s)
-  var files = Records.empty()
-  for it in Side.all {
-    texts = [
-      calendar_file(it),
-      ann(enrolled.at(it), it).roll_file(it),
-      NextFile.marks(attended.at(it), marks_end.at(it)).text(it),
-    ]
-    for text in texts { files.folders.at(it).load(reading.read(text)) }
-  }
+  var files = records_of(it => [
+    calendar_file(it),
+    ann(enrolled.at(it), it).roll_file(it),
+    NextFile.marks(attended.at(it), marks_end.at(it)).text(it),
+  ])
 
   before = others(side, files)
   marks = NextFile.marks(attended.at(side), marks_end.at(side)).text(side)
   absences = away.map(it => "\n1,{days.date(on("09-01") + it)},excused").join("")
-  files.folders.at(side).load(reading.read(marks + absences))
+  load_into(edit files, side, [marks + absences])
   expect others(side, files) == before
 }
 
-fn files_of(story: Story, marks_end: Both<End>) -> Records {
-  var files = Records.empty()
-  for side in Side.all {
-    marks = Story { ..story, marks_end: marks_end.at(side).day }.marks_file(side)
-    for text in [calendar_file(side), story.roll_file(side), marks] {
-      files.folders.at(side).load(reading.read(text))
-    }
-  }
-
-  files
-}
-
 fn without_ann(take files: Records, side: Side) -> Records {
-  files.folders.at(side).load(reading.read(ann(none, side).roll_file(side)))
+  load_into(edit files, side, [ann(none, side).roll_file(side)])
   files
 }
 
@@ -202,7 +180,7 @@ test "a child who's left out is proposed what her rows would give, while she was
   })
 
   story = Story { name: "Ann Lee", recorded, attended: seen.map(it => it.stay()) }
-  var files = files_of(story, marks_end)
+  var files = records_of(it => Story { ..story, marks_end: marks_end.at(it).day }.files(it))
   if is_off_both { files = without_ann(files, side.other()) }
   before = anns_case(files) else panic("she's on the roll")
   after = anns_case(without_ann(files, side)) else panic("she's still followed")

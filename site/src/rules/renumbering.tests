@@ -1,36 +1,23 @@
 // Three children and three ids in one week, so that ids change hands and rows meet on the very day.
 import ./cases
+import ./drawn_rolls { Id, Weekday, loadable }
 import ./findings { Findings }
 import ./records { Records }
-import ./sides { Side }
 import ../files/reading
 import ../helpers { on }
+import ../two_schools { load_into, records_of }
 
-type Id = a | b | c
 type Who = dee | eli | fay
-type Weekday = Int where 0 <= it <= 4
-
-data Row { who: Who, id: Id, from: Weekday, length: Weekday? }
+type Row = drawn_rolls.Row<Who>
 type Marks = List<(Id, Weekday, Mark)>
 type NextFile = roll(List<Row>) | marks(Marks)
 
 fn date(day: Int) -> Text { "{days.date(on("09-07") + day)}" }
 
-// A roll that gives one id to two children is refused, so the first to have it keeps it.
-fn loadable(rows: [Row]) -> List<Row> {
-  rows.filter(row => rows.first_where(it => it.id == row.id)?.who == row.who)
-}
-
-// Zed is on every roll, and is present all week.
+// Zed is present all week.
 fn NextFile.text(self) -> Text {
   match self {
-    :roll(rows) => "id,name,born,from,to\nz,Zed,2010-01-01,2026-09-07,"
-      + loadable(rows)
-        .map(row => {
-          end = row.length.map(it => date(row.from + it)) else ""
-          "\n{row.id.name},{row.who.name},201{Int(row.who) + 1}-01-01,{date(row.from)},{end}"
-        })
-        .join("")
+    :roll(rows) => drawn_rolls.roll_file(rows, who => "{who.name},201{Int(who) + 1}-01-01")
     :marks(marks) => "id,date,mark"
       + List.filled_by(5, day => "\nz,{date(day)},P").join("")
       + marks.map(((id, day, mark)) => "\n{id.name},{date(day)},{mark.name}").join("")
@@ -38,15 +25,9 @@ fn NextFile.text(self) -> Text {
 }
 
 fn after(steps: [NextFile]) -> Records {
-  var files = Records.empty()
-  for side in Side.all {
-    files.folders.at(side).load(reading.read("kind,from,to\nterm,2026-09-07,2026-09-11"))
-    for it in [NextFile.roll([]), :marks([])] {
-      files.folders.at(side).load(reading.read(it.text()))
-    }
-  }
-
-  for step in steps { files.folders.first.load(reading.read(step.text())) }
+  week = "kind,from,to\nterm,2026-09-07,2026-09-11"
+  var files = records_of(_ => [week, NextFile.roll([]).text(), NextFile.marks([]).text()])
+  load_into(edit files, :first, steps.map(step => step.text()))
   files
 }
 

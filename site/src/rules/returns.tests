@@ -6,7 +6,7 @@ import ./records { Records }
 import ./settlements { Settlement }
 import ../files/reading
 import ../helpers { on, span, stay }
-import ../two_schools { Story, calendar_file, marks_of, regular, roll_of }
+import ../two_schools { Story, calendar_file, marks_of, records_of, regular, roll_of, three_files }
 
 // What a clerk has loaded, decided and filed.
 data Desk {
@@ -21,14 +21,7 @@ fn Desk.load(edit self, side: Side, file: Str) {
 }
 
 fn desk_with(stories: [Story], marks_end: Str = "12-18") -> Desk {
-  var desk = Desk { files: Records.empty() }
-  for side in Side.all {
-    desk.load(side, calendar_file(side))
-    desk.load(side, roll_of(stories, side))
-    desk.load(side, marks_of(stories, side, span("09-07", marks_end)))
-  }
-
-  desk
+  Desk { files: records_of(side => three_files(stories, side, span("09-07", marks_end))) }
 }
 
 fn Desk.compared(self) -> Comparison { comparison.compare(@files.schools(), @answers) }

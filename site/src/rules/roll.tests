@@ -1,3 +1,4 @@
+import ./drawn_rolls { Id, loadable }
 import ../files/reading
 import ../helpers { on, span, stay }
 
@@ -100,31 +101,12 @@ test "a child whose name is corrected as they come back keeps their earlier row"
   expect merged.map(it => (it.name, it.enrollments)) == [("Anne Lee", [left, back])]
 }
 
-// Few ids and dates are drawn, so that ids change hands, and rows meet on the very day.
-type Id = a | b | c
 type Who = dee | eli
-type Offset = Int where 0 <= it <= 4
-data Row { who: Who, id: Id, from: Offset, length: Offset? }
-
-fn Row.dates(self) -> (Day, Day?) {
-  from = on("09-07") + @from
-  (from, @length.map(it => from + it))
-}
-
-// A roll that gives one id to two children is refused, so the first to have it keeps it.
-fn loadable(rows: [Row]) -> List<Row> {
-  rows.filter(row => rows.first_where(it => it.id == row.id)?.who == row.who)
-}
+type Row = drawn_rolls.Row<Who>
 
 fn read_roll(rows: [Row], name_and_birth: fn(Who) -> Text) -> List<Child> {
-  var file = "id,name,born,from,to\nz,Zed,2010-01-01,2026-09-07,"
-  for row in rows {
-    (from, to) = row.dates()
-    end = to.map(day => "{days.date(day)}") else ""
-    file.add("\n{row.id.name},{name_and_birth(row.who)},{days.date(from)},{end}")
-  }
-
-  :roll(children) = reading.read(file) else panic("that's a roll")
+  :roll(children) =
+    reading.read(drawn_rolls.roll_file(rows, name_and_birth)) else panic("that's a roll")
   children
 }
 
@@ -176,7 +158,7 @@ test "loading the same roll twice is the same as loading it once" (
 ) {
   var merged = List<Child>()
   for (rows, dee, eli) in rolls {
-    newer = read_roll(loadable(rows), who => if who == :dee { dee.cells } else { eli.cells })
+    newer = read_roll(rows, who => if who == :dee { dee.cells } else { eli.cells })
     merged = updated(merged, newer)
     expect updated(merged, newer) == merged
   }
@@ -202,7 +184,7 @@ test "a name's case, accents and word order never change what a roll makes of a 
   var plain = List<Child>(), respelled = List<Child>()
   for (rows, dee, eli, spelling) in rolls {
     [one, other] = [Spelling.plain, spelling].map(it => {
-      read_roll(loadable(rows), who => (if who == :dee { dee } else { eli }).spelled(it))
+      read_roll(rows, who => (if who == :dee { dee } else { eli }).spelled(it))
     }) else panic("there are two")
 
     expect corrections(respelled, other).size == corrections(plain, one).size

@@ -2,9 +2,8 @@ import ./comparison
 import ./pairing { Answer }
 import ./records { Records }
 import ./sides { Both }
-import ../files/reading
 import ../helpers { stay }
-import ../two_schools { Story, calendar_file }
+import ../two_schools { Story, load_into, records_of }
 
 // The first two look alike, so the clerk is asked about them.
 table Spelling | written: Str {
@@ -29,14 +28,12 @@ fn Move.stay_at(self, side: Side) -> Stay {
 // The clerk may then say that look-alikes are one child, and may settle her case at that school.
 data Round { side: Side, spelling: Spelling, move: Move?, pairs: Bool, settles: Move? }
 
-fn send(edit files: Records, side: Side, spelling: Spelling, move: Move?) {
+fn child_with(spelling: Spelling, move: Move?, side: Side) -> Story {
   enrolled: List<Stay> = if move is some(it) { [it.stay_at(side)] } else { [] }
-  story = Story { name: spelling.written, recorded: enrolled, attended: enrolled }
-  files.folders.at(side).register = none
-  for file in [calendar_file(side), story.roll_file(side), story.marks_file(side)] {
-    files.folders.at(side).load(reading.read(file))
-  }
+  Story { name: spelling.written, recorded: enrolled, attended: enrolled }
 }
+
+fn before_she_came() -> Records { records_of(side => child_with(:ann, none, side).files(side)) }
 
 fn case_at(side: Side, all_cases: [Case]) -> Case? {
   all_cases.first_where(it => it.pupil.records.at(side) is some(child) and child.ids.has("2"))
@@ -46,12 +43,13 @@ test "whatever files arrive, a school is funded for what was last settled, or th
   rounds: List<Round>,
 ) {
   set_time_limit(120s)
-  var files = Records.empty(), answers = List<Answer>(), decided = Settlements()
+  var files = before_she_came(), answers = List<Answer>(), decided = Settlements()
   var approved = Both<Plan?> { first: none, second: none }
-  for side in Side.all { send(edit files, side, :ann, none) }
 
   for round in rounds {
-    send(edit files, round.side, round.spelling, round.move)
+    files.folders.at(round.side).register = none
+    story = child_with(round.spelling, round.move, round.side)
+    load_into(edit files, round.side, story.files(round.side))
     if round.pairs {
       for found in comparison.compare(files.schools(), answers).matches {
         answers.push(Answer { keys: found.question.keys(), is_same: true })
@@ -101,15 +99,14 @@ fn send_roll(edit files: Records, side: Side, entries: [Entry]) {
     file.add("\n{entry.who.name},{entry.spelling.written},2016-03-14,{dates}")
   }
 
-  files.folders.at(side).load(reading.read(file))
+  load_into(edit files, side, [file])
 }
 
 type Step = roll(Side, List<Entry>) | answer(is_same: Bool) | settle(at: u8, Move) | reopen(at: u8)
 
 // Takes the steps, and expects each decision to change the standing of that pupil alone.
 fn decide_one_by_one(steps: [Step]) {
-  var files = Records.empty(), answers = List<Answer>(), decided = Settlements()
-  for side in Side.all { send(edit files, side, :ann, none) }
+  var files = before_she_came(), answers = List<Answer>(), decided = Settlements()
   for step in steps {
     compared = comparison.compare(files.schools(), answers)
     triplets = compared.cases.filter(it => not it.pupil.ids().has("1"))

@@ -3,7 +3,7 @@ import ../browsing { drop, emptied, go_to, listed, open_case, open_cases }
 import ../filing { figures, preview }
 import ../helpers { span, stay }
 import ../rules/sides { Side }
-import ../two_schools { Story, calendar_file, open_with, regular }
+import ../two_schools { Story, open_with, regular }
 
 with test_tabs
 
@@ -61,7 +61,7 @@ fn open_fays(second_id: Str) -> BrowserTab {
   tab = emptied()
   for side in Side.all {
     story = fay(side, id: if side == :first { "a" } else { second_id })
-    drop(tab, side, [calendar_file(side), story.roll_file(side), story.marks_file(side)])
+    drop(tab, side, story.files(side))
   }
 
   go_to(tab, "/")
