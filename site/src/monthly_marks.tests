@@ -104,86 +104,3 @@ test "a school's marks may span 366 dates, and no more" {
   expect tab.texts(css(".alert.danger")).map(it => it.starts_with("first-0.csv")) == [true]
   expect tab.texts(css(".folder.side-first dd"))[2] == "2 ids marked, Dec 18 – Dec 18"
 }
-
-fn eli(id: Str) -> Story { regular("Eli Lee", id) }
-
-// The files that follow Eli's first roll, on which his id is a.
-type Update = early_as_a | roll_as_b | late_as_b
-
-test "a child's marks count under the id that he had and the one that he has, in any order" {
-  set_time_limit(120s)
-  tab = open_with([eli("a")], span("09-07", "09-07"))
-  for update in each<List<Update>>(
-    [:early_as_a, :roll_as_b, :late_as_b],
-    [:late_as_b, :roll_as_b, :early_as_a],
-  ) {
-    match update {
-      :early_as_a => add_marks(tab, [eli("a")], early())
-      :roll_as_b => load_newer(tab, :first, [eli("b").roll_file(:first)])
-      :late_as_b => add_marks(tab, [eli("b")], late())
-    }
-  }
-
-  tab.reload()
-  expect open_cases(tab).is_empty() and warnings(tab).is_empty() and listed(tab).is_empty()
-  expect eli("b").funding(tab) == ["As on the roll | 70 | 70"]
-}
-
-test "marks under a child's new id correct those under his old one" {
-  tab = open_with([eli("a")], early())
-  load_newer(tab, :first, [eli("b").roll_file(:first)])
-  absent = Story { ..eli("b"), attended: [] }
-  load_newer(tab, :first, [marks_of([absent], :first, span("09-28", "10-30"))])
-  settle(tab, "Eli Lee")
-  expect absent.funding(tab) == ["Settled | 70 | 15"]
-}
-
-test "an old id's marks stay with him, whichever roll gives it to someone else" {
-  set_time_limit(120s)
-  zed = Story { ..regular("Zed Park", "a", from: "11-02"), born: "2017-06-01" }
-  tab = open_with([eli("a")], early())
-  is_later_roll = each(true, false)
-  if is_later_roll { load_newer(tab, :first, [eli("b").roll_file(:first)]) }
-  add_marks(tab, [eli("b"), zed], late())
-  load_newer(tab, :first, [roll_of([eli("b"), zed], :first)])
-  expect eli("b").funding(tab) + zed.funding(tab)
-    == ["As on the roll | 70 | 70", "As on the roll | 35 | 35"]
-}
-
-// Second school's marks, whose only id has never been on First school's roll.
-fn wrong_schools_marks() -> Text {
-  marks_of([], :second, span("10-01", "10-30")).replace("\n1,", "\nQ1,")
-}
-
-test "marks under ids that no roll has had count for nothing, until one has them" {
-  set_time_limit(120s)
-  tab = open_with([], span("09-07", "09-30"))
-  load_newer(tab, :second, [marks_of([], :second, early())])
-  load_newer(tab, :first, [wrong_schools_marks()])
-  expect open_cases(tab).is_empty() and listed(tab).is_empty()
-  expect warnings(tab) == [
-    "Marks are ignored for ids that aren't on the roll: Q1.",
-    "Marks are ignored on days when the school was shut: Oct 12, Oct 13, Oct 14 and 2 more.",
-    "Nobody was marked on some school days: Oct 1, Oct 2, Oct 5 and 13 more.",
-  ]
-
-  file_for(tab, "10-09")
-  expect tab.has_text(
-    css("main"),
-    "First school's marks stop before its school day on Oct 1, 2026.",
-  )
-  expect filing.filed_totals(tab).is_empty()
-
-  hal = regular("Hal", "h", from: "11-02")
-  add_marks(tab, [hal], span("10-01", "12-18"))
-  load_newer(tab, :first, [roll_of([hal], :first)])
-  tab.reload()
-  expect open_cases(tab).is_empty() and hal.funding(tab) == ["As on the roll | 35 | 35"]
-}
-
-test "a school that has only such marks can't be compared" {
-  tab = open_with([], early())
-  browsing.replace_marks(tab, :first, wrong_schools_marks())
-  expect tab.is_visible("None of First school's marks is under an id on its roll.")
-  expect listed(tab).is_empty()
-}

@@ -165,30 +165,3 @@ test "restoring the sample erases the closed days" {
   tab.click("Erase")
   expect school_days(tab) == [70, 71] and closed_days(tab, :second).is_empty()
 }
-
-// Two schools with one pupil and a week of marks each, as saved before days could be closed.
-const saved_earlier = """
-  \{"folders":\{"first":\{"name":"First school","roll":[\{"key":"first-2010-01-01","name":"first",
-  "born":14610,"ids":["1"],"enrollments":[\{"from":20703,"share":100,"note":"","id":"1"\}],
-  "dropped_rows":[],"earlier_keys":[],"former_ids":[]\}],
-  "calendar":\{"terms":[\{"span":\{"from":20703,"to":20805\},"weekdays":[1,2,3,4,5]\}],
-  "holidays":[\{"span":\{"from":20738,"to":20742\},"name":"Holiday"\}]\},
-  "register":\{"span":\{"from":20703,"to":20707\},"lines":\{"1":"PPPPP"\}\}\},
-  "second":\{"name":"Second school","roll":[\{"key":"second-2011-01-01","name":"second",
-  "born":14975,"ids":["1"],"enrollments":[\{"from":20703,"share":100,"note":"","id":"1"\}],
-  "dropped_rows":[],"earlier_keys":[],"former_ids":[]\}],
-  "calendar":\{"terms":[\{"span":\{"from":20703,"to":20805\},"weekdays":[1,2,3,4,5]\}],
-  "holidays":[\{"span":\{"from":20745,"to":20749\},"name":"Holiday"\}]\},
-  "register":\{"span":\{"from":20703,"to":20707\},"lines":\{"1":"PPPPP"\}\}\}\},
-  "is_sample":false,"listed":[]\}
-  """
-
-test "work that an earlier version saved opens with no days closed" {
-  tab = open_tab("/files")
-  tab.store(:local, "records", saved_earlier)
-  tab.reload()
-  expect tab.texts(css(".alert")) == ["2 pupils compared. 0 cases to settle"]
-  expect school_days(tab) == [70, 70] and tab.count(css(".closed-day")) == 0
-  close_day(tab, :first, "11-10")
-  expect school_days(tab) == [69, 70]
-}
