@@ -48,12 +48,12 @@ pub fn Sketch.stay(self) -> Stay {
   }
 }
 
-// Both schools took attendance on every school day.
+// Every school day is a marked day, at both schools.
 pub fn fall() -> Year {
   Year {
     names: Both { first: "Ash", second: "Beech" },
     calendars: calendars(),
-    taken: sides.both(side => calendars().at(side).school_days(span("09-07", "11-27"))),
+    marked_days: sides.both(side => calendars().at(side).school_days(span("09-07", "11-27"))),
   }
 }
 
@@ -73,7 +73,7 @@ pub fn pupil_with(recorded: [Stay], attended: [Stay]) -> Pupil {
     records: sides.both(side => record_of(recorded.filter(it => it.side == side))),
     recorded,
     present: sides.both(
-      side => fall().taken.at(side).filter(day => is_present(attended, side, day))
+      side => fall().marked_days.at(side).filter(day => is_present(attended, side, day))
     ),
     absent: Both { first: [], second: [] },
   }

@@ -1,6 +1,6 @@
 // What a child is proposed once a newer roll leaves them out.
 import test_tabs { css }
-import ./browsing { choose, go_to, listed, load_newer, open_cases, settle }
+import ./browsing { choose, listed, load_newer, open_cases, settle }
 import ./filing { figures, file_for, preview }
 import ./helpers { span, stay }
 import ./two_schools { Story, open_with, regular, roll_of }

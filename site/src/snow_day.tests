@@ -1,5 +1,5 @@
 // What a closed day does to the returns, the cases, the timeline and the unconfirmed list.
-import test_tabs { BrowserTab, css, open_tab }
+import test_tabs { css, open_tab }
 import ./browsing {
   ask_to_close, choose, close_day, drop, explain, go_to, listed, load_newer, open_cases, open_day,
   school_days, settle, warnings,

@@ -112,7 +112,7 @@ fn read_marks(found: Sheet) -> Register {
   dates = entries.map(entry => entry.day)
   if dates.min() is some(from) and dates.max() is some(to) { check_is_one_year(Span { from, to }) }
   read = Register.of(entries) else fail Unreadable { message: "Every mark is blank." }
-  if read.days_with(:present).is_empty() {
+  if read.dates_for_anyone(:present).is_empty() {
     fail Unreadable { message: "Nobody is marked present." }
   }
 

@@ -85,8 +85,8 @@ test "late is present, excused is absent, and a blank is neither" {
   text = "id,date,mark\n7,2026-09-07,Late\n7,2026-09-08,E\n7,2026-09-09,\n"
   :marks(found) = read(text) else panic("those are marks")
   week = span("09-07", "09-11").days()
-  expect found.days_marked(:present, ["7"], week) == [on("09-07")]
-  expect found.days_marked(:absent, ["7"], week) == [on("09-08")]
+  expect found.dates_for_ids(:present, ["7"], week) == [on("09-07")]
+  expect found.dates_for_ids(:absent, ["7"], week) == [on("09-08")]
   expect complaint("id,date,mark\n7,2026-09-07,?")
     == "Row 2: “?” should be present, late, absent or excused."
   expect complaint("id,date,mark\n7,2026-09-07,P\n7,2062-09-08,P").ends_with("at a time.")

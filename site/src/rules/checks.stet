@@ -34,14 +34,14 @@ pub fn warnings(folder: Folder) -> List<Text> {
 fn against_calendar(register: Register, ids: [Text], calendar: Calendar) -> List<Text> {
   var found = List<Text>()
   dates = register.span.days()
-  marked = register.days_with(:present) + register.days_with(:absent)
+  marked = register.dates_for_anyone(:present) + register.dates_for_anyone(:absent)
   shut = dates.filter(day => marked.has(day) and not calendar.is_open(day)).map(days.short)
   if not shut.is_empty() {
     found.push("Marks are ignored on days when the school was shut: {first_few(shut)}.")
   }
 
-  present = register.days_marked(:present, ids, dates)
-  absent = register.days_marked(:absent, ids, dates)
+  present = register.dates_for_ids(:present, ids, dates)
+  absent = register.dates_for_ids(:absent, ids, dates)
   unattended = absent.filter(day => calendar.is_open(day) and not present.has(day)).map(days.short)
   if not unattended.is_empty() {
     found.push("Marks are ignored on school days that have only absences: {first_few(unattended)}.")

@@ -87,7 +87,7 @@ pub fn is_unaccounted_for(pupil: Pupil, year: Year) -> Bool {
 
   // So is one who has attended neither school, though one of them was expecting them.
   claim if last_seen(pupil) is none and any stay in pupil.recorded {
-    any day in year.taken.at(stay.side) { stay.span.has(day) }
+    any day in year.marked_days.at(stay.side) { stay.span.has(day) }
   } {
     result
   }
@@ -98,7 +98,7 @@ pub fn is_unaccounted_for(pupil: Pupil, year: Year) -> Bool {
     if last_seen(pupil) is none and pupil.records.at(side) is some(child) {
       result
         or not child.enrollments.is_empty() and every it in child.enrollments {
-          every day in year.taken.at(side) { day < it.from }
+          every day in year.marked_days.at(side) { day < it.from }
         }
     }
   }
@@ -118,9 +118,9 @@ pub fn is_unaccounted_for(pupil: Pupil, year: Year) -> Bool {
   // A child who was present on the latest day that anyone was marked isn't.
   claim every side: Side {
     every seen in pupil.present.at(side) {
-      if year.taken.at(side).has(seen)
+      if year.marked_days.at(side).has(seen)
           and every other: Side {
-            every day in year.taken.at(other) { day <= seen }
+            every day in year.marked_days.at(other) { day <= seen }
           }
           and every other: Side {
             every day in pupil.present.at(other) { day <= seen }
@@ -137,9 +137,9 @@ pub fn is_unaccounted_for(pupil: Pupil, year: Year) -> Bool {
 
 spec fn has_lost(side: Side, pupil: Pupil, year: Year) -> Bool {
   seen = pupil.present.at(side).max() else return true
-  latest = year.taken.at(side).max() else return true
+  latest = year.marked_days.at(side).max() else return true
   is_off_roll = every stay in pupil.recorded { stay.side != side or not stay.span.has(latest) }
-  is_off_roll and seen != latest or year.taken.at(side).count(day => day > seen) >= 10
+  is_off_roll and seen != latest or year.marked_days.at(side).count(day => day > seen) >= 10
 }
 
 // They were last seen at this school, and no later than the roll's leaving date, which has passed.
@@ -148,7 +148,7 @@ spec fn has_left_roll(side: Side, pupil: Pupil, year: Year) -> Bool {
   (every day in pupil.present.at(side.other()) { day < seen })
     and (any stay in pupil.recorded { stay.side == side and seen <= stay.span.to })
     and any marker: Side {
-      any day in year.taken.at(marker) {
+      any day in year.marked_days.at(marker) {
         year.is_open(side, day)
           and every stay in pupil.recorded { stay.side != side or stay.span.to < day }
       }
@@ -156,7 +156,7 @@ spec fn has_left_roll(side: Side, pupil: Pupil, year: Year) -> Bool {
 }
 
 spec fn has_missed_arrival(stay: Stay, pupil: Pupil, year: Year) -> Bool {
-  (any day in year.taken.at(stay.side) { stay.span.from <= day <= stay.span.to })
+  (any day in year.marked_days.at(stay.side) { stay.span.from <= day <= stay.span.to })
     and (every day in pupil.present.at(stay.side.other()) { day < stay.span.from })
     and every day in pupil.present.at(stay.side) {
       any later in pupil.present.at(stay.side.other()) { later > day }
@@ -164,7 +164,7 @@ spec fn has_missed_arrival(stay: Stay, pupil: Pupil, year: Year) -> Bool {
 }
 
 fn is_still_at(side: Side, pupil: Pupil, seen: Day, year: Year) -> Bool {
-  latest = year.taken.at(side).max() else return false
+  latest = year.marked_days.at(side).max() else return false
   pupil.present.at(side).has(seen)
     and (seen == latest or pupil.recorded.any(stay => stay.side == side and stay.span.has(latest)))
     and days_missed(side, seen, year) < long_absence
@@ -175,12 +175,12 @@ fn is_still_at(side: Side, pupil: Pupil, seen: Day, year: Year) -> Bool {
 // has passed. A roll that ends with the school's year isn't a departure.
 fn left_after_marks_end(side: Side, pupil: Pupil, year: Year) -> Bool {
   end = pupil.recorded_at(side).map(stay => stay.span.to).max() else return false
-  year.taken.at(side).all(day => day <= end)
-    and year.taken.at(side.other()).any(day => day > end and year.is_open(side, day))
+  year.marked_days.at(side).all(day => day <= end)
+    and year.marked_days.at(side.other()).any(day => day > end and year.is_open(side, day))
 }
 
 fn days_missed(side: Side, seen: Day, year: Year) -> Int {
-  year.taken.at(side).count(day => day > seen)
+  year.marked_days.at(side).count(day => day > seen)
 }
 
 // The other school has enrolled the child since they were last seen, and has opened without them.
@@ -188,12 +188,12 @@ fn is_awaited(pupil: Pupil, seen: Sighting, year: Year) -> Bool {
   pupil.recorded.any(stay => {
     stay.side != seen.side
       and stay.span.from > seen.day
-      and year.taken.at(stay.side).any(day => stay.span.has(day))
+      and year.marked_days.at(stay.side).any(day => stay.span.has(day))
   })
 }
 
 fn is_overdue(pupil: Pupil, year: Year) -> Bool {
-  pupil.recorded.any(stay => year.taken.at(stay.side).any(day => stay.span.has(day)))
+  pupil.recorded.any(stay => year.marked_days.at(stay.side).any(day => stay.span.has(day)))
 }
 
 // Every enrollment begins after the marks end, so nobody could have seen the child yet.
@@ -201,7 +201,7 @@ fn is_yet_to_start(pupil: Pupil, year: Year) -> Bool {
   Side.all.all(side => {
     child = pupil.records.at(side) else return true
     not child.enrollments.is_empty()
-      and child.enrollments.all(it => year.taken.at(side).all(day => day < it.from))
+      and child.enrollments.all(it => year.marked_days.at(side).all(day => day < it.from))
   })
 }
 
@@ -237,7 +237,7 @@ fn concern(pupil: Pupil, seen: Sighting?, year: Year) -> Concern {
   unattended =
     pupil.recorded.filter(stay => pupil.present.at(stay.side).all(day => day < stay.span.from))
   if unattended.min_by(stay => stay.span.from) is some(stay)
-      and year.times_taken(stay.side, stay.span.from, stay.span.to) > 0
+      and year.count_marked_days(stay.side, stay.span.from, stay.span.to) > 0
       and seen?.side != stay.side {
     return :never_arrived(stay.side, stay.span.from)
   }
@@ -245,7 +245,7 @@ fn concern(pupil: Pupil, seen: Sighting?, year: Year) -> Concern {
   side = seen?.side else pupil.schools()[0]
   enrollments = pupil.records.at(side)?.enrollments else []
   end = enrollments.map(it => it.to else Day.max_value()).max() else return :left_off_roll(side)
-  if year.taken.at(side).any(day => day > end) or left_after_marks_end(side, pupil, year) {
+  if year.marked_days.at(side).any(day => day > end) or left_after_marks_end(side, pupil, year) {
     :withdrawn(side, end)
   } else {
     :stopped_attending(side)
@@ -336,6 +336,6 @@ pub fn Departure.days_unseen(self, year: Year) -> Int? {
   }
 
   first = @pupil.recorded.min_by(stay => stay.span.from)
-    else return year.taken.at(@pupil.schools()[0]).size
+    else return year.marked_days.at(@pupil.schools()[0]).size
   days_missed(first.side, first.span.from - 1, year)
 }

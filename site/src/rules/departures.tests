@@ -39,7 +39,7 @@ test "a shared pupil who gives up one school hasn't gone" {
 
 test "a child who starts after the marks end isn't late yet" {
   var year = fall()
-  year.taken.first.retain(day => day <= on("10-30"))
+  year.marked_days.first.retain(day => day <= on("10-30"))
   expect departure(pupil_with([stay(:first, "11-02", "11-27")], []), year) is none
   expect departure(pupil_with([stay(:first, "10-30", "11-27")], []), year) is not none
 }
@@ -82,7 +82,7 @@ test "a child who never came is still listed once they're dropped from the roll"
 
 test "a child who has been withdrawn is listed, though their own school's marks are behind" {
   var year = fall()
-  year.taken.first.retain(day => day <= on("10-02"))
+  year.marked_days.first.retain(day => day <= on("10-02"))
   ann = pupil_with([stay(:first, "09-07", "10-06")], [stay(:first, "09-07", "10-02")])
   expect departure(ann, year)?.concern == :withdrawn(:first, on("10-06"))
 
@@ -90,14 +90,14 @@ test "a child who has been withdrawn is listed, though their own school's marks 
   expect departure(ann, year)?.days_unseen(year) == 35
 
   // Until some marks go past the leaving date, it may be yet to come.
-  year.taken.second.retain(day => day <= on("10-06"))
+  year.marked_days.second.retain(day => day <= on("10-06"))
   expect departure(ann, year) is none
 }
 
 test "a child hasn't left because their school's year ends before the other's" {
   var year = fall()
   year.calendars.first.terms[0].span.to = on("11-22")
-  year.taken.first.retain(day => day <= on("11-20"))
+  year.marked_days.first.retain(day => day <= on("11-20"))
   stayed = [stay(:first, "09-07", "11-20")]
   expect departure(pupil_with(stayed, stayed), year) is none
 }
@@ -109,7 +109,7 @@ test "a listed child keeps her last sighting, though the files now have only an 
   expect departure(ann, year, listed: listed)?.last_seen?.day == on("11-06")
   expect departure(ann, year, listed: listed)?.concern == :stopped_attending(:first)
 
-  for side in Side.all { year.taken.at(side).retain(day => day <= on("10-30")) }
+  for side in Side.all { year.marked_days.at(side).retain(day => day <= on("10-30")) }
   expect departure(ann, year, listed: listed)?.last_seen?.day == on("11-06")
   expect departure(ann, year, listed: listed)?.concern == :not_shown
 }

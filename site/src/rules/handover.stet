@@ -16,12 +16,12 @@ pub spec fn is_move(pupil: Pupil, old_school: Side, year: Year) -> Bool {
     and every stay in pupil.recorded {
       stay.share == 100
         and ((if stay.side == old_school { stay.span.from <= last } else { stay.span.to >= first })
-          or any day in year.taken.at(stay.side) { stay.span.has(day) })
+          or any day in year.marked_days.at(stay.side) { stay.span.has(day) })
     }
 }
 
 pub spec fn has_begun_marking(side: Side, by: Day, year: Year) -> Bool {
-  any day in year.taken.at(side) { day <= by }
+  any day in year.marked_days.at(side) { day <= by }
 }
 
 pub spec fn is_handed_over(

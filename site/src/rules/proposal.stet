@@ -121,7 +121,7 @@ fn borne_out_shares(pupil: Pupil, side: Side, year: Year) -> List<Int> {
 
   recorded = pupil.recorded_at(side)
   attended = attended_spans(pupil, side, year)
-  marks_begin = year.taken.at(side).first() else Day.max_value()
+  marks_begin = year.marked_days.at(side).first() else Day.max_value()
 
   year.span().days().map(day => {
     claimed = claimed_share(recorded, day)
@@ -200,12 +200,12 @@ fn attended_under(
   present = pupil.present.at(side).filter(day => nearest(claims, day) == claimed)
 
   // With no marks to go by, the roll stands.
-  if present.is_empty() and year.times_taken(side, claimed.from, claimed.to) == 0 {
+  if present.is_empty() and year.count_marked_days(side, claimed.from, claimed.to) == 0 {
     // It can't reach past a move, since that would put a marked day inside it.
     prove if is_made_of(claimed, pupil.recorded_at(side)) {
       stops_at_move(claimed, pupil, side, year)
     } by {
-      prove every day in year.taken.at(side) { not claimed.has(day) }
+      prove every day in year.marked_days.at(side) { not claimed.has(day) }
     }
 
     return [claimed]
@@ -280,8 +280,9 @@ fn visits(present: [Day], pupil: Pupil, side: Side, year: Year) -> List<Span> {
 
 fn was_away(from: Day, to: Day, pupil: Pupil, side: Side, year: Year) -> Bool {
   attended(pupil, side.other(), from, to)
-    and year.times_taken(side, from, to) >= long_absence
-    and year.taken.at(side).any(day => from <= day <= to and not is_part_time(pupil, side, day))
+    and year.count_marked_days(side, from, to) >= long_absence
+    and year.marked_days.at(side)
+      .any(day => from <= day <= to and not is_part_time(pupil, side, day))
 }
 
 // The school has part of the pupil and the rolls agree, so time at the other school is expected.
@@ -309,7 +310,7 @@ fn first_day(visit: Span, claimed: Span, pupil: Pupil, side: Side, year: Year) -
       visit.from + 1,
       min(visit.to, visit.from + sharing_window),
     )
-  missed = year.times_taken(side, claimed.from, visit.from - 1)
+  missed = year.count_marked_days(side, claimed.from, visit.from - 1)
   if has_moved or missed >= long_absence { visit.from } else { min(claimed.from, visit.from) }
 }
 
@@ -322,6 +323,6 @@ fn last_day(visit: Span, claimed: Span, pupil: Pupil, side: Side, year: Year) ->
   has_moved = nearest_share(pupil.recorded_at(side), visit.to) == full
     and attended(pupil, side.other(), visit.to, year.span().to)
     and not attended(pupil, side.other(), max(visit.from, visit.to - sharing_window), visit.to - 1)
-  missed = year.times_taken(side, visit.to + 1, claimed.to)
+  missed = year.count_marked_days(side, visit.to + 1, claimed.to)
   if has_moved or missed >= long_absence { visit.to } else { max(claimed.to, visit.to) }
 }

@@ -115,7 +115,7 @@ test "a day on which both marked the child present is halved" {
 
 test "dates that the marks don't reach are left as the roll has them" {
   var year = fall()
-  year.taken.first.retain(day => on("10-01") <= day <= on("10-30"))
+  year.marked_days.first.retain(day => on("10-01") <= day <= on("10-30"))
   recorded = [stay(:first, "09-07", "11-27")]
   expect propose(pupil_with(recorded, [stay(:first, "10-01", "10-30")]), year) == recorded
   expect propose(pupil_with(recorded, []), year) == [stay(:first, "09-07", "09-30")]
@@ -185,8 +185,8 @@ test "whatever dates the rolls give, a move is handed over on the first day atte
   opened: Offset,
 ) {
   (new_school, start, end) = (old_school.other(), on("09-07"), on("11-27"))
-  last = fall().taken.at(old_school)[left]
-  first = fall().taken.at(new_school).first_where(day => day > last + pause % 8)
+  last = fall().marked_days.at(old_school)[left]
+  first = fall().marked_days.at(new_school).first_where(day => day > last + pause % 8)
     else panic("it's in term")
   attended = [full_time(old_school, start, last), full_time(new_school, first, end)]
   recorded = [

@@ -51,7 +51,7 @@ pub fn Pupil.of(
   claim every side: Side {
     every day: Day {
       result.present.at(side).has(day)
-        == (year.taken.at(side).has(day)
+        == (year.marked_days.at(side).has(day)
           and records.at(side) is some(child)
           and renumbering.has_mark(
             child,
@@ -80,8 +80,8 @@ pub fn Pupil.of(
     dropped: Side.all.flat_map(side => {
       records.at(side)?.dropped_stays(side, year.calendars.at(side).span()) else []
     }),
-    present: days_marked(:present, records, schools, year),
-    absent: days_marked(:absent, records, schools, year),
+    present: marked_days_with(:present, records, schools, year),
+    absent: marked_days_with(:absent, records, schools, year),
     has_lost_id: sides.both(side => {
       records.at(side) is some(it)
         and not renumbering.lost_ids(it, schools.at(side).reuses).is_empty()
@@ -94,11 +94,11 @@ spec fn stays_at(side: Side, records: Both<Child?>, year: Year) -> [Stay] {
   child.stays(side, year.calendars.at(side).span())
 }
 
-// The pupil was present only on days when attendance was taken, and those are listed in order.
+// The pupil was present only on marked days, and those are listed in order.
 pub spec fn Pupil.is_sound(self, year: Year) -> Bool {
   year.is_sound() and every side: Side {
     days.are_in_order(@present.at(side))
-      and every day in @present.at(side) { year.taken.at(side).has(day) }
+      and every day in @present.at(side) { year.marked_days.at(side).has(day) }
   }
 }
 
@@ -108,7 +108,8 @@ pub fn key_for(child_keys: Both<Text>) -> Text {
   codec.hex(sha256.sha256("{child_keys.first}~{child_keys.second}")[..8])
 }
 
-fn days_marked(
+// Each school's marked days on which the pupil has the mark.
+fn marked_days_with(
   mark: Mark,
   records: Both<Child?>,
   schools: Both<School>,
@@ -117,7 +118,13 @@ fn days_marked(
   sides.both(side => {
     child = records.at(side) else return []
     school = schools.at(side)
-    renumbering.days_marked(child, mark, year.taken.at(side), school.register, school.reuses)
+    renumbering.dates_for_child(
+      child,
+      mark,
+      year.marked_days.at(side),
+      school.register,
+      school.reuses,
+    )
   })
 }
 

@@ -162,7 +162,7 @@ pub fn Folder.pupils_present(self, day: Day) -> Int {
   present = register.ids().filter(id => register.mark_on(id, day) == Mark.present)
   known = Set.of(roll.known_ids(@roll))
   reuses = @known_reuses()
-  @roll.sum(child => renumbering.days_marked(child, :present, [day], register, reuses).size)
+  @roll.sum(child => renumbering.dates_for_child(child, :present, [day], register, reuses).size)
     + present.count(id => not known.has(id))
 }
 
@@ -265,8 +265,8 @@ pub fn Records.schools(self) -> Both<School> fails Obstacle {
 
   for side in Side.all {
     school = schools.at(side)
-    if not school.days_with(:present).is_empty() { continue }
-    if not school.days_with(:absent).is_empty() { fail Obstacle.only_absences(side) }
+    if not school.open_days_with(:present).is_empty() { continue }
+    if not school.open_days_with(:absent).is_empty() { fail Obstacle.only_absences(side) }
     if not roll.known_ids(school.roll).any(id => school.register.has_id(id)) {
       fail Obstacle.marks_off_roll(side)
     }

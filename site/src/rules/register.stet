@@ -137,7 +137,7 @@ pub fn Register.has_id(self, id: Str) -> Bool { @lines.has(id) }
 pub fn Register.ids(self) -> List<Text> { @lines.keys() }
 
 // Those of the dates on which any of these ids has the mark.
-pub fn Register.days_marked(self, mark: Mark, ids: [Text], dates: [Day]) -> List<Day> {
+pub fn Register.dates_for_ids(self, mark: Mark, ids: [Text], dates: [Day]) -> List<Day> {
   claim every day: Day {
     result.has(day) == (dates.has(day) and any id in ids { @has_mark(id, day, mark) })
   }
@@ -159,7 +159,7 @@ pub spec fn Register.has_anyone(self, day: Day, mark: Mark) -> Bool {
 }
 
 // The dates on which anyone has the mark.
-pub fn Register.days_with(self, mark: Mark) -> List<Day> {
+pub fn Register.dates_for_anyone(self, mark: Mark) -> List<Day> {
   claim every day: Day { result.has(day) == @has_anyone(day, mark) }
   claim days.are_in_order(result)
 

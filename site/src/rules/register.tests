@@ -13,12 +13,12 @@ test "a register gives back the marks that went in" (marks: List<(Bool, FewDays,
   absent = dates.filter(
     day => entries.has(Entry { id: "ann", day, mark: :absent }) and not present.has(day)
   )
-  expect register.days_marked(:present, ["ann", "nobody"], dates) == present
-  expect register.days_marked(:absent, ["ann"], dates) == absent
+  expect register.dates_for_ids(:present, ["ann", "nobody"], dates) == present
+  expect register.dates_for_ids(:absent, ["ann"], dates) == absent
   for day in dates {
-    expect register.days_with(:present).has(day)
+    expect register.dates_for_anyone(:present).has(day)
       == entries.any(it => it.day == day and it.mark == :present)
-    expect Mark.all.any(mark => register.days_with(mark).has(day))
+    expect Mark.all.any(mark => register.dates_for_anyone(mark).has(day))
       == entries.any(it => it.day == day)
   }
 }

@@ -48,7 +48,7 @@ pub fn lost_ids(child: Child, reuses: Reuses) -> List<Text> {
 }
 
 // Those of the dates on which the child has the mark.
-pub fn days_marked(
+pub fn dates_for_child(
   child: Child,
   mark: Mark,
   dates: [Day],
@@ -62,7 +62,7 @@ pub fn days_marked(
   claim if days.are_in_order(dates) { days.are_in_order(result) }
 
   ids = child.all_ids() + lost_ids(child, reuses)
-  marked = marks.days_marked(mark, ids, dates)
+  marked = marks.dates_for_ids(mark, ids, dates)
   if not ids.any(id => reuses.has(id)) {
     prove every id: Text {
       every day: Day { owns(child, id, day, reuses) == ids.has(id) }

@@ -196,7 +196,7 @@ test "marks under an id that no roll has had change nothing, and any other's mar
   (found, without) = (findings_with(marks, files), findings_with(known, files))
   expect found == without
   for day in 1..5 {
-    expect found.year?.taken.first.has(on("09-07") + day)
+    expect found.year?.marked_days.first.has(on("09-07") + day)
       == known.any(it => it.1 == day and it.2 == :present)
   }
 }

@@ -97,7 +97,7 @@ pub fn draw_up(
 spec fn is_marked_through(through: Day, side: Side, year: Year) -> Bool {
   every day: Day {
     if year.is_open(side, day) and day <= through {
-      any marked in year.taken.at(side) { day <= marked }
+      any marked in year.marked_days.at(side) { day <= marked }
     }
   }
 }
@@ -107,7 +107,7 @@ fn first_unmarked(through: Day, side: Side, year: Year) -> Day? {
 
   calendar = year.calendars.at(side)
   calendar.school_days(calendar.span())
-    .first_where(day => day <= through and year.taken.at(side).all(marked => marked < day))
+    .first_where(day => day <= through and year.marked_days.at(side).all(marked => marked < day))
 }
 
 // A line for each pupil that the school has a record of.

@@ -10,7 +10,7 @@ test "a move is told with the last and the first days that were attended" (
   roll_closed_late_by: Offset,
 ) {
   (year, new_school) = (fall(), old_school.other())
-  in_common = year.taken.first.filter(day => year.is_open(:second, day))
+  in_common = year.marked_days.first.filter(day => year.is_open(:second, day))
   (last, first) = (in_common[offset], in_common[offset + pause])
   left = Stay { side: old_school, span: days.Span { from: on("09-07"), to: last }, share: 100 }
   joined = Stay { side: new_school, span: days.Span { from: first, to: on("11-27") }, share: 100 }

@@ -18,8 +18,8 @@ pub data School {
 }
 
 // The school days on which anyone whom its rolls have had has the mark.
-pub fn School.days_with(self, mark: Mark) -> List<Day> {
-  @register.days_marked(mark, roll.known_ids(@roll), @register.span.days())
+pub fn School.open_days_with(self, mark: Mark) -> List<Day> {
+  @register.dates_for_ids(mark, roll.known_ids(@roll), @register.span.days())
     .filter(day => @calendar.is_open(day))
 }
 
@@ -28,7 +28,7 @@ pub data Year {
   calendars: Both<Calendar>,
   // The school days on which each school marked one of its own present, in order. On any other, a
   // missing mark says nothing about a child.
-  taken: Both<List<Day>>,
+  marked_days: Both<List<Day>>,
 }
 
 pub fn Year.of(schools: Both<School>) -> Year {
@@ -40,7 +40,7 @@ pub fn Year.of(schools: Both<School>) -> Year {
   // under an id that no roll has had, which may be another school's.
   claim every side: Side {
     every day: Day {
-      result.taken.at(side).has(day)
+      result.marked_days.at(side).has(day)
         == (schools.at(side).calendar.is_open(day)
           and schools.at(side).register.span.has(day)
           and any child in schools.at(side).roll {
@@ -54,14 +54,15 @@ pub fn Year.of(schools: Both<School>) -> Year {
   Year {
     names: sides.both(side => schools.at(side).name),
     calendars: sides.both(side => schools.at(side).calendar),
-    taken: sides.both(side => schools.at(side).days_with(:present)),
+    marked_days: sides.both(side => schools.at(side).open_days_with(:present)),
   }
 }
 
-// Attendance was taken only on a school's own school days, which are listed in order.
+// A school's marked days are among its own school days, and are listed in order.
 pub spec fn Year.is_sound(self) -> Bool {
   every side: Side {
-    days.are_in_order(@taken.at(side)) and every day in @taken.at(side) { @is_open(side, day) }
+    days.are_in_order(@marked_days.at(side))
+      and every day in @marked_days.at(side) { @is_open(side, day) }
   }
 }
 
@@ -69,7 +70,7 @@ pub fn Year.span(self) -> Span { @calendars.first.span().joined(@calendars.secon
 
 pub fn Year.is_open(self, side: Side, day: Day) -> Bool { @calendars.at(side).is_open(day) }
 
-// How many times a school took attendance between two dates, including both.
-pub fn Year.times_taken(self, side: Side, from: Day, to: Day) -> Int {
-  @taken.at(side).count(day => from <= day <= to)
+// How many marked days a school has between two dates, including both.
+pub fn Year.count_marked_days(self, side: Side, from: Day, to: Day) -> Int {
+  @marked_days.at(side).count(day => from <= day <= to)
 }

@@ -27,8 +27,8 @@ pub view PupilInWords(pupil: Pupil, heading: Str, counted: [Stay], year: Year) {
       absent = pupil.absent.at(side).filter(day => not present.has(day))
       lines = [
         line("On the roll", pupil.recorded_at(side).map(bar_label)),
-        line("Present", spells(present, year.taken.at(side))),
-        line("Absent", spells(absent, year.taken.at(side))),
+        line("Present", spells(present, year.marked_days.at(side))),
+        line("Absent", spells(absent, year.marked_days.at(side))),
         line("Holidays", year.calendars.at(side).holidays.map(holiday_label)),
       ]
       <Section title={year.names.at(side)} lines={lines[..]} class="side-{side.name}"/>
@@ -43,10 +43,10 @@ fn line(label: Str, items: [Text]) -> Text {
 }
 
 // Runs of marked days, which only a day with another mark, or with none, breaks.
-fn spells(marked: [Day], taken: [Day]) -> List<Text> {
-  positions =
-    marked.map<Int>(day => taken.find(day) else panic("marks are on days that were taken"))
-  days.runs(positions).map(run => Span { from: taken[run.from], to: taken[run.to] }.label())
+fn spells(dates: [Day], marked_days: [Day]) -> List<Text> {
+  positions = dates.map<Int>(day => marked_days.find(day) else panic("marks are on marked days"))
+  days.runs(positions)
+    .map(run => Span { from: marked_days[run.from], to: marked_days[run.to] }.label())
 }
 
 fn faults(list: [Stay], year: Year) -> List<Text> {

@@ -1,7 +1,6 @@
 import test_tabs { BrowserTab, css, open_tab }
 import ../browsing {
-  ask_to_close, close_day, closed_days, drop, go_to, load_newer, open_day, remove_marks,
-  school_days,
+  ask_to_close, close_day, closed_days, drop, load_newer, open_day, remove_marks, school_days,
 }
 import ../helpers { span, stay }
 import ../two_schools { Story, calendar_file, marks_of, open_with, regular, roll_of }
