@@ -135,8 +135,8 @@ pub fn possible_pairs(child: Child, side: Side, answers: [Answer]) -> List<Both<
   (child.earlier_keys + [child.key]).flat_map(key => pairs_under(key, side, answers))
 }
 
-// No pupil is looked for under the keys that another pupil has now, if `roll.updated` made the
-// roll.
+// No pupil is looked for under the keys that another pupil has now, if `newer_roll.updated` made
+// the roll.
 pub proof fn keys_are_not_shared(
   rolls: Both<List<Child>>,
   answers: [Answer],

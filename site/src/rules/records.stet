@@ -4,6 +4,7 @@ import ./calendar { Calendar }
 import ./closures { CannotClose, Closure }
 import ./days { Day, Span }
 import ./listings { Listing }
+import ./newer_roll
 import ./pupil { Pupil }
 import ./register { Mark, Register }
 import ./renumbering { Reuses }
@@ -115,7 +116,7 @@ pub fn Folder.load(edit self, contents: Contents, covered: Day? = none)
   @check_fits(contents, covered)
   match contents {
     :roll(children) => {
-      merged = roll.updated(@roll, children)
+      merged = newer_roll.updated(@roll, children)
       @reuses = renumbering.updated(@known_reuses(), @roll, children, merged)
       @roll = merged
     }

@@ -8,6 +8,7 @@ import ../files/sheet { Unreadable }
 import ../office
 import ../rules/checks
 import ../rules/days { Span }
+import ../rules/newer_roll
 import ../rules/records { Contents, Folder, LeavesOut, OverAYear }
 import ../rules/roll { Child }
 import ../rules/sides { Side }
@@ -128,7 +129,7 @@ fn is_meant(side: Side, contents: Contents) -> Bool {
 fn dropped(side: Side, contents: Contents) -> Caution? {
   :roll(children) = contents else return none
   earlier = office.loaded.folders.at(side).roll.filter(child => not child.enrollments.is_empty())
-  count = roll.left_out(earlier, children).size
+  count = newer_roll.left_out(earlier, children).size
   if count == 0 { return none }
   Caution {
     title: "This roll leaves out {count.with_noun("child", "children")}",
@@ -139,7 +140,7 @@ fn dropped(side: Side, contents: Contents) -> Caution? {
 // The files can't tell a correction from a newcomer who has been given a leaver's id.
 fn corrected(side: Side, contents: Contents) -> Caution? {
   :roll(children) = contents else return none
-  changes = roll.corrections(office.loaded.folders.at(side).roll, children)
+  changes = newer_roll.corrections(office.loaded.folders.at(side).roll, children)
     .map(((before, after)) => "{identity(before)} becomes {identity(after)}.")
   if changes.is_empty() { return none }
   Caution {

@@ -25,7 +25,7 @@ pub proof fn pays_each_day_once(
   spec seconds = lines_at(:second, period, compared, decided, earlier)
   spec own = cases_at(side, compared)
 
-  // `roll.updated` claims this of the children on a roll.
+  // `newer_roll.updated` claims this of the children on a roll.
   require roll.has_own_keys(own.map(case => child_at(side, case)))
   require at < own.size
 

@@ -21,7 +21,8 @@ spec fn finds(pupil: Pupil, side: Side, key: Str, settlements: Settlements) -> B
 }
 
 // A child's settlement is found however they've been renamed, paired or parted since, unless the
-// clerk has split the pair that it was made for. `roll.updated` keeps the keys that they've had.
+// clerk has split the pair that it was made for. `newer_roll.updated` keeps the keys that they've
+// had.
 pub proof fn follows_the_child(
   settled: Both<Child?>,
   records: Both<Child?>,
