@@ -9,6 +9,7 @@ import ./rules/closures { CannotClose, Closure }
 import ./rules/days { Day }
 import ./rules/departures { Departure, Explanation }
 import ./rules/findings { Findings }
+import ./rules/old_saves
 import ./rules/pairing { Answer }
 import ./rules/pupil { Pupil }
 import ./rules/queue
@@ -28,7 +29,7 @@ pub data Decisions {
 Decisions is Json
 
 // The records are large and seldom change, so they're saved apart from the decisions.
-live saved_records = storage.slot("records", sample.load())
+live saved_records = storage.slot("records", sample.load(), from_text: old_saves.read)
 live saved_decisions = storage.slot("decisions", Decisions {})
 live saved_returns = storage.slot("returns", Cabinet())
 

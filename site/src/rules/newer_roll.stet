@@ -1,6 +1,6 @@
 // Merges a newer roll with the children that a school had: who's the same child, who has been
 // corrected or left out, and which of their earlier rows, ids and keys they keep.
-import ./roll { Child, Enrollment, has_keys_of, has_own_keys, is_same_row }
+import ./roll { Child, Enrollment, has_keys_of, has_own_keys }
 
 // A child whom the earlier roll had enrolled isn't a correction of someone else. Twins share a
 // birth date, so if one left and the other got their id, the first would otherwise vanish.
@@ -154,11 +154,9 @@ fn with_rows_of(child: Child, before: [Child], newer: [Child]) -> Child {
   claim every it in before { keeps_ids(result, it, newer) }
 
   ended = before.flat_map(it => it.rows()).filter(row => ends_before(row, child))
-
-  // A row whose id isn't known may have had any of them.
-  ids = before.flat_map(it => it.ids).filter(id => {
-    ended.any(row => row.id is none or row.id == id) and is_free(id, newer)
-  })
+  ids = before
+    .flat_map(it => it.ids)
+    .filter(id => { ended.any(row => row.may_have_id(id)) and is_free(id, newer) })
 
   former_ids =
     before.flat_map(it => it.all_ids()).filter(id => not ids.has(id) and is_free(id, newer))
@@ -193,7 +191,7 @@ spec fn had_ended(row: Enrollment, child: Child) -> Bool {
 spec fn keeps_rows(kept: Child, earlier: Child, child: Child, newer: [Child]) -> Bool {
   every row in earlier.dropped_rows + earlier.enrollments {
     if had_ended(row, child) {
-      (any it in kept.enrollments { is_same_row(it, row) })
+      kept.enrollments.has(row)
         and if row.id is some(id) and earlier.ids.has(id) {
           kept.ids.has(id) or any other in newer { other.ids.has(id) }
         }

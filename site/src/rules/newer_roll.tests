@@ -3,7 +3,7 @@ import ./drawn_rolls { Id, loadable }
 import ../files/reading
 import ../helpers { on }
 
-fn child(id: Str, name: Str, born: Day = 0) -> Child {
+pub fn child(id: Str, name: Str, born: Day = 0) -> Child {
   enrollment = Enrollment { from: on("01-05"), to: none, share: 100, id }
   Child { key: roll.key_for(name, born), name, born, ids: [id], enrollments: [enrollment] }
 }
@@ -64,24 +64,9 @@ test "a name that's corrected and put back has its first key again" {
   expect updated(updated([ann], [amy]), [ann]) == [Child { ..ann, earlier_keys: [amy.key] }]
 }
 
-fn row_in(month: Int, id: Text? = none) -> Enrollment {
+pub fn row_in(month: Int, id: Text? = none) -> Enrollment {
   from = on("{month.zero_pad(2)}-01")
   Enrollment { from, to: from + 20, share: 100, id }
-}
-
-test "rows that were saved without ids keep those that they may have had" {
-  (ids, months, expected) = each<(List<Text>, List<Int>, List<Text>)>(
-    (["a"], [8, 9, 11], ["a", "new"]),
-    (["a", "b"], [9, 11], ["a", "new"]),
-    (["b", "a"], [11, 9], ["a", "new"]),
-    (["a", "b"], [8, 9, 11], ["a", "b", "new"]),
-    (["a", "b"], [11, 11, 11], ["new"]),
-  )
-
-  saved = Child { ..child("a", "Dee"), ids, enrollments: months.map(month => row_in(month)) }
-  newer = [Child { ..child("new", "Dee"), enrollments: [row_in(11, id: "new")] }]
-  merged = updated([saved], newer)
-  expect merged[0].ids == expected and updated(merged, newer) == merged
 }
 
 test "a child whose name is corrected as they come back keeps their earlier row" {

@@ -1,8 +1,10 @@
 // Work that earlier versions of the page saved, of which old_saves/ has copies.
 import test_tabs { BrowserTab, css, open_tab }
+import ./newer_roll { child, row_in, updated }
+import ./renumbering { NextFile, after, attendance, row }
 import ../browsing { close_day, listed, load_newer, open_cases, school_days, settle, warnings }
 import ../filing { figures, filed_totals, preview }
-import ../two_schools { hal, mover, regular, roll_of }
+import ../two_schools { hal, load_into, mover, regular, roll_of }
 
 with test_tabs
 
@@ -83,4 +85,36 @@ test "where it lacks the dropped rows, the answers are what they were" {
   expect open_cases(tab) == ["Hal", "Dates don't match marks"]
   settle(tab, "Hal")
   expect hal("11-02").funding(tab) == ["Settled | 35 | 70"]
+}
+
+test "rows that were saved without ids keep those that they may have had" {
+  (ids, months, expected) = each<(List<Text>, List<Int>, List<Text>)>(
+    (["a"], [8, 9, 11], ["a", "new"]),
+    (["a", "b"], [9, 11], ["a", "new"]),
+    (["b", "a"], [11, 9], ["a", "new"]),
+    (["a", "b"], [8, 9, 11], ["a", "b", "new"]),
+    (["a", "b"], [11, 11, 11], ["new"]),
+  )
+
+  dee = Child { ..child("a", "Dee"), ids, enrollments: months.map(month => row_in(month)) }
+  newer = [Child { ..child("new", "Dee"), enrollments: [row_in(11, id: "new")] }]
+  var folder = Folder { name: "Ash", roll: [dee] }
+  bring_up_to_date(edit folder)
+  merged = updated(folder.roll, newer)
+  expect merged[0].ids == expected and updated(merged, newer) == merged
+}
+
+test "work that was saved without reuses gets them from its rows, if those show them" {
+  rolls = [[row(:dee, 0, length: 0)], [row(:eli, 2, length: 0)], [row(:fay, 3)]]
+  files = after(
+    [:marks([(:a, 0, :present), (:a, 2, :present), (:a, 3, :present)])]
+      + rolls.map(it => NextFile.roll(it))
+  )
+  var older = copy files
+  older.folders.first.reuses = none
+  older = read(json.encode(older)) else panic("it was just written")
+  expect attendance(older) == attendance(files) and attendance(files).size == 3
+
+  load_into(edit older, :first, [NextFile.roll(rolls[2]).text()])
+  expect older == files
 }

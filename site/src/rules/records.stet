@@ -26,11 +26,11 @@ pub data Folder {
   calendar: Calendar? = none,
   register: Register? = none,
   closed: List<Closure> = [],
-  // An earlier version of the page didn't save these, so go by `known_reuses`.
+  // The ids that have changed hands, and when. It's none until there's a roll.
   reuses: Reuses? = none,
 }
 
-fn Folder.known_reuses(self) -> Reuses { @reuses else renumbering.shown_by_rows(@roll) }
+fn Folder.reuses_so_far(self) -> Reuses { @reuses else Map() }
 
 pub fn Folder.calendar_in_force(self) -> Calendar? {
   claim (result is none) == (@calendar is none)
@@ -105,7 +105,7 @@ pub fn Folder.load(edit self, contents: Contents, covered: Day? = none)
       every day: Day {
         every mark: Mark {
           if now.span.has(day)
-              and not renumbering.is_corrected(id, day, newer, @roll, @known_reuses()) {
+              and not renumbering.is_corrected(id, day, newer, @roll, @reuses_so_far()) {
             now.has_mark(id, day, mark) == earlier.has_updated_mark(newer, id, day, mark)
           }
         }
@@ -117,12 +117,12 @@ pub fn Folder.load(edit self, contents: Contents, covered: Day? = none)
   match contents {
     :roll(children) => {
       merged = newer_roll.updated(@roll, children)
-      @reuses = renumbering.updated(@known_reuses(), @roll, children, merged)
+      @reuses = renumbering.updated(@reuses_so_far(), @roll, children, merged)
       @roll = merged
     }
     :calendar(calendar) => @calendar = calendar
     :marks(newer) => {
-      kept = @register.map(marks => renumbering.superseded(marks, newer, @roll, @known_reuses()))
+      kept = @register.map(marks => renumbering.superseded(marks, newer, @roll, @reuses_so_far()))
       @register = kept?.updated(newer) else newer
     }
   }
@@ -162,7 +162,7 @@ pub fn Folder.pupils_present(self, day: Day) -> Int {
   register = @register else return 0
   present = register.ids().filter(id => register.mark_on(id, day) == Mark.present)
   known = Set.of(roll.known_ids(@roll))
-  reuses = @known_reuses()
+  reuses = @reuses_so_far()
   @roll.sum(child => renumbering.dates_for_child(child, :present, [day], register, reuses).size)
     + present.count(id => not known.has(id))
 }
@@ -239,7 +239,7 @@ fn Folder.school(self) -> School? {
   if @roll.is_empty() { return none }
   calendar = try @calendar_in_force()
   register = @register else Register.blank(calendar.span())
-  School { name: @name, calendar, roll: @roll, register, reuses: @known_reuses() }
+  School { name: @name, calendar, roll: @roll, register, reuses: @reuses_so_far() }
 }
 
 // The two schools once their rolls and calendars are in, whether or not those fit together. They

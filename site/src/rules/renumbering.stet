@@ -210,42 +210,17 @@ fn had_not_left(child: Child, reuse: Reuse) -> Bool {
 // When the holder's first row under the id begins, which is never if they have none. If they've had
 // the id before, their rows from that time are passed over, or they'd take the marks of whoever had
 // it in between.
-fn first_day(holder: Child, id: Text, history: [Reuse]) -> Day {
+pub fn first_day(holder: Child, id: Text, history: [Reuse]) -> Day {
   claim every day: Day {
     if begins_after(day, holder) { day < result }
   }
 
   lost_on = history.last_where(it => it.was_from(holder))?.from else Day.min_value()
   holder.rows()
-      .filter(row => (row.id is none or row.id == id) and not row.has_ended_by(lost_on))
+      .filter(row => row.may_have_id(id) and not row.has_ended_by(lost_on))
       .map(row => row.from)
       .min()
     else Day.max_value()
-}
-
-// An earlier version saved no reuses, but a child who lost an id may still have rows that show it.
-pub fn shown_by_rows(children: [Child]) -> Reuses {
-  var turns = Map<Text, List<(Day, Text)>>()
-  for child in children {
-    for row in child.rows() {
-      if row.id is some(id) and not child.all_ids().has(id) {
-        turns.get_or_insert(id, []).push((row.from, child.key))
-      }
-    }
-  }
-
-  var found = Reuses()
-  for holder in children {
-    for id in holder.ids {
-      earlier = (turns.get(id) else continue).sorted()
-      found[id] = List.filled_by(earlier.size, at => Reuse {
-        from: earlier.get(at + 1)?.0 else first_day(holder, id, []),
-        earlier_keys: [earlier[at].1],
-      })
-    }
-  }
-
-  found
 }
 
 // A newer absence for a child replaces that day's mark under an id that they used to have.

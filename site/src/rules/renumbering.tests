@@ -7,15 +7,15 @@ import ../files/reading
 import ../helpers { on }
 import ../two_schools { load_into, records_of }
 
-type Who = dee | eli | fay
-type Row = drawn_rolls.Row<Who>
-type Marks = List<(Id, Weekday, Mark)>
-type NextFile = roll(List<Row>) | marks(Marks)
+pub type Who = dee | eli | fay
+pub type Row = drawn_rolls.Row<Who>
+pub type Marks = List<(Id, Weekday, Mark)>
+pub type NextFile = roll(List<Row>) | marks(Marks)
 
 fn date(day: Int) -> Text { "{days.date(on("09-07") + day)}" }
 
 // Zed is present all week.
-fn NextFile.text(self) -> Text {
+pub fn NextFile.text(self) -> Text {
   match self {
     :roll(rows) => drawn_rolls.roll_file(rows, who => "{who.name},201{Int(who) + 1}-01-01")
     :marks(marks) => "id,date,mark"
@@ -24,7 +24,7 @@ fn NextFile.text(self) -> Text {
   }
 }
 
-fn after(steps: [NextFile]) -> Records {
+pub fn after(steps: [NextFile]) -> Records {
   week = "kind,from,to\nterm,2026-09-07,2026-09-11"
   var files = records_of(_ => [week, NextFile.roll([]).text(), NextFile.marks([]).text()])
   load_into(edit files, :first, steps.map(step => step.text()))
@@ -32,7 +32,7 @@ fn after(steps: [NextFile]) -> Records {
 }
 
 // What the page makes of each child on each day.
-fn attendance(files: Records) -> Map<(Who, Int), Mark> {
+pub fn attendance(files: Records) -> Map<(Who, Int), Mark> {
   var found = Map<(Who, Int), Mark>()
   for pupil in Findings.of(files, []).pupils {
     who = Who.from_name(pupil.name) else continue
@@ -111,7 +111,7 @@ fn holders_of_a(rolls: [List<Row>]) -> List<Text> {
   List.filled_by(5, day => Who.all.filter(who => found.has((who, day))).map(it => it.name).join(""))
 }
 
-fn row(who: Who, from: Weekday, length: Weekday? = none) -> Row {
+pub fn row(who: Who, from: Weekday, length: Weekday? = none) -> Row {
   Row { who, id: :a, from, length }
 }
 
@@ -151,20 +151,6 @@ test "an absence under a child's new id corrects her mark under the one that she
 
   expect [(Who.dee, 1), (:dee, 2), (:dee, 3), (:eli, 3)].map(it => found[it].name).join(" ")
     == "present absent absent present"
-}
-
-test "work that was saved without reuses gets them from its rows, if those show them" {
-  rolls = [[row(:dee, 0, length: 0)], [row(:eli, 2, length: 0)], [row(:fay, 3)]]
-  files = after(
-    [:marks([(:a, 0, :present), (:a, 2, :present), (:a, 3, :present)])]
-      + rolls.map(it => NextFile.roll(it))
-  )
-  var saved = copy files
-  saved.folders.first.reuses = none
-  expect attendance(saved) == attendance(files) and attendance(files).size == 3
-
-  saved.folders.first.load(reading.read(NextFile.roll(rolls[2]).text()))
-  expect saved == files
 }
 
 fn case_of(who: Who, files: Records) -> cases.Case? {

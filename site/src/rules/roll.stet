@@ -11,9 +11,12 @@ pub data Enrollment {
   to: Day?,
   share: Share,
   note: Text = "",
-  // An earlier version of the page didn't save this.
+  // It's none if an earlier version saved the row, and `old_saves` couldn't tell which it was.
   id: Text? = none,
 }
+
+// A row whose id isn't known may have had any of its child's.
+pub fn Enrollment.may_have_id(self, id: Str) -> Bool { @id is none or @id == id }
 
 pub fn Enrollment.has_ended_by(self, day: Day) -> Bool { @to is some(last) and last < day }
 
@@ -72,6 +75,9 @@ pub spec fn Child.claimed_on(self, day: Day) -> Int {
   @enrollments.sum(it => if it.from <= day <= (it.to else day) { it.share } else { 0 })
 }
 
+// The child's rows, counted or not.
+pub fn Child.rows(self) -> List<Enrollment> { @dropped_rows + @enrollments }
+
 // The ids that the child has had, and that no roll has since given to someone else.
 pub fn Child.all_ids(self) -> List<Text> { @ids + @former_ids }
 
@@ -113,26 +119,4 @@ pub spec fn has_own_keys(children: [Child]) -> Bool {
   every at, child in children {
     every other_at, other in children { at == other_at or not other.has_had(child.key) }
   }
-}
-
-// The child's rows, counted or not. If they were saved without ids, those are filled in where the
-// child's own can tell, since they're in the order of the rows.
-pub fn Child.rows(self) -> List<Enrollment> {
-  claim every row in @dropped_rows + @enrollments {
-    any it in result { is_same_row(it, row) }
-  }
-
-  can_tell =
-    @enrollments.all(row => row.id is none) and (@ids.size == 1 or @ids.size == @enrollments.size)
-  if not can_tell { return @dropped_rows + @enrollments }
-  @dropped_rows + List.filled_by(@enrollments.size, at => {
-    Enrollment { ..@enrollments[at], id: @ids[if @ids.size == 1 { 0 } else { at }] }
-  })
-}
-
-pub spec fn is_same_row(later: Enrollment, row: Enrollment) -> Bool {
-  later.from == row.from
-    and later.to == row.to
-    and later.share == row.share
-    and (row.id is none or later.id == row.id)
 }
