@@ -3,7 +3,7 @@
 import json
 import ./days { Day }
 import ./records { Folder, Records }
-import ./renumbering { Reuse, Reuses }
+import ./mark_owners { Reuse, Reuses }
 import ./roll { Child, Enrollment }
 import ./sides { Side }
 
@@ -64,7 +64,7 @@ fn reuses_shown_by_rows(children: [Child]) -> Reuses {
     for id in holder.ids {
       earlier = (turns.get(id) else continue).sorted()
       found[id] = List.filled_by(earlier.size, at => Reuse {
-        from: earlier.get(at + 1)?.0 else renumbering.first_day(holder, id, []),
+        from: earlier.get(at + 1)?.0 else mark_owners.first_day(holder, id, []),
         earlier_keys: [earlier[at].1],
       })
     }

@@ -1,7 +1,7 @@
 // Work that earlier versions of the page saved, of which old_saves/ has copies.
 import test_tabs { BrowserTab, css, open_tab }
 import ./newer_roll { child, row_in, updated }
-import ./renumbering { NextFile, after, attendance, row }
+import ./mark_owners { NextFile, after, attendance, row }
 import ../browsing { close_day, listed, load_newer, open_cases, school_days, settle, warnings }
 import ../filing { figures, filed_totals, preview }
 import ../two_schools { hal, load_into, mover, regular, roll_of }

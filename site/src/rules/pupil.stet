@@ -4,7 +4,7 @@ import sha256
 import ./days { Day }
 import ./pairing { Answer }
 import ./register { Mark }
-import ./renumbering
+import ./mark_owners
 import ./roll { Child }
 import ./sides { Both, Side }
 import ./stays { Stay }
@@ -53,7 +53,7 @@ pub fn Pupil.of(
       result.present.at(side).has(day)
         == (year.marked_days.at(side).has(day)
           and records.at(side) is some(child)
-          and renumbering.has_mark(
+          and mark_owners.has_mark(
             child,
             day,
             :present,
@@ -83,8 +83,7 @@ pub fn Pupil.of(
     present: marked_days_with(:present, records, schools, year),
     absent: marked_days_with(:absent, records, schools, year),
     has_lost_id: sides.both(side => {
-      records.at(side) is some(it)
-        and not renumbering.lost_ids(it, schools.at(side).reuses).is_empty()
+      records.at(side) is some(it) and mark_owners.has_lost_id(it, schools.at(side).reuses)
     }),
   }
 }
@@ -118,7 +117,7 @@ fn marked_days_with(
   sides.both(side => {
     child = records.at(side) else return []
     school = schools.at(side)
-    renumbering.dates_for_child(
+    mark_owners.dates_for_child(
       child,
       mark,
       year.marked_days.at(side),

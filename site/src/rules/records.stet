@@ -7,7 +7,7 @@ import ./listings { Listing }
 import ./newer_roll
 import ./pupil { Pupil }
 import ./register { Mark, Register }
-import ./renumbering { Reuses }
+import ./mark_owners { Reuses }
 import ./roll { Child }
 import ./sides { Both, Side }
 import ./year { School }
@@ -105,7 +105,7 @@ pub fn Folder.load(edit self, contents: Contents, covered: Day? = none)
       every day: Day {
         every mark: Mark {
           if now.span.has(day)
-              and not renumbering.is_corrected(id, day, newer, @roll, @reuses_so_far()) {
+              and not mark_owners.is_corrected(id, day, newer, @roll, @reuses_so_far()) {
             now.has_mark(id, day, mark) == earlier.has_updated_mark(newer, id, day, mark)
           }
         }
@@ -117,12 +117,12 @@ pub fn Folder.load(edit self, contents: Contents, covered: Day? = none)
   match contents {
     :roll(children) => {
       merged = newer_roll.updated(@roll, children)
-      @reuses = renumbering.updated(@reuses_so_far(), @roll, children, merged)
+      @reuses = mark_owners.updated(@reuses_so_far(), @roll, children, merged)
       @roll = merged
     }
     :calendar(calendar) => @calendar = calendar
     :marks(newer) => {
-      kept = @register.map(marks => renumbering.superseded(marks, newer, @roll, @reuses_so_far()))
+      kept = @register.map(marks => mark_owners.superseded(marks, newer, @roll, @reuses_so_far()))
       @register = kept?.updated(newer) else newer
     }
   }
@@ -163,7 +163,7 @@ pub fn Folder.pupils_present(self, day: Day) -> Int {
   present = register.ids().filter(id => register.mark_on(id, day) == Mark.present)
   known = Set.of(roll.known_ids(@roll))
   reuses = @reuses_so_far()
-  @roll.sum(child => renumbering.dates_for_child(child, :present, [day], register, reuses).size)
+  @roll.sum(child => mark_owners.dates_for_child(child, :present, [day], register, reuses).size)
     + present.count(id => not known.has(id))
 }
 

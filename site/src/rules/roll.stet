@@ -25,6 +25,7 @@ pub data Child {
   key: Text,
   name: Text,
   born: Day,
+  // `mark_owners` says how these fit with the former ids, the rows' ids and a folder's reuses.
   ids: List<Text>,
   enrollments: List<Enrollment>,
   // The rows that they had when a roll left them out, which aren't counted unless they come back.

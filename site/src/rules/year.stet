@@ -2,7 +2,7 @@
 import ./calendar { Calendar }
 import ./days { Day, Span }
 import ./register { Mark, Register }
-import ./renumbering { Reuses }
+import ./mark_owners { Reuses }
 import ./roll { Child }
 import ./sides { Both, Side }
 

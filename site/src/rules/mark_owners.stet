@@ -1,5 +1,17 @@
-// Marks stay under the id that they were loaded with, whatever the rolls do with it. So this says
-// whose they are, by id and date, and it makes no difference when they were loaded.
+// Says whose each mark is, by its id and date. Marks stay under the id that they were loaded with,
+// whatever the rolls do with it, so it makes no difference when they were loaded.
+//
+// An id's last holder has it in just one of two lists, and its earlier holders are in `Reuses`:
+// - `Child.ids` are the ones that are shown: those on the newest roll that had the child, and those
+//   of the earlier rows that they've kept.
+// - `Child.former_ids` were changed by a newer roll, and are kept only to find the child's marks.
+// - Once a roll gives an id to someone else, it leaves both lists, and is one of the child's
+//   `lost_ids`. The folder's `Reuses` then say from which date its marks are the new holder's.
+//
+// `owns` goes by those three alone. `Enrollment.id` is the id that was on a row, and settles which
+// ids are still shown, and the date of a reuse. `Pupil.has_lost_id` is worked out from the reuses,
+// and isn't saved. Only loading a roll changes any of this: `newer_roll.updated` writes the two
+// lists, and then `updated` here writes the reuses.
 import json { Json }
 import ./days { Day }
 import ./register { Mark, Register }
@@ -34,7 +46,7 @@ pub fn owns(child: Child, id: Text, day: Day, reuses: Reuses) -> Bool {
 }
 
 // The child's ids that a roll has given to someone else.
-pub fn lost_ids(child: Child, reuses: Reuses) -> List<Text> {
+fn lost_ids(child: Child, reuses: Reuses) -> List<Text> {
   claim every id: Text {
     result.has(id) == (reuses.get(id) is some(history) and any it in history { it.was_from(child) })
   }
@@ -46,6 +58,8 @@ pub fn lost_ids(child: Child, reuses: Reuses) -> List<Text> {
 
   found
 }
+
+pub fn has_lost_id(child: Child, reuses: Reuses) -> Bool { not lost_ids(child, reuses).is_empty() }
 
 // Those of the dates on which the child has the mark.
 pub fn dates_for_child(
