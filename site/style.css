@@ -19,7 +19,7 @@
 .side-first { --school: var(--first); }
 .side-second { --school: var(--second); }
 .finding-double_claim, .finding-overshared { --finding: var(--double); }
-.finding-possible_match, .finding-gap, .finding-no_show, .finding-wrong_dates, .finding-left_off { --finding: var(--neither); }
+.finding-possible_match, .finding-gap, .finding-no_show, .finding-wrong_dates, .finding-left_out { --finding: var(--neither); }
 
 .brand { font: 600 1.15rem var(--font-heading); }
 .brand rect { fill: var(--school); }

@@ -75,14 +75,14 @@ fn open_names(tab: BrowserTab) -> List<Text> {
 }
 
 // What comes between the first return and the roll that has Hal.
-type Meanwhile = nothing | gil_is_dropped | hals_marks
+type Meanwhile = nothing | gil_is_left_out | hals_marks
 
 test "a leaver keeps his days when a newcomer is given his id" {
   set_time_limit(120s)
   tab = open_with([withdrawn_gil()], early())
   file_for(tab, "10-30")
   meanwhile = each(Meanwhile.all)
-  if meanwhile == :gil_is_dropped { load_roll(tab, []) }
+  if meanwhile == :gil_is_left_out { load_roll(tab, []) }
   if meanwhile == :hals_marks { add_marks(tab, [hal("11-02")], late()) }
   load_roll(tab, [hal("11-02")])
   if meanwhile != :hals_marks { add_marks(tab, [hal("11-02")], late()) }

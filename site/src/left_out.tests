@@ -77,7 +77,7 @@ test "her case then gives all her last rows and proposes nothing, and she's stil
   expect listed(tab) == ["Dee"] and tab.is_visible("Last seen at First school on Fri, Dec 4.")
 }
 
-test "a roll that drops a child who was only ever marked absent leaves nothing to settle" {
+test "there's nothing to settle if a roll leaves out a child who was only ever marked absent" {
   tab = open_with([Story { ..kit("12-18"), attended: [] }], span("09-07", "10-30"))
   if each(false, true) { settle(tab, "Kit") }
   load_newer(tab, :first, [roll_of([], :first)])

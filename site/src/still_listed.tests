@@ -31,7 +31,7 @@ fn load_story(tab: BrowserTab, story: Story) {
   load_newer(tab, :first, [story.roll_file(:first)])
 }
 
-test "a child who came back and left again stays listed when the files drop her" {
+test "a child who came back and left again stays listed when the files leave her out" {
   tab = explained(leaver())
   load_story(tab, ann(leaver().recorded + [stay(:first, "11-02", "11-20")]))
   expect listed(tab) == ["Ann Lee"]
@@ -41,11 +41,11 @@ test "a child who came back and left again stays listed when the files drop her"
 }
 
 // The ways in which newer files can lose a child's marks.
-type Loss = dropped | id_reused | december_only
+type Loss = left_out | id_reused | december_only
 
 fn load_without_her_marks(tab: BrowserTab, loss: Loss) {
   match loss {
-    :dropped => load_story(tab, ann([]))
+    :left_out => load_story(tab, ann([]))
     :id_reused => {
       cy = Story { ..ann([stay(:first, "12-01", "12-18")]), name: "Cy Diaz", born: "2017-06-01" }
 
@@ -247,8 +247,8 @@ test "a newcomer with a leaver's id and birth date doesn't replace her unless th
 test "whoever is given her id, a child's name and birth date stay until the clerk says yes" {
   set_time_limit(120s)
   tab = leaver().open()
-  was_dropped = each(false, true)
-  if was_dropped { load_newer(tab, :first, [ann([]).roll_file(:first)]) }
+  was_left_out = each(false, true)
+  if was_left_out { load_newer(tab, :first, [ann([]).roll_file(:first)]) }
 
   (name, born) = each(("Zed Park", "2016-03-14"), ("Ann Lee", "2017-06-01"))
   go_to(tab, "/files")

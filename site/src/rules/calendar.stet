@@ -46,8 +46,8 @@ pub fn Calendar.school_days(self, span: Span) -> List<Day> {
 }
 
 // This calendar's school days, up to a date, that are in none of a newer one's terms. A day that
-// the newer one only closes, by a holiday or by a term's weekdays, isn't left out.
-pub fn Calendar.left_out_by(self, newer: Calendar, through: Day) -> List<Day> {
+// the newer one only closes, by a holiday or by a term's weekdays, isn't omitted.
+pub fn Calendar.omitted_by(self, newer: Calendar, through: Day) -> List<Day> {
   claim every day: Day {
     result.has(day)
       == (@is_open(day)

@@ -30,7 +30,7 @@ test "a school day is left out only if it's in no term, however the newer ones a
     holidays: [Holiday { span: span("09-01", "10-09"), name: "Flood" }],
   }
 
-  expect autumn.left_out_by(newer, on("10-08")).is_empty()
-  expect autumn.left_out_by(newer, on("11-25")) == [on("10-09"), on("10-19"), on("11-25")]
-  expect autumn.left_out_by(newer, on("12-31", year: 9999)).size == 5
+  expect autumn.omitted_by(newer, on("10-08")).is_empty()
+  expect autumn.omitted_by(newer, on("11-25")) == [on("10-09"), on("10-19"), on("11-25")]
+  expect autumn.omitted_by(newer, on("12-31", year: 9999)).size == 5
 }

@@ -13,7 +13,7 @@ pub table Finding | label: Str                | needs_settling: Bool {
   gap             | "Gap"                     | true
   no_show         | "Never attended"          | true
   wrong_dates     | "Dates don't match marks" | true
-  left_off        | "Left off the roll"       | true
+  left_out        | "Left off the roll"       | true
   possible_match  | "Same child?"             | true
   clean_transfer  | "Clean transfer"          | false
   shared          | "Shared part time"        | false
@@ -29,7 +29,7 @@ pub fn Case.of(pupil: Pupil, year: Year) -> Case {
 
   // A child whom a roll leaves out is a case, unless their own marks show that they had no days.
   claim every side: Side {
-    if pupil.is_left_out(side) and not result.finding.needs_settling {
+    if pupil.has_last_stays(side) and not result.finding.needs_settling {
       not pupil.absent.at(side).is_empty()
         and not pupil.has_lost_id.at(side)
         and every stay in proposal.propose(pupil.as_enrolled(), year) { stay.side != side }
@@ -71,7 +71,7 @@ fn find(pupil: Pupil, proposed: [Stay], year: Year) -> Finding {
     }
   }
 
-  if Side.all.any(side => may_lose_days(pupil, side, year)) { return :left_off }
+  if Side.all.any(side => may_lose_days(pupil, side, year)) { return :left_out }
   if is_shared(pupil.recorded) { return :shared }
   if pupil.schools().size == 2 { :clean_transfer } else { :ordinary }
 }
@@ -79,7 +79,7 @@ fn find(pupil: Pupil, proposed: [Stay], year: Year) -> Finding {
 // A roll has left the child out. Having no marks doesn't show that they never came, since those may
 // have been removed or have gone with an id.
 fn may_lose_days(pupil: Pupil, side: Side, year: Year) -> Bool {
-  pupil.is_left_out(side)
+  pupil.has_last_stays(side)
     and (pupil.absent.at(side).is_empty()
       or pupil.has_lost_id.at(side)
       or proposal.propose(pupil.as_enrolled(), year).any(stay => stay.side == side))

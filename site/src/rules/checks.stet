@@ -7,10 +7,10 @@ import ./roll
 
 pub fn warnings(folder: Folder) -> List<Text> {
   var found = List<Text>()
-  left_off = folder.roll.count(child => child.enrollments.is_empty())
-  if left_off > 0 {
+  left_out = folder.roll.count(child => child.is_left_out())
+  if left_out > 0 {
     found.push(
-      "{left_off.with_noun("child", "children")} from an earlier roll {if left_off == 1 { "is" } else { "are" }} still being followed."
+      "{left_out.with_noun("child", "children")} from an earlier roll {if left_out == 1 { "is" } else { "are" }} still being followed."
     )
   }
 

@@ -76,7 +76,7 @@ fn divide_run(edit shares: Both<List<Int>>, run: Span, portion: Int, whole: Span
   claim shares.first.size == whole.size() and shares.second.size == whole.size()
   claim every day in whole.from..=whole.to {
     if run.has(day) {
-      is_cut(shares_on(day, old shares, whole), portion, shares_on(day, shares, whole))
+      is_apportioned(shares_on(day, old shares, whole), portion, shares_on(day, shares, whole))
     } else {
       shares_on(day, shares, whole) == shares_on(day, old shares, whole)
     }
@@ -95,7 +95,7 @@ fn divide_run(edit shares: Both<List<Int>>, run: Span, portion: Int, whole: Span
   }
 }
 
-spec fn is_cut(claimed: Both<Int>, portion: Int, given: Both<Int>) -> Bool {
+spec fn is_apportioned(claimed: Both<Int>, portion: Int, given: Both<Int>) -> Bool {
   if portion == 0 { return given.first == 0 and given.second == claimed.second }
   if portion == full { return given.first == claimed.first and given.second == 0 }
   given.first == min(max(portion, full - claimed.second), claimed.first)

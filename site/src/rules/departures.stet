@@ -14,7 +14,7 @@ pub type Concern =
   | never_arrived(side: Side, expected: Day)
   | withdrawn(side: Side, on: Day)
   | stopped_attending(side: Side)
-  | left_off_roll(side: Side)
+  | left_out(side: Side)
   | not_shown
 
 pub data Departure { pupil: Pupil, last_seen: Sighting?, concern: Concern }
@@ -92,7 +92,7 @@ pub fn is_unaccounted_for(pupil: Pupil, year: Year) -> Bool {
     result
   }
 
-  // Dropping such a child from the roll doesn't take them off the list, and nor does enrolling
+  // Leaving such a child out of the roll doesn't take them off the list, and nor does enrolling
   // them again for later.
   claim every side: Side {
     if last_seen(pupil) is none and pupil.records.at(side) is some(child) {
@@ -200,7 +200,7 @@ fn is_overdue(pupil: Pupil, year: Year) -> Bool {
 fn is_yet_to_start(pupil: Pupil, year: Year) -> Bool {
   Side.all.all(side => {
     child = pupil.records.at(side) else return true
-    not child.enrollments.is_empty()
+    not child.is_left_out()
       and child.enrollments.all(it => year.marked_days.at(side).all(day => day < it.from))
   })
 }
@@ -244,7 +244,7 @@ fn concern(pupil: Pupil, seen: Sighting?, year: Year) -> Concern {
 
   side = seen?.side else pupil.schools()[0]
   enrollments = pupil.records.at(side)?.enrollments else []
-  end = enrollments.map(it => it.to else Day.max_value()).max() else return :left_off_roll(side)
+  end = enrollments.map(it => it.to else Day.max_value()).max() else return :left_out(side)
   if year.marked_days.at(side).any(day => day > end) or left_after_marks_end(side, pupil, year) {
     :withdrawn(side, end)
   } else {

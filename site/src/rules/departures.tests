@@ -67,9 +67,9 @@ test "an explanation lasts until the child is seen again" {
   expect unconfirmed([after(left_again)], explanations).size == 1
 }
 
-test "a child who never came is still listed once they're dropped from the roll" {
-  var dropped = pupil_with([], [])
-  dropped.records.first = roll.Child {
+test "a child who never came is still listed once a roll leaves them out" {
+  var left_out = pupil_with([], [])
+  left_out.records.first = roll.Child {
     key: "ann",
     name: "Ann Lee",
     born: 0,
@@ -77,7 +77,7 @@ test "a child who never came is still listed once they're dropped from the roll"
     enrollments: [],
   }
 
-  expect departure(dropped, fall())?.concern == :left_off_roll(:first)
+  expect departure(left_out, fall())?.concern == :left_out(:first)
 }
 
 test "a child who has been withdrawn is listed, though their own school's marks are behind" {

@@ -165,7 +165,7 @@ spec fn is_before_newcomer(id: Text, day: Day, earlier: [Child], merged: [Child]
 }
 
 spec fn begins_after(day: Day, child: Child) -> Bool {
-  day < Day.max_value() and every row in child.dropped_rows + child.enrollments { day < row.from }
+  day < Day.max_value() and every row in child.last_rows + child.enrollments { day < row.from }
 }
 
 fn keys_by_id(children: [Child]) -> Map<Text, List<Text>> {

@@ -12,10 +12,9 @@ fn name_keys(children: [Child]) -> Set<Text> {
   Set.of(children.map<Text>(child => child.name_key()))
 }
 
-fn enrolled_keys(children: [Child]) -> Set<Text> {
-  name_keys(children.filter(child => not child.enrollments.is_empty()))
-}
+fn enrolled_keys(children: [Child]) -> Set<Text> { name_keys(roll.enrolled(children)) }
 
+// The earlier children whom the newer roll doesn't have, even under a corrected name or birth date.
 pub fn left_out(earlier: [Child], newer: [Child]) -> List<Child> {
   claim every child in result { earlier.has(child) }
   claim every child in earlier {
@@ -110,7 +109,7 @@ pub fn updated(earlier: [Child], newer: [Child]) -> List<Child> {
   claim has_own_keys(result)
 
   gone = left_out(earlier, newer)
-  merged = with_their_past(earlier, newer) + gone.map(child => unenrolled(child, newer))
+  merged = with_their_past(earlier, newer) + gone.map(child => as_left_out(child, newer))
   prove every child in earlier {
     any kept in merged { child.is_same_as(kept) and remembers(kept, child) }
   } by {
@@ -133,14 +132,14 @@ pub fn updated(earlier: [Child], newer: [Child]) -> List<Child> {
   told_apart(merged)
 }
 
-fn unenrolled(child: Child, newer: [Child]) -> Child {
+fn as_left_out(child: Child, newer: [Child]) -> Child {
   // If their id has been given to someone else, its marks would make it seem that they're back.
   Child {
     ..child,
     ids: child.ids.filter(id => is_free(id, newer)),
     former_ids: child.former_ids.filter(id => is_free(id, newer)),
     enrollments: [],
-    dropped_rows: child.rows(),
+    last_rows: child.rows(),
     earlier_keys: all_keys([child]),
   }
 }
@@ -164,9 +163,7 @@ fn with_rows_of(child: Child, before: [Child], newer: [Child]) -> Child {
 }
 
 fn ends_before(row: Enrollment, child: Child) -> Bool {
-  row.to is some(last)
-    and child.enrollments.all(it => last < it.from)
-    and not child.enrollments.is_empty()
+  row.to is some(last) and child.enrollments.all(it => last < it.from) and not child.is_left_out()
 }
 
 // It has the name and birth date of the child on the newer roll, and all of their rows and ids.
@@ -189,7 +186,7 @@ spec fn had_ended(row: Enrollment, child: Child) -> Bool {
 }
 
 spec fn keeps_rows(kept: Child, earlier: Child, child: Child, newer: [Child]) -> Bool {
-  every row in earlier.dropped_rows + earlier.enrollments {
+  every row in earlier.last_rows + earlier.enrollments {
     if had_ended(row, child) {
       kept.enrollments.has(row)
         and if row.id is some(id) and earlier.ids.has(id) {

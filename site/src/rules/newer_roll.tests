@@ -11,7 +11,7 @@ pub fn child(id: Str, name: Str, born: Day = 0) -> Child {
 test "a child whom a newer roll leaves out is kept, with no enrollment" {
   (ann, bo) = (child("1", "Ann Lee"), child("2", "Bo Park"))
   expect updated([ann, bo], [bo])
-    == [bo, Child { ..ann, enrollments: [], dropped_rows: ann.enrollments }]
+    == [bo, Child { ..ann, enrollments: [], last_rows: ann.enrollments }]
 }
 
 test "a corrected name isn't a second child, but a reused id is" {
@@ -40,11 +40,11 @@ test "a twin who leaves is kept, though the other is given their id" {
   renumbered = Child { ..amy, ids: ["1"] }
   expect updated([ann, amy], [renumbered]) == [
     Child { ..renumbered, former_ids: ["2"] },
-    Child { ..ann, ids: [], enrollments: [], dropped_rows: ann.enrollments },
+    Child { ..ann, ids: [], enrollments: [], last_rows: ann.enrollments },
   ]
 }
 
-test "a child who was dropped by mistake is joined by their own record, once it's corrected" {
+test "a child who was left out by mistake is joined by their own record, once it's corrected" {
   (ann, anne) = (child("1", "Ann Lee"), child("2", "Anne Lee"))
   corrected = updated(updated([ann], [anne]), [child("2", "Ann Lee")])
   expect corrected.map(it => (it.name, it.earlier_keys.size)) == [("Ann Lee", 1)]

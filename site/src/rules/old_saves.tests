@@ -79,7 +79,7 @@ test "it opens with all that was decided and filed, and the wrong counts come ba
     == ["Settled: 0, 0, 0", "Settled: 0, 0, 0", "As on the roll: 35, 0, 35"]
 }
 
-test "where it lacks the dropped rows, the answers are what they were" {
+test "where it lacks the last rows, the answers are what they were" {
   tab = open_with_records(before_reuses.utf8_lossy().replace("dropped_rows", "not_saved"))
   expect tab.texts(css("[data-group=settled] .name")) == ["Ann", "Kit", "Wes"]
   expect open_cases(tab) == ["Hal", "Dates don't match marks"]

@@ -4,6 +4,7 @@ import ./contested
 import ./daily_shares
 import ./days { Day, Span }
 import ./handover { belongs_at, has_begun_marking, is_amid, is_handed_over, is_move }
+import ./left_out
 import ./pupil { Pupil }
 import ./sides { Both, Side }
 import ./stays { Share, Stay, full, share_at }
@@ -39,7 +40,7 @@ pub fn propose(pupil: Pupil, year: Year) -> List<Stay> {
   // A school whose roll has left the child out gets nothing after their last day there.
   claim every side: Side {
     every day: Day {
-      if pupil.is_left_out(side) and every seen in pupil.present.at(side) { seen < day } {
+      if pupil.has_last_stays(side) and every seen in pupil.present.at(side) { seen < day } {
         share_at(result, side, day) == 0
       }
     }
@@ -49,41 +50,17 @@ pub fn propose(pupil: Pupil, year: Year) -> List<Stay> {
   borne_out = sides.both(side => borne_out_shares(enrolled, side, year))
   var shares = copy borne_out
   contested.divide(edit shares, enrolled, year.span())
-  if not pupil.dropped.is_empty() { shares = cut_to_attendance(shares, borne_out, pupil, year) }
+  shares = left_out.kept_to_attendance(shares, borne_out, pupil, year.span())
   daily_shares.gathered(shares, year)
 }
 
 // A school is never proposed more for leaving a child out of its roll.
 pub proof fn leaving_out_adds_nothing(pupil: Pupil, year: Year, side: Side, day: Day) {
-  require pupil.is_left_out(side), year.is_open(side, day)
+  require pupil.has_last_stays(side), year.is_open(side, day)
 
   claim if propose(pupil, year) returns now and propose(pupil.as_enrolled(), year) returns then {
     share_at(now, side, day) <= share_at(then, side, day)
   }
-}
-
-// Dropped rows count only from the first day attended to the last. They're cut after the schools'
-// shares have been divided, since dividing fewer dates could give a school more of each.
-fn cut_to_attendance(
-  divided: Both<List<Int>>,
-  borne_out: Both<List<Int>>,
-  pupil: Pupil,
-  year: Year,
-) -> Both<List<Int>> {
-  whole = year.span()
-  sides.both(side => List.filled_by(whole.size(), at => {
-    if is_cut(pupil, side, whole.from + at) { return 0 }
-    is_uncontested = is_cut(pupil, side.other(), whole.from + at) and not pupil.is_left_out(side)
-    if is_uncontested { borne_out.at(side)[at] } else { divided.at(side)[at] }
-  }))
-}
-
-fn is_cut(pupil: Pupil, side: Side, day: Day) -> Bool {
-  present = pupil.present.at(side)
-  pupil.is_left_out(side)
-    and not (present.first() is some(first)
-      and present.last() is some(last)
-      and first <= day <= last)
 }
 
 // No span goes past the move: the old school's end by its last day attended, and the new school's
@@ -157,6 +134,10 @@ fn attended_spans(pupil: Pupil, side: Side, year: Year) -> List<Span> {
   claim every span in result { stops_at_move(span, pupil, side, year) }
 
   claims = unbroken_claims(pupil.recorded_at(side), side, year)
+
+  // Only the marks can speak for a child whose rows are all outside this school's calendar, or whom
+  // an earlier version left out without saving their last rows. A child who was never on this roll
+  // has no marks here, and so gets nothing.
   if claims.is_empty() { return visits(pupil.present.at(side), pupil, side, year) }
 
   claims.flat_map(claimed => attended_under(claimed, claims, pupil, side, year))

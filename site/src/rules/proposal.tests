@@ -136,7 +136,7 @@ test "any proposal can be settled, and covers every day attended" (
   }
 }
 
-test "a child who has been dropped from a roll is still proposed for the days that they came" {
+test "a child who's left out with no last stays is still proposed for the days that they came" {
   attended = [stay(:first, "09-07", "09-29"), stay(:second, "09-30", "11-27")]
   expect proposed(attended[1..], attended) == attended
 }
@@ -204,10 +204,10 @@ fn full_time(side: Side, from: Day, to: Day) -> Stay {
 test "a school that leaves out a shared pupil gets no more, and the other has her once she's gone" {
   claimed = Side.all.map(side => stay(side, "09-07", "11-27"))
   attended = [stay(:first, "09-07", "11-20", share: 60), stay(:second, "09-07", "11-27", share: 40)]
-  left_out = Pupil { ..pupil_with(claimed[1..], attended), dropped: claimed[..1] }
+  pupil = Pupil { ..pupil_with(claimed[1..], attended), last_stays: claimed[..1] }
   expect proposed(claimed, attended)
     == claimed.map(it => Stay { ..it, share: 60 - 20 * Int(it.side) })
-  expect propose(left_out, fall()) == [
+  expect propose(pupil, fall()) == [
     stay(:first, "09-07", "11-18", share: 60),
     stay(:second, "09-07", "11-18", share: 40),
     stay(:second, "11-19", "11-27"),

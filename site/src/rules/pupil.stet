@@ -20,7 +20,7 @@ pub data Pupil {
   // What the rolls claim.
   recorded: List<Stay>,
   // What a roll last claimed, before a newer one left the child out.
-  dropped: List<Stay> = [],
+  last_stays: List<Stay> = [],
   // Marks count only on a school's own school days. Each list is in order.
   present: Both<List<Day>>,
   absent: Both<List<Day>>,
@@ -77,8 +77,8 @@ pub fn Pupil.of(
     recorded: Side.all.flat_map(side => {
       records.at(side)?.stays(side, year.calendars.at(side).span()) else []
     }),
-    dropped: Side.all.flat_map(side => {
-      records.at(side)?.dropped_stays(side, year.calendars.at(side).span()) else []
+    last_stays: Side.all.flat_map(side => {
+      records.at(side)?.last_stays(side, year.calendars.at(side).span()) else []
     }),
     present: marked_days_with(:present, records, schools, year),
     absent: marked_days_with(:absent, records, schools, year),
@@ -137,11 +137,12 @@ pub fn Pupil.recorded_at(self, side: Side) -> List<Stay> {
   @recorded.filter(stay => stay.side == side)
 }
 
-pub fn Pupil.is_left_out(self, side: Side) -> Bool { @dropped.any(stay => stay.side == side) }
+// The school's roll has left the child out, and they had a row that its calendar reaches.
+pub fn Pupil.has_last_stays(self, side: Side) -> Bool { @last_stays.any(stay => stay.side == side) }
 
 // The pupil as they'd be if no roll had left them out.
 pub fn Pupil.as_enrolled(self) -> Pupil {
-  Pupil { ..self, recorded: @recorded + @dropped, dropped: [] }
+  Pupil { ..self, recorded: @recorded + @last_stays, last_stays: [] }
 }
 
 pub fn Pupil.ids(self) -> List<Text> { @schools().flat_map(side => @records.at(side)?.ids else []) }

@@ -14,8 +14,8 @@ import ./year { School }
 
 pub const longest_year = 366
 
-// How many of the school days that the returns have covered a newer calendar may leave out.
-const most_left_out = 10
+// How many of the school days that the returns have covered a newer calendar may omit.
+const most_omitted = 10
 
 pub type Contents = roll(List<Child>) | calendar(Calendar) | marks(Register)
 
@@ -64,11 +64,11 @@ pub fn Records.empty() -> Records {
 // The dates that a school's marks would have run over, which are more than a year.
 pub data OverAYear { span: Span }
 
-// A calendar leaves out too many of the school days that the returns have covered.
-pub data LeavesOut { school_days: Int }
+// A calendar omits too many of the school days that the returns have covered.
+pub data OmitsDays { school_days: Int }
 
 // `covered` is the last date that the filed returns cover, if there are any.
-pub fn Folder.check_fits(self, contents: Contents, covered: Day?) fails OverAYear | LeavesOut {
+pub fn Folder.check_fits(self, contents: Contents, covered: Day?) fails OverAYear | OmitsDays {
   if contents is :marks(newer) and @register is some(earlier) {
     span = earlier.span.joined(newer.span)
     if span.size() > longest_year { fail OverAYear { span } }
@@ -77,18 +77,18 @@ pub fn Folder.check_fits(self, contents: Contents, covered: Day?) fails OverAYea
   if contents is :calendar(newer)
       and @calendar_in_force() is some(earlier)
       and covered is some(last) {
-    school_days = earlier.left_out_by(newer, last).size
-    if school_days > most_left_out { fail LeavesOut { school_days } }
+    school_days = earlier.omitted_by(newer, last).size
+    if school_days > most_omitted { fail OmitsDays { school_days } }
   }
 }
 
 pub fn Folder.load(edit self, contents: Contents, covered: Day? = none)
-    fails OverAYear | LeavesOut {
+    fails OverAYear | OmitsDays {
   claim fails == match contents {
     :roll(_) => false
     :calendar(newer) => old @calendar_in_force() is some(earlier)
       and covered is some(last)
-      and earlier.left_out_by(newer, last).size > 10
+      and earlier.omitted_by(newer, last).size > 10
     :marks(newer) => old @register is some(earlier)
       and max(earlier.span.to, newer.span.to) - min(earlier.span.from, newer.span.from) >= 366
   }

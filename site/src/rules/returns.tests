@@ -145,7 +145,7 @@ test "whatever changes between returns, a pupil has been given just her count" (
   for step in [Step.file(:september)] + steps + [:settle, :file(:december)] {
     match step {
       :correct(side, detail) => {
-        // A child who's left off a roll has to come back as she was, to be known.
+        // A child who's left out of a roll has to come back as she was, to be known.
         if not ann.at(side).recorded.any(it => it.side == side) { continue }
         ann.at(side) = ann.at(side).corrected(detail)
         desk.load(side, ann.at(side).roll_file(side))
@@ -243,7 +243,7 @@ test "whatever terms a newer calendar has, the next return takes back ten days a
     }
   }
 
-  desk.load(side, "{file}\nterm,2027-01-04,2027-06-11") catch records.LeavesOut(it) {
+  desk.load(side, "{file}\nterm,2027-01-04,2027-06-11") catch records.OmitsDays(it) {
     expect it.school_days == lost and lost > 10
   }
 

@@ -29,7 +29,7 @@ pub data Child {
   ids: List<Text>,
   enrollments: List<Enrollment>,
   // The rows that they had when a roll left them out, which aren't counted unless they come back.
-  dropped_rows: List<Enrollment> = [],
+  last_rows: List<Enrollment> = [],
   // The keys that they had before a newer roll corrected their name or birth date.
   earlier_keys: List<Text> = [],
   // What their key would be, if another child on the roll hadn't had that one before them.
@@ -38,7 +38,7 @@ pub data Child {
   former_ids: List<Text> = [],
 }
 
-pub Child is Json
+pub Child is Json { last_rows as "dropped_rows" }
 
 // The words of a name in a fixed order, so that "NÚÑEZ, José" has the same as "Jose Nunez".
 pub fn name_words(name: Str) -> List<Text> {
@@ -67,8 +67,8 @@ pub fn Child.stays(self, side: Side, year: Span) -> List<Stay> {
 }
 
 // The same for the rows that they had when a roll left them out.
-pub fn Child.dropped_stays(self, side: Side, year: Span) -> List<Stay> {
-  Child { ..self, enrollments: @dropped_rows }.stays(side, year)
+pub fn Child.last_stays(self, side: Side, year: Span) -> List<Stay> {
+  Child { ..self, enrollments: @last_rows }.stays(side, year)
 }
 
 // What the child's rows on the roll come to on a date.
@@ -76,8 +76,14 @@ pub spec fn Child.claimed_on(self, day: Day) -> Int {
   @enrollments.sum(it => if it.from <= day <= (it.to else day) { it.share } else { 0 })
 }
 
+// The newest roll doesn't have the child, who's still followed. `left_out` says what that means.
+pub fn Child.is_left_out(self) -> Bool { @enrollments.is_empty() }
+
+// The children whom the newest roll has.
+pub fn enrolled(children: [Child]) -> List<Child> { children.filter(it => not it.is_left_out()) }
+
 // The child's rows, counted or not.
-pub fn Child.rows(self) -> List<Enrollment> { @dropped_rows + @enrollments }
+pub fn Child.rows(self) -> List<Enrollment> { @last_rows + @enrollments }
 
 // The ids that the child has had, and that no roll has since given to someone else.
 pub fn Child.all_ids(self) -> List<Text> { @ids + @former_ids }

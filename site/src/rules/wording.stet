@@ -19,7 +19,7 @@ pub fn problem(case: Case, year: Year) -> Text {
     :gap => "On neither roll for {school_days(stays.gap_days(recorded, year.calendars))}."
     :no_show => "On a roll, but never marked present at that school."
     :wrong_dates => "The dates on the roll aren't those that were attended."
-    :left_off => left_off(case.pupil, year)
+    :left_out => left_out(case.pupil, year)
     :possible_match => "The other school has a child who may be the same one."
     :clean_transfer =>
       "The rolls and the marks agree, and no school day falls between the two schools."
@@ -28,9 +28,9 @@ pub fn problem(case: Case, year: Year) -> Text {
   }
 }
 
-// The timeline doesn't draw dropped rows, and the clerk may need to type them in.
-fn left_off(pupil: Pupil, year: Year) -> Text {
-  rows = pupil.dropped.map(it => "{year.names.at(it.side)}, {it.span.label()}, at {it.share}%")
+// The timeline doesn't draw the last rows, and the clerk may need to type them in.
+fn left_out(pupil: Pupil, year: Year) -> Text {
+  rows = pupil.last_stays.map(it => "{year.names.at(it.side)}, {it.span.label()}, at {it.share}%")
   "A newer roll leaves this child out. Their last rows were: {rows.join("; ")}."
 }
 
@@ -122,8 +122,7 @@ pub fn concern(departure: Departure, year: Year) -> Text {
     :never_arrived(side, expected) => "Expected at {year.names.at(side)} from {days.short(expected)}, and never marked present there."
     :withdrawn(side, on) => "Left {year.names.at(side)}'s roll on {days.short(on)}, and hasn't appeared at {year.names.at(side.other())}."
     :stopped_attending(side) => "Still on {year.names.at(side)}'s roll, but no longer attending."
-    :left_off_roll(side) =>
-      "Missing from {year.names.at(side)}'s newest roll, with no leaving date."
+    :left_out(side) => "Missing from {year.names.at(side)}'s newest roll, with no leaving date."
     :not_shown => "The files now loaded don't show this departure."
   }
 }

@@ -138,7 +138,7 @@ test "a pupil's absence that's entered ahead of time lists nobody, and opens no 
   expect tab.texts(css(".folder.side-first dd"))[2] == "2 ids marked, Sep 7 – Nov 13"
 }
 
-test "a child who's dropped from a newer roll stays on the list" {
+test "a child whom a newer roll leaves out stays on the list" {
   tab = open_tab("/files")
   newer = without_rows_of("Isaac", sample.roll_file(:second))
   drop(tab, :second, [newer])

@@ -9,7 +9,7 @@ import ../office
 import ../rules/checks
 import ../rules/days { Span }
 import ../rules/newer_roll
-import ../rules/records { Contents, Folder, LeavesOut, OverAYear }
+import ../rules/records { Contents, Folder, OmitsDays, OverAYear }
 import ../rules/roll { Child }
 import ../rules/sides { Side }
 
@@ -86,7 +86,7 @@ fn load_file(side: Side, file: File) {
   } catch e {
     message = match e {
       OverAYear(it) => over_a_year(it.span)
-      LeavesOut(it) => leaves_out(it.school_days)
+      OmitsDays(it) => leaves_out(it.school_days)
     }
 
     fail Unreadable { message }
@@ -116,7 +116,7 @@ data Caution { title: Text, detail: Text }
 // One question covers all that's surprising about a file.
 fn is_meant(side: Side, contents: Contents) -> Bool {
   cautions = [
-    dropped(side, contents),
+    left_out(side, contents),
     corrected(side, contents),
     hidden(side, contents),
   ].filter_map(it => it)
@@ -125,10 +125,10 @@ fn is_meant(side: Side, contents: Contents) -> Bool {
   await dialog.confirm(first.title, detail: first.detail + more, accept: "Load it")
 }
 
-// A roll that drops children may well be the other school's.
-fn dropped(side: Side, contents: Contents) -> Caution? {
+// A roll that leaves children out may well be the other school's.
+fn left_out(side: Side, contents: Contents) -> Caution? {
   :roll(children) = contents else return none
-  earlier = office.loaded.folders.at(side).roll.filter(child => not child.enrollments.is_empty())
+  earlier = roll.enrolled(office.loaded.folders.at(side).roll)
   count = newer_roll.left_out(earlier, children).size
   if count == 0 { return none }
   Caution {
@@ -171,7 +171,7 @@ view Slot(title: Str, summary: Text?) {
 
 fn roll_summary(folder: Folder) -> Text? {
   if folder.roll.is_empty() { return none }
-  folder.roll.count(child => not child.enrollments.is_empty()).with_noun("pupil", "pupils")
+  folder.roll.count(child => not child.is_left_out()).with_noun("pupil", "pupils")
 }
 
 fn calendar_summary(folder: Folder) -> Text? {
