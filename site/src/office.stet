@@ -5,7 +5,7 @@ import storage
 import ./drafts
 import ./rules/cabinet { Cabinet }
 import ./rules/cases { Case }
-import ./rules/closures { CannotClose, Closure }
+import ./rules/closures { Closure }
 import ./rules/days { Day }
 import ./rules/departures { Departure, Explanation }
 import ./rules/findings { Findings }
@@ -13,7 +13,7 @@ import ./rules/old_saves
 import ./rules/pairing { Answer }
 import ./rules/pupil { Pupil }
 import ./rules/queue
-import ./rules/records { Contents, Records }
+import ./rules/records { Change, Contents, Records }
 import ./rules/returns { Refusal, Return, Statement }
 import ./rules/settlements { Settlement, Settlements, Standing }
 import ./rules/sides { Both, Side }
@@ -85,34 +85,27 @@ pub fn explain(key: Str, explanation: Explanation?) {
 pub fn hidden_by(side: Side, contents: Contents) -> List<Departure> {
   if @unconfirmed.is_empty() { return [] }
   var files = copy @loaded
-  files.load(side, contents, @findings.missing(), @covered)
+  files.apply(side, :load(contents, @covered), @findings.missing())
   departures.hidden(@unconfirmed, Findings.of(files, @answers).departed)
 }
 
 pub fn load(side: Side, contents: Contents) {
   // Another tab may have just filed a return.
   @saved_returns.read_again()
-  save_lapses()
-  (missing, last_covered) = (@findings.missing(), @covered)
-  @saved_records.change(it => it.load(side, contents, missing, last_covered))
+  apply(side, :load(contents, @covered))
 }
 
-pub fn remove_marks(side: Side) {
-  save_lapses()
-  missing = @findings.missing()
-  @saved_records.change(it => it.remove_marks(side, missing))
-}
+pub fn remove_marks(side: Side) { apply(side, :remove_marks) }
 
-pub fn close_day(side: Side, closure: Closure) fails CannotClose {
-  save_lapses()
-  missing = @findings.missing()
-  @saved_records.change(it => it.close_day(side, closure, missing))
-}
+pub fn close_day(side: Side, closure: Closure) { apply(side, :close_day(closure)) }
 
-pub fn open_day(side: Side, day: Day) {
+pub fn open_day(side: Side, day: Day) { apply(side, :open_day(day)) }
+
+// What the records now show of the unconfirmed list is saved with every change, which may hide it.
+fn apply(side: Side, change: Change) {
   save_lapses()
   missing = @findings.missing()
-  @saved_records.change(it => it.open_day(side, day, missing))
+  @saved_records.change(it => it.apply(side, change, missing))
 }
 
 // The marks that show an explanation to have lapsed may be about to go, or to stop counting.

@@ -90,7 +90,7 @@ test "closed days give the same as holidays that are written into each newer cal
       :close(date) => {
         edited = reading.read(with_holidays(from_office.at(side), shut.at(side)))
         is_school_day = edited is :calendar(it) and it.is_open(on(date.day))
-        files.close_day(side, Closure { day: on(date.day), reason: "" }, []) catch _ {
+        files.apply(side, :close_day(Closure { day: on(date.day), reason: "" }), []) catch _ {
           expect not is_school_day
           continue
         }
@@ -99,16 +99,18 @@ test "closed days give the same as holidays that are written into each newer cal
         shut.at(side).push(date)
       }
       :open(date) => {
-        files.open_day(side, on(date.day), [])
+        files.apply(side, :open_day(on(date.day)), [])
         shut.at(side).retain(it => it != date)
       }
       :newer_calendar(holiday) => {
         from_office.at(side) = with_holidays(calendar_file(side), [holiday])
-        files.load(side, reading.read(from_office.at(side)), [], none)
+        files.apply(side, :load(reading.read(from_office.at(side)), none), [])
       }
       :newer_roll_and_marks => {
-        files.remove_marks(side, [])
-        for file in bens_roll_and_marks(side) { files.load(side, reading.read(file), [], none) }
+        files.apply(side, :remove_marks, [])
+        for file in bens_roll_and_marks(side) {
+          files.apply(side, :load(reading.read(file), none), [])
+        }
       }
     }
   }

@@ -28,7 +28,8 @@ pub data Explanation {
   written: Day,
   // The child's last attendance, as it was known when this was written.
   last_seen: Day?,
-  // Whether files that have since been replaced showed the child after that.
+  // Whether marks showed the child after that. Those may since have been replaced or removed, or
+  // their day may have been closed.
   has_lapsed: Bool = false,
 }
 
@@ -54,7 +55,7 @@ pub fn last_seen(pupil: Pupil) -> Sighting? {
   later_of(sides.both(side => pupil.present.at(side).max()))
 }
 
-// The same, but counting what was seen of a listed child in marks that have since been replaced.
+// The same, but counting what was seen of a listed child in marks that no longer count.
 fn last_known(pupil: Pupil, listed: [Listing]) -> Sighting? {
   claim is_last_known(result, pupil, listed)
 

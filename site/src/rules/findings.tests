@@ -78,14 +78,18 @@ test "whatever files are loaded, a child stays listed until she's seen on a late
   for (side, next) in steps {
     var missing = before.map(it => it.pupil)
     if next is :marks(_, _) | :last_years_marks | :no_marks {
-      files.remove_marks(side, missing)
+      files.apply(side, :remove_marks, missing)
       missing = Findings.of(files, []).missing()
       present.at(side) = []
     }
 
     if next != :no_marks {
       // Marks can't be added to last year's.
-      files.load(side, reading.read(next.text(side)), missing, none) catch records.OverAYear(_) {
+      files.apply(
+        side,
+        :load(reading.read(next.text(side)), none),
+        missing,
+      ) catch records.OverAYear(_) {
         expect next is :added_marks(_, _)
         continue
       }
@@ -114,7 +118,7 @@ test "whatever files are loaded, a child stays listed until she's seen on a late
 
     if next is :roll(_, _) {
       var again = copy files
-      again.load(side, reading.read(next.text(side)), after.map(it => it.pupil), none)
+      again.apply(side, :load(reading.read(next.text(side)), none), after.map(it => it.pupil))
       expect Findings.of(again, []) == Findings.of(files, [])
     }
 

@@ -1,4 +1,5 @@
-// Who was missing when a file was last loaded. That file may not show it, so this is saved.
+// Who was missing before the last change to a school's files or closed days. The records may no
+// longer show it, so this is saved.
 import json { Json }
 import ./days { Day }
 import ./pupil { Pupil }
@@ -39,7 +40,7 @@ pub spec fn is_unseen_since_listed(pupil: Pupil, listed: [Listing]) -> Bool {
   }
 }
 
-// The last day that a school had the pupil, by its marks or by those that they replaced.
+// The last day that a school had the pupil, by its marks or by those that no longer count.
 pub fn last_day_at(side: Side, pupil: Pupil, listed: [Listing]) -> Day? {
   claim is_last_day(result, side, pupil, listed)
 

@@ -177,7 +177,7 @@ test "marks under an id that no roll has had change nothing, and any other's mar
   marks: Marks,
 ) {
   var files = after(rolls.map(rows => NextFile.roll(rows)))
-  files.remove_marks(:first, [])
+  files.apply(:first, :remove_marks, [])
   known = marks.filter(((id, _, _)) => rolls.any(rows => rows.any(row => row.id == id)))
   (found, without) = (findings_with(marks, files), findings_with(known, files))
   expect found == without

@@ -6,7 +6,7 @@ import ./days { Day, Span }
 import ./handover { belongs_at, has_begun_marking, is_amid, is_handed_over, is_move }
 import ./left_out
 import ./pupil { Pupil }
-import ./sides { Both, Side }
+import ./sides { Side }
 import ./stays { Share, Stay, full, share_at }
 import ./year { Year, long_absence }
 

@@ -128,31 +128,6 @@ pub fn Folder.load(edit self, contents: Contents, covered: Day? = none)
   }
 }
 
-// The missing pupils are those of the files as they were, and this one may not show that they left.
-pub fn Records.load(edit self, side: Side, contents: Contents, missing: [Pupil], covered: Day?) {
-  claim if fails { identical(self, old self) } else { @follows(old self, missing) }
-  claim every it: Side { @folders.at(it).closed == old @folders.at(it).closed }
-  claim if covered is some(last) {
-    every it: Side {
-      @folders.at(it).keeps_days_through(last, old @folders.at(it))
-    }
-  }
-
-  @folders.at(side).load(contents, covered: covered)
-  @listed = listings.renewed(@listed, missing)
-  @is_sample = false
-}
-
-pub fn Records.remove_marks(edit self, side: Side, missing: [Pupil]) {
-  claim @follows(old self, missing)
-  claim @folders.at(side) == Folder { ..old @folders.at(side), register: none }
-  claim @folders.at(side.other()) == old @folders.at(side.other())
-
-  @listed = listings.renewed(@listed, missing)
-  @folders.at(side).register = none
-  @is_sample = false
-}
-
 pub fn Folder.check_can_close(self, day: Day) fails CannotClose {
   closures.check(day, @closed, @calendar else fail CannotClose.no_calendar)
 }
@@ -167,48 +142,71 @@ pub fn Folder.pupils_present(self, day: Day) -> Int {
     + present.count(id => not known.has(id))
 }
 
-// Like a file, closing or opening a day can hide a departure, so the missing pupils are saved.
-pub fn Records.close_day(edit self, side: Side, closure: Closure, missing: [Pupil])
-    fails CannotClose {
+// All that the clerk can do to a school's files and days.
+pub type Change = load(Contents, covered: Day?) | remove_marks | close_day(Closure) | open_day(Day)
+
+// Any change can hide a departure, so each comes through here, and the pupils who were missing
+// before it are saved.
+pub fn Records.apply(edit self, side: Side, change: Change, missing: [Pupil])
+    fails OverAYear | OmitsDays | CannotClose {
   spec before = old @folders.at(side)
-  claim succeeds == before.has_school_on(closure.day)
   claim if fails { identical(self, old self) } else { @follows(old self, missing) }
-  claim if succeeds {
-    identical(@folders.at(side), Folder { ..before, closed: before.closed + [closure] })
+  claim identical(@folders.at(side.other()), old @folders.at(side.other()))
+
+  claim if change is :load(_, _) { @folders.at(side).closed == before.closed }
+  claim if change is :load(_, some(last)) {
+    every it: Side {
+      @folders.at(it).keeps_days_through(last, old @folders.at(it))
+    }
   }
 
-  // That school loses just that day, and the other loses none.
-  claim identical(@folders.at(side.other()), old @folders.at(side.other()))
-  claim every day: Day {
-    @folders.at(side).has_school_on(day) == (before.has_school_on(day) and day != closure.day)
+  claim if change is :remove_marks {
+    succeeds and @folders.at(side) == Folder { ..before, register: none }
   }
 
-  @folders.at(side).check_can_close(closure.day)
-  @folders.at(side).closed.push(closure)
-  @listed = listings.renewed(@listed, missing)
-}
-
-pub fn Records.open_day(edit self, side: Side, day: Day, missing: [Pupil]) {
-  spec before = old @folders.at(side)
-  claim @follows(old self, missing)
-  claim identical(@folders.at(side), Folder {
-    ..before,
-    closed: before.closed.filter(it => it.day != day),
-  })
-
-  // That school gets back just that day, if its calendar has it, and the other gets none.
-  claim identical(@folders.at(side.other()), old @folders.at(side.other()))
-  claim every it: Day {
-    @folders.at(side).has_school_on(it)
-      == if it == day {
-        before.calendar is some(calendar) and calendar.is_open(day)
-      } else {
-        before.has_school_on(it)
+  // The school loses just that day.
+  claim if change is :close_day(closure) {
+    succeeds == before.has_school_on(closure.day)
+      and (if succeeds {
+        identical(@folders.at(side), Folder { ..before, closed: before.closed + [closure] })
+      })
+      and every day: Day {
+        @folders.at(side).has_school_on(day) == (before.has_school_on(day) and day != closure.day)
       }
   }
 
-  @folders.at(side).closed.retain(it => it.day != day)
+  // It gets back just that day, if its calendar has it.
+  claim if change is :open_day(day) {
+    succeeds
+      and identical(@folders.at(side), Folder {
+        ..before,
+        closed: before.closed.filter(it => it.day != day),
+      })
+      and every it: Day {
+        @folders.at(side).has_school_on(it)
+          == if it == day {
+            before.calendar is some(calendar) and calendar.is_open(day)
+          } else {
+            before.has_school_on(it)
+          }
+      }
+  }
+
+  edit folder = @folders.at(side)
+  match change {
+    :load(contents, covered) => folder.load(contents, covered: covered)
+    :remove_marks => folder.register = none
+    :close_day(closure) => {
+      folder.check_can_close(closure.day)
+      folder.closed.push(closure)
+    }
+    :open_day(day) => folder.closed.retain(it => it.day != day)
+  }
+
   @listed = listings.renewed(@listed, missing)
+
+  // Closed days aren't in the files, which are still the sample's.
+  if change is :load(_, _) | :remove_marks { @is_sample = false }
 }
 
 pub spec fn Folder.has_school_on(self, day: Day) -> Bool {

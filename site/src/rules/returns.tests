@@ -17,7 +17,7 @@ data Desk {
 }
 
 fn Desk.load(edit self, side: Side, file: Str) {
-  @files.load(side, reading.read(file), [], @filed.last()?.statement.period.through)
+  @files.apply(side, :load(reading.read(file), @filed.last()?.statement.period.through), [])
 }
 
 fn desk_with(stories: [Story], marks_end: Str = "12-18") -> Desk {
@@ -167,11 +167,11 @@ test "whatever changes between returns, a pupil has been given just her count" (
       :close(side, date) => desk.load(side, "{calendar_file(side)}\nholiday,2026-{date.day},")
       :close_day(side, date) => {
         // The dates that aren't school days are refused.
-        desk.files.close_day(side, Closure { day: on(date.day), reason: "" }, []) catch _ {
+        desk.files.apply(side, :close_day(Closure { day: on(date.day), reason: "" }), []) catch _ {
           continue
         }
       }
-      :open_day(side, date) => desk.files.open_day(side, on(date.day), [])
+      :open_day(side, date) => desk.files.apply(side, :open_day(on(date.day)), [])
       :answer(is_same) => {
         keys = sides.both<Text>(side => {
           desk.files.folders.at(side).roll.first_where(it => it.ids != ["1"])?.key

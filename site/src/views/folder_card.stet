@@ -7,6 +7,7 @@ import ../files/reading
 import ../files/sheet { Unreadable }
 import ../office
 import ../rules/checks
+import ../rules/closures { CannotClose }
 import ../rules/days { Span }
 import ../rules/newer_roll
 import ../rules/records { Contents, Folder, OmitsDays, OverAYear }
@@ -87,6 +88,7 @@ fn load_file(side: Side, file: File) {
     message = match e {
       OverAYear(it) => over_a_year(it.span)
       OmitsDays(it) => leaves_out(it.school_days)
+      CannotClose(_) => panic("a file closes no day")
     }
 
     fail Unreadable { message }

@@ -1,10 +1,11 @@
-// What's proved of the findings across two sets of files.
+// What's proved of the findings across a change to the records.
 part of findings
 
 import ../closures
 
-// Whatever file is loaded, and whatever the clerk then says of who is who, a missing child is still
-// missing, and last seen no earlier, unless the marks have them present on a later day.
+// Whether a file is loaded, marks are removed, or a day is closed or opened, and whatever the clerk
+// then says of who is who, a missing child is still missing, and last seen no earlier, unless the
+// marks have them present on a later day.
 pub proof fn stays_listed(
   before: Records,
   after: Records,
@@ -14,7 +15,7 @@ pub proof fn stays_listed(
   then: Departure,
   side: Side,
 ) {
-  // `Findings.of` claims these, with whichever method of `Records` made the change.
+  // `Findings.of` and `Records.apply` claim these.
   require earlier.follow_from(before), after.follows(before, missing), later.follow_from(after)
   require earlier.departed.has(then), missing.has(then.pupil)
 
@@ -33,7 +34,7 @@ pub proof fn stays_listed(
   if then.pupil.records.at(side) is some(child) {
     spec listing = listings.Listing { side, key: child.key, last_seen: then.last_seen?.day }
 
-    // The load saved this listing, and the child's record goes on answering to it.
+    // The change saved this listing, and the child's record goes on answering to it.
     prove after.listed.has(listing)
     prove before.folders.at(side).roll.has(child)
     prove any pupil in later.pupils { listing.is_of(pupil) }
@@ -85,8 +86,8 @@ spec fn closed_and_opened(
   missing_while_closed: [Pupil],
 ) -> Records {
   var files = before
-  files.close_day(side, closure, missing) catch _ { return files }
-  files.open_day(side, closure.day, missing_while_closed)
+  files.apply(side, :close_day(closure), missing) catch _ { return files }
+  files.apply(side, :open_day(closure.day), missing_while_closed) catch _ { return files }
   files
 }
 
