@@ -85,11 +85,7 @@ test "whatever files are loaded, a child stays listed until she's seen on a late
 
     if next != :no_marks {
       // Marks can't be added to last year's.
-      files.apply(
-        side,
-        :load(reading.read(next.text(side)), none),
-        missing,
-      ) catch records.OverAYear(_) {
+      files.apply(side, :load(reading.read(next.text(side)), none), missing) catch :over_a_year(_) {
         expect next is :added_marks(_, _)
         continue
       }

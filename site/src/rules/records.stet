@@ -61,29 +61,26 @@ pub fn Records.empty() -> Records {
   }
 }
 
-// The dates that a school's marks would have run over, which are more than a year.
-pub data OverAYear { span: Span }
-
-// A calendar omits too many of the school days that the returns have covered.
-pub data OmitsDays { school_days: Int }
+// Why a file that can be read is refused. The marks would run over more than a year, or a calendar
+// omits too many of the school days that the returns have covered.
+pub type CannotLoad = over_a_year(Span) | omits_days(count: Int)
 
 // `covered` is the last date that the filed returns cover, if there are any.
-pub fn Folder.check_fits(self, contents: Contents, covered: Day?) fails OverAYear | OmitsDays {
+pub fn Folder.check_fits(self, contents: Contents, covered: Day?) fails CannotLoad {
   if contents is :marks(newer) and @register is some(earlier) {
     span = earlier.span.joined(newer.span)
-    if span.size() > longest_year { fail OverAYear { span } }
+    if span.size() > longest_year { fail CannotLoad.over_a_year(span) }
   }
 
   if contents is :calendar(newer)
       and @calendar_in_force() is some(earlier)
       and covered is some(last) {
     school_days = earlier.omitted_by(newer, last).size
-    if school_days > most_omitted { fail OmitsDays { school_days } }
+    if school_days > most_omitted { fail CannotLoad.omits_days(school_days) }
   }
 }
 
-pub fn Folder.load(edit self, contents: Contents, covered: Day? = none)
-    fails OverAYear | OmitsDays {
+pub fn Folder.load(edit self, contents: Contents, covered: Day? = none) fails CannotLoad {
   claim fails == match contents {
     :roll(_) => false
     :calendar(newer) => old @calendar_in_force() is some(earlier)
@@ -148,7 +145,7 @@ pub type Change = load(Contents, covered: Day?) | remove_marks | close_day(Closu
 // Any change can hide a departure, so each comes through here, and the pupils who were missing
 // before it are saved.
 pub fn Records.apply(edit self, side: Side, change: Change, missing: [Pupil])
-    fails OverAYear | OmitsDays | CannotClose {
+    fails CannotLoad | CannotClose {
   spec before = old @folders.at(side)
   claim if fails { identical(self, old self) } else { @follows(old self, missing) }
   claim identical(@folders.at(side.other()), old @folders.at(side.other()))

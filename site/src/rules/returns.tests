@@ -243,8 +243,8 @@ test "whatever terms a newer calendar has, the next return takes back ten days a
     }
   }
 
-  desk.load(side, "{file}\nterm,2027-01-04,2027-06-11") catch records.OmitsDays(it) {
-    expect it.school_days == lost and lost > 10
+  desk.load(side, "{file}\nterm,2027-01-04,2027-06-11") catch :omits_days(count) {
+    expect count == lost and lost > 10
   }
 
   next = desk.draw_up(on(count_date.day))

@@ -1,10 +1,11 @@
-// Puts a case into the sentences that a clerk would write about it.
+// Puts cases, departures and refusals into the sentences that a clerk would write about them.
+import ./calendar { Calendar }
 import ./cases { Case }
 import ./closures { CannotClose }
 import ./days { Day }
 import ./departures { Departure }
 import ./pupil { Pupil }
-import ./records { Obstacle, Records }
+import ./records { CannotLoad, Obstacle, Records }
 import ./returns { Period, Refusal }
 import ./sharing { Sharing, Stretch }
 import ./sides { Side }
@@ -142,6 +143,32 @@ pub fn obstacle(found: Obstacle, files: Records) -> Text {
       "None of {files.folders.at(side).name}'s marks falls on one of its school days."
     :only_absences(side) =>
       "{files.folders.at(side).name}'s marks have nobody present on any of its school days."
+  }
+}
+
+// As in "70 school days, Sep 7 – Dec 18".
+pub fn calendar_summary(calendar: Calendar) -> Text {
+  count = calendar.school_days(calendar.span()).size
+  "{count.with_noun("school day", "school days")}, {calendar.span().label()}"
+}
+
+const new_year_advice =
+  "For a new school year, download the returns and the unconfirmed list, and choose “Start afresh”."
+
+// `covered` is the last date that the filed returns cover, if there are any.
+pub fn cannot_load(found: CannotLoad, covered: Day?) -> Text {
+  match found {
+    :over_a_year(marked) => {
+      dates = "{days.with_year(marked.from)} to {days.with_year(marked.to)}"
+      advice = if covered is none {
+        "For another school year, choose “Remove marks” first."
+      } else {
+        new_year_advice
+      }
+
+      "This school's marks would run from {dates}, which is more than a year. {advice}"
+    }
+    :omits_days(count) => "It leaves out {count} school days, so the next return could take back what's been claimed for them. For a new term, load a calendar that has the earlier terms too. {new_year_advice}"
   }
 }
 

@@ -11,6 +11,7 @@ import ../rules/comparison { Comparison }
 import ../rules/funding { Totals, as_change, in_days }
 import ../rules/sides { Side }
 import ../rules/tally
+import ../rules/wording
 import ../rules/year { Year }
 
 view FundingScreen() at "/funding" in Frame {
@@ -73,13 +74,9 @@ view Report(compared: Comparison) {
 }
 
 view Account(side: Side, totals: Totals, year: Year) {
-  live calendar = year.calendars.at(side)
-
   <div class="card account side-{side.name}">
     <h2>{year.names.at(side)}</h2>
-    <p class="muted">
-      "{@calendar.school_days(@calendar.span()).size.with_noun("school day", "school days")}, {@calendar.span().label()}"
-    </p>
+    <p class="muted">{wording.calendar_summary(year.calendars.at(side))}</p>
     <dl>
       <div><dt>"Claimed on the roll"</dt><dd>{in_days(totals.claimed)}</dd></div>
       <div><dt>"Changed by settlements"</dt><dd>{as_change(totals.change)}</dd></div>
