@@ -1,6 +1,7 @@
 // Every pupil's count at each of their schools.
 import fields
 import extra/data_table { DataTable }
+import ./pupil_columns { SchoolCell, StatusCell }
 import ../rules/funding { Line, as_change, in_days }
 import ../rules/year { Year }
 
@@ -33,15 +34,9 @@ fn row_for(line: Line, year: Year) -> Row {
 }
 
 pub view PupilTable(lines: [Line], year: Year) {
-  live columns = [
-    data_table.column("name", "Pupil"),
-    data_table.column("ids", "Id"),
-    data_table.column("school", "School", filter: true),
-    data_table.column("status", "Status", filter: true),
-    data_table.column("claimed", "Claimed", searchable: false),
-    data_table.column("corrected", "Corrected", searchable: false),
-    data_table.column("change", "Change", searchable: false),
-  ]
+  live columns = pupil_columns.with_figures([
+    ("claimed", "Claimed"), ("corrected", "Corrected"), ("change", "Change"),
+  ])
   live rows = lines.map(line => row_for(line, year))
   live table = data_table.table(@rows, row => "{row.pupil_key}-{row.is_first}", @columns)
 
@@ -49,14 +44,8 @@ pub view PupilTable(lines: [Line], year: Year) {
     view cell(row, field) {
       match field {
         "name" => <a href="/?pupil={row.pupil_key}">{row.name}</a>
-        "school" => <span
-          class="school"
-          class.side-first={row.is_first}
-          class.side-second={not row.is_first}
-        >
-          {row.school}
-        </span>
-        "status" => <span class="badge" class.warning={row.corrected is none}>{row.status}</span>
+        "school" => <SchoolCell name={row.school} is_first={row.is_first}/>
+        "status" => <StatusCell status={row.status} is_held={row.corrected is none}/>
         "claimed" => "{in_days(row.claimed)}"
         "corrected" => "{row.corrected.map(count => in_days(count)) else "–"}"
         "change" => "{row.change.map(count => as_change(count)) else "–"}"

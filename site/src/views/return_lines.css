@@ -2,5 +2,4 @@
 .school-totals div { min-width: 7rem; }
 .school-totals dt { margin: 0; overflow-wrap: anywhere; }
 .school-totals dd { margin: 0; color: var(--school); font: 600 1.35rem var(--font-heading); font-variant-numeric: tabular-nums; }
-.school { color: var(--school); font-weight: 600; }
 .adjusted { color: var(--neither); font-weight: 700; }

@@ -1,6 +1,7 @@
 // What a return gives each school and each pupil, before it's filed or after.
 import fields
 import extra/data_table { DataTable }
+import ./pupil_columns { SchoolCell, StatusCell }
 import ../rules/funding { in_days }
 import ../rules/returns { Line, Statement }
 import ../rules/sides { Side }
@@ -48,15 +49,8 @@ fn row_for(line: Line, statement: Statement) -> Row {
 
 pub view ReturnLines(statement: Statement) {
   var shows_only_adjusted = false
-  live columns = [
-    data_table.column("name", "Pupil"),
-    data_table.column("ids", "Id"),
-    data_table.column("school", "School", filter: true),
-    data_table.column("status", "Status", filter: true),
-    data_table.column("days", "Days", searchable: false),
-    data_table.column("adjustment", "Adjustment", searchable: false),
-    data_table.column("total", "Total", searchable: false),
-  ]
+  live columns =
+    pupil_columns.with_figures([("days", "Days"), ("adjustment", "Adjustment"), ("total", "Total")])
   live adjusted = statement.lines.filter(it => it.adjustment != 0)
   live rows = (if @shows_only_adjusted { @adjusted } else { statement.lines }).map(
     it => row_for(it, statement)
@@ -73,14 +67,8 @@ pub view ReturnLines(statement: Statement) {
       }
       view cell(row, field) {
         match field {
-          "school" => <span
-            class="school"
-            class.side-first={row.is_first}
-            class.side-second={not row.is_first}
-          >
-            {row.school}
-          </span>
-          "status" => <span class="badge" class.warning={row.is_held}>{row.status}</span>
+          "school" => <SchoolCell name={row.school} is_first={row.is_first}/>
+          "status" => <StatusCell status={row.status} is_held={row.is_held}/>
           "days" => "{in_days(row.days)}"
           "adjustment" => <span class.adjusted={row.adjustment != 0}>
             {in_days(row.adjustment)}
