@@ -69,6 +69,12 @@ pub fn compare(schools: Both<School>, answers: [Answer]) -> Comparison {
   }
 
   prove found.map(case => case.pupil.records) == pairs
+  prove every child: Child {
+    found.count(case => case.pupil.records.first == child) == pairs.count(it => it.first == child)
+      and found.count(case => case.pupil.records.second == child)
+        == pairs.count(it => it.second == child)
+  }
+
   found.sort_by(case => (Int(case.finding), case.pupil.name[..]))
   Comparison { year, cases: found, matches }
 }

@@ -12,7 +12,11 @@ fn name_keys(children: [Child]) -> Set<Text> {
   Set.of(children.map<Text>(child => child.name_key()))
 }
 
-fn enrolled_keys(children: [Child]) -> Set<Text> { name_keys(roll.enrolled(children)) }
+fn enrolled_keys(children: [Child]) -> Set<Text> {
+  claim every child: Child { result.has(child.name_key()) == is_enrolled(child, children) }
+
+  name_keys(roll.enrolled(children))
+}
 
 // The earlier children whom the newer roll doesn't have, even under a corrected name or birth date.
 pub fn left_out(earlier: [Child], newer: [Child]) -> List<Child> {

@@ -46,14 +46,6 @@ pub spec fn are_one(keys: Both<Text>, answers: [Answer]) -> Bool {
 
 // Every child on either roll ends up in just one pair, with or without a partner.
 pub fn pair(rolls: Both<List<Child>>, answers: [Answer]) -> List<Both<Child?>> {
-  claim every child in rolls.first {
-    any found in result { found.first == some(child) }
-  }
-
-  claim every child in rolls.second {
-    any found in result { found.second == some(child) }
-  }
-
   claim result.count(found => found.first is not none) == rolls.first.size
   claim result.count(found => found.second is not none) == rolls.second.size
   claim every child: Child {
