@@ -5,7 +5,7 @@ import storage
 import ./drafts
 import ./rules/cabinet { Cabinet }
 import ./rules/cases { Case }
-import ./rules/closures { Closure }
+import ./rules/closures { CannotClose, Closure }
 import ./rules/days { Day }
 import ./rules/departures { Departure, Explanation }
 import ./rules/findings { Findings }
@@ -13,7 +13,7 @@ import ./rules/old_saves
 import ./rules/pairing { Answer }
 import ./rules/pupil { Pupil }
 import ./rules/queue
-import ./rules/records { Change, Contents, Records }
+import ./rules/records { CannotLoad, Change, Contents, Records }
 import ./rules/returns { Refusal, Return, Statement }
 import ./rules/settlements { Settlement, Settlements, Standing }
 import ./rules/sides { Both, Side }
@@ -82,24 +82,33 @@ pub fn explain(key: Str, explanation: Explanation?) {
 }
 
 // The listed children whose departure would no longer be shown if a file were loaded.
-pub fn hidden_by(side: Side, contents: Contents) -> List<Departure> {
+pub fn hidden_by(side: Side, contents: Contents) -> List<Departure> fails CannotLoad {
   if @unconfirmed.is_empty() { return [] }
   var files = copy @loaded
-  files.apply(side, :load(contents, @covered), @findings.missing())
+  files.apply(side, :load(contents, @covered), @findings.missing()) catch CannotClose(_) {
+    panic("a file closes no day")
+  }
+
   departures.hidden(@unconfirmed, Findings.of(files, @answers).departed)
 }
 
-pub fn load(side: Side, contents: Contents) {
+pub fn load(side: Side, contents: Contents) fails CannotLoad {
   // Another tab may have just filed a return.
   @saved_returns.read_again()
-  apply(side, :load(contents, @covered))
+  apply(side, :load(contents, @covered)) catch CannotClose(_) { panic("a file closes no day") }
 }
 
-pub fn remove_marks(side: Side) { apply(side, :remove_marks) }
+pub fn remove_marks(side: Side) {
+  apply(side, :remove_marks) catch _ { panic("removing marks is never refused") }
+}
 
-pub fn close_day(side: Side, closure: Closure) { apply(side, :close_day(closure)) }
+pub fn close_day(side: Side, closure: Closure) fails CannotClose {
+  apply(side, :close_day(closure)) catch CannotLoad(_) { panic("closing a day loads no file") }
+}
 
-pub fn open_day(side: Side, day: Day) { apply(side, :open_day(day)) }
+pub fn open_day(side: Side, day: Day) {
+  apply(side, :open_day(day)) catch _ { panic("opening a day is never refused") }
+}
 
 // What the records now show of the unconfirmed list is saved with every change, which may hide it.
 fn apply(side: Side, change: Change) {

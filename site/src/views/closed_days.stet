@@ -3,7 +3,7 @@ import time
 import unicode
 import widgets/dialog
 import ../office
-import ../rules/closures { CannotClose, Closure }
+import ../rules/closures { Closure }
 import ../rules/days { Day }
 import ../rules/records { Folder }
 import ../rules/sides { Side }
@@ -29,7 +29,7 @@ pub view ClosedDays(side: Side, folder: Folder) {
       folder.check_can_close(day)
       if not await is_meant(folder, day) { return }
       office.close_day(side, closure)
-    } catch CannotClose(refusal) {
+    } catch refusal {
       @mistake = wording.cannot_close(refusal, folder.name, day)
       return
     }

@@ -4,7 +4,6 @@ import uploads
 import widgets/dialog
 import ./closed_days { ClosedDays }
 import ./loading
-import ../files/sheet { Unreadable }
 import ../office
 import ../rules/checks
 import ../rules/records { Folder }
@@ -19,7 +18,7 @@ pub view FolderCard(side: Side, folder: Folder) {
 
     @refusals = []
     for file in files {
-      await loading.load_file(side, file) catch Unreadable(e) {
+      await loading.load_file(side, file) catch e {
         @refusals.push("{Files.name(file)} wasn't loaded. {e.message}")
       }
     }

@@ -4,7 +4,7 @@ import ../files/reading
 import ../files/sheet { Unreadable }
 import ../office
 import ../rules/cautions
-import ../rules/records { CannotLoad, Contents }
+import ../rules/records { Contents }
 import ../rules/sides { Side }
 import ../rules/wording
 
@@ -16,7 +16,7 @@ pub fn load_file(side: Side, file: File) {
   {
     office.loaded.folders.at(side).check_fits(contents, office.covered)
     if await is_meant(side, contents) { office.load(side, contents) }
-  } catch CannotLoad(refusal) {
+  } catch refusal {
     fail Unreadable { message: wording.cannot_load(refusal, office.covered) }
   }
 }
