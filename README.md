@@ -214,7 +214,7 @@ The page tests read back the sample's figures and compare them with sums done by
 
 ## Limits
 
-Each of these can give a wrong count or leave a child off the list, and the owner has chosen to leave it so.
+Nearly all of these can give a wrong count or leave a child off the list, and the owner has chosen to leave them so.
 
 - **Look-alikes on one roll aren't asked about,** since most are twins. So Ann Lee and Anne Lee, with one birth date, are both funded in full.
 - **Two ids on one roll with one name and birth date are one child.** If they're really two, they show as a double claim, only one can be funded, and one who leaves isn't listed. Add a middle name to the file to tell them apart.
@@ -226,6 +226,7 @@ Each of these can give a wrong count or leave a child off the list, and the owne
 - **If two children's rows cover the same dates under one id,** the files can't say whose marks they are, and they go to the id's new holder. The other child is an open case if the roll leaves them out, so type their periods. Or give each an id of their own in the roll and the marks, and load those after "Remove marks".
 - **Until the roll that gives away an id is loaded,** its marks are all the earlier child's. So they can take that child off the list and end their explanation, and that child's absences can erase them. Load each roll before its marks.
 - **A child who's paired isn't compared with any other record.** If Kate Lee moves, and comes back as Katherine Lee under a new id, any overlap is paid at both schools, and Kate is listed. Correct Kate's dates by hand and explain her, or have the roll use one name.
+- **A paired child has the first school's name for them on both schools' lines of a return.** So the second school's Katherine Lee can be Kate Lee on its line. Go by the id, which is each school's own.
 - **A middle name and a slip in the birth date together aren't asked about,** even with the same id. Both records are funded, and the earlier is listed. Correct either detail in the roll.
 
 ### Proposals
